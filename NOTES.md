@@ -1,0 +1,39 @@
+# Notes
+
+## Open questions
+The brief is silent on these. Each says what the app does today.
+
+- **Is the proposal a point?** It's labeled like one, and a point that attacks it is an *objection*. It attacks nothing, and can't be withdrawn. Its label isn't a vote: the committee still decides.
+- **Who says what a point attacks?** Only its author, who can add or drop an attack later. Otherwise a point could only attack earlier ones, and nothing would ever be undecided.
+- **What's an unresolved dispute?** An objection that's still standing, or a group of undecided points that are joined by attacks (a *deadlock*).
+- **Is there one chair?** Chair is a role, so there can be a deputy, and any chair can run any debate. So a member can be kept out of a debate, but a chair or an admin can't.
+
+## Rules that always hold
+
+### Who may see and do what
+- A **visitor** sees only the sign-in form. Nobody gets an account without being invited.
+- A **member** sees the debates that they have a seat in, and can't tell that there are others. There they post points, mark what their own points attack, and withdraw their own points.
+- A **chair** sees every debate. Only a chair opens a debate, gives out its seats, moves its meeting or closes it. A chair needs a seat to post, like anyone else. Chairs invite and disable members.
+- An **admin** is a chair who also gives out roles.
+
+### Labels
+- A point stands when all its attackers are defeated, so one that nobody attacks stands.
+- A point is defeated when any of its attackers stands.
+- Any other point is undecided. Nobody wins a circle of attacks by being first, or last.
+- The order that the points arrived in makes no difference to any label.
+- A withdrawn point attacks nothing.
+
+### The record
+- Nobody posts in someone else's name, or without a seat.
+- Only its author can withdraw a point or change what it attacks. Not even the chair can.
+- A point is never reworded or deleted, and a withdrawal is final.
+- A point only attacks the proposal or other points of its own debate.
+- The proposal can't be reworded once a point has been posted.
+- Every change to a point is in the debate's history, which is never rewritten.
+- Nothing changes after the chair closes a debate, even from an old screen. It can't be reopened.
+- The chair never closes a debate over a move that their screen hadn't shown.
+
+## Other rules
+- A meeting can't be set for a day that has passed everywhere on Earth. A debate stays open past its meeting day, until the chair closes it.
+- A member who loses their seat can no longer see the debate, and their points stay in it.
+- A debate keeps the name that a person had when they were seated.
