@@ -2,6 +2,7 @@
 import time
 import server/backend { User }
 import ../share/proposal { Proposal }
+import ../share/labels
 import ./access
 import ./state { State }
 
