@@ -5,6 +5,10 @@ import ./proposal { Line, Prose }
 
 pub const proposal_number = 0
 
+// These keep a debate small enough to send whole, and to draw.
+pub const max_points = 300
+pub const max_targets = 12
+
 pub data Wording { headline: Line, detail: Prose }
 
 // `targets` are the numbers of the points that this one attacks.

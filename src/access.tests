@@ -2,9 +2,10 @@ import server/access_test { Customer }
 import server/scenarios { anonymous }
 import server/two_worlds
 import ./account { joined, signed_in }
-import ./committee { open_debate }
+import ./committee { open_debate, post }
 import ./main { play }
 import ./people { invited }
+import ./points
 
 // This fails if a user can see or change what's another's, or use what's only for staff. It finds
 // each export by itself.
@@ -42,10 +43,13 @@ const only_for_admins = """
 // prints a line to add here, and a release waits for that.
 fn set_up_users(name: Str) -> Customer {
   ((user, user_id), signed_out, admin) = (invited(name), joined("old-{name}"), signed_in("admin"))
-  _ = open_debate(admin, [user_id], title: "A loan for {name}")
   expect signed_out.post("/_calls/sign_out", "").status() == 204
   ((clerk, _), (leaver, leaver_id)) =
     (invited("clerk-{name}", :chair), invited("left-{name}", :chair))
+  debate_id = open_debate(admin, [user_id, leaver_id], title: "A loan for {name}")
+  _ = post(user, debate_id, "An objection by {name}", [0])
+  _ = post(user, debate_id, "A second thought by {name}", [1])
+  user.send(Server.points.attack(debate_id, 1, 2))
   Customer {
     people: [user],
     staff: [copy admin, copy clerk],  // They may see every user's data.

@@ -5,7 +5,7 @@ import server/backend { Staff, Tx }
 import server/private_rows { Private }
 import ../share/person { Person }
 import ../share/proposal { Proposal }
-import ./state { Debate, State }
+import ./state { SavedDebate, State }
 
 // Seats the chair and the people in `seats`, and returns the debate's id.
 export mutation open(
@@ -24,7 +24,7 @@ export mutation open(
   }
 
   id = tx.new_id()
-  db.debates.insert(id, Debate {
+  db.debates.insert(id, SavedDebate {
     proposal: Private(id, proposal),
     opened_by,
     opened_at: tx.now,

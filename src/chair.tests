@@ -1,6 +1,6 @@
 import server/scenarios { TestClient, anonymous, wait }
 import ./account { signed_in }
-import ./committee { march, open_debate, proposal }
+import ./committee { march, open_debate, proposal_for }
 import ./debates
 import ./main { play }
 import ./people { invited }
@@ -32,9 +32,9 @@ test "a debate can't be opened for a day that has passed, or seat someone who do
   play(() => {
     admin = signed_in("admin")
     wait(24h * 2 + 4h)
-    expect admin.send(Server.chair.open(proposal("Late"), march(2), [])) fails e
+    expect admin.send(Server.chair.open(proposal_for("Late"), march(2), [])) fails e
       and e.message == "That day has already passed."
-    _ = admin.send(Server.chair.open(proposal("Today"), march(3), []))
+    _ = admin.send(Server.chair.open(proposal_for("Today"), march(3), []))
     expect open_debate(admin, ["nobody"]) fails e and e.message.contains("no longer has an account")
   })
 }

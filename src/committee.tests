@@ -1,13 +1,19 @@
 // The people and the debates that scenes start from.
 import time
 import server/scenarios { TestClient }
+import ../share/debate { Debate }
+import ../share/point { Wording }
 import ../share/proposal { Line, Proposal }
+import ./account { signed_in }
 import ./chair
+import ./debates
+import ./people { invited }
+import ./points
 
 // Scenes start on March 1, 2027.
 pub fn march(day: Int) -> time.Date { time.Date.of(2027, 3, day) else panic("that's not in March") }
 
-pub fn proposal(title: Line) -> Proposal {
+pub fn proposal_for(title: Line) -> Proposal {
   Proposal {
     title,
     borrower: "Harbor Foods",
@@ -17,5 +23,24 @@ pub fn proposal(title: Line) -> Proposal {
 }
 
 pub fn open_debate(by: TestClient, seats: List<Text>, title: Line = "Cold store") -> Text {
-  by.send(Server.chair.open(proposal(title), march(10), seats))
+  by.send(Server.chair.open(proposal_for(title), march(10), seats))
+}
+
+pub fn post(by: TestClient, debate_id: Str, headline: Line, targets: List<Int>) -> Int {
+  by.send(Server.points.post(debate_id, Wording { headline, detail: "" }, targets))
+}
+
+// An open debate, in which the chair, Ann and Bo have seats.
+pub data Committee { id: Text, chair: TestClient, ann: TestClient, bo: TestClient }
+
+pub fn Committee.new() -> Committee {
+  (chair, (ann, ann_id), (bo, bo_id)) = (signed_in("admin"), invited("ann"), invited("bo"))
+  Committee { id: open_debate(chair, [ann_id, bo_id]), chair, ann, bo }
+}
+
+pub fn Committee.debate(self) -> Debate { @chair.send(Server.debates.get(@id)) }
+
+// One letter for each point's status, starting with the proposal's.
+pub fn Committee.letters(self) -> Text {
+  @debate().argument.statuses.map(status => Text(status.name[..1])).join("")
 }

@@ -2,8 +2,10 @@
 import time
 import server/backend { User }
 import ../share/proposal { Proposal }
-import ../share/labels
-import ./access
+import ../share/argument { Argument }
+import ../share/debate { Debate }
+import ../share/point { Point, Wording, proposal_number }
+import ./access { Visit }
 import ./state { State }
 
 pub data Summary { key id: Text, proposal: Proposal, meeting: time.Date }
@@ -14,4 +16,46 @@ export query list(user: User, db: State) -> List<Summary> {
     proposal: visit.read(visit.debate.proposal),
     meeting: visit.debate.meeting,
   })
+}
+
+export query get(user: User, db: State, id: Text) -> Debate {
+  visit = access.visit(db, user, id)
+  Debate {
+    id,
+    proposal: visit.read(visit.debate.proposal),
+    meeting: visit.debate.meeting,
+    seats: visit.debate.seats,
+    argument: argument_of(db, visit),
+    reader_id: user.id,
+    may_post: visit.may_post(user),
+    may_chair: access.is_chair(user),
+  }
+}
+
+fn argument_of(db: State, visit: Visit) -> Argument {
+  var points: List<Point> = [proposal_as_point(visit)]
+  for row in db.points.all().under(visit.id) {
+    saved = row.value()
+    points.push(Point {
+      number: row.key().1,
+      author: saved.author,
+      posted_at: saved.posted_at,
+      wording: visit.read(saved.wording),
+      targets: saved.targets,
+      is_withdrawn: saved.is_withdrawn,
+    })
+  }
+
+  Argument(points)
+}
+
+fn proposal_as_point(visit: Visit) -> Point {
+  proposal = visit.read(visit.debate.proposal)
+  Point {
+    number: proposal_number,
+    author: visit.debate.opened_by,
+    posted_at: visit.debate.opened_at,
+    wording: Wording { headline: proposal.terms, detail: proposal.summary },
+    targets: [],
+  }
 }

@@ -6,6 +6,7 @@ import server/private_rows { Private }
 import server/saved_state { Tx }
 import server/store
 import ../share/person { Person }
+import ../share/point { Wording, proposal_number }
 import ../share/proposal { Proposal }
 import ./roles { Role }
 
@@ -13,7 +14,7 @@ pub type UserName = Text
   where not it.is_blank() and it.char_count() <= 100, "Enter a name of up to 100 characters."
 
 // Whatever people write in a debate is private, and its owner is the debate's id.
-pub data Debate {
+pub data SavedDebate {
   proposal: Private<Proposal>,
   opened_by: Person,
   opened_at: Moment,
@@ -21,17 +22,27 @@ pub data Debate {
   seats: List<Person>,
 }
 
-pub fn Debate.seat_of(self, user_id: Str) -> Person? {
+pub fn SavedDebate.seat_of(self, user_id: Str) -> Person? {
   claim (result is not none) == (any seat in @seats { seat.id == user_id })
   claim if result is some(seat) { seat.id == user_id }
 
   @seats.first_where(seat => seat.id == user_id)
 }
 
+// Labels aren't saved. They're worked out from these rows whenever they're shown.
+pub data SavedPoint {
+  author: Person,
+  posted_at: Moment,
+  wording: Private<Wording>,
+  targets: List<Int>,
+  is_withdrawn: Bool = false,
+}
+
 pub type State {
   // By user id. Show these to others, and not email addresses.
   pub names: store.Table<Text, UserName> = store.Table(),
-  pub debates: store.Table<Text, Debate> = store.Table(),  // by id
+  pub debates: store.Table<Text, SavedDebate> = store.Table(),       // by id
+  pub points: store.Table<(Text, Int), SavedPoint> = store.Table(),  // by debate and number
 }
 
 pub State is store.Tables
@@ -55,7 +66,7 @@ pub State is saved_state.Stored {
   // This runs after every change, whichever mutation, job or sign-up made it. If a rule is broken,
   // nothing is saved. Each `proved require` has `stet prove` show that no mutation breaks one.
   fn rules(before: State, after: State, edit tx: Tx) {
-    State { names, debates } = after
+    State { names, debates, points } = after
     is_chair = tx.role >= Role.chair.rank()
 
     only_own_name = names.all_changes(before.names, (member_id, _, _) => member_id == tx.user_id)
@@ -64,5 +75,44 @@ pub State is saved_state.Stored {
     by_a_chair = debates.all_changes(before.debates, (_, _, _) => is_chair)
     kept_by_a_chair = tx.keeps_rule("only a chair opens or changes a debate", by_a_chair)
     proved require kept_by_a_chair
+
+    by_its_author = points.all_changes(before.points, (key, old_point, new_point) => {
+      before.has_seat(key.0, tx.user_id)
+        and (old_point is none or old_point?.author.id == tx.user_id)
+        and (new_point is none or new_point?.author.id == tx.user_id)
+    })
+
+    kept_by_its_author =
+      tx.keeps_rule("only its author, who has a seat, posts or changes a point", by_its_author)
+    proved require kept_by_its_author
+
+    stays_on_record = points.all_changes(before.points, (_, old_point, new_point) => {
+      was = old_point else return true
+      now = new_point else return false
+      not was.is_withdrawn and now.wording == was.wording and now.posted_at == was.posted_at
+    })
+
+    kept_on_record =
+      tx.keeps_rule("a point isn't reworded, deleted or brought back", stays_on_record)
+    proved require kept_on_record
+
+    attacks_others = points.all_changes(before.points, (key, old_point, new_point) => {
+      now = new_point else return true
+      now.targets.all(target => {
+        (old_point is some(was) and was.targets.has(target)) or before.is_other_point(key, target)
+      })
+    })
+
+    kept_attacks_others =
+      tx.keeps_rule("a point only attacks other points of its debate", attacks_others)
+    proved require kept_attacks_others
   }
+}
+
+fn State.has_seat(self, debate_id: Str, user_id: Str) -> Bool {
+  @debates.get(debate_id) is some(debate) and debate.seat_of(user_id) is not none
+}
+
+fn State.is_other_point(self, key: (Text, Int), target: Int) -> Bool {
+  target != key.1 and (target == proposal_number or @points.has((key.0, target)))
 }

@@ -1,13 +1,14 @@
 // These tests break each rule in `State.rules` on purpose. The mutations never do, so nothing else
 // would notice if a rule were weakened or removed.
-import ./committee { march, proposal }
+import ../share/proposal { Line }
+import ./committee { march, proposal_for }
 
 fn named(id: Str) -> Person { Person { id, name: id } }
 
 // Cy chairs this, and Ann and Bo have seats.
-fn debate(id: Str) -> Debate {
-  Debate {
-    proposal: Private(id, proposal("Cold store")),
+fn debate(id: Str) -> SavedDebate {
+  SavedDebate {
+    proposal: Private(id, proposal_for("Cold store")),
     opened_by: named("cy"),
     opened_at: Moment.epoch(),
     meeting: march(10),
@@ -15,9 +16,19 @@ fn debate(id: Str) -> Debate {
   }
 }
 
+fn point_by(author: Str, take targets: List<Int> = [], headline: Line = "Too risky") -> SavedPoint {
+  wording = Private("open", Wording { headline, detail: "" })
+  SavedPoint { author: named(author), posted_at: Moment.epoch(), wording, targets }
+}
+
+fn withdrawn(point: SavedPoint) -> SavedPoint { SavedPoint { ..point, is_withdrawn: true } }
+
+// Ann has posted #1 and #2, and has withdrawn #2.
 fn sample_state() -> State {
   var sample = State {}
   sample.debates.insert("open", debate("open"))
+  sample.points.insert(("open", 1), point_by("ann"))
+  sample.points.insert(("open", 2), withdrawn(point_by("ann")))
   sample
 }
 
@@ -39,8 +50,35 @@ test "only a chair can set someone else's name" {
 
 test "only a chair opens or changes a debate" {
   id = each("open", "new")
-  moved = Debate { ..debate(id), meeting: march(11) }
+  moved = SavedDebate { ..debate(id), meeting: march(11) }
   expect broken_rule("cy", db => db.debates.put(id, moved)) == ""
   expect broken_rule("ann", db => db.debates.put(id, moved))
     == "only a chair opens or changes a debate"
+}
+
+fn broken_by_saving(user_id: Str, number: Int, point: SavedPoint) -> Text {
+  broken_rule(user_id, db => db.points.put(("open", number), point))
+}
+
+test "only its author, who has a seat, posts or changes a point" {
+  rule: Str = "only its author, who has a seat, posts or changes a point"
+  expect broken_by_saving("bo", 3, point_by("bo")) == ""
+  expect broken_by_saving("bo", 3, point_by("ann")) == rule
+  expect broken_by_saving("di", 3, point_by("di")) == rule
+  expect broken_by_saving("ann", 1, withdrawn(point_by("ann"))) == ""
+  expect broken_by_saving(each("bo", "cy"), 1, withdrawn(point_by("ann"))) == rule
+  expect broken_by_saving("bo", 1, point_by(each("ann", "bo"), targets: [0])) == rule
+}
+
+test "a point isn't reworded, deleted or brought back" {
+  rule: Str = "a point isn't reworded, deleted or brought back"
+  expect broken_by_saving("ann", 1, point_by("ann", headline: "Quite safe")) == rule
+  expect broken_rule("ann", db => db.points.remove(("open", 1))) == rule
+  expect broken_by_saving("ann", 2, point_by("ann")) == rule
+}
+
+test "a point only attacks other points of its debate" {
+  expect broken_by_saving("bo", 3, point_by("bo", targets: [0, 1])) == ""
+  expect broken_by_saving("ann", 1, point_by("ann", targets: [0, each(-1, 1, 3)]))
+    == "a point only attacks other points of its debate"
 }

@@ -1,0 +1,16 @@
+// A debate as one person is shown it.
+import time
+import ./argument { Argument }
+import ./person { Person }
+import ./proposal { Proposal }
+
+pub data Debate {
+  id: Text,
+  proposal: Proposal,
+  meeting: time.Date,
+  seats: List<Person>,
+  argument: Argument,
+  reader_id: Text,
+  may_post: Bool,
+  may_chair: Bool,
+}

@@ -1,0 +1,91 @@
+// What someone with a seat does in a debate.
+import calls
+import server/backend { Tx, User }
+import server/private_rows { Private }
+import ../share/point { Wording, max_points, max_targets, name_of, proposal_number }
+import ./access
+import ./state { SavedPoint, State }
+
+// Returns the new point's number.
+export mutation post(
+  user: User,
+  edit db: State,
+  edit tx: Tx,
+  debate_id: Text,
+  wording: Wording,
+  targets: List<Int>,
+) -> Int {
+  access.check_can_see(db, user, debate_id)
+  author = access.speaker(db, tx, debate_id)
+  number = db.points.count_under(debate_id) + 1
+  if number > max_points {
+    fail calls.invalid("A debate has room for {max_points} points.")
+  }
+
+  check_target_count(targets.size)
+  if Set.of(targets).size < targets.size { fail calls.invalid("Name each point only once.") }
+  for target in targets { check_target(db, debate_id, number, target) }
+  db.points.insert((debate_id, number), SavedPoint {
+    author,
+    posted_at: tx.now,
+    wording: Private(debate_id, wording),
+    targets,
+  })
+
+  number
+}
+
+export mutation attack(
+  user: User,
+  edit db: State,
+  edit tx: Tx,
+  debate_id: Text,
+  number: Int,
+  target: Int,
+) {
+  access.check_can_see(db, user, debate_id)
+  var point = access.own_point(db, tx, debate_id, number)
+  if point.targets.has(target) { return }
+  check_target(db, debate_id, number, target)
+  check_target_count(point.targets.size + 1)
+  point.targets.push(target)
+  db.points.put((debate_id, number), point)
+}
+
+export mutation drop_attack(
+  user: User,
+  edit db: State,
+  edit tx: Tx,
+  debate_id: Text,
+  number: Int,
+  target: Int,
+) {
+  access.check_can_see(db, user, debate_id)
+  var point = access.own_point(db, tx, debate_id, number)
+  if not point.targets.has(target) { return }
+  point.targets = point.targets.filter(other => other != target)
+  db.points.put((debate_id, number), point)
+}
+
+// A point's wording never changes, so its number says all that its author decided on.
+export mutation withdraw(user: User, edit db: State, edit tx: Tx, debate_id: Text, number: Int) {
+  access.check_can_see(db, user, debate_id)
+  var point = access.own_point(db, tx, debate_id, number)
+  point.is_withdrawn = true
+  db.points.put((debate_id, number), point)
+}
+
+fn check_target(db: State, debate_id: Str, attacker: Int, target: Int) {
+  if target == attacker { fail calls.invalid("A point can't attack itself.") }
+  if target == proposal_number { return }
+  point = db.points.get((debate_id, target)) else fail calls.invalid("There's no point #{target}.")
+  if point.is_withdrawn {
+    fail calls.invalid("{name_of(target)} has been withdrawn, so there's no need to attack it.")
+  }
+}
+
+fn check_target_count(count: Int) {
+  if count > max_targets {
+    fail calls.invalid("A point can attack up to {max_targets} others.")
+  }
+}

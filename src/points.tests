@@ -1,0 +1,110 @@
+import tasks
+import server/scenarios { kill, start }
+import ./committee { Committee, open_debate, post }
+import ./main { play }
+import ./people { invited }
+import ./debates
+
+with scenarios
+
+test "labels follow each post, attack and withdrawal" {
+  play(() => {
+    it = Committee()
+    expect post(it.ann, it.id, "Cash flow is thin", [0]) == 1 and it.letters() == "ds"
+    expect post(it.bo, it.id, "A new contract covers it", [1]) == 2 and it.letters() == "sds"
+    it.ann.send(Server.points.attack(it.id, 1, 2))
+    expect it.letters() == "uuu"
+    it.bo.send(Server.points.drop_attack(it.id, 2, 1))
+    expect it.letters() == "dsd"
+    it.ann.send(Server.points.withdraw(it.id, 1))
+    expect it.letters() == "sws"
+  })
+}
+
+test "nobody but its author can withdraw a point or change its attacks, not even the chair" {
+  play(() => {
+    it = Committee()
+    _ = post(it.ann, it.id, "Cash flow is thin", [0])
+    _ = post(it.bo, it.id, "So is the margin", [0])
+    before = it.debate()
+    for other in [copy it.bo, copy it.chair] {
+      for call in [
+        Server.points.withdraw(it.id, 1),
+        Server.points.attack(it.id, 1, 2),
+        Server.points.drop_attack(it.id, 1, 0),
+      ] {
+        expect other.send(call) fails e
+          and e.message == "Only ann, who posted #1, can change or withdraw it."
+      }
+    }
+
+    expect it.chair.send(Server.points.withdraw(it.id, 0)) fails e and e.kind is :forbidden
+    expect it.debate() == before
+  })
+}
+
+test "a stranger can't tell that a debate exists, and a chair needs a seat to post" {
+  play(() => {
+    (it, (stranger, _), (deputy, _)) = (Committee(), invited("cy"), invited("di", :chair))
+    for id in [copy it.id, "no-such-id"] {
+      expect stranger.send(Server.debates.get(id)) fails e and e.kind is :not_found
+      expect post(stranger, id, "Hello", []) fails e and e.kind is :not_found
+      expect stranger.send(Server.points.withdraw(id, 1)) fails e and e.kind is :not_found
+    }
+
+    expect not deputy.send(Server.debates.get(it.id)).may_post
+    expect post(deputy, it.id, "Hello", []) fails e and e.message.contains("You need a seat")
+  })
+}
+
+test "an attack that makes no sense is refused, with the reason" {
+  play(() => {
+    it = Committee()
+    _ = post(it.ann, it.id, "Cash flow is thin", [0])
+    _ = post(it.bo, it.id, "Never mind", [])
+    it.bo.send(Server.points.withdraw(it.id, 2))
+    attack = Server.points.attack(it.id, 1, 1)
+    expect it.ann.send(attack) fails e and e.message == "A point can't attack itself."
+    expect post(it.ann, it.id, "No", [2]) fails e and e.message.contains("#2 has been withdrawn")
+    expect post(it.ann, it.id, "No", [9]) fails e and e.message == "There's no point #9."
+    expect post(it.ann, it.id, "No", [1, 1]) fails e and e.message == "Name each point only once."
+    expect it.bo.send(Server.points.attack(it.id, 2, 1)) fails e
+      and e.message == "You've already withdrawn #2."
+    expect post(it.chair, open_debate(it.chair, []), "Wrong debate", [0, 2]) fails e
+      and e.message == "There's no point #2."
+  })
+}
+
+test "a debate has room for 300 points, and a point for 12 attacks" {
+  set_time_limit(120s)
+  play(() => {
+    it = Committee()
+    for number in 1..=299 { _ = post(it.ann, it.id, "No", [number - 1]) }
+    expect post(it.bo, it.id, "No", List.filled_by(13, i => i)) fails e
+      and e.message == "A point can attack up to 12 others."
+    expect post(it.bo, it.id, "No", List.filled_by(12, i => i)) == 300
+    expect it.bo.send(Server.points.attack(it.id, 300, 12)) fails e
+      and e.message.contains("up to 12")
+    expect post(it.bo, it.id, "No", []) fails e and e.message == "A debate has room for 300 points."
+  })
+}
+
+test "people who post at the same time each get a number of their own" {
+  play(() => {
+    it = Committee()
+    people = [copy it.ann, copy it.bo, copy it.chair]
+    numbers = tasks.map_index(6, i => post(people[i % 3], it.id, "Objection {i}", [0]))
+    expect numbers.sorted() == [1, 2, 3, 4, 5, 6] and it.letters() == "dssssss"
+  })
+}
+
+test "a point is posted once, even if it's sent again after the server is killed" {
+  play(() => {
+    it = Committee()
+    same_call = it.ann.with_header("idempotency-key", "first-point")
+    expect post(same_call, it.id, "Cash flow is thin", [0]) == 1
+    kill()
+    start([])
+    expect post(same_call, it.id, "Cash flow is thin", [0]) == 1 and it.letters() == "ds"
+  })
+}
