@@ -1,6 +1,7 @@
 // A debate as one person is shown it.
 import time
 import ./argument { Argument }
+import ./history { Move }
 import ./person { Person }
 import ./proposal { Proposal }
 
@@ -10,6 +11,7 @@ pub data Debate {
   meeting: time.Date,
   seats: List<Person>,
   argument: Argument,
+  moves: List<Move>,
   reader_id: Text,
   may_post: Bool,
   may_chair: Bool,

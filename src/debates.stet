@@ -26,6 +26,7 @@ export query get(user: User, db: State, id: Text) -> Debate {
     meeting: visit.debate.meeting,
     seats: visit.debate.seats,
     argument: argument_of(db, visit),
+    moves: db.moves.all().under(id).values(),
     reader_id: user.id,
     may_post: visit.may_post(user),
     may_chair: access.is_chair(user),

@@ -2,6 +2,7 @@
 import calls
 import server/backend { Tx, User }
 import server/private_rows { Private }
+import ../share/history { Action, Move }
 import ../share/point { Wording, max_points, max_targets, name_of, proposal_number }
 import ./access
 import ./state { SavedPoint, State }
@@ -32,6 +33,7 @@ export mutation post(
     targets,
   })
 
+  record(edit db, tx, debate_id, number, :posted(targets))
   number
 }
 
@@ -50,6 +52,7 @@ export mutation attack(
   check_target_count(point.targets.size + 1)
   point.targets.push(target)
   db.points.put((debate_id, number), point)
+  record(edit db, tx, debate_id, number, :attacked(target))
 }
 
 export mutation drop_attack(
@@ -65,6 +68,7 @@ export mutation drop_attack(
   if not point.targets.has(target) { return }
   point.targets = point.targets.filter(other => other != target)
   db.points.put((debate_id, number), point)
+  record(edit db, tx, debate_id, number, :dropped(target))
 }
 
 // A point's wording never changes, so its number says all that its author decided on.
@@ -73,6 +77,12 @@ export mutation withdraw(user: User, edit db: State, edit tx: Tx, debate_id: Tex
   var point = access.own_point(db, tx, debate_id, number)
   point.is_withdrawn = true
   db.points.put((debate_id, number), point)
+  record(edit db, tx, debate_id, number, :withdrew)
+}
+
+fn record(edit db: State, tx: Tx, debate_id: Str, number: Int, take action: Action) {
+  position = db.moves.count_under(debate_id)
+  db.moves.insert((debate_id, position), Move { number, action, at: tx.now })
 }
 
 fn check_target(db: State, debate_id: Str, attacker: Int, target: Int) {

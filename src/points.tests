@@ -1,5 +1,6 @@
 import tasks
 import server/scenarios { kill, start }
+import ../share/history
 import ./committee { Committee, open_debate, post }
 import ./main { play }
 import ./people { invited }
@@ -7,7 +8,7 @@ import ./debates
 
 with scenarios
 
-test "labels follow each post, attack and withdrawal" {
+test "labels and the history follow each post, attack and withdrawal" {
   play(() => {
     it = Committee()
     expect post(it.ann, it.id, "Cash flow is thin", [0]) == 1 and it.letters() == "ds"
@@ -18,6 +19,11 @@ test "labels follow each post, attack and withdrawal" {
     expect it.letters() == "dsd"
     it.ann.send(Server.points.withdraw(it.id, 1))
     expect it.letters() == "sws"
+
+    debate = it.debate()
+    expect debate.moves.map(move => (move.number, copy move.action))
+      == [(1, :posted([0])), (2, :posted([1])), (1, :attacked(2)), (2, :dropped(1)), (1, :withdrew)]
+    expect history.replay(debate.argument.points, debate.moves) == debate.argument
   })
 }
 

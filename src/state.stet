@@ -5,6 +5,7 @@ import server/members
 import server/private_rows { Private }
 import server/saved_state { Tx }
 import server/store
+import ../share/history { Move }
 import ../share/person { Person }
 import ../share/point { Wording, proposal_number }
 import ../share/proposal { Proposal }
@@ -43,6 +44,7 @@ pub type State {
   pub names: store.Table<Text, UserName> = store.Table(),
   pub debates: store.Table<Text, SavedDebate> = store.Table(),       // by id
   pub points: store.Table<(Text, Int), SavedPoint> = store.Table(),  // by debate and number
+  pub moves: store.Table<(Text, Int), Move> = store.Table(),         // by debate, and in order
 }
 
 pub State is store.Tables
@@ -66,7 +68,7 @@ pub State is saved_state.Stored {
   // This runs after every change, whichever mutation, job or sign-up made it. If a rule is broken,
   // nothing is saved. Each `proved require` has `stet prove` show that no mutation breaks one.
   fn rules(before: State, after: State, edit tx: Tx) {
-    State { names, debates, points } = after
+    State { names, debates, points, moves } = after
     is_chair = tx.role >= Role.chair.rank()
 
     only_own_name = names.all_changes(before.names, (member_id, _, _) => member_id == tx.user_id)
@@ -106,6 +108,15 @@ pub State is saved_state.Stored {
     kept_attacks_others =
       tx.keeps_rule("a point only attacks other points of its debate", attacks_others)
     proved require kept_attacks_others
+
+    is_recorded = moves.all_old_rows(before.moves, _ => false)
+      and points.all_changes(before.points, (key, _, _) => {
+        moves.count_under(key.0) > before.moves.count_under(key.0)
+      })
+
+    kept_history =
+      tx.keeps_rule("each move is added to a history that's never rewritten", is_recorded)
+    proved require kept_history
   }
 }
 

@@ -23,12 +23,15 @@ fn point_by(author: Str, take targets: List<Int> = [], headline: Line = "Too ris
 
 fn withdrawn(point: SavedPoint) -> SavedPoint { SavedPoint { ..point, is_withdrawn: true } }
 
+const a_move = Move { number: 1, action: :withdrew, at: Moment.epoch() }
+
 // Ann has posted #1 and #2, and has withdrawn #2.
 fn sample_state() -> State {
   var sample = State {}
   sample.debates.insert("open", debate("open"))
   sample.points.insert(("open", 1), point_by("ann"))
   sample.points.insert(("open", 2), withdrawn(point_by("ann")))
+  sample.moves.insert(("open", 0), a_move)
   sample
 }
 
@@ -57,7 +60,10 @@ test "only a chair opens or changes a debate" {
 }
 
 fn broken_by_saving(user_id: Str, number: Int, point: SavedPoint) -> Text {
-  broken_rule(user_id, db => db.points.put(("open", number), point))
+  broken_rule(user_id, db => {
+    db.points.put(("open", number), point)
+    db.moves.put(("open", 1), a_move)
+  })
 }
 
 test "only its author, who has a seat, posts or changes a point" {
@@ -81,4 +87,11 @@ test "a point only attacks other points of its debate" {
   expect broken_by_saving("bo", 3, point_by("bo", targets: [0, 1])) == ""
   expect broken_by_saving("ann", 1, point_by("ann", targets: [0, each(-1, 1, 3)]))
     == "a point only attacks other points of its debate"
+}
+
+test "each move is added to a history that's never rewritten" {
+  rule: Str = "each move is added to a history that's never rewritten"
+  expect broken_rule("bo", db => db.points.put(("open", 3), point_by("bo"))) == rule
+  expect broken_rule("ann", db => db.moves.remove(("open", 0))) == rule
+  expect broken_rule("ann", db => db.moves.put(("open", 0), Move { ..a_move, number: 2 })) == rule
 }

@@ -1,0 +1,55 @@
+// The moves that brought a debate to where it is, and the difference that a move makes.
+import json { Json }
+import ./argument { Argument, Status }
+import ./point { Point }
+
+pub type Action =
+  | posted(targets: List<Int>)
+  | attacked(target: Int)
+  | dropped(target: Int)
+  | withdrew
+
+// Something that the author of point `number` did with it.
+pub data Move { number: Int, action: Action, at: Moment }
+
+// A move is saved as it is, and all of it is meant for anyone who can see its debate.
+pub Move is Json
+pub Action is Json
+
+// The argument as it was after `moves`. `points` are the debate's points as they are now.
+pub fn replay(points: [Point], moves: [Move]) -> Argument {
+  var earlier: List<Point> = [copy points[0]]
+  for move in moves {
+    if move.action is :posted(_) {
+      earlier.push(Point { ..points[move.number], is_withdrawn: false })
+    }
+
+    apply(edit earlier[move.number], move.action)
+  }
+
+  Argument(earlier)
+}
+
+fn apply(edit point: Point, action: Action) {
+  match action {
+    :posted(targets) => point.targets = targets
+    :attacked(target) => point.targets.push(target)
+    :dropped(target) => point.targets.retain(other => other != target)
+    :withdrew => point.is_withdrawn = true
+  }
+}
+
+// A point's new status.
+pub data Effect { key number: Int, status: Status }
+
+// The points whose statuses differ. One that `after` adds or withdraws is the cause, so it's left
+// out.
+pub fn effects(before: Argument, after: Argument) -> List<Effect> {
+  var found = List<Effect>()
+  for number, was in before.statuses {
+    status = after.statuses[number]
+    if status != was and status != :withdrawn { found.push(Effect { number, status }) }
+  }
+
+  found
+}
