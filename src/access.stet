@@ -1,7 +1,7 @@
 // Who may see and do what. Queries and mutations get their rows from these functions, and don't
 // test the user themselves.
 import calls
-import server/backend { Tx, User }
+import server/backend { Staff, Tx, User }
 import server/private_rows { Private, Reader }
 import ../share/person { Person }
 import ../share/point { proposal_number }
@@ -43,11 +43,27 @@ pub fn Visit.read<T: Copy + Owned>(self, private: Private<T>) -> T {
 
 pub fn is_chair(user: User) -> Bool { user.role >= Role.chair.rank() }
 
-pub fn Visit.may_post(self, user: User) -> Bool { @debate.seat_of(user.id) is not none }
+pub fn Visit.may_post(self, user: User) -> Bool {
+  @debate.closing is none and @debate.seat_of(user.id) is not none
+}
+
+pub fn Visit.may_chair(self, user: User) -> Bool { @debate.closing is none and is_chair(user) }
+
+// Returns a debate that a chair may still change.
+pub fn to_chair(db: State, _chair: Staff, id: Str) -> SavedDebate { still_open(db, id) }
+
+fn still_open(db: State, id: Str) -> SavedDebate {
+  debate = db.debates.get(id) else fail calls.not_found(no_such_debate)
+  if debate.closing is not none {
+    fail calls.forbidden("The chair has closed this debate, so nothing in it can change.")
+  }
+
+  debate
+}
 
 // Returns the seat of whoever is making this change.
 pub fn speaker(db: State, tx: Tx, debate_id: Str) -> Person {
-  debate = db.debates.get(debate_id) else fail calls.not_found(no_such_debate)
+  debate = still_open(db, debate_id)
   debate.seat_of(tx.user_id) else fail calls.forbidden("You need a seat in this debate to do that.")
 }
 
@@ -56,6 +72,7 @@ pub fn own_point(db: State, tx: Tx, debate_id: Str, number: Int) -> SavedPoint {
   // The rules would all hold if everyone were refused, so this says just when an author isn't.
   claim succeeds
     == (db.debates.row(debate_id) is some(debate)
+      and debate.closing is none
       and (any seat in debate.seats { seat.id == tx.user_id })
       and number != proposal_number
       and db.points.row((debate_id, number)) is some(saved)

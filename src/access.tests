@@ -1,8 +1,9 @@
 import server/access_test { Customer }
 import server/scenarios { anonymous }
 import server/two_worlds
+import ../share/point { Wording }
 import ./account { joined, signed_in }
-import ./committee { open_debate, post }
+import ./committee { Committee, open_debate, post }
 import ./main { play }
 import ./people { invited }
 import ./points
@@ -17,10 +18,9 @@ test "each route keeps users apart" with scenarios {
   ])
 }
 
-// The test above lets a `:shared` route send anything. This one plays a scene twice, changing only
-// a secret, and fails if any route then sends an outsider something different. Copy it for each
-// thing that your app hides, such as a private title or a bid.
-test "only staff can tell what a member's email address is" with scenarios {
+// This plays a scene twice, changing only a secret, and fails if any route then sends an outsider
+// something different.
+test "only a chair can tell what a member's email address is" with scenarios {
   set_time_limit(5m)
   two_worlds.run(play, worlds => {
     (admin, (bo, _)) = (signed_in("admin"), invited("bo"))
@@ -29,6 +29,20 @@ test "only staff can tell what a member's email address is" with scenarios {
       outsiders: [bo, anonymous()],
       () => admin.post_call(Server.people.invite("Ann", "ann@example.com", :member)),
       () => admin.post_call(Server.people.invite("Ann", "amy@example.com", :member)),
+    )
+  })
+}
+
+test "a member without a seat can't tell what's said in a debate, or that anything was"
+    with scenarios {
+  set_time_limit(5m)
+  two_worlds.run(play, worlds => {
+    (it, (outsider, _)) = (Committee(), invited("cy"))
+    point = Wording { headline: "The founder is ill", detail: "" }
+    _ = worlds.secretly(
+      owner: it.ann,
+      outsiders: [outsider, anonymous()],
+      () => it.ann.post_call(Server.points.post(it.id, point, [0])),
     )
   })
 }

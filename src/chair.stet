@@ -1,11 +1,14 @@
 // What a chair does to a debate. Taking `Staff` refuses everyone else.
-import calls
+import calls { Edit, Seen }
 import time
 import server/backend { Staff, Tx }
 import server/private_rows { Private }
+import ../share/debate { Progress }
 import ../share/person { Person }
-import ../share/proposal { Proposal }
-import ./state { SavedDebate, State }
+import ../share/proposal { Proposal, Prose }
+import ./access
+import ./debates
+import ./state { SavedClosing, SavedDebate, State }
 
 // Seats the chair and the people in `seats`, and returns the debate's id.
 export mutation open(
@@ -33,6 +36,52 @@ export mutation open(
   })
 
   id
+}
+
+export mutation seat(chair: Staff, edit db: State, id: Text, user_id: Text) {
+  var debate = access.to_chair(db, chair, id)
+  if debate.seat_of(user_id) is not none { return }
+  debate.seats.push(person(db, user_id))
+  db.debates.put(id, debate)
+}
+
+// Their points stay in the debate.
+export mutation unseat(chair: Staff, edit db: State, id: Text, user_id: Text) {
+  var debate = access.to_chair(db, chair, id)
+  debate.seats.retain(seated => seated.id != user_id)
+  db.debates.put(id, debate)
+}
+
+export mutation move_meeting(
+  chair: Staff,
+  edit db: State,
+  edit tx: Tx,
+  id: Text,
+  meeting: Edit<time.Date>,
+) -> time.Date {
+  debate = access.to_chair(db, chair, id)
+  day = meeting.over(debate.meeting)
+  check_still_to_come(day, tx.now)
+  db.debates.put(id, SavedDebate { ..debate, meeting: day })
+  day
+}
+
+export mutation close(
+  chair: Staff,
+  edit db: State,
+  edit tx: Tx,
+  seen: Seen<Progress>,
+  remarks: Prose,
+) {
+  id = seen.value.debate_id
+  debate = access.to_chair(db, chair, id)
+  seen.check_unchanged(
+    debates.progress_of(db, id),
+    message: "Someone has just made a move. Have a look, and then close the debate.",
+  )
+
+  closing = SavedClosing { by: person(db, chair.id), at: tx.now, remarks: Private(id, remarks) }
+  db.debates.put(id, SavedDebate { ..debate, closing })
 }
 
 // The server doesn't know the committee's time zone, and the last one is 12 hours behind UTC.

@@ -1,9 +1,12 @@
-import server/scenarios { TestClient, anonymous, wait }
+import tasks
+import server/scenarios { TestClient, anonymous, kill, start, wait }
+import ../share/point { Wording }
 import ./account { signed_in }
-import ./committee { march, open_debate, proposal_for }
+import ./committee { Committee, march, open_debate, post, proposal_for }
 import ./debates
 import ./main { play }
 import ./people { invited }
+import ./points
 
 with scenarios
 
@@ -36,5 +39,100 @@ test "a debate can't be opened for a day that has passed, or seat someone who do
       and e.message == "That day has already passed."
     _ = admin.send(Server.chair.open(proposal_for("Today"), march(3), []))
     expect open_debate(admin, ["nobody"]) fails e and e.message.contains("no longer has an account")
+  })
+}
+
+test "a member can't close a debate, change its seats or move its meeting" {
+  play(() => {
+    it = Committee()
+    before = it.debate()
+    bo_id = before.seats[2].id
+    for call in [
+      Server.chair.close(Seen.of(before.progress), ""),
+      Server.chair.seat(it.id, bo_id),
+      Server.chair.unseat(it.id, bo_id),
+    ] {
+      expect it.ann.send(call) fails e and e.kind is :forbidden
+    }
+
+    moving = Server.chair.move_meeting(it.id, Edit.of(march(10), march(11)))
+    expect it.ann.send(moving) fails e and e.kind is :forbidden
+    expect it.debate() == before
+  })
+}
+
+test "someone who loses their seat is shut out, and their points stay" {
+  play(() => {
+    it = Committee()
+    _ = post(it.ann, it.id, "Cash flow is thin", [0])
+    ann_id = it.debate().seats[1].id
+    it.chair.send(Server.chair.unseat(it.id, ann_id))
+    expect it.ann.send(Server.points.withdraw(it.id, 1)) fails e and e.kind is :not_found
+    expect titles(it.ann).is_empty() and it.letters() == "ds"
+
+    for _ in 0..2 { it.chair.send(Server.chair.seat(it.id, ann_id)) }
+    it.ann.send(Server.points.withdraw(it.id, 1))
+    expect it.debate().seats.size == 3 and it.letters() == "sw"
+  })
+}
+
+test "nothing changes after a debate is closed, even after a restart" {
+  play(() => {
+    it = Committee()
+    _ = post(it.ann, it.id, "Cash flow is thin", [0])
+    _ = post(it.bo, it.id, "A new contract covers it", [1])
+    it.close("Thank you all.")
+    closed = it.debate()
+    kill()
+    start([])
+
+    reason: Str = "The chair has closed this debate, so nothing in it can change."
+    for (caller, call) in [
+      (copy it.ann, Server.points.attack(it.id, 1, 2)),
+      (copy it.bo, Server.points.drop_attack(it.id, 2, 1)),
+      (copy it.bo, Server.points.withdraw(it.id, 2)),
+      (copy it.chair, Server.chair.seat(it.id, invited("cy").1)),
+      (copy it.chair, Server.chair.unseat(it.id, closed.seats[1].id)),
+      (copy it.chair, Server.chair.close(Seen.of(closed.progress), "Again")),
+    ] {
+      expect caller.send(call) fails e and e.message == reason
+    }
+
+    expect post(it.ann, it.id, "One more thing", [2]) fails e and e.message == reason
+    moving = Server.chair.move_meeting(it.id, Edit.of(march(10), march(11)))
+    expect it.chair.send(moving) fails e and e.message == reason
+    expect it.debate() == closed and closed.closing?.remarks == "Thank you all."
+    expect not closed.may_post and not closed.may_chair
+  })
+}
+
+test "when a post races the closing, exactly one of them goes through" {
+  play(() => {
+    simulate(only: [], () => {
+      it = Committee()
+      closing = Server.chair.close(Seen.of(it.debate().progress), "")
+      posting = Server.points.post(it.id, Wording { headline: "Wait", detail: "" }, [0])
+      statuses = tasks.map_index(2, i => {
+        if i == 0 {
+          it.chair.post_call(closing).status()
+        } else {
+          it.ann.post_call(posting).status()
+        }
+      })
+
+      expect statuses.count(status => status < 300) == 1
+      expect it.letters() == (if it.debate().closing is none { "ds" } else { "s" })
+    })
+  })
+}
+
+test "a debate isn't closed over a move that the chair hasn't seen" {
+  play(() => {
+    it = Committee()
+    seen = Seen.of(it.debate().progress)
+    _ = post(it.ann, it.id, "Cash flow is thin", [0])
+    expect it.chair.send(Server.chair.close(seen, "")) fails e
+      and e.message.contains("just made a move")
+    it.close()
   })
 }

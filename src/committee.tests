@@ -1,9 +1,10 @@
 // The people and the debates that scenes start from.
+import calls { Seen }
 import time
 import server/scenarios { TestClient }
 import ../share/debate { Debate }
 import ../share/point { Wording }
-import ../share/proposal { Line, Proposal }
+import ../share/proposal { Line, Proposal, Prose }
 import ./account { signed_in }
 import ./chair
 import ./debates
@@ -39,6 +40,10 @@ pub fn Committee.new() -> Committee {
 }
 
 pub fn Committee.debate(self) -> Debate { @chair.send(Server.debates.get(@id)) }
+
+pub fn Committee.close(self, remarks: Prose = "") {
+  @chair.send(Server.chair.close(Seen.of(@debate().progress), remarks))
+}
 
 // One letter for each point's status, starting with the proposal's.
 pub fn Committee.letters(self) -> Text {

@@ -3,7 +3,7 @@ import time
 import server/backend { User }
 import ../share/proposal { Proposal }
 import ../share/argument { Argument }
-import ../share/debate { Debate }
+import ../share/debate { Closing, Debate, Progress }
 import ../share/point { Point, Wording, proposal_number }
 import ./access { Visit }
 import ./state { State }
@@ -27,10 +27,21 @@ export query get(user: User, db: State, id: Text) -> Debate {
     seats: visit.debate.seats,
     argument: argument_of(db, visit),
     moves: db.moves.all().under(id).values(),
+    progress: progress_of(db, id),
+    closing: closing_of(visit),
     reader_id: user.id,
     may_post: visit.may_post(user),
-    may_chair: access.is_chair(user),
+    may_chair: visit.may_chair(user),
   }
+}
+
+pub fn progress_of(db: State, debate_id: Str) -> Progress {
+  Progress { debate_id, move_count: db.moves.count_under(debate_id) }
+}
+
+fn closing_of(visit: Visit) -> Closing? {
+  saved = try visit.debate.closing
+  Closing { by: saved.by, at: saved.at, remarks: visit.read(saved.remarks) }
 }
 
 fn argument_of(db: State, visit: Visit) -> Argument {

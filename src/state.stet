@@ -8,7 +8,7 @@ import server/store
 import ../share/history { Move }
 import ../share/person { Person }
 import ../share/point { Wording, proposal_number }
-import ../share/proposal { Proposal }
+import ../share/proposal { Proposal, Prose }
 import ./roles { Role }
 
 pub type UserName = Text
@@ -21,7 +21,10 @@ pub data SavedDebate {
   opened_at: Moment,
   meeting: time.Date,
   seats: List<Person>,
+  closing: SavedClosing? = none,
 }
+
+pub data SavedClosing { by: Person, at: Moment, remarks: Private<Prose> }
 
 pub fn SavedDebate.seat_of(self, user_id: Str) -> Person? {
   claim (result is not none) == (any seat in @seats { seat.id == user_id })
@@ -78,6 +81,12 @@ pub State is saved_state.Stored {
     kept_by_a_chair = tx.keeps_rule("only a chair opens or changes a debate", by_a_chair)
     proved require kept_by_a_chair
 
+    closed_is_final = debates.all_old_rows(before.debates, debate => debate.closing is none)
+      and points.all_changes(before.points, (key, _, _) => before.is_open(key.0))
+      and moves.all_changes(before.moves, (key, _, _) => before.is_open(key.0))
+    kept_closed = tx.keeps_rule("nothing changes once a debate is closed", closed_is_final)
+    proved require kept_closed
+
     by_its_author = points.all_changes(before.points, (key, old_point, new_point) => {
       before.has_seat(key.0, tx.user_id)
         and (old_point is none or old_point?.author.id == tx.user_id)
@@ -118,6 +127,10 @@ pub State is saved_state.Stored {
       tx.keeps_rule("each move is added to a history that's never rewritten", is_recorded)
     proved require kept_history
   }
+}
+
+fn State.is_open(self, debate_id: Str) -> Bool {
+  @debates.get(debate_id) is some(debate) and debate.closing is none
 }
 
 fn State.has_seat(self, debate_id: Str, user_id: Str) -> Bool {

@@ -23,6 +23,11 @@ fn point_by(author: Str, take targets: List<Int> = [], headline: Line = "Too ris
 
 fn withdrawn(point: SavedPoint) -> SavedPoint { SavedPoint { ..point, is_withdrawn: true } }
 
+fn closed(open: SavedDebate) -> SavedDebate {
+  remarks = Private<Prose>(open.proposal.owner, "")
+  SavedDebate { ..open, closing: SavedClosing { by: named("cy"), at: Moment.epoch(), remarks } }
+}
+
 const a_move = Move { number: 1, action: :withdrew, at: Moment.epoch() }
 
 // Ann has posted #1 and #2, and has withdrawn #2.
@@ -32,6 +37,8 @@ fn sample_state() -> State {
   sample.points.insert(("open", 1), point_by("ann"))
   sample.points.insert(("open", 2), withdrawn(point_by("ann")))
   sample.moves.insert(("open", 0), a_move)
+  sample.debates.insert("closed", closed(debate("closed")))
+  sample.points.insert(("closed", 1), point_by("ann"))
   sample
 }
 
@@ -94,4 +101,14 @@ test "each move is added to a history that's never rewritten" {
   expect broken_rule("bo", db => db.points.put(("open", 3), point_by("bo"))) == rule
   expect broken_rule("ann", db => db.moves.remove(("open", 0))) == rule
   expect broken_rule("ann", db => db.moves.put(("open", 0), Move { ..a_move, number: 2 })) == rule
+}
+
+test "nothing changes once a debate is closed" {
+  rule: Str = "nothing changes once a debate is closed"
+  expect broken_rule("cy", db => db.debates.put("open", closed(debate("open")))) == ""
+  expect broken_rule("cy", db => db.debates.put("closed", debate("closed"))) == rule
+  expect broken_rule("cy", db => db.debates.remove("closed")) == rule
+  expect broken_rule("ann", db => db.points.put(("closed", 2), point_by("ann"))) == rule
+  expect broken_rule("ann", db => db.points.put(("closed", 1), withdrawn(point_by("ann")))) == rule
+  expect broken_rule("ann", db => db.moves.put(("closed", 0), a_move)) == rule
 }
