@@ -1,14 +1,25 @@
 // What a chair does to a debate. Taking `Staff` refuses everyone else.
 import calls { Edit, Seen }
 import time
+import unicode
 import server/backend { Staff, Tx }
 import server/private_rows { Private }
 import ../share/debate { Progress }
 import ../share/person { Person }
 import ../share/proposal { Proposal, Prose }
 import ./access
+import ./account
 import ./debates
-import ./state { SavedClosing, SavedDebate, State }
+import ./state { database, SavedClosing, SavedDebate, State }
+
+// Everyone else who can sign in or has been invited to, by name.
+export query colleagues(chair: Staff) -> List<Person> {
+  database.members()
+    .list().items
+    .filter(member => not member.disabled and member.id != chair.id)
+    .map(member => Person { id: member.id, name: account.name_of(database.state(), member.id) })
+    .sorted_by(colleague => unicode.lower(colleague.name))
+}
 
 // Seats the chair and the people in `seats`, and returns the debate's id.
 export mutation open(

@@ -1,10 +1,12 @@
 // The page. Each screen is a view with an address. To add one, write it in a file of its own and
 // import that file here.
 import calls { CallError }
+import icons { Icon }
 import site
 import ./layout { Layout }
 import ./account_screen
 import ./debates_screen
+import ./new_debate_screen
 import ./people_screen
 import ./reset_screens
 import ./sign_in { SignInForm }
@@ -17,9 +19,24 @@ const config = site.Config {}
 view ErrorPage(error: CallError) at else in Layout {
   // If a session has just ended, the layout is already offering a sign-in.
   if error.kind is :signed_out and not Server.session_ended {
-    <SignInForm/>
+    <Welcome/>
   } else {
-    <h1>{error.message}</h1>
-    <a href="/">"Go to the debates"</a>
+    <main class="flow narrow">
+      <h1>{error.message}</h1>
+      <a href="/">"Go to the debates"</a>
+    </main>
   }
+}
+
+view Welcome() {
+  <main class="welcome">
+    <hgroup>
+      <Icon name={icons.scale}/>
+      <h1>"Objections Still Standing"</h1>
+      <p>
+        "Argue each proposal out in writing, see which objections survive their rebuttals, and spend the meeting on what's left."
+      </p>
+    </hgroup>
+    <SignInForm/>
+  </main>
 }

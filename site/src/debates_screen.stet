@@ -1,13 +1,31 @@
 // The first screen, which lists the debates that this person may see.
+import icons { Icon }
+import locale
+import ../../src/account
 import ../../src/debates
-import ./layout { Layout }
+import ./layout { Shell }
 
-view DebatesScreen() at "/" in Layout {
+view DebatesScreen() at "/" in Shell {
   live summaries = await Server.debates.list()
+  live is_chair = await Server.account.is_chair()
 
-  <h1>"Debates"</h1>
-  <button on.click={Server.sign_out("/")}>"Sign out"</button>
-  <ul class="list">
-    for summary in @summaries { <li>{summary.proposal.title}</li> }
-  </ul>
+  <title>"Debates"</title>
+  <main class="flow">
+    <header>
+      <h1>"Debates"</h1>
+      if @is_chair {
+        <a class="button primary" href="/new"><Icon name={icons.plus}/>"Open a debate"</a>
+      }
+    </header>
+    <ul class="list">
+      for summary in @summaries {
+        <li>
+          <div>
+            <a href="/debates/{summary.id}">{summary.proposal.title}</a>
+            <small>"Meets {locale.date(summary.meeting)}"</small>
+          </div>
+        </li>
+      }
+    </ul>
+  </main>
 }

@@ -1,0 +1,75 @@
+// Where a chair opens a debate. Anyone else is refused the list of people, and gets the error page.
+import editing { Draft }
+import router
+import time
+import ../../share/proposal { Proposal }
+import ../../src/chair
+import ./layout { Field, Shell }
+
+view NewDebateScreen() at "/new" in Shell {
+  live colleagues = await Server.chair.colleagues()
+  var draft = Draft<Proposal>.blank()
+  var left_out = List<Text>()
+
+  fn open(proposal: Proposal, meeting: time.Date) {
+    seats = @colleagues.map(person => copy person.id).filter(id => not @left_out.has(id))
+    id = await Server.chair.open(proposal, meeting, seats)
+    router.push("/debates/{id}")
+  }
+
+  <title>"Open a debate"</title>
+  <main class="flow narrow">
+    <hgroup>
+      <h1>"Open a debate"</h1>
+      <p>"Put a proposal to the committee, to argue over in writing before it meets."</p>
+    </hgroup>
+    <form class="card" edits={edit @draft} key={1} on.submit={await open(form)}>
+      <ProposalFields proposal={edit @draft}/>
+      <Field label="Meeting day" name="meeting" type="date" required/>
+      <fieldset class="seat-choices">
+        <legend>"Who has a seat, besides you"</legend>
+        for person in @colleagues {
+          <label>
+            <input
+              type="checkbox"
+              checked={not @left_out.has(person.id)}
+              on.change={
+                if checked {
+                  @left_out.retain(id => id != person.id)
+                } else {
+                  @left_out.push(person.id)
+                }
+              }
+            />
+            {person.name}
+          </label>
+        }
+        <p class="muted">
+          if @colleagues.is_empty() {
+            "Nobody else has an account yet. You can invite people, and seat them later."
+          } else {
+            "Leave out anyone with a conflict of interest. A member sees nothing without a seat."
+          }
+        </p>
+      </fieldset>
+      <footer>
+        <button type="button" on.click={router.push("/")}>"Cancel"</button>
+        <button class="primary">"Open the debate"</button>
+      </footer>
+    </form>
+  </main>
+}
+
+pub view ProposalFields(edit proposal: Draft<Proposal>) {
+  <Field label="Title" value={edit @proposal.title} placeholder="A second cold store" required/>
+  <Field label="Borrower" value={edit @proposal.borrower} placeholder="Harbor Foods" required/>
+  <Field
+    label="What's proposed"
+    value={edit @proposal.terms}
+    placeholder="Lend $2.4m over seven years, secured on the freehold"
+    required
+  />
+  <div>
+    <label>"The case for it" <textarea rows="5" value={edit @proposal.summary}></textarea></label>
+  </div>
+}
