@@ -5,6 +5,7 @@ import icons { Icon }
 import site
 import ./layout { Layout }
 import ./account_screen
+import ./debate/screen
 import ./debates_screen
 import ./new_debate_screen
 import ./people_screen

@@ -1,0 +1,46 @@
+// Small pieces that show a point or its status, the same way on every screen.
+import icons { Icon }
+import ../../../share/argument { Status }
+import ../../../share/debate { Debate }
+import ../../../share/point { name_of, proposal_number }
+
+// Each status has its own shape, so that nothing depends on telling colors apart.
+pub view StatusIcon(status: Status) {
+  match status {
+    :standing => <Icon name={icons.shield_check}/>
+    :defeated => <Icon name={icons.circle_x}/>
+    :undecided => <Icon name={icons.circle_dashed}/>
+    :withdrawn => <Icon name={icons.undo_2}/>
+  }
+}
+
+pub view StatusBadge(status: Status) {
+  <span class="badge label is-{status.name}"><StatusIcon status={status}/>{status.title}</span>
+}
+
+// A point in one line, which leads to it in the diagram.
+pub view PointLink(debate: Debate, number: Int) {
+  live point = debate.argument.points[number]
+  live status = debate.argument.statuses[number]
+
+  <a class="point-link is-{@status.name}" href="/debates/{debate.id}?point={number}">
+    <span class="mark" role="img" aria-label={@status.title}><StatusIcon status={@status}/></span>
+    <span class="words">
+      <b>{title_of(number)}</b>
+      " {@point.wording.headline}"
+      if number != proposal_number { <small>" {@point.author.name}"</small> }
+    </span>
+  </a>
+}
+
+// What to call a point at the start of a line.
+pub fn title_of(number: Int) -> Text {
+  if number == proposal_number { "The proposal" } else { name_of(number) }
+}
+
+// Gives a list such as "#2, #5 and #9".
+pub fn names_of(numbers: [Int]) -> Text {
+  names = numbers.map(name_of)
+  if names.size < 2 { return names.join("") }
+  "{names[..names.size - 1].join(", ")} and {names[names.size - 1]}"
+}

@@ -1,0 +1,37 @@
+// A debate with every kind of position in it, which the scenes read back from the page.
+//
+//   #1 objects, falls to #4, which falls to #6. So #1 stands again.
+//   #2 objects, and is defeated by #5.
+//   #3 objects, and it and #7 attack each other. #8 is attacked by #7, so all three are undecided.
+//   #9 objected, and was withdrawn.
+//   #10 objects, and nobody has answered it.
+import server/scenarios { TestClient, wait }
+import ../../share/point { Wording }
+import ../../share/proposal { Line, Prose }
+import ../committee { Committee, open_debate }
+import ../people { invited }
+import ../points
+
+pub fn cold_store() -> Committee {
+  (chair, (ann, ann_id), (bo, bo_id)) = (invited("Mei Tanaka", :chair).0, invited("Ann Okafor"), invited("Bo Lindqvist"))
+  id = open_debate(chair, [ann_id, bo_id, invited("Cy Romero").1])
+  say(ann, id, [0], "Cash flow won't cover the repayments", "Cover falls to 1.05x in year two.")
+  say(ann, id, [0], "The valuation is three years old")
+  say(bo, id, [0], "One customer is 60% of sales")
+  say(bo, id, [1], "The new contract adds $400k a year", "That lifts cover to 1.4x.")
+  say(chair, id, [2], "It was revalued in January at $3.9m")
+  say(ann, id, [4], "That contract hasn't been signed", "We've only seen a letter of intent.")
+  say(ann, id, [3], "That customer is tied in until 2032")
+  say(chair, id, [], "We should ask for a second guarantor")
+  say(bo, id, [0], "The finance director is leaving")
+  say(bo, id, [0], "Energy costs aren't hedged")
+  bo.send(Server.points.attack(id, 3, 7))
+  ann.send(Server.points.attack(id, 7, 8))
+  bo.send(Server.points.withdraw(id, 9))
+  Committee { id, chair, ann, bo }
+}
+
+fn say(by: TestClient, id: Str, targets: List<Int>, headline: Line, detail: Prose = "") {
+  wait(10m)
+  _ = by.send(Server.points.post(id, Wording { headline, detail }, targets))
+}
