@@ -3,6 +3,7 @@ import time
 import ./argument { Argument }
 import ./history { Move }
 import ./person { Person }
+import ./point { proposal_number }
 import ./proposal { Proposal }
 
 pub data Closing { by: Person, at: Moment, remarks: Text }
@@ -22,4 +23,14 @@ pub data Debate {
   reader_id: Text,
   may_post: Bool,
   may_chair: Bool,
+}
+
+// The chair who opened a debate is named on its proposal, but that isn't a point of theirs.
+pub fn Debate.is_mine(self, number: Int) -> Bool {
+  number != proposal_number and @argument.points[number].author.id == @reader_id
+}
+
+// Whether to offer the reader the buttons that change this point. The server checks for itself.
+pub fn Debate.may_change(self, number: Int) -> Bool {
+  @may_post and @is_mine(number) and not @argument.points[number].is_withdrawn
 }

@@ -1,7 +1,7 @@
 // The moves that brought a debate to where it is, and the difference that a move makes.
 import json { Json }
 import ./argument { Argument, Status }
-import ./point { Point }
+import ./point { Point, proposal_number }
 
 pub type Action =
   | posted(targets: List<Int>)
@@ -18,7 +18,7 @@ pub Action is Json
 
 // The argument as it was after `moves`. `points` are the debate's points as they are now.
 pub fn replay(points: [Point], moves: [Move]) -> Argument {
-  var earlier: List<Point> = [copy points[0]]
+  var earlier: List<Point> = [copy points[proposal_number]]
   for move in moves {
     if move.action is :posted(_) {
       earlier.push(Point { ..points[move.number], is_withdrawn: false })
@@ -52,4 +52,18 @@ pub fn effects(before: Argument, after: Argument) -> List<Effect> {
   }
 
   found
+}
+
+// What would change if the author of point `number` did this with it.
+pub fn effects_of(argument: Argument, number: Int, action: Action) -> List<Effect> {
+  var points = copy argument.points
+  apply(edit points[number], action)
+  effects(argument, Argument(points))
+}
+
+// What would change if a new point attacked `targets`. Its words and its author don't matter.
+pub fn effects_of_posting(argument: Argument, targets: [Int]) -> List<Effect> {
+  var points = copy argument.points
+  points.push(Point { ..points[proposal_number], number: points.size, targets })
+  effects(argument, Argument(points))
 }

@@ -44,15 +44,26 @@ main.debate { max-width: 90rem; gap: 1.25rem }
 .point > header .badge { margin-inline-start: auto }
 .point h3 { font: 600 1.25rem/1.25 var(--font-heading); overflow-wrap: anywhere }
 .point.is-withdrawn h3 { text-decoration: line-through; color: var(--muted-foreground) }
-.point h4 { margin-top: .25rem; font: 600 .75rem var(--font-sans); letter-spacing: .04em; text-transform: uppercase; color: var(--muted-foreground) }
+.point h4, .preview h4 { margin: .25rem 0 0; font: 600 .75rem var(--font-sans); letter-spacing: .04em; text-transform: uppercase; color: var(--muted-foreground) }
 .reason { font-size: .875rem; font-weight: 500; color: var(--tone) }
 
-.links { display: grid; gap: .25rem; margin: 0; padding: 0; list-style: none }
+.links { display: grid; grid-template-columns: minmax(0, 1fr); gap: .25rem; margin: 0; padding: 0; list-style: none }
 .links > li { display: flex; align-items: center; gap: .5rem; margin: 0 }
 .point-link { display: flex; flex: 1; gap: .5rem; min-width: 0; font-size: .9375rem; color: inherit; text-decoration: none; overflow-wrap: anywhere }
 .point-link:hover .words { text-decoration: underline }
 .point-link .mark { margin-top: .2em; align-self: start }
 .point-link small { margin-inline-start: .25rem; white-space: nowrap; color: var(--muted-foreground) }
+
+.point > footer { margin-top: .25rem }
+
+/* Making a move */
+.wide-dialog { width: 38rem; overflow-wrap: anywhere }
+.wide-dialog footer > small { flex: 1 1 12rem; align-self: center }
+.field { display: grid; gap: .375rem }
+.preview { display: grid; gap: .375rem; padding: .5rem .875rem .75rem; border-radius: var(--radius); background: var(--muted) }
+.preview p { margin: 0 }
+.preview li > span { flex: none; font-weight: 500 }
+.preview small { overflow: hidden; white-space: nowrap; text-overflow: ellipsis; color: var(--muted-foreground) }
 
 /* Signing in */
 .welcome { display: grid; gap: 3rem; align-items: center; max-width: 58rem; min-height: 100dvh; margin-inline: auto; padding: 2rem 1.25rem; align-content: center }

@@ -13,7 +13,8 @@ import ../people { invited }
 import ../points
 
 pub fn cold_store() -> Committee {
-  (chair, (ann, ann_id), (bo, bo_id)) = (invited("Mei Tanaka", :chair).0, invited("Ann Okafor"), invited("Bo Lindqvist"))
+  (chair, (ann, ann_id), (bo, bo_id)) =
+    (invited("Mei Tanaka", :chair).0, invited("Ann Okafor"), invited("Bo Lindqvist"))
   id = open_debate(chair, [ann_id, bo_id, invited("Cy Romero").1])
   say(ann, id, [0], "Cash flow won't cover the repayments", "Cover falls to 1.05x in year two.")
   say(ann, id, [0], "The valuation is three years old")

@@ -1,8 +1,9 @@
 // Small pieces that show a point or its status, the same way on every screen.
 import icons { Icon }
+import text_search
 import ../../../share/argument { Status }
 import ../../../share/debate { Debate }
-import ../../../share/point { name_of, proposal_number }
+import ../../../share/point { Point, name_of, proposal_number }
 
 // Each status has its own shape, so that nothing depends on telling colors apart.
 pub view StatusIcon(status: Status) {
@@ -43,4 +44,11 @@ pub fn names_of(numbers: [Int]) -> Text {
   names = numbers.map(name_of)
   if names.size < 2 { return names.join("") }
   "{names[..names.size - 1].join(", ")} and {names[names.size - 1]}"
+}
+
+// Whether a search finds this point.
+pub fn matches(point: Point, search: Str) -> Bool {
+  text =
+    "{title_of(point.number)} {point.author.name} {point.wording.headline} {point.wording.detail}"
+  text_search.contains(text, search.trim())
 }

@@ -3,6 +3,7 @@ import widgets/relative_time { RelativeTime }
 import ../../../share/argument { Argument }
 import ../../../share/debate { Debate }
 import ./parts { PointLink, StatusBadge, names_of, title_of }
+import ./point_actions { DropAttackButton, PointActions }
 
 pub view PointCard(debate: Debate, number: Int) {
   live point = debate.argument.points[number]
@@ -21,10 +22,17 @@ pub view PointCard(debate: Debate, number: Int) {
     if not @point.wording.detail.is_blank() { <p class="prose">{@point.wording.detail}</p> }
     <p class="reason">{reason_for(debate.argument, number)}</p>
     if not @point.targets.is_empty() {
-      <h4>if @point.is_withdrawn { "Used to attack" } else { "Attacks" }</h4>
+      <h4>
+        if @point.is_withdrawn { "Used to attack" } else { "Attacks" }
+      </h4>
       <ul class="links targets">
         for target in @point.targets key target {
-          <li><PointLink debate={debate} number={target}/></li>
+          <li>
+            <PointLink debate={debate} number={target}/>
+            if debate.may_change(number) {
+              <DropAttackButton debate={debate} number={number} target={target}/>
+            }
+          </li>
         }
       </ul>
     }
@@ -36,6 +44,7 @@ pub view PointCard(debate: Debate, number: Int) {
         }
       </ul>
     }
+    <PointActions debate={debate} number={number}/>
   </article>
 }
 

@@ -1,8 +1,7 @@
 // Every point in the order that it arrived, for reading the debate through.
-import text_search
 import ../../../share/argument { Status }
 import ../../../share/debate { Debate }
-import ../../../share/point { Point }
+import ./parts { matches }
 import ./point_card { PointCard }
 
 pub view PointList(debate: Debate) {
@@ -23,14 +22,15 @@ pub view PointList(debate: Debate) {
           </button>
         }
       </div>
-      <input class="search" type="search" aria-label="Search" placeholder="Search" value={edit @search}/>
+      <input
+        class="search"
+        type="search"
+        aria-label="Search"
+        placeholder="Search"
+        value={edit @search}
+      />
     </div>
     for point in @shown { <PointCard debate={debate} number={point.number}/> }
     if @shown.is_empty() { <p class="empty">"No point matches that."</p> }
   </div>
-}
-
-fn matches(point: Point, search: Str) -> Bool {
-  text = "#{point.number} {point.author.name} {point.wording.headline} {point.wording.detail}"
-  text_search.contains(text, search.trim())
 }

@@ -1,10 +1,13 @@
 // One debate. Everything on it is drawn from a single query, so its parts always agree.
+import icons { Icon }
 import locale
 import ../../../share/argument { Status }
 import ../../../share/debate { Debate }
+import ../../../share/point { proposal_number }
 import ../../../share/tally { Tally }
 import ../../../src/debates
 import ../layout { Shell }
+import ./composer
 import ./parts { StatusIcon }
 import ./point_list { PointList }
 
@@ -18,9 +21,15 @@ view DebateScreen(id: Text) at "/debates/{id}" in Shell {
         <h1>{@debate.proposal.title}</h1>
         <p>"{@debate.proposal.borrower} · Meeting on {locale.date(@debate.meeting)}"</p>
       </hgroup>
+      if @debate.may_post {
+        <button class="primary" on.click={composer.start(id, [proposal_number])}>
+          <Icon name={icons.plus}/>"Raise an objection"
+        </button>
+      }
     </header>
     <Verdict debate={@debate}/>
     <PointList debate={@debate}/>
+    <composer.Composer debate={@debate}/>
   </main>
 }
 

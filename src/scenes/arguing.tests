@@ -1,0 +1,108 @@
+// Making moves, through the page.
+import test_tabs { BrowserTab, css, role }
+import server/scenarios { wait }
+import ../committee { Committee, post }
+import ../main { play }
+import ../points
+import ./cold_store { cold_store }
+
+with scenarios, test_tabs
+
+fn preview(tab: BrowserTab) -> List<Text> { tab.texts(css(".preview li > span:not(.mark)")) }
+
+test "a member raises an objection, and is told if it has no words" {
+  play(() => {
+    it = Committee()
+    tab = it.ann.open_tab("/debates/{it.id}?tab=points")
+    tab.click("Raise an objection")
+    expect preview(tab) == ["The proposal would be defeated"]
+    tab.type("Your point, in one line", " ")
+    tab.type("Reasons and evidence", "Cover falls to 1.05x.")
+    tab.click("Post")
+    expect tab.is_visible("Write one line, of up to 140 characters.")
+    tab.type("Your point, in one line", "Cash flow is thin")
+    tab.click("Post")
+    expect tab.is_visible("1 objection still standing") and tab.is_visible("Cover falls to 1.05x.")
+
+    tab.click("Raise an objection")
+    expect tab.value("Your point, in one line") == ""
+  })
+}
+
+test "a rebuttal of two points does just what its preview said" {
+  play(() => {
+    it = cold_store()
+    tab = it.chair.open_tab("/debates/{it.id}?tab=points")
+    tab.click("Rebut #6")
+    expect preview(tab) == ["#1 would be defeated", "#4 would be standing", "#6 would be defeated"]
+    tab.type("What it attacks", "energy")
+    tab.click(role(:option, "#10: Energy costs aren't hedged"))
+    expect preview(tab) == [
+      "The proposal would be undecided",
+      "#1 would be defeated",
+      "#4 would be standing",
+      "#6 would be defeated",
+      "#10 would be defeated",
+    ]
+    tab.type("Your point, in one line", "Both contracts were signed today")
+    tab.click("Post")
+    expect it.letters() == "uddussduuwds"
+  })
+}
+
+test "an author answers back, drops an attack, and withdraws" {
+  play(() => {
+    it = Committee()
+    _ = post(it.ann, it.id, "Cash flow is thin", [0])
+    _ = post(it.bo, it.id, "A new contract covers it", [1])
+    tab = it.ann.open_tab("/debates/{it.id}?tab=points")
+    expect not tab.is_visible("Withdraw #2") and not tab.is_visible("Stop #2 attacking #1")
+
+    tab.click("Add an attack by #1")
+    tab.type("Point to attack", "c")
+    expect tab.texts(role(:option)) == ["#2: A new contract covers it"]
+    tab.press("enter")
+    expect preview(tab).size == 3
+    tab.click("Attack it")
+    expect it.letters() == "uuu"
+
+    tab.click("Stop #1 attacking the proposal")
+    expect it.letters() == "suu"
+
+    tab.click("Withdraw #1")
+    expect preview(tab) == ["#2 would be standing"]
+    tab.click("Keep it")
+    expect it.letters() == "suu"
+    tab.click("Withdraw #1")
+    tab.click("Withdraw it")
+    expect it.letters() == "sws" and not tab.is_visible("Withdraw #1")
+  })
+}
+
+test "a point is posted once, whatever the network does" {
+  play(() => {
+    it = Committee()
+    tab = it.ann.open_tab("/debates/{it.id}")
+    tab.click("Raise an objection")
+    tab.type("Your point, in one line", "Cash flow is thin")
+    tab.set_network(each(:lost_request(1), :lost_reply(1), :repeat(5s)))
+    tab.click("Post")
+    wait(45s)
+    expect it.letters() == "ds" and not tab.is_visible("Post")
+  })
+}
+
+test "someone who's rebutting a point that gets withdrawn is told, and keeps their words" {
+  play(() => {
+    it = Committee()
+    _ = post(it.ann, it.id, "Cash flow is thin", [0])
+    tab = it.bo.open_tab("/debates/{it.id}?tab=points")
+    tab.click("Rebut #1")
+    tab.type("Your point, in one line", "A new contract covers it")
+    it.ann.send(Server.points.withdraw(it.id, 1))
+    wait(15s)
+    tab.click("Post")
+    expect tab.is_visible("#1 has been withdrawn, so there's no need to attack it.")
+    expect tab.value("Your point, in one line") == "A new contract covers it"
+  })
+}
