@@ -37,6 +37,7 @@ view PointForm(debate: Debate, first_targets: List<Int>, on.close) {
     await on.close()
   }
 
+  // allow(unchecked-edit): This only adds a point, and replaces nothing.
   <form on.submit={await post(form)}>
     <h2>{heading(first_targets)}</h2>
     <Field label="Your point, in one line" name="headline" required autofocus autocomplete="off"/>
