@@ -5,6 +5,8 @@
 
 :root { --font-heading: "Iowan Old Style", Charter, "Palatino Linotype", Georgia, "Times New Roman", serif }
 
+.shell > header { padding-inline: max(1rem, 50vw - 42.5rem) }
+@media (min-width: 48rem) { .shell > header { padding-inline: max(2.5rem, 50vw - 42.5rem) } }
 .brand { font-family: var(--font-heading) }
 .account-link { display: flex; align-items: center; gap: .5rem; color: inherit; text-decoration: none }
 .seat-choices { display: grid; grid-template-columns: repeat(auto-fill, minmax(11rem, 1fr)); gap: .5rem }
@@ -12,11 +14,10 @@
 textarea { min-height: 6rem }
 
 /* Each status sets a color for text and lines, and a paler one to go behind them. */
-.is-standing { --tone: light-dark(#17694a, #6fd3a6) }
-.is-defeated { --tone: light-dark(#a8372d, #f19a8f) }
-.is-undecided { --tone: light-dark(#8a5a00, #ecc063) }
-.is-withdrawn { --tone: var(--muted-foreground) }
-.is-standing, .is-defeated, .is-undecided, .is-withdrawn { --wash: color-mix(in oklab, var(--tone) 9%, var(--card)) }
+.is-standing { --tone: light-dark(#17694a, #6fd3a6); --wash: light-dark(#e6f4ec, #152a22) }
+.is-defeated { --tone: light-dark(#a8372d, #f19a8f); --wash: light-dark(#fbecea, #301b19) }
+.is-undecided { --tone: light-dark(#855800, #ecc063); --wash: light-dark(#fdf4d7, #2d2510) }
+.is-withdrawn { --tone: var(--muted-foreground); --wash: var(--muted) }
 .badge.label { color: var(--tone); background: var(--wash); border-color: transparent }
 .mark { display: inline-flex; flex: none; color: var(--tone) }
 
@@ -55,6 +56,37 @@ main.debate { max-width: 90rem; gap: 1.25rem }
 .point-link small { margin-inline-start: .25rem; white-space: nowrap; color: var(--muted-foreground) }
 
 .point > footer { margin-top: .25rem }
+
+/* The diagram */
+.explorer { display: grid; grid-template-columns: minmax(0, 1fr); gap: 1rem; align-items: start }
+@media (min-width: 60rem) {
+  .explorer { grid-template-columns: minmax(0, 1fr) 22rem }
+  .explorer > .point { position: sticky; top: 4.5rem; max-height: calc(100dvh - 5.5rem); overflow-y: auto }
+}
+.diagram { margin: 0; overflow: hidden; border: 1px solid var(--border); border-radius: var(--radius); background: var(--card) }
+.diagram .picture { display: block; width: 100%; height: auto }
+.diagram foreignObject { overflow: visible }
+.diagram figcaption { display: flex; flex-wrap: wrap; gap: .25rem 1rem; margin: 0; padding: .5rem 1rem; border-top: 1px solid var(--border); font-size: .8125rem; color: var(--muted-foreground) }
+.diagram figcaption > span { display: inline-flex; align-items: center; gap: .25rem }
+
+.node { display: flex; flex-direction: column; align-items: stretch; justify-content: start; gap: 2px; width: 100%; height: 100%; padding: 6px 10px; overflow: hidden; border: 1.5px solid var(--tone); border-radius: 8px; background: var(--wash); text-align: start; white-space: normal; cursor: pointer }
+.node.is-defeated { border-color: color-mix(in oklab, var(--tone) 45%, var(--card)) }
+.node.is-undecided { border-style: dashed }
+.node.is-withdrawn { border-style: dotted; background: var(--card); color: var(--muted-foreground) }
+.node.is-withdrawn .headline { text-decoration: line-through }
+.node:hover { box-shadow: 0 0 0 2px color-mix(in oklab, var(--tone) 30%, transparent) }
+.node[aria-pressed=true] { box-shadow: 0 0 0 2px var(--card), 0 0 0 4px var(--primary-text) }
+.node .byline { display: flex; align-items: center; gap: 4px; font-size: 12px; line-height: 16px; white-space: nowrap; color: var(--muted-foreground) }
+.node .byline b { color: var(--tone) }
+.node .byline > :last-child { overflow: hidden; text-overflow: ellipsis }
+.node .headline { display: -webkit-box; overflow: hidden; -webkit-box-orient: vertical; -webkit-line-clamp: 3; font-size: 14.5px; font-weight: 500; line-height: 18px; overflow-wrap: anywhere }
+
+.arrow .line { fill: none; stroke: var(--tone); stroke-width: 1.5 }
+.arrow .head { fill: var(--tone) }
+.arrow.is-standing .line, .arrow.selected .line { stroke-width: 2.25 }
+.arrow.is-undecided .line { stroke-dasharray: 6 3 }
+.arrow.is-withdrawn .line { stroke-dasharray: 2 4 }
+.arrow.is-defeated, .arrow.is-withdrawn { opacity: .5 }
 
 /* Making a move */
 .wide-dialog { width: 38rem; overflow-wrap: anywhere }

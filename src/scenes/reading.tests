@@ -38,7 +38,7 @@ test "the verdict follows other people's moves" {
 test "each point gives the reason for its label, and the list can be narrowed" {
   play(() => {
     it = cold_store()
-    tab = it.ann.open_tab("/debates/{it.id}")
+    tab = it.ann.open_tab("/debates/{it.id}?tab=points")
     expect tab.texts(css(".reason")) == [
       "It falls to #1 and #10.",
       "It stands, since everything that attacks it is defeated.",
@@ -61,5 +61,58 @@ test "each point gives the reason for its label, and the list can be narrowed" {
     expect tab.texts(css(".point > header b")) == ["#4"]
     tab.type("Search", "weather")
     expect tab.is_visible("No point matches that.")
+  })
+}
+
+test "the diagram has a card for each point, and an arrow for each attack" {
+  play(() => {
+    it = cold_store()
+    tab = it.ann.open_tab("/debates/{it.id}")
+    expect tab.texts(css(".node.is-standing b")) == ["#1", "#5", "#6", "#10"]
+    expect tab.texts(css(".node.is-defeated b")) == ["The proposal", "#2", "#4"]
+    expect tab.texts(css(".node.is-undecided b")) == ["#3", "#7", "#8"]
+    expect tab.texts(css(".node.is-withdrawn b")) == ["#9"]
+
+    arrows: [(Str, Str)] = [
+      ("#1 attacks the proposal", "standing"),
+      ("#2 attacks the proposal", "defeated"),
+      ("#3 attacks the proposal", "undecided"),
+      ("#3 attacks #7", "undecided"),
+      ("#4 attacks #1", "defeated"),
+      ("#5 attacks #2", "standing"),
+      ("#6 attacks #4", "standing"),
+      ("#7 attacks #3", "undecided"),
+      ("#7 attacks #8", "undecided"),
+      ("#9 used to attack the proposal", "withdrawn"),
+      ("#10 attacks the proposal", "standing"),
+    ]
+    expect tab.count(css(".arrow")) == arrows.size
+    for (name, status) in arrows {
+      expect tab.count(css(".arrow.is-{status}[aria-label='{name}']")) == 1
+    }
+  })
+}
+
+test "a card or a link selects its point, and a number that isn't there selects the proposal" {
+  play(() => {
+    it = cold_store()
+    tab = it.ann.open_tab("/debates/{it.id}?point=99")
+    expect tab.texts(css(".point > header b")) == ["The proposal"]
+    tab.click("#4, defeated: The new contract adds $400k a year")
+    expect tab.is_visible("That lifts cover to 1.4x.") and tab.address().ends_with("?point=4")
+    tab.click(css(".attackers a"))
+    expect tab.texts(css(".node[aria-pressed=true] b")) == ["#6"]
+  })
+}
+
+test "in a real browser, the frame that pans the diagram lets a click through to a card" {
+  test_tabs.browser_only()
+  play(() => {
+    it = cold_store()
+    tab = it.ann.open_tab("/debates/{it.id}")
+    tab.point_at("#5, standing: It was revalued in January at $3.9m", 20.0, 20.0)
+    tab.pointer_down()
+    tab.pointer_up()
+    expect tab.texts(css(".point > header b")) == ["#5"]
   })
 }

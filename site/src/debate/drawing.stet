@@ -5,12 +5,12 @@
 // passes behind a card.
 import ../../../share/point { Point, proposal_number }
 
-pub const card_width = 200
-pub const card_height = 84
+pub const card_width = 180
+pub const card_height = 88
 pub const head_length = 9
 
-const column_gap = 60
-const row_gap = 20
+const column_gap = 54
+const row_gap = 18
 const margin = 20
 
 pub data Spot { x: Int, y: Int }

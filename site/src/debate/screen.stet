@@ -1,6 +1,7 @@
 // One debate. Everything on it is drawn from a single query, so its parts always agree.
 import icons { Icon }
 import locale
+import widgets/tabs
 import ../../../share/argument { Status }
 import ../../../share/debate { Debate }
 import ../../../share/point { proposal_number }
@@ -8,10 +9,22 @@ import ../../../share/tally { Tally }
 import ../../../src/debates
 import ../layout { Shell }
 import ./composer
+import ./diagram { Diagram }
 import ./parts { StatusIcon }
+import ./point_card { PointCard }
 import ./point_list { PointList }
 
-view DebateScreen(id: Text) at "/debates/{id}" in Shell {
+table Tab | title: Str {
+  diagram | "Diagram"
+  points  | "All points"
+}
+
+// `point` is the one that's selected in the diagram. It's in the address, so it can be linked to.
+view DebateScreen(
+  id: Text,
+  edit tab: Tab = :diagram,
+  edit point: Int = proposal_number,
+) at "/debates/{id}" in Shell {
   live debate = await Server.debates.get(id)
 
   <title>{@debate.proposal.title}</title>
@@ -28,9 +41,33 @@ view DebateScreen(id: Text) at "/debates/{id}" in Shell {
       }
     </header>
     <Verdict debate={@debate}/>
-    <PointList debate={@debate}/>
+    <tabs.Tabs
+      id="views"
+      aria-label="Views"
+      items={Tab.all}
+      selected={@tab}
+      on.select={@tab = value}
+    >
+      view label(item) { {item.title} }
+    </tabs.Tabs>
+    <tabs.Panel id="views">
+      match @tab {
+        :diagram => <Explorer debate={@debate} selected={@point} on.select={@point = value}/>
+        :points => <PointList debate={@debate}/>
+      }
+    </tabs.Panel>
     <composer.Composer debate={@debate}/>
   </main>
+}
+
+// The diagram, with the selected point beside it.
+view Explorer(debate: Debate, selected: Int, on.select: Int) {
+  live number = if 0 <= selected < debate.argument.points.size { selected } else { proposal_number }
+
+  <div class="explorer">
+    <Diagram argument={debate.argument} selected={@number} on.select={on.select(value)}/>
+    <PointCard key={@number} debate={debate} number={@number}/>
+  </div>
 }
 
 view Verdict(debate: Debate) {

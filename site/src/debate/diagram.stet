@@ -1,0 +1,89 @@
+// The argument as a picture. drawing.stet decides where everything goes.
+import extra/zoomable { Zoomable }
+import ../../../share/argument { Argument, Status }
+import ../../../share/point { name_of }
+import ./drawing { Arrow, Spot, card_height, card_width }
+import ./parts { StatusIcon, title_of }
+
+// The picture is scaled to its frame, so a small argument is padded to keep its cards their size.
+const least_width = 780
+const least_height = 340
+
+pub view Diagram(argument: Argument, selected: Int, on.select: Int) {
+  live picture = drawing.draw(argument.points)
+  live width = max(@picture.width, least_width)
+
+  <figure class="diagram">
+    <Zoomable label="Diagram of the argument" most={F64(@width) / 240.0}>
+      <svg class="picture" viewBox="0 0 {@width} {max(@picture.height, least_height)}">
+        for arrow in @picture.arrows key (arrow.attacker, arrow.target) {
+          <AttackArrow argument={argument} arrow={arrow} selected={selected}/>
+        }
+        for number, corner in @picture.cards key number {
+          <Card
+            argument={argument}
+            number={number}
+            corner={corner}
+            is_selected={number == selected}
+            on.select={on.select(number)}
+          />
+        }
+      </svg>
+    </Zoomable>
+    <Legend/>
+  </figure>
+}
+
+// An arrow has its attacker's color, since that's what decides whether it does any harm.
+view AttackArrow(argument: Argument, arrow: Arrow, selected: Int) {
+  live is_void = argument.points[arrow.target].is_withdrawn
+  live status = if @is_void { Status.withdrawn } else { argument.statuses[arrow.attacker] }
+  live verb: Str = if argument.points[arrow.attacker].is_withdrawn {
+    "used to attack"
+  } else {
+    "attacks"
+  }
+
+  <g
+    class="arrow is-{@status.name}"
+    class.selected={selected == arrow.attacker or selected == arrow.target}
+    role="img"
+    aria-label="#{arrow.attacker} {@verb} {name_of(arrow.target)}"
+  >
+    <path class="line" d={arrow.line()}/>
+    <path class="head" d={arrow.head()}/>
+  </g>
+}
+
+view Card(argument: Argument, number: Int, corner: Spot, is_selected: Bool, on.select) {
+  live point = argument.points[number]
+  live status = argument.statuses[number]
+
+  <foreignObject x={corner.x} y={corner.y} width={card_width} height={card_height}>
+    <button
+      class="plain node is-{@status.name}"
+      aria-label="{title_of(number)}, {@status.name}: {@point.wording.headline}"
+      aria-pressed={is_selected}
+      title={@point.wording.headline}
+      on.click={on.select()}
+    >
+      <span class="byline">
+        <span class="mark"><StatusIcon status={@status}/></span>
+        <b>{title_of(number)}</b>
+        <span>{@point.author.name}</span>
+      </span>
+      <span class="headline">{@point.wording.headline}</span>
+    </button>
+  </foreignObject>
+}
+
+view Legend() {
+  <figcaption>
+    for status in Status.all key status {
+      <span class="is-{status.name}">
+        <span class="mark"><StatusIcon status={status}/></span>{status.title}
+      </span>
+    }
+    <span class="end">"An arrow runs from a point to what it attacks."</span>
+  </figcaption>
+}
