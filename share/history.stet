@@ -61,9 +61,13 @@ pub fn effects_of(argument: Argument, number: Int, action: Action) -> List<Effec
   effects(argument, Argument(points))
 }
 
-// What would change if a new point attacked `targets`. Its words and its author don't matter.
 pub fn effects_of_posting(argument: Argument, targets: [Int]) -> List<Effect> {
+  effects(argument, after_posting(argument, targets))
+}
+
+// The argument with a new point that attacks `targets`. Its words and its author don't matter.
+pub fn after_posting(argument: Argument, targets: [Int]) -> Argument {
   var points = copy argument.points
   points.push(Point { ..points[proposal_number], number: points.size, targets })
-  effects(argument, Argument(points))
+  Argument(points)
 }

@@ -88,6 +88,15 @@ main.debate { max-width: 90rem; gap: 1.25rem }
 .arrow.is-withdrawn .line { stroke-dasharray: 2 4 }
 .arrow.is-defeated, .arrow.is-withdrawn { opacity: .5 }
 
+/* Your points */
+[role=tab] .badge { margin-inline-start: .375rem }
+.reading h2 { margin: 0; font: 600 1.25rem/1.3 var(--font-heading) }
+.reading > section { display: grid; grid-template-columns: minmax(0, 1fr); gap: .75rem; margin-top: .5rem }
+.reading hgroup p { margin: .125rem 0 0 }
+.blockers > li { flex-wrap: wrap; padding: .5rem .75rem; border-radius: var(--radius); background: var(--muted) }
+.blockers .point-link { flex-basis: 14rem }
+.blockers .prose { flex-basis: 100%; margin: 0; padding-inline-start: 1.5rem; color: var(--muted-foreground) }
+
 /* Making a move */
 .wide-dialog { width: 38rem; overflow-wrap: anywhere }
 .wide-dialog footer > small { flex: 1 1 12rem; align-self: center }

@@ -34,6 +34,12 @@ pub view PointLink(debate: Debate, number: Int) {
   </a>
 }
 
+pub view PointLinks(debate: Debate, numbers: [Int], ...ul) {
+  <ul class="links" ...>
+    for number in numbers key number { <li><PointLink debate={debate} number={number}/></li> }
+  </ul>
+}
+
 // What to call a point at the start of a line.
 pub fn title_of(number: Int) -> Text {
   if number == proposal_number { "The proposal" } else { name_of(number) }

@@ -2,7 +2,7 @@
 import widgets/relative_time { RelativeTime }
 import ../../../share/argument { Argument }
 import ../../../share/debate { Debate }
-import ./parts { PointLink, StatusBadge, names_of, title_of }
+import ./parts { PointLink, PointLinks, StatusBadge, names_of, title_of }
 import ./point_actions { DropAttackButton, PointActions }
 
 pub view PointCard(debate: Debate, number: Int) {
@@ -38,11 +38,7 @@ pub view PointCard(debate: Debate, number: Int) {
     }
     if not @attackers.is_empty() {
       <h4>"Attacked by"</h4>
-      <ul class="links attackers">
-        for attacker in @attackers key attacker {
-          <li><PointLink debate={debate} number={attacker}/></li>
-        }
-      </ul>
+      <PointLinks class="attackers" debate={debate} numbers={@attackers}/>
     }
     <PointActions debate={debate} number={number}/>
   </article>

@@ -5,6 +5,7 @@ import widgets/tabs
 import ../../../share/argument { Status }
 import ../../../share/debate { Debate }
 import ../../../share/point { proposal_number }
+import ../../../share/setbacks
 import ../../../share/tally { Tally }
 import ../../../src/debates
 import ../layout { Shell }
@@ -13,9 +14,11 @@ import ./diagram { Diagram }
 import ./parts { StatusIcon }
 import ./point_card { PointCard }
 import ./point_list { PointList }
+import ./your_points { YourPoints }
 
 table Tab | title: Str {
   diagram | "Diagram"
+  yours   | "Your points"
   points  | "All points"
 }
 
@@ -26,6 +29,7 @@ view DebateScreen(
   edit point: Int = proposal_number,
 ) at "/debates/{id}" in Shell {
   live debate = await Server.debates.get(id)
+  live setback_count = setbacks.count_of(@debate.argument, @debate.reader_id)
 
   <title>{@debate.proposal.title}</title>
   <main class="flow debate">
@@ -48,11 +52,17 @@ view DebateScreen(
       selected={@tab}
       on.select={@tab = value}
     >
-      view label(item) { {item.title} }
+      view label(item) {
+        {item.title}
+        if item is :yours and @setback_count > 0 {
+          <span class="badge danger">"{@setback_count}"</span>
+        }
+      }
     </tabs.Tabs>
     <tabs.Panel id="views">
       match @tab {
         :diagram => <Explorer debate={@debate} selected={@point} on.select={@point = value}/>
+        :yours => <YourPoints debate={@debate}/>
         :points => <PointList debate={@debate}/>
       }
     </tabs.Panel>

@@ -1,0 +1,69 @@
+// Which of the reader's points have fallen and to what, with a way to answer each attacker.
+import ../../../share/debate { Debate }
+import ../../../share/setbacks { Setback }
+import ./parts { PointLink, PointLinks, StatusBadge }
+import ./point_actions { PointActions, RebutButton }
+
+pub view YourPoints(debate: Debate) {
+  live own = setbacks.points_by(debate.argument, debate.reader_id)
+  live troubled = setbacks.setbacks_of(debate.argument, debate.reader_id)
+  live standing = @own.filter(number => debate.argument.statuses[number] == :standing)
+  live withdrawn = @own.filter(number => debate.argument.statuses[number] == :withdrawn)
+
+  <div class="stack reading">
+    if @own.is_empty() {
+      <p class="empty">"You haven't posted a point in this debate."</p>
+    } else if @troubled.is_empty() {
+      <p class="alert success">"None of your points is defeated or undecided."</p>
+    } else {
+      <section aria-label="Setbacks">
+        <h2>
+          if debate.may_post { "What you still need to answer" } else { "Left unanswered" }
+        </h2>
+        for setback in @troubled { <SetbackCard debate={debate} setback={setback}/> }
+      </section>
+    }
+    if not @standing.is_empty() {
+      <section class="yours-standing">
+        <h2>"Standing"</h2>
+        <PointLinks debate={debate} numbers={@standing}/>
+      </section>
+    }
+    if not @withdrawn.is_empty() {
+      <section class="yours-withdrawn">
+        <h2>"Withdrawn"</h2>
+        <PointLinks debate={debate} numbers={@withdrawn}/>
+      </section>
+    }
+  </div>
+}
+
+view SetbackCard(debate: Debate, setback: Setback) {
+  live number = setback.number
+  live status = debate.argument.statuses[@number]
+
+  <article class="card point is-{@status.name}" id="setback-{@number}">
+    <header><b>"Your #{@number}"</b><StatusBadge status={@status}/></header>
+    <h3>{debate.argument.points[@number].wording.headline}</h3>
+    <Blockers debate={debate} title="Fell to" numbers={setback.fell_to}/>
+    <Blockers debate={debate} title="Hangs on" numbers={setback.hangs_on}/>
+    <Blockers debate={debate} title="Rebutting that would revive" numbers={setback.would_return}/>
+    <PointActions debate={debate} number={@number}/>
+  </article>
+}
+
+view Blockers(debate: Debate, title: Str, numbers: [Int]) {
+  if not numbers.is_empty() {
+    <h4>{title}</h4>
+    <ul class="links blockers" aria-label={title}>
+      for number in numbers key number {
+        detail = debate.argument.points[number].wording.detail
+        <li>
+          <PointLink debate={debate} number={number}/>
+          if debate.may_post { <RebutButton debate={debate} number={number}/> }
+          if not detail.is_blank() { <p class="prose">{detail}</p> }
+        </li>
+      }
+    </ul>
+  }
+}
