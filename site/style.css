@@ -97,6 +97,16 @@ main.debate { max-width: 90rem; gap: 1.25rem }
 .blockers .point-link { flex-basis: 14rem }
 .blockers .prose { flex-basis: 100%; margin: 0; padding-inline-start: 1.5rem; color: var(--muted-foreground) }
 
+/* The agenda */
+.agenda { display: grid; grid-template-columns: minmax(0, 1fr); gap: .75rem; margin: 0; padding: 0; counter-reset: item }
+.agenda:empty { display: none }
+.agenda > li { position: relative; margin: 0; padding-inline-start: 3.25rem; counter-increment: item; break-inside: avoid }
+.agenda > li::before { content: counter(item); position: absolute; inset-inline-start: 0; top: .875rem; width: 3.25rem; text-align: center; font: 600 1.5rem/1 var(--font-heading); color: var(--tone) }
+.downfall { max-width: 40% }
+@media print {
+  .screen-only, .debate [role=tablist], .debate button:not(.node) { display: none }
+}
+
 /* Making a move */
 .wide-dialog { width: 38rem; overflow-wrap: anywhere }
 .wide-dialog footer > small { flex: 1 1 12rem; align-self: center }

@@ -46,8 +46,9 @@ pub fn title_of(number: Int) -> Text {
 }
 
 // Gives a list such as "#2, #5 and #9".
-pub fn names_of(numbers: [Int]) -> Text {
-  names = numbers.map(name_of)
+pub fn names_of(numbers: [Int]) -> Text { in_words(numbers.map(name_of)) }
+
+pub fn in_words(names: [Text]) -> Text {
   if names.size < 2 { return names.join("") }
   "{names[..names.size - 1].join(", ")} and {names[names.size - 1]}"
 }

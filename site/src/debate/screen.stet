@@ -2,6 +2,7 @@
 import icons { Icon }
 import locale
 import widgets/tabs
+import ../../../share/agenda { Agenda }
 import ../../../share/argument { Status }
 import ../../../share/debate { Debate }
 import ../../../share/point { proposal_number }
@@ -9,6 +10,7 @@ import ../../../share/setbacks
 import ../../../share/tally { Tally }
 import ../../../src/debates
 import ../layout { Shell }
+import ./agenda_sheet { AgendaSheet }
 import ./composer
 import ./diagram { Diagram }
 import ./parts { StatusIcon }
@@ -19,6 +21,7 @@ import ./your_points { YourPoints }
 table Tab | title: Str {
   diagram | "Diagram"
   yours   | "Your points"
+  agenda  | "Agenda"
   points  | "All points"
 }
 
@@ -30,6 +33,7 @@ view DebateScreen(
 ) at "/debates/{id}" in Shell {
   live debate = await Server.debates.get(id)
   live setback_count = setbacks.count_of(@debate.argument, @debate.reader_id)
+  live dispute_count = Agenda(@debate.argument).size()
 
   <title>{@debate.proposal.title}</title>
   <main class="flow debate">
@@ -56,6 +60,8 @@ view DebateScreen(
         {item.title}
         if item is :yours and @setback_count > 0 {
           <span class="badge danger">"{@setback_count}"</span>
+        } else if item is :agenda and @dispute_count > 0 {
+          <span class="badge">"{@dispute_count}"</span>
         }
       }
     </tabs.Tabs>
@@ -63,6 +69,7 @@ view DebateScreen(
       match @tab {
         :diagram => <Explorer debate={@debate} selected={@point} on.select={@point = value}/>
         :yours => <YourPoints debate={@debate}/>
+        :agenda => <AgendaSheet debate={@debate}/>
         :points => <PointList debate={@debate}/>
       }
     </tabs.Panel>

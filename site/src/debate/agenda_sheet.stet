@@ -1,0 +1,101 @@
+// The agenda for the meeting, made to be read aloud or printed.
+import icons { Icon }
+import ../../../share/agenda { Agenda, Deadlock }
+import ../../../share/debate { Debate }
+import ../../../share/point { proposal_number }
+import ../../../share/setbacks
+import ./parts { PointLink, PointLinks, in_words, names_of }
+
+pub view AgendaSheet(debate: Debate) {
+  live agenda = Agenda(debate.argument)
+  live settled = debate.argument.attackers_that_are(:defeated, proposal_number)
+  live silent = debate.seats.filter(seat => setbacks.points_by(debate.argument, seat.id).is_empty())
+
+  <div class="stack reading">
+    <header class="row">
+      <hgroup>
+        <h2>"Agenda: {@agenda.size().with_noun("unresolved dispute", "unresolved disputes")}"</h2>
+        <p>{debate.proposal.terms}</p>
+      </hgroup>
+      <button class="end screen-only" on.click={Window.print()}>
+        <Icon name={icons.printer}/>"Print"
+      </button>
+    </header>
+    if @agenda.size() == 0 {
+      <p class="empty">"No objection is standing, and no point is undecided."</p>
+    }
+    <ol class="agenda">
+      for number in @agenda.objections key number { <Objection debate={debate} number={number}/> }
+      for deadlock in @agenda.deadlocks key deadlock.circle[0] {
+        <DeadlockItem debate={debate} deadlock={deadlock}/>
+      }
+    </ol>
+    if not @settled.is_empty() {
+      <section class="settled">
+        <h2>"Objections settled in writing"</h2>
+        <ul class="links">
+          for number in @settled key number {
+            <li>
+              <PointLink debate={debate} number={number}/>
+              <Downfall debate={debate} number={number}/>
+            </li>
+          }
+        </ul>
+      </section>
+    }
+    if not @silent.is_empty() {
+      <p class="muted">"Not heard from: {in_words(@silent.map(seat => copy seat.name))}."</p>
+    }
+  </div>
+}
+
+view Objection(debate: Debate, number: Int) {
+  live point = debate.argument.points[number]
+  live rebuttals = debate.argument.attackers[number]
+
+  <li class="card point is-standing">
+    <header>
+      <b>"Standing objection"</b><span class="muted">"#{number}, {@point.author.name}"</span>
+    </header>
+    <h3>{@point.wording.headline}</h3>
+    if not @point.wording.detail.is_blank() { <p class="prose">{@point.wording.detail}</p> }
+    if @rebuttals.is_empty() {
+      <p class="reason">"Nobody has answered it."</p>
+    } else {
+      <h4>"Rebuttals that failed"</h4>
+      <ul class="links">
+        for rebuttal in @rebuttals key rebuttal {
+          <li>
+            <PointLink debate={debate} number={rebuttal}/>
+            <Downfall debate={debate} number={rebuttal}/>
+          </li>
+        }
+      </ul>
+    }
+  </li>
+}
+
+view Downfall(debate: Debate, number: Int) {
+  <small class="downfall muted">
+    "fell to {names_of(debate.argument.attackers_that_are(:standing, number))}"
+  </small>
+}
+
+view DeadlockItem(debate: Debate, deadlock: Deadlock) {
+  live authors = Set.of(deadlock.circle.map(number => copy debate.argument.points[number].author))
+
+  <li class="card point is-undecided">
+    <header>
+      <b>
+        if deadlock.has_objection { "Deadlock over an objection" } else { "Side deadlock" }
+      </b>
+      <span class="muted">{in_words(@authors.map(author => copy author.name))}</span>
+    </header>
+    <h3>"{names_of(deadlock.circle)} attack one another"</h3>
+    <PointLinks class="circle" debate={debate} numbers={deadlock.circle}/>
+    if not deadlock.waiting.is_empty() {
+      <h4>"Waiting on the outcome"</h4>
+      <PointLinks class="waiting" debate={debate} numbers={deadlock.waiting}/>
+    }
+  </li>
+}
