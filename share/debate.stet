@@ -34,3 +34,5 @@ pub fn Debate.is_mine(self, number: Int) -> Bool {
 pub fn Debate.may_change(self, number: Int) -> Bool {
   @may_post and @is_mine(number) and not @argument.points[number].is_withdrawn
 }
+
+pub fn Debate.has_seat(self, user_id: Str) -> Bool { @seats.any(seat => seat.id == user_id) }

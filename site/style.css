@@ -28,6 +28,10 @@ main.debate { max-width: 90rem; gap: 1.25rem }
 .search { flex: 1 1 10rem; width: auto }
 .filters { max-width: 100%; overflow-x: auto }
 
+.notice { display: flex; gap: .75rem; margin: 0; padding: .75rem 1.25rem; border: 1px solid var(--border); border-radius: var(--radius); background: var(--card) }
+.notice > svg { flex: none; margin-top: .2em }
+.notice p { margin: .25rem 0 0 }
+
 .verdict { display: flex; flex-wrap: wrap; align-items: center; gap: .75rem 1rem; padding: .875rem 1.25rem; border-radius: var(--radius); background: var(--wash) }
 .verdict > .mark svg { width: 2rem; height: 2rem }
 .verdict > [role=status] { flex: 1 1 14rem }
@@ -109,7 +113,8 @@ main.debate { max-width: 90rem; gap: 1.25rem }
 
 /* Making a move */
 .wide-dialog { width: 38rem; overflow-wrap: anywhere }
-.wide-dialog footer > small { flex: 1 1 12rem; align-self: center }
+footer > small { flex: 1 1 12rem; align-self: center }
+.meeting-day { align-items: end }
 .field { display: grid; gap: .375rem }
 .preview { display: grid; gap: .375rem; padding: .5rem .875rem .75rem; border-radius: var(--radius); background: var(--muted) }
 .preview p { margin: 0 }

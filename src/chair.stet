@@ -8,17 +8,19 @@ import ../share/debate { Progress }
 import ../share/person { Person }
 import ../share/proposal { Proposal, Prose }
 import ./access
-import ./account
 import ./debates
 import ./state { database, SavedClosing, SavedDebate, State }
 
-// Everyone else who can sign in or has been invited to, by name.
-export query colleagues(chair: Staff) -> List<Person> {
-  database.members()
-    .list().items
-    .filter(member => not member.disabled and member.id != chair.id)
-    .map(member => Person { id: member.id, name: account.name_of(database.state(), member.id) })
-    .sorted_by(colleague => unicode.lower(colleague.name))
+pub data Roster { me: Person, others: List<Person> }
+
+// Everyone who can sign in or has been invited to, by name.
+export query roster(chair: Staff) -> Roster {
+  accounts = database.members().list().items
+  others = accounts
+    .filter(account => not account.disabled and account.id != chair.id)
+    .map(account => person(database.state(), account.id))
+    .sorted_by(other => unicode.lower(other.name))
+  Roster { me: person(database.state(), chair.id), others }
 }
 
 // Seats the chair and the people in `seats`, and returns the debate's id.

@@ -7,12 +7,12 @@ import ../../src/chair
 import ./layout { Field, Shell }
 
 view NewDebateScreen() at "/new" in Shell {
-  live colleagues = await Server.chair.colleagues()
+  live roster = await Server.chair.roster()
   var draft = Draft<Proposal>.blank()
   var left_out = List<Text>()
 
   fn open(proposal: Proposal, meeting: time.Date) {
-    seats = @colleagues.map(person => copy person.id).filter(id => not @left_out.has(id))
+    seats = @roster.others.map(person => copy person.id).filter(id => not @left_out.has(id))
     id = await Server.chair.open(proposal, meeting, seats)
     router.push("/debates/{id}")
   }
@@ -28,7 +28,7 @@ view NewDebateScreen() at "/new" in Shell {
       <Field label="Meeting day" name="meeting" type="date" required/>
       <fieldset class="seat-choices">
         <legend>"Who has a seat, besides you"</legend>
-        for person in @colleagues {
+        for person in @roster.others {
           <label>
             <input
               type="checkbox"
@@ -45,7 +45,7 @@ view NewDebateScreen() at "/new" in Shell {
           </label>
         }
         <p class="muted">
-          if @colleagues.is_empty() {
+          if @roster.others.is_empty() {
             "Nobody else has an account yet. You can invite people, and seat them later."
           } else {
             "Leave out anyone with a conflict of interest. A member sees nothing without a seat."
@@ -53,6 +53,7 @@ view NewDebateScreen() at "/new" in Shell {
         </p>
       </fieldset>
       <footer>
+        <small class="muted">"The proposal can't be reworded afterward."</small>
         <button type="button" on.click={router.push("/")}>"Cancel"</button>
         <button class="primary">"Open the debate"</button>
       </footer>
@@ -60,7 +61,7 @@ view NewDebateScreen() at "/new" in Shell {
   </main>
 }
 
-pub view ProposalFields(edit proposal: Draft<Proposal>) {
+view ProposalFields(edit proposal: Draft<Proposal>) {
   <Field label="Title" value={edit @proposal.title} placeholder="A second cold store" required/>
   <Field label="Borrower" value={edit @proposal.borrower} placeholder="Harbor Foods" required/>
   <Field

@@ -11,6 +11,7 @@ import ../../../share/tally { Tally }
 import ../../../src/debates
 import ../layout { Shell }
 import ./agenda_sheet { AgendaSheet }
+import ./chair_tools { ChairTools }
 import ./composer
 import ./diagram { Diagram }
 import ./parts { StatusIcon }
@@ -42,12 +43,16 @@ view DebateScreen(
         <h1>{@debate.proposal.title}</h1>
         <p>"{@debate.proposal.borrower} · Meeting on {locale.date(@debate.meeting)}"</p>
       </hgroup>
-      if @debate.may_post {
-        <button class="primary" on.click={composer.start(id, [proposal_number])}>
-          <Icon name={icons.plus}/>"Raise an objection"
-        </button>
-      }
+      <div class="row">
+        <ChairTools debate={@debate} on.closed={@tab = :agenda}/>
+        if @debate.may_post {
+          <button class="primary" on.click={composer.start(id, [proposal_number])}>
+            <Icon name={icons.plus}/>"Raise an objection"
+          </button>
+        }
+      </div>
     </header>
+    <Notice debate={@debate}/>
     <Verdict debate={@debate}/>
     <tabs.Tabs
       id="views"
@@ -85,6 +90,23 @@ view Explorer(debate: Debate, selected: Int, on.select: Int) {
     <Diagram argument={debate.argument} selected={@number} on.select={on.select(value)}/>
     <PointCard key={@number} debate={debate} number={@number}/>
   </div>
+}
+
+// Says why the reader can't post, if they can't.
+view Notice(debate: Debate) {
+  if debate.closing is some(closing) {
+    <div class="notice">
+      <Icon name={icons.lock}/>
+      <div>
+        <b>"{closing.by.name} closed this debate on {locale.date_time(closing.at)}."</b>
+        if not closing.remarks.is_blank() { <p class="prose">{closing.remarks}</p> }
+      </div>
+    </div>
+  } else if not debate.may_post {
+    <p class="notice">
+      <Icon name={icons.eye}/>"You have no seat in this debate, so you can't post in it."
+    </p>
+  }
 }
 
 view Verdict(debate: Debate) {

@@ -1,0 +1,131 @@
+// The chair's buttons on an open debate, and the dialogs behind them.
+import avatar { Avatar }
+import calls
+import editing { Draft }
+import icons { Icon }
+import widgets/dialog
+import widgets/toasts
+import ../../../share/agenda { Agenda }
+import ../../../share/debate { Debate }
+import ../../../share/person { Person }
+import ../../../share/tally { Tally }
+import ../../../src/chair { Roster }
+import ../layout { Field }
+
+type Tool = arrangements | closing
+
+pub view ChairTools(debate: Debate, on.closed) {
+  var using: Tool? = none
+
+  if debate.may_chair {
+    <button class="ghost" on.click={@using = :arrangements}>
+      <Icon name={icons.users}/>"Seats and date"
+    </button>
+    <button class="ghost" on.click={@using = :closing}>
+      <Icon name={icons.gavel}/>"Close debate"
+    </button>
+  }
+  if @using is :arrangements {
+    <Arrangements debate={debate} on.close={@using = none}/>
+  } else if @using is :closing {
+    <CloseDialog debate={debate} on.close={@using = none} on.closed={on.closed()}/>
+  }
+}
+
+view Arrangements(debate: Debate, on.close) {
+  live roster = Server.chair.roster()
+  var meeting = Draft.of(debate.meeting)
+
+  <dialog.Dialog class="wide-dialog stack" aria-label="Seats and date" on.close={on.close()}>
+    <h2>"Seats and date"</h2>
+    <form
+      class="row meeting-day"
+      edits={edit @meeting}
+      key={debate.id}
+      on.submit={
+        await Server.chair.move_meeting(debate.id, form)
+        toasts.show("The meeting day is saved", kind: :success)
+      }
+    >
+      <Field label="Meeting day" type="date" value={edit @meeting} required/>
+      <button>"Save the day"</button>
+    </form>
+    <ul class="list seats">
+      if @roster is some(roster) {
+        for person in everyone(debate, roster) { <SeatRow debate={debate} person={person}/> }
+      }
+    </ul>
+    <footer>
+      <small class="muted">"If someone loses their seat, their points stay in the debate."</small>
+      <button on.click={on.close()}>"Done"</button>
+    </footer>
+  </dialog.Dialog>
+}
+
+// Someone whose account has been disabled isn't on the roster, but may still have a seat.
+fn everyone(debate: Debate, roster: Roster) -> List<Person> {
+  current = [copy roster.me] + roster.others
+  former = debate.seats.filter(seat => not current.any(person => person.id == seat.id))
+  current + former
+}
+
+view SeatRow(debate: Debate, person: Person) {
+  live is_seated = debate.has_seat(person.id)
+
+  <li>
+    <Avatar name={person.name}/>
+    <div>
+      {person.name}
+      <small>
+        if @is_seated { "Has a seat" } else { "No seat" }
+      </small>
+    </div>
+    if @is_seated {
+      <button
+        class="ghost small"
+        aria-label="Unseat {person.name}"
+        on.click={await Server.chair.unseat(debate.id, person.id)}
+      >
+        "Unseat"
+      </button>
+    } else {
+      <button
+        class="small"
+        aria-label="Seat {person.name}"
+        on.click={await Server.chair.seat(debate.id, person.id)}
+      >
+        "Seat"
+      </button>
+    }
+  </li>
+}
+
+// The decision is on the debate as this dialog sums it up. If a move arrives while it's open, the
+// first press is stopped.
+view CloseDialog(debate: Debate, on.close, on.closed) {
+  live decision = calls.deciding_on(debate.progress)
+  live disputes = Agenda(debate.argument).size().with_noun("dispute", "disputes")
+
+  <dialog.AlertDialog class="wide-dialog" aria-label="Close the debate" on.close={on.close()}>
+    <form
+      on.submit={
+        await Server.chair.close(@decision.seen, form)
+        await on.closed()
+        await on.close()
+      }
+    >
+      <hgroup>
+        <h2>"Close this debate?"</h2>
+        <p>"Nobody will be able to post, attack or withdraw, and it can't be reopened."</p>
+      </hgroup>
+      <p class="alert">"{Tally(debate.argument).headline()}, with {@disputes} on the agenda."</p>
+      <div>
+        <label>"Closing remarks, if any" <textarea name="remarks" autofocus></textarea></label>
+      </div>
+      <footer>
+        <button type="button" on.click={on.close()}>"Keep it open"</button>
+        <button class="danger">"Close it for good"</button>
+      </footer>
+    </form>
+  </dialog.AlertDialog>
+}

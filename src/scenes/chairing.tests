@@ -1,0 +1,106 @@
+// Running and closing a debate, through the page.
+import test_tabs { css }
+import server/scenarios { wait }
+import ../committee { Committee, march, post }
+import ../main { play }
+import ../people { invited }
+import ./cold_store { cold_store }
+
+with scenarios, test_tabs
+
+const too_late = "The chair has closed this debate, so nothing in it can change."
+
+test "the chair closes a debate, and everyone is left with a record and no buttons" {
+  play(() => {
+    it = cold_store()
+    (chair, ann) =
+      (it.chair.open_tab("/debates/{it.id}"), it.ann.open_tab("/debates/{it.id}?tab=points"))
+    expect not ann.is_visible("Close debate") and not ann.is_visible("Seats and date")
+    chair.click("Close debate")
+    expect chair.is_visible("2 objections still standing, with 3 disputes on the agenda.")
+    chair.type("Closing remarks, if any", "Please bring the contract.")
+    chair.click("Close it for good")
+    expect chair.is_visible("Agenda: 3 unresolved disputes")
+      and not chair.is_visible("Close debate")
+
+    expect test_tabs.becomes_true(15s, () => ann.is_visible("Please bring the contract."))
+    expect ann.is_visible("The proposal goes to the meeting defeated.")
+    expect ann.count(css(".point button")) == 0 and not ann.is_visible("Raise an objection")
+  })
+}
+
+test "someone who was writing when the debate closed is told, and keeps their words" {
+  play(() => {
+    it = Committee()
+    tab = it.ann.open_tab("/debates/{it.id}")
+    tab.click("Raise an objection")
+    tab.type("Your point, in one line", "Cash flow is thin")
+    it.close()
+    wait(15s)
+    tab.click("Post")
+    expect tab.is_visible(too_late) and tab.value("Your point, in one line") == "Cash flow is thin"
+    expect it.letters() == "s"
+  })
+}
+
+test "a withdrawal that's overtaken by the closing changes nothing" {
+  play(() => {
+    it = Committee()
+    _ = post(it.ann, it.id, "Cash flow is thin", [0])
+    tab = it.ann.open_tab("/debates/{it.id}?point=1")
+    tab.click("Withdraw #1")
+    tab.set_network(:late_request(3s))
+    tab.click("Withdraw it")
+    it.close()
+    expect test_tabs.becomes_true(15s, () => tab.is_visible(too_late))
+    wait(15s)  // The page may have sent it again, and the late copy has to arrive too.
+    expect it.letters() == "ds"
+  })
+}
+
+test "the chair is stopped once if a point arrives while they're closing" {
+  play(() => {
+    it = Committee()
+    tab = it.chair.open_tab("/debates/{it.id}")
+    tab.click("Close debate")
+    _ = post(it.ann, it.id, "Cash flow is thin", [0])
+    wait(15s)
+    tab.click("Close it for good")
+    expect it.debate().closing is none
+    expect tab.is_visible("1 objection still standing, with 1 dispute on the agenda.")
+    tab.click("Close it for good")
+    expect it.debate().closing is not none
+  })
+}
+
+test "the chair changes who has a seat, and moves the meeting" {
+  play(() => {
+    (it, _) = (Committee(), invited("cy"))
+    (chair, bo) = (it.chair.open_tab("/debates/{it.id}"), it.bo.open_tab("/debates/{it.id}"))
+    chair.click("Seats and date")
+    chair.click("Seat cy")
+    chair.click("Unseat bo")
+    expect it.debate().seats.map(seat => copy seat.name) == ["Admin", "ann", "cy"]
+    expect test_tabs.becomes_true(15s, () => not bo.is_visible("Cold store"))
+
+    chair.type("Meeting day", "2027-02-01")
+    chair.click("Save the day")
+    expect chair.is_visible("That day has already passed.")
+    chair.type("Meeting day", "2027-03-17")
+    chair.click("Save the day")
+    expect it.debate().meeting == march(17)
+  })
+}
+
+test "a chair who has no seat is told why they can't post, and can take one" {
+  play(() => {
+    it = Committee()
+    tab = invited("cy", :chair).0.open_tab("/debates/{it.id}")
+    expect tab.has_text(css("main"), "You have no seat")
+      and not tab.is_visible("Raise an objection")
+    tab.click("Seats and date")
+    tab.click("Seat cy")
+    tab.click("Done")
+    expect tab.is_visible("Raise an objection")
+  })
+}
