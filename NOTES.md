@@ -28,7 +28,7 @@ The brief is silent on these. Each says what the app does today.
 - Only its author can withdraw a point or change what it attacks. Not even the chair can.
 - A point is never reworded or deleted, and a withdrawal is final.
 - A point only attacks the proposal or other points of its own debate.
-- The proposal can't be reworded once a point has been posted.
+- A proposal is never reworded or deleted, since people argue against its very words. To correct one, close its debate and open another.
 - Every change to a point is in the debate's history, which is never rewritten.
 - Nothing changes after the chair closes a debate, even from an old screen. It can't be reopened.
 - The chair never closes a debate over a move that their screen hadn't shown.

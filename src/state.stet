@@ -87,6 +87,21 @@ pub State is saved_state.Stored {
     kept_closed = tx.keeps_rule("nothing changes once a debate is closed", closed_is_final)
     proved require kept_closed
 
+    keeps_proposal = debates.all_changes(before.debates, (_, old_debate, new_debate) => {
+      old_debate is none or new_debate?.proposal == old_debate?.proposal
+    })
+
+    kept_proposal = tx.keeps_rule("a proposal isn't reworded or deleted", keeps_proposal)
+    proved require kept_proposal
+
+    // Screens find a point by its number, so there can't be a gap.
+    is_next = points.all_changes(before.points, (key, old_point, _) => {
+      old_point is not none or key.1 == before.points.count_under(key.0) + 1
+    })
+
+    kept_numbering = tx.keeps_rule("a new point gets the next number", is_next)
+    proved require kept_numbering
+
     by_its_author = points.all_changes(before.points, (key, old_point, new_point) => {
       before.has_seat(key.0, tx.user_id)
         and (old_point is none or old_point?.author.id == tx.user_id)

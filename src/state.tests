@@ -112,3 +112,14 @@ test "nothing changes once a debate is closed" {
   expect broken_rule("ann", db => db.points.put(("closed", 1), withdrawn(point_by("ann")))) == rule
   expect broken_rule("ann", db => db.moves.put(("closed", 0), a_move)) == rule
 }
+
+test "a proposal isn't reworded or deleted" {
+  rule: Str = "a proposal isn't reworded or deleted"
+  reworded = SavedDebate { ..debate("open"), proposal: Private("open", proposal_for("Ferry")) }
+  expect broken_rule("cy", db => db.debates.put("open", reworded)) == rule
+  expect broken_rule("cy", db => db.debates.remove("open")) == rule
+}
+
+test "a new point gets the next number" {
+  expect broken_by_saving("bo", each(0, 4), point_by("bo")) == "a new point gets the next number"
+}
