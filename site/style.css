@@ -65,7 +65,7 @@ main.debate { max-width: 90rem; gap: 1.25rem }
 .explorer { display: grid; grid-template-columns: minmax(0, 1fr); gap: 1rem; align-items: start }
 @media (min-width: 60rem) {
   .explorer { grid-template-columns: minmax(0, 1fr) 22rem }
-  .explorer > .point { position: sticky; top: 4.5rem; max-height: calc(100dvh - 5.5rem); overflow-y: auto }
+  .explorer > .card { position: sticky; top: 4.5rem; max-height: calc(100dvh - 5.5rem); overflow-y: auto }
 }
 .diagram { margin: 0; overflow: hidden; border: 1px solid var(--border); border-radius: var(--radius); background: var(--card) }
 .diagram .picture { display: block; width: 100%; height: auto }
@@ -110,6 +110,16 @@ main.debate { max-width: 90rem; gap: 1.25rem }
 @media print {
   .screen-only, .debate [role=tablist], .debate button:not(.node) { display: none }
 }
+
+/* The history */
+.scrubber input { flex: 1 1 8rem; width: auto }
+.scrubber output { font-variant-numeric: tabular-nums; color: var(--muted-foreground) }
+.moves { display: block; margin: 0; padding: .375rem; list-style: none }
+.moves > li { margin: 0; border-radius: var(--radius) }
+.moves > li:has([aria-current]) { background: var(--muted) }
+.moves button { display: grid; justify-content: stretch; gap: 0; width: 100%; padding: .375rem .625rem; text-align: start; white-space: normal }
+.moves small { color: var(--muted-foreground) }
+.outcome { padding: 0 .625rem .5rem }
 
 /* Making a move */
 .wide-dialog { width: 38rem; overflow-wrap: anywhere }

@@ -17,6 +17,7 @@ import ./diagram { Diagram }
 import ./parts { StatusIcon }
 import ./point_card { PointCard }
 import ./point_list { PointList }
+import ./replay { Replay }
 import ./your_points { YourPoints }
 
 table Tab | title: Str {
@@ -24,6 +25,7 @@ table Tab | title: Str {
   yours   | "Your points"
   agenda  | "Agenda"
   points  | "All points"
+  history | "History"
 }
 
 // `point` is the one that's selected in the diagram. It's in the address, so it can be linked to.
@@ -75,6 +77,7 @@ view DebateScreen(
         :diagram => <Explorer debate={@debate} selected={@point} on.select={@point = value}/>
         :yours => <YourPoints debate={@debate}/>
         :agenda => <AgendaSheet debate={@debate}/>
+        :history => <Replay debate={@debate}/>
         :points => <PointList debate={@debate}/>
       }
     </tabs.Panel>

@@ -1,0 +1,112 @@
+// The debate's history, with the diagram as it was after any move.
+import icons { Icon }
+import locale
+import ../../../share/debate { Debate }
+import ../../../share/history { Move }
+import ../../../share/point { name_of, proposal_number }
+import ./diagram { Diagram }
+import ./parts { StatusIcon, names_of, title_of }
+
+pub view Replay(debate: Debate) {
+  // This is none while the reader is following the latest move.
+  var paused_at: Int? = none
+  live total = debate.moves.size
+  live played = @paused_at else @total
+  live argument = history.replay(debate.argument.points, debate.moves[..@played])
+
+  fn go_to(count: Int) {
+    @paused_at = if count < @total { max(count, 0) } else { none }
+  }
+
+  fn go_to_posting_of(number: Int) {
+    position = debate.moves.find_where(move => move.number == number) else return go_to(0)
+    go_to(position + 1)
+  }
+
+  if @total == 0 {
+    <p class="empty">"Nobody has made a move yet."</p>
+  } else {
+    <div class="stack">
+      <div class="row scrubber">
+        <button
+          class="icon"
+          aria-label="Earlier"
+          disabled={@played == 0}
+          on.click={go_to(@played - 1)}
+        >
+          <Icon name={icons.chevron_left}/>
+        </button>
+        <button
+          class="icon"
+          aria-label="Later"
+          disabled={@played == @total}
+          on.click={go_to(@played + 1)}
+        >
+          <Icon name={icons.chevron_right}/>
+        </button>
+        <input
+          type="range"
+          aria-label="Move"
+          min="0"
+          max={@total}
+          value={@played}
+          on.input={go_to(value)}
+        />
+        <output>"Move {@played} of {@total}"</output>
+      </div>
+      <div class="explorer">
+        <Diagram
+          argument={@argument}
+          selected={if @played == 0 { proposal_number } else { debate.moves[@played - 1].number }}
+          on.select={go_to_posting_of(value)}
+        />
+        <ol class="card moves" aria-label="Moves, newest first">
+          for position, move in debate.moves.reversed() key @total - position {
+            count = @total - position
+            <li>
+              <button
+                class="plain"
+                aria-current={if count == @played { "step" }}
+                on.click={go_to(count)}
+              >
+                <span>{describe(debate, move)}</span>
+                <small>{locale.date_time(move.at)}</small>
+              </button>
+              if count == @played { <Outcome debate={debate} count={count}/> }
+            </li>
+          }
+        </ol>
+      </div>
+    </div>
+  }
+}
+
+// What the last of the first `count` moves did to the labels.
+view Outcome(debate: Debate, count: Int) {
+  live points = debate.argument.points
+  live effects = history.effects(
+    history.replay(@points, debate.moves[..count - 1]),
+    history.replay(@points, debate.moves[..count]),
+  )
+
+  <ul class="links outcome">
+    for effect in @effects {
+      <li class="is-{effect.status.name}">
+        <span class="mark"><StatusIcon status={effect.status}/></span>
+        "{title_of(effect.number)} was then {effect.status.name}"
+      </li>
+    }
+    if @effects.is_empty() { <li class="muted">"No other label changed"</li> }
+  </ul>
+}
+
+fn describe(debate: Debate, move: Move) -> Text {
+  (author, point) = (debate.argument.points[move.number].author.name, name_of(move.number))
+  match move.action {
+    :posted(targets) if targets.is_empty() => "{author} posted {point}"
+    :posted(targets) => "{author} posted {point} against {names_of(targets)}"
+    :attacked(target) => "{author} turned {point} on {name_of(target)}"
+    :dropped(target) => "{author} stopped {point} attacking {name_of(target)}"
+    :withdrew => "{author} withdrew {point}"
+  }
+}

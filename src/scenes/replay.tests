@@ -1,0 +1,45 @@
+// A debate's history, through the page.
+import test_tabs { css }
+import server/scenarios { wait }
+import ../committee { Committee, post }
+import ../main { play }
+import ./cold_store { cold_store }
+
+with scenarios, test_tabs
+
+test "the history lists every move, and shows the diagram as it was after any of them" {
+  play(() => {
+    it = cold_store()
+    tab = it.ann.open_tab("/debates/{it.id}?tab=history")
+    moves = tab.texts(css(".moves button > span"))
+    expect moves.size == 13 and moves[12] == "Ann Okafor posted #1 against the proposal"
+    expect moves[..3]
+      == ["Bo Lindqvist withdrew #9", "Ann Okafor turned #7 on #8", "Bo Lindqvist turned #3 on #7"]
+
+    tab.type("Move", "5")
+    expect tab.texts(css(".node.is-standing b")) == ["#3", "#4", "#5"]
+    tab.click("Later")
+    expect tab.texts(css(".node.is-standing b")) == ["#1", "#3", "#5", "#6"]
+    expect tab.texts(css(".outcome li")) == ["#1 was then standing", "#4 was then defeated"]
+
+    tab.click("#3, standing: One customer is 60% of sales")
+    expect tab.is_visible("Move 3 of 13") and tab.is_visible("No other label changed")
+    tab.type("Move", "0")
+    expect tab.texts(css(".node b")) == ["The proposal"] and tab.is_disabled("Earlier")
+  })
+}
+
+test "the history follows new moves, unless the reader has gone back" {
+  play(() => {
+    it = Committee()
+    tab = it.ann.open_tab("/debates/{it.id}?tab=history")
+    expect tab.is_visible("Nobody has made a move yet.")
+    for _ in 0..2 { _ = post(it.bo, it.id, "Cash flow is thin", [0]) }
+    wait(15s)
+    expect tab.is_visible("Move 2 of 2")
+    tab.click("Earlier")
+    _ = post(it.bo, it.id, "So is the margin", [0])
+    wait(15s)
+    expect tab.is_visible("Move 1 of 3")
+  })
+}
