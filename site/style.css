@@ -21,6 +21,22 @@ textarea { min-height: 6rem }
 .badge.label { color: var(--tone); background: var(--wash); border-color: transparent }
 .mark { display: inline-flex; flex: none; color: var(--tone) }
 
+/* The list of debates */
+main.debates { max-width: 90rem }
+.debates h2 { font: 600 1.375rem/1.25 var(--font-heading) }
+.open-debates { display: grid; grid-template-columns: repeat(auto-fill, minmax(min(20rem, 100%), 1fr)); gap: 1rem; padding: 0; list-style: none }
+.open-debates > li { position: relative; display: flex; flex-direction: column; gap: .625rem; margin: 0; overflow-wrap: anywhere }
+.open-debates > li:hover { border-color: var(--primary-text) }
+.open-debates > li > * { margin: 0 }
+.open-debates h2 a { color: inherit; text-decoration: none }
+.open-debates h2 a::after { content: ""; position: absolute; inset: 0 }
+.meets, .state, .todo { display: flex; align-items: center; gap: .5rem }
+.meets { font-size: .8125rem }
+.meets:not(.danger), .terms { color: var(--muted-foreground) }
+.terms b { font-weight: 500; color: var(--foreground) }
+.state { padding: .5rem .75rem; border-radius: var(--radius); font-weight: 600; color: var(--tone); background: var(--wash) }
+.todo { position: relative; align-self: start; padding-inline: .75rem; font-weight: 500 }
+
 /* A debate */
 main.debate { max-width: 90rem; gap: 1.25rem }
 .reading { max-width: 50rem; width: 100%; margin-inline: auto }

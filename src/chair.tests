@@ -11,7 +11,7 @@ import ./points
 with scenarios
 
 fn titles(reader: TestClient) -> List<Text> {
-  reader.send(Server.debates.list()).map(summary => copy summary.proposal.title)
+  reader.send(Server.debates.list()).map(summary => copy summary.title)
 }
 
 test "a chair sees every debate, and a member only those that they have a seat in" {

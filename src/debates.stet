@@ -1,21 +1,47 @@
 // Reading debates.
 import time
 import server/backend { User }
-import ../share/proposal { Proposal }
+import ../share/setbacks
+import ../share/tally { Tally }
+import ../share/agenda { Agenda }
 import ../share/argument { Argument }
 import ../share/debate { Closing, Debate, Progress }
 import ../share/point { Point, Wording, proposal_number }
 import ./access { Visit }
 import ./state { State }
 
-pub data Summary { key id: Text, proposal: Proposal, meeting: time.Date }
+// `point_count` leaves out withdrawn points, and `setback_count` is of the reader's own.
+pub data Summary {
+  key id: Text,
+  title: Text,
+  borrower: Text,
+  terms: Text,
+  meeting: time.Date,
+  is_closed: Bool,
+  tally: Tally,
+  point_count: Int,
+  setback_count: Int,
+  dispute_count: Int,
+}
 
 export query list(user: User, db: State) -> List<Summary> {
-  access.visits(db, user).map(visit => Summary {
+  access.visits(db, user).map(visit => summary_of(db, visit, user))
+}
+
+fn summary_of(db: State, visit: Visit, reader: User) -> Summary {
+  (proposal, argument) = (visit.read(visit.debate.proposal), argument_of(db, visit))
+  Summary {
     id: visit.id,
-    proposal: visit.read(visit.debate.proposal),
+    title: proposal.title,
+    borrower: proposal.borrower,
+    terms: proposal.terms,
     meeting: visit.debate.meeting,
-  })
+    is_closed: visit.debate.closing is not none,
+    tally: Tally(argument),
+    point_count: argument.points[1..].count(point => not point.is_withdrawn),
+    setback_count: setbacks.count_of(argument, reader.id),
+    dispute_count: Agenda(argument).size(),
+  }
 }
 
 export query get(user: User, db: State, id: Text) -> Debate {

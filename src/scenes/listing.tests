@@ -1,0 +1,48 @@
+// The list of debates, through the page.
+import test_tabs { css }
+import server/scenarios { wait }
+import ../account { signed_in }
+import ../chair
+import ../committee { march, proposal_for }
+import ../main { play }
+import ../people { invited }
+import ./cold_store { cold_store }
+
+with scenarios, test_tabs
+
+test "the list tells a member what to defend, and the chair what's unresolved" {
+  play(() => {
+    it = cold_store()
+    _ = it.chair.send(Server.chair.open(proposal_for("Later"), march(20), []))
+    _ = it.chair.send(Server.chair.open(proposal_for("Sooner"), march(5), []))
+    (ann, chair) = (it.ann.open_tab("/"), it.chair.open_tab("/"))
+    expect chair.texts(css(".open-debates h2")) == ["Sooner", "Cold store", "Later"]
+    expect chair.texts(css(".meets .end")) == ["0 points", "9 points", "0 points"]
+    expect chair.texts(css(".todo")) == ["Defend 1 of your points", "3 disputes on the agenda"]
+
+    expect ann.texts(css(".state")) == ["2 objections still standing"]
+    expect ann.texts(css(".todo")) == ["Defend 2 of your points"]
+    ann.click("Defend 2 of your points")
+    expect ann.is_visible("What you still need to answer")
+  })
+}
+
+test "a debate stays open past its meeting day, and moves to the table once it's closed" {
+  play(() => {
+    it = cold_store()
+    wait(24h * 10)
+    tab = signed_in("ann").open_tab("/")
+    expect tab.has_text(css(".meets"), "Was to meet on Mar 10, 2027")
+    it.close()
+    expect test_tabs.becomes_true(15s, () => tab.count(css(".open-debates")) == 0)
+    expect tab.texts(css("tbody th, tbody td"))
+      == ["Cold store", "Harbor Foods", "Mar 10, 2027", "Defeated", "3"]
+  })
+}
+
+test "an empty list says what to expect" {
+  play(() => {
+    expect invited("ann").0.open_tab("/").has_text(css(".empty"), "when the chair gives you one")
+    expect signed_in("admin").open_tab("/").has_text(css(".empty"), "Open one for each proposal")
+  })
+}
