@@ -106,3 +106,20 @@ test "someone who's rebutting a point that gets withdrawn is told, and keeps the
     expect tab.value("Your point, in one line") == "A new contract covers it"
   })
 }
+
+test "a rebuttal quotes its target, and Escape asks before it discards what's been typed" {
+  play(() => {
+    it = cold_store()
+    tab = it.bo.open_tab("/debates/{it.id}?point=6")
+    tab.click("Rebut #6")
+    expect tab.texts(css(".quote p")) == ["We've only seen a letter of intent."]
+    tab.type("Your point, in one line", "It was signed today")
+    tab.press("escape")
+    tab.click("Keep writing")
+    expect tab.value("Your point, in one line") == "It was signed today"
+    tab.press("escape")
+    tab.click("Discard")
+    tab.click("Rebut #6")
+    expect tab.value("Your point, in one line") == ""
+  })
+}

@@ -4,7 +4,7 @@ import widgets/dialog
 import widgets/toasts
 import ../../../share/debate { Debate }
 import ../../../share/history
-import ../../../share/point { Wording, proposal_number }
+import ../../../share/point { Point, Wording, proposal_number }
 import ../../../src/points
 import ../layout { Field }
 import ./parts { matches, title_of }
@@ -21,10 +21,32 @@ pub fn start(debate_id: Str, take targets: List<Int>) { @opening = Opening { deb
 // words.
 pub view Composer(debate: Debate) {
   if @opening is some(opening) and opening.debate_id == debate.id {
-    <dialog.AlertDialog class="wide-dialog" aria-label="New point" on.close={@opening = none}>
-      <PointForm debate={debate} first_targets={opening.targets} on.close={@opening = none}/>
-    </dialog.AlertDialog>
+    <PointDialog debate={debate} first_targets={opening.targets} on.close={@opening = none}/>
   }
+}
+
+view PointDialog(debate: Debate, first_targets: List<Int>, on.close) {
+  var has_typed = false
+
+  // Escape also closes the list of points, so it's easy to press once too often.
+  fn escape() {
+    if @has_typed {
+      is_sure =
+        await dialog.confirm("Discard this point?", accept: "Discard", decline: "Keep writing")
+      if not is_sure { return }
+    }
+
+    await on.close()
+  }
+
+  <dialog.AlertDialog
+    class="wide-dialog"
+    aria-label="New point"
+    on.input={@has_typed = true}
+    on.close={await escape()}
+  >
+    <PointForm debate={debate} first_targets={first_targets} on.close={on.close()}/>
+  </dialog.AlertDialog>
 }
 
 view PointForm(debate: Debate, first_targets: List<Int>, on.close) {
@@ -39,7 +61,8 @@ view PointForm(debate: Debate, first_targets: List<Int>, on.close) {
 
   // allow(unchecked-edit): This only adds a point, and replaces nothing.
   <form on.submit={await post(form)}>
-    <h2>{heading(first_targets)}</h2>
+    <h2>{heading(@targets)}</h2>
+    if @targets is [target] { <Quote point={debate.argument.points[target]}/> }
     <Field label="Your point, in one line" name="headline" required autofocus autocomplete="off"/>
     <div>
       <label>"Reasons and evidence" <textarea name="detail" rows="4"></textarea></label>
@@ -62,6 +85,14 @@ view PointForm(debate: Debate, first_targets: List<Int>, on.close) {
       <button class="primary">"Post"</button>
     </footer>
   </form>
+}
+
+// The dialog covers the point that's being answered, so it repeats it.
+view Quote(point: Point) {
+  <blockquote class="quote">
+    <b>{point.wording.headline}</b>
+    if not point.wording.detail.is_blank() { <p class="prose">{point.wording.detail}</p> }
+  </blockquote>
 }
 
 fn heading(targets: [Int]) -> Text {
