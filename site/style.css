@@ -11,6 +11,8 @@
 .account-link { display: flex; align-items: center; gap: .5rem; color: inherit; text-decoration: none }
 .seat-choices { display: grid; grid-template-columns: repeat(auto-fill, minmax(11rem, 1fr)); gap: .5rem }
 .seat-choices > p { grid-column: 1 / -1; font-size: .875rem }
+main.narrow > form.card { max-width: none }
+.list > li { align-items: center; column-gap: .75rem }
 textarea { min-height: 6rem }
 
 /* Each status sets a color for text and lines, and a paler one to go behind them. */
@@ -87,6 +89,7 @@ main.debate { max-width: 90rem; gap: 1.25rem }
 .diagram .picture { display: block; width: 100%; height: auto }
 .diagram foreignObject { overflow: visible }
 .diagram figcaption { display: flex; flex-wrap: wrap; gap: .25rem 1rem; margin: 0; padding: .5rem 1rem; border-top: 1px solid var(--border); font-size: .8125rem; color: var(--muted-foreground) }
+.diagram figcaption > p { flex-basis: 100%; margin: 0 }
 .diagram figcaption > span { display: inline-flex; align-items: center; gap: .25rem }
 
 .node { display: flex; flex-direction: column; align-items: stretch; justify-content: start; gap: 2px; width: 100%; height: 100%; padding: 6px 10px; overflow: hidden; border: 1.5px solid var(--tone); border-radius: 8px; background: var(--wash); text-align: start; white-space: normal; cursor: pointer }
@@ -109,11 +112,12 @@ main.debate { max-width: 90rem; gap: 1.25rem }
 .arrow.is-defeated, .arrow.is-withdrawn { opacity: .5 }
 
 /* Your points */
-[role=tab] .badge { margin-inline-start: .375rem }
 .reading h2 { margin: 0; font: 600 1.25rem/1.3 var(--font-heading) }
+.reading > section > * { margin: 0 }
 .reading > section { display: grid; grid-template-columns: minmax(0, 1fr); gap: .75rem; margin-top: .5rem }
 .reading hgroup p { margin: .125rem 0 0 }
 .blockers > li { flex-wrap: wrap; padding: .5rem .75rem; border-radius: var(--radius); background: var(--muted) }
+.blockers button { background: var(--card); box-shadow: 0 0 0 1px var(--border) }
 .blockers .point-link { flex-basis: 14rem }
 .blockers .prose { flex-basis: 100%; margin: 0; padding-inline-start: 1.5rem; color: var(--muted-foreground) }
 
@@ -124,28 +128,41 @@ main.debate { max-width: 90rem; gap: 1.25rem }
 .agenda > li::before { content: counter(item); position: absolute; inset-inline-start: 0; top: .875rem; width: 3.25rem; text-align: center; font: 600 1.5rem/1 var(--font-heading); color: var(--tone) }
 .downfall { max-width: 40% }
 @media print {
-  .screen-only, .debate [role=tablist], .debate button:not(.node) { display: none }
+  .shell > header, .debate [role=tablist], .debate button:not(.node) { display: none }
 }
 
 /* The history */
 .scrubber input { flex: 1 1 8rem; width: auto }
 .scrubber output { font-variant-numeric: tabular-nums; color: var(--muted-foreground) }
-.moves { display: block; margin: 0; padding: .375rem; list-style: none }
+.timeline { display: flex; flex-direction: column; max-height: 32rem; padding: 0 }
+.moves { margin: 0; padding: .375rem; overflow-y: auto; list-style: none }
 .moves > li { margin: 0; border-radius: var(--radius) }
 .moves > li:has([aria-current]) { background: var(--muted) }
 .moves button { display: grid; justify-content: stretch; gap: 0; width: 100%; padding: .375rem .625rem; text-align: start; white-space: normal }
 .moves small { color: var(--muted-foreground) }
-.outcome { padding: 0 .625rem .5rem }
+.outcome { flex: none; height: 9rem; padding: .875rem 1rem; overflow-y: auto; border-bottom: 1px solid var(--border) }
+.outcome h3 { margin: 0 0 .5rem; font: 600 1.0625rem/1.25 var(--font-heading) }
 
 /* Making a move */
 .wide-dialog { width: 38rem; overflow-wrap: anywhere }
 footer > small { flex: 1 1 12rem; align-self: center }
-.meeting-day { align-items: end }
+.meeting-day > button { align-self: start; margin-top: 1.625rem }
+.quote { max-height: 9rem; margin: 0; padding-inline-start: .875rem; border-inline-start: 3px solid var(--border); overflow-y: auto }
+.quote p { margin: .25rem 0 0 }
 .field { display: grid; gap: .375rem }
 .preview { display: grid; gap: .375rem; padding: .5rem .875rem .75rem; border-radius: var(--radius); background: var(--muted) }
 .preview p { margin: 0 }
 .preview li > span { flex: none; font-weight: 500 }
 .preview small { overflow: hidden; white-space: nowrap; text-overflow: ellipsis; color: var(--muted-foreground) }
+
+@media (max-width: 30rem) {
+  footer > small { flex-basis: 100% }
+  .debate [role=tablist] { justify-content: space-between; gap: .5rem }
+  .debate [role=tab] { gap: .25rem; font-size: .8125rem }
+  .debate > header > .row, .debate > header > .row > button { flex-grow: 1 }
+  .verdict dl { flex: 1; justify-content: space-around }
+  .point > header .muted { order: 1; flex-basis: 100% }
+}
 
 /* Signing in */
 .welcome { display: grid; gap: 3rem; align-items: center; max-width: 58rem; min-height: 100dvh; margin-inline: auto; padding: 2rem 1.25rem; align-content: center }

@@ -36,7 +36,7 @@ pub view Shell(children: view()) in Layout {
     <header>
       <a class="brand" href="/"><Icon name={icons.scale}/>"Objections Still Standing"</a>
       <nav>
-        <a href="/" aria-current={if @section == "debates" { "page" }}>
+        <a href="/" aria-current={if @section is "debates" | "new" { "page" }}>
           <Icon name={icons.messages_square}/>"Debates"
         </a>
         if @is_chair {

@@ -16,7 +16,7 @@ test "the agenda has the standing objections and the deadlocks, and says what's 
     expect tab.texts(css(".agenda h3")) == [
       "Cash flow won't cover the repayments",
       "Energy costs aren't hedged",
-      "#3 and #7 attack one another",
+      "#3 and #7 are deadlocked",
     ]
     expect tab.texts(css(".agenda .downfall")) == ["fell to #6"]
     expect tab.count(css(".agenda .reason", text: "Nobody has answered it.")) == 1

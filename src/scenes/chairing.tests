@@ -84,10 +84,10 @@ test "the chair changes who has a seat, and moves the meeting" {
     expect test_tabs.becomes_true(15s, () => not bo.is_visible("Cold store"))
 
     chair.type("Meeting day", "2027-02-01")
-    chair.click("Save the day")
+    chair.click("Move the meeting")
     expect chair.is_visible("That day has already passed.")
     chair.type("Meeting day", "2027-03-17")
-    chair.click("Save the day")
+    chair.click("Move the meeting")
     expect it.debate().meeting == march(17)
   })
 }

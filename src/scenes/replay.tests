@@ -20,7 +20,7 @@ test "the history lists every move, and shows the diagram as it was after any of
     expect tab.texts(css(".node.is-standing b")) == ["#3", "#4", "#5"]
     tab.click("Later")
     expect tab.texts(css(".node.is-standing b")) == ["#1", "#3", "#5", "#6"]
-    expect tab.texts(css(".outcome li")) == ["#1 was then standing", "#4 was then defeated"]
+    expect tab.texts(css(".outcome li")) == ["#1 is now standing", "#4 is now defeated"]
 
     tab.click("#3, standing: One customer is 60% of sales")
     expect tab.is_visible("Move 3 of 13") and tab.is_visible("No other label changed")

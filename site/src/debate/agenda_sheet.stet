@@ -17,7 +17,7 @@ pub view AgendaSheet(debate: Debate) {
         <h2>"Agenda: {@agenda.size().with_noun("unresolved dispute", "unresolved disputes")}"</h2>
         <p>{debate.proposal.terms}</p>
       </hgroup>
-      <button class="end screen-only" on.click={Window.print()}>
+      <button class="end" on.click={Window.print()}>
         <Icon name={icons.printer}/>"Print"
       </button>
     </header>
@@ -91,7 +91,7 @@ view DeadlockItem(debate: Debate, deadlock: Deadlock) {
       </b>
       <span class="muted">{in_words(@authors.map(author => copy author.name))}</span>
     </header>
-    <h3>"{names_of(deadlock.circle)} attack one another"</h3>
+    <h3>"{names_of(deadlock.circle)} are deadlocked"</h3>
     <PointLinks class="circle" debate={debate} numbers={deadlock.circle}/>
     if not deadlock.waiting.is_empty() {
       <h4>"Waiting on the outcome"</h4>

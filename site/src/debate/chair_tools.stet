@@ -48,7 +48,7 @@ view Arrangements(debate: Debate, on.close) {
       }
     >
       <Field label="Meeting day" type="date" value={edit @meeting} required/>
-      <button>"Save the day"</button>
+      <button>"Move the meeting"</button>
     </form>
     <ul class="list seats">
       if @roster is some(roster) {

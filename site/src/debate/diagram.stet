@@ -1,7 +1,7 @@
 // The argument as a picture. drawing.stet decides where everything goes.
 import extra/zoomable { Zoomable }
 import ../../../share/argument { Argument, Status }
-import ../../../share/point { name_of }
+import ../../../share/point { name_of, proposal_number }
 import ./drawing { Arrow, Spot, card_height, card_width }
 import ./parts { StatusIcon, title_of }
 
@@ -70,7 +70,7 @@ view Card(argument: Argument, number: Int, corner: Spot, is_selected: Bool, on.s
       <span class="byline">
         <span class="mark"><StatusIcon status={@status}/></span>
         <b>{title_of(number)}</b>
-        <span>{@point.author.name}</span>
+        if number != proposal_number { <span>{@point.author.name}</span> }
       </span>
       <span class="headline">{@point.wording.headline}</span>
     </button>
@@ -84,6 +84,8 @@ view Legend() {
         <span class="mark"><StatusIcon status={status}/></span>{status.title}
       </span>
     }
-    <span class="end">"An arrow runs from a point to what it attacks."</span>
+    <p class="wide-only">
+      "An arrow runs from a point to what it attacks. A point stands when all its attackers are defeated, and falls when any of them stands. Otherwise it's undecided."
+    </p>
   </figcaption>
 }

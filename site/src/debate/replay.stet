@@ -60,25 +60,31 @@ pub view Replay(debate: Debate) {
           selected={if @played == 0 { proposal_number } else { debate.moves[@played - 1].number }}
           on.select={go_to_posting_of(value)}
         />
-        <ol class="card moves" aria-label="Moves, newest first">
-          for position, move in debate.moves.reversed() key @total - position {
-            count = @total - position
-            <li>
-              <button
-                class="plain"
-                aria-current={if count == @played { "step" }}
-                on.click={go_to(count)}
-              >
-                <span>{describe(debate, move)}</span>
-                <small>{locale.date_time(move.at)}</small>
-              </button>
-              if count == @played { <Outcome debate={debate} count={count}/> }
-            </li>
-          }
-        </ol>
+        <div class="card timeline">
+          if @played > 0 { <Outcome debate={debate} count={@played}/> }
+          <Moves debate={debate} played={@played} on.pick={go_to(value)}/>
+        </div>
       </div>
     </div>
   }
+}
+
+view Moves(debate: Debate, played: Int, on.pick: Int) {
+  <ol class="moves" aria-label="Moves, newest first">
+    for position, move in debate.moves.reversed() key debate.moves.size - position {
+      count = debate.moves.size - position
+      <li>
+        <button
+          class="plain"
+          aria-current={if count == played { "step" }}
+          on.click={on.pick(count)}
+        >
+          <span>{describe(debate, move)}</span>
+          <small>{locale.date_time(move.at)}</small>
+        </button>
+      </li>
+    }
+  </ol>
 }
 
 // What the last of the first `count` moves did to the labels.
@@ -89,15 +95,18 @@ view Outcome(debate: Debate, count: Int) {
     history.replay(@points, debate.moves[..count]),
   )
 
-  <ul class="links outcome">
-    for effect in @effects {
-      <li class="is-{effect.status.name}">
-        <span class="mark"><StatusIcon status={effect.status}/></span>
-        "{title_of(effect.number)} was then {effect.status.name}"
-      </li>
-    }
-    if @effects.is_empty() { <li class="muted">"No other label changed"</li> }
-  </ul>
+  <div class="outcome" role="status">
+    <h3>{describe(debate, debate.moves[count - 1])}</h3>
+    <ul class="links">
+      for effect in @effects {
+        <li class="is-{effect.status.name}">
+          <span class="mark"><StatusIcon status={effect.status}/></span>
+          "{title_of(effect.number)} is now {effect.status.name}"
+        </li>
+      }
+      if @effects.is_empty() { <li class="muted">"No other label changed"</li> }
+    </ul>
+  </div>
 }
 
 fn describe(debate: Debate, move: Move) -> Text {
