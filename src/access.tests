@@ -1,8 +1,10 @@
 import server/access_test { Customer }
+import server/request_search
 import server/scenarios { anonymous }
 import server/two_worlds
 import ../share/point { Wording }
 import ./account { joined, signed_in }
+import ./chair
 import ./committee { Committee, open_debate, post }
 import ./main { play }
 import ./people { invited }
@@ -47,6 +49,11 @@ test "a member without a seat can't tell what's said in a debate, or that anythi
   })
 }
 
+test "no request breaks a rule, or gets a server error" (seed: request_search.Seed) with scenarios {
+  set_time_limit(5m)
+  request_search.run(play, seed, set_up_users)
+}
+
 // List what a lower role may use after `except`, so that a route that's added later is refused too.
 const only_for_admins = """
   /_calls/people/* except /_calls/people/list /_calls/people/invite /_calls/people/withdraw
@@ -60,10 +67,12 @@ fn set_up_users(name: Str) -> Customer {
   expect signed_out.post("/_calls/sign_out", "").status() == 204
   ((clerk, _), (leaver, leaver_id)) =
     (invited("clerk-{name}", :chair), invited("left-{name}", :chair))
-  debate_id = open_debate(admin, [user_id, leaver_id], title: "A loan for {name}")
+  debate_id = open_debate(admin, [user_id], title: "A loan for {name}")
+  admin.send(Server.chair.seat(debate_id, leaver_id))
   _ = post(user, debate_id, "An objection by {name}", [0])
   _ = post(user, debate_id, "A second thought by {name}", [1])
   user.send(Server.points.attack(debate_id, 1, 2))
+  user.send(Server.points.drop_attack(debate_id, 2, 1))
   Customer {
     people: [user],
     staff: [copy admin, copy clerk],  // They may see every user's data.

@@ -114,3 +114,13 @@ test "a point is posted once, even if it's sent again after the server is killed
     expect post(same_call, it.id, "Cash flow is thin", [0]) == 1 and it.letters() == "ds"
   })
 }
+
+test "a point and its place in the history are saved together, even if the server or disk fails" {
+  play(() => {
+    it = Committee()
+    same_call = it.ann.with_header("idempotency-key", "first-point")
+    posting = Server.points.post(it.id, Wording { headline: "Cash flow is thin", detail: "" }, [0])
+    _ = simulate(() => same_call.post_call(posting))
+    expect same_call.send(posting) == 1 and it.letters() == "ds" and it.debate().moves.size == 1
+  })
+}

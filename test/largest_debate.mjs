@@ -1,0 +1,65 @@
+#!/usr/bin/env node
+// Fills a debate to every limit on the built server, and reads its labels back.
+import assert from "node:assert/strict";
+import { spawn } from "node:child_process";
+import { randomUUID } from "node:crypto";
+import { setTimeout as sleep } from "node:timers/promises";
+
+const admin = { email: "admin@example.com", password: randomUUID() };
+const server = spawn(process.env.PROGRAM, {
+  env: { ...process.env, ADMIN_EMAIL: admin.email, ADMIN_PASSWORD: admin.password },
+  stdio: "ignore",
+  timeout: 120_000,
+});
+let cookie = "";
+
+async function call(name, args) {
+  const reply = await fetch(`${process.env.URL}/_calls/${name}`, {
+    method: "POST",
+    headers: {
+      "content-type": "application/json",
+      "idempotency-key": randomUUID(),
+      origin: process.env.URL,
+      cookie,
+    },
+    body: JSON.stringify(args),
+  });
+  const body = await reply.text();
+  assert.equal(reply.status, 200, `${name}: ${body}`);
+  cookie ||= reply.headers.getSetCookie().map((line) => line.split(";")[0]).join("; ");
+  return JSON.parse(body);
+}
+
+async function waitForServer() {
+  for (let tries = 0; tries < 300; tries++) {
+    if (await fetch(`${process.env.URL}/healthz`).then((reply) => reply.ok, () => false)) return;
+    await sleep(100);
+  }
+  assert.fail("the server didn't start");
+}
+
+try {
+  await waitForServer();
+  await call("account/sign_in", admin);
+
+  // Each of these characters takes four bytes.
+  const [line, prose] = ["💶".repeat(140), "💶".repeat(5000)];
+  const proposal = { title: line, borrower: line, terms: line, summary: prose };
+  const id = await call("chair/open", { proposal, meeting: "2999-01-01", seats: [] });
+
+  // Each point attacks those that are 1, 3, 5 and so on before it. So the labels take turns, and
+  // can only be settled one at a time, starting from the last point.
+  for (let number = 1; number <= 300; number++) {
+    const targets = Array.from({ length: 12 }, (_, i) => number - 1 - 2 * i).filter((n) => n >= 0);
+    await call("points/post", { debate_id: id, wording: { headline: line, detail: prose }, targets });
+  }
+
+  const started = Date.now();
+  const { argument } = await call("debates/get", { id });
+  console.log(`The largest debate was read in ${Date.now() - started} ms.`);
+  const expected = Array.from({ length: 301 }, (_, n) => (n % 2 === 0 ? "standing" : "defeated"));
+  assert.deepEqual(argument.statuses, expected);
+  assert.equal((await call("debates/list", {}))[0].point_count, 300);
+} finally {
+  server.kill();
+}
