@@ -46,7 +46,7 @@ main.debate { max-width: 90rem; gap: 1.25rem }
 .search { flex: 1 1 10rem; width: auto }
 .filters { max-width: 100%; overflow-x: auto }
 
-.notice { display: flex; gap: .75rem; margin: 0; padding: .75rem 1.25rem; border: 1px solid var(--border); border-radius: var(--radius); background: var(--card) }
+.notice { display: flex; gap: .75rem; margin: 0 0 .75rem; padding: .75rem 1.25rem; border: 1px solid var(--border); border-radius: var(--radius); background: var(--card) }
 .notice > svg { flex: none; margin-top: .2em }
 .notice p { margin: .25rem 0 0 }
 
@@ -83,8 +83,11 @@ main.debate { max-width: 90rem; gap: 1.25rem }
 .explorer { display: grid; grid-template-columns: minmax(0, 1fr); gap: 1rem; align-items: start }
 @media (min-width: 60rem) {
   .explorer { grid-template-columns: minmax(0, 1fr) 22rem }
+  /* Below the proposal is always empty, and unlike the bottom corner it's in view in a tall diagram. */
+  .diagram .zoomable-buttons { inset: 9.5rem auto auto 1rem; flex-direction: column }
   .explorer > .card { position: sticky; top: 4.5rem; max-height: calc(100dvh - 5.5rem); overflow-y: auto }
 }
+.explorer .point > header .muted { order: 1; flex-basis: 100% }
 .diagram { margin: 0; overflow: hidden; border: 1px solid var(--border); border-radius: var(--radius); background: var(--card) }
 .diagram .picture { display: block; width: 100%; height: auto }
 .diagram foreignObject { overflow: visible }
@@ -98,7 +101,7 @@ main.debate { max-width: 90rem; gap: 1.25rem }
 .node.is-withdrawn { border-style: dotted; background: var(--card); color: var(--muted-foreground) }
 .node.is-withdrawn .headline { text-decoration: line-through }
 .node:hover { box-shadow: 0 0 0 2px color-mix(in oklab, var(--tone) 30%, transparent) }
-.node[aria-pressed=true] { box-shadow: 0 0 0 2px var(--card), 0 0 0 4px var(--primary-text) }
+.node[aria-pressed=true] { border: 1.5px solid var(--primary-text); box-shadow: inset 0 0 0 2px var(--primary-text) }
 .node .byline { display: flex; align-items: center; gap: 4px; font-size: 12px; line-height: 16px; white-space: nowrap; color: var(--muted-foreground) }
 .node .byline b { color: var(--tone) }
 .node .byline > :last-child { overflow: hidden; text-overflow: ellipsis }
@@ -109,7 +112,7 @@ main.debate { max-width: 90rem; gap: 1.25rem }
 .arrow.is-standing .line, .arrow.selected .line { stroke-width: 2.25 }
 .arrow.is-undecided .line { stroke-dasharray: 6 3 }
 .arrow.is-withdrawn .line { stroke-dasharray: 2 4 }
-.arrow.is-defeated, .arrow.is-withdrawn { opacity: .5 }
+.arrow:is(.is-defeated, .is-withdrawn):not(.selected) { opacity: .5 }
 
 /* Your points */
 .reading h2 { margin: 0; font: 600 1.25rem/1.3 var(--font-heading) }

@@ -7,15 +7,17 @@ import ./parts { StatusIcon, title_of }
 
 // The picture is scaled to its frame, so a small argument is padded to keep its cards their size.
 const least_width = 780
-const least_height = 340
 
 pub view Diagram(argument: Argument, selected: Int, on.select: Int) {
   live picture = drawing.draw(argument.points)
   live width = max(@picture.width, least_width)
 
+  // A long, flat argument still needs a frame that's tall enough to zoom in on it.
+  live height = max(@picture.height, @width * 2 / 5)
+
   <figure class="diagram">
     <Zoomable label="Diagram of the argument" most={F64(@width) / 240.0}>
-      <svg class="picture" viewBox="0 0 {@width} {max(@picture.height, least_height)}">
+      <svg class="picture" viewBox="0 0 {@width} {@height}">
         for arrow in @picture.arrows key (arrow.attacker, arrow.target) {
           <AttackArrow argument={argument} arrow={arrow} selected={selected}/>
         }
