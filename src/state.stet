@@ -7,9 +7,10 @@ import server/saved_state { Tx }
 import server/store
 import ../share/history { Move }
 import ../share/person { Person }
-import ../share/point { Wording, proposal_number }
+import ../share/point { Wording }
 import ../share/proposal { Proposal, Prose }
 import ./roles { Role }
+import ./rules
 
 pub type UserName = Text
   where not it.is_blank() and it.char_count() <= 100, "Enter a name of up to 100 characters."
@@ -71,7 +72,7 @@ pub State is saved_state.Stored {
   // This runs after every change, whichever mutation, job or sign-up made it. If a rule is broken,
   // nothing is saved. Each `proved require` has `stet prove` show that no mutation breaks one.
   fn rules(before: State, after: State, edit tx: Tx) {
-    State { names, debates, points, moves } = after
+    State { names, debates, points: _, moves: _ } = after
     is_chair = tx.role >= Role.chair.rank()
 
     only_own_name = names.all_changes(before.names, (member_id, _, _) => member_id == tx.user_id)
@@ -81,77 +82,44 @@ pub State is saved_state.Stored {
     kept_by_a_chair = tx.keeps_rule("only a chair opens or changes a debate", by_a_chair)
     proved require kept_by_a_chair
 
-    closed_is_final = debates.all_old_rows(before.debates, debate => debate.closing is none)
-      and points.all_changes(before.points, (key, _, _) => before.is_open(key.0))
-      and moves.all_changes(before.moves, (key, _, _) => before.is_open(key.0))
-    kept_closed = tx.keeps_rule("nothing changes once a debate is closed", closed_is_final)
+    kept_closed = tx.keeps_rule(
+      "nothing changes once a debate is closed",
+      rules.closed_debates_are_untouched(before, after),
+    )
     proved require kept_closed
 
-    keeps_proposal = debates.all_changes(before.debates, (_, old_debate, new_debate) => {
-      old_debate is none or new_debate?.proposal == old_debate?.proposal
-    })
-
-    kept_proposal = tx.keeps_rule("a proposal isn't reworded or deleted", keeps_proposal)
+    kept_proposal =
+      tx.keeps_rule("a proposal isn't reworded or deleted", rules.proposals_are_kept(before, after))
     proved require kept_proposal
 
-    // Screens find a point by its number, so there can't be a gap.
-    is_next = points.all_changes(before.points, (key, old_point, _) => {
-      old_point is not none or key.1 == before.points.count_under(key.0) + 1
-    })
-
-    kept_numbering = tx.keeps_rule("a new point gets the next number", is_next)
+    kept_numbering = tx.keeps_rule(
+      "a new point gets the next number",
+      rules.points_are_numbered_in_order(before, after),
+    )
     proved require kept_numbering
 
-    by_its_author = points.all_changes(before.points, (key, old_point, new_point) => {
-      before.has_seat(key.0, tx.user_id)
-        and (old_point is none or old_point?.author.id == tx.user_id)
-        and (new_point is none or new_point?.author.id == tx.user_id)
-    })
+    kept_authorship = tx.keeps_rule(
+      "only its author, who has a seat, posts or changes a point",
+      rules.only_own_points_change(before, after, tx.user_id),
+    )
+    proved require kept_authorship
 
-    kept_by_its_author =
-      tx.keeps_rule("only its author, who has a seat, posts or changes a point", by_its_author)
-    proved require kept_by_its_author
+    kept_record = tx.keeps_rule(
+      "a point isn't reworded, deleted or brought back",
+      rules.points_stay_on_record(before, after),
+    )
+    proved require kept_record
 
-    stays_on_record = points.all_changes(before.points, (_, old_point, new_point) => {
-      was = old_point else return true
-      now = new_point else return false
-      not was.is_withdrawn and now.wording == was.wording and now.posted_at == was.posted_at
-    })
+    kept_targets = tx.keeps_rule(
+      "a point only attacks other points of its debate",
+      rules.new_attacks_have_targets(before, after),
+    )
+    proved require kept_targets
 
-    kept_on_record =
-      tx.keeps_rule("a point isn't reworded, deleted or brought back", stays_on_record)
-    proved require kept_on_record
-
-    attacks_others = points.all_changes(before.points, (key, old_point, new_point) => {
-      now = new_point else return true
-      now.targets.all(target => {
-        (old_point is some(was) and was.targets.has(target)) or before.is_other_point(key, target)
-      })
-    })
-
-    kept_attacks_others =
-      tx.keeps_rule("a point only attacks other points of its debate", attacks_others)
-    proved require kept_attacks_others
-
-    is_recorded = moves.all_old_rows(before.moves, _ => false)
-      and points.all_changes(before.points, (key, _, _) => {
-        moves.count_under(key.0) > before.moves.count_under(key.0)
-      })
-
-    kept_history =
-      tx.keeps_rule("each move is added to a history that's never rewritten", is_recorded)
+    kept_history = tx.keeps_rule(
+      "each move is added to a history that's never rewritten",
+      rules.moves_are_recorded(before, after),
+    )
     proved require kept_history
   }
-}
-
-fn State.is_open(self, debate_id: Str) -> Bool {
-  @debates.get(debate_id) is some(debate) and debate.closing is none
-}
-
-fn State.has_seat(self, debate_id: Str, user_id: Str) -> Bool {
-  @debates.get(debate_id) is some(debate) and debate.seat_of(user_id) is not none
-}
-
-fn State.is_other_point(self, key: (Text, Int), target: Int) -> Bool {
-  target != key.1 and (target == proposal_number or @points.has((key.0, target)))
 }
