@@ -44,14 +44,9 @@ pub fn attackers_of(points: [Point]) -> List<List<Int>> {
 
   var attackers = List.filled(points.size, List<Int>())
   for attacker, point in points {
-    invariant every t in 0..points.size {
-      every a: Int {
-        attackers[t].has(a) == (a < attacker and attacks(points, a, t))
-      }
-    }
-
     if point.is_withdrawn { continue }
     for done, target in point.targets {
+      // So far it has the attacks of the earlier points, and those of this one that are done.
       invariant every t in 0..points.size {
         every a: Int {
           attackers[t].has(a)
@@ -77,6 +72,7 @@ pub fn label(points: [Point]) -> List<Label> {
   attackers = attackers_of(points)
   var labels = List.filled(points.size, Label.undecided)
   loop {
+    // A label that's been given is never taken back, so each round leaves fewer undecided.
     invariant labels.size == points.size and takes_no_side(points, labels)
     invariant every i in 0..labels.size {
       labels[i] == :undecided or labels[i] == verdict(attackers[i], labels)
