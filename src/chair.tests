@@ -136,3 +136,30 @@ test "a debate isn't closed over a move that the chair hasn't seen" {
     it.close()
   })
 }
+
+test "a committee that's far behind UTC can still meet today" {
+  play(() => {
+    admin = signed_in("admin")
+    _ = admin.send(Server.chair.open(proposal_for("Today"), february_28(), []))
+    expect titles(admin) == ["Today"]
+  })
+}
+
+// Scenes start at 09:00 UTC on March 1, when it's still the day before in Hawaii.
+fn february_28() -> time.Date { march(1).plus_days(-1) else panic("that's a date") }
+
+test "a deputy can close a debate, and it's their name that goes on the record" {
+  play(() => {
+    it = Committee()
+    invited("cy", :chair).0.send(Server.chair.close(Seen.of(it.debate().progress), ""))
+    expect it.debate().closing?.by.name == "cy"
+  })
+}
+
+test "someone whose account is disabled isn't offered a seat" {
+  play(() => {
+    (admin, _, (_, bo_id)) = (signed_in("admin"), invited("ann"), invited("bo"))
+    admin.send(Server.people.set_disabled(bo_id, true))
+    expect admin.send(Server.chair.roster()).others.map(other => copy other.name) == ["ann"]
+  })
+}

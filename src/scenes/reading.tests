@@ -52,6 +52,8 @@ test "each point gives the reason for its label, and the list can be narrowed" {
       "Its author withdrew it, so it no longer counts.",
       "It stands, since nothing attacks it.",
     ]
+    expect tab.texts(css(".point .badge")).map(title => Text(title[..1])).join("") == "DSDUDSSUUWS"
+    expect tab.texts(css("#point-0 .attackers .is-standing b")) == ["#1", "#10"]
     expect tab.texts(css("#point-0 .attackers b")) == ["#1", "#2", "#3", "#10"]
     expect tab.texts(css("#point-7 .targets b")) == ["#3", "#8"]
 
@@ -90,6 +92,21 @@ test "the diagram has a card for each point, and an arrow for each attack" {
     for (name, status) in arrows {
       expect tab.count(css(".arrow.is-{status}[aria-label='{name}']")) == 1
     }
+  })
+}
+
+// Cards are 180 by 88, and the first is at 20, 20. The gaps between them are 54 across and 18 down.
+test "an arrow is drawn from the attacker's card, with its head on the target's" {
+  play(() => {
+    it = Committee()
+    for target in [0, 1, 0] { _ = post(it.ann, it.id, "No", [target]) }
+    tab = it.ann.open_tab("/debates/{it.id}")
+    expect tab.texts(css("[x='254'][y='20'] b")) == ["#1"]
+    expect tab.texts(css("[x='488'][y='20'] b")) == ["#2"]
+    expect tab.texts(css("[x='254'][y='126'] b")) == ["#3"]
+    arrow: Str = "[aria-label='#2 attacks #1']"
+    expect tab.attribute(css("{arrow} .line"), "d") == "M488 64C465 64 465 64 443 64"
+    expect tab.attribute(css("{arrow} .head"), "d") == "M434 64L443 59V69Z"
   })
 }
 

@@ -3,6 +3,7 @@ import test_tabs { css }
 import server/scenarios { wait }
 import ../committee { Committee, post }
 import ../main { play }
+import ../points
 import ./cold_store { cold_store }
 
 with scenarios, test_tabs
@@ -41,5 +42,16 @@ test "the history follows new moves, unless the reader has gone back" {
     _ = post(it.bo, it.id, "So is the margin", [0])
     wait(15s)
     expect tab.is_visible("Move 1 of 3")
+  })
+}
+
+test "a dropped attack stays in the history" {
+  play(() => {
+    it = Committee()
+    _ = post(it.ann, it.id, "Cash flow is thin", [0])
+    it.ann.send(Server.points.drop_attack(it.id, 1, 0))
+    tab = it.bo.open_tab("/debates/{it.id}?tab=history")
+    expect tab.texts(css(".outcome h3")) == ["ann stopped #1 attacking the proposal"]
+    expect tab.texts(css(".outcome li")) == ["The proposal is now standing"]
   })
 }
