@@ -13,7 +13,7 @@ The brief is silent on these. Each says what the app does today.
 ### Who may see and do what
 - A **visitor** sees only the sign-in form. Nobody gets an account without being invited.
 - A **member** sees the debates that they have a seat in, and can't tell that there are others. There they post points, mark what their own points attack, and withdraw their own points.
-- A **chair** sees every debate. Only a chair opens a debate, gives out its seats, moves its meeting or closes it. A chair needs a seat to post, like anyone else. Chairs invite and disable members.
+- A **chair** sees every debate. Only a chair opens a debate, gives out its seats, moves its meeting or closes it. A chair needs a seat to post, like anyone else, and gets one in each debate that they open. Chairs invite and disable members.
 - An **admin** is a chair who also gives out roles.
 
 ### Labels
@@ -37,3 +37,8 @@ The brief is silent on these. Each says what the app does today.
 - A meeting can't be set for a day that has passed everywhere on Earth. A debate stays open past its meeting day, until the chair closes it.
 - A member who loses their seat can no longer see the debate, and their points stay in it.
 - A debate keeps the name that a person had when they were seated.
+- Once a debate is closed, its seats are fixed too. Disabling someone's account is then the only way to shut them out of it.
+- Everyone who can see a debate can read its agenda, and not only the chair.
+- A point may attack nothing, or another of its author's own. A withdrawn point can't be newly attacked.
+- A debate has room for 300 points, withdrawn ones included, and a point for 12 attacks. A line has up to 140 characters, and longer text up to 5,000.
+- Nobody is mailed about a debate. The only mail is for invitations and passwords.
