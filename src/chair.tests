@@ -108,9 +108,9 @@ test "nothing changes after a debate is closed, even after a restart" {
 
 test "when a post races the closing, exactly one of them goes through" {
   play(() => {
+    it = Committee()
+    closing = Server.chair.close(Seen.of(it.debate().progress), "")
     simulate(only: [], () => {
-      it = Committee()
-      closing = Server.chair.close(Seen.of(it.debate().progress), "")
       posting = Server.points.post(it.id, Wording { headline: "Wait", detail: "" }, [0])
       statuses = tasks.map_index(2, i => {
         if i == 0 {
