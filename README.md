@@ -34,7 +34,7 @@ NOTES.md has the rules, and the choices that the brief left open.
 - src/ is the server. state.stet and rules.stet say what's saved and how it may change, and access.stet says who may see and do what.
 - site/ is the page, and a debate's screen is in site/src/debate/.
 
-The page uses Stet's look, dialogs, tabs, comboboxes, toasts, data table and zoomable frame. It leaves out extra/panes, since the diagram scrolls with the page and has to stack on a phone, and extra/tree_view, since attacks form circles and not a tree. The two hints on hover are plain `title`s, as widgets/tooltips would add little.
+The page uses Stet's look, dialogs, tabs, comboboxes, toasts, tooltips, data table and zoomable frame. It leaves out extra/panes, since the diagram scrolls with the page and has to stack on a phone, and extra/tree_view, since attacks form circles and not a tree.
 
 ## Putting it online
 Stet's pages are experimental, and `stet doc KNOWN.pages` lists their known bugs.

@@ -66,7 +66,7 @@ view Card(argument: Argument, number: Int, corner: Spot, is_selected: Bool, on.s
       class="plain node is-{@status.name}"
       aria-label="{title_of(number)}, {@status.name}: {@point.wording.headline}"
       aria-pressed={is_selected}
-      title={@point.wording.headline}
+      data-tip={@point.wording.headline}
       on.click={on.select()}
     >
       <span class="byline">

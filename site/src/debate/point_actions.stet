@@ -52,7 +52,7 @@ pub view DropAttackButton(debate: Debate, number: Int, target: Int) {
   <button
     class="ghost icon small"
     aria-label="Stop #{number} attacking {name_of(target)}"
-    title="Drop this attack"
+    data-tip="Drop this attack"
     on.click={await Server.points.drop_attack(debate.id, number, target)}
   >
     <Icon name={icons.x}/>
