@@ -13,7 +13,7 @@ It needs Stet, and Node 22.15 or later.
 
     ADMIN_NAME="Mei Tanaka" ADMIN_EMAIL=mei@example.com ADMIN_PASSWORD=… stet run --watch
 
-Sign in at http://127.0.0.1:8081, invite the committee under People, and open a debate. Until mail is set up, each invitation's link is printed in the terminal. The server also starts with no settings, but then nobody can sign in. Admins give out roles, and can demote or disable each other.
+Sign in at http://127.0.0.1:8081, invite the committee under People, and open a debate. `stet run` prints each invitation's link in the terminal. A built server can't invite anyone until mail is set up (below), or `SMTP=log` has it print the links too. The server also starts with no settings, but then nobody can sign in. Admins give out roles, and can demote or disable each other.
 
 `stet prove` checks the proofs, and `stet test --scripts` runs the tests. One test of clicking in the diagram only runs with `--browser`.
 
