@@ -1,11 +1,11 @@
 // Works out which points stand. In the literature on argument, this is the grounded labeling.
-import ./point { Point }
+import ./point { Point, is_ascending }
 
 pub type Label = standing | defeated | undecided
 
 // ## The rule
 
-spec fn attacks(points: [Point], attacker: Int, target: Int) -> Bool {
+pub spec fn attacks(points: [Point], attacker: Int, target: Int) -> Bool {
   0 <= attacker < points.size
     and not points[attacker].is_withdrawn
     and points[attacker].targets.has(target)
@@ -40,6 +40,10 @@ pub fn attackers_of(points: [Point]) -> List<List<Int>> {
   claim result.size == points.size
   claim every target in 0..points.size {
     every a: Int { result[target].has(a) == attacks(points, a, target) }
+  }
+
+  claim if every point in points { point.targets.all_distinct(target => target) } {
+    every own in result { is_ascending(own) }
   }
 
   var attackers = List.filled(points.size, List<Int>())

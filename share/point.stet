@@ -21,6 +21,24 @@ pub data Point {
   is_withdrawn: Bool = false,
 }
 
+// Each point is at its number, nothing is attacked twice by one point, and the proposal comes
+// first.
+pub spec fn are_in_order(points: [Point]) -> Bool {
+  points.size > 0
+    and not points[proposal_number].is_withdrawn
+    and points[proposal_number].targets.is_empty()
+    and (every number, point in points {
+      point.number == number and point.targets.all_distinct(target => target)
+    })
+}
+
+// Lists of points' numbers are in this order, so none has a point twice.
+pub spec fn is_ascending(numbers: [Int]) -> Bool {
+  every j in 0..numbers.size {
+    every i in 0..j { numbers[i] < numbers[j] }
+  }
+}
+
 // What people call the point with this number.
 pub fn name_of(number: Int) -> Text {
   if number == proposal_number { "the proposal" } else { "#{number}" }
