@@ -1,6 +1,6 @@
 // A debate's points together with their labels, which is what every screen draws from.
 import ./labels
-import ./point { Point, are_in_order, is_ascending, proposal_number }
+import ./point { Point, are_well_formed, is_ascending, proposal_number }
 
 pub table Status | title: Str {
   standing       | "Standing"
@@ -23,7 +23,7 @@ pub spec fn Argument.has_status(self, number: Int, status: Status) -> Bool {
 // What the agenda and a member's setbacks rely on. Each point is listed with exactly its attackers,
 // and its status follows from theirs as the brief says.
 pub spec fn Argument.is_sound(self) -> Bool {
-  are_in_order(@points)
+  are_well_formed(@points)
     and @statuses.size == @points.size
     and @attackers.size == @points.size
     and (every target in 0..@points.size {
@@ -50,7 +50,7 @@ pub fn Argument.new(take points: List<Point>) -> Argument {
     result.statuses[number] == status_of(point, labels.label(result.points)[number])
   }
 
-  claim if are_in_order(result.points) { result.is_sound() }
+  claim if are_well_formed(result.points) { result.is_sound() }
 
   found = labels.label(points)
   statuses = List.filled_by(points.size, number => status_of(points[number], found[number]))

@@ -67,6 +67,22 @@ pub fn effects_of_posting(argument: Argument, targets: [Int]) -> List<Effect> {
 
 // The argument with a new point that attacks `targets`. Its words and its author don't matter.
 pub fn after_posting(argument: Argument, targets: [Int]) -> Argument {
+  spec is_valid = argument.is_sound()
+    and targets.all_distinct(target => target)
+    and (every target in targets { 0 <= target < argument.points.size })
+  claim if is_valid { result.is_sound() }
+  claim result.points.size == argument.points.size + 1
+  claim result.points[..argument.points.size] == argument.points
+  claim result.points[argument.points.size].targets == targets
+
+  // Nothing attacks the new point yet, so all that it attacks is defeated.
+  claim if is_valid { result.has_status(argument.points.size, :standing) }
+  claim if is_valid {
+    every target in targets {
+      argument.points[target].is_withdrawn or result.has_status(target, :defeated)
+    }
+  }
+
   var points = copy argument.points
   points.push(Point { ..points[proposal_number], number: points.size, targets })
   Argument(points)

@@ -21,14 +21,15 @@ pub data Point {
   is_withdrawn: Bool = false,
 }
 
-// Each point is at its number, nothing is attacked twice by one point, and the proposal comes
-// first.
-pub spec fn are_in_order(points: [Point]) -> Bool {
+// The proposal comes first, each point is at its number, and each attack is on another of them.
+pub spec fn are_well_formed(points: [Point]) -> Bool {
   points.size > 0
     and not points[proposal_number].is_withdrawn
     and points[proposal_number].targets.is_empty()
     and (every number, point in points {
-      point.number == number and point.targets.all_distinct(target => target)
+      point.number == number
+        and point.targets.all_distinct(target => target)
+        and (every target in point.targets { 0 <= target < points.size and target != number })
     })
 }
 

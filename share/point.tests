@@ -32,3 +32,16 @@ pub fn generated_points(choices: [(List<u8>, u8)], most: Int) -> List<Point> {
 
   points_with(targets, withdrawn)
 }
+
+// Every debate of three points: each attacks any of the others or the proposal, and one may be
+// withdrawn. Generated debates seldom have circles, and most of these do.
+pub fn every_small_debate() -> List<List<Point>> {
+  List.filled_by(512 * 4, code => {
+    targets = List.filled_by(3, index => {
+      others = [0, 1, 2, 3].filter(number => number != index + 1)
+      [0, 1, 2].filter(bit => ((code >> (index * 3 + bit)) & 1) == 1).map(bit => others[bit])
+    })
+
+    points_with(targets, withdrawn: [1, 2, 3].filter(number => number == code / 512))
+  })
+}
