@@ -25,7 +25,7 @@ export query roster(chair: Staff) -> Roster {
 
 // Seats the chair and the people in `seats`, and returns the debate's id.
 export mutation open(
-  chair: Staff,
+  _chair: Staff,
   edit db: State,
   edit tx: Tx,
   proposal: Proposal,
@@ -33,10 +33,12 @@ export mutation open(
   seats: List<Text>,
 ) -> Text {
   check_still_to_come(meeting, tx.now)
-  opened_by = person(db, chair.id)
+  opened_by = person(db, tx.user_id)
   var people: List<Person> = [copy opened_by]
   for user_id in Set.of(seats) {
-    if user_id != chair.id { people.push(person(db, user_id)) }
+    invariant every seat in people { db.names.row(seat.id) is some(name) and name == seat.name }
+
+    if user_id != opened_by.id { people.push(person(db, user_id)) }
   }
 
   id = tx.new_id()
@@ -93,7 +95,7 @@ export mutation close(
     message: "Someone has just made a move. Have a look, and then close the debate.",
   )
 
-  closing = SavedClosing { by: person(db, chair.id), at: tx.now, remarks: Private(id, remarks) }
+  closing = SavedClosing { by: person(db, tx.user_id), at: tx.now, remarks: Private(id, remarks) }
   db.debates.put(id, SavedDebate { ..debate, closing })
 }
 

@@ -1,6 +1,7 @@
 // What each rule in `State.rules` means. They all compare the State before a change with the State
 // after it, and read only the rows that differ.
-import ../share/point { proposal_number }
+import ../share/person { Person }
+import ../share/point { max_points, max_targets, proposal_number }
 import ./state { State }
 
 pub fn closed_debates_are_untouched(before: State, after: State) -> Bool {
@@ -19,6 +20,52 @@ pub fn proposals_are_kept(before: State, after: State) -> Bool {
   })
 }
 
+pub fn chairs_sign_for_themselves(before: State, after: State, user_id: Str, now: Moment) -> Bool {
+  after.debates.all_changes(before.debates, (_, old_debate, new_debate) => {
+    debate = new_debate else return true
+    if debate.closing is some(closing) and old_debate?.closing != debate.closing {
+      if not is_signed(before, closing.by, user_id) or closing.at != now { return false }
+    }
+
+    was = old_debate
+      else return is_signed(before, debate.opened_by, user_id) and debate.opened_at == now
+    debate.opened_by == was.opened_by and debate.opened_at == was.opened_at
+  })
+}
+
+fn is_signed(db: State, by: Person, user_id: Str) -> Bool {
+  by.id == user_id and has_own_name(db, by)
+}
+
+fn has_own_name(db: State, person: Person) -> Bool {
+  db.names.get(person.id) is some(name) and name == person.name
+}
+
+pub fn seats_keep_their_names(before: State, after: State) -> Bool {
+  after.debates.all_changes(before.debates, (_, old_debate, new_debate) => {
+    debate = new_debate else return true
+    debate.seats.all(seat => {
+      if old_debate is some(was) and was.seats.any(other => other.id == seat.id) {
+        was.seats.has(seat)
+      } else {
+        has_own_name(before, seat)
+      }
+    })
+  })
+}
+
+// Words that had another owner could be unlocked by the people in another debate.
+pub fn words_belong_to_their_debate(before: State, after: State) -> Bool {
+  after.debates.all_changes(before.debates, (id, old_debate, new_debate) => {
+    debate = new_debate else return true
+    (old_debate is not none or debate.proposal.owner == id)
+      and (debate.closing is none or debate.closing?.remarks.owner == id)
+  })
+    and after.points.all_changes(before.points, (key, old_point, new_point) => {
+      old_point is not none or new_point?.wording.owner == key.0
+    })
+}
+
 // Screens find a point by its number, so there can't be a gap.
 pub fn points_are_numbered_in_order(before: State, after: State) -> Bool {
   after.points.all_changes(before.points, (key, old_point, _) => {
@@ -28,14 +75,10 @@ pub fn points_are_numbered_in_order(before: State, after: State) -> Bool {
 
 pub fn only_own_points_change(before: State, after: State, user_id: Str) -> Bool {
   after.points.all_changes(before.points, (key, old_point, new_point) => {
-    has_seat(before, key.0, user_id)
-      and (old_point is none or old_point?.author.id == user_id)
-      and (new_point is none or new_point?.author.id == user_id)
+    seat = before.debates.get(key.0)?.seat_of(user_id) else return false
+    was = old_point else return new_point?.author == seat
+    was.author.id == user_id and (new_point is none or new_point?.author == was.author)
   })
-}
-
-fn has_seat(db: State, debate_id: Str, user_id: Str) -> Bool {
-  db.debates.get(debate_id) is some(debate) and debate.seat_of(user_id) is not none
 }
 
 pub fn points_stay_on_record(before: State, after: State) -> Bool {
@@ -56,7 +99,16 @@ pub fn new_attacks_have_targets(before: State, after: State) -> Bool {
 }
 
 fn is_other_point(db: State, key: (Text, Int), target: Int) -> Bool {
-  target != key.1 and (target == proposal_number or db.points.has((key.0, target)))
+  target != key.1
+    and (target == proposal_number or db.points.get((key.0, target))?.is_withdrawn == false)
+}
+
+pub fn debates_stay_within_limits(before: State, after: State) -> Bool {
+  after.points.all_changes(before.points, (key, old_point, new_point) => {
+    now = new_point else return true
+    was = old_point else return key.1 <= max_points and now.targets.size <= max_targets
+    now.targets.size <= max(max_targets, was.targets.size)
+  })
 }
 
 pub fn moves_are_recorded(before: State, after: State) -> Bool {

@@ -92,6 +92,18 @@ pub State is saved_state.Stored {
       tx.keeps_rule("a proposal isn't reworded or deleted", rules.proposals_are_kept(before, after))
     proved require kept_proposal
 
+    kept_signatures = tx.keeps_rule(
+      "a debate names just who opened and closed it, and when",
+      rules.chairs_sign_for_themselves(before, after, tx.user_id, tx.now),
+    )
+    proved require kept_signatures
+
+    kept_seat_names = tx.keeps_rule(
+      "a seat keeps the name that its holder had when they were seated",
+      rules.seats_keep_their_names(before, after),
+    )
+    proved require kept_seat_names
+
     kept_numbering = tx.keeps_rule(
       "a new point gets the next number",
       rules.points_are_numbered_in_order(before, after),
@@ -111,10 +123,22 @@ pub State is saved_state.Stored {
     proved require kept_record
 
     kept_targets = tx.keeps_rule(
-      "a point only attacks other points of its debate",
+      "a new attack is on another point of the debate, which isn't withdrawn",
       rules.new_attacks_have_targets(before, after),
     )
     proved require kept_targets
+
+    kept_limits = tx.keeps_rule(
+      "a debate has at most 300 points, and a point 12 attacks",
+      rules.debates_stay_within_limits(before, after),
+    )
+    proved require kept_limits
+
+    kept_words = tx.keeps_rule(
+      "what's written in a debate is private to that debate",
+      rules.words_belong_to_their_debate(before, after),
+    )
+    proved require kept_words
 
     kept_history = tx.keeps_rule(
       "each move is added to a history that's never rewritten",

@@ -3,7 +3,9 @@
 import ../share/proposal { Line }
 import ./committee { march, proposal_for }
 
-fn named(id: Str) -> Person { Person { id, name: id } }
+fn name_for(id: Str) -> UserName { UserName.of(id.upper_ascii()) else panic("that's blank") }
+
+fn named(id: Str) -> Person { Person { id, name: name_for(id) } }
 
 // Cy chairs this, and Ann and Bo have seats.
 fn debate(id: Str) -> SavedDebate {
@@ -33,6 +35,7 @@ const a_move = Move { number: 1, action: :withdrew, at: Moment.epoch() }
 // Ann has posted #1 and #2, and has withdrawn #2.
 fn sample_state() -> State {
   var sample = State {}
+  for id in ["ann", "bo", "cy", "di"] { sample.names.insert(id, name_for(id)) }
   sample.debates.insert("open", debate("open"))
   sample.points.insert(("open", 1), point_by("ann"))
   sample.points.insert(("open", 2), withdrawn(point_by("ann")))
@@ -44,7 +47,10 @@ fn sample_state() -> State {
 
 // Returns the first rule that's broken if `user_id` makes this edit, or "" if it's allowed.
 fn broken_rule(user_id: Str, make_edit: fn(edit State)) -> Text {
-  before = sample_state()
+  broken_rule_from(sample_state(), user_id, make_edit)
+}
+
+fn broken_rule_from(before: State, user_id: Str, make_edit: fn(edit State)) -> Text {
   role = if user_id == "cy" { Role.chair } else { Role.member }
   var after = copy before, tx = saved_state.fake_tx(user_id, Moment.epoch(), role.rank())
   make_edit(edit after)
@@ -67,10 +73,12 @@ test "only a chair opens or changes a debate" {
 }
 
 fn broken_by_saving(user_id: Str, number: Int, point: SavedPoint) -> Text {
-  broken_rule(user_id, db => {
-    db.points.put(("open", number), point)
-    db.moves.put(("open", 1), a_move)
-  })
+  broken_rule(user_id, db => save(edit db, number, point))
+}
+
+fn save(edit db: State, number: Int, point: SavedPoint) {
+  db.points.put(("open", number), point)
+  db.moves.put(("open", 1), a_move)
 }
 
 test "only its author, who has a seat, posts or changes a point" {
@@ -83,6 +91,12 @@ test "only its author, who has a seat, posts or changes a point" {
   expect broken_by_saving("bo", 1, point_by(each("ann", "bo"), targets: [0])) == rule
 }
 
+test "a point can't have its author's id and another person's name" {
+  rule: Str = "only its author, who has a seat, posts or changes a point"
+  disguised = SavedPoint { ..point_by("ann"), author: Person { id: "ann", name: "BO" } }
+  expect broken_by_saving("ann", each(1, 3), disguised) == rule
+}
+
 test "a point isn't reworded, deleted or brought back" {
   rule: Str = "a point isn't reworded, deleted or brought back"
   expect broken_by_saving("ann", 1, point_by("ann", headline: "Quite safe")) == rule
@@ -90,10 +104,11 @@ test "a point isn't reworded, deleted or brought back" {
   expect broken_by_saving("ann", 2, point_by("ann")) == rule
 }
 
-test "a point only attacks other points of its debate" {
+test "a new attack is on another point of the debate, which isn't withdrawn" {
   expect broken_by_saving("bo", 3, point_by("bo", targets: [0, 1])) == ""
-  expect broken_by_saving("ann", 1, point_by("ann", targets: [0, each(-1, 1, 3)]))
-    == "a point only attacks other points of its debate"
+  rule: Str = "a new attack is on another point of the debate, which isn't withdrawn"
+  expect broken_by_saving("ann", 1, point_by("ann", targets: [each(-1, 1, 2, 3)])) == rule
+  expect broken_by_saving("bo", 3, point_by("bo", targets: [0, each(2, 3, 4)])) == rule
 }
 
 test "each move is added to a history that's never rewritten" {
@@ -122,4 +137,54 @@ test "a proposal isn't reworded or deleted" {
 
 test "a new point gets the next number" {
   expect broken_by_saving("bo", each(0, 4), point_by("bo")) == "a new point gets the next number"
+}
+
+test "a debate names just who opened and closed it, and when" {
+  rule: Str = "a debate names just who opened and closed it, and when"
+  (open, later) = (debate(each("open", "new")), Moment.epoch() + 1s)
+  id = open.proposal.owner
+  impostor = each(named("ann"), Person { id: "cy", name: "ANN" }, Person { id: "ann", name: "CY" })
+  closing = closed(open).closing else panic("it's just been closed")
+  for forged in [
+    SavedDebate { ..open, opened_by: impostor },
+    SavedDebate { ..open, opened_at: later },
+    SavedDebate { ..open, closing: SavedClosing { ..closing, by: impostor } },
+    SavedDebate { ..open, closing: SavedClosing { ..closing, at: later } },
+  ] {
+    expect broken_rule("cy", db => db.debates.put(id, forged)) == rule
+  }
+}
+
+fn broken_by_seating(id: Str, take seats: List<Person>) -> Text {
+  broken_rule("cy", db => db.debates.put(id, SavedDebate { ..debate(id), seats }))
+}
+
+test "a seat keeps the name that its holder had when they were seated" {
+  rule: Str = "a seat keeps the name that its holder had when they were seated"
+  id = each("open", "new")
+  expect broken_by_seating(id, [named("ann"), named("di")]) == ""
+  expect broken_by_seating(id, [Person { id: each("ann", "di", "nobody"), name: "BO" }]) == rule
+}
+
+test "what's written in a debate is private to that debate" {
+  rule: Str = "what's written in a debate is private to that debate"
+  expect broken_rule("cy", db => db.debates.put("new", debate("open"))) == rule
+  strayed = SavedDebate { ..debate("open"), closing: closed(debate("closed")).closing }
+  expect broken_rule("cy", db => db.debates.put("open", strayed)) == rule
+  wording = Private("closed", Wording { headline: "Too risky", detail: "" })
+  expect broken_by_saving("bo", 3, SavedPoint { ..point_by("bo"), wording }) == rule
+}
+
+test "a debate has at most 300 points, and a point 12 attacks" {
+  (count, target_count) = each((299, 12), (300, 12), (299, 13))
+  var before = sample_state()
+  for number in 3..=count { before.points.insert(("open", number), point_by("ann")) }
+  point = point_by("bo", targets: List.filled_by(target_count, index => index + 3))
+  broken = broken_rule_from(before, "bo", db => save(edit db, count + 1, point))
+  expect broken
+    == if (count, target_count) == (299, 12) {
+      ""
+    } else {
+      "a debate has at most 300 points, and a point 12 attacks"
+    }
 }
