@@ -1,8 +1,9 @@
 // What each rule in `State.rules` means. They all compare the State before a change with the State
 // after it, and read only the rows that differ.
+import ../share/history { Action }
 import ../share/person { Person }
 import ../share/point { max_points, max_targets, proposal_number }
-import ./state { State }
+import ./state { SavedPoint, State }
 
 pub fn closed_debates_are_untouched(before: State, after: State) -> Bool {
   after.debates.all_old_rows(before.debates, debate => debate.closing is none)
@@ -111,9 +112,38 @@ pub fn debates_stay_within_limits(before: State, after: State) -> Bool {
   })
 }
 
-pub fn moves_are_recorded(before: State, after: State) -> Bool {
-  after.moves.all_old_rows(before.moves, _ => false)
-    and after.points.all_changes(before.points, (key, _, _) => {
-      after.moves.count_under(key.0) > before.moves.count_under(key.0)
+pub fn history_only_grows(before: State, after: State) -> Bool {
+  after.moves.all_changes(before.moves, (key, old_move, _) => {
+    old_move is none and key.1 == before.moves.count_under(key.0)
+  })
+}
+
+// A point only changes along with a move that names it, and a move says just what its point did. So
+// whoever adds a move has changed a point, which takes a seat.
+pub fn moves_match_changes(before: State, after: State, now: Moment) -> Bool {
+  after.points.all_changes(before.points, (key, _, _) => {
+    after.moves.get((key.0, before.moves.count_under(key.0)))?.number == key.1
+  })
+    and after.moves.all_changes(before.moves, (key, _, new_move) => {
+      move = new_move else return false
+      point = after.points.get((key.0, move.number)) else return false
+      move.at == now and describes(move.action, before.points.get((key.0, move.number)), point, now)
     })
+}
+
+fn describes(action: Action, old_point: SavedPoint?, point: SavedPoint, now: Moment) -> Bool {
+  was = old_point else {
+    return action == :posted(point.targets) and not point.is_withdrawn and point.posted_at == now
+  }
+
+  match action {
+    :posted(_) => false
+    :attacked(target) => not was.targets.has(target)
+      and point.targets == was.targets + [target]
+      and point.is_withdrawn == was.is_withdrawn
+    :dropped(target) => was.targets.has(target)
+      and point.targets == was.targets.filter(other => other != target)
+      and point.is_withdrawn == was.is_withdrawn
+    :withdrew => point.is_withdrawn and not was.is_withdrawn and point.targets == was.targets
+  }
 }

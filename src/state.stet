@@ -141,9 +141,15 @@ pub State is saved_state.Stored {
     proved require kept_words
 
     kept_history = tx.keeps_rule(
-      "each move is added to a history that's never rewritten",
-      rules.moves_are_recorded(before, after),
+      "a move goes at the end of a history that's never rewritten",
+      rules.history_only_grows(before, after),
     )
     proved require kept_history
+
+    kept_moves = tx.keeps_rule(
+      "each move records just what a point's author did",
+      rules.moves_match_changes(before, after, tx.now),
+    )
+    proved require kept_moves
   }
 }

@@ -1,5 +1,6 @@
 // These tests break each rule in `State.rules` on purpose. The mutations never do, so nothing else
 // would notice if a rule were weakened or removed.
+import ../share/history { Action }
 import ../share/proposal { Line }
 import ./committee { march, proposal_for }
 
@@ -76,9 +77,19 @@ fn broken_by_saving(user_id: Str, number: Int, point: SavedPoint) -> Text {
   broken_rule(user_id, db => save(edit db, number, point))
 }
 
+// Posts or withdraws a point, and records that.
 fn save(edit db: State, number: Int, point: SavedPoint) {
+  save_with(
+    edit db,
+    number,
+    point,
+    if point.is_withdrawn { :withdrew } else { :posted(point.targets) },
+  )
+}
+
+fn save_with(edit db: State, number: Int, point: SavedPoint, action: Action) {
   db.points.put(("open", number), point)
-  db.moves.put(("open", 1), a_move)
+  db.moves.put(("open", 1), Move { number, action, at: Moment.epoch() })
 }
 
 test "only its author, who has a seat, posts or changes a point" {
@@ -111,11 +122,68 @@ test "a new attack is on another point of the debate, which isn't withdrawn" {
   expect broken_by_saving("bo", 3, point_by("bo", targets: [0, each(2, 3, 4)])) == rule
 }
 
-test "each move is added to a history that's never rewritten" {
-  rule: Str = "each move is added to a history that's never rewritten"
-  expect broken_rule("bo", db => db.points.put(("open", 3), point_by("bo"))) == rule
+test "a move goes at the end of a history that's never rewritten" {
+  rule: Str = "a move goes at the end of a history that's never rewritten"
   expect broken_rule("ann", db => db.moves.remove(("open", 0))) == rule
   expect broken_rule("ann", db => db.moves.put(("open", 0), Move { ..a_move, number: 2 })) == rule
+  broken = broken_rule("ann", db => {
+    db.points.put(("open", 1), withdrawn(point_by("ann")))
+    db.moves.put(("open", each(-1, 2)), a_move)
+  })
+
+  expect broken == rule
+}
+
+const truthful = "each move records just what a point's author did"
+
+test "there's no change to a point without a move, and no move without a change" {
+  expect broken_rule("bo", db => db.points.put(("open", 3), point_by("bo"))) == truthful
+  move = Move { ..a_move, number: each(1, 2, 3) }
+  expect broken_rule(each("ann", "di"), db => db.moves.put(("open", 1), move)) == truthful
+}
+
+test "one move can't cover a change to two points" {
+  broken = broken_rule("ann", db => {
+    save(edit db, 1, withdrawn(point_by("ann")))
+    db.points.put(("open", 3), point_by("ann"))
+  })
+
+  expect broken == truthful
+}
+
+test "a change to a point is only accepted with the move that describes it" {
+  var before = sample_state()
+  before.points.put(("open", 1), point_by("ann", targets: [2]))
+  changes: List<(Int, SavedPoint, Action)> = [
+    (3, point_by("ann", targets: [0]), :posted([0])),
+    (3, point_by("ann", targets: [1]), :posted([1])),
+    (1, point_by("ann", targets: [2, 0]), :attacked(0)),
+    (1, point_by("ann"), :dropped(2)),
+    (1, withdrawn(point_by("ann", targets: [2])), :withdrew),
+  ]
+  actions = changes.map(change => copy change.2) + [:attacked(2), :dropped(0), :posted([2, 0])]
+  for (number, point, true_action) in changes {
+    for action in actions {
+      broken = broken_rule_from(before, "ann", db => save_with(edit db, number, point, action))
+      expect broken == if action == true_action { "" } else { truthful }
+    }
+
+    // Nor may the change do more than its move says.
+    more = if point.is_withdrawn { SavedPoint { ..point, targets: [] } } else { withdrawn(point) }
+    expect broken_rule_from(before, "ann", db => save_with(edit db, number, more, true_action))
+      == truthful
+  }
+}
+
+test "a point or a move can't be given another time" {
+  later = Moment.epoch() + 1s
+  expect broken_by_saving("bo", 3, SavedPoint { ..point_by("bo"), posted_at: later }) == truthful
+  broken = broken_rule("ann", db => {
+    save(edit db, 1, withdrawn(point_by("ann")))
+    db.moves.put(("open", 1), Move { ..a_move, at: later })
+  })
+
+  expect broken == truthful
 }
 
 test "nothing changes once a debate is closed" {
