@@ -16,10 +16,78 @@ pub data Move { number: Int, action: Action, at: Moment }
 pub Move is Json
 pub Action is Json
 
+// ## What a history says
+
+pub spec fn post_count(moves: [Move]) -> Int { moves.count(move => move.action is :posted(_)) }
+
+// Points are posted in the order of their numbers, and nothing is done with one before that.
+pub spec fn is_playable(moves: [Move]) -> Bool {
+  move = moves.last() else return true
+  earlier = moves[..moves.size - 1]
+  is_playable(earlier)
+    and if move.action is :posted(_) {
+      move.number == post_count(earlier) + 1
+    } else {
+      1 <= move.number <= post_count(earlier)
+    }
+}
+
+spec fn targets_after(moves: [Move], number: Int) -> [Int] {
+  move = moves.last() else return []
+  earlier = targets_after(moves[..moves.size - 1], number)
+  if move.number != number { return earlier }
+  match move.action {
+    :posted(targets) => targets
+    :attacked(target) => earlier + [target]
+    :dropped(target) => earlier.filter(other => other != target)
+    :withdrew => earlier
+  }
+}
+
+spec fn is_withdrawn_after(moves: [Move], number: Int) -> Bool {
+  move = moves.last() else return false
+  earlier = is_withdrawn_after(moves[..moves.size - 1], number)
+  if move.number != number { return earlier }
+  match move.action {
+    :posted(_) => false
+    :withdrew => true
+    else => earlier
+  }
+}
+
+// Whether `moves` leave point `number` like this.
+pub spec fn leave(moves: [Move], number: Int, targets: [Int], is_withdrawn: Bool) -> Bool {
+  targets == targets_after(moves, number) and is_withdrawn == is_withdrawn_after(moves, number)
+}
+
+// Whether `moves` are the whole story of `points`.
+pub spec fn lead_to(moves: [Move], points: [Point]) -> Bool {
+  is_playable(moves)
+    and points.size == post_count(moves) + 1
+    and (every n in 1..points.size { leave(moves, n, points[n].targets, points[n].is_withdrawn) })
+}
+
+// ## Replaying it
+
 // The argument as it was after `moves`. `points` are the debate's points as they are now.
 pub fn replay(points: [Point], moves: [Move]) -> Argument {
+  claim if is_playable(moves) { lead_to(moves, result.points) }
+  claim if lead_to(moves, points) { result.points == points }
+
   var earlier: List<Point> = [copy points[proposal_number]]
-  for move in moves {
+  for done, move in moves {
+    invariant if is_playable(moves) { lead_to(moves[..done], earlier) }
+    invariant if is_playable(moves) {
+      earlier.size <= points.size
+        and earlier[0] == points[0]
+        and (every n in 0..earlier.size { is_same_point(earlier[n], points[n]) })
+    }
+
+    prove if is_playable(moves) { is_playable(moves[..done + 1]) } by {
+      start_is_playable(moves, done + 1)
+    }
+
+    prove moves[..done + 1][..done] == moves[..done]
     if move.action is :posted(_) {
       earlier.push(Point { ..points[move.number], is_withdrawn: false })
     }
@@ -28,6 +96,20 @@ pub fn replay(points: [Point], moves: [Move]) -> Argument {
   }
 
   Argument(earlier)
+}
+
+spec fn is_same_point(a: Point, b: Point) -> Bool {
+  a.number == b.number
+    and a.author == b.author
+    and a.posted_at == b.posted_at
+    and a.wording == b.wording
+}
+
+proof fn start_is_playable(moves: [Move], count: Int) {
+  require is_playable(moves), 0 <= count <= moves.size
+  claim is_playable(moves[..count])
+
+  if count < moves.size { start_is_playable(moves[..moves.size - 1], count) }
 }
 
 fn apply(edit point: Point, action: Action) {
