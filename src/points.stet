@@ -6,6 +6,7 @@ import ../share/history { Action, Move }
 import ../share/point { Wording, max_points, max_targets, name_of, proposal_number }
 import ./access
 import ./state { SavedPoint, State }
+import ./validity { is_valid }
 
 // Returns the new point's number.
 export mutation post(
@@ -26,14 +27,8 @@ export mutation post(
   check_target_count(targets.size)
   if Set.of(targets).size < targets.size { fail calls.invalid("Name each point only once.") }
   for target in targets { check_target(db, debate_id, number, target) }
-  db.points.insert((debate_id, number), SavedPoint {
-    author,
-    posted_at: tx.now,
-    wording: Private(debate_id, wording),
-    targets,
-  })
-
-  record(edit db, tx, debate_id, number, :posted(targets))
+  point = SavedPoint { author, posted_at: tx.now, wording: Private(debate_id, wording), targets }
+  record(edit db, tx, debate_id, number, :posted(targets), point)
   number
 }
 
@@ -51,8 +46,7 @@ export mutation attack(
   check_target(db, debate_id, number, target)
   check_target_count(point.targets.size + 1)
   point.targets.push(target)
-  db.points.put((debate_id, number), point)
-  record(edit db, tx, debate_id, number, :attacked(target))
+  record(edit db, tx, debate_id, number, :attacked(target), point)
 }
 
 export mutation drop_attack(
@@ -67,8 +61,7 @@ export mutation drop_attack(
   var point = access.own_point(db, tx, debate_id, number)
   if not point.targets.has(target) { return }
   point.targets = point.targets.filter(other => other != target)
-  db.points.put((debate_id, number), point)
-  record(edit db, tx, debate_id, number, :dropped(target))
+  record(edit db, tx, debate_id, number, :dropped(target), point)
 }
 
 // A point's wording never changes, so its number says all that its author decided on.
@@ -76,13 +69,34 @@ export mutation withdraw(user: User, edit db: State, edit tx: Tx, debate_id: Tex
   access.check_can_see(db, user, debate_id)
   var point = access.own_point(db, tx, debate_id, number)
   point.is_withdrawn = true
-  db.points.put((debate_id, number), point)
-  record(edit db, tx, debate_id, number, :withdrew)
+  record(edit db, tx, debate_id, number, :withdrew, point)
 }
 
-fn record(edit db: State, tx: Tx, debate_id: Str, number: Int, take action: Action) {
-  position = db.moves.count_under(debate_id)
-  db.moves.insert((debate_id, position), Move { number, action, at: tx.now })
+// Saves a point as `action` has left it, and adds that move to the history.
+fn record(
+  edit db: State,
+  tx: Tx,
+  debate_id: Text,
+  number: Int,
+  take action: Action,
+  take point: SavedPoint,
+) {
+  spec is_sensible =
+    is_valid(old db) and validity.is_step(old db, debate_id, number, old action, old point)
+  claim if is_sensible { is_valid(db) }
+
+  move = Move { number, action, at: tx.now }
+  spec (before, saved_move, saved_point) = (db, move, point)
+  if move.action is :posted(_) {
+    db.points.insert((debate_id, number), point)
+  } else {
+    db.points.put((debate_id, number), point)
+  }
+
+  db.moves.insert((debate_id, db.moves.count_under(debate_id)), move)
+  prove if is_sensible { is_valid(db) } by {
+    validity.move_keeps_it_valid(before, db, debate_id, saved_move, saved_point)
+  }
 }
 
 fn check_target(db: State, debate_id: Str, attacker: Int, target: Int) {

@@ -132,9 +132,10 @@ pub fn moves_match_changes(before: State, after: State, now: Moment) -> Bool {
 }
 
 fn describes(action: Action, old_point: SavedPoint?, point: SavedPoint, now: Moment) -> Bool {
-  was = old_point else {
-    return action == :posted(point.targets) and not point.is_withdrawn and point.posted_at == now
-  }
+  was = old_point
+    else return action == :posted(point.targets)
+      and not point.is_withdrawn
+      and point.posted_at == now
 
   match action {
     :posted(_) => false

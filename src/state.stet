@@ -11,6 +11,7 @@ import ../share/point { Wording }
 import ../share/proposal { Proposal, Prose }
 import ./roles { Role }
 import ./rules
+import ./validity { is_valid }
 
 pub type UserName = Text
   where not it.is_blank() and it.char_count() <= 100, "Enter a name of up to 100 characters."
@@ -151,5 +152,10 @@ pub State is saved_state.Stored {
       rules.moves_match_changes(before, after, tx.now),
     )
     proved require kept_moves
+
+    // Only the tests that break a rule on purpose skip this.
+    if not tx.skips_proof {
+      proved require if is_valid(before) { is_valid(after) }
+    }
   }
 }
