@@ -44,12 +44,16 @@ spec fn Argument.follows_rule_at(self, target: Int) -> Bool {
   @has_status(target, if is_beaten { :defeated } else { :undecided })
 }
 
-pub fn Argument.new(take points: List<Point>) -> Argument {
-  claim result.points == old points and result.statuses.size == result.points.size
-  claim every number, point in result.points {
-    result.statuses[number] == status_of(point, labels.label(result.points)[number])
-  }
+// No status takes a side in a circle, since each comes from the one true labeling.
+pub spec fn Argument.has_true_labels(self) -> Bool {
+  @statuses.size == @points.size
+    and (every number, point in @points {
+      @statuses[number] == status_of(point, labels.label(@points)[number])
+    })
+}
 
+pub fn Argument.new(take points: List<Point>) -> Argument {
+  claim result.points == old points and result.has_true_labels()
   claim if are_well_formed(result.points) { result.is_sound() }
 
   found = labels.label(points)

@@ -11,12 +11,15 @@ import ./state { SavedDebate, SavedPoint, State }
 // A debate that the user may see. Only `find` can make one, and nothing else can read what's been
 // written in a debate.
 pub check Visit { pub readonly id: Text, pub readonly debate: SavedDebate, reader: Reader }
+  where reader.owner == id
 
 pub fn find(db: State, user: User, id: Str) -> Visit? {
   claim (result is not none)
     == (db.debates.row(id) is some(saved)
       and (user.role >= Role.chair.rank() or (any seat in saved.seats { seat.id == user.id })))
-  claim if result is some(found) { found.reader.owner == id }
+  claim if result is some(found) {
+    found.reader.owner == id and found.id == id and db.debates.row(id) == found.debate
+  }
 
   debate = try db.debates.get(id)
   if not is_chair(user) and debate.seat_of(user.id) is none { return none }

@@ -1,14 +1,18 @@
 // Reading debates.
 import time
 import server/backend { User }
+import server/private_rows { Private }
 import ../share/setbacks
 import ../share/tally { Tally }
 import ../share/agenda { Agenda }
 import ../share/argument { Argument }
 import ../share/debate { Closing, Debate, Progress }
-import ../share/point { Point, Wording, proposal_number }
+import ../share/history { Move }
+import ../share/point { Point, Wording, are_well_formed, proposal_number }
 import ./access { Visit }
+import ./roles { Role }
 import ./state { State }
+import ./validity { is_valid }
 
 // `point_count` leaves out withdrawn points, and `setback_count` is of the reader's own.
 pub data Summary {
@@ -24,11 +28,42 @@ pub data Summary {
   dispute_count: Int,
 }
 
+spec fn may_see(db: State, user: User, id: Text) -> Bool {
+  db.debates.row(id) is some(saved)
+    and (user.role >= Role.chair.rank() or (any seat in saved.seats { seat.id == user.id }))
+}
+
+// It has the proposal and then every saved point of this debate, each with its true label.
+spec fn shows_saved_argument(db: State, id: Text, argument: Argument) -> Bool {
+  argument.is_sound()
+    and argument.has_true_labels()
+    and argument.points.size == validity.point_count(db, id) + 1
+    and (every number in 1..argument.points.size {
+      is_saved_point(db, id, number, argument.points[number])
+    })
+}
+
+spec fn is_saved_point(db: State, id: Text, number: Int, point: Point) -> Bool {
+  point.number == number
+    and db.points.row((id, number)) is some(saved)
+    and point.author == saved.author
+    and point.posted_at == saved.posted_at
+    and Private(id, point.wording) == saved.wording
+    and point.targets == saved.targets
+    and point.is_withdrawn == saved.is_withdrawn
+}
+
 export query list(user: User, db: State) -> List<Summary> {
+  claim succeeds and every id: Text {
+    result.any(summary => summary.id == id) == may_see(db, user, id)
+  }
+
   access.visits(db, user).map(visit => summary_of(db, visit, user))
 }
 
 fn summary_of(db: State, visit: Visit, reader: User) -> Summary {
+  claim result.id == visit.id
+
   (proposal, argument) = (visit.read(visit.debate.proposal), argument_of(db, visit))
   Summary {
     id: visit.id,
@@ -45,6 +80,22 @@ fn summary_of(db: State, visit: Visit, reader: User) -> Summary {
 }
 
 export query get(user: User, db: State, id: Text) -> Debate {
+  claim succeeds == may_see(db, user, id)
+  claim if succeeds and is_valid(db) { shows_saved_argument(db, id, result.argument) }
+
+  // The history is the saved one, and replaying it ends at the points as they're shown.
+  claim if succeeds and is_valid(db) {
+    validity.is_history_of(db, id, result.moves)
+      and history.lead_to(result.moves, result.argument.points)
+  }
+
+  // What the chair sends back to close the debate counts just the moves that were shown with it.
+  claim if succeeds {
+    result.progress == Progress { debate_id: id, move_count: result.moves.size }
+  }
+
+  claim if succeeds { result.reader_id == user.id }
+
   visit = access.visit(db, user, id)
   Debate {
     id,
@@ -52,7 +103,7 @@ export query get(user: User, db: State, id: Text) -> Debate {
     meeting: visit.debate.meeting,
     seats: visit.debate.seats,
     argument: argument_of(db, visit),
-    moves: db.moves.all().under(id).values(),
+    moves: moves_of(db, visit),
     progress: progress_of(db, id),
     closing: closing_of(visit),
     reader_id: user.id,
@@ -70,12 +121,28 @@ fn closing_of(visit: Visit) -> Closing? {
   Closing { by: saved.by, at: saved.at, remarks: visit.read(saved.remarks) }
 }
 
+fn moves_of(db: State, visit: Visit) -> List<Move> {
+  claim validity.is_history_of(db, visit.id, result)
+
+  List.filled_by(db.moves.count_under(visit.id), position => {
+    db.moves.get((visit.id, position)) else panic("a history has no gaps")
+  })
+}
+
 fn argument_of(db: State, visit: Visit) -> Argument {
+  claim if is_valid(db) { shows_saved_argument(db, visit.id, result) }
+
   var points: List<Point> = [proposal_as_point(visit)]
-  for row in db.points.all().under(visit.id) {
-    saved = row.value()
+  for number in 1..db.points.count_under(visit.id) + 1 {
+    invariant points.size == number
+      and points[0].number == 0
+      and points[0].targets.is_empty()
+      and not points[0].is_withdrawn
+    invariant every n in 1..number { is_saved_point(db, visit.id, n, points[n]) }
+
+    saved = db.points.get((visit.id, number)) else panic("points are numbered with no gaps")
     points.push(Point {
-      number: row.key().1,
+      number,
       author: saved.author,
       posted_at: saved.posted_at,
       wording: visit.read(saved.wording),
@@ -84,6 +151,8 @@ fn argument_of(db: State, visit: Visit) -> Argument {
     })
   }
 
+  prove if is_valid(db) { validity.is_valid_debate(db, visit.id) }
+  prove if is_valid(db) { are_well_formed(points) }
   Argument(points)
 }
 
