@@ -10,8 +10,17 @@ import ../share/proposal { Proposal, Prose }
 import ./access
 import ./debates
 import ./state { database, SavedClosing, SavedDebate, State }
+import ./validity
 
 pub data Roster { me: Person, others: List<Person> }
+
+spec fn is_open(db: State, id: Text) -> Bool {
+  db.debates.row(id) is some(debate) and debate.closing is none
+}
+
+spec fn has_seat(db: State, id: Text, user_id: Text) -> Bool {
+  db.debates.row(id) is some(debate) and (any seat in debate.seats { seat.id == user_id })
+}
 
 // Everyone who can sign in or has been invited to, by name.
 export query roster(chair: Staff) -> Roster {
@@ -32,11 +41,23 @@ export mutation open(
   meeting: time.Date,
   seats: List<Text>,
 ) -> Text {
+  claim if succeeds {
+    is_open(db, result)
+      and db.debates.row(result)?.proposal == Private(result, proposal)
+      and (every user_id: Text {
+        has_seat(db, result, user_id) == (user_id == old tx.user_id or seats.has(user_id))
+      })
+  }
+
   check_still_to_come(meeting, tx.now)
   opened_by = person(db, tx.user_id)
   var people: List<Person> = [copy opened_by]
-  for user_id in Set.of(seats) {
+  invited = Set.of(seats).keys()
+  for done, user_id in invited {
     invariant every seat in people { db.names.row(seat.id) is some(name) and name == seat.name }
+    invariant every other: Text {
+      people.any(seat => seat.id == other) == (other == opened_by.id or invited[..done].has(other))
+    }
 
     if user_id != opened_by.id { people.push(person(db, user_id)) }
   }
@@ -54,6 +75,15 @@ export mutation open(
 }
 
 export mutation seat(chair: Staff, edit db: State, id: Text, user_id: Text) {
+  claim succeeds
+    == (is_open(old db, id)
+      and (has_seat(old db, id, user_id) or (old db).names.row(user_id) is not none))
+  claim if succeeds {
+    every other: Text {
+      has_seat(db, id, other) == (other == user_id or has_seat(old db, id, other))
+    }
+  }
+
   var debate = access.to_chair(db, chair, id)
   if debate.seat_of(user_id) is not none { return }
   debate.seats.push(person(db, user_id))
@@ -62,6 +92,13 @@ export mutation seat(chair: Staff, edit db: State, id: Text, user_id: Text) {
 
 // Their points stay in the debate.
 export mutation unseat(chair: Staff, edit db: State, id: Text, user_id: Text) {
+  claim succeeds == is_open(old db, id)
+  claim if succeeds {
+    every other: Text {
+      has_seat(db, id, other) == (other != user_id and has_seat(old db, id, other))
+    }
+  }
+
   var debate = access.to_chair(db, chair, id)
   debate.seats.retain(seated => seated.id != user_id)
   db.debates.put(id, debate)
@@ -88,6 +125,18 @@ export mutation close(
   seen: Seen<Progress>,
   remarks: Prose,
 ) {
+  // It's closed exactly when it's open, and has no move beyond those that the chair was shown.
+  spec shown = seen.value
+  claim succeeds
+    == (is_open(old db, shown.debate_id)
+      and shown.move_count == validity.move_count(old db, shown.debate_id)
+      and (old db).names.row(old tx.user_id) is not none)
+  claim if succeeds {
+    db.debates.row(shown.debate_id)?.closing?.remarks == Private(shown.debate_id, remarks)
+  }
+
+  claim identical(db.points, old db.points) and identical(db.moves, old db.moves)
+
   id = seen.value.debate_id
   debate = access.to_chair(db, chair, id)
   seen.check_unchanged(

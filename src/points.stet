@@ -8,6 +8,36 @@ import ./access
 import ./state { SavedPoint, State }
 import ./validity { is_valid }
 
+// ## When a move is accepted
+// `State.rules` would hold if every move were refused, so each mutation claims just when it
+// succeeds, and that it saves what was asked for. The server passes one person as `user` and in
+// `tx`.
+
+spec fn may_speak(db: State, user_id: Str, debate_id: Text) -> Bool {
+  db.debates.row(debate_id) is some(debate)
+    and debate.closing is none
+    and (any seat in debate.seats { seat.id == user_id })
+}
+
+spec fn may_change(db: State, user_id: Str, debate_id: Text, number: Int) -> Bool {
+  may_speak(db, user_id, debate_id)
+    and number != 0
+    and db.points.row((debate_id, number)) is some(point)
+    and point.author.id == user_id
+    and not point.is_withdrawn
+}
+
+spec fn can_be_attacked(db: State, debate_id: Text, target: Int) -> Bool {
+  target == 0 or (db.points.row((debate_id, target)) is some(point) and not point.is_withdrawn)
+}
+
+spec fn targets_of(db: State, debate_id: Text, number: Int) -> [Int] {
+  point = db.points.row((debate_id, number)) else return []
+  point.targets
+}
+
+// ## The moves
+
 // Returns the new point's number.
 export mutation post(
   user: User,
@@ -17,6 +47,25 @@ export mutation post(
   wording: Wording,
   targets: List<Int>,
 ) -> Int {
+  spec next = validity.point_count(old db, debate_id) + 1
+  claim if user.id == old tx.user_id {
+    succeeds
+      == (may_speak(old db, user.id, debate_id)
+        and next <= 300
+        and targets.size <= 12
+        and targets.all_distinct(target => target)
+        and (every target in targets {
+          target != next and can_be_attacked(old db, debate_id, target)
+        }))
+  }
+
+  claim if succeeds {
+    result == next
+      and db.points.row((debate_id, result)) is some(saved)
+      and saved.wording == Private(debate_id, wording)
+      and saved.targets == targets
+  }
+
   access.check_can_see(db, user, debate_id)
   author = access.speaker(db, tx, debate_id)
   number = db.points.count_under(debate_id) + 1
@@ -40,6 +89,18 @@ export mutation attack(
   number: Int,
   target: Int,
 ) {
+  spec was = targets_of(old db, debate_id, number)
+  claim if user.id == old tx.user_id {
+    succeeds
+      == (may_change(old db, user.id, debate_id, number)
+        and (was.has(target)
+          or (was.size < 12 and target != number and can_be_attacked(old db, debate_id, target))))
+  }
+
+  claim if succeeds {
+    targets_of(db, debate_id, number) == if was.has(target) { was } else { was + [target] }
+  }
+
   access.check_can_see(db, user, debate_id)
   var point = access.own_point(db, tx, debate_id, number)
   if point.targets.has(target) { return }
@@ -57,6 +118,12 @@ export mutation drop_attack(
   number: Int,
   target: Int,
 ) {
+  claim if user.id == old tx.user_id { succeeds == may_change(old db, user.id, debate_id, number) }
+  claim if succeeds {
+    targets_of(db, debate_id, number)
+      == targets_of(old db, debate_id, number).filter(other => other != target)
+  }
+
   access.check_can_see(db, user, debate_id)
   var point = access.own_point(db, tx, debate_id, number)
   if not point.targets.has(target) { return }
@@ -66,6 +133,9 @@ export mutation drop_attack(
 
 // A point's wording never changes, so its number says all that its author decided on.
 export mutation withdraw(user: User, edit db: State, edit tx: Tx, debate_id: Text, number: Int) {
+  claim if user.id == old tx.user_id { succeeds == may_change(old db, user.id, debate_id, number) }
+  claim if succeeds { db.points.row((debate_id, number))?.is_withdrawn == true }
+
   access.check_can_see(db, user, debate_id)
   var point = access.own_point(db, tx, debate_id, number)
   point.is_withdrawn = true
