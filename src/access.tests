@@ -1,3 +1,4 @@
+import calls { Seen }
 import server/access_test { Customer }
 import server/request_search
 import server/scenarios { anonymous }
@@ -5,7 +6,7 @@ import server/two_worlds
 import ../share/point { Wording }
 import ./account { joined, signed_in }
 import ./chair
-import ./committee { Committee, open_debate, post }
+import ./committee { Committee, march, open_debate, post, proposal_for }
 import ./main { play }
 import ./people { invited }
 import ./points
@@ -45,6 +46,35 @@ test "a member without a seat can't tell what's said in a debate, or that anythi
       owner: it.ann,
       outsiders: [outsider, anonymous()],
       () => it.ann.post_call(Server.points.post(it.id, point, [0])),
+    )
+  })
+}
+
+test "a member without a seat can't tell that a debate has been opened" with scenarios {
+  set_time_limit(5m)
+  two_worlds.run(play, worlds => {
+    (admin, (_, ann_id), (outsider, outsider_id)) =
+      (signed_in("admin"), invited("ann"), invited("cy"))
+    _ = open_debate(admin, [outsider_id], title: "Ferry")
+    _ = worlds.secretly(
+      owner: admin,
+      outsiders: [outsider, anonymous()],
+      () => admin.post_call(Server.chair.open(proposal_for("Cold store"), march(10), [ann_id])),
+    )
+  })
+}
+
+test "someone who has lost their seat can't tell that the debate has been closed" with scenarios {
+  set_time_limit(5m)
+  two_worlds.run(play, worlds => {
+    it = Committee()
+    _ = post(it.bo, it.id, "Cash flow is thin", [0])
+    debate = it.debate()
+    it.chair.send(Server.chair.unseat(it.id, debate.seats[2].id))
+    _ = worlds.secretly(
+      owner: it.chair,
+      outsiders: [it.bo, anonymous()],
+      () => it.chair.post_call(Server.chair.close(Seen.of(debate.progress), "We will decline")),
     )
   })
 }
