@@ -1,0 +1,188 @@
+// Plays generated moves on the real server and on a plain model of NOTES.md, and compares them.
+import calls { Seen }
+import server/scenarios { TestClient, kill, start }
+import ../../share/argument { Argument }
+import ../../share/debate { Debate, Progress }
+import ../../share/history { Action }
+import ../chair
+import ../committee { Committee, open_debate, post }
+import ../debates
+import ../main { play }
+import ../points
+
+with scenarios
+
+type Member = ann | bo
+
+// There are few of these, so that steps often name the same point, or one that isn't there.
+type Number = Int where 0 <= it <= 4
+
+type Step =
+  | post(Member, targets: List<Number>)
+  | attack(Number, target: Number, is_by_author: Bool)
+  | drop(Number, target: Number, is_by_author: Bool)
+  | withdraw(Number, is_by_author: Bool)
+  | change_seat(Member)
+  | look  // The chair's screen catches up.
+  | close
+  | restart
+
+type Steps = List<Step> where it.size <= 16
+
+data ModelPoint { author: Member, targets: List<Int>, is_withdrawn: Bool = false }
+
+// `points` leaves out the proposal, so #1 is first.
+data Model {
+  points: List<ModelPoint> = [],
+  seated: List<Member> = [:ann, :bo],
+  move_count: Int = 0,
+  moves_seen: Int = 0,
+  is_closed: Bool = false,
+}
+
+fn Model.may_speak(self, member: Member) -> Bool { not @is_closed and @seated.has(member) }
+
+fn Model.is_live(self, number: Int) -> Bool { @points.get(number - 1)?.is_withdrawn == false }
+
+fn Model.caller(self, number: Int, is_by_author: Bool) -> Member {
+  is_anns = @points.get(number - 1)?.author != :bo
+  if is_anns == is_by_author { :ann } else { :bo }
+}
+
+// Returns whether the step is accepted.
+fn Model.take_step(edit self, step: Step) -> Bool {
+  before = copy @points
+  match step {
+    :post(author, targets) => {
+      if not @may_speak(author) or Set.of(targets).size < targets.size { return false }
+      if not targets.all(target => target == 0 or @is_live(target)) { return false }
+      @points.push(ModelPoint { author, targets: targets.map(target => Int(target)) })
+    }
+    :attack(number, target, is_by_author) => {
+      if not @may_change(number, is_by_author) { return false }
+      if @points[number - 1].targets.has(target) { return true }
+      if target == number or not (target == 0 or @is_live(target)) { return false }
+      @points[number - 1].targets.push(target)
+    }
+    :drop(number, target, is_by_author) => {
+      if not @may_change(number, is_by_author) { return false }
+      @points[number - 1].targets.retain(other => other != target)
+    }
+    :withdraw(number, is_by_author) => {
+      if not @may_change(number, is_by_author) { return false }
+      @points[number - 1].is_withdrawn = true
+    }
+    :change_seat(member) => {
+      if @is_closed { return false }
+      if @seated.has(member) { @seated.retain(it => it != member) } else { @seated.push(member) }
+    }
+    :close => {
+      if @is_closed or @moves_seen < @move_count { return false }
+      @is_closed = true
+    }
+    :look => @moves_seen = @move_count
+    :restart => {}
+  }
+
+  if @points != before { @move_count += 1 }
+  true
+}
+
+fn Model.may_change(self, number: Int, is_by_author: Bool) -> Bool {
+  is_by_author and @is_live(number) and @may_speak(@points[number - 1].author)
+}
+
+fn client_of(it: Committee, member: Member) -> TestClient {
+  if member is :ann { copy it.ann } else { copy it.bo }
+}
+
+// Sends a step to the server. `model` is as it was before, and `screen` is what the chair last saw.
+fn send(it: Committee, ids: [Text], model: Model, edit screen: Progress, step: Step) {
+  match step {
+    :post(author, targets) => _ = post(client_of(it, author), it.id, "No", targets.map(n => Int(n)))
+    :attack(number, target, is_by_author) => client_of(it, model.caller(number, is_by_author))
+      .send(Server.points.attack(it.id, number, target))
+    :drop(number, target, is_by_author) => client_of(it, model.caller(number, is_by_author))
+      .send(Server.points.drop_attack(it.id, number, target))
+    :withdraw(number, is_by_author) =>
+      client_of(it, model.caller(number, is_by_author)).send(Server.points.withdraw(it.id, number))
+    :change_seat(member) if model.seated.has(member) =>
+      it.chair.send(Server.chair.unseat(it.id, ids[Int(member)]))
+    :change_seat(member) => it.chair.send(Server.chair.seat(it.id, ids[Int(member)]))
+    :look => screen = it.debate().progress
+    :close => it.chair.send(Server.chair.close(Seen.of(screen), ""))
+    :restart => {
+      kill()
+      start([])
+    }
+  }
+}
+
+// What the page would have said that `move` was going to change.
+fn preview(before: Argument, move: history.Move) -> List<history.Effect> {
+  if move.action is :posted(targets) { return history.effects_of_posting(before, targets) }
+  history.effects_of(before, move.number, move.action)
+}
+
+fn expect_as_in_model(it: Committee, model: Model, debate: Debate) {
+  shown = debate.argument.points[1..].map(point => ModelPoint {
+    author: Member.from_name(point.author.name) else panic("only Ann and Bo post"),
+    targets: point.targets,
+    is_withdrawn: point.is_withdrawn,
+  })
+
+  expect shown == model.points and debate.moves.size == model.move_count
+  expect (debate.closing is not none) == model.is_closed
+  for member in Member.all {
+    if model.seated.has(member) {
+      own = client_of(it, member).send(Server.debates.get(it.id))
+      expect own.argument == debate.argument and own.may_post == model.may_speak(member)
+    } else {
+      expect client_of(it, member).send(Server.debates.get(it.id)) fails e and e.kind is :not_found
+    }
+  }
+}
+
+// So that the generated steps have something to work on.
+const opening: List<Step> = [:post(:ann, [0]), :post(:bo, [1]), :post(:ann, [0, 2])]
+
+test "the server agrees with a plain model, and so do its previews and replays" (steps: Steps) {
+  set_time_limit(5m)
+  play(() => {
+    it = Committee()
+    first = it.debate()
+    ids = first.seats[1..].map(seat => copy seat.id)
+
+    // Another debate's rows are beside this one's, and have the same numbers.
+    other_id = open_debate(it.chair, ids, title: "Ferry")
+    for target in 0..4 { _ = post(it.bo, other_id, "Elsewhere", [target]) }
+    other = it.chair.send(Server.debates.get(other_id))
+
+    var model = Model {}
+    var screen = copy first.progress
+    var states: List<Argument> = [copy first.argument]
+    for step in opening + steps {
+      var is_accepted = true
+      send(it, ids, model, edit screen, step) catch e {
+        expect e.kind is :invalid | :forbidden | :not_found
+        is_accepted = false
+      }
+
+      expect is_accepted == model.take_step(step)
+      debate = it.debate()
+      expect_as_in_model(it, model, debate)
+      if debate.moves.get(states.size - 1) is some(move) {
+        before = states[states.size - 1]
+        expect preview(before, move) == history.effects(before, debate.argument)
+        states.push(debate.argument)
+      }
+    }
+
+    last = it.debate()
+    for count, state in states {
+      expect history.replay(last.argument.points, last.moves[..count]) == state
+    }
+
+    expect it.chair.send(Server.debates.get(other_id)) == other
+  })
+}
