@@ -26,6 +26,12 @@ test "two circles that only meet at a defeated point are two disputes" {
     == [[1, 2], [3, 4]]
 }
 
+test "a way back through a defeated point doesn't put a point in the circle" {
+  // #1 and #2 attack each other. #2 attacks #3, which attacks #4, which attacks #1. #5 defeats #4.
+  expect Agenda(Argument(points_with([[2], [1, 3], [4], [1], [4]]))).deadlocks
+    == [Deadlock { circle: [1, 2], waiting: [3], has_objection: false }]
+}
+
 test "a circle that's been broken, or withdrawn from, isn't a dispute" {
   expect Agenda(Argument(points_with([[2], [1], [2]]))).size() == 0
   expect Agenda(Argument(points_with([[0, 2], [1]], withdrawn: [1]))).size() == 0

@@ -137,6 +137,49 @@ test "a debate isn't closed over a move that the chair hasn't seen" {
   })
 }
 
+test "an attack, a dropped attack or a withdrawal that the chair hasn't seen stops the closing too" {
+  play(() => {
+    it = Committee()
+    _ = post(it.ann, it.id, "Cash flow is thin", [])
+    for move in [
+      Server.points.attack(it.id, 1, 0),
+      Server.points.drop_attack(it.id, 1, 0),
+      Server.points.withdraw(it.id, 1),
+    ] {
+      seen = Seen.of(it.debate().progress)
+      it.ann.send(move)
+      expect it.chair.send(Server.chair.close(seen, "")) fails e
+        and e.message.contains("just made a move")
+    }
+  })
+}
+
+test "a meeting isn't moved from a screen that shows an old day" {
+  play(() => {
+    it = Committee()
+    _ = it.chair.send(Server.chair.move_meeting(it.id, Edit.of(march(10), march(11))))
+    stale = Server.chair.move_meeting(it.id, Edit.of(march(10), march(12)))
+    expect it.chair.send(stale) fails _
+    expect it.debate().meeting == march(11)
+  })
+}
+
+test "a day has only passed once it's noon in UTC on the next" {
+  noon = time.parse("2027-03-02T12:00:00Z") else panic("that's a time")
+  expect check_still_to_come(march(1), noon - 1ms) succeeds
+  expect check_still_to_come(march(1), noon) fails e and e.message == "That day has already passed."
+}
+
+test "the proposal is shown as the chair put it, under their name and with its time" {
+  play(() => {
+    earliest = Clock.now()
+    shown = Committee().debate().argument.points[0]
+    proposal = proposal_for("Cold store")
+    expect shown.wording == Wording { headline: proposal.terms, detail: proposal.summary }
+    expect shown.author.name == "Admin" and earliest <= shown.posted_at <= Clock.now()
+  })
+}
+
 test "a committee that's far behind UTC can still meet today" {
   play(() => {
     admin = signed_in("admin")
