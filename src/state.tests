@@ -113,6 +113,8 @@ test "a point isn't reworded, deleted or brought back" {
   expect broken_by_saving("ann", 1, point_by("ann", headline: "Quite safe")) == rule
   expect broken_rule("ann", db => db.points.remove(("open", 1))) == rule
   expect broken_by_saving("ann", 2, point_by("ann")) == rule
+  redated = SavedPoint { ..withdrawn(point_by("ann")), posted_at: Moment.epoch() + 1s }
+  expect broken_by_saving("ann", 1, redated) == rule
 }
 
 test "a new attack is on another point of the debate, which isn't withdrawn" {
@@ -138,7 +140,12 @@ const truthful = "each move records just what a point's author did"
 
 test "there's no change to a point without a move, and no move without a change" {
   expect broken_rule("bo", db => db.points.put(("open", 3), point_by("bo"))) == truthful
-  move = Move { ..a_move, number: each(1, 2, 3) }
+  move = Move {
+    ..a_move,
+    number: each(1, 2, 3),
+    action: each(Action.withdrew, :dropped(0), :posted([])),
+  }
+
   expect broken_rule(each("ann", "di"), db => db.moves.put(("open", 1), move)) == truthful
 }
 
@@ -173,6 +180,14 @@ test "a change to a point is only accepted with the move that describes it" {
     expect broken_rule_from(before, "ann", db => save_with(edit db, number, more, true_action))
       == truthful
   }
+}
+
+test "a point can't attack another twice" {
+  var before = sample_state()
+  before.points.put(("open", 1), point_by("ann", targets: [0]))
+  twice = point_by("ann", targets: [0, 0])
+  expect broken_rule_from(before, "ann", db => save_with(edit db, 1, twice, :attacked(0)))
+    == truthful
 }
 
 test "a point or a move can't be given another time" {
@@ -232,6 +247,11 @@ test "a seat keeps the name that its holder had when they were seated" {
   id = each("open", "new")
   expect broken_by_seating(id, [named("ann"), named("di")]) == ""
   expect broken_by_seating(id, [Person { id: each("ann", "di", "nobody"), name: "BO" }]) == rule
+
+  var renamed = sample_state()
+  renamed.names.put("ann", "Anne")
+  reseated = SavedDebate { ..debate("open"), seats: [Person { id: "ann", name: "Anne" }] }
+  expect broken_rule_from(renamed, "cy", db => db.debates.put("open", reseated)) == rule
 }
 
 test "what's written in a debate is private to that debate" {
@@ -255,4 +275,15 @@ test "a debate has at most 300 points, and a point 12 attacks" {
     } else {
       "a debate has at most 300 points, and a point 12 attacks"
     }
+}
+
+test "a point that has 12 attacks can't add another" {
+  count = each(11, 12)
+  var before = sample_state()
+  for number in 3..15 { before.points.insert(("open", number), point_by("bo")) }
+  targets = List.filled_by(count, index => index + 3)
+  before.points.put(("open", 1), point_by("ann", targets))
+  point = point_by("ann", targets + [0])
+  expect broken_rule_from(before, "ann", db => save_with(edit db, 1, point, :attacked(0)))
+    == if count == 11 { "" } else { "a debate has at most 300 points, and a point 12 attacks" }
 }
