@@ -56,7 +56,7 @@ spec fn is_withdrawn_after(moves: [Move], number: Int) -> Bool {
 }
 
 // Whether `moves` leave point `number` like this.
-pub spec fn leave(moves: [Move], number: Int, targets: [Int], is_withdrawn: Bool) -> Bool {
+pub spec fn leave_point_as(moves: [Move], number: Int, targets: [Int], is_withdrawn: Bool) -> Bool {
   targets == targets_after(moves, number) and is_withdrawn == is_withdrawn_after(moves, number)
 }
 
@@ -64,7 +64,9 @@ pub spec fn leave(moves: [Move], number: Int, targets: [Int], is_withdrawn: Bool
 pub spec fn lead_to(moves: [Move], points: [Point]) -> Bool {
   is_playable(moves)
     and points.size == post_count(moves) + 1
-    and (every n in 1..points.size { leave(moves, n, points[n].targets, points[n].is_withdrawn) })
+    and (every n in 1..points.size {
+      leave_point_as(moves, n, points[n].targets, points[n].is_withdrawn)
+    })
 }
 
 // ## Replaying it

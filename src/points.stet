@@ -66,6 +66,8 @@ export mutation post(
       and saved.targets == targets
   }
 
+  claim if is_valid(old db) { is_valid(db) }
+
   access.check_can_see(db, user, debate_id)
   author = access.speaker(db, tx, debate_id)
   number = db.points.count_under(debate_id) + 1
@@ -101,6 +103,8 @@ export mutation attack(
     targets_of(db, debate_id, number) == if was.has(target) { was } else { was + [target] }
   }
 
+  claim if is_valid(old db) { is_valid(db) }
+
   access.check_can_see(db, user, debate_id)
   var point = access.own_point(db, tx, debate_id, number)
   if point.targets.has(target) { return }
@@ -124,6 +128,8 @@ export mutation drop_attack(
       == targets_of(old db, debate_id, number).filter(other => other != target)
   }
 
+  claim if is_valid(old db) { is_valid(db) }
+
   access.check_can_see(db, user, debate_id)
   var point = access.own_point(db, tx, debate_id, number)
   if not point.targets.has(target) { return }
@@ -135,6 +141,7 @@ export mutation drop_attack(
 export mutation withdraw(user: User, edit db: State, edit tx: Tx, debate_id: Text, number: Int) {
   claim if user.id == old tx.user_id { succeeds == may_change(old db, user.id, debate_id, number) }
   claim if succeeds { db.points.row((debate_id, number))?.is_withdrawn == true }
+  claim if is_valid(old db) { is_valid(db) }
 
   access.check_can_see(db, user, debate_id)
   var point = access.own_point(db, tx, debate_id, number)
@@ -151,9 +158,8 @@ fn record(
   take action: Action,
   take point: SavedPoint,
 ) {
-  spec is_sensible =
-    is_valid(old db) and validity.is_step(old db, debate_id, number, old action, old point)
-  claim if is_sensible { is_valid(db) }
+  proved require if is_valid(db) { validity.is_step(db, debate_id, number, action, point) }
+  claim if is_valid(old db) { is_valid(db) }
 
   move = Move { number, action, at: tx.now }
   spec (before, saved_move, saved_point) = (db, move, point)
@@ -164,7 +170,7 @@ fn record(
   }
 
   db.moves.insert((debate_id, db.moves.count_under(debate_id)), move)
-  prove if is_sensible { is_valid(db) } by {
+  prove if is_valid(before) { is_valid(db) } by {
     validity.move_keeps_it_valid(before, db, debate_id, saved_move, saved_point)
   }
 }

@@ -4,6 +4,7 @@ import ../share/history { Action, Move }
 import ./state { SavedPoint, State }
 
 pub spec fn is_valid(db: State) -> Bool {
+  opaque
   every id: Text { is_valid_debate(db, id) }
 }
 
@@ -52,7 +53,7 @@ pub spec fn explains(moves: [Move], db: State, id: Text) -> Bool {
     and history.post_count(moves) == point_count(db, id)
     and (every n: Int {
       if db.points.row((id, n)) is some(point) {
-        history.leave(moves, n, point.targets, point.is_withdrawn)
+        history.leave_point_as(moves, n, point.targets, point.is_withdrawn)
       }
     })
 }
