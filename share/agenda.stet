@@ -36,6 +36,7 @@ spec fn is_clean_split(argument: Argument, side: [Bool]) -> Bool {
     })
 }
 
+// A chain of clashes joins any two of them, since no clean split can part them.
 spec fn are_joined(argument: Argument, numbers: [Int]) -> Bool {
   every side: List<Bool> {
     if is_clean_split(argument, side) {
@@ -126,7 +127,6 @@ fn deadlocks_in(argument: Argument) -> List<Deadlock> {
   circles = attacks.cycles()
   var deadlocks = List<Deadlock>(), is_listed = List.filled(argument.points.size, false)
   for number in 0..argument.points.size {
-    invariant is_listed.size == argument.points.size
     invariant if argument.is_sound() {
       (every deadlock in deadlocks { is_deadlock(argument, deadlock) })
         and (every n in 0..is_listed.size { deadlocks.count(it => it.has(n)) == Int(is_listed[n]) })
@@ -137,6 +137,8 @@ fn deadlocks_in(argument: Argument) -> List<Deadlock> {
 
     if is_listed[number] or not is_open(argument, number) { continue }
     group = dispute_around(argument, number)
+
+    // This point is in no earlier deadlock, so nor is any other of its group.
     prove if argument.is_sound() {
       every deadlock in deadlocks {
         every member in group { not deadlock.has(member) }
@@ -151,7 +153,6 @@ fn deadlocks_in(argument: Argument) -> List<Deadlock> {
 
     spec was_listed = is_listed
     for done, member in group {
-      invariant is_listed.size == was_listed.size
       invariant every n in 0..is_listed.size {
         is_listed[n] == (was_listed[n] or group[..done].has(n))
       }
@@ -184,7 +185,6 @@ fn dispute_around(argument: Argument, number: Int) -> List<Int> {
   var found: List<Int> = [number], is_found = List.filled(argument.points.size, false), done = 0
   is_found[number] = true
   while done < found.size {
-    invariant 0 <= done <= found.size and is_found.size == argument.points.size
     invariant if is_valid { is_search_from(argument, number, found, is_found) }
     invariant if is_valid {
       every i in 0..done {
@@ -201,13 +201,6 @@ fn dispute_around(argument: Argument, number: Int) -> List<Int> {
         and found[done] == current
         and is_found.size == argument.points.size
       invariant if is_valid { is_search_from(argument, number, found, is_found) }
-      invariant if is_valid {
-        every i in 0..done {
-          every b: Int {
-            if clash(argument, found[i], b) { found.has(b) }
-          }
-        }
-      }
 
       invariant if is_valid {
         every b in opponents[..at] { found.has(b) }
@@ -226,6 +219,7 @@ fn dispute_around(argument: Argument, number: Int) -> List<Int> {
   found.sorted()
 }
 
+// `found` is a part of the dispute around `start`, and `is_found` flags the same points.
 spec fn is_search_from(argument: Argument, start: Int, found: [Int], is_found: [Bool]) -> Bool {
   found.has(start)
     and found.all_distinct(it => it)

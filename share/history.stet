@@ -73,6 +73,7 @@ pub spec fn lead_to(moves: [Move], points: [Point]) -> Bool {
 
 // The argument as it was after `moves`. `points` are the debate's points as they are now.
 pub fn replay(points: [Point], moves: [Move]) -> Argument {
+  // The start of a history gives the points as those moves left them, and all of it gives `points`.
   claim if is_playable(moves) { lead_to(moves, result.points) }
   claim if lead_to(moves, points) { result.points == points }
 
@@ -89,7 +90,6 @@ pub fn replay(points: [Point], moves: [Move]) -> Argument {
       start_is_playable(moves, done + 1)
     }
 
-    prove moves[..done + 1][..done] == moves[..done]
     if move.action is :posted(_) {
       earlier.push(Point { ..points[move.number], is_withdrawn: false })
     }

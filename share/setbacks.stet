@@ -11,6 +11,8 @@ pub data Setback {
   would_return: List<Int>,  // These are defeated, but rebutting the others would revive them.
 }
 
+// ## What they have to be shown
+
 // The chair is named on the proposal, but that isn't theirs.
 spec fn is_by(argument: Argument, number: Int, author_id: Str) -> Bool {
   proposal_number < number < argument.points.size and argument.points[number].author.id == author_id
@@ -50,6 +52,8 @@ spec fn stands_after_rebutting(argument: Argument, number: Int, rebutted: [Int])
     }
   }
 }
+
+// ## Working it out
 
 // The numbers of someone's points.
 pub fn points_by(argument: Argument, author_id: Str) -> List<Int> {
@@ -94,11 +98,6 @@ pub fn setbacks_of(argument: Argument, author_id: Str) -> List<Setback> {
   defeated = own.filter(number => argument.statuses[number] == :defeated)
   undecided = own.filter(number => argument.statuses[number] == :undecided)
   prove if argument.is_sound() { (defeated + undecided).all_distinct(it => it) }
-  prove if argument.is_sound() {
-    every n: Int {
-      (defeated + undecided).has(n) == needs_answer(argument, n, author_id)
-    }
-  }
 
   (defeated + undecided).map(number => setback_at(argument, number))
 }
@@ -139,7 +138,6 @@ fn revived_by(argument: Argument, number: Int, take rebutted: List<Int>) -> List
   attackers = argument.attackers[number]
   first_count = rebutted.size
   while rebutted.size < attackers.size {
-    invariant first_count <= rebutted.size and rebutted[..first_count] == old rebutted
     invariant if is_valid { are_attackers(argument, number, rebutted) }
     invariant if is_valid
         and rebutted.size > first_count
@@ -150,19 +148,17 @@ fn revived_by(argument: Argument, number: Int, take rebutted: List<Int>) -> List
     after = history.after_posting(argument, rebutted)
     revived = attackers.filter(attacker => after.statuses[attacker] != :defeated)
     prove if is_valid and revived.is_empty() { after.has_status(number, :standing) }
-    prove if is_valid and revived.is_empty() { stands_after_rebutting(argument, number, rebutted) }
     if revived.is_empty() { break }
     rebutted.extend(revived)
   }
 
+  // If it has as many attackers as there are, it has them all.
   prove if is_valid and rebutted.size >= attackers.size {
     stands_after_rebutting(argument, number, rebutted)
   } by {
     pigeonhole(rebutted, it => it, attackers)
     rebutting_all_is_enough(argument, number, rebutted)
   }
-
-  prove (old rebutted) + rebutted[first_count..] == rebutted
 
   rebutted[first_count..]
 }

@@ -126,13 +126,6 @@ proof fn other_debate_stays_valid(before: State, after: State, id: Text) {
   require point_count(after, id) == point_count(before, id),
     move_count(after, id) == move_count(before, id)
   claim is_valid_debate(after, id)
-
-  prove has_no_gaps(before, id)
-    and has_sensible_attacks(before, id)
-    and has_true_history(before, id)
-  prove has_no_gaps(after, id)
-  prove has_sensible_attacks(after, id)
-  prove has_true_history(after, id)
 }
 
 proof fn own_debate_stays_valid(
