@@ -32,6 +32,14 @@ test "a way back through a defeated point doesn't put a point in the circle" {
     == [Deadlock { circle: [1, 2], waiting: [3], has_objection: false }]
 }
 
+test "a full debate can be one circle, or 150 of them" {
+  ring = Agenda(Argument(points_with(List.filled_by(300, index => [(index + 1) % 300 + 1]))))
+  expect ring.deadlocks.map(deadlock => deadlock.circle.size) == [300]
+  pairs = Agenda(Argument(points_with(List.filled_by(300, index => [(index ^ 1) + 1]))))
+  expect pairs.deadlocks.flat_map(it => it.circle) == List.filled_by(300, index => index + 1)
+  expect pairs.deadlocks.all(it => it.circle.size == 2)
+}
+
 test "a circle that's been broken, or withdrawn from, isn't a dispute" {
   expect Agenda(Argument(points_with([[2], [1], [2]]))).size() == 0
   expect Agenda(Argument(points_with([[0, 2], [1]], withdrawn: [1]))).size() == 0

@@ -76,6 +76,7 @@ pub fn replay(points: [Point], moves: [Move]) -> Argument {
   // The start of a history gives the points as those moves left them, and all of it gives `points`.
   claim if is_playable(moves) { lead_to(moves, result.points) }
   claim if lead_to(moves, points) { result.points == points }
+  claim result.has_true_labels()
 
   var earlier: List<Point> = [copy points[proposal_number]]
   for done, move in moves {
