@@ -24,12 +24,12 @@ The brief is silent on these. Each says what the app does today.
 - A withdrawn point attacks nothing.
 
 ### The record
-- Nobody posts in someone else's name, or without a seat.
+- Nobody posts in someone else's name, or without a seat. Nobody opens or closes a debate in someone else's name either, and those names and times never change.
 - Only its author can withdraw a point or change what it attacks. Not even the chair can.
 - A point is never reworded or deleted, and a withdrawal is final.
 - A point only attacks the proposal or other points of its own debate.
 - A proposal is never reworded or deleted, since people argue against its very words. To correct one, close its debate and open another.
-- Every change to a point is in the debate's history, which is never rewritten.
+- Every change to a point is in the debate's history, which has nothing else in it and is never rewritten. Replaying it ends at the debate as it is.
 - Nothing changes after the chair closes a debate, even from an old screen. It can't be reopened.
 - The chair never closes a debate over a move that their screen hadn't shown.
 

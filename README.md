@@ -18,20 +18,40 @@ Sign in at http://127.0.0.1:8081, invite the committee under People, and open a 
 `stet prove` checks the proofs, and `stet test --scripts` runs the tests. One test of clicking in the diagram only runs with `--browser`.
 
 ## What's proved
-- **The labels.** A point stands exactly when all its attackers are defeated, and is defeated exactly when one stands. A point is only decided if every way of following that rule agrees, and putting the points in another order changes no label. That's proved of the function that labels a list of points. Reading that list from the store, and showing the answer, are only tested.
-- **The record,** for every mutation. Only a chair opens, changes or closes a debate. Nothing in a closed debate changes. Only a point's author, who has a seat, posts it, withdraws it or changes its attacks. No proposal or point is reworded or deleted, and no withdrawal is undone. A new attack is on the proposal or another point of the same debate. Each change to a point adds to a history that's never rewritten, though that the entry describes the change is only tested.
-- **Who can read.** The words of a proposal, a point or closing remarks can only be unlocked through `access.find`, which lets in exactly the chairs and those who have a seat. That nothing else leaks, such as a count or who has a seat, is only tested.
+- **The labels.** A point stands exactly when all its attackers are defeated, and is defeated exactly when one stands. A point is only decided if every way of following that rule agrees, and putting the points in another order changes no label.
+- **Reading a debate.** The server's answer has every saved point of that debate and no other, each with its own words, author, label and attackers, and the whole saved history.
+- **What a member has to answer.** The list has each of their defeated or undecided points, once, and no other. Each names exactly its standing attackers and its undecided ones, and at least one of those. A new point that attacked all that's named would have it stand again. A defeated attacker is only named when rebutting the others wouldn't be enough. Just which defeated ones are named, and the list's order, are only tested.
+- **The agenda.** It has exactly the standing objections. Each undecided point, other than the proposal, is in exactly one deadlock, with just the undecided points that attacks join it to. Deadlocks over an objection are marked, and come first. The agenda is never empty unless the proposal stands. Which of a deadlock's points are in the circle, and which are only waiting, is only tested.
+- **The record,** for every mutation, including any that's added later.
+  - Only a chair opens, changes or closes a debate, and nothing in a closed debate changes.
+  - A debate names just who opened and closed it, and when. A seat keeps the name that its holder had, and a point has the name on its author's seat.
+  - Only a point's author, who has a seat, posts it, withdraws it or changes its attacks.
+  - No proposal or point is reworded or deleted, and no withdrawal is undone.
+  - A new attack is on the proposal, or on another point of the same debate that isn't withdrawn. No debate goes over 300 points, and no point over 12 attacks.
+- **The history,** for every mutation too. Each change to a point adds one move, which says just what changed, and no move is added without one. It goes at the end, and is never rewritten. Replaying all the moves ends at the debate as it's shown.
+- **What's accepted.** A post, an attack, a dropped attack or a withdrawal is accepted exactly when NOTES.md allows it, and saves what was asked for. So does a chair's seating or unseating of someone. That a debate can be opened, or its meeting moved, is only tested.
+- **Closing.** A debate is sent with the count of the moves that are in that answer, and a chair's closing is accepted exactly when the debate is open and that count is still right. That the page sends back the count which it showed is only tested.
+- **Who can read.** A debate is sent to exactly the chairs and those who have a seat, and the list has just those debates. Its words can't be unlocked by any other way than `access.find`, which has that same rule. A member with no seat who reads it or makes a move in it is refused just as if it didn't exist. That nothing leaks by another route, or through the figures in the list, is only tested.
 
-The proofs take the store's word that it saves what it's given.
+### Where the proofs stop
+- They end at the values that the server sends and that share/ works out. Sending them, and drawing them on the page, are only tested.
+- They take the libraries' word that the store saves what it's given, that a caller is who they signed in as, and that only a chair gets into an export that takes `Staff`. A claim says nothing about a call that panics, or that the store can't save.
+- Reading a debate, and so all that's worked out from it, rests on the saved rows being valid, as src/validity.stet defines that. It's proved that a new server's are, and that every change keeps them so. Rows that another release saved, or that an upgrade converts, aren't checked.
+
+## What's checked at run time
+Only a chair can set someone else's name. That's checked on every change, as are the proved rules in `State.rules`. The limits on the length of text are checked as each request is read.
 
 ## What's only tested
-Everything else, including the agenda, what a member has to answer, the previews, the diagram, signing in, and that the chair can't close over a move that they haven't seen. Scenes in src/scenes/ open the page as several people and read it back. Others try old screens, races, lost replies, crashes and strangers, and a script fills a debate to its limits on the built server.
+Everything else, including the previews, the diagram, the figures in the list of debates, the rule about meeting days, invitations and signing in.
+- The labels, the setbacks and the deadlocks are each compared with a plain model, and so is the running server, over generated moves and restarts.
+- Scenes in src/scenes/ open the page as several people and read it back. Others try old screens, races, lost replies, crashes and strangers, and a script fills a debate to its limits on the built server.
+- src/state.tests breaks each rule about the record on purpose, since a rule that allowed too much would be proved too.
 
 ## Finding your way
 NOTES.md has the rules, and the choices that the brief left open.
 
 - share/ has the reasoning, which the server and the page both use. Start at share/labels.stet.
-- src/ is the server. state.stet and rules.stet say what's saved and how it may change, and access.stet says who may see and do what.
+- src/ is the server. state.stet and rules.stet say what's saved and how it may change, and access.stet says who may see and do what. validity.stet and privacy.stet are only for proofs.
 - site/ is the page, and a debate's screen is in site/src/debate/.
 
 The page uses Stet's look, dialogs, tabs, comboboxes, toasts, tooltips, data table and zoomable frame. It leaves out extra/panes, since the diagram scrolls with the page and has to stack on a phone, and extra/tree_view, since attacks form circles and not a tree.
