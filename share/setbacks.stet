@@ -44,6 +44,16 @@ spec fn is_enough(argument: Argument, setback: Setback) -> Bool {
   stands_after_rebutting(argument, setback.number, shown)
 }
 
+// A defeated attacker is only named if rebutting the others wouldn't do.
+spec fn is_not_padded(argument: Argument, setback: Setback) -> Bool {
+  every targets: List<Int> {
+    if targets == setback.fell_to + setback.hangs_on
+        and history.after_posting(argument, targets) returns after {
+      setback.would_return.is_empty() == after.has_status(setback.number, :standing)
+    }
+  }
+}
+
 // Whether a new point that attacks all of `rebutted` would have point `number` stand.
 spec fn stands_after_rebutting(argument: Argument, number: Int, rebutted: [Int]) -> Bool {
   every targets: List<Int> {
@@ -91,6 +101,7 @@ pub fn setbacks_of(argument: Argument, author_id: Str) -> List<Setback> {
       names_attackers(argument, setback)
         and gives_a_reason(argument, setback)
         and is_enough(argument, setback)
+        and is_not_padded(argument, setback)
     }
   }
 
@@ -109,6 +120,7 @@ fn setback_at(argument: Argument, number: Int) -> Setback {
   claim if is_valid { names_attackers(argument, result) }
   claim if is_valid { gives_a_reason(argument, result) }
   claim if is_valid { is_enough(argument, result) }
+  claim if is_valid { is_not_padded(argument, result) }
 
   fell_to = argument.attackers_that_are(:standing, number)
   hangs_on = argument.attackers_that_are(:undecided, number)
