@@ -1,6 +1,9 @@
 import test_tabs { open_tab }
 import server/scenarios { TestClient, anonymous, checkpoint }
 import ./account { mailed_code, signed_in }
+import ./chair
+import ./committee { Committee, open_debate, post }
+import ./debates
 import ./main { play }
 import ./people
 import ./reset
@@ -58,5 +61,47 @@ test "an admin can disable another, even the first, but not themselves" with sce
     ann.send(Server.people.set_disabled(id_of(ann, "admin"), true))
     expect first.send(Server.people.list()) fails e and e.kind is :signed_out
     expect ann.send(Server.people.set_disabled(ann_id, true)) fails e and e.kind is :forbidden
+  })
+}
+
+// Invites cy@example.com under this name, and returns the id of the account, which nobody has
+// accepted yet.
+fn invite_cy(staff: TestClient, name: UserName) -> Text {
+  staff.send(Server.people.invite(name, "cy@example.com", :member))
+  id_of(staff, "cy")
+}
+
+fn seats_in(staff: TestClient, debate_id: Str) -> List<Text> {
+  staff.send(Server.debates.get(debate_id)).seats.map(seat => copy seat.name)
+}
+
+test "deleting an invitation gives up its seats, except in a debate that's closed" with scenarios {
+  play(() => {
+    it = Committee()
+    cy_id = invite_cy(it.chair, "Cy")
+    it.chair.send(Server.chair.seat(it.id, cy_id))
+    it.close()
+    still_open = [open_debate(it.chair, [cy_id]), open_debate(it.chair, [cy_id])]
+    it.chair.send(Server.people.withdraw(cy_id))
+    for id in still_open { expect seats_in(it.chair, id) == ["Admin"] }
+    expect seats_in(it.chair, it.id) == ["Admin", "ann", "bo", "Cy"]
+  })
+}
+
+test "inviting an address again doesn't put its holder in a seat that has another name"
+    with scenarios {
+  play(() => {
+    it = Committee()
+    cy_id = invite_cy(it.chair, "Di")
+    it.chair.send(Server.chair.seat(it.id, cy_id))
+    expect invite_cy(it.chair, "Di") == cy_id
+    expect invite_cy(it.chair, "Cy") fails e and e.message.contains("has a seat as Di")
+
+    // With no seat, the name can be put right.
+    it.chair.send(Server.chair.unseat(it.id, cy_id))
+    (cy, _) = invited("Cy")
+    it.chair.send(Server.chair.seat(it.id, cy_id))
+    _ = post(cy, it.id, "Cash flow is thin", [0])
+    expect it.debate().argument.points[1].author.name == "Cy"
   })
 }
