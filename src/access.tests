@@ -8,7 +8,7 @@ import ./account { joined, signed_in }
 import ./chair
 import ./committee { Committee, march, open_debate, post, proposal_for }
 import ./main { play }
-import ./people { invited }
+import ./people { id_of, invited }
 import ./points
 
 // This fails if a user can see or change what's another's, or use what's only for staff. It finds
@@ -99,6 +99,10 @@ fn set_up_users(name: Str) -> Customer {
     (invited("clerk-{name}", :chair), invited("left-{name}", :chair))
   debate_id = open_debate(admin, [user_id], title: "A loan for {name}")
   admin.send(Server.chair.seat(debate_id, leaver_id))
+  admin.send(Server.people.invite("Guest of {name}", "guest-{name}@example.com", :member))
+  admin.send(Server.chair.seat(debate_id, id_of(admin, "guest-{name}")))
+  admin.send(Server.people.invite("Stray", "stray-{name}@example.com", :member))
+  admin.send(Server.people.withdraw(id_of(admin, "stray-{name}")))
   _ = post(user, debate_id, "An objection by {name}", [0])
   _ = post(user, debate_id, "A second thought by {name}", [1])
   user.send(Server.points.attack(debate_id, 1, 2))

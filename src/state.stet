@@ -105,6 +105,12 @@ pub State is saved_state.Stored {
     )
     proved require kept_seat_names
 
+    kept_holders = tx.keeps_rule(
+      "someone with a seat in an open debate isn't renamed or deleted",
+      rules.seats_are_not_left_behind(before, after),
+    )
+    proved require kept_holders
+
     kept_numbering = tx.keeps_rule(
       "a new point gets the next number",
       rules.points_are_numbered_in_order(before, after),

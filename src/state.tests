@@ -60,9 +60,24 @@ fn broken_rule_from(before: State, user_id: Str, make_edit: fn(edit State)) -> T
 }
 
 test "only a chair can set someone else's name" {
-  expect broken_rule(each("ann", "cy"), db => db.names.put("ann", "Ann")) == ""
-  expect broken_rule("bo", db => db.names.put("ann", "Ann"))
+  expect broken_rule(each("di", "cy"), db => db.names.put("di", "Di")) == ""
+  expect broken_rule("bo", db => db.names.put("di", "Di"))
     == "only a chair can set someone else's name"
+}
+
+test "someone with a seat in an open debate isn't renamed or deleted" {
+  rule: Str = "someone with a seat in an open debate isn't renamed or deleted"
+  expect broken_rule(each("ann", "cy"), db => db.names.put("ann", "Bo")) == rule
+  expect broken_rule("cy", db => db.names.remove("ann")) == rule
+
+  // She still has a seat in the debate that's closed.
+  without_ann = SavedDebate { ..debate("open"), seats: [named("cy"), named("bo")] }
+  broken = broken_rule("cy", db => {
+    db.debates.put("open", without_ann)
+    db.names.remove("ann")
+  })
+
+  expect broken == ""
 }
 
 test "only a chair opens or changes a debate" {
