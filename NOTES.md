@@ -36,7 +36,7 @@ The brief is silent on these. Each says what the app does today.
 ## Other rules
 - A meeting can't be set for a day that has passed everywhere on Earth. A debate stays open past its meeting day, until the chair closes it.
 - A member who loses their seat can no longer see the debate, and their points stay in it.
-- A debate keeps the name that a person had when they were seated.
+- Inviting an address again can correct its name, but not while it has a seat in an open debate. Deleting an invitation gives up those seats. A closed debate keeps the names that it had.
 - Once a debate is closed, its seats are fixed too. Disabling someone's account is then the only way to shut them out of it.
 - Everyone who can see a debate can read its agenda, and not only the chair.
 - A point may attack nothing, or another of its author's own. A withdrawn point can't be newly attacked.

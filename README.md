@@ -24,7 +24,7 @@ Sign in at http://127.0.0.1:8081, invite the committee under People, and open a 
 - **The agenda.** It has exactly the standing objections. Each undecided point, other than the proposal, is in exactly one deadlock, with just the undecided points that attacks join it to. Deadlocks over an objection are marked, and come first. The agenda is never empty unless the proposal stands. Which of a deadlock's points are in the circle, and which are only waiting, is only tested.
 - **The record,** for every mutation, including any that's added later.
   - Only a chair opens, changes or closes a debate, and nothing in a closed debate changes.
-  - A debate names just who opened and closed it, and when. A seat keeps the name that its holder had, and a point has the name on its author's seat.
+  - A debate names just who opened and closed it, and when. A seat keeps the name that its holder had, and a point has the name on its author's seat. Nobody is renamed or deleted while they have a seat in an open debate.
   - Only a point's author, who has a seat, posts it, withdraws it or changes its attacks.
   - No proposal or point is reworded or deleted, and no withdrawal is undone.
   - A new attack is on the proposal, or on another point of the same debate that isn't withdrawn. No debate goes over 300 points, and no point over 12 attacks.

@@ -4,6 +4,7 @@
 //
 // Nothing here sets a password or an address, since whoever can do that can sign in as anyone, and
 // read what's private to them. People choose their own passwords, by a link that's mailed to them.
+import calls
 import settings
 import server/backend { After, Staff, Tx }
 import server/config
@@ -69,14 +70,56 @@ Invitation is backend.Change {
     if @role is not :member { roles.check_at_least(staff.role, :admin) }
     member = password_reset.invite(edit tx, @email, members.as_staff(staff), database)
     members.set_role(edit tx, member.id, @role.rank(), members.as_staff(staff), database)
+    check_seats_allow(db, member.id, @name)
     db.names.put(member.id, @name)
   }
 }
 
-// Removes someone who hasn't accepted, which ends their link and frees their address.
+// A point is signed with the name on its author's seat, so a new name mustn't inherit an old seat.
+fn check_seats_allow(db: State, user_id: Str, name: Str) {
+  claim if succeeds {
+    every id: Text { is_only_seated_as(db, id, user_id, name) }
+  }
+
+  ids = db.debates.all().keys()
+  for done, id in ids {
+    invariant every i in 0..done { is_only_seated_as(db, ids[i], user_id, name) }
+
+    debate = db.debates.get(id) else continue
+    if debate.closing is not none { continue }
+    if debate.seats.first_where(seat => seat.id == user_id and seat.name != name) is some(seat) {
+      fail calls.invalid(
+        "That address has a seat as {seat.name}. To change the name, delete the invitation first.",
+        field: "name",
+      )
+    }
+  }
+}
+
+spec fn is_only_seated_as(db: State, debate_id: Text, user_id: Str, name: Str) -> Bool {
+  debate = db.debates.row(debate_id) else return true
+  debate.closing is not none
+    or (every seat in debate.seats { seat.id != user_id or seat.name == name })
+}
+
+// Removes someone who hasn't accepted, which ends their link, frees their address and gives up
+// their seats in the debates that are open.
 export mutation withdraw(staff: Staff, edit db: State, edit tx: Tx, id: Text) {
   members.withdraw_invitation(edit tx, id, members.as_staff(staff), database)
   db.names.remove(id)
+  debate_ids = db.debates.all().keys()
+  for done, debate_id in debate_ids {
+    invariant every other: Text {
+      if db.debates.row(other) is some(saved) and saved.closing is none {
+        debate_ids[done..].has(other) or (every seat in saved.seats { seat.id != id })
+      }
+    }
+
+    var debate = db.debates.get(debate_id) else continue
+    if debate.closing is not none or debate.seat_of(id) is none { continue }
+    debate.seats.retain(seat => seat.id != id)
+    db.debates.put(debate_id, debate)
+  }
 }
 
 export mutation set_role(staff: Staff, edit _db: State, edit tx: Tx, id: Text, role: Role) {

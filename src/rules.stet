@@ -58,12 +58,11 @@ pub fn seats_keep_their_names(before: State, after: State) -> Bool {
 // The rule above looks at a change to a debate, and this one at a change to an account.
 pub fn seats_are_not_left_behind(before: State, after: State) -> Bool {
   after.names.all_changes(before.names, (user_id, old_name, _) => {
-    old_name is none
-      or after.debates.all().keys().all(id => {
-        debate = after.debates.get(id) else return true
-        debate.closing is not none
-          or debate.seats.all(seat => seat.id != user_id or has_own_name(after, seat))
-      })
+    old_name is none or after.debates.all().keys().all(id => {
+      debate = after.debates.get(id) else return true
+      debate.closing is not none
+        or debate.seats.all(seat => seat.id != user_id or has_own_name(after, seat))
+    })
   })
 }
 
