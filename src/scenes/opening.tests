@@ -13,10 +13,7 @@ test "a chair opens a debate, and leaves out a member who has a conflict" {
     (ann, bo) = (invited("ann").0.open_tab("/"), invited("bo").0.open_tab("/"))
     chair = signed_in("admin").open_tab("/")
     chair.click("Open a debate")
-    chair.type("Title", "Cold store")
-    chair.type("Borrower", "Harbor Foods")
-    chair.type("What's proposed", "Lend $2.4m")
-    chair.click("bo")
+    fill_in(chair)
     chair.type("Meeting day", "2027-02-20")
     chair.click("Open the debate")
     expect chair.is_visible("That day has already passed.") and chair.value("Title") == "Cold store"
@@ -38,12 +35,13 @@ test "a member isn't offered a new debate, and is told why if they go there" {
   })
 }
 
-// Fills in the form, and leaves Bo out.
+// Fills in the form, with a seat for Ann and none for Bo.
 fn fill_in(chair: BrowserTab) {
   chair.type("Title", "Cold store")
   chair.type("Borrower", "Harbor Foods")
   chair.type("What's proposed", "Lend $2.4m")
-  chair.click("bo")
+  if not chair.is_checked("ann") { chair.click("ann") }
+  if chair.is_checked("bo") { chair.click("bo") }
   chair.type("Meeting day", "2027-03-10")
 }
 
@@ -74,5 +72,50 @@ test "someone who was left out still is, after the chair has been to another scr
     expect not chair.is_checked("bo") and chair.value("Title") == "Cold store"
     chair.click("Open the debate")
     expect seats_in_newest(admin) == ["Admin", "ann"]
+  })
+}
+
+type Member = ann | bo | cy
+type Interruption = click(Member) | disable(Member) | enable(Member) | look_at_people | reload
+type Interruptions = List<Interruption> where it.size <= 6
+
+// Cy's account is disabled when the chair begins, so enabling it brings someone new.
+test "whatever interrupts the form, the seats go to just those whom the chair left ticked" (
+  interruptions: Interruptions,
+) {
+  set_time_limit(5m)
+  play(() => {
+    (admin, ids) = (signed_in("admin"), Member.all.map(member => invited(member.name).1))
+    admin.send(Server.people.set_disabled(ids[Int(Member.cy)], true))
+    chair = admin.open_tab("/new")
+    fill_in(chair)
+    var offered: List<Member> = [:ann, :bo], ticked: List<Member> = [:ann]
+    for interruption in interruptions {
+      match interruption {
+        :click(member) if offered.has(member) => {
+          chair.click(member.name)
+          if ticked.has(member) { ticked.retain(it => it != member) } else { ticked.push(member) }
+        }
+        :click(_) => {}
+        :disable(member) | :enable(member) => {
+          is_disabled = interruption is :disable(_)
+          admin.send(Server.people.set_disabled(ids[Int(member)], is_disabled))
+          offered.retain(it => it != member)
+          if not is_disabled { offered.push(member) }
+        }
+        :look_at_people => {
+          chair.click("People")
+          chair.back()
+        }
+        :reload => chair.reload()
+      }
+
+      wait(5s)
+      for member in offered { expect chair.is_checked(member.name) == ticked.has(member) }
+    }
+
+    chair.click("Open the debate")
+    seated = Member.all.filter(it => offered.has(it) and ticked.has(it)).map(it => Text(it.name))
+    expect seats_in_newest(admin).sorted() == ["Admin"] + seated
   })
 }
