@@ -35,6 +35,7 @@ The brief is silent on these. Each says what the app does today.
 
 ## Other rules
 - A meeting can't be set for a day that has passed everywhere on Earth. A debate stays open past its meeting day, until the chair closes it.
+- On the form for a new debate, nobody has a seat until the chair ticks them.
 - A member who loses their seat can no longer see the debate, and their points stay in it.
 - Inviting an address again can correct its name, but not while it has a seat in an open debate. Deleting an invitation gives up those seats. A closed debate keeps the names that it had.
 - Once a debate is closed, its seats are fixed too. Disabling someone's account is then the only way to shut them out of it.

@@ -9,10 +9,8 @@ import ./layout { Field, Shell }
 view NewDebateScreen() at "/new" in Shell {
   live roster = await Server.chair.roster()
   var draft = Draft<Proposal>.blank()
-  var left_out = List<Text>()
 
-  fn open(proposal: Proposal, meeting: time.Date) {
-    seats = @roster.others.map(person => copy person.id).filter(id => not @left_out.has(id))
+  fn open(proposal: Proposal, meeting: time.Date, seats: List<Text>) {
     id = await Server.chair.open(proposal, meeting, seats)
     router.push("/debates/{id}")
   }
@@ -28,19 +26,10 @@ view NewDebateScreen() at "/new" in Shell {
       <Field label="Meeting day" name="meeting" type="date" required/>
       <fieldset class="seat-choices">
         <legend>"Who has a seat, besides you"</legend>
+        // Nobody starts out ticked, since the roster can grow while this is being filled in.
         for person in @roster.others {
           <label>
-            <input
-              type="checkbox"
-              checked={not @left_out.has(person.id)}
-              on.change={
-                if checked {
-                  @left_out.retain(id => id != person.id)
-                } else {
-                  @left_out.push(person.id)
-                }
-              }
-            />
+            <input type="checkbox" name="seats" value={person.id}/>
             {person.name}
           </label>
         }

@@ -35,14 +35,17 @@ test "a member isn't offered a new debate, and is told why if they go there" {
   })
 }
 
-// Fills in the form, with a seat for Ann and none for Bo.
-fn fill_in(chair: BrowserTab) {
+fn type_proposal(chair: BrowserTab) {
   chair.type("Title", "Cold store")
   chair.type("Borrower", "Harbor Foods")
   chair.type("What's proposed", "Lend $2.4m")
-  if not chair.is_checked("ann") { chair.click("ann") }
-  if chair.is_checked("bo") { chair.click("bo") }
   chair.type("Meeting day", "2027-03-10")
+}
+
+// Fills in the form, with a seat for Ann and none for Bo.
+fn fill_in(chair: BrowserTab) {
+  type_proposal(chair)
+  chair.click("ann")
 }
 
 fn seats_in_newest(chair: TestClient) -> List<Text> {
@@ -90,6 +93,7 @@ test "whatever interrupts the form, the seats go to just those whom the chair le
     chair = admin.open_tab("/new")
     fill_in(chair)
     var offered: List<Member> = [:ann, :bo], ticked: List<Member> = [:ann]
+    var has_lost_a_box = false
     for interruption in interruptions {
       match interruption {
         :click(member) if offered.has(member) => {
@@ -100,8 +104,9 @@ test "whatever interrupts the form, the seats go to just those whom the chair le
         :disable(member) | :enable(member) => {
           is_disabled = interruption is :disable(_)
           admin.send(Server.people.set_disabled(ids[Int(member)], is_disabled))
+          if is_disabled and offered.has(member) { has_lost_a_box = true }
           offered.retain(it => it != member)
-          if not is_disabled { offered.push(member) }
+          if is_disabled { ticked.retain(it => it != member) } else { offered.push(member) }
         }
         :look_at_people => {
           chair.click("People")
@@ -112,10 +117,16 @@ test "whatever interrupts the form, the seats go to just those whom the chair le
 
       wait(5s)
       for member in offered { expect chair.is_checked(member.name) == ticked.has(member) }
+
+      // If a box has gone, the page may quote what was typed, and not put it back.
+      if has_lost_a_box and chair.value("Title") == "" {
+        expect chair.screen().contains("You had typed: “Cold store")
+        type_proposal(chair)
+      }
     }
 
     chair.click("Open the debate")
-    seated = Member.all.filter(it => offered.has(it) and ticked.has(it)).map(it => Text(it.name))
+    seated = Member.all.filter(it => ticked.has(it)).map(it => Text(it.name))
     expect seats_in_newest(admin).sorted() == ["Admin"] + seated
   })
 }
