@@ -3,7 +3,7 @@ import test_tabs { css }
 import server/scenarios { wait }
 import ../committee { Committee, march, post }
 import ../main { play }
-import ../people { invited }
+import ../people { id_of, invited }
 import ./cold_store { cold_store }
 
 with scenarios, test_tabs
@@ -102,5 +102,19 @@ test "a chair who has no seat is told why they can't post, and can take one" {
     tab.click("Seat cy")
     tab.click("Done")
     expect tab.is_visible("Raise an objection")
+  })
+}
+
+test "the chair can tell apart two people who have the same name" {
+  play(() => {
+    it = Committee()
+    it.chair.send(Server.people.invite("ann", "other@example.com", :member))
+    tab = it.chair.open_tab("/new")
+    expect Set.of(tab.texts(css(".seat-choices label"))).size == 3
+
+    tab.visit("/debates/{it.id}")
+    tab.click("Seats and date")
+    tab.click(test_tabs.in_row("other@example.com", css("button")))
+    expect it.debate().has_seat(id_of(it.chair, "other"))
   })
 }
