@@ -1,10 +1,10 @@
 // Opening a debate, through the page.
-import test_tabs { BrowserTab }
+import test_tabs { BrowserTab, css, in_row }
 import server/scenarios { TestClient, wait }
-import ../account { signed_in }
+import ../account { UserName, signed_in }
 import ../debates
 import ../main { play }
-import ../people { invited }
+import ../people { id_of, invited }
 
 with scenarios, test_tabs
 
@@ -128,5 +128,46 @@ test "whatever interrupts the form, the seats go to just those whom the chair le
     chair.click("Open the debate")
     seated = Member.all.filter(it => ticked.has(it)).map(it => Text(it.name))
     expect seats_in_newest(admin).sorted() == ["Admin"] + seated
+  })
+}
+
+// The last of these is the chair's own name too.
+table Name | text: UserName {
+  ann      | "Ann"
+  bo       | "Bo"
+  admin    | "Admin"
+}
+
+type Names = List<Name> where 1 <= it.size <= 3
+
+// No two accounts have the same address, so that's what a seat has to be offered by.
+test "whatever people are called, the chair seats and unseats just whom they mean to" (
+  names: Names,
+  pick: u8,
+) {
+  set_time_limit(5m)
+  play(() => {
+    admin = signed_in("admin")
+    for i, name in names {
+      admin.send(Server.people.invite(name.text, "user{i}@example.com", :member))
+    }
+
+    meant = "user{Int(pick) % names.size}"
+    (address, id) = ("{meant}@example.com", id_of(admin, meant))
+    chair = admin.open_tab("/new")
+    type_proposal(chair)
+    chair.click(css(".seat-choices label", showing: address))
+    chair.click("Open the debate")
+    debate_id = copy admin.send(Server.debates.list())[0].id
+    seats = admin.send(Server.debates.get(debate_id)).seats
+    expect seats.size == 2 and seats[1].id == id
+
+    // A screen reader gives just a button's name.
+    chair.click("Seats and date")
+    buttons =
+      List.filled_by(names.size + 1, i => chair.name_of(css(".seats li:nth-child({i + 1}) button")))
+    expect Set.of(buttons).size == buttons.size
+    chair.click(in_row(address, css("button")))
+    expect admin.send(Server.debates.get(debate_id)).seats == seats[..1]
   })
 }
