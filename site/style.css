@@ -9,7 +9,8 @@
 @media (min-width: 48rem) { .shell > header { padding-inline: max(2.5rem, 50vw - 42.5rem) } }
 .brand { font-family: var(--font-heading) }
 .account-link { display: flex; align-items: center; gap: .5rem; color: inherit; text-decoration: none }
-.seat-choices { display: grid; grid-template-columns: repeat(auto-fill, minmax(11rem, 1fr)); gap: .5rem }
+.seat-choices { display: grid; grid-template-columns: repeat(auto-fill, minmax(min(14rem, 100%), 1fr)); gap: .5rem; overflow-wrap: anywhere }
+.seat-choices small { display: block }
 .seat-choices > p { grid-column: 1 / -1; font-size: .875rem }
 main.narrow > form.card { max-width: none }
 .list > li { align-items: center; column-gap: .75rem }

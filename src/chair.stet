@@ -12,7 +12,9 @@ import ./debates
 import ./state { database, SavedClosing, SavedDebate, State }
 import ./validity
 
-pub data Roster { me: Person, others: List<Person> }
+// Two people can have the same name, so a chair is shown their addresses too.
+pub data Candidate { key id: Text, name: Text, email: Text }
+pub data Roster { me: Candidate, others: List<Candidate> }
 
 spec fn is_open(db: State, id: Text) -> Bool {
   db.debates.row(id) is some(debate) and debate.closing is none
@@ -24,12 +26,18 @@ spec fn has_seat(db: State, id: Text, user_id: Text) -> Bool {
 
 // Everyone who can sign in or has been invited to, by name.
 export query roster(chair: Staff) -> Roster {
-  accounts = database.members().list().items
-  others = accounts
-    .filter(account => not account.disabled and account.id != chair.id)
-    .map(account => person(database.state(), account.id))
-    .sorted_by(other => unicode.lower(other.name))
-  Roster { me: person(database.state(), chair.id), others }
+  everyone = database.members()
+    .list().items
+    .filter(account => not account.disabled)
+    .map(account => Candidate {
+      id: account.id,
+      name: person(database.state(), account.id).name,
+      email: account.name,
+    })
+    .sorted_by(candidate => unicode.lower(candidate.name))
+  me = everyone.first_where(it => it.id == chair.id)
+    else fail calls.forbidden("Your account has been disabled.")
+  Roster { me, others: everyone.filter(it => it.id != chair.id) }
 }
 
 // Seats the chair and the people in `seats`, and returns the debate's id.

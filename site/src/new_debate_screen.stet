@@ -30,7 +30,7 @@ view NewDebateScreen() at "/new" in Shell {
         for person in @roster.others {
           <label>
             <input type="checkbox" name="seats" value={person.id}/>
-            {person.name}
+            <span>"{person.name} "<small class="muted">{person.email}</small></span>
           </label>
         }
         <p class="muted">

@@ -78,8 +78,8 @@ test "the chair changes who has a seat, and moves the meeting" {
     (it, _) = (Committee(), invited("cy"))
     (chair, bo) = (it.chair.open_tab("/debates/{it.id}"), it.bo.open_tab("/debates/{it.id}"))
     chair.click("Seats and date")
-    chair.click("Seat cy")
-    chair.click("Unseat bo")
+    chair.click("Seat cy, cy@example.com")
+    chair.click("Unseat bo, bo@example.com")
     expect it.debate().seats.map(seat => copy seat.name) == ["Admin", "ann", "cy"]
     expect test_tabs.becomes_true(15s, () => not bo.is_visible("Cold store"))
 
@@ -99,7 +99,7 @@ test "a chair who has no seat is told why they can't post, and can take one" {
     expect tab.has_text(css("main"), "You have no seat")
       and not tab.is_visible("Raise an objection")
     tab.click("Seats and date")
-    tab.click("Seat cy")
+    tab.click("Seat cy, cy@example.com")
     tab.click("Done")
     expect tab.is_visible("Raise an objection")
   })
@@ -116,5 +116,16 @@ test "the chair can tell apart two people who have the same name" {
     tab.click("Seats and date")
     tab.click(test_tabs.in_row("other@example.com", css("button")))
     expect it.debate().has_seat(id_of(it.chair, "other"))
+  })
+}
+
+test "someone who's disabled is marked as such while they have a seat" {
+  play(() => {
+    it = Committee()
+    it.chair.send(Server.people.set_disabled(id_of(it.chair, "bo"), true))
+    tab = it.chair.open_tab("/debates/{it.id}")
+    tab.click("Seats and date")
+    tab.click("Unseat bo, can't sign in")
+    expect it.debate().seats.size == 2 and tab.count(css(".seats li")) == 2
   })
 }

@@ -35,6 +35,8 @@ test "a member isn't offered a new debate, and is told why if they go there" {
   })
 }
 
+fn box_for(name: Str) -> Text { "{name} {name}@example.com" }
+
 fn type_proposal(chair: BrowserTab) {
   chair.type("Title", "Cold store")
   chair.type("Borrower", "Harbor Foods")
@@ -45,7 +47,7 @@ fn type_proposal(chair: BrowserTab) {
 // Fills in the form, with a seat for Ann and none for Bo.
 fn fill_in(chair: BrowserTab) {
   type_proposal(chair)
-  chair.click("ann")
+  chair.click(box_for("ann"))
 }
 
 fn seats_in_newest(chair: TestClient) -> List<Text> {
@@ -72,7 +74,7 @@ test "someone who was left out still is, after the chair has been to another scr
     fill_in(chair)
     chair.click("People")
     chair.back()
-    expect not chair.is_checked("bo") and chair.value("Title") == "Cold store"
+    expect not chair.is_checked(box_for("bo")) and chair.value("Title") == "Cold store"
     chair.click("Open the debate")
     expect seats_in_newest(admin) == ["Admin", "ann"]
   })
@@ -97,7 +99,7 @@ test "whatever interrupts the form, the seats go to just those whom the chair le
     for interruption in interruptions {
       match interruption {
         :click(member) if offered.has(member) => {
-          chair.click(member.name)
+          chair.click(box_for(member.name))
           if ticked.has(member) { ticked.retain(it => it != member) } else { ticked.push(member) }
         }
         :click(_) => {}
@@ -116,7 +118,9 @@ test "whatever interrupts the form, the seats go to just those whom the chair le
       }
 
       wait(5s)
-      for member in offered { expect chair.is_checked(member.name) == ticked.has(member) }
+      for member in offered {
+        expect chair.is_checked(box_for(member.name)) == ticked.has(member)
+      }
 
       // If a box has gone, the page may quote what was typed, and not put it back.
       if has_lost_a_box and chair.value("Title") == "" {

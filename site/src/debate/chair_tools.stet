@@ -7,7 +7,6 @@ import widgets/dialog
 import widgets/toasts
 import ../../../share/agenda { Agenda }
 import ../../../share/debate { Debate }
-import ../../../share/person { Person }
 import ../../../share/tally { Tally }
 import ../../../src/chair { Roster }
 import ../layout { Field }
@@ -52,7 +51,7 @@ view Arrangements(debate: Debate, on.close) {
     </form>
     <ul class="list seats">
       if @roster is some(roster) {
-        for person in everyone(debate, roster) { <SeatRow debate={debate} person={person}/> }
+        for row in rows_of(debate, roster) { <SeatRow debate={debate} row={row}/> }
       }
     </ul>
     <footer>
@@ -62,37 +61,43 @@ view Arrangements(debate: Debate, on.close) {
   </dialog.Dialog>
 }
 
+// `detail` tells apart people who have the same name.
+data Row { key id: Text, name: Text, detail: Text }
+
 // Someone whose account has been disabled isn't on the roster, but may still have a seat.
-fn everyone(debate: Debate, roster: Roster) -> List<Person> {
-  current = [copy roster.me] + roster.others
-  former = debate.seats.filter(seat => not current.any(person => person.id == seat.id))
+fn rows_of(debate: Debate, roster: Roster) -> List<Row> {
+  current = ([copy roster.me] + roster.others).map(it => Row { id: it.id, name: it.name, detail: it.email })
+  former = debate.seats
+    .filter(seat => not current.any(row => row.id == seat.id))
+    .map(seat => Row { id: seat.id, name: seat.name, detail: "can't sign in" })
   current + former
 }
 
-view SeatRow(debate: Debate, person: Person) {
-  live is_seated = debate.has_seat(person.id)
+view SeatRow(debate: Debate, row: Row) {
+  live is_seated = debate.has_seat(row.id)
 
   <li>
-    <Avatar name={person.name}/>
+    <Avatar name={row.name}/>
     <div>
-      {person.name}
+      {row.name}
       <small>
-        if @is_seated { "Has a seat" } else { "No seat" }
+        if @is_seated { "Has a seat · " } else { "No seat · " }
+        <span>{row.detail}</span>
       </small>
     </div>
     if @is_seated {
       <button
         class="ghost small"
-        aria-label="Unseat {person.name}"
-        on.click={await Server.chair.unseat(debate.id, person.id)}
+        aria-label="Unseat {row.name}, {row.detail}"
+        on.click={await Server.chair.unseat(debate.id, row.id)}
       >
         "Unseat"
       </button>
     } else {
       <button
         class="small"
-        aria-label="Seat {person.name}"
-        on.click={await Server.chair.seat(debate.id, person.id)}
+        aria-label="Seat {row.name}, {row.detail}"
+        on.click={await Server.chair.seat(debate.id, row.id)}
       >
         "Seat"
       </button>
