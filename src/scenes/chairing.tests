@@ -73,6 +73,17 @@ test "the chair is stopped once if a point arrives while they're closing" {
   })
 }
 
+test "a chair who's on the agenda is shown a new point that isn't on it, before they close" {
+  play(() => {
+    it = Committee()
+    tab = it.chair.open_tab("/debates/{it.id}?tab=agenda")
+    _ = post(it.bo, it.id, "The founder is under investigation", [])
+    wait(15s)
+    tab.click("Close debate")
+    expect tab.screen().contains("The founder is under investigation")
+  })
+}
+
 test "the chair changes who has a seat, and moves the meeting" {
   play(() => {
     (it, _) = (Committee(), invited("cy"))
