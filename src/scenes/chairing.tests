@@ -4,6 +4,7 @@ import server/scenarios { wait }
 import ../committee { Committee, march, post }
 import ../main { play }
 import ../people { id_of, invited }
+import ../points
 import ./cold_store { cold_store }
 
 with scenarios, test_tabs
@@ -81,6 +82,36 @@ test "a chair who's on the agenda is shown a new point that isn't on it, before 
     wait(15s)
     tab.click("Close debate")
     expect tab.screen().contains("The founder is under investigation")
+  })
+}
+
+test "no kind of move is closed over unseen, whichever tab is showing and whenever it's made" {
+  play(() => {
+    it = Committee()
+    _ = post(it.ann, it.id, "Cash flow is thin", [])
+    _ = post(it.ann, it.id, "So are margins", [1])
+    showing = each("diagram", "yours", "agenda", "points", "history")
+    tab = it.chair.open_tab("/debates/{it.id}?tab={showing}")
+    is_asking_first = each(false, true)
+    if is_asking_first { tab.click("Close debate") }
+
+    _ = post(it.bo, it.id, "The founder is ill", [])
+    it.ann.send(Server.points.attack(it.id, 1, 3))
+    it.ann.send(Server.points.drop_attack(it.id, 2, 1))
+    it.ann.send(Server.points.withdraw(it.id, 2))
+    wait(15s)
+    tab.click(if is_asking_first { "Close it for good" } else { "Close debate" })
+
+    // The dialog covers the rest of the screen, so it has to say this itself.
+    expect tab.texts(css("dialog li")) == [
+      "ann withdrew #2: So are margins",
+      "ann stopped #2 attacking #1: So are margins",
+      "ann turned #1 on #3: Cash flow is thin",
+      "bo posted #3: The founder is ill",
+    ]
+    expect it.debate().closing is none
+    tab.click("Close it for good")
+    expect it.debate().closing is not none
   })
 }
 
