@@ -31,7 +31,7 @@ The brief is silent on these. Each says what the app does today.
 - A proposal is never reworded or deleted, since people argue against its very words. To correct one, close its debate and open another.
 - Every change to a point is in the debate's history, which has nothing else in it and is never rewritten. Replaying it ends at the debate as it is.
 - Nothing changes after the chair closes a debate, even from an old screen. It can't be reopened.
-- The chair never closes a debate over a move that their screen hadn't shown.
+- The chair never closes a debate over a move that was made after they opened its page, without first being shown that move.
 
 ## Other rules
 - A meeting can't be set for a day that has passed everywhere on Earth. A debate stays open past its meeting day, until the chair closes it.

@@ -30,7 +30,7 @@ Sign in at http://127.0.0.1:8081, invite the committee under People, and open a 
   - A new attack is on the proposal, or on another point of the same debate that isn't withdrawn. No debate goes over 300 points, and no point over 12 attacks.
 - **The history,** for every mutation too. Each change to a point adds one move, which says just what changed, and no move is added without one. It goes at the end, and is never rewritten. Replaying all the moves ends at the debate as it's shown.
 - **What's accepted.** A post, an attack, a dropped attack or a withdrawal is accepted exactly when NOTES.md allows it, and saves what was asked for. So does a chair's seating or unseating of someone. That a debate can be opened, or its meeting moved, is only tested.
-- **Closing.** A debate is sent with the count of the moves that are in that answer, and a chair's closing is accepted exactly when the debate is open, that count is still right, and the chair has a name to sign it with. That the page sends back the count which it showed is only tested.
+- **Closing.** A debate is sent with the count of the moves that are in that answer, and a chair's closing is accepted exactly when the debate is open, that count is still right, and the chair has a name to sign it with. That the page lists the new moves for the chair, and sends back that count, is only tested.
 - **Who can read.** A debate is sent to exactly the chairs and those who have a seat, and the list has just those debates. Its words can't be unlocked by any other way than `access.find`, which has that same rule. A member with no seat who reads it or makes a move in it is refused just as if it didn't exist. That nothing leaks by another route, or through the figures in the list, is only tested.
 
 ### Where the proofs stop

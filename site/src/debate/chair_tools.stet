@@ -10,11 +10,13 @@ import ../../../share/debate { Debate }
 import ../../../share/tally { Tally }
 import ../../../src/chair { Roster }
 import ../layout { Field }
+import ./parts { describe }
 
 type Tool = arrangements | closing
 
 pub view ChairTools(debate: Debate, on.closed) {
   var using: Tool? = none
+  var moves_on_arrival = debate.moves.size
 
   if debate.may_chair {
     <button class="ghost" on.click={@using = :arrangements}>
@@ -27,7 +29,7 @@ pub view ChairTools(debate: Debate, on.closed) {
   if @using is :arrangements {
     <Arrangements debate={debate} on.close={@using = none}/>
   } else if @using is :closing {
-    <CloseDialog debate={debate} on.close={@using = none} on.closed={on.closed()}/>
+    <CloseDialog debate={debate} moves_on_arrival={@moves_on_arrival} on.close={@using = none} on.closed={on.closed()}/>
   }
 }
 
@@ -105,9 +107,9 @@ view SeatRow(debate: Debate, row: Row) {
   </li>
 }
 
-// The decision is on the debate as this dialog sums it up. If a move arrives while it's open, the
+// The decision is on the debate as this dialog shows it. If a move arrives while it's open, the
 // first press is stopped.
-view CloseDialog(debate: Debate, on.close, on.closed) {
+view CloseDialog(debate: Debate, moves_on_arrival: Int, on.close, on.closed) {
   live decision = calls.deciding_on(debate.progress)
   live disputes = Agenda(debate.argument).size().with_noun("dispute", "disputes")
 
@@ -124,6 +126,7 @@ view CloseDialog(debate: Debate, on.close, on.closed) {
         <p>"Nobody will be able to post, attack or withdraw, and it can't be reopened."</p>
       </hgroup>
       <p class="alert">"{Tally(debate.argument).headline()}, with {@disputes} on the agenda."</p>
+      <NewMoves debate={debate} first={moves_on_arrival}/>
       <div>
         <label>"Closing remarks, if any" <textarea name="remarks" autofocus></textarea></label>
       </div>
@@ -133,4 +136,19 @@ view CloseDialog(debate: Debate, on.close, on.closed) {
       </footer>
     </form>
   </dialog.AlertDialog>
+}
+
+// Some tabs don't show every move, and the dialog covers them anyway.
+view NewMoves(debate: Debate, first: Int) {
+  if debate.moves.size > first {
+    <section class="preview new-moves" tabindex="0" aria-label="New moves">
+      <h4>"Since you opened this page, newest first"</h4>
+      <ul class="links">
+        for position in reverse first..debate.moves.size key position {
+          move = debate.moves[position]
+          <li>"{describe(debate, move)}: {debate.argument.points[move.number].wording.headline}"</li>
+        }
+      </ul>
+    </section>
+  }
 }

@@ -3,6 +3,7 @@ import icons { Icon }
 import text_search
 import ../../../share/argument { Status }
 import ../../../share/debate { Debate }
+import ../../../share/history { Move }
 import ../../../share/point { Point, name_of, proposal_number }
 
 // Each status has its own shape, so that nothing depends on telling colors apart.
@@ -51,6 +52,18 @@ pub fn names_of(numbers: [Int]) -> Text { in_words(numbers.map(name_of)) }
 pub fn in_words(names: [Text]) -> Text {
   if names.size < 2 { return names.join("") }
   "{names[..names.size - 1].join(", ")} and {names[names.size - 1]}"
+}
+
+// A move in a few words.
+pub fn describe(debate: Debate, move: Move) -> Text {
+  (author, point) = (debate.argument.points[move.number].author.name, name_of(move.number))
+  match move.action {
+    :posted(targets) if targets.is_empty() => "{author} posted {point}"
+    :posted(targets) => "{author} posted {point} against {names_of(targets)}"
+    :attacked(target) => "{author} turned {point} on {name_of(target)}"
+    :dropped(target) => "{author} stopped {point} attacking {name_of(target)}"
+    :withdrew => "{author} withdrew {point}"
+  }
 }
 
 // Whether a search finds this point.

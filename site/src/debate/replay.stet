@@ -2,10 +2,10 @@
 import icons { Icon }
 import locale
 import ../../../share/debate { Debate }
-import ../../../share/history { Move }
-import ../../../share/point { name_of, proposal_number }
+import ../../../share/history
+import ../../../share/point { proposal_number }
 import ./diagram { Diagram }
-import ./parts { StatusIcon, names_of, title_of }
+import ./parts { StatusIcon, describe, title_of }
 
 pub view Replay(debate: Debate) {
   // This is none while the reader is following the latest move.
@@ -107,15 +107,4 @@ view Outcome(debate: Debate, count: Int) {
       if @effects.is_empty() { <li class="muted">"No other label changed"</li> }
     </ul>
   </div>
-}
-
-fn describe(debate: Debate, move: Move) -> Text {
-  (author, point) = (debate.argument.points[move.number].author.name, name_of(move.number))
-  match move.action {
-    :posted(targets) if targets.is_empty() => "{author} posted {point}"
-    :posted(targets) => "{author} posted {point} against {names_of(targets)}"
-    :attacked(target) => "{author} turned {point} on {name_of(target)}"
-    :dropped(target) => "{author} stopped {point} attacking {name_of(target)}"
-    :withdrew => "{author} withdrew {point}"
-  }
 }
