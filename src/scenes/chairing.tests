@@ -115,6 +115,23 @@ test "no kind of move is closed over unseen, whichever tab is showing and whenev
   })
 }
 
+test "a chair who's stopped by a new move can go and read it, and keep their remarks" {
+  play(() => {
+    it = Committee()
+    tab = it.chair.open_tab("/debates/{it.id}")
+    tab.click("Close debate")
+    tab.type("Closing remarks, if any", "Please bring the contract.")
+    _ = post(it.ann, it.id, "Cash flow is thin", [0])
+    wait(15s)
+    tab.click("Close it for good")
+    tab.click("Keep it open")
+    tab.click("All points")
+    tab.click("Close debate")
+    tab.click("Close it for good")
+    expect it.debate().closing?.remarks == "Please bring the contract."
+  })
+}
+
 test "the chair changes who has a seat, and moves the meeting" {
   play(() => {
     (it, _) = (Committee(), invited("cy"))
