@@ -18,6 +18,9 @@ pub view ChairTools(debate: Debate, on.closed) {
   var using: Tool? = none
   var moves_on_arrival = debate.moves.size
 
+  // These outlast their dialog, so that the chair can leave it to read a new move.
+  var remarks = ""
+
   if debate.may_chair {
     <button class="ghost" on.click={@using = :arrangements}>
       <Icon name={icons.users}/>"Seats and date"
@@ -29,7 +32,13 @@ pub view ChairTools(debate: Debate, on.closed) {
   if @using is :arrangements {
     <Arrangements debate={debate} on.close={@using = none}/>
   } else if @using is :closing {
-    <CloseDialog debate={debate} moves_on_arrival={@moves_on_arrival} on.close={@using = none} on.closed={on.closed()}/>
+    <CloseDialog
+      debate={debate}
+      moves_on_arrival={@moves_on_arrival}
+      remarks={edit @remarks}
+      on.close={@using = none}
+      on.closed={on.closed()}
+    />
   }
 }
 
@@ -68,7 +77,8 @@ data Row { key id: Text, name: Text, detail: Text }
 
 // Someone whose account has been disabled isn't on the roster, but may still have a seat.
 fn rows_of(debate: Debate, roster: Roster) -> List<Row> {
-  current = ([copy roster.me] + roster.others).map(it => Row { id: it.id, name: it.name, detail: it.email })
+  current =
+    ([copy roster.me] + roster.others).map(it => Row { id: it.id, name: it.name, detail: it.email })
   former = debate.seats
     .filter(seat => not current.any(row => row.id == seat.id))
     .map(seat => Row { id: seat.id, name: seat.name, detail: "can't sign in" })
@@ -109,7 +119,7 @@ view SeatRow(debate: Debate, row: Row) {
 
 // The decision is on the debate as this dialog shows it. If a move arrives while it's open, the
 // first press is stopped.
-view CloseDialog(debate: Debate, moves_on_arrival: Int, on.close, on.closed) {
+view CloseDialog(debate: Debate, moves_on_arrival: Int, edit remarks: Text, on.close, on.closed) {
   live decision = calls.deciding_on(debate.progress)
   live disputes = Agenda(debate.argument).size().with_noun("dispute", "disputes")
 
@@ -128,7 +138,10 @@ view CloseDialog(debate: Debate, moves_on_arrival: Int, on.close, on.closed) {
       <p class="alert">"{Tally(debate.argument).headline()}, with {@disputes} on the agenda."</p>
       <NewMoves debate={debate} first={moves_on_arrival}/>
       <div>
-        <label>"Closing remarks, if any" <textarea name="remarks" autofocus></textarea></label>
+        <label>
+          "Closing remarks, if any"
+          <textarea name="remarks" value={edit @remarks} autofocus></textarea>
+        </label>
       </div>
       <footer>
         <button type="button" on.click={on.close()}>"Keep it open"</button>
@@ -146,7 +159,9 @@ view NewMoves(debate: Debate, first: Int) {
       <ul class="links">
         for position in reverse first..debate.moves.size key position {
           move = debate.moves[position]
-          <li>"{describe(debate, move)}: {debate.argument.points[move.number].wording.headline}"</li>
+          <li>
+            "{describe(debate, move)}: {debate.argument.points[move.number].wording.headline}"
+          </li>
         }
       </ul>
     </section>
