@@ -15,7 +15,7 @@ It needs Stet, and Node 22.15 or later.
 
 Sign in at http://127.0.0.1:8081, invite the committee under People, and open a debate. `stet run` prints each invitation's link in the terminal. A built server can't invite anyone until mail is set up (below), or `SMTP=log` has it print the links too. The server also starts with no settings, but then nobody can sign in. Admins give out roles, and can demote or disable each other.
 
-`stet prove` checks the proofs, and `stet test --scripts` runs the tests. One test of clicking in the diagram only runs with `--browser`.
+`stet prove` checks the proofs, and `stet test --scripts` runs the tests. The tests of clicking in the diagram and of a phone's layout only run with `--browser`.
 
 ## What's proved
 - **The labels.** A point stands exactly when all its attackers are defeated, and is defeated exactly when one stands. A point is only decided if every way of following that rule agrees, and putting the points in another order changes no label.

@@ -42,6 +42,7 @@ main.debates { max-width: 90rem }
 
 /* A debate */
 main.debate { max-width: 90rem; gap: 1.25rem }
+.debate :is(hgroup, .muted, .notice, .timeline) { overflow-wrap: anywhere }
 .reading { max-width: 50rem; width: 100%; margin-inline: auto }
 .prose { white-space: pre-wrap; overflow-wrap: anywhere }
 .search { flex: 1 1 10rem; width: auto }
@@ -76,7 +77,7 @@ main.debate { max-width: 90rem; gap: 1.25rem }
 .point-link { display: flex; flex: 1; gap: .5rem; min-width: 0; font-size: .9375rem; color: inherit; text-decoration: none; overflow-wrap: anywhere }
 .point-link:hover .words { text-decoration: underline }
 .point-link .mark { margin-top: .2em; align-self: start }
-.point-link small { margin-inline-start: .25rem; white-space: nowrap; color: var(--muted-foreground) }
+.point-link small { display: inline-block; margin-inline-start: .25rem; color: var(--muted-foreground) }
 
 .point > footer { margin-top: .25rem }
 
