@@ -154,7 +154,7 @@ view CloseDialog(debate: Debate, moves_on_arrival: Int, edit remarks: Text, on.c
 // Some tabs don't show every move, and the dialog covers them anyway.
 view NewMoves(debate: Debate, first: Int) {
   if debate.moves.size > first {
-    <section class="preview new-moves" tabindex="0" aria-label="New moves">
+    <div class="preview new-moves" role="group" tabindex="0" aria-label="New moves">
       <h4>"Since you opened this page, newest first"</h4>
       <ul class="links">
         for position in reverse first..debate.moves.size key position {
@@ -164,6 +164,6 @@ view NewMoves(debate: Debate, first: Int) {
           </li>
         }
       </ul>
-    </section>
+    </div>
   }
 }
