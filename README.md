@@ -19,7 +19,7 @@ Sign in at http://127.0.0.1:8081, invite the committee under People, and open a 
 
 ## What's proved
 - **The labels.** A point stands exactly when all its attackers are defeated, and is defeated exactly when one stands. A point is only decided if every way of following that rule agrees, and putting the points in another order changes no label.
-- **Reading a debate.** The server's answer has every saved point of that debate and no other, each with its own words, author, label and attackers, and the whole saved history. The proposal's words, the seats and the closing in that answer are only tested.
+- **Reading a debate.** The server's answer has every saved point of that debate and no other, each with its own words, author, label and attackers, and the whole saved history. Its proposal, meeting day, seats and closing are the saved ones.
 - **What a member has to answer.** The list has each of their defeated or undecided points, once, and no other. Each names exactly its standing attackers and its undecided ones, and at least one of those. A new point that attacked all that's named would have it stand again. A defeated attacker is only named when rebutting the others wouldn't be enough. Just which defeated ones are named, and the list's order, are only tested.
 - **The agenda.** It has exactly the standing objections. Each undecided point, other than the proposal, is in exactly one deadlock, with just the undecided points that attacks join it to. Deadlocks over an objection are marked, and come first. The agenda is never empty unless the proposal stands. Which of a deadlock's points are in the circle, and which are only waiting, is only tested.
 - **The record,** for every mutation, including any that's added later.
@@ -29,7 +29,7 @@ Sign in at http://127.0.0.1:8081, invite the committee under People, and open a 
   - No proposal or point is reworded or deleted, and no withdrawal is undone.
   - A new attack is on the proposal, or on another point of the same debate that isn't withdrawn. No debate goes over 300 points, and no point over 12 attacks.
 - **The history,** for every mutation too. Each change to a point adds one move, which says just what changed, and no move is added without one. It goes at the end, and is never rewritten. Replaying all the moves ends at the debate as it's shown.
-- **What's accepted.** A post, an attack, a dropped attack or a withdrawal is accepted exactly when NOTES.md allows it, and saves what was asked for. So does a chair's seating or unseating of someone. That a debate can be opened, or its meeting moved, is only tested.
+- **What's accepted.** A post, an attack, a dropped attack or a withdrawal is accepted exactly when NOTES.md allows it, and saves what was asked for. So is a chair's opening of a debate, moving of its meeting, and seating or unseating of someone. That a meeting isn't moved from a screen that shows an old day is only tested.
 - **Closing.** A debate is sent with the count of the moves that are in that answer, and a chair's closing is accepted exactly when the debate is open, that count is still right, and the chair has a name to sign it with. That the page lists the new moves for the chair, and sends back that count, is only tested.
 - **Who can read.** A debate is sent to exactly the chairs and those who have a seat, and the list has just those debates. Its words can't be unlocked by any other way than `access.find`, which has that same rule. A member with no seat who reads it or makes a move in it is refused just as if it didn't exist. That nothing leaks by another route, or through the figures in the list, is only tested.
 
@@ -42,7 +42,7 @@ Sign in at http://127.0.0.1:8081, invite the committee under People, and open a 
 Only a chair can set someone else's name. That's checked on every change, as are the proved rules in `State.rules`. The limits on the length of text are checked as each request is read.
 
 ## What's only tested
-Everything else, including the previews, the diagram, the figures in the list of debates, the rule about meeting days, invitations and signing in.
+Everything else, including the previews, the diagram, the figures in the list of debates, invitations and signing in.
 - The labels, the setbacks and the deadlocks are each compared with a plain model, and so is the running server, over generated moves and restarts.
 - Scenes in src/scenes/ open the page as several people and read it back. Others try old screens, races, lost replies, crashes and strangers, and a script fills a debate to its limits on the built server.
 - src/state.tests breaks each rule about the record on purpose, since a rule that allowed too much would be proved too.

@@ -4,9 +4,9 @@ import ./argument { Argument }
 import ./history { Move }
 import ./person { Person }
 import ./point { proposal_number }
-import ./proposal { Proposal }
+import ./proposal { Proposal, Prose }
 
-pub data Closing { by: Person, at: Moment, remarks: Text }
+pub data Closing { by: Person, at: Moment, remarks: Prose }
 
 // How far a debate had got when someone looked at it.
 pub data Progress { debate_id: Text, move_count: Int }

@@ -24,6 +24,9 @@ spec fn has_seat(db: State, id: Text, user_id: Text) -> Bool {
   db.debates.row(id) is some(debate) and (any seat in debate.seats { seat.id == user_id })
 }
 
+// It's still that day, or an earlier one, somewhere on Earth.
+spec fn is_still_to_come(day: time.Date, now: Moment) -> Bool { time.date(now - 12h) <= day }
+
 // Everyone who can sign in or has been invited to, by name.
 export query roster(chair: Staff) -> Roster {
   everyone = database.members()
@@ -49,8 +52,13 @@ export mutation open(
   meeting: time.Date,
   seats: List<Text>,
 ) -> Text {
+  claim succeeds
+    == (is_still_to_come(meeting, old tx.now)
+      and (old db).names.row(old tx.user_id) is not none
+      and (every user_id in seats { (old db).names.row(user_id) is not none }))
   claim if succeeds {
     is_open(db, result)
+      and db.debates.row(result)?.meeting == meeting
       and db.debates.row(result)?.proposal == Private(result, proposal)
       and (every user_id: Text {
         has_seat(db, result, user_id) == (user_id == old tx.user_id or seats.has(user_id))
@@ -119,6 +127,13 @@ export mutation move_meeting(
   id: Text,
   meeting: Edit<time.Date>,
 ) -> time.Date {
+  claim if (old db).debates.row(id) is some(saved) and meeting.over(saved.meeting) returns wanted {
+    succeeds == (saved.closing is none and is_still_to_come(wanted, old tx.now))
+      and (if succeeds { result == wanted })
+  }
+
+  claim if succeeds { db.debates.row(id)?.meeting == result }
+
   debate = access.to_chair(db, chair, id)
   day = meeting.over(debate.meeting)
   check_still_to_come(day, tx.now)

@@ -11,7 +11,7 @@ import ../share/history { Move }
 import ../share/point { Point, Wording, are_well_formed, proposal_number }
 import ./access { Visit }
 import ./roles { Role }
-import ./state { State }
+import ./state { SavedClosing, State }
 import ./validity { is_valid }
 
 // `point_count` leaves out withdrawn points, and `setback_count` is of the reader's own.
@@ -51,6 +51,18 @@ spec fn is_saved_point(db: State, id: Text, number: Int, point: Point) -> Bool {
     and Private(id, point.wording) == saved.wording
     and point.targets == saved.targets
     and point.is_withdrawn == saved.is_withdrawn
+}
+
+spec fn shows_saved_details(db: State, id: Text, shown: Debate) -> Bool {
+  saved = db.debates.row(id) else return false
+  Private(id, shown.proposal) == saved.proposal
+    and shown.meeting == saved.meeting
+    and shown.seats == saved.seats
+    and shown.closing.map(it => SavedClosing {
+      by: it.by,
+      at: it.at,
+      remarks: Private(id, it.remarks),
+    }) == saved.closing
 }
 
 export query list(user: User, db: State) -> List<Summary> {
@@ -94,7 +106,9 @@ export query get(user: User, db: State, id: Text) -> Debate {
     result.progress == Progress { debate_id: id, move_count: result.moves.size }
   }
 
-  claim if succeeds { result.reader_id == user.id }
+  claim if succeeds {
+    result.reader_id == user.id and shows_saved_details(db, id, result)
+  }
 
   visit = access.visit(db, user, id)
   Debate {
