@@ -7,6 +7,10 @@ The brief is silent on these. Each says what the app does today.
 - **Who says what a point attacks?** Only its author, who can add or drop an attack later. Otherwise a point could only attack earlier ones, and nothing would ever be undecided.
 - **What's an unresolved dispute?** An objection that's still standing, or a group of undecided points that are joined by attacks (a *deadlock*).
 - **Is there one chair?** Chair is a role, so there can be a deputy, and any chair can run any debate. So a member can be kept out of a debate, but a chair or an admin can't.
+- **May one member use up a debate?** Its 300 points are shared, and withdrawn ones count. Whoever posts the last has an objection that no new point can rebut, and the chair can only open another debate. Each member could have a share instead.
+- **Is there a limit on moves?** There's none on adding and dropping attacks. A member's script can make 100,000 moves in half a minute, and then the debate is 7 MB to read and its history takes 9 seconds to draw. The chair can unseat them, but the moves stay.
+- **May two people have the same name?** They may, and only a chair sees their addresses. So members can't tell their points apart, and a chair could invite an address of their own under a member's name. Names could be made unique instead.
+- **Can someone be shut out of a closed debate?** Its seats are fixed with everything else, so someone who was seated by mistake can read it until their whole account is disabled.
 
 ## Rules that always hold
 
@@ -38,7 +42,6 @@ The brief is silent on these. Each says what the app does today.
 - On the form for a new debate, nobody has a seat until the chair ticks them.
 - A member who loses their seat can no longer see the debate, and their points stay in it.
 - Inviting an address again can correct its name, but not while it has a seat in an open debate. Deleting an invitation gives up those seats. A closed debate keeps the names that it had.
-- Once a debate is closed, its seats are fixed too. Disabling someone's account is then the only way to shut them out of it.
 - Everyone who can see a debate can read its agenda, and not only the chair.
 - A point may attack nothing, or another of its author's own. A withdrawn point can't be newly attacked.
 - A debate has room for 300 points, withdrawn ones included, and a point for 12 attacks. A line has up to 140 characters, and longer text up to 5,000.

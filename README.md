@@ -20,7 +20,7 @@ Sign in at http://127.0.0.1:8081, invite the committee under People, and open a 
 ## What's proved
 - **The labels.** A point stands exactly when all its attackers are defeated, and is defeated exactly when one stands. A point is only decided if every way of following that rule agrees, and putting the points in another order changes no label.
 - **Reading a debate.** The server's answer has every saved point of that debate and no other, each with its own words, author, label and attackers, and the whole saved history. Its proposal, meeting day, seats and closing are the saved ones.
-- **What a member has to answer.** The list has each of their defeated or undecided points, once, and no other. Each names exactly its standing attackers and its undecided ones, and at least one of those. A new point that attacked all that's named would have it stand again. A defeated attacker is only named when rebutting the others wouldn't be enough. Just which defeated ones are named, and the list's order, are only tested.
+- **What a member has to answer.** The list has each of their defeated or undecided points, once, and no other. Each names exactly its standing attackers and its undecided ones, and at least one of those. A new point that attacked all that's named would have it stand again, though the limits may not leave room to post one. Defeated attackers are only named when rebutting the standing and undecided ones wouldn't be enough, and then more of them may be named than are needed. Just which ones, and the list's order, are only tested.
 - **The agenda.** It has exactly the standing objections. Each undecided point, other than the proposal, is in exactly one deadlock, with just the undecided points that attacks join it to. Deadlocks over an objection are marked, and come first. The agenda is never empty unless the proposal stands. Which of a deadlock's points are in the circle, and which are only waiting, is only tested.
 - **The record,** for every mutation, including any that's added later.
   - Only a chair opens, changes or closes a debate, and nothing in a closed debate changes.
@@ -36,7 +36,7 @@ Sign in at http://127.0.0.1:8081, invite the committee under People, and open a 
 ### Where the proofs stop
 - They end at the values that the server sends and that share/ works out. Sending them, and drawing them on the page, are only tested.
 - They take the libraries' word that the store saves what it's given, that a caller is who they signed in as, and that only a chair gets into an export that takes `Staff`. A claim says nothing about a call that panics, or that the store can't save.
-- Reading a debate, and so all that's worked out from it, rests on the saved rows being valid, as src/validity.stet defines that. It's proved that a new server's are, and that every change keeps them so. Rows that another release saved, or that an upgrade converts, aren't checked.
+- Reading a debate, and so all that's worked out from it, rests on the saved rows being valid, as src/validity.stet defines that. It's proved that a new server's are, and that every change keeps them so. Rows that another release saved, or that an upgrade converts, aren't checked, and one bad row could break the list of debates for everyone who can see its debate.
 
 ## What's checked at run time
 Only a chair can set someone else's name. That's checked on every change, as are the proved rules in `State.rules`. The limits on the length of text are checked as each request is read.

@@ -44,7 +44,7 @@ spec fn is_enough(argument: Argument, setback: Setback) -> Bool {
   stands_after_rebutting(argument, setback.number, shown)
 }
 
-// A defeated attacker is only named if rebutting the others wouldn't do.
+// Defeated attackers are only named if rebutting the standing and undecided ones wouldn't do.
 spec fn is_not_padded(argument: Argument, setback: Setback) -> Bool {
   every targets: List<Int> {
     if targets == setback.fell_to + setback.hangs_on
