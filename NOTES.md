@@ -1,48 +1,60 @@
 # Notes
 
 ## Open questions
-The brief is silent on these. Each says what the app does today.
-
-- **Is the proposal a point?** It's labeled like one, and a point that attacks it is an *objection*. It attacks nothing, and can't be withdrawn. Its label isn't a vote: the committee still decides.
-- **Who says what a point attacks?** Only its author, who can add or drop an attack later. Otherwise a point could only attack earlier ones, and nothing would ever be undecided.
-- **What's an unresolved dispute?** An objection that's still standing, or a group of undecided points that are joined by attacks (a *deadlock*).
-- **Is there one chair?** Chair is a role, so there can be a deputy, and any chair can run any debate. So a member can be kept out of a debate, but a chair or an admin can't.
-- **May one member use up a debate?** Its 300 points are shared, and withdrawn ones count. Whoever posts the last has an objection that no new point can rebut, and the chair can only open another debate. Each member could have a share instead.
-- **Is there a limit on moves?** There's none on adding and dropping attacks. A member's script can make 100,000 moves in half a minute, and then the debate is 7 MB to read and its history takes 9 seconds to draw. The chair can unseat them, but the moves stay.
-- **May two people have the same name?** They may, and only a chair sees their addresses. So members can't tell their points apart, and a chair could invite an address of their own under a member's name. Names could be made unique instead.
-- **Can someone be shut out of a closed debate?** Its seats are fixed with everything else, so someone who was seated by mistake can read it until their whole account is disabled.
+There are none.
 
 ## Rules that always hold
 
 ### Who may see and do what
 - A **visitor** sees only the sign-in form. Nobody gets an account without being invited.
-- A **member** sees the debates that they have a seat in, and can't tell that there are others. There they post points, mark what their own points attack, and withdraw their own points.
-- A **chair** sees every debate. Only a chair opens a debate, gives out its seats, moves its meeting or closes it. A chair needs a seat to post, like anyone else, and gets one in each debate that they open. Chairs invite and disable members.
+- A **member** sees the debates that they have a seat in, and can't tell that there are others. There they post points, mark what their own points attack, withdraw their own points, and reply for their own objections.
+- A **chair** sees every debate, so a member can be kept out of one, but a chair or an admin can't. It's a role, so there can be a deputy, and any chair can run any debate. Only a chair opens a debate, gives out its seats, moves its meeting or closes it. A chair needs a seat to post, like anyone else, and gets one in each debate that they open. Chairs invite and disable members.
 - An **admin** is a chair who also gives out roles.
 
 ### Labels
+- The proposal is labeled like a point, and a point that attacks it is an *objection*. It attacks nothing, and can't be withdrawn. Its label isn't a vote: the committee still decides.
 - A point stands when all its attackers are defeated, so one that nobody attacks stands.
 - A point is defeated when any of its attackers stands.
 - Any other point is undecided. Nobody wins a circle of attacks by being first, or last.
 - The order that the points arrived in makes no difference to any label.
 - A withdrawn point attacks nothing.
+- No reply changes any label.
+
+### Replies and the agenda
+- The author of a defeated objection can **accept** its *rebuttals*, which are its standing attackers, or **contest** them with a reason of one line. No other point takes a reply.
+- Only its author replies for an objection, from a seat, and never after the closing, even from an old screen.
+- An acceptance is refused if the rebuttals differ from those on the author's screen, and the author is shown the current ones.
+- A defeated objection is **settled** if its latest reply is an acceptance, and every rebuttal accepted still stands and attacks it. It's **contested** if its latest reply is a contest. Otherwise it's **awaiting a reply**.
+- While a point isn't a defeated objection, its reply is kept but counts for nothing. Unseating its author removes no reply.
+- An *unresolved dispute* is an objection that's standing, contested or awaiting a reply, or a group of undecided points that are joined by attacks (a *deadlock*).
+- So a defeated objection stays on the agenda unless its own author has accepted rebuttals that all still stand against it.
+- The exception is a debate that was closed before there were replies. It keeps the agenda and the counts that it had, with every defeated objection settled in writing, and shows no replies.
+- Reasons are as private as points.
 
 ### The record
 - Nobody posts in someone else's name, or without a seat. Nobody opens or closes a debate in someone else's name either, and those names and times never change.
-- Only its author can withdraw a point or change what it attacks. Not even the chair can.
+- Only its author can withdraw a point or change what it attacks. Not even the chair can. An attack can be added or dropped later, which is how circles come about.
 - A point is never reworded or deleted, and a withdrawal is final.
 - A point only attacks the proposal or other points of its own debate.
 - A proposal is never reworded or deleted, since people argue against its very words. To correct one, close its debate and open another.
-- Every change to a point is in the debate's history, which has nothing else in it and is never rewritten. Replaying it ends at the debate as it is.
+- Every change to a point, which includes each reply, is in the debate's history, which has nothing else in it and is never rewritten. Replaying it ends at the debate as it is.
 - Nothing changes after the chair closes a debate, even from an old screen. It can't be reopened.
-- The chair never closes a debate over a move that was made after they opened its page, without first being shown that move.
+- A chair never closes a debate over a move that their screen hadn't shown.
+- A server whose saved debates break the record's rules refuses to start, and says so.
 
 ## Other rules
 - A meeting can't be set for a day that has passed everywhere on Earth. A debate stays open past its meeting day, until the chair closes it.
 - On the form for a new debate, nobody has a seat until the chair ticks them.
 - A member who loses their seat can no longer see the debate, and their points stay in it.
 - Inviting an address again can correct its name, but not while it has a seat in an open debate. Deleting an invitation gives up those seats. A closed debate keeps the names that it had.
-- Everyone who can see a debate can read its agenda, and not only the chair.
+- A closed debate's seats are fixed, so someone who was seated by mistake can read it until their account is disabled.
+- Two people may have the same name, and only a chair sees their addresses.
+- Everyone who can see a debate can read its agenda, and not only the chair. It has the standing objections, the deadlocks, the contested objections and then those awaiting a reply. Objections of one kind go by number.
+- The latest reply replaces any earlier one, and an identical repeat changes nothing. A repeat is still refused whenever a first reply would be.
+- A settled or contested objection isn't among its author's points to answer. Once a debate is closed, one that was awaiting a reply is shown as having no reply.
+- The closing dialog names the authors whose replies are awaited, and the chair may close anyway. It lists every move, newest first, and marks those made since the page was opened.
+- The diagram can be narrowed to one point and whatever attacks that, directly or through others. That leaves out withdrawn attackers, and changes no label.
 - A point may attack nothing, or another of its author's own. A withdrawn point can't be newly attacked.
-- A debate has room for 300 points, withdrawn ones included, and a point for 12 attacks. A line has up to 140 characters, and longer text up to 5,000.
+- A debate has room for 300 points, withdrawn ones included, and one member may use them all. Replies use none of them. A point has room for 12 attacks. A line has up to 140 characters, and longer text up to 5,000.
+- There's no limit on moves.
 - Nobody is mailed about a debate. The only mail is for invitations and passwords.
