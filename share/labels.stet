@@ -123,6 +123,15 @@ pub proof fn labels_are_fair(points: [Point], attacker: Int, target: Int) {
   }
 }
 
+// `replied` has the same points as `points`, with any replies at all.
+pub proof fn replies_change_no_label(points: [Point], replied: [Point]) {
+  require replied.size == points.size
+  require every i in 0..points.size { replied[i] == Point { ..points[i], reply: replied[i].reply } }
+  claim label(replied) == label(points)
+
+  prove follows_rule(points, label(replied)) and follows_rule(replied, label(points))
+}
+
 // `shuffled` has the same points and attacks as `points`, in another order. Point i has gone to
 // `moved_to[i]`, and `came_from` leads back.
 pub proof fn order_makes_no_difference(

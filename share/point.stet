@@ -11,7 +11,10 @@ pub const max_targets = 12
 
 pub data Wording { headline: Line, detail: Prose }
 
-// `targets` are the numbers of the points that this one attacks.
+// What the author of a defeated objection has said about the points that defeat it.
+pub type Reply = accepted(rebuttals: List<Int>) | contested(reason: Line)
+
+// `targets` are the numbers of the points that this one attacks, and `reply` is its latest.
 pub data Point {
   key number: Int,
   author: Person,
@@ -19,6 +22,7 @@ pub data Point {
   wording: Wording,
   targets: List<Int>,
   is_withdrawn: Bool = false,
+  reply: Reply? = none,
 }
 
 // The proposal comes first, each point is at its number, and each attack is on another of them.
