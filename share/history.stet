@@ -1,20 +1,16 @@
 // The moves that brought a debate to where it is, and the difference that a move makes.
-import json { Json }
 import ./argument { Argument, Status }
-import ./point { Point, proposal_number }
+import ./point { Point, Reply, proposal_number }
 
 pub type Action =
   | posted(targets: List<Int>)
   | attacked(target: Int)
   | dropped(target: Int)
   | withdrew
+  | replied(reply: Reply)
 
 // Something that the author of point `number` did with it.
 pub data Move { number: Int, action: Action, at: Moment }
-
-// A move is saved as it is, and all of it is meant for anyone who can see its debate.
-pub Move is Json
-pub Action is Json
 
 // ## What a history says
 
@@ -40,7 +36,7 @@ spec fn targets_after(moves: [Move], number: Int) -> [Int] {
     :posted(targets) => targets
     :attacked(target) => earlier + [target]
     :dropped(target) => earlier.filter(other => other != target)
-    :withdrew => earlier
+    :withdrew | :replied(_) => earlier
   }
 }
 
@@ -51,6 +47,17 @@ spec fn is_withdrawn_after(moves: [Move], number: Int) -> Bool {
   match move.action {
     :posted(_) => false
     :withdrew => true
+    else => earlier
+  }
+}
+
+pub spec fn reply_after(moves: [Move], number: Int) -> Reply? {
+  move = moves.last() else return none
+  earlier = reply_after(moves[..moves.size - 1], number)
+  if move.number != number { return earlier }
+  match move.action {
+    :posted(_) => none
+    :replied(reply) => reply
     else => earlier
   }
 }
@@ -66,6 +73,7 @@ pub spec fn lead_to(moves: [Move], points: [Point]) -> Bool {
     and points.size == post_count(moves) + 1
     and (every n in 1..points.size {
       leave_point_as(moves, n, points[n].targets, points[n].is_withdrawn)
+        and points[n].reply == reply_after(moves, n)
     })
 }
 
@@ -92,7 +100,7 @@ pub fn replay(points: [Point], moves: [Move]) -> Argument {
     }
 
     if move.action is :posted(_) {
-      earlier.push(Point { ..points[move.number], is_withdrawn: false })
+      earlier.push(Point { ..points[move.number], is_withdrawn: false, reply: none })
     }
 
     apply(edit earlier[move.number], move.action)
@@ -121,6 +129,7 @@ fn apply(edit point: Point, action: Action) {
     :attacked(target) => point.targets.push(target)
     :dropped(target) => point.targets.retain(other => other != target)
     :withdrew => point.is_withdrawn = true
+    :replied(reply) => point.reply = reply
   }
 }
 

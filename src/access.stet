@@ -70,7 +70,8 @@ pub fn speaker(db: State, tx: Tx, debate_id: Str) -> Person {
   debate.seat_of(tx.user_id) else fail calls.forbidden("You need a seat in this debate to do that.")
 }
 
-// Returns a point that whoever is making this change may withdraw, or change the attacks of.
+// Returns a point that whoever is making this change may withdraw, reply for, or change the
+// attacks of.
 pub fn own_point(db: State, tx: Tx, debate_id: Str, number: Int) -> SavedPoint {
   // The rules would all hold if everyone were refused, so this says just when an author isn't.
   claim succeeds

@@ -6,7 +6,7 @@ import server/two_worlds
 import ../share/point { Wording }
 import ./account { joined, signed_in }
 import ./chair
-import ./committee { Committee, march, open_debate, post, proposal_for }
+import ./committee { Committee, accept, contest, march, open_debate, post, proposal_for }
 import ./main { play }
 import ./people { id_of, invited }
 import ./points
@@ -46,6 +46,21 @@ test "a member without a seat can't tell what's said in a debate, or that anythi
       owner: it.ann,
       outsiders: [outsider, anonymous()],
       () => it.ann.post_call(Server.points.post(it.id, point, [0])),
+    )
+  })
+}
+
+test "a member without a seat can't tell why an objection is contested, or that it is"
+    with scenarios {
+  set_time_limit(5m)
+  two_worlds.run(play, worlds => {
+    (it, (outsider, _)) = (Committee(), invited("cy"))
+    _ = post(it.ann, it.id, "Cash flow is thin", [0])
+    _ = post(it.bo, it.id, "A new contract covers it", [1])
+    _ = worlds.secretly(
+      owner: it.ann,
+      outsiders: [outsider, anonymous()],
+      () => it.ann.post_call(Server.points.contest(it.id, 1, "The founder is ill")),
     )
   })
 }
@@ -107,6 +122,9 @@ fn set_up_users(name: Str) -> Customer {
   _ = post(user, debate_id, "A second thought by {name}", [1])
   user.send(Server.points.attack(debate_id, 1, 2))
   user.send(Server.points.drop_attack(debate_id, 2, 1))
+  _ = post(user, debate_id, "A rebuttal by {name}", [1])
+  accept(user, debate_id, 1, [3])
+  contest(user, debate_id, 1, "A reason by {name}")
   Customer {
     people: [user],
     staff: [copy admin, copy clerk],  // They may see every user's data.

@@ -31,6 +31,14 @@ pub fn post(by: TestClient, debate_id: Str, headline: Line, targets: List<Int>) 
   by.send(Server.points.post(debate_id, Wording { headline, detail: "" }, targets))
 }
 
+pub fn accept(by: TestClient, debate_id: Str, number: Int, rebuttals: List<Int>) {
+  by.send(Server.points.accept(debate_id, number, Seen.of(rebuttals)))
+}
+
+pub fn contest(by: TestClient, debate_id: Str, number: Int, reason: Line) {
+  by.send(Server.points.contest(debate_id, number, reason))
+}
+
 // An open debate, in which the chair, Ann and Bo have seats.
 pub data Committee { id: Text, chair: TestClient, ann: TestClient, bo: TestClient }
 

@@ -7,11 +7,11 @@ import ../share/tally { Tally }
 import ../share/agenda { Agenda }
 import ../share/argument { Argument }
 import ../share/debate { Closing, Debate, Progress }
-import ../share/history { Move }
-import ../share/point { Point, Wording, are_well_formed, proposal_number }
+import ../share/history { Action, Move }
+import ../share/point { Point, Reply, Wording, are_well_formed, proposal_number }
 import ./access { Visit }
 import ./roles { Role }
-import ./state { SavedClosing, State }
+import ./state { SavedClosing, SavedMove, SavedReply, State }
 import ./validity { is_valid }
 
 // `point_count` leaves out withdrawn points, and `setback_count` is of the reader's own.
@@ -51,6 +51,7 @@ spec fn is_saved_point(db: State, id: Text, number: Int, point: Point) -> Bool {
     and Private(id, point.wording) == saved.wording
     and point.targets == saved.targets
     and point.is_withdrawn == saved.is_withdrawn
+    and validity.is_saved_reply(id, point.reply, saved.reply)
 }
 
 spec fn shows_saved_details(db: State, id: Text, shown: Debate) -> Bool {
@@ -139,11 +140,30 @@ fn moves_of(db: State, visit: Visit) -> List<Move> {
   claim validity.is_history_of(db, visit.id, result)
 
   List.filled_by(db.moves.count_under(visit.id), position => {
-    db.moves.get((visit.id, position)) else panic("a history has no gaps")
+    read_move(visit, db.moves.get((visit.id, position)) else panic("a history has no gaps"))
   })
 }
 
-fn argument_of(db: State, visit: Visit) -> Argument {
+fn read_move(visit: Visit, saved: SavedMove) -> Move {
+  action: Action = match saved.action {
+    :posted(targets) => :posted(targets)
+    :attacked(target) => :attacked(target)
+    :dropped(target) => :dropped(target)
+    :withdrew => :withdrew
+    :replied(reply) => :replied(read_reply(visit, reply))
+  }
+
+  Move { number: saved.number, action, at: saved.at }
+}
+
+fn read_reply(visit: Visit, saved: SavedReply) -> Reply {
+  match saved {
+    :accepted(rebuttals) => :accepted(rebuttals)
+    :contested(reason) => :contested(visit.read(reason))
+  }
+}
+
+pub fn argument_of(db: State, visit: Visit) -> Argument {
   claim if is_valid(db) { shows_saved_argument(db, visit.id, result) }
 
   var points: List<Point> = [proposal_as_point(visit)]
@@ -162,6 +182,7 @@ fn argument_of(db: State, visit: Visit) -> Argument {
       wording: visit.read(saved.wording),
       targets: saved.targets,
       is_withdrawn: saved.is_withdrawn,
+      reply: saved.reply.map(reply => read_reply(visit, reply)),
     })
   }
 

@@ -1,11 +1,15 @@
 // What someone with a seat does in a debate.
-import calls
+import calls { Seen }
 import server/backend { Tx, User }
 import server/private_rows { Private }
+import ../share/argument { Argument }
 import ../share/history { Action, Move }
-import ../share/point { Wording, max_points, max_targets, name_of, proposal_number }
+import ../share/point { Reply, Wording, max_points, max_targets, name_of, proposal_number }
+import ../share/proposal { Line }
+import ../share/replies
 import ./access
-import ./state { SavedPoint, State }
+import ./debates
+import ./state { SavedPoint, State, saved_move, saved_reply }
 import ./validity { is_valid }
 
 // ## When a move is accepted
@@ -149,6 +153,65 @@ export mutation withdraw(user: User, edit db: State, edit tx: Tx, debate_id: Tex
   record(edit db, tx, debate_id, number, :withdrew, point)
 }
 
+// `rebuttals` are the objection's standing attackers, as its author's screen showed them.
+export mutation accept(
+  user: User,
+  edit db: State,
+  edit tx: Tx,
+  debate_id: Text,
+  number: Int,
+  rebuttals: Seen<List<Int>>,
+) {
+  claim if is_valid(old db) { is_valid(db) }
+
+  argument = debates.argument_of(db, access.visit(db, user, debate_id))
+  point = access.own_point(db, tx, debate_id, number)
+  check_takes_reply(argument, number)
+  current = replies.rebuttals_of(argument, number)
+  rebuttals.check_unchanged(
+    current,
+    message: "The rebuttals of #{number} have changed. Have a look, and then reply.",
+  )
+
+  record_reply(edit db, tx, debate_id, number, :accepted(current), point)
+}
+
+export mutation contest(
+  user: User,
+  edit db: State,
+  edit tx: Tx,
+  debate_id: Text,
+  number: Int,
+  reason: Line,
+) {
+  claim if is_valid(old db) { is_valid(db) }
+
+  argument = debates.argument_of(db, access.visit(db, user, debate_id))
+  point = access.own_point(db, tx, debate_id, number)
+  check_takes_reply(argument, number)
+  record_reply(edit db, tx, debate_id, number, :contested(reason), point)
+}
+
+fn check_takes_reply(argument: Argument, number: Int) {
+  if replies.state_of(argument, number) is none {
+    fail calls.invalid("#{number} isn't a defeated objection, so it takes no reply.")
+  }
+}
+
+fn record_reply(
+  edit db: State,
+  tx: Tx,
+  debate_id: Text,
+  number: Int,
+  take reply: Reply,
+  take point: SavedPoint,
+) {
+  saved = saved_reply(debate_id, reply)
+  if point.reply == saved { return }
+  point.reply = saved
+  record(edit db, tx, debate_id, number, :replied(reply), point)
+}
+
 // Saves a point as `action` has left it, and adds that move to the history.
 fn record(
   edit db: State,
@@ -162,16 +225,16 @@ fn record(
   claim if is_valid(old db) { is_valid(db) }
 
   move = Move { number, action, at: tx.now }
-  spec (before, saved_move, saved_point) = (db, move, point)
+  spec (before, saved_point) = (db, point)
   if move.action is :posted(_) {
     db.points.insert((debate_id, number), point)
   } else {
     db.points.put((debate_id, number), point)
   }
 
-  db.moves.insert((debate_id, db.moves.count_under(debate_id)), move)
+  db.moves.insert((debate_id, db.moves.count_under(debate_id)), saved_move(debate_id, move))
   prove if is_valid(before) { is_valid(db) } by {
-    validity.move_keeps_it_valid(before, db, debate_id, saved_move, saved_point)
+    validity.move_keeps_it_valid(before, db, debate_id, move, saved_point)
   }
 }
 

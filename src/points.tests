@@ -1,7 +1,7 @@
 import tasks
 import server/scenarios { kill, start }
 import ../share/history
-import ./committee { Committee, open_debate, post }
+import ./committee { Committee, accept, open_debate, post }
 import ./main { play }
 import ./people { invited }
 import ./debates
@@ -92,6 +92,10 @@ test "a debate has room for 300 points, and a point for 12 attacks" {
     expect it.bo.send(Server.points.attack(it.id, 300, 12)) fails e
       and e.message.contains("up to 12")
     expect post(it.bo, it.id, "No", []) fails e and e.message == "A debate has room for 300 points."
+
+    // Replies use none of them.
+    accept(it.ann, it.id, 1, [300])
+    expect it.debate().moves.size == 301
   })
 }
 

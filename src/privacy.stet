@@ -1,7 +1,9 @@
 // Proves that asking about a debate tells a stranger nothing, not even that it exists. Nothing
 // calls this code.
+import calls { Seen }
 import server/backend { Tx, User }
 import ../share/point { Wording }
+import ../share/proposal { Line }
 import ./debates
 import ./points
 import ./roles { Role }
@@ -14,6 +16,8 @@ pub type Request =
   | attack(number: Int, target: Int)
   | drop_attack(number: Int, target: Int)
   | withdraw(number: Int)
+  | accept(number: Int, rebuttals: Seen<List<Int>>)
+  | contest(number: Int, reason: Line)
 
 // A member who has no seat is refused just as they'd be by any server that has no such debate.
 pub fn stranger_learns_nothing(
@@ -50,5 +54,7 @@ fn send(edit db: State, user: User, edit tx: Tx, id: Text, request: Request) {
     :attack(number, target) => points.attack(user, edit db, edit tx, id, number, target)
     :drop_attack(number, target) => points.drop_attack(user, edit db, edit tx, id, number, target)
     :withdraw(number) => points.withdraw(user, edit db, edit tx, id, number)
+    :accept(number, rebuttals) => points.accept(user, edit db, edit tx, id, number, rebuttals)
+    :contest(number, reason) => points.contest(user, edit db, edit tx, id, number, reason)
   }
 }

@@ -1,9 +1,8 @@
 // What each rule in `State.rules` means. They all compare the State before a change with the State
 // after it, and read only the rows that differ.
-import ../share/history { Action }
 import ../share/person { Person }
 import ../share/point { max_points, max_targets, proposal_number }
-import ./state { SavedPoint, State }
+import ./state { SavedAction, SavedPoint, State }
 
 pub fn closed_debates_are_untouched(before: State, after: State) -> Bool {
   after.debates.all_old_rows(before.debates, debate => debate.closing is none)
@@ -74,7 +73,11 @@ pub fn words_belong_to_their_debate(before: State, after: State) -> Bool {
       and (debate.closing is none or debate.closing?.remarks.owner == id)
   })
     and after.points.all_changes(before.points, (key, old_point, new_point) => {
-      old_point is not none or new_point?.wording.owner == key.0
+      now = new_point else return true
+      (old_point is not none or now.wording.owner == key.0)
+        and (now.reply == old_point?.reply
+          or now.reply is not some(:contested(reason))
+          or reason.owner == key.0)
     })
 }
 
@@ -142,12 +145,14 @@ pub fn moves_match_changes(before: State, after: State, now: Moment) -> Bool {
     })
 }
 
-fn describes(action: Action, old_point: SavedPoint?, point: SavedPoint, now: Moment) -> Bool {
+fn describes(action: SavedAction, old_point: SavedPoint?, point: SavedPoint, now: Moment) -> Bool {
   was = old_point
     else return action == :posted(point.targets)
       and not point.is_withdrawn
+      and point.reply is none
       and point.posted_at == now
 
+  if action is not :replied(_) and point.reply != was.reply { return false }
   match action {
     :posted(_) => false
     :attacked(target) => not was.targets.has(target)
@@ -157,5 +162,8 @@ fn describes(action: Action, old_point: SavedPoint?, point: SavedPoint, now: Mom
       and point.targets == was.targets.filter(other => other != target)
       and point.is_withdrawn == was.is_withdrawn
     :withdrew => point.is_withdrawn and not was.is_withdrawn and point.targets == was.targets
+    :replied(reply) => was.targets.has(proposal_number)
+      and was.reply != reply
+      and point == SavedPoint { ..was, reply }
   }
 }

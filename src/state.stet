@@ -7,8 +7,8 @@ import server/saved_state { Tx }
 import server/store
 import ../share/history { Move }
 import ../share/person { Person }
-import ../share/point { Wording }
-import ../share/proposal { Proposal, Prose }
+import ../share/point { Reply, Wording }
+import ../share/proposal { Line, Proposal, Prose }
 import ./roles { Role }
 import ./rules
 import ./validity { is_valid }
@@ -42,6 +42,37 @@ pub data SavedPoint {
   wording: Private<Wording>,
   targets: List<Int>,
   is_withdrawn: Bool = false,
+  reply: SavedReply? = none,
+}
+
+// These are Reply, Move and Action, but with a contest's reason kept private.
+pub type SavedReply = accepted(rebuttals: List<Int>) | contested(reason: Private<Line>)
+pub data SavedMove { number: Int, action: SavedAction, at: Moment }
+
+pub type SavedAction =
+  | posted(targets: List<Int>)
+  | attacked(target: Int)
+  | dropped(target: Int)
+  | withdrew
+  | replied(reply: SavedReply)
+
+pub fn saved_reply(debate_id: Str, reply: Reply) -> SavedReply {
+  match reply {
+    :accepted(rebuttals) => :accepted(rebuttals)
+    :contested(reason) => :contested(Private(debate_id, reason))
+  }
+}
+
+pub fn saved_move(debate_id: Str, move: Move) -> SavedMove {
+  action: SavedAction = match move.action {
+    :posted(targets) => :posted(targets)
+    :attacked(target) => :attacked(target)
+    :dropped(target) => :dropped(target)
+    :withdrew => :withdrew
+    :replied(reply) => :replied(saved_reply(debate_id, reply))
+  }
+
+  SavedMove { number: move.number, action, at: move.at }
 }
 
 pub type State {
@@ -49,7 +80,7 @@ pub type State {
   pub names: store.Table<Text, UserName> = store.Table(),
   pub debates: store.Table<Text, SavedDebate> = store.Table(),       // by id
   pub points: store.Table<(Text, Int), SavedPoint> = store.Table(),  // by debate and number
-  pub moves: store.Table<(Text, Int), Move> = store.Table(),         // by debate, and in order
+  pub moves: store.Table<(Text, Int), SavedMove> = store.Table(),    // by debate, and in order
 }
 
 pub State is store.Tables

@@ -1,7 +1,5 @@
 // These tests break each rule in `State.rules` on purpose. The mutations never do, so nothing else
 // would notice if a rule were weakened or removed.
-import ../share/history { Action }
-import ../share/proposal { Line }
 import ./committee { march, proposal_for }
 
 fn name_for(id: Str) -> UserName { UserName.of(id.upper_ascii()) else panic("that's blank") }
@@ -31,7 +29,7 @@ fn closed(open: SavedDebate) -> SavedDebate {
   SavedDebate { ..open, closing: SavedClosing { by: named("cy"), at: Moment.epoch(), remarks } }
 }
 
-const a_move = Move { number: 1, action: :withdrew, at: Moment.epoch() }
+const a_move = SavedMove { number: 1, action: :withdrew, at: Moment.epoch() }
 
 // Ann has posted #1 and #2, and has withdrawn #2.
 fn sample_state() -> State {
@@ -102,9 +100,9 @@ fn save(edit db: State, number: Int, point: SavedPoint) {
   )
 }
 
-fn save_with(edit db: State, number: Int, point: SavedPoint, action: Action) {
+fn save_with(edit db: State, number: Int, point: SavedPoint, action: SavedAction) {
   db.points.put(("open", number), point)
-  db.moves.put(("open", 1), Move { number, action, at: Moment.epoch() })
+  db.moves.put(("open", 1), SavedMove { number, action, at: Moment.epoch() })
 }
 
 test "only its author, who has a seat, posts or changes a point" {
@@ -142,7 +140,8 @@ test "a new attack is on another point of the debate, which isn't withdrawn" {
 test "a move goes at the end of a history that's never rewritten" {
   rule: Str = "a move goes at the end of a history that's never rewritten"
   expect broken_rule("ann", db => db.moves.remove(("open", 0))) == rule
-  expect broken_rule("ann", db => db.moves.put(("open", 0), Move { ..a_move, number: 2 })) == rule
+  expect broken_rule("ann", db => db.moves.put(("open", 0), SavedMove { ..a_move, number: 2 }))
+    == rule
   broken = broken_rule("ann", db => {
     db.points.put(("open", 1), withdrawn(point_by("ann")))
     db.moves.put(("open", each(-1, 2)), a_move)
@@ -155,10 +154,10 @@ const truthful = "each move records just what a point's author did"
 
 test "there's no change to a point without a move, and no move without a change" {
   expect broken_rule("bo", db => db.points.put(("open", 3), point_by("bo"))) == truthful
-  move = Move {
+  move = SavedMove {
     ..a_move,
     number: each(1, 2, 3),
-    action: each(Action.withdrew, :dropped(0), :posted([])),
+    action: each(SavedAction.withdrew, :dropped(0), :posted([])),
   }
 
   expect broken_rule(each("ann", "di"), db => db.moves.put(("open", 1), move)) == truthful
@@ -176,7 +175,7 @@ test "one move can't cover a change to two points" {
 test "a change to a point is only accepted with the move that describes it" {
   var before = sample_state()
   before.points.put(("open", 1), point_by("ann", targets: [2]))
-  changes: List<(Int, SavedPoint, Action)> = [
+  changes: List<(Int, SavedPoint, SavedAction)> = [
     (3, point_by("ann", targets: [0]), :posted([0])),
     (3, point_by("ann", targets: [1]), :posted([1])),
     (1, point_by("ann", targets: [2, 0]), :attacked(0)),
@@ -197,6 +196,57 @@ test "a change to a point is only accepted with the move that describes it" {
   }
 }
 
+fn contest(debate_id: Str = "open") -> SavedReply { :contested(Private<Line>(debate_id, "No")) }
+
+// Ann's #1 is an objection, and she has contested its rebuttals.
+fn contested_point() -> SavedPoint {
+  SavedPoint { ..point_by("ann", targets: [0]), reply: contest() }
+}
+
+fn broken_by_changing_contested(user_id: Str, point: SavedPoint, action: SavedAction) -> Text {
+  var before = sample_state()
+  before.points.put(("open", 1), contested_point())
+  broken_rule_from(before, user_id, db => save_with(edit db, 1, point, action))
+}
+
+test "only its author replies for an objection, and never after the closing" {
+  reply = SavedReply.accepted([2])
+  point = SavedPoint { ..contested_point(), reply }
+  expect broken_by_changing_contested("ann", point, :replied(reply)) == ""
+  expect broken_by_changing_contested(each("bo", "cy"), point, :replied(reply))
+    == "only its author, who has a seat, posts or changes a point"
+  expect broken_rule("ann", db => db.points.put(("closed", 1), point))
+    == "nothing changes once a debate is closed"
+}
+
+test "a reply's move says just what the reply was, and it changes nothing that a label rests on" {
+  reply = SavedReply.accepted([2])
+  point = SavedPoint { ..contested_point(), reply }
+  forgeries: List<(SavedPoint, SavedAction)> = [
+    (copy point, :replied(:accepted([3]))),
+    (contested_point(), :replied(contest())),
+    (withdrawn(point), :replied(reply)),
+    (SavedPoint { ..point, targets: [] }, :replied(reply)),
+    (withdrawn(point), :withdrew),
+    (SavedPoint { ..point, targets: [], reply: none }, :dropped(0)),
+  ]
+  for (forged, action) in forgeries {
+    expect broken_by_changing_contested("ann", forged, action) == truthful
+  }
+}
+
+test "a point isn't posted with a reply, and only an objection gets one" {
+  expect broken_by_saving("ann", 3, contested_point()) == truthful
+  aside = SavedPoint { ..point_by("ann"), reply: contest() }
+  expect broken_rule("ann", db => save_with(edit db, 1, aside, :replied(contest()))) == truthful
+}
+
+test "a contest's reason is private to its debate" {
+  point = SavedPoint { ..contested_point(), reply: contest("closed") }
+  expect broken_by_changing_contested("ann", point, :replied(contest("closed")))
+    == "what's written in a debate is private to that debate"
+}
+
 test "a point can't attack another twice" {
   var before = sample_state()
   before.points.put(("open", 1), point_by("ann", targets: [0]))
@@ -210,7 +260,7 @@ test "a point or a move can't be given another time" {
   expect broken_by_saving("bo", 3, SavedPoint { ..point_by("bo"), posted_at: later }) == truthful
   broken = broken_rule("ann", db => {
     save(edit db, 1, withdrawn(point_by("ann")))
-    db.moves.put(("open", 1), Move { ..a_move, at: later })
+    db.moves.put(("open", 1), SavedMove { ..a_move, at: later })
   })
 
   expect broken == truthful

@@ -1,7 +1,8 @@
 // What's true of all the saved rows. A new server starts out this way, and `State.rules` has it
 // proved that every change keeps it so. The claims about reading a debate rest on that.
 import ../share/history { Action, Move }
-import ./state { SavedPoint, State }
+import ../share/point { Reply }
+import ./state { SavedPoint, SavedReply, State, saved_move, saved_reply }
 
 pub spec fn is_valid(db: State) -> Bool {
   opaque
@@ -38,7 +39,12 @@ spec fn has_sensible_attacks(db: State, id: Text) -> Bool {
 }
 
 pub spec fn is_history_of(db: State, id: Text, moves: [Move]) -> Bool {
-  moves.size == move_count(db, id) and (every i, move in moves { db.moves.row((id, i)) == move })
+  moves.size == move_count(db, id)
+    and (every i, move in moves { db.moves.row((id, i)) == saved_move(id, move) })
+}
+
+pub spec fn is_saved_reply(id: Text, reply: Reply?, saved: SavedReply?) -> Bool {
+  saved == reply.map(it => saved_reply(id, it))
 }
 
 // Playing the saved moves gives the saved points.
@@ -54,6 +60,7 @@ pub spec fn explains(moves: [Move], db: State, id: Text) -> Bool {
     and (every n: Int {
       if db.points.row((id, n)) is some(point) {
         history.leave_point_as(moves, n, point.targets, point.is_withdrawn)
+          and is_saved_reply(id, history.reply_after(moves, n), point.reply)
       }
     })
 }
@@ -65,18 +72,20 @@ pub spec fn is_step(db: State, id: Text, number: Int, action: Action, point: Sav
   point.targets.all_distinct(target => target)
     and (every target in point.targets { 0 <= target <= point_count(db, id) and target != number })
     and if db.points.row((id, number)) is some(was) {
-      match action {
+      (action is :replied(_) or point.reply == was.reply) and match action {
         :posted(_) => false
         :attacked(target) =>
           point.targets == was.targets + [target] and point.is_withdrawn == was.is_withdrawn
         :dropped(target) => point.targets == was.targets.filter(other => other != target)
           and point.is_withdrawn == was.is_withdrawn
         :withdrew => point.targets == was.targets and point.is_withdrawn
+        :replied(reply) => point == SavedPoint { ..was, reply: saved_reply(id, reply) }
       }
     } else {
       number == point_count(db, id) + 1
         and action == :posted(point.targets)
         and not point.is_withdrawn
+        and point.reply is none
     }
 }
 
@@ -94,7 +103,7 @@ pub spec fn adds_move(
     and after.points.differs_only_at(before.points, (id, move.number))
     and after.moves.differs_only_at(before.moves, (id, position))
     and after.points.row((id, move.number)) == point
-    and after.moves.row((id, position)) == move
+    and after.moves.row((id, position)) == saved_move(id, move)
 }
 
 pub proof fn move_keeps_it_valid(

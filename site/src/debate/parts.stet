@@ -63,6 +63,8 @@ pub fn describe(debate: Debate, move: Move) -> Text {
     :attacked(target) => "{author} turned {point} on {name_of(target)}"
     :dropped(target) => "{author} stopped {point} attacking {name_of(target)}"
     :withdrew => "{author} withdrew {point}"
+    :replied(:accepted(rebuttals)) => "{author} accepted {names_of(rebuttals)} against {point}"
+    :replied(:contested(reason)) => "{author} contested the rebuttals of {point} (“{reason}”)"
   }
 }
 
