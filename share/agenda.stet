@@ -2,6 +2,7 @@
 import graph
 import ./argument { Argument }
 import ./point { is_ascending, proposal_number }
+import ./replies
 
 // Undecided points that are joined by attacks.
 pub data Deadlock {
@@ -11,7 +12,14 @@ pub data Deadlock {
 }
 
 // `objections` are those that still stand. Deadlocks that have an objection in them come first.
-pub data Agenda { objections: List<Int>, deadlocks: List<Deadlock> }
+// The rest are the defeated objections, of which the settled ones aren't disputes.
+pub data Agenda {
+  objections: List<Int>,
+  deadlocks: List<Deadlock>,
+  contested: List<Int>,
+  awaiting: List<Int>,
+  settled: List<Int>,
+}
 
 // ## What belongs on it
 
@@ -62,6 +70,13 @@ spec fn is_one_dispute(argument: Argument, numbers: [Int]) -> Bool {
 
 spec fn Deadlock.has(self, number: Int) -> Bool { @circle.has(number) or @waiting.has(number) }
 
+spec fn Agenda.has(self, number: Int) -> Bool {
+  @objections.has(number)
+    or (any deadlock in @deadlocks { deadlock.has(number) })
+    or @contested.has(number)
+    or @awaiting.has(number)
+}
+
 spec fn is_deadlock(argument: Argument, deadlock: Deadlock) -> Bool {
   members = deadlock.circle + deadlock.waiting
   is_one_dispute(argument, members)
@@ -70,7 +85,8 @@ spec fn is_deadlock(argument: Argument, deadlock: Deadlock) -> Bool {
 
 // ## Working it out
 
-pub fn Agenda.new(argument: Argument) -> Agenda {
+// Without the right of reply, defeating an objection is enough to settle it.
+pub fn Agenda.new(argument: Argument, has_right_of_reply: Bool) -> Agenda {
   claim if argument.is_sound() {
     is_ascending(result.objections)
       and (every n: Int {
@@ -98,13 +114,59 @@ pub fn Agenda.new(argument: Argument) -> Agenda {
     result.objections.size > 0 or (any deadlock in result.deadlocks { deadlock.has_objection })
   }
 
+  claim if argument.is_sound() {
+    is_ascending(result.contested)
+      and is_ascending(result.awaiting)
+      and is_ascending(result.settled)
+  }
+
+  claim if argument.is_sound() and has_right_of_reply {
+    every n: Int {
+      result.contested.has(n) == replies.is_contested(argument, n)
+        and result.awaiting.has(n) == replies.awaits_reply(argument, n)
+        and result.settled.has(n) == replies.is_settled(argument, n)
+    }
+  }
+
+  claim if argument.is_sound() and not has_right_of_reply {
+    result.contested.is_empty()
+      and result.awaiting.is_empty()
+      and (every n: Int {
+        result.settled.has(n) == replies.is_defeated_objection(argument, n)
+      })
+  }
+
+  // The last word doesn't win. An objection is only ever left off because it has been withdrawn, or
+  // has an acceptance of points that all still stand against it.
+  claim if argument.is_sound() and has_right_of_reply {
+    every n: Int {
+      if argument.attacks(n, proposal_number) and not result.has(n) {
+        argument.points[n].reply is some(:accepted(accepted))
+          and (every a in accepted { argument.attacks(a, n) and argument.has_status(a, :standing) })
+      }
+    }
+  }
+
+  objections = argument.attackers_that_are(:standing, proposal_number)
+  deadlocks = deadlocks_in(argument).sorted_by(deadlock => not deadlock.has_objection)
+  if not has_right_of_reply {
+    settled = argument.attackers_that_are(:defeated, proposal_number)
+    return Agenda { objections, deadlocks, contested: [], awaiting: [], settled }
+  }
+
   Agenda {
-    objections: argument.attackers_that_are(:standing, proposal_number),
-    deadlocks: deadlocks_in(argument).sorted_by(deadlock => not deadlock.has_objection),
+    objections,
+    deadlocks,
+    contested: replies.all_that_are(argument, :contested),
+    awaiting: replies.all_that_are(argument, :awaiting),
+    settled: replies.all_that_are(argument, :settled),
   }
 }
 
-pub fn Agenda.size(self) -> Int { @objections.size + @deadlocks.size }
+// How many unresolved disputes it has.
+pub fn Agenda.size(self) -> Int {
+  @objections.size + @deadlocks.size + @contested.size + @awaiting.size
+}
 
 // The graph library says which points are in a circle. That has no proof, and is only tested.
 fn deadlocks_in(argument: Argument) -> List<Deadlock> {

@@ -1,55 +1,73 @@
 import ./point { Point, every_small_debate, generated_points, points_with }
 
+fn agenda_of(argument: Argument) -> Agenda { Agenda(argument, true) }
+
 test "two deadlocks over the proposal are two items, and a side dispute comes after them" {
   // #1 and #2 are a side dispute, which #8 waits on. #3 and #5 are objections, each in a circle.
   points = points_with([[2, 8], [1], [0, 4], [3], [0, 6], [7], [5], [], [0]])
-  expect Agenda(Argument(points)) == Agenda {
+  expect agenda_of(Argument(points)) == Agenda {
     objections: [9],
     deadlocks: [
       Deadlock { circle: [3, 4], waiting: [], has_objection: true },
       Deadlock { circle: [5, 6, 7], waiting: [], has_objection: true },
       Deadlock { circle: [1, 2], waiting: [8], has_objection: false },
     ],
+    contested: [],
+    awaiting: [],
+    settled: [],
   }
 }
 
 test "a point between two circles joins them into one dispute, and is only waiting" {
   // #1 and #2 attack each other, and so do #4 and #5. #2 attacks #3, which attacks #4.
-  expect Agenda(Argument(points_with([[2], [1, 3], [4, 0], [5], [4]]))).deadlocks
+  expect agenda_of(Argument(points_with([[2], [1, 3], [4, 0], [5], [4]]))).deadlocks
     == [Deadlock { circle: [1, 2, 4, 5], waiting: [3], has_objection: true }]
 }
 
 test "two circles that only meet at a defeated point are two disputes" {
   // #6 defeats #5, which both circles attack, and which attacks them.
-  expect Agenda(Argument(points_with([[2, 5], [1], [4, 5], [3], [1, 3], [5]]))).deadlocks
+  expect agenda_of(Argument(points_with([[2, 5], [1], [4, 5], [3], [1, 3], [5]]))).deadlocks
       .map(deadlock => copy deadlock.circle)
     == [[1, 2], [3, 4]]
 }
 
 test "a way back through a defeated point doesn't put a point in the circle" {
   // #1 and #2 attack each other. #2 attacks #3, which attacks #4, which attacks #1. #5 defeats #4.
-  expect Agenda(Argument(points_with([[2], [1, 3], [4], [1], [4]]))).deadlocks
+  expect agenda_of(Argument(points_with([[2], [1, 3], [4], [1], [4]]))).deadlocks
     == [Deadlock { circle: [1, 2], waiting: [3], has_objection: false }]
 }
 
 test "a full debate can be one circle, or 150 of them" {
-  ring = Agenda(Argument(points_with(List.filled_by(300, index => [(index + 1) % 300 + 1]))))
+  ring = agenda_of(Argument(points_with(List.filled_by(300, index => [(index + 1) % 300 + 1]))))
   expect ring.deadlocks.map(deadlock => deadlock.circle.size) == [300]
-  pairs = Agenda(Argument(points_with(List.filled_by(300, index => [(index ^ 1) + 1]))))
+  pairs = agenda_of(Argument(points_with(List.filled_by(300, index => [(index ^ 1) + 1]))))
   expect pairs.deadlocks.flat_map(it => it.circle) == List.filled_by(300, index => index + 1)
   expect pairs.deadlocks.all(it => it.circle.size == 2)
 }
 
 test "a circle that's been broken, or withdrawn from, isn't a dispute" {
-  expect Agenda(Argument(points_with([[2], [1], [2]]))).size() == 0
-  expect Agenda(Argument(points_with([[0, 2], [1]], withdrawn: [1]))).size() == 0
+  expect agenda_of(Argument(points_with([[2], [1], [2]]))).size() == 0
+  expect agenda_of(Argument(points_with([[0, 2], [1]], withdrawn: [1]))).size() == 0
+}
+
+test "defeated objections are disputes until they're settled, unless there's no right of reply" {
+  // #6 defeats five objections, and #7, which is no objection.
+  var points = points_with([[0], [0], [0], [0], [0], [1, 2, 3, 4, 5, 7], []])
+  for number in [4, 2] { points[number].reply = :contested("No") }
+  points[3].reply = :accepted([6])
+  agenda = agenda_of(Argument(points))
+  expect agenda.contested == [2, 4] and agenda.awaiting == [1, 5] and agenda.settled == [3]
+  expect agenda.size() == 4
+
+  from_before = Agenda(Argument(points), false)
+  expect from_before.settled == [1, 2, 3, 4, 5] and from_before.size() == 0
 }
 
 test "nothing unresolved is left off the agenda, and nothing is on it twice" (
   choices: List<(List<u8>, u8)>,
 ) {
   argument = Argument(generated_points(choices, 12))
-  agenda = Agenda(argument)
+  agenda = agenda_of(argument)
   listed = agenda.deadlocks.flat_map(deadlock => deadlock.circle + deadlock.waiting)
   expect listed.sorted() == argument.all_that_are(:undecided)
   expect agenda.deadlocks.all(deadlock => deadlock.circle.size >= 2)
@@ -89,7 +107,7 @@ fn expect_as_in_model(points: List<Point>) {
     has_objection: group.any(n => points[n].targets.has(0)),
   })
 
-  expect Agenda(argument).deadlocks
+  expect agenda_of(argument).deadlocks
     == expected.filter(it => it.has_objection) + expected.filter(it => not it.has_objection)
 }
 

@@ -1,5 +1,6 @@
 // A debate as one person is shown it.
 import time
+import ./agenda { Agenda }
 import ./argument { Argument }
 import ./history { Move }
 import ./person { Person }
@@ -20,10 +21,13 @@ pub data Debate {
   moves: List<Move>,
   progress: Progress,
   closing: Closing?,
+  has_right_of_reply: Bool,  // It hasn't if it was closed before there were replies.
   reader_id: Text,
   may_post: Bool,
   may_chair: Bool,
 }
+
+pub fn Debate.agenda(self) -> Agenda { Agenda(@argument, @has_right_of_reply) }
 
 // The chair who opened a debate is named on its proposal, but that isn't a point of theirs.
 pub fn Debate.is_mine(self, number: Int) -> Bool {

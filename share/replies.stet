@@ -1,6 +1,6 @@
 // How each defeated objection has been left by its author.
 import ./argument { Argument }
-import ./point { proposal_number }
+import ./point { is_ascending, proposal_number }
 
 pub type ReplyState = settled | contested | awaiting
 
@@ -29,6 +29,14 @@ pub spec fn awaits_reply(argument: Argument, number: Int) -> Bool {
     and not is_contested(argument, number)
 }
 
+spec fn is_in_state(argument: Argument, number: Int, state: ReplyState) -> Bool {
+  match state {
+    :settled => is_settled(argument, number)
+    :contested => is_contested(argument, number)
+    :awaiting => awaits_reply(argument, number)
+  }
+}
+
 // ## Working it out
 
 // Returns none unless the point is a defeated objection.
@@ -50,6 +58,14 @@ pub fn state_of(argument: Argument, number: Int) -> ReplyState? {
     some(:contested(_)) => :contested
     else => :awaiting
   }
+}
+
+pub fn all_that_are(argument: Argument, state: ReplyState) -> List<Int> {
+  claim if argument.is_sound() {
+    is_ascending(result) and (every n: Int { result.has(n) == is_in_state(argument, n, state) })
+  }
+
+  argument.attackers[proposal_number].filter(number => state_of(argument, number) == state)
 }
 
 pub fn rebuttals_of(argument: Argument, number: Int) -> List<Int> {

@@ -56,6 +56,7 @@ main.debate { max-width: 90rem; gap: 1.25rem }
 .verdict > .mark svg { width: 2rem; height: 2rem }
 .verdict > [role=status] { flex: 1 1 14rem }
 .verdict p { margin: 0 }
+.reply-counts { font-weight: 500 }
 .verdict h2 { margin: 0; font: 600 1.375rem/1.3 var(--font-heading); color: var(--tone) }
 .verdict dl { display: flex; gap: 1.75rem; margin: 0 }
 .verdict dl > div { display: flex; flex-direction: column-reverse; text-align: center }
@@ -71,13 +72,14 @@ main.debate { max-width: 90rem; gap: 1.25rem }
 .point.is-withdrawn h3 { text-decoration: line-through; color: var(--muted-foreground) }
 .point h4, .preview h4 { margin: .25rem 0 0; font: 600 .75rem var(--font-sans); letter-spacing: .04em; text-transform: uppercase; color: var(--muted-foreground) }
 .reason { font-size: .875rem; font-weight: 500; color: var(--tone) }
+.reply { font-size: .9375rem; font-weight: 500; overflow-wrap: anywhere }
 
 .links { display: grid; grid-template-columns: minmax(0, 1fr); gap: .25rem; margin: 0; padding: 0; list-style: none }
 .links > li { display: flex; align-items: center; gap: .5rem; margin: 0 }
 .point-link { display: flex; flex: 1; gap: .5rem; min-width: 0; font-size: .9375rem; color: inherit; text-decoration: none; overflow-wrap: anywhere }
 .point-link:hover .words { text-decoration: underline }
 .point-link .mark { margin-top: .2em; align-self: start }
-.point-link small { display: inline-block; margin-inline-start: .25rem; color: var(--muted-foreground) }
+.point-link small { display: inline-block; color: var(--muted-foreground) }
 
 .point > footer { margin-top: .25rem }
 
@@ -131,7 +133,10 @@ main.debate { max-width: 90rem; gap: 1.25rem }
 .agenda:empty { display: none }
 .agenda > li { position: relative; margin: 0; padding-inline-start: 3.25rem; counter-increment: item; break-inside: avoid }
 .agenda > li::before { content: counter(item); position: absolute; inset-inline-start: 0; top: .875rem; width: 3.25rem; text-align: center; font: 600 1.5rem/1 var(--font-heading); color: var(--tone) }
-.downfall { max-width: 40% }
+.downfall { display: grid; grid-template-columns: auto minmax(0, 1fr); gap: .5rem; align-items: baseline }
+.links > li:has(> .downfall) { flex-wrap: wrap; gap: .25rem }
+.links > li > :is(.downfall, .reply) { flex-basis: 100%; margin: 0; padding-inline-start: 1.5rem }
+.settled > .links { gap: .75rem }
 @media print {
   .shell > header, .debate [role=tablist], .debate button:not(.node) { display: none }
 }

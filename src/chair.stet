@@ -167,7 +167,13 @@ export mutation close(
     message: "Someone has just made a move. Have a look, and then close the debate.",
   )
 
-  closing = SavedClosing { by: person(db, tx.user_id), at: tx.now, remarks: Private(id, remarks) }
+  closing = SavedClosing {
+    by: person(db, tx.user_id),
+    at: tx.now,
+    remarks: Private(id, remarks),
+    had_right_of_reply: true,
+  }
+
   db.debates.put(id, SavedDebate { ..debate, closing })
 }
 

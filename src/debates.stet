@@ -63,7 +63,9 @@ spec fn shows_saved_details(db: State, id: Text, shown: Debate) -> Bool {
       by: it.by,
       at: it.at,
       remarks: Private(id, it.remarks),
+      had_right_of_reply: shown.has_right_of_reply,
     }) == saved.closing
+    and (shown.has_right_of_reply or saved.closing is not none)
 }
 
 export query list(user: User, db: State) -> List<Summary> {
@@ -88,7 +90,7 @@ fn summary_of(db: State, visit: Visit, reader: User) -> Summary {
     tally: Tally(argument),
     point_count: argument.points[1..].count(point => not point.is_withdrawn),
     setback_count: setbacks.count_of(argument, reader.id),
-    dispute_count: Agenda(argument).size(),
+    dispute_count: Agenda(argument, visit.debate.has_right_of_reply()).size(),
   }
 }
 
@@ -121,6 +123,7 @@ export query get(user: User, db: State, id: Text) -> Debate {
     moves: moves_of(db, visit),
     progress: progress_of(db, id),
     closing: closing_of(visit),
+    has_right_of_reply: visit.debate.has_right_of_reply(),
     reader_id: user.id,
     may_post: visit.may_post(user),
     may_chair: visit.may_chair(user),

@@ -26,7 +26,14 @@ pub data SavedDebate {
   closing: SavedClosing? = none,
 }
 
-pub data SavedClosing { by: Person, at: Moment, remarks: Private<Prose> }
+pub data SavedClosing {
+  by: Person,
+  at: Moment,
+  remarks: Private<Prose>,
+  had_right_of_reply: Bool = false,  // A closing from before there were replies is read as false.
+}
+
+pub fn SavedDebate.has_right_of_reply(self) -> Bool { @closing?.had_right_of_reply != false }
 
 pub fn SavedDebate.seat_of(self, user_id: Str) -> Person? {
   claim (result is not none) == (any seat in @seats { seat.id == user_id })
@@ -129,6 +136,12 @@ pub State is saved_state.Stored {
       rules.chairs_sign_for_themselves(before, after, tx.user_id, tx.now),
     )
     proved require kept_signatures
+
+    kept_disputes = tx.keeps_rule(
+      "closing a debate takes no dispute off its agenda",
+      debates.all_changes(before.debates, (_, _, debate) => debate?.has_right_of_reply() != false),
+    )
+    proved require kept_disputes
 
     kept_seat_names = tx.keeps_rule(
       "a seat keeps the name that its holder had when they were seated",

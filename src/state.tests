@@ -26,7 +26,15 @@ fn withdrawn(point: SavedPoint) -> SavedPoint { SavedPoint { ..point, is_withdra
 
 fn closed(open: SavedDebate) -> SavedDebate {
   remarks = Private<Prose>(open.proposal.owner, "")
-  SavedDebate { ..open, closing: SavedClosing { by: named("cy"), at: Moment.epoch(), remarks } }
+  SavedDebate {
+    ..open,
+    closing: SavedClosing {
+      by: named("cy"),
+      at: Moment.epoch(),
+      remarks,
+      had_right_of_reply: true,
+    },
+  }
 }
 
 const a_move = SavedMove { number: 1, action: :withdrew, at: Moment.epoch() }
@@ -274,6 +282,17 @@ test "nothing changes once a debate is closed" {
   expect broken_rule("ann", db => db.points.put(("closed", 2), point_by("ann"))) == rule
   expect broken_rule("ann", db => db.points.put(("closed", 1), withdrawn(point_by("ann")))) == rule
   expect broken_rule("ann", db => db.moves.put(("closed", 0), a_move)) == rule
+}
+
+test "closing a debate takes no dispute off its agenda" {
+  closing = closed(debate("open")).closing else panic("it's just been closed")
+  backdated = SavedDebate {
+    ..debate("open"),
+    closing: SavedClosing { ..closing, had_right_of_reply: false },
+  }
+
+  expect broken_rule("cy", db => db.debates.put("open", backdated))
+    == "closing a debate takes no dispute off its agenda"
 }
 
 test "a proposal isn't reworded or deleted" {

@@ -1,15 +1,20 @@
 // The chair's agenda, through the page.
-import test_tabs { css }
-import server/scenarios
-import ../committee { Committee, post }
+import test_tabs { BrowserTab, css }
+import server/scenarios { wait }
+import ../chair
+import ../committee { Committee, accept, contest, post }
 import ../main { play }
+import ../people { id_of }
+import ../points
 import ./cold_store { cold_store }
+import ./two_objections { accept_one_and_contest_two, two_objections }
 
 with scenarios, test_tabs
 
 test "the agenda has the standing objections and the deadlocks, and says what's settled" {
   play(() => {
     it = cold_store()
+    accept(it.ann, it.id, 2, [5])
     tab = it.chair.open_tab("/debates/{it.id}?tab=agenda")
     expect tab.is_visible("Agenda: 3 unresolved disputes")
     expect tab.texts(css("[role=tab][aria-selected=true] .badge")) == ["3"]
@@ -18,13 +23,15 @@ test "the agenda has the standing objections and the deadlocks, and says what's 
       "Energy costs aren't hedged",
       "#3 and #7 are deadlocked",
     ]
-    expect tab.texts(css(".agenda .downfall")) == ["fell to #6"]
+    expect tab.texts(css(".agenda .downfall"))
+      == ["fell to #6 That contract hasn't been signed Ann Okafor"]
     expect tab.count(css(".agenda .reason", text: "Nobody has answered it.")) == 1
     expect tab.is_visible("Deadlock over an objection")
       and tab.is_visible("Bo Lindqvist and Ann Okafor")
     expect tab.texts(css(".circle b")) == ["#3", "#7"] and tab.texts(css(".waiting b")) == ["#8"]
-    expect tab.texts(css(".settled b")) == ["#2"]
-    expect tab.texts(css(".settled .downfall")) == ["fell to #5"]
+    expect tab.texts(css(".settled > ul > li > a b")) == ["#2"]
+    expect tab.texts(css(".settled .downfall"))
+      == ["fell to #5 It was revalued in January at $3.9m Mei Tanaka"]
     expect tab.is_visible("Not heard from: Cy Romero.")
   })
 }
@@ -34,7 +41,87 @@ test "an agenda with nothing on it says so" {
     it = Committee()
     _ = post(it.ann, it.id, "Cash flow is thin", [0])
     _ = post(it.bo, it.id, "A new contract covers it", [1])
+    accept(it.ann, it.id, 1, [2])
     tab = it.chair.open_tab("/debates/{it.id}?tab=agenda")
     expect tab.is_visible("No objection is standing, and no point is undecided.")
+  })
+}
+
+// Each item's kind, number and author.
+pub fn items(tab: BrowserTab) -> List<Text> {
+  (kinds, bylines) = (tab.texts(css(".agenda header b")), tab.texts(css(".agenda header .muted")))
+  List.filled_by(kinds.size, i => "{kinds[i]}: {bylines[i]}")
+}
+
+pub fn settled(tab: BrowserTab) -> List<Text> { tab.texts(css(".settled > ul > li > a b")) }
+
+test "defeated objections are disputes until their author replies, even if she's unseated" {
+  play(() => {
+    (it, _) = two_objections()
+    if each(false, true) {
+      it.chair.send(Server.chair.unseat(it.id, id_of(it.chair, "ann")))
+    }
+
+    tab = it.chair.open_tab("/")
+    tab.click("2 disputes on the agenda")
+    expect tab.is_visible("Agenda: 2 unresolved disputes")
+    expect tab.texts(css("[role=tab][aria-selected=true] .badge")) == ["2"]
+    expect items(tab)
+      == ["Objection awaiting a reply: #1, Ann", "Objection awaiting a reply: #2, Ann"]
+    expect tab.texts(css(".downfall")) == List.filled(2, "fell to #3 A new contract covers both Bo")
+    expect not tab.is_visible("Objections settled in writing")
+    expect tab.is_visible("0 objections contested, and 2 awaiting a reply.")
+  })
+}
+
+test "an acceptance settles an objection until it lapses, and a contest lasts" {
+  play(() => {
+    (it, cy) = two_objections()
+    accept_one_and_contest_two(it)
+    tab = it.chair.open_tab("/debates/{it.id}?tab=agenda")
+    for has_posted in [false, true] {
+      if has_posted { _ = post(cy, it.id, "The parent will lend", [1, 2]) }
+      wait(15s)
+      expect tab.is_visible("Agenda: 1 unresolved dispute")
+      expect items(tab) == ["Contested objection: #2, Ann"] and settled(tab) == ["#1"]
+      expect tab.texts(css(".reply"))
+        == ["Ann contests this: “The contract isn't signed”", "Ann accepted #3."]
+      expect tab.is_visible("1 objection contested, and 0 awaiting a reply.")
+    }
+
+    it.bo.send(Server.points.withdraw(it.id, 3))
+    wait(15s)
+    expect it.letters() == "sddws" and tab.is_visible("Agenda: 2 unresolved disputes")
+    expect items(tab) == ["Contested objection: #2, Ann", "Objection awaiting a reply: #1, Ann"]
+    expect tab.is_visible("Ann's acceptance of #3 has lapsed.") and settled(tab) == []
+  })
+}
+
+test "an objection that stands again is listed once, and its reply counts again when it falls" {
+  play(() => {
+    (it, cy) = two_objections()
+    accept_one_and_contest_two(it)
+    _ = post(cy, it.id, "That contract was canceled", [3])
+    tab = it.chair.open_tab("/debates/{it.id}?tab=agenda")
+    expect items(tab) == ["Standing objection: #1, Ann", "Standing objection: #2, Ann"]
+    expect tab.count(css(".reply")) == 0 and settled(tab) == []
+
+    _ = post(it.bo, it.id, "It was renewed", [4])
+    wait(15s)
+    expect items(tab) == ["Contested objection: #2, Ann"] and settled(tab) == ["#1"]
+  })
+}
+
+test "defeated objections come after the standing ones and the deadlocks" {
+  play(() => {
+    it = cold_store()
+    _ = post(it.chair, it.id, "They're hedged until 2030", [10])
+    contest(it.bo, it.id, 10, "Only half of them")
+    expect items(it.chair.open_tab("/debates/{it.id}?tab=agenda")) == [
+      "Standing objection: #1, Ann Okafor",
+      "Deadlock over an objection: Bo Lindqvist and Ann Okafor",
+      "Contested objection: #10, Bo Lindqvist",
+      "Objection awaiting a reply: #2, Ann Okafor",
+    ]
   })
 }

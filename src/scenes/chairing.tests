@@ -18,10 +18,10 @@ test "the chair closes a debate, and everyone is left with a record and no butto
       (it.chair.open_tab("/debates/{it.id}"), it.ann.open_tab("/debates/{it.id}?tab=points"))
     expect not ann.is_visible("Close debate") and not ann.is_visible("Seats and date")
     chair.click("Close debate")
-    expect chair.is_visible("2 objections still standing, with 3 disputes on the agenda.")
+    expect chair.is_visible("2 objections still standing, with 4 disputes on the agenda.")
     chair.type("Closing remarks, if any", "Please bring the contract.")
     chair.click("Close it for good")
-    expect chair.is_visible("Agenda: 3 unresolved disputes")
+    expect chair.is_visible("Agenda: 4 unresolved disputes")
       and not chair.is_visible("Close debate")
 
     expect test_tabs.becomes_true(15s, () => ann.is_visible("Please bring the contract."))

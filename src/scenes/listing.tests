@@ -18,7 +18,7 @@ test "the list tells a member what to defend, and the chair what's unresolved" {
     (ann, chair) = (it.ann.open_tab("/"), it.chair.open_tab("/"))
     expect chair.texts(css(".open-debates h2")) == ["Sooner", "Cold store", "Later"]
     expect chair.texts(css(".meets .end")) == ["0 points", "9 points", "0 points"]
-    expect chair.texts(css(".todo")) == ["Defend 1 of your points", "3 disputes on the agenda"]
+    expect chair.texts(css(".todo")) == ["Defend 1 of your points", "4 disputes on the agenda"]
 
     expect ann.texts(css(".state")) == ["2 objections still standing"]
     expect ann.texts(css(".todo")) == ["Defend 2 of your points"]
@@ -36,7 +36,7 @@ test "a debate stays open past its meeting day, and moves to the table once it's
     it.close()
     expect test_tabs.becomes_true(15s, () => tab.count(css(".open-debates")) == 0)
     expect tab.texts(css("tbody th, tbody td"))
-      == ["Cold store", "Harbor Foods", "Mar 10, 2027", "Defeated", "3"]
+      == ["Cold store", "Harbor Foods", "Mar 10, 2027", "Defeated", "4"]
   })
 }
 

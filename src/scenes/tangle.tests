@@ -33,9 +33,11 @@ test "the agenda has every deadlock, and blames only the attackers that stand" {
   play(() => {
     it = tangle()
     tab = it.chair.open_tab("/debates/{it.id}?tab=agenda")
-    expect tab.texts(css(".agenda header b")) == ["Deadlock over an objection", "Side deadlock"]
-    expect tab.texts(css(".agenda h3")) == ["#1 and #2 are deadlocked", "#3 and #4 are deadlocked"]
-    expect tab.texts(css(".settled .downfall")) == ["fell to #6 and #7"]
+    expect tab.texts(css(".agenda header b"))
+      == ["Deadlock over an objection", "Side deadlock", "Objection awaiting a reply"]
+    expect tab.texts(css(".agenda h3"))
+      == ["#1 and #2 are deadlocked", "#3 and #4 are deadlocked", "No"]
+    expect tab.texts(css(".downfall b")) == ["#6", "#7"]
     expect tab.texts(css(".verdict h2")) == ["1 objection undecided"]
   })
 }

@@ -1,14 +1,13 @@
 // The agenda for the meeting, made to be read aloud or printed.
 import icons { Icon }
-import ../../../share/agenda { Agenda, Deadlock }
+import ../../../share/agenda { Deadlock }
 import ../../../share/debate { Debate }
-import ../../../share/point { proposal_number }
+import ../../../share/replies { ReplyState }
 import ../../../share/setbacks
-import ./parts { PointLink, PointLinks, in_words, names_of }
+import ./parts { PointLink, PointLinks, ReplyNote, in_words, names_of }
 
 pub view AgendaSheet(debate: Debate) {
-  live agenda = Agenda(debate.argument)
-  live settled = debate.argument.attackers_that_are(:defeated, proposal_number)
+  live agenda = debate.agenda()
   live silent = debate.seats.filter(seat => setbacks.points_by(debate.argument, seat.id).is_empty())
 
   <div class="stack reading">
@@ -29,15 +28,22 @@ pub view AgendaSheet(debate: Debate) {
       for deadlock in @agenda.deadlocks key deadlock.circle[0] {
         <DeadlockItem debate={debate} deadlock={deadlock}/>
       }
+      for number in @agenda.contested key number {
+        <Unsettled debate={debate} number={number} state={:contested}/>
+      }
+      for number in @agenda.awaiting key number {
+        <Unsettled debate={debate} number={number} state={:awaiting}/>
+      }
     </ol>
-    if not @settled.is_empty() {
+    if not @agenda.settled.is_empty() {
       <section class="settled">
         <h2>"Objections settled in writing"</h2>
         <ul class="links">
-          for number in @settled key number {
+          for number in @agenda.settled key number {
             <li>
               <PointLink debate={debate} number={number}/>
               <Downfall debate={debate} number={number}/>
+              <ReplyNote point={debate.argument.points[number]} state={:settled}/>
             </li>
           }
         </ul>
@@ -75,10 +81,35 @@ view Objection(debate: Debate, number: Int) {
   </li>
 }
 
+// A defeated objection whose author hasn't accepted that.
+view Unsettled(debate: Debate, number: Int, state: ReplyState) {
+  live point = debate.argument.points[number]
+
+  <li class="card point is-defeated">
+    <header>
+      <b>
+        if state is :contested {
+          "Contested objection"
+        } else if debate.closing is none {
+          "Objection awaiting a reply"
+        } else {
+          "Objection with no reply"
+        }
+      </b>
+      <span class="muted">"#{number}, {@point.author.name}"</span>
+    </header>
+    <h3>{@point.wording.headline}</h3>
+    if not @point.wording.detail.is_blank() { <p class="prose">{@point.wording.detail}</p> }
+    <Downfall debate={debate} number={number}/>
+    <ReplyNote point={@point} state={state}/>
+  </li>
+}
+
 view Downfall(debate: Debate, number: Int) {
-  <small class="downfall muted">
-    "fell to {names_of(debate.argument.attackers_that_are(:standing, number))}"
-  </small>
+  <div class="downfall">
+    <small class="muted">"fell to "</small>
+    <PointLinks debate={debate} numbers={replies.rebuttals_of(debate.argument, number)}/>
+  </div>
 }
 
 view DeadlockItem(debate: Debate, deadlock: Deadlock) {

@@ -5,7 +5,6 @@ import editing { Draft }
 import icons { Icon }
 import widgets/dialog
 import widgets/toasts
-import ../../../share/agenda { Agenda }
 import ../../../share/debate { Debate }
 import ../../../share/tally { Tally }
 import ../../../src/chair { Roster }
@@ -121,7 +120,7 @@ view SeatRow(debate: Debate, row: Row) {
 // first press is stopped.
 view CloseDialog(debate: Debate, moves_on_arrival: Int, edit remarks: Text, on.close, on.closed) {
   live decision = calls.deciding_on(debate.progress)
-  live disputes = Agenda(debate.argument).size().with_noun("dispute", "disputes")
+  live disputes = debate.agenda().size().with_noun("dispute", "disputes")
 
   <dialog.AlertDialog class="wide-dialog" aria-label="Close the debate" on.close={on.close()}>
     <form

@@ -5,6 +5,7 @@ import ../../../share/argument { Status }
 import ../../../share/debate { Debate }
 import ../../../share/history { Move }
 import ../../../share/point { Point, name_of, proposal_number }
+import ../../../share/replies { ReplyState }
 
 // Each status has its own shape, so that nothing depends on telling colors apart.
 pub view StatusIcon(status: Status) {
@@ -20,6 +21,20 @@ pub view StatusBadge(status: Status) {
   <span class="badge label is-{status.name}"><StatusIcon status={status}/>{status.title}</span>
 }
 
+// What the author of a defeated objection has said, if anything.
+pub view ReplyNote(point: Point, state: ReplyState) {
+  match point.reply {
+    some(:contested(reason)) => <p class="reply">"{point.author.name} contests this: “{reason}”"</p>
+    some(:accepted(rebuttals)) if state is :settled => <p class="reply">
+      "{point.author.name} accepted {names_of(rebuttals)}."
+    </p>
+    some(:accepted(rebuttals)) => <p class="reply">
+      "{point.author.name}'s acceptance of {names_of(rebuttals)} has lapsed."
+    </p>
+    none => {}
+  }
+}
+
 // A point in one line, which leads to it in the diagram.
 pub view PointLink(debate: Debate, number: Int) {
   live point = debate.argument.points[number]
@@ -29,8 +44,8 @@ pub view PointLink(debate: Debate, number: Int) {
     <span class="mark" role="img" aria-label={@status.title}><StatusIcon status={@status}/></span>
     <span class="words">
       <b>{title_of(number)}</b>
-      " {@point.wording.headline}"
-      if number != proposal_number { <small>" {@point.author.name}"</small> }
+      " {@point.wording.headline} "
+      if number != proposal_number { <small>{@point.author.name}</small> }
     </span>
   </a>
 }

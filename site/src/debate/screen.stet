@@ -36,7 +36,7 @@ view DebateScreen(
 ) at "/debates/{id}" in Shell {
   live debate = await Server.debates.get(id)
   live setback_count = setbacks.count_of(@debate.argument, @debate.reader_id)
-  live dispute_count = Agenda(@debate.argument).size()
+  live agenda = @debate.agenda()
 
   <title>{@debate.proposal.title}</title>
   <main class="flow debate">
@@ -55,7 +55,7 @@ view DebateScreen(
       </div>
     </header>
     <Notice debate={@debate}/>
-    <Verdict debate={@debate}/>
+    <Verdict debate={@debate} agenda={@agenda}/>
     <tabs.Tabs
       id="views"
       aria-label="Views"
@@ -67,8 +67,8 @@ view DebateScreen(
         {item.title}
         if item is :yours and @setback_count > 0 {
           <span class="badge danger">"{@setback_count}"</span>
-        } else if item is :agenda and @dispute_count > 0 {
-          <span class="badge">"{@dispute_count}"</span>
+        } else if item is :agenda and @agenda.size() > 0 {
+          <span class="badge">"{@agenda.size()}"</span>
         }
       }
     </tabs.Tabs>
@@ -112,7 +112,7 @@ view Notice(debate: Debate) {
   }
 }
 
-view Verdict(debate: Debate) {
+view Verdict(debate: Debate, agenda: Agenda) {
   live tally = Tally(debate.argument)
 
   <div class="verdict is-{@tally.proposal.name}">
@@ -120,6 +120,11 @@ view Verdict(debate: Debate) {
     <div role="status">
       <h2>{@tally.headline()}</h2>
       <p>{outlook(@tally.proposal, is_closed: debate.closing is not none)}</p>
+      if debate.has_right_of_reply and @tally.defeated > 0 {
+        <div class="reply-counts">
+          {reply_counts(agenda, is_closed: debate.closing is not none)}
+        </div>
+      }
     </div>
     <dl aria-label="All points">
       for status in [Status.standing, Status.undecided, Status.defeated] key status {
@@ -130,6 +135,12 @@ view Verdict(debate: Debate) {
       }
     </dl>
   </div>
+}
+
+fn reply_counts(agenda: Agenda, is_closed: Bool = false) -> Text {
+  contested = agenda.contested.size.with_noun("objection", "objections")
+  unanswered: Str = if is_closed { "with no reply" } else { "awaiting a reply" }
+  "{contested} contested, and {agenda.awaiting.size} {unanswered}."
 }
 
 table outlook(proposal: Status, is_closed: Bool = false) -> Str {
