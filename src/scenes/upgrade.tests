@@ -1,0 +1,74 @@
+// Starting on what the version before replies saved. That server wrote before_replies.journal, in
+// which "Still open" and "Closed before" are each as in two_objections.tests.
+import test_tabs { css }
+import server/scenarios { TestClient, anonymous, checkpoint, start, write_file }
+import ../account { mailed_code, signed_in }
+import ../committee { accept }
+import ../debates
+import ../main { play }
+import ../reset
+import ./agenda { items, settled }
+
+with scenarios, test_tabs
+
+const journal: [u8] = embed "before_replies.journal"
+
+// No password that was saved outside a scene works in one.
+fn signed_in_anew(name: Str) -> TestClient {
+  since = checkpoint()
+  anonymous().send(Server.reset.send_link("{name}@example.com"))
+  anonymous().send(Server.reset.set_password(mailed_code(name, since), "a-password"))
+  signed_in(name)
+}
+
+// Returns Ann, and the ids of the open debate and the closed one.
+fn upgraded() -> (TestClient, Text, Text) {
+  write_file("earlier/state.1", journal)
+  start(["DATA=earlier"])
+  ann = signed_in_anew("ann")
+  [closed, open] = ann.send(Server.debates.list()) else panic("there should be two")
+  expect (open.title, open.dispute_count, open.setback_count) == ("Still open", 2, 2)
+  expect (closed.title, closed.dispute_count, closed.setback_count) == ("Closed before", 0, 2)
+  (ann, copy open.id, copy closed.id)
+}
+
+test "debates that were saved before have the same labels and the same moves" {
+  play(() => {
+    (ann, open, closed) = upgraded()
+    for id in [open, closed] {
+      debate = ann.send(Server.debates.get(id))
+      expect debate.argument.statuses == [:standing, :defeated, :defeated, :standing]
+      expect debate.moves.map(move => (move.number, copy move.action))
+        == [(1, :posted([0])), (2, :posted([0])), (3, :posted([1, 2]))]
+    }
+  })
+}
+
+test "in one that's still open, the defeated objections await a reply, and can get one" {
+  play(() => {
+    (ann, id, _) = upgraded()
+    tab = ann.open_tab("/debates/{id}?tab=agenda")
+    expect items(tab)
+      == ["Objection awaiting a reply: #1, Ann", "Objection awaiting a reply: #2, Ann"]
+    accept(ann, id, 1, [3])
+    start([])
+    tab.reload()
+    expect items(tab) == ["Objection awaiting a reply: #2, Ann"] and settled(tab) == ["#1"]
+  })
+}
+
+test "one that was closed keeps its agenda, and no tab says a word about replies" {
+  play(() => {
+    (ann, _, id) = upgraded()
+    tab = ann.open_tab("/debates/{id}?tab=agenda")
+    expect tab.is_visible("Agenda: 0 unresolved disputes") and settled(tab) == ["#1", "#2"]
+    for name in ["diagram", "yours", "agenda", "points", "history"] {
+      tab.visit("/debates/{id}?tab={name}&point=1")
+      shown = tab.screen().lower_ascii()
+      expect shown.contains("cash flow is thin")
+      expect not ["reply", "accept", "contest", "await"].any(word => shown.contains(word))
+    }
+
+    expect accept(ann, id, 1, [3]) fails e and e.message.contains("has closed this debate")
+  })
+}
