@@ -6,6 +6,7 @@ import ./history { Move }
 import ./person { Person }
 import ./point { proposal_number }
 import ./proposal { Proposal, Prose }
+import ./replies { ReplyState }
 
 pub data Closing { by: Person, at: Moment, remarks: Prose }
 
@@ -28,6 +29,11 @@ pub data Debate {
 }
 
 pub fn Debate.agenda(self) -> Agenda { Agenda(@argument, @has_right_of_reply) }
+
+// How to show a defeated objection. It's none for any other point.
+pub fn Debate.reply_state(self, number: Int) -> ReplyState? {
+  if @has_right_of_reply { replies.state_of(@argument, number) } else { none }
+}
 
 // The chair who opened a debate is named on its proposal, but that isn't a point of theirs.
 pub fn Debate.is_mine(self, number: Int) -> Bool {

@@ -2,6 +2,7 @@
 import ./argument { Argument }
 import ./history
 import ./point { is_ascending, proposal_number }
+import ./replies
 
 // A point that doesn't stand, and the attackers that have to be rebutted before it does.
 pub data Setback {
@@ -21,6 +22,11 @@ spec fn is_by(argument: Argument, number: Int, author_id: Str) -> Bool {
 spec fn needs_answer(argument: Argument, number: Int, author_id: Str) -> Bool {
   is_by(argument, number, author_id)
     and (argument.has_status(number, :defeated) or argument.has_status(number, :undecided))
+    and not is_replied_for(argument, number)
+}
+
+spec fn is_replied_for(argument: Argument, number: Int) -> Bool {
+  replies.is_settled(argument, number) or replies.is_contested(argument, number)
 }
 
 // Each attacker is under the heading for its status. None that stands or is undecided is left out.
@@ -76,17 +82,18 @@ pub fn points_by(argument: Argument, author_id: Str) -> List<Int> {
     .map(point => point.number)
 }
 
-// How many of their points are defeated or undecided.
+// How many of their points they still need to answer.
 pub fn count_of(argument: Argument, author_id: Str) -> Int {
   claim if argument.is_sound() and setbacks_of(argument, author_id) returns shown {
     result == shown.size
   }
 
   points_by(argument, author_id)
+    .filter(number => not has_reply(argument, number))
     .count(number => argument.statuses[number] is :defeated | :undecided)
 }
 
-// Their defeated points, and then their undecided ones.
+// Their defeated points, other than settled or contested objections, and then their undecided ones.
 pub fn setbacks_of(argument: Argument, author_id: Str) -> List<Setback> {
   // It has each of their points that needs an answer, once, and no other.
   claim if argument.is_sound() {
@@ -105,12 +112,36 @@ pub fn setbacks_of(argument: Argument, author_id: Str) -> List<Setback> {
     }
   }
 
-  own = points_by(argument, author_id)
+  own = points_by(argument, author_id).filter(number => not has_reply(argument, number))
   defeated = own.filter(number => argument.statuses[number] == :defeated)
   undecided = own.filter(number => argument.statuses[number] == :undecided)
   prove if argument.is_sound() { (defeated + undecided).all_distinct(it => it) }
 
   (defeated + undecided).map(number => setback_at(argument, number))
+}
+
+// Their settled and contested objections, which are defeated but need no answer.
+pub fn replied_for(argument: Argument, author_id: Str) -> List<Setback> {
+  claim if argument.is_sound() {
+    result.all_distinct(setback => setback.number)
+      and (every n: Int {
+        result.any(it => it.number == n)
+          == (is_by(argument, n, author_id) and is_replied_for(argument, n))
+      })
+  }
+
+  claim if argument.is_sound() {
+    every setback in result { names_attackers(argument, setback) }
+  }
+
+  points_by(argument, author_id)
+    .filter(number => has_reply(argument, number))
+    .map(number => setback_at(argument, number))
+}
+
+// Whether it has a reply that counts.
+fn has_reply(argument: Argument, number: Int) -> Bool {
+  replies.state_of(argument, number) is some(:settled | :contested)
 }
 
 fn setback_at(argument: Argument, number: Int) -> Setback {

@@ -28,6 +28,20 @@ test "a defeated proposal isn't the chair's to answer, nor a withdrawn point its
   expect setbacks_of(argument, each("chair", "ann")).is_empty()
 }
 
+test "a settled or contested objection is listed apart, and isn't counted" {
+  // #2 defeats Ann's four objections. #7's acceptance is of #4, which doesn't attack it.
+  var points = points_with([[0], [1, 3, 5, 7], [0], [], [0], [], [0]])
+  points[1].reply = :contested("No")
+  points[5].reply = :accepted([2])
+  points[7].reply = :accepted([4])
+  argument = Argument(points)
+  expect setbacks_of(argument, "ann").map(it => it.number) == [3, 7]
+  expect count_of(argument, "ann") == 2
+  expect replied_for(argument, "ann").map(it => (it.number, copy it.fell_to))
+    == [(1, [2]), (5, [2])]
+  expect replied_for(argument, "bo").is_empty()
+}
+
 test "a point stands again once all that its author is shown has been rebutted" (
   choices: List<(List<u8>, u8)>,
 ) {

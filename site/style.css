@@ -22,6 +22,10 @@ textarea { min-height: 6rem }
 .is-undecided { --tone: light-dark(#855800, #ecc063); --wash: light-dark(#fdf4d7, #2d2510) }
 .is-withdrawn { --tone: var(--muted-foreground); --wash: var(--muted) }
 .badge.label { color: var(--tone); background: var(--wash); border-color: transparent }
+.reply-state { color: var(--foreground); background: var(--card); border: 1px solid var(--muted-foreground) }
+.reply-state.is-settled { color: var(--muted-foreground); background: var(--muted); border-color: var(--border) }
+.reply-state.is-contested { color: var(--primary-foreground); background: var(--primary); border-color: var(--primary) }
+.reply-state.is-awaiting { border-style: dashed }
 .mark { display: inline-flex; flex: none; color: var(--tone) }
 
 /* The list of debates */
@@ -67,7 +71,7 @@ main.debate { max-width: 90rem; gap: 1.25rem }
 .point { display: grid; grid-template-columns: minmax(0, 1fr); gap: .5rem; padding: 1rem 1.25rem; border-inline-start: 4px solid var(--tone) }
 .point > * { margin: 0 }
 .point > header { display: flex; flex-wrap: wrap; align-items: center; gap: .25rem .5rem; font-size: .875rem }
-.point > header .badge { margin-inline-start: auto }
+.point > header .badge.label { margin-inline-start: auto }
 .point h3 { font: 600 1.25rem/1.25 var(--font-heading); overflow-wrap: anywhere }
 .point.is-withdrawn h3 { text-decoration: line-through; color: var(--muted-foreground) }
 .point h4, .preview h4 { margin: .25rem 0 0; font: 600 .75rem var(--font-sans); letter-spacing: .04em; text-transform: uppercase; color: var(--muted-foreground) }

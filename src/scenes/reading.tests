@@ -52,7 +52,8 @@ test "each point gives the reason for its label, and the list can be narrowed" {
       "Its author withdrew it, so it no longer counts.",
       "It stands, since nothing attacks it.",
     ]
-    expect tab.texts(css(".point .badge")).map(title => Text(title[..1])).join("") == "DSDUDSSUUWS"
+    expect tab.texts(css(".point .badge.label")).map(title => Text(title[..1])).join("")
+      == "DSDUDSSUUWS"
     expect tab.texts(css("#point-0 .attackers .is-standing b")) == ["#1", "#10"]
     expect tab.texts(css("#point-0 .attackers b")) == ["#1", "#2", "#3", "#10"]
     expect tab.texts(css("#point-7 .targets b")) == ["#3", "#8"]

@@ -21,6 +21,18 @@ pub view StatusBadge(status: Status) {
   <span class="badge label is-{status.name}"><StatusIcon status={status}/>{status.title}</span>
 }
 
+// Nothing is awaited once a debate is closed.
+pub table reply_title(state: ReplyState, is_closed: Bool = false) -> Str {
+  :settled   | _     => "Settled"
+  :contested | _     => "Contested"
+  :awaiting  | false => "Awaiting a reply"
+  :awaiting  | true  => "No reply"
+}
+
+pub view ReplyBadge(state: ReplyState, is_closed: Bool = false) {
+  <span class="badge reply-state is-{state.name}">{reply_title(state, is_closed: is_closed)}</span>
+}
+
 // What the author of a defeated objection has said, if anything.
 pub view ReplyNote(point: Point, state: ReplyState) {
   match point.reply {

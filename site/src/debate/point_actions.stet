@@ -1,4 +1,5 @@
-// What someone with a seat can do about a point: rebut it, or if it's theirs, aim or withdraw it.
+// What someone with a seat can do about a point: rebut it, or if it's theirs, reply for it, aim
+// it or withdraw it.
 import icons { Icon }
 import widgets/combobox
 import widgets/dialog
@@ -8,6 +9,7 @@ import ../../../share/point { name_of, proposal_number }
 import ../../../src/points
 import ./composer
 import ./preview { Preview }
+import ./replying { ReplyButtons }
 
 type Question = which_target | whether_to_withdraw
 
@@ -16,6 +18,7 @@ pub view PointActions(debate: Debate, number: Int) {
 
   if debate.may_change(number) {
     <footer class="row">
+      if debate.reply_state(number) is not none { <ReplyButtons debate={debate} number={number}/> }
       <button
         class="small"
         aria-label="Add an attack by #{number}"

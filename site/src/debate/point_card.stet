@@ -2,13 +2,14 @@
 import widgets/relative_time { RelativeTime }
 import ../../../share/argument { Argument }
 import ../../../share/debate { Debate }
-import ./parts { PointLink, PointLinks, StatusBadge, names_of, title_of }
+import ./parts { PointLink, PointLinks, ReplyBadge, ReplyNote, StatusBadge, names_of, title_of }
 import ./point_actions { DropAttackButton, PointActions }
 
 pub view PointCard(debate: Debate, number: Int) {
   live point = debate.argument.points[number]
   live status = debate.argument.statuses[number]
   live attackers = debate.argument.attackers[number]
+  live reply_state = debate.reply_state(number)
 
   <article class="card point is-{@status.name}" id="point-{number}" aria-label={title_of(number)}>
     <header>
@@ -17,10 +18,14 @@ pub view PointCard(debate: Debate, number: Int) {
         "{@point.author.name}, "<RelativeTime at={@point.posted_at} is_past={true}/>
       </span>
       <StatusBadge status={@status}/>
+      if @reply_state is some(state) {
+        <ReplyBadge state={state} is_closed={debate.closing is not none}/>
+      }
     </header>
     <h3>{@point.wording.headline}</h3>
     if not @point.wording.detail.is_blank() { <p class="prose">{@point.wording.detail}</p> }
     <p class="reason">{reason_for(debate.argument, number)}</p>
+    if @reply_state is some(state) { <ReplyNote point={@point} state={state}/> }
     if not @point.targets.is_empty() {
       <h4>
         if @point.is_withdrawn { "Used to attack" } else { "Attacks" }

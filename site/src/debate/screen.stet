@@ -18,6 +18,7 @@ import ./parts { StatusIcon }
 import ./point_card { PointCard }
 import ./point_list { PointList }
 import ./replay { Replay }
+import ./replying { ContestDialog }
 import ./your_points { YourPoints }
 
 table Tab | title: Str {
@@ -82,6 +83,7 @@ view DebateScreen(
       }
     </tabs.Panel>
     <composer.Composer debate={@debate}/>
+    <ContestDialog debate={@debate}/>
   </main>
 }
 

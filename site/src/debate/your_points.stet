@@ -1,26 +1,35 @@
 // Which of the reader's points have fallen and to what, with a way to answer each attacker.
 import ../../../share/debate { Debate }
 import ../../../share/setbacks { Setback }
-import ./parts { PointLink, PointLinks, StatusBadge }
+import ./parts { PointLink, PointLinks, ReplyBadge, ReplyNote, StatusBadge }
 import ./point_actions { PointActions, RebutButton }
 
 pub view YourPoints(debate: Debate) {
   live own = setbacks.points_by(debate.argument, debate.reader_id)
   live troubled = setbacks.setbacks_of(debate.argument, debate.reader_id)
+  live replied_for = setbacks.replied_for(debate.argument, debate.reader_id)
   live standing = @own.filter(number => debate.argument.statuses[number] == :standing)
   live withdrawn = @own.filter(number => debate.argument.statuses[number] == :withdrawn)
 
   <div class="stack reading">
     if @own.is_empty() {
       <p class="empty">"You haven't posted a point in this debate."</p>
-    } else if @troubled.is_empty() {
+    } else if @troubled.is_empty() and @replied_for.is_empty() {
       <p class="alert success">"None of your points is defeated or undecided."</p>
+    } else if @troubled.is_empty() {
+      <p class="alert success">"You have nothing left to answer."</p>
     } else {
       <section aria-label="Setbacks">
         <h2>
           if debate.may_post { "What you still need to answer" } else { "Left unanswered" }
         </h2>
         for setback in @troubled { <SetbackCard debate={debate} setback={setback}/> }
+      </section>
+    }
+    if not @replied_for.is_empty() {
+      <section class="yours-replied">
+        <h2>"Settled or contested"</h2>
+        for setback in @replied_for { <SetbackCard debate={debate} setback={setback}/> }
       </section>
     }
     if not @standing.is_empty() {
@@ -41,13 +50,23 @@ pub view YourPoints(debate: Debate) {
 view SetbackCard(debate: Debate, setback: Setback) {
   live number = setback.number
   live status = debate.argument.statuses[@number]
+  live reply_state = debate.reply_state(@number)
 
   <article class="card point is-{@status.name}" id="setback-{@number}">
-    <header><b>"Your #{@number}"</b><StatusBadge status={@status}/></header>
+    <header>
+      <b>"Your #{@number}"</b>
+      <StatusBadge status={@status}/>
+      if @reply_state is some(state) {
+        <ReplyBadge state={state} is_closed={debate.closing is not none}/>
+      }
+    </header>
     <h3>{debate.argument.points[@number].wording.headline}</h3>
     <Blockers debate={debate} title="Fell to" numbers={setback.fell_to}/>
     <Blockers debate={debate} title="Hangs on" numbers={setback.hangs_on}/>
     <Blockers debate={debate} title="Rebutting that would revive" numbers={setback.would_return}/>
+    if @reply_state is some(state) {
+      <ReplyNote point={debate.argument.points[@number]} state={state}/>
+    }
     <PointActions debate={debate} number={@number}/>
   </article>
 }
