@@ -114,6 +114,8 @@ main.debate { max-width: 90rem; gap: 1.25rem }
 .node .byline b { color: var(--tone) }
 .node .byline > :last-child { overflow: hidden; text-overflow: ellipsis }
 .node .headline { display: -webkit-box; overflow: hidden; -webkit-box-orient: vertical; -webkit-line-clamp: 3; font-size: 14.5px; font-weight: 500; line-height: 18px; overflow-wrap: anywhere }
+.node:has(.reply-state) .headline { -webkit-line-clamp: 2 }
+.node .reply-state { flex: none; align-self: start; height: 17px; min-height: 0; margin-top: auto; padding: 0 6px; font-size: 11.5px; line-height: 15px }
 
 .arrow .line { fill: none; stroke: var(--tone); stroke-width: 1.5 }
 .arrow .head { fill: var(--tone) }

@@ -5,6 +5,7 @@ import ../committee { Committee, post }
 import ../main { play }
 import ../points
 import ./cold_store { cold_store }
+import ./two_objections { accept_one_and_contest_two, two_objections }
 
 with scenarios, test_tabs
 
@@ -53,5 +54,41 @@ test "a dropped attack stays in the history" {
     tab = it.bo.open_tab("/debates/{it.id}?tab=history")
     expect tab.texts(css(".outcome h3")) == ["ann stopped #1 attacking the proposal"]
     expect tab.texts(css(".outcome li")) == ["The proposal is now standing"]
+  })
+}
+
+test "each reply is a move, and the replay shows how each objection was left after every move" {
+  play(() => {
+    (it, cy) = two_objections()
+    accept_one_and_contest_two(it)
+    _ = post(cy, it.id, "The parent will lend", [1, 2])
+    it.bo.send(Server.points.withdraw(it.id, 3))
+    it.close()
+    tab = cy.open_tab("/debates/{it.id}")
+    expect tab.texts(css(".node .reply-state")) == ["No reply", "Contested"]
+
+    tab.click("History")
+    expect tab.texts(css(".moves button > span"))[2..4] == [
+      "Ann contested the rebuttals of #2 (“The contract isn't signed”)",
+      "Ann accepted #3 against #1",
+    ]
+
+    steps: List<(Int, List<Text>, List<Text>)> = [
+      (2, [], []),
+      (
+        3,
+        ["Awaiting a reply", "Awaiting a reply"],
+        ["#1 is now awaiting a reply", "#2 is now awaiting a reply"],
+      ),
+      (4, ["Settled", "Awaiting a reply"], ["#1 is now settled"]),
+      (5, ["Settled", "Contested"], ["#2 is now contested"]),
+      (6, ["Settled", "Contested"], []),
+      (7, ["Awaiting a reply", "Contested"], ["#1 is now awaiting a reply"]),
+    ]
+    for (count, states, changes) in steps {
+      tab.type("Move", "{count}")
+      expect tab.texts(css(".node .reply-state")) == states
+      expect tab.texts(css(".outcome li:not([class])")) == changes
+    }
   })
 }

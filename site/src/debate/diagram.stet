@@ -2,13 +2,20 @@
 import extra/zoomable { Zoomable }
 import ../../../share/argument { Argument, Status }
 import ../../../share/point { name_of, proposal_number }
+import ../../../share/replies
 import ./drawing { Arrow, Spot, card_height, card_width }
-import ./parts { StatusIcon, title_of }
+import ./parts { ReplyBadge, StatusIcon, reply_title, title_of }
 
 // The picture is scaled to its frame, so a small argument is padded to keep its cards their size.
 const least_width = 780
 
-pub view Diagram(argument: Argument, selected: Int, on.select: Int) {
+pub view Diagram(
+  argument: Argument,
+  has_right_of_reply: Bool,
+  selected: Int,
+  on.select: Int,
+  is_closed: Bool = false,
+) {
   live picture = drawing.draw(argument.points)
   live width = max(@picture.width, least_width)
 
@@ -26,6 +33,8 @@ pub view Diagram(argument: Argument, selected: Int, on.select: Int) {
             argument={argument}
             number={number}
             corner={corner}
+            reply_state={if has_right_of_reply { replies.state_of(argument, number) } else { none }}
+            is_closed={is_closed}
             is_selected={number == selected}
             on.select={on.select(number)}
           />
@@ -57,14 +66,23 @@ view AttackArrow(argument: Argument, arrow: Arrow, selected: Int) {
   </g>
 }
 
-view Card(argument: Argument, number: Int, corner: Spot, is_selected: Bool, on.select) {
+view Card(
+  argument: Argument,
+  number: Int,
+  corner: Spot,
+  reply_state: replies.ReplyState?,
+  is_closed: Bool,
+  is_selected: Bool,
+  on.select,
+) {
   live point = argument.points[number]
   live status = argument.statuses[number]
+  live state_in_words = reply_state.map(it => ", {reply_title(it, is_closed: is_closed)}") else ""
 
   <foreignObject x={corner.x} y={corner.y} width={card_width} height={card_height}>
     <button
       class="plain node is-{@status.name}"
-      aria-label="{title_of(number)}, {@status.name}: {@point.wording.headline}"
+      aria-label="{title_of(number)}, {@status.name}{@state_in_words}: {@point.wording.headline}"
       aria-pressed={is_selected}
       data-tip={@point.wording.headline}
       on.click={on.select()}
@@ -75,6 +93,7 @@ view Card(argument: Argument, number: Int, corner: Spot, is_selected: Bool, on.s
         if number != proposal_number { <span>{@point.author.name}</span> }
       </span>
       <span class="headline">{@point.wording.headline}</span>
+      if reply_state is some(state) { <ReplyBadge state={state} is_closed={is_closed}/> }
     </button>
   </foreignObject>
 }

@@ -4,8 +4,9 @@ import locale
 import ../../../share/debate { Debate }
 import ../../../share/history
 import ../../../share/point { proposal_number }
+import ../../../share/replies
 import ./diagram { Diagram }
-import ./parts { StatusIcon, describe, title_of }
+import ./parts { StatusIcon, describe, reply_title, title_of }
 
 pub view Replay(debate: Debate) {
   // This is none while the reader is following the latest move.
@@ -57,6 +58,7 @@ pub view Replay(debate: Debate) {
       <div class="explorer">
         <Diagram
           argument={@argument}
+          has_right_of_reply={debate.has_right_of_reply}
           selected={if @played == 0 { proposal_number } else { debate.moves[@played - 1].number }}
           on.select={go_to_posting_of(value)}
         />
@@ -87,13 +89,11 @@ view Moves(debate: Debate, played: Int, on.pick: Int) {
   </ol>
 }
 
-// What the last of the first `count` moves did to the labels.
+// What the last of the first `count` moves did to the labels, and to the defeated objections.
 view Outcome(debate: Debate, count: Int) {
-  live points = debate.argument.points
-  live effects = history.effects(
-    history.replay(@points, debate.moves[..count - 1]),
-    history.replay(@points, debate.moves[..count]),
-  )
+  live before = history.replay(debate.argument.points, debate.moves[..count - 1])
+  live after = history.replay(debate.argument.points, debate.moves[..count])
+  live effects = history.effects(@before, @after)
 
   <div class="outcome" role="status">
     <h3>{describe(debate, debate.moves[count - 1])}</h3>
@@ -103,6 +103,12 @@ view Outcome(debate: Debate, count: Int) {
           <span class="mark"><StatusIcon status={effect.status}/></span>
           "{title_of(effect.number)} is now {effect.status.name}"
         </li>
+      }
+      for number in 1..@before.points.size if debate.has_right_of_reply {
+        if replies.state_of(@after, number) is some(state)
+            and replies.state_of(@before, number) != state {
+          <li>"#{number} is now {reply_title(state).lower_ascii()}"</li>
+        }
       }
       if @effects.is_empty() { <li class="muted">"No other label changed"</li> }
     </ul>

@@ -92,7 +92,13 @@ view Explorer(debate: Debate, selected: Int, on.select: Int) {
   live number = if 0 <= selected < debate.argument.points.size { selected } else { proposal_number }
 
   <div class="explorer">
-    <Diagram argument={debate.argument} selected={@number} on.select={on.select(value)}/>
+    <Diagram
+      argument={debate.argument}
+      has_right_of_reply={debate.has_right_of_reply}
+      is_closed={debate.closing is not none}
+      selected={@number}
+      on.select={on.select(value)}
+    />
     <PointCard key={@number} debate={debate} number={@number}/>
   </div>
 }
