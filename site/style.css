@@ -167,7 +167,9 @@ footer > small { flex: 1 1 12rem; align-self: center }
 .quote p { margin: .25rem 0 0 }
 .field { display: grid; gap: .375rem }
 .preview { display: grid; gap: .375rem; padding: .5rem .875rem .75rem; border-radius: var(--radius); background: var(--muted) }
-.new-moves { max-height: 11rem; overflow-y: auto }
+.all-moves { display: block; max-height: 11rem; overflow-y: auto }
+.all-moves ul { margin: .375rem 0 0; padding: 0; list-style: none }
+.all-moves li { margin: 0; padding-block: .125rem }
 .preview p { margin: 0 }
 .preview li > span { flex: none; font-weight: 500 }
 .preview small { overflow: hidden; white-space: nowrap; text-overflow: ellipsis; color: var(--muted-foreground) }

@@ -1,11 +1,13 @@
 // Running and closing a debate, through the page.
 import test_tabs { css }
 import server/scenarios { wait }
-import ../committee { Committee, march, post }
+import ../../share/proposal { Line }
+import ../committee { Committee, accept, contest, march, post }
 import ../main { play }
 import ../people { id_of, invited }
 import ../points
 import ./cold_store { cold_store }
+import ./two_objections { two_objections }
 
 with scenarios, test_tabs
 
@@ -104,14 +106,63 @@ test "no kind of move is closed over unseen, whichever tab is showing and whenev
 
     // The dialog covers the rest of the screen, so it has to say this itself.
     expect tab.texts(css("dialog li")) == [
-      "ann withdrew #2: So are margins",
-      "ann stopped #2 attacking #1: So are margins",
-      "ann turned #1 on #3: Cash flow is thin",
-      "bo posted #3: The founder is ill",
+      "New ann withdrew #2: So are margins",
+      "New ann stopped #2 attacking #1: So are margins",
+      "New ann turned #1 on #3: Cash flow is thin",
+      "New bo posted #3: The founder is ill",
+      "ann posted #2 against #1: So are margins",
+      "ann posted #1: Cash flow is thin",
     ]
     expect it.debate().closing is none
     tab.click("Close it for good")
     expect it.debate().closing is not none
+  })
+}
+
+test "a reply stops the closing like any move, and a reload leaves every move in the dialog" {
+  play(() => {
+    (it, _) = two_objections()
+    tab = it.chair.open_tab("/debates/{it.id}")
+    tab.click("Close debate")
+    contest(it.ann, it.id, 2, "The contract isn't signed")
+    wait(each(0s, 15s))
+    tab.click("Close it for good")
+    expect it.debate().closing is none
+
+    reply: Str = "Ann contested the rebuttals of #2 (“The contract isn't signed”): One customer is 60% of sales"
+    posts: List<Text> = [
+      "Bo posted #3 against #1 and #2: A new contract covers both",
+      "Ann posted #2 against the proposal: One customer is 60% of sales",
+      "Ann posted #1 against the proposal: Cash flow is thin",
+    ]
+    expect tab.texts(css("dialog li")) == ["New {reply}"] + posts
+
+    tab.reload()
+    tab.click("Close debate")
+    expect tab.texts(css("dialog li")) == [Text(reply)] + posts
+    tab.click("Close it for good")
+    expect tab.is_visible("Agenda: 2 unresolved disputes") and it.debate().closing is not none
+  })
+}
+
+test "the closing dialog names each author whose reply is awaited, once, and no other" {
+  play(() => {
+    (it, cy) = two_objections()
+    tab = it.chair.open_tab("/debates/{it.id}")
+    tab.click("Close debate")
+    expect tab.is_visible("Every objection is defeated, with 2 disputes on the agenda.")
+    expect tab.has_text(css(".awaited"), "Still awaiting a reply from Ann.")
+
+    _ = post(it.bo, it.id, "It was revalued", [post(cy, it.id, "The valuation is old", [0])])
+    wait(15s)
+    expect tab.has_text(css(".awaited"), "from Ann and Cy.")
+    accept(it.ann, it.id, 1, [3])
+    contest(it.ann, it.id, 2, "The contract isn't signed")
+    wait(15s)
+    expect tab.has_text(css(".awaited"), "from Cy.")
+    accept(cy, it.id, 4, [5])
+    wait(15s)
+    expect tab.count(css(".awaited")) == 0
   })
 }
 
@@ -186,5 +237,22 @@ test "someone who's disabled is marked as such while they have a seat" {
     tab.click("Seats and date")
     tab.click("Unseat bo, can't sign in")
     expect it.debate().seats.size == 2 and tab.count(css(".seats li")) == 2
+  })
+}
+
+test "in a real browser, a long history can be scrolled through to its first move before closing" {
+  test_tabs.browser_only()
+  set_time_limit(5m)
+  play(() => {
+    (it, _) = two_objections()
+    for count in 1..=1_000 {
+      contest(it.ann, it.id, 1, Line.of("No, for time {count}") else panic("that's a line"))
+    }
+
+    tab = it.chair.open_tab("/debates/{it.id}")
+    tab.click("Close debate")
+    expect tab.texts(css("dialog li"))[0].contains("No, for time 1000")
+    tab.press_in(css(".all-moves"), "end")
+    expect test_tabs.becomes_true(15s, () => tab.screen().contains("Ann posted #1"))
   })
 }

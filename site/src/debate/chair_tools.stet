@@ -9,7 +9,7 @@ import ../../../share/debate { Debate }
 import ../../../share/tally { Tally }
 import ../../../src/chair { Roster }
 import ../layout { Field }
-import ./parts { describe }
+import ./parts { describe, in_words }
 
 type Tool = arrangements | closing
 
@@ -120,7 +120,9 @@ view SeatRow(debate: Debate, row: Row) {
 // first press is stopped.
 view CloseDialog(debate: Debate, moves_on_arrival: Int, edit remarks: Text, on.close, on.closed) {
   live decision = calls.deciding_on(debate.progress)
-  live disputes = debate.agenda().size().with_noun("dispute", "disputes")
+  live agenda = debate.agenda()
+  live disputes = @agenda.size().with_noun("dispute", "disputes")
+  live awaited = Set.of(@agenda.awaiting.map(number => copy debate.argument.points[number].author))
 
   <dialog.AlertDialog class="wide-dialog" aria-label="Close the debate" on.close={on.close()}>
     <form
@@ -132,10 +134,15 @@ view CloseDialog(debate: Debate, moves_on_arrival: Int, edit remarks: Text, on.c
     >
       <hgroup>
         <h2>"Close this debate?"</h2>
-        <p>"Nobody will be able to post, attack or withdraw, and it can't be reopened."</p>
+        <p>"Nobody will be able to post, attack, reply or withdraw, and it can't be reopened."</p>
       </hgroup>
       <p class="alert">"{Tally(debate.argument).headline()}, with {@disputes} on the agenda."</p>
-      <NewMoves debate={debate} first={moves_on_arrival}/>
+      if not @agenda.awaiting.is_empty() {
+        <p class="alert warning awaited">
+          "Still awaiting a reply from {in_words(@awaited.map(author => copy author.name))}. You can close anyway, and those objections stay on the agenda."
+        </p>
+      }
+      <AllMoves debate={debate} first_new={moves_on_arrival}/>
       <div>
         <label>
           "Closing remarks, if any"
@@ -150,19 +157,35 @@ view CloseDialog(debate: Debate, moves_on_arrival: Int, edit remarks: Text, on.c
   </dialog.AlertDialog>
 }
 
-// Some tabs don't show every move, and the dialog covers them anyway.
-view NewMoves(debate: Debate, first: Int) {
-  if debate.moves.size > first {
-    <div class="preview new-moves" role="group" tabindex="0" aria-label="New moves">
-      <h4>"Since you opened this page, newest first"</h4>
-      <ul class="links">
-        for position in reverse first..debate.moves.size key position {
-          move = debate.moves[position]
-          <li>
-            "{describe(debate, move)}: {debate.argument.points[move.number].wording.headline}"
-          </li>
+// Some tabs don't show every move, and the dialog covers them anyway. A page that has just been
+// loaded can't know which the chair has read, so they're all here.
+view AllMoves(debate: Debate, first_new: Int) {
+  if not debate.moves.is_empty() {
+    <div class="preview all-moves" role="group" tabindex="0" aria-label="Moves">
+      <h4>"Every move, newest first"</h4>
+      <ul>
+        if debate.moves.size <= most_drawn_at_once {
+          for position in reverse 0..debate.moves.size key position {
+            <MoveRow debate={debate} position={position} is_new={position >= first_new}/>
+          }
+        } else {
+          for position in reverse 0..debate.moves.size key position row_height 28 {
+            <MoveRow debate={debate} position={position} is_new={position >= first_new}/>
+          }
         }
       </ul>
     </div>
   }
+}
+
+// There's no limit on moves, so a longer list is drawn as it's scrolled to.
+const most_drawn_at_once = 1_000
+
+view MoveRow(debate: Debate, position: Int, is_new: Bool) {
+  live move = debate.moves[position]
+
+  <li>
+    if is_new { <span class="badge primary">"New"</span>" " }
+    "{describe(debate, @move)}: {debate.argument.points[@move.number].wording.headline}"
+  </li>
 }
