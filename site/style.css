@@ -97,6 +97,8 @@ main.debate { max-width: 90rem; gap: 1.25rem }
 }
 .explorer .point > header .muted { order: 1; flex-basis: 100% }
 .diagram { margin: 0; overflow: hidden; border: 1px solid var(--border); border-radius: var(--radius); background: var(--card) }
+.narrowing { --gap: .25rem; min-height: 2.75rem; padding: .25rem .5rem .25rem 1rem; border-bottom: 1px solid var(--border); font-size: .8125rem }
+.narrowing > span { margin-inline-end: auto }
 .diagram .picture { display: block; width: 100%; height: auto }
 .diagram foreignObject { overflow: visible }
 .diagram figcaption { display: flex; flex-wrap: wrap; gap: .25rem 1rem; margin: 0; padding: .5rem 1rem; border-top: 1px solid var(--border); font-size: .8125rem; color: var(--muted-foreground) }

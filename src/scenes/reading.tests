@@ -5,6 +5,7 @@ import ../committee { Committee, post }
 import ../main { play }
 import ../points
 import ./cold_store { cold_store }
+import ./two_objections { accept_one_and_contest_two, two_objections }
 
 with scenarios, test_tabs
 
@@ -120,6 +121,29 @@ test "a card or a link selects its point, and a number that isn't there selects 
     expect tab.is_visible("That lifts cover to 1.4x.") and tab.address().ends_with("?point=4")
     tab.click(css(".attackers a"))
     expect tab.texts(css(".node[aria-pressed=true] b")) == ["#6"]
+  })
+}
+
+test "the diagram is narrowed to one point and whatever attacks that, and widened again" {
+  play(() => {
+    (it, cy) = two_objections()
+    accept_one_and_contest_two(it)
+    _ = post(cy, it.id, "That contract was canceled", [3])
+    tab = it.ann.open_tab("/debates/{it.id}?point=1")
+    tab.click("Narrow to #1")
+    _ = post(it.bo, it.id, "It was renewed", [4])
+    expect test_tabs.becomes_true(15s, () => tab.texts(css(".node b")) == ["#1", "#3", "#4", "#5"])
+    expect tab.texts(css(".node.is-defeated b")) == ["#1", "#4"]
+    expect tab.texts(css(".node.is-standing b")) == ["#3", "#5"]
+    expect tab.count(css(".arrow")) == 3 and tab.count(css("[aria-label='#5 attacks #4']")) == 1
+
+    // Reading another card leaves it as it is.
+    tab.click("#4, defeated: That contract was canceled")
+    expect tab.texts(css(".point > header b")) == ["#4"] and tab.count(css(".node")) == 4
+    tab.click("Narrow to #4")
+    expect tab.texts(css(".node b")) == ["#4", "#5"]
+    tab.click("Show all points")
+    expect tab.count(css(".node")) == 6 and tab.count(css(".arrow")) == 6
   })
 }
 

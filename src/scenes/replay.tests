@@ -92,3 +92,16 @@ test "each reply is a move, and the replay shows how each objection was left aft
     }
   })
 }
+
+test "a narrowed replay stays narrowed, except at the moves before its point was posted" {
+  play(() => {
+    (it, _) = two_objections()
+    tab = it.ann.open_tab("/debates/{it.id}?tab=history")
+    tab.type("Move", "2")
+    tab.click("Narrow to #2")
+    tab.type("Move", "1")
+    expect tab.texts(css(".node b")) == ["The proposal", "#1"]
+    tab.type("Move", "3")
+    expect tab.texts(css(".node b")) == ["#2", "#3"]
+  })
+}

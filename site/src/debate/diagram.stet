@@ -1,4 +1,5 @@
 // The argument as a picture. drawing.stet decides where everything goes.
+import icons { Icon }
 import extra/zoomable { Zoomable }
 import ../../../share/argument { Argument, Status }
 import ../../../share/point { name_of, proposal_number }
@@ -16,23 +17,52 @@ pub view Diagram(
   on.select: Int,
   is_closed: Bool = false,
 ) {
-  live picture = drawing.draw(argument.points)
+  var narrowed_to: Int? = none
+
+  // A replay may have gone back to before that point was posted.
+  live focus = if @narrowed_to is some(it) and it < argument.points.size { some(it) } else { none }
+  live shown = if @focus is some(number) {
+    drawing.with_attackers(argument, number)
+  } else {
+    argument.points.map(point => point.number)
+  }
+
+  live picture = drawing.draw_only(argument.points, @shown)
   live width = max(@picture.width, least_width)
 
   // A long, flat argument still needs a frame that's tall enough to zoom in on it.
   live height = max(@picture.height, @width * 2 / 5)
 
   <figure class="diagram">
-    <Zoomable label="Diagram of the argument" most={F64(@width) / 240.0}>
+    <div class="row narrowing">
+      <span class="muted" role="status">
+        if @focus is some(number) {
+          "Showing {name_of(number)} and whatever attacks it"
+        } else {
+          "Showing all points"
+        }
+      </span>
+      if @focus != selected {
+        <button class="ghost small" on.click={@narrowed_to = selected}>
+          <Icon name={icons.focus}/>"Narrow to {name_of(selected)}"
+        </button>
+      }
+      if @focus is not none {
+        <button class="ghost small" on.click={@narrowed_to = none}>
+          <Icon name={icons.expand}/>"Show all points"
+        </button>
+      }
+    </div>
+    <Zoomable key={@focus else -1} label="Diagram of the argument" most={F64(@width) / 240.0}>
       <svg class="picture" viewBox="0 0 {@width} {@height}">
         for arrow in @picture.arrows key (arrow.attacker, arrow.target) {
           <AttackArrow argument={argument} arrow={arrow} selected={selected}/>
         }
-        for number, corner in @picture.cards key number {
+        for place, number in @shown key number {
           <Card
             argument={argument}
             number={number}
-            corner={corner}
+            corner={@picture.cards[place]}
             reply_state={if has_right_of_reply { replies.state_of(argument, number) } else { none }}
             is_closed={is_closed}
             is_selected={number == selected}

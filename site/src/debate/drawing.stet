@@ -3,6 +3,7 @@
 // The proposal is at the top left, and each point is one column to the right of the first earlier
 // point that it attacks. Cards sit on a grid, and arrows keep to the gaps in it, so none ever
 // passes behind a card.
+import ../../../share/argument { Argument }
 import ../../../share/point { Point, proposal_number }
 
 pub const card_width = 180
@@ -18,7 +19,7 @@ pub data Spot { x: Int, y: Int }
 // `route` runs from the attacker's card to the base of the head, whose `tip` touches the target's.
 pub data Arrow { attacker: Int, target: Int, route: List<Spot>, tip: Spot }
 
-// `cards` has each card's top left corner, under its point's number.
+// `cards` has each card's top left corner, in the order of the points that were drawn.
 pub data Drawing { width: Int, height: Int, cards: List<Spot>, arrows: List<Arrow> }
 
 data Cell { column: Int, row: Int }
@@ -44,6 +45,40 @@ pub fn draw(points: [Point]) -> Drawing {
     cards,
     arrows,
   }
+}
+
+// ## Narrowing it
+
+// Point `number` and whatever attacks it, directly or through others. Each of the rest comes after
+// a point that it attacks.
+pub fn with_attackers(argument: Argument, number: Int) -> List<Int> {
+  var found: List<Int> = [number], seen = Set.of([number]), done = 0
+  while done < found.size {
+    for attacker in argument.attackers[found[done]] {
+      if not seen.has(attacker) {
+        seen.add(attacker)
+        found.push(attacker)
+      }
+    }
+
+    done += 1
+  }
+
+  found
+}
+
+// Draws just these points, and the attacks among them. The first goes where the proposal would.
+pub fn draw_only(points: [Point], numbers: [Int]) -> Drawing {
+  var drawing = draw(List.filled_by(numbers.size, place => {
+    point = points[numbers[place]]
+    Point { ..point, number: place, targets: point.targets.filter_map(it => numbers.find(it)) }
+  }))
+
+  for edit arrow in drawing.arrows {
+    (arrow.attacker, arrow.target) = (numbers[arrow.attacker], numbers[arrow.target])
+  }
+
+  drawing
 }
 
 // ## Cards

@@ -16,13 +16,42 @@ test "no two cards overlap, and each arrow joins the right two without passing b
   choices: List<(List<u8>, u8)>,
 ) {
   points = generated_points(choices, 14)
-  drawing = draw(points)
-  expect Set.of(drawing.cards).size == points.size
-  expect drawing.arrows.size == points.sum(point => point.targets.size)
+  numbers = points.map(point => point.number)
+  expect draw_only(points, numbers) == draw(points)
+  expect_tidy(draw(points), points, numbers)
+}
+
+test "a narrowed drawing is as tidy, and has just the points whose attacks lead to the chosen one" (
+  choices: List<(List<u8>, u8)>,
+) {
+  points = generated_points(choices, 14)
+  for chosen in 0..points.size {
+    var leads_there = points.map(point => point.number == chosen)
+    for _ in points {
+      for point in points {
+        if not point.is_withdrawn and point.targets.any(target => leads_there[target]) {
+          leads_there[point.number] = true
+        }
+      }
+    }
+
+    numbers = with_attackers(Argument(points), chosen)
+    expect numbers[0] == chosen
+    expect numbers.sorted() == points.map(point => point.number).filter(n => leads_there[n])
+    expect_tidy(draw_only(points, numbers), points, numbers)
+  }
+}
+
+fn expect_tidy(drawing: Drawing, points: [Point], numbers: [Int]) {
+  expect Set.of(drawing.cards).size == numbers.size
+  expect drawing.arrows.size == numbers.sum(n => points[n].targets.count(it => numbers.has(it)))
   for arrow in drawing.arrows {
     expect points[arrow.attacker].targets.has(arrow.target)
-    expect touches(arrow.route[0], drawing.cards[arrow.attacker])
-    expect touches(arrow.tip, drawing.cards[arrow.target])
+    expect touches(
+      arrow.route[0],
+      drawing.cards[numbers.find(arrow.attacker) else panic("no card")],
+    )
+    expect touches(arrow.tip, drawing.cards[numbers.find(arrow.target) else panic("no card")])
     for spot in spots_along(arrow) {
       expect 0 < spot.x < drawing.width and 0 < spot.y < drawing.height
       expect not drawing.cards.any(card => is_inside(spot, card))
