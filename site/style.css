@@ -62,7 +62,9 @@ main.debate { max-width: 90rem; gap: 1.25rem }
 .verdict p { margin: 0 }
 .reply-counts { font-weight: 500 }
 .verdict h2 { margin: 0; font: 600 1.375rem/1.3 var(--font-heading); color: var(--tone) }
-.verdict dl { display: flex; gap: 1.75rem; margin: 0 }
+.verdict figure { margin: 0 }
+.verdict figcaption { margin: 0 0 .125rem; font-size: .8125rem; text-align: center; color: var(--muted-foreground) }
+.verdict dl { display: flex; justify-content: space-around; gap: 1.75rem; margin: 0 }
 .verdict dl > div { display: flex; flex-direction: column-reverse; text-align: center }
 .verdict dt { font-size: .8125rem; color: var(--muted-foreground) }
 .verdict dd { margin: 0; font-size: 1.375rem; font-weight: 600; line-height: 1.2; color: var(--tone) }
@@ -181,7 +183,7 @@ footer > small { flex: 1 1 12rem; align-self: center }
   .debate [role=tablist] { justify-content: space-between; gap: .5rem }
   .debate [role=tab] { gap: .25rem; font-size: .8125rem }
   .debate > header > .row, .debate > header > .row > button { flex-grow: 1 }
-  .verdict dl { flex: 1; justify-content: space-around }
+  .verdict figure { flex: 1 }
   .point > header .muted { order: 1; flex-basis: 100% }
 }
 

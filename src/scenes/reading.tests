@@ -15,6 +15,7 @@ test "the verdict counts objections, and the figures count every point" {
     tab = it.ann.open_tab("/debates/{it.id}")
     expect tab.is_visible("2 objections still standing")
     expect tab.is_visible("As things are, the proposal is defeated.")
+    expect tab.texts(css(".verdict figcaption")) == ["All points, not just objections"]
     expect tab.texts(css(".verdict dt")) == ["Standing", "Undecided", "Defeated"]
     expect tab.texts(css(".verdict dd")) == ["4", "3", "2"]
   })

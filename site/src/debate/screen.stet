@@ -134,14 +134,17 @@ view Verdict(debate: Debate, agenda: Agenda) {
         </div>
       }
     </div>
-    <dl aria-label="All points">
-      for status in [Status.standing, Status.undecided, Status.defeated] key status {
-        <div class="is-{status.name}">
-          <dt>{status.title}</dt>
-          <dd>"{debate.argument.all_that_are(status).size}"</dd>
-        </div>
-      }
-    </dl>
+    <figure>
+      <figcaption>"All points, not just objections"</figcaption>
+      <dl>
+        for status in [Status.standing, Status.undecided, Status.defeated] key status {
+          <div class="is-{status.name}">
+            <dt>{status.title}</dt>
+            <dd>"{debate.argument.all_that_are(status).size}"</dd>
+          </div>
+        }
+      </dl>
+    </figure>
   </div>
 }
 
