@@ -143,7 +143,8 @@ main.debate { max-width: 90rem; gap: 1.25rem }
 .agenda:empty { display: none }
 .agenda > li { position: relative; margin: 0; padding-inline-start: 3.25rem; counter-increment: item; break-inside: avoid }
 .agenda > li::before { content: counter(item); position: absolute; inset-inline-start: 0; top: .875rem; width: 3.25rem; text-align: center; font: 600 1.5rem/1 var(--font-heading); color: var(--tone) }
-.downfall { display: grid; grid-template-columns: auto minmax(0, 1fr); gap: .5rem; align-items: baseline }
+.downfall { display: grid; grid-template-columns: auto minmax(0, 1fr); gap: .5rem }
+.downfall > small { padding-top: .1em }
 .links > li:has(> .downfall) { flex-wrap: wrap; gap: .25rem }
 .links > li > :is(.downfall, .reply) { flex-basis: 100%; margin: 0; padding-inline-start: 1.5rem }
 .settled > .links { gap: .75rem }
@@ -171,6 +172,7 @@ footer > small { flex: 1 1 12rem; align-self: center }
 .quote p { margin: .25rem 0 0 }
 .field { display: grid; gap: .375rem }
 .preview { display: grid; gap: .375rem; padding: .5rem .875rem .75rem; border-radius: var(--radius); background: var(--muted) }
+.wide-dialog .alert { margin-block: 0 }
 .all-moves { display: block; max-height: 11rem; overflow-y: auto }
 .all-moves ul { margin: .375rem 0 0; padding: 0; list-style: none }
 .all-moves li { margin: 0; padding-block: .125rem }

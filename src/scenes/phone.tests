@@ -5,7 +5,7 @@ import ../../share/point { Wording }
 import ../../share/proposal { Line, Proposal }
 import ../account { signed_in }
 import ../chair
-import ../committee { march, open_debate, post }
+import ../committee { contest, march, open_debate, post }
 import ../main { play }
 import ../people { invited }
 import ../points
@@ -39,6 +39,7 @@ test "the longest words that are allowed fit on every screen" {
     }
 
     ann.send(Server.points.attack(id, 4, 5))
+    contest(ann, id, 2, line)
     tab = ann.open_tab("/")
     tab.resize(390, 800)
     tabs = ["diagram", "yours", "agenda", "points", "history"].map(it => "/debates/{id}?tab={it}")

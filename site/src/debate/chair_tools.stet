@@ -162,7 +162,7 @@ view CloseDialog(debate: Debate, moves_on_arrival: Int, edit remarks: Text, on.c
 view AllMoves(debate: Debate, first_new: Int) {
   if not debate.moves.is_empty() {
     <div class="preview all-moves" role="group" tabindex="0" aria-label="Moves">
-      <h4>"Every move, newest first"</h4>
+      <h4>"{debate.moves.size.with_noun("move", "moves")}, newest first"</h4>
       <ul>
         if debate.moves.size <= most_drawn_at_once {
           for position in reverse 0..debate.moves.size key position {

@@ -36,22 +36,19 @@ pub view Diagram(
   <figure class="diagram">
     <div class="row narrowing">
       <span class="muted" role="status">
-        if @focus is some(number) {
-          "Showing {name_of(number)} and whatever attacks it"
-        } else {
-          "Showing all points"
-        }
+        if @focus is some(number) { "Showing {name_of(number)} and whatever attacks it" }
       </span>
-      if @focus != selected {
-        <button class="ghost small" on.click={@narrowed_to = selected}>
-          <Icon name={icons.focus}/>"Narrow to {name_of(selected)}"
-        </button>
-      }
-      if @focus is not none {
-        <button class="ghost small" on.click={@narrowed_to = none}>
-          <Icon name={icons.expand}/>"Show all points"
-        </button>
-      }
+      // Neither button goes away when it's pressed, so the keyboard keeps its place.
+      <button
+        class="ghost small"
+        aria-disabled={@focus == selected}
+        on.click={@narrowed_to = selected}
+      >
+        <Icon name={icons.focus}/>"Narrow to {name_of(selected)}"
+      </button>
+      <button class="ghost small" aria-disabled={@focus is none} on.click={@narrowed_to = none}>
+        <Icon name={icons.expand}/>"Show all points"
+      </button>
     </div>
     <Zoomable key={@focus else -1} label="Diagram of the argument" most={F64(@width) / 240.0}>
       <svg class="picture" viewBox="0 0 {@width} {@height}">
