@@ -46,6 +46,7 @@ pub view ContestDialog(debate: Debate) {
 
 view ContestForm(debate: Debate, number: Int, on.close) {
   <dialog.AlertDialog class="wide-dialog" aria-label="Contest the rebuttals" on.close={on.close()}>
+    // allow(unchecked-edit): The field starts blank, and the latest reply is meant to replace any other.
     <form
       on.submit={
         await Server.points.contest(debate.id, number, form)
