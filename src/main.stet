@@ -13,6 +13,7 @@ import server/http
 import server/private_rows
 import server/saved_state
 import ./access
+import ./inspection
 import ./people
 import ./privacy
 import ./routes
@@ -28,6 +29,8 @@ fn main() {
   routes.config().validate(host)  // so that a bad setting stops it before it upgrades the data
   var page = built_page.load()
   with saved_state.Store = database.open(state.store_options) {
+    inspection.check_saved_debates(database.state())
+
     // After a deploy, a returning visitor then downloads only what has changed in the scripts.
     earlier_pages.remember(edit page, database.upload_folder().path)
     people.add_first_admin()

@@ -1,7 +1,7 @@
 // Starting on what the version before replies saved. That server wrote before_replies.journal, in
 // which "Still open" and "Closed before" are each as in two_objections.tests.
 import test_tabs { css }
-import server/scenarios { TestClient, anonymous, checkpoint, start, write_file }
+import server/scenarios { TestClient, anonymous, checkpoint, program_is_running, start, write_file }
 import ../account { mailed_code, signed_in }
 import ../committee { accept }
 import ../debates
@@ -12,6 +12,9 @@ import ./agenda { items, settled }
 with scenarios, test_tabs
 
 const journal: [u8] = embed "before_replies.journal"
+
+// The same, from a build that was doctored to delete #2 from "Still open".
+const journal_with_a_gap: [u8] = embed "with_a_gap.journal"
 
 // No password that was saved outside a scene works in one.
 fn signed_in_anew(name: Str) -> TestClient {
@@ -70,5 +73,17 @@ test "one that was closed keeps its agenda, and no tab says a word about replies
     }
 
     expect accept(ann, id, 1, [3]) fails e and e.message.contains("has closed this debate")
+  })
+}
+
+test "a server whose saved debates break the record's rules refuses to start, and says so" {
+  play(() => {
+    write_file("broken/state.1", journal_with_a_gap)
+    for _ in 0..2 {
+      since = checkpoint()
+      start(["DATA=broken"])
+      expect not program_is_running() and since.exit_codes().last() == 1
+      expect since.was_logged("breaks the record's rules: a point or a move is missing")
+    }
   })
 }
