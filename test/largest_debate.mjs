@@ -1,5 +1,5 @@
 #!/usr/bin/env node
-// Fills a debate to every limit on the built server, and reads its labels back.
+// Fills a debate to every limit on the built server, reads its labels back, and replies in it.
 import assert from "node:assert/strict";
 import { spawn } from "node:child_process";
 import { randomUUID } from "node:crypto";
@@ -60,6 +60,18 @@ try {
   const expected = Array.from({ length: 301 }, (_, n) => (n % 2 === 0 ? "standing" : "defeated"));
   assert.deepEqual(argument.statuses, expected);
   assert.equal((await call("debates/list", {}))[0].point_count, 300);
+
+  // The odd points up to #23 are objections, and each falls to the 12 even points after it.
+  for (let number = 1; number <= 23; number += 2) {
+    const rebuttals = Array.from({ length: 12 }, (_, i) => number + 1 + 2 * i);
+    await call("points/contest", { debate_id: id, number, reason: line });
+    if (number < 12) await call("points/accept", { debate_id: id, number, rebuttals });
+  }
+
+  const replied = await call("debates/get", { id });
+  assert.deepEqual(replied.argument.statuses, expected);
+  assert.equal(replied.moves.length, 318);
+  assert.equal((await call("debates/list", {}))[0].dispute_count, 6);
 } finally {
   server.kill();
 }

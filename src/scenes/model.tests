@@ -4,8 +4,10 @@ import server/scenarios { TestClient, kill, start }
 import ../../share/argument { Argument }
 import ../../share/debate { Debate, Progress }
 import ../../share/history { Action }
+import ../../share/point { Reply }
+import ../../share/proposal { Line }
 import ../chair
-import ../committee { Committee, open_debate, post }
+import ../committee { Committee, accept, contest, open_debate, post }
 import ../debates
 import ../main { play }
 import ../points
@@ -17,19 +19,31 @@ type Member = ann | bo
 // There are few of these, so that steps often name the same point, or one that isn't there.
 type Number = Int where 0 <= it <= 4
 
+table Reason | line: Line {
+  unsigned   | "It isn't signed"
+  too_late   | "It's too late"
+}
+
 type Step =
   | post(Member, targets: List<Number>)
   | attack(Number, target: Number, is_by_author: Bool)
   | drop(Number, target: Number, is_by_author: Bool)
   | withdraw(Number, is_by_author: Bool)
+  | accept(Number, is_by_author: Bool, is_from_old_screen: Bool)
+  | contest(Number, Reason, is_by_author: Bool)
   | change_seat(Member)
-  | look  // The chair's screen catches up.
+  | look  // The old screens catch up.
   | close
   | restart
 
 type Steps = List<Step> where it.size <= 16
 
-data ModelPoint { author: Member, targets: List<Int>, is_withdrawn: Bool = false }
+data ModelPoint {
+  author: Member,
+  targets: List<Int>,
+  is_withdrawn: Bool = false,
+  reply: Reply? = none,
+}
 
 // `points` leaves out the proposal, so #1 is first.
 data Model {
@@ -37,6 +51,7 @@ data Model {
   seated: List<Member> = [:ann, :bo],
   move_count: Int = 0,
   moves_seen: Int = 0,
+  points_seen: List<ModelPoint> = [],
   is_closed: Bool = false,
 }
 
@@ -47,6 +62,47 @@ fn Model.is_live(self, number: Int) -> Bool { @points.get(number - 1)?.is_withdr
 fn Model.caller(self, number: Int, is_by_author: Bool) -> Member {
   is_anns = @points.get(number - 1)?.author != :bo
   if is_anns == is_by_author { :ann } else { :bo }
+}
+
+// The standing attackers of point `number`. A point is taken to stand once each of its attackers is
+// attacked by one that does, until no more can be.
+fn rebuttals(points: [ModelPoint], number: Int) -> List<Int> {
+  live = List.filled_by(points.size, index => index + 1).filter(n => not points[n - 1].is_withdrawn)
+  var standing = List<Int>()
+  for _ in live {
+    standing = live.filter(n => {
+      attackers = live.filter(a => points[a - 1].targets.has(n))
+      attackers.all(a => standing.any(s => points[s - 1].targets.has(a)))
+    })
+  }
+
+  standing.filter(n => points[n - 1].targets.has(number))
+}
+
+fn Model.shown_rebuttals(self, number: Int, is_old_screen: Bool) -> List<Int> {
+  rebuttals(if is_old_screen { @points_seen } else { @points }, number)
+}
+
+fn Model.is_defeated_objection(self, number: Int) -> Bool {
+  @is_live(number) and @points[number - 1].targets.has(0) and rebuttals(@points, number).size > 0
+}
+
+// The defeated objections that are settled, contested and awaiting a reply.
+fn Model.sort_objections(self) -> (List<Int>, List<Int>, List<Int>) {
+  var settled = List<Int>(), contested = List<Int>(), awaiting = List<Int>()
+  for number in 1..=@points.size {
+    if not @is_defeated_objection(number) { continue }
+    reply = @points[number - 1].reply
+    if reply is some(:contested(_)) {
+      contested.push(number)
+    } else if reply is some(:accepted(all)) and all.all(it => rebuttals(@points, number).has(it)) {
+      settled.push(number)
+    } else {
+      awaiting.push(number)
+    }
+  }
+
+  (settled, contested, awaiting)
 }
 
 // Returns whether the step is accepted.
@@ -72,6 +128,22 @@ fn Model.take_step(edit self, step: Step) -> Bool {
       if not @may_change(number, is_by_author) { return false }
       @points[number - 1].is_withdrawn = true
     }
+    :accept(number, is_by_author, is_from_old_screen) => {
+      if not @may_change(number, is_by_author) or not @is_defeated_objection(number) {
+        return false
+      }
+
+      shown = @shown_rebuttals(number, is_from_old_screen)
+      if shown != rebuttals(@points, number) { return false }
+      @points[number - 1].reply = :accepted(shown)
+    }
+    :contest(number, reason, is_by_author) => {
+      if not @may_change(number, is_by_author) or not @is_defeated_objection(number) {
+        return false
+      }
+
+      @points[number - 1].reply = :contested(reason.line)
+    }
     :change_seat(member) => {
       if @is_closed { return false }
       if @seated.has(member) { @seated.retain(it => it != member) } else { @seated.push(member) }
@@ -80,7 +152,7 @@ fn Model.take_step(edit self, step: Step) -> Bool {
       if @is_closed or @moves_seen < @move_count { return false }
       @is_closed = true
     }
-    :look => @moves_seen = @move_count
+    :look => (@moves_seen, @points_seen) = (@move_count, copy @points)
     :restart => {}
   }
 
@@ -106,6 +178,12 @@ fn send(it: Committee, ids: [Text], model: Model, edit screen: Progress, step: S
       .send(Server.points.drop_attack(it.id, number, target))
     :withdraw(number, is_by_author) =>
       client_of(it, model.caller(number, is_by_author)).send(Server.points.withdraw(it.id, number))
+    :accept(number, is_by_author, is_from_old_screen) => {
+      shown = model.shown_rebuttals(number, is_from_old_screen)
+      accept(client_of(it, model.caller(number, is_by_author)), it.id, number, shown)
+    }
+    :contest(number, reason, is_by_author) =>
+      contest(client_of(it, model.caller(number, is_by_author)), it.id, number, reason.line)
     :change_seat(member) if model.seated.has(member) =>
       it.chair.send(Server.chair.unseat(it.id, ids[Int(member)]))
     :change_seat(member) => it.chair.send(Server.chair.seat(it.id, ids[Int(member)]))
@@ -129,10 +207,13 @@ fn expect_as_in_model(it: Committee, model: Model, debate: Debate) {
     author: Member.from_name(point.author.name) else panic("only Ann and Bo post"),
     targets: point.targets,
     is_withdrawn: point.is_withdrawn,
+    reply: point.reply,
   })
 
   expect shown == model.points and debate.moves.size == model.move_count
   expect (debate.closing is not none) == model.is_closed
+  agenda = debate.agenda()
+  expect (agenda.settled, agenda.contested, agenda.awaiting) == model.sort_objections()
   for member in Member.all {
     if model.seated.has(member) {
       own = client_of(it, member).send(Server.debates.get(it.id))
@@ -146,7 +227,18 @@ fn expect_as_in_model(it: Committee, model: Model, debate: Debate) {
 // So that the generated steps have something to work on.
 const opening: List<Step> = [:post(:ann, [0]), :post(:bo, [1]), :post(:ann, [0, 2])]
 
-test "the server agrees with a plain model, and so do its previews and replays" (steps: Steps) {
+// After those, #1 falls to #2 and #4, and #3 to #4.
+const replying: List<Step> = [
+  :post(:bo, [1, 3]),
+  :look,
+  :accept(1, true, true),
+  :contest(3, :unsigned, true),
+]
+
+test "the server agrees with a plain model, and so do its previews and replays" (
+  steps: Steps,
+  has_replies: Bool,
+) {
   set_time_limit(5m)
   play(() => {
     it = Committee()
@@ -161,7 +253,9 @@ test "the server agrees with a plain model, and so do its previews and replays" 
     var model = Model {}
     var screen = copy first.progress
     var states: List<Argument> = [copy first.argument]
-    for step in opening + steps {
+
+    // The last restart shows that the server takes what it has saved.
+    for step in opening + replying.filter(_ => has_replies) + steps + [:restart] {
       var is_accepted = true
       send(it, ids, model, edit screen, step) catch e {
         expect e.kind is :invalid | :forbidden | :not_found
@@ -174,6 +268,7 @@ test "the server agrees with a plain model, and so do its previews and replays" 
       if debate.moves.get(states.size - 1) is some(move) {
         before = states[states.size - 1]
         expect preview(before, move) == history.effects(before, debate.argument)
+        if move.action is :replied(_) { expect debate.argument.statuses == before.statuses }
         states.push(debate.argument)
       }
     }
