@@ -105,11 +105,14 @@ view Unsettled(debate: Debate, number: Int, state: ReplyState) {
   </li>
 }
 
+// This is plain text, since the largest agenda has 40,000 of these lines, which is too many links.
 view Downfall(debate: Debate, number: Int) {
-  <div class="downfall">
-    <small class="muted">"fell to "</small>
-    <PointLinks debate={debate} numbers={replies.rebuttals_of(debate.argument, number)}/>
-  </div>
+  live lines = replies.rebuttals_of(debate.argument, number).map(rebuttal => {
+    point = debate.argument.points[rebuttal]
+    "#{rebuttal} “{point.wording.headline}” ({point.author.name})"
+  })
+
+  <p class="downfall muted">"fell to {@lines.join("\nand ")}"</p>
 }
 
 view DeadlockItem(debate: Debate, deadlock: Deadlock) {
