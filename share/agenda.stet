@@ -149,6 +149,24 @@ pub fn Agenda.new(argument: Argument, has_right_of_reply: Bool) -> Agenda {
 
   objections = argument.attackers_that_are(:standing, proposal_number)
   deadlocks = deadlocks_in(argument).sorted_by(deadlock => not deadlock.has_objection)
+
+  // A proposal that doesn't stand has an objection that stands, or one that's in a deadlock.
+  prove if argument.is_sound()
+      and not argument.has_status(proposal_number, :standing)
+      and objections.is_empty() {
+    any n in 0..argument.points.size {
+      argument.attacks(n, proposal_number) and is_in_dispute(argument, n)
+    }
+  }
+
+  prove if argument.is_sound() {
+    every n: Int {
+      if argument.attacks(n, proposal_number) and is_in_dispute(argument, n) {
+        any deadlock in deadlocks { deadlock.has(n) and deadlock.has_objection }
+      }
+    }
+  }
+
   if not has_right_of_reply {
     settled = argument.attackers_that_are(:defeated, proposal_number)
     return Agenda { objections, deadlocks, contested: [], awaiting: [], settled }

@@ -114,13 +114,31 @@ export query get(user: User, db: State, id: Text) -> Debate {
   }
 
   visit = access.visit(db, user, id)
+  (argument, moves) = (argument_of(db, visit), moves_of(db, visit))
+  prove if is_valid(db) { validity.explains(moves, db, id) }
+  prove if is_valid(db) {
+    every n in 1..argument.points.size { argument.points[n].reply == history.reply_after(moves, n) }
+  } by {
+    prove every n in 1..argument.points.size {
+      argument.points[n].reply == history.reply_after(moves, n)
+    } by {
+      prove is_saved_point(db, id, n, argument.points[n])
+      validity.saving_loses_nothing(
+        id,
+        argument.points[n].reply,
+        history.reply_after(moves, n),
+        db.points.row((id, n))?.reply,
+      )
+    }
+  }
+
   Debate {
     id,
     proposal: visit.read(visit.debate.proposal),
     meeting: visit.debate.meeting,
     seats: visit.debate.seats,
-    argument: argument_of(db, visit),
-    moves: moves_of(db, visit),
+    argument,
+    moves,
     progress: progress_of(db, id),
     closing: closing_of(visit),
     has_right_of_reply: visit.debate.has_right_of_reply(),

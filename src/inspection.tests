@@ -88,7 +88,8 @@ test "a server starts on no debates, and on one that keeps the rules" {
 }
 
 test "no row can be missing, or be there without a debate" {
-  expect fault_after(db => db.points.remove(("d", each(1, 2, 3)))) == :gap
+  expect fault_after(db => db.points.remove(("d", each(1, 2)))) == :gap
+  expect fault_after(db => db.points.remove(("d", 3))) == :untrue_history
   expect fault_after(db => db.moves.remove(("d", each(0, 4)))) == :gap
   expect fault_after(db => db.moves.remove(("d", 8))) == :untrue_history
 
@@ -104,17 +105,16 @@ test "each point has to be as its history leaves it" {
   expect fault_with(point => { point.reply = :accepted([2]) }) == :untrue_history
   expect fault_with(point => { point.posted_at = now + 1s }) == :untrue_history
   extra = SavedPoint { author: ann, posted_at: now, wording: words("d"), targets: [] }
-  expect fault_after(db => db.points.put(("d", each(0, 4, 9)), extra)) == :untrue_history
+  expect fault_after(db => db.points.put(("d", 4), extra)) == :untrue_history
+  expect fault_after(db => db.points.put(("d", each(0, 9)), extra)) == :gap
 }
 
 test "a history that ends at its points is still refused if one of its moves isn't allowed" {
   moves: List<(Int, SavedAction)> = [
-    (5, :posted([])),
     (2, :posted([1])),
     (4, :posted([0, 0])),
     (4, :posted([3])),
     (4, :posted([4])),
-    (0, :withdrew),
     (4, :withdrew),
     (3, :withdrew),
     (3, :attacked(0)),
@@ -129,6 +129,12 @@ test "a history that ends at its points is still refused if one of its moves isn
   ]
   for move in moves {
     expect fault_in(saved(history() + [move]), "d") == :impossible_move
+  }
+
+  // These would leave a gap in the points, so only the move is saved.
+  for (number, action) in [(5, SavedAction.posted([])), (0, :withdrew)] {
+    move = SavedMove { number, action, at: now }
+    expect fault_after(db => db.moves.put(("d", 9), move)) == :impossible_move
   }
 
   // It was closed before there were replies, and yet has some.

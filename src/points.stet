@@ -4,12 +4,15 @@ import server/backend { Tx, User }
 import server/private_rows { Private }
 import ../share/argument { Argument }
 import ../share/history { Action, Move }
-import ../share/point { Reply, Wording, max_points, max_targets, name_of, proposal_number }
+import ../share/point {
+  Reply, Wording, is_ascending, max_points, max_targets, name_of, only_one_order_ascends,
+  proposal_number,
+}
 import ../share/proposal { Line }
 import ../share/replies
 import ./access
 import ./debates
-import ./state { SavedPoint, State, saved_move, saved_reply }
+import ./state { SavedPoint, SavedReply, State, saved_move, saved_reply }
 import ./validity { is_valid }
 
 // ## When a move is accepted
@@ -38,6 +41,21 @@ spec fn can_be_attacked(db: State, debate_id: Text, target: Int) -> Bool {
 spec fn targets_of(db: State, debate_id: Text, number: Int) -> [Int] {
   point = db.points.row((debate_id, number)) else return []
   point.targets
+}
+
+spec fn are_rebuttals(argument: Argument, number: Int, numbers: [Int]) -> Bool {
+  is_ascending(numbers)
+    and (every a: Int {
+      numbers.has(a) == (argument.attacks(a, number) and argument.has_status(a, :standing))
+    })
+}
+
+// Nothing else about any point has changed, and a repeat has changed nothing at all.
+spec fn saves_reply(before: State, after: State, key: (Text, Int), reply: SavedReply) -> Bool {
+  before.points.row(key) is some(was)
+    and after.points.row(key) == SavedPoint { ..was, reply }
+    and after.points.differs_only_at(before.points, key)
+    and (if was.reply == reply { identical(after, before) })
 }
 
 // ## The moves
@@ -162,12 +180,30 @@ export mutation accept(
   number: Int,
   rebuttals: Seen<List<Int>>,
 ) {
+  spec is_author = may_change(old db, old tx.user_id, debate_id, number)
+  claim if is_valid(old db) and debates.get(user, old db, debate_id) returns shown {
+    succeeds
+      == (is_author
+        and replies.is_defeated_objection(shown.argument, number)
+        and are_rebuttals(shown.argument, number, rebuttals.value))
+  }
+
+  claim if succeeds {
+    is_author and saves_reply(old db, db, (debate_id, number), :accepted(rebuttals.value))
+  }
+
   claim if is_valid(old db) { is_valid(db) }
 
   argument = debates.argument_of(db, access.visit(db, user, debate_id))
   point = access.own_point(db, tx, debate_id, number)
   check_takes_reply(argument, number)
   current = replies.rebuttals_of(argument, number)
+  prove if argument.is_sound() and are_rebuttals(argument, number, rebuttals.value) {
+    rebuttals.value == current
+  } by {
+    only_one_order_ascends(rebuttals.value, current)
+  }
+
   rebuttals.check_unchanged(
     current,
     message: "The rebuttals of #{number} have changed. Have a look, and then reply.",
@@ -184,6 +220,16 @@ export mutation contest(
   number: Int,
   reason: Line,
 ) {
+  spec is_author = may_change(old db, old tx.user_id, debate_id, number)
+  claim if is_valid(old db) and debates.get(user, old db, debate_id) returns shown {
+    succeeds == (is_author and replies.is_defeated_objection(shown.argument, number))
+  }
+
+  claim if succeeds {
+    is_author
+      and saves_reply(old db, db, (debate_id, number), :contested(Private(debate_id, reason)))
+  }
+
   claim if is_valid(old db) { is_valid(db) }
 
   argument = debates.argument_of(db, access.visit(db, user, debate_id))
@@ -206,6 +252,10 @@ fn record_reply(
   take reply: Reply,
   take point: SavedPoint,
 ) {
+  proved require db.points.row((debate_id, number)) == point
+  claim saves_reply(old db, db, (debate_id, number), saved_reply(debate_id, old reply))
+
+  prove if is_valid(db) { validity.is_valid_debate(db, debate_id) }
   saved = saved_reply(debate_id, reply)
   if point.reply == saved { return }
   point.reply = saved

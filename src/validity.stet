@@ -20,7 +20,7 @@ pub spec fn point_count(db: State, id: Text) -> Int { db.points.count_in(:under(
 pub spec fn move_count(db: State, id: Text) -> Int { db.moves.count_in(:under(id)) }
 
 // Points are numbered from 1, and moves from 0.
-spec fn has_no_gaps(db: State, id: Text) -> Bool {
+pub spec fn has_no_gaps(db: State, id: Text) -> Bool {
   (every n: Int {
     (db.points.row((id, n)) is not none) == (1 <= n <= point_count(db, id))
   })
@@ -29,7 +29,7 @@ spec fn has_no_gaps(db: State, id: Text) -> Bool {
     })
 }
 
-spec fn has_sensible_attacks(db: State, id: Text) -> Bool {
+pub spec fn has_sensible_attacks(db: State, id: Text) -> Bool {
   every n: Int {
     if db.points.row((id, n)) is some(point) {
       point.targets.all_distinct(target => target)
@@ -47,8 +47,13 @@ pub spec fn is_saved_reply(id: Text, reply: Reply?, saved: SavedReply?) -> Bool 
   saved == reply.map(it => saved_reply(id, it))
 }
 
+pub proof fn saving_loses_nothing(id: Text, a: Reply?, b: Reply?, saved: SavedReply?) {
+  require is_saved_reply(id, a, saved), is_saved_reply(id, b, saved)
+  claim a == b
+}
+
 // Playing the saved moves gives the saved points.
-spec fn has_true_history(db: State, id: Text) -> Bool {
+pub spec fn has_true_history(db: State, id: Text) -> Bool {
   every moves: List<Move> {
     if is_history_of(db, id, moves) { explains(moves, db, id) }
   }
