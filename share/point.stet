@@ -48,15 +48,7 @@ pub proof fn only_one_order_ascends(a: [Int], b: [Int]) {
   require is_ascending(a), is_ascending(b), every n: Int { a.has(n) == b.has(n) }
   claim a == b
 
-  if a.size > 0 {
-    prove b.has(a[0]) and a.has(b[0])
-    prove a[0] == b[0]
-    prove every n: Int { a[1..].has(n) == (a.has(n) and n != a[0]) }
-    prove every n: Int { b[1..].has(n) == (b.has(n) and n != b[0]) }
-    only_one_order_ascends(a[1..], b[1..])
-  } else if b.size > 0 {
-    prove a.has(b[0])
-  }
+  if a.size > 0 { only_one_order_ascends(a[1..], b[1..]) }
 }
 
 // What people call the point with this number.

@@ -116,20 +116,18 @@ export query get(user: User, db: State, id: Text) -> Debate {
   visit = access.visit(db, user, id)
   (argument, moves) = (argument_of(db, visit), moves_of(db, visit))
   prove if is_valid(db) { validity.explains(moves, db, id) }
-  prove if is_valid(db) {
-    every n in 1..argument.points.size { argument.points[n].reply == history.reply_after(moves, n) }
+
+  // A point's reply and the history's are both read from the same saved one, so they're the same.
+  prove every n in 1..argument.points.size {
+    if is_valid(db) { argument.points[n].reply == history.reply_after(moves, n) }
   } by {
-    prove every n in 1..argument.points.size {
-      argument.points[n].reply == history.reply_after(moves, n)
-    } by {
-      prove is_saved_point(db, id, n, argument.points[n])
-      validity.saving_loses_nothing(
-        id,
-        argument.points[n].reply,
-        history.reply_after(moves, n),
-        db.points.row((id, n))?.reply,
-      )
-    }
+    saved = db.points.row((id, n))?.reply
+    validity.saving_loses_nothing(
+      id,
+      argument.points[n].reply,
+      history.reply_after(moves, n),
+      saved,
+    )
   }
 
   Debate {

@@ -19,9 +19,7 @@ pub fn check_saved_debates(db: State) {
   claim if succeeds { is_valid(db) }
 
   ids = debate_ids(db)
-  for done, id in ids {
-    invariant every i in 0..done { validity.is_valid_debate(db, ids[i]) }
-
+  for id in ids {
     if fault_in(db, id) is some(fault) {
       fail error.other(
         "refusing to start, since saved debate {id} breaks the record's rules: {fault.words}"
@@ -52,8 +50,6 @@ proof fn no_rows_are_valid(db: State, id: Text) {
   }
 
   claim validity.is_valid_debate(db, id)
-
-  prove validity.point_count(db, id) == 0 and validity.move_count(db, id) == 0
 }
 
 // A point as the moves so far have left it.
@@ -107,28 +103,15 @@ fn fault_in(db: State, id: Text) -> Fault? {
     prove every moves: List<Move> {
       if validity.is_history_of(db, id, moves) { are_traces_of(moves[..position + 1], id, traces) }
     } by {
-      prove moves[..position + 1][..position] == moves[..position]
       playing_keeps_track(moves[..position + 1], id, before, traces, move)
     }
   }
 
   if db.points.count_under(id) != traces.size - 1 { return :untrue_history }
   for number in 1..traces.size {
-    invariant every n in 1..number {
-      db.points.row((id, n)) is some(it) and is_as_traced(it, traces[n])
-    }
-
     point = db.points.get((id, number)) else panic("there are no gaps")
     if point.wording.owner != id { return :strayed_words }
     if not is_as_traced(point, traces[number]) { return :untrue_history }
-  }
-
-  prove validity.has_sensible_attacks(db, id)
-  prove every moves: List<Move> {
-    if validity.is_history_of(db, id, moves) { validity.explains(moves, db, id) }
-  } by {
-    prove are_traces_of(moves[..moves.size], id, traces)
-    prove are_traces_of(moves, id, traces)
   }
 
   none
@@ -233,7 +216,4 @@ proof fn playing_keeps_track(
   require are_traces_of(moves[..moves.size - 1], id, before), is_played(before, after, move)
   require if move.action is :posted(_) { move.number == before.size } else { 1 <= move.number }
   claim are_traces_of(moves, id, after)
-
-  prove history.is_playable(moves)
-  prove after.size == history.post_count(moves) + 1
 }

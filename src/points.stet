@@ -255,7 +255,6 @@ fn record_reply(
   proved require db.points.row((debate_id, number)) == point
   claim saves_reply(old db, db, (debate_id, number), saved_reply(debate_id, old reply))
 
-  prove if is_valid(db) { validity.is_valid_debate(db, debate_id) }
   saved = saved_reply(debate_id, reply)
   if point.reply == saved { return }
   point.reply = saved
