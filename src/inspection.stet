@@ -145,7 +145,7 @@ fn is_as_traced(point: SavedPoint, trace: Trace) -> Bool {
     and point.reply == trace.reply
 }
 
-// This doesn't work out the labels after each move, so it doesn't know what a reply was made to.
+// This doesn't work out the labels after each move, so it can't tell what stood at a reply.
 fn is_allowed(debate: SavedDebate, traces: [Trace], move: SavedMove) -> Bool {
   if move.action is :posted(targets) {
     return move.number == traces.size
@@ -166,9 +166,14 @@ fn is_allowed(debate: SavedDebate, traces: [Trace], move: SavedMove) -> Bool {
     :replied(reply) => debate.has_right_of_reply()
       and was.targets.has(proposal_number)
       and was.reply != reply
-      and reply != :accepted([])
+      and (reply is not :accepted(rebuttals) or are_attackers(traces, rebuttals, move.number))
     else => true
   }
+}
+
+// An acceptance of nothing would settle an objection whatever defeated it.
+fn are_attackers(traces: [Trace], numbers: [Int], target: Int) -> Bool {
+  numbers.size > 0 and numbers.all(n => is_live(traces, n) and traces[n].targets.has(target))
 }
 
 fn is_live(traces: [Trace], number: Int) -> Bool { traces.get(number)?.is_withdrawn == false }

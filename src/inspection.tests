@@ -126,6 +126,8 @@ test "a history that ends at its points is still refused if one of its moves isn
     (2, contest("d")),
     (1, contest("d")),
     (1, :replied(:accepted([]))),
+    (1, :replied(:accepted([1]))),
+    (1, :replied(:accepted([2, 4]))),
   ]
   for move in moves {
     expect fault_in(saved(history() + [move]), "d") == :impossible_move

@@ -29,7 +29,7 @@ pub spec fn has_no_gaps(db: State, id: Text) -> Bool {
     })
 }
 
-pub spec fn has_sensible_attacks(db: State, id: Text) -> Bool {
+spec fn has_sensible_attacks(db: State, id: Text) -> Bool {
   every n: Int {
     if db.points.row((id, n)) is some(point) {
       point.targets.all_distinct(target => target)
@@ -53,7 +53,7 @@ pub proof fn saving_loses_nothing(id: Text, a: Reply?, b: Reply?, saved: SavedRe
 }
 
 // Playing the saved moves gives the saved points.
-pub spec fn has_true_history(db: State, id: Text) -> Bool {
+spec fn has_true_history(db: State, id: Text) -> Bool {
   every moves: List<Move> {
     if is_history_of(db, id, moves) { explains(moves, db, id) }
   }
