@@ -94,6 +94,23 @@ test "an acceptance is refused if a rebuttal gets there first, and the author is
   })
 }
 
+test "a screen that has missed a rebuttal catches up when its acceptance is refused" {
+  play(() => {
+    (it, cy) = two_objections()
+    tab = it.ann.open_tab("/debates/{it.id}?tab=yours")
+    tab.set_network(:offline)
+    _ = post(cy, it.id, "The parent will lend", [1])
+    expect tab.texts(css("#setback-1 .blockers b")) == ["#3"]
+    tab.click("Accept the rebuttals of #1")
+    tab.set_network(:ok)
+    wait(15s)
+    expect tab.screen().contains("The rebuttals of #1 have changed.")
+    expect tab.texts(css("#setback-1 .blockers b")) == ["#3", "#4"] and it.debate().moves.size == 4
+    tab.click("Accept the rebuttals of #1")
+    expect states(it).0 == :settled
+  })
+}
+
 test "a reason that's blank or too long is refused, and one that comes too late is kept" {
   play(() => {
     (it, cy) = two_objections()
