@@ -51,6 +51,7 @@ There are none.
 - Two people may have the same name, and only a chair sees their addresses.
 - Everyone who can see a debate can read its agenda, and not only the chair. It has the standing objections, the deadlocks, the contested objections and then those awaiting a reply. Objections of one kind go by number.
 - The latest reply replaces any earlier one, and an identical repeat changes nothing. A repeat is still refused whenever a first reply would be.
+- If the rebuttals change while the author's screen is showing them, their next press of Accept is stopped once, since they may not have noticed.
 - A settled or contested objection isn't among its author's points to answer. Once a debate is closed, one that was awaiting a reply is shown as having no reply.
 - The closing dialog names the authors whose replies are awaited, and the chair may close anyway. It lists every move, newest first, and marks those made since the page was opened.
 - The diagram can be narrowed to one point and whatever attacks that, directly or through others. That leaves out withdrawn attackers, and changes no label.
