@@ -1,14 +1,14 @@
 # Notes
 
 ## Open questions
-There are none.
+- Should a stand-in be able to accept or contest for the person they cover? The ticket has them "deal with" that person's points, but only an author replies for a point, aims it or withdraws it, and the ticket doesn't lift that. So for now a stand-in only rebuts, in their own name.
 
 ## Rules that always hold
 
 ### Who may see and do what
 - A **visitor** sees only the sign-in form. Nobody gets an account without being invited.
 - A **member** sees the debates that they have a seat in, and can't tell that there are others. There they post points, mark what their own points attack, withdraw their own points, and reply for their own objections.
-- A **chair** sees every debate, so a member can be kept out of one, but a chair or an admin can't. It's a role, so there can be a deputy, and any chair can run any debate. Only a chair opens a debate, gives out its seats, moves its meeting or closes it. A chair needs a seat to post, like anyone else, and gets one in each debate that they open. Chairs invite and disable members.
+- A **chair** sees every debate, so a member can be kept out of one, but a chair or an admin can't. It's a role, so there can be a deputy, and any chair can run any debate. Only a chair opens a debate, gives out its seats, names its stand-ins, moves its meeting or closes it. A chair needs a seat to post, like anyone else, and gets one in each debate that they open. Chairs invite and disable members.
 - An **admin** is a chair who also gives out roles.
 
 ### Labels
@@ -30,6 +30,15 @@ There are none.
 - So a defeated objection stays on the agenda unless its own author has accepted rebuttals that all still stand against it.
 - The exception is a debate that was closed before there were replies. It keeps the agenda and the counts that it had, with every defeated objection settled in writing, and shows no replies.
 - Reasons are as private as points.
+
+### Stand-ins
+- Only a chair names, replaces or removes a **stand-in**, and only while the debate is open. Each person has one at most, and one person may stand in for several.
+- A stand-in is always someone other than the person covered, and both have seats in that debate.
+- Cover ends when either person loses their seat, and a new seat doesn't bring it back.
+- Cover isn't passed on to a stand-in's own stand-in.
+- Naming or removing a stand-in isn't a move, and changes no label and no dispute.
+- A stand-in is shown just the points that the person covered still needs to answer, and those are added to their own count. That person's list and count stay as they were.
+- A stand-in gains no right over that person's points.
 
 ### The record
 - Nobody posts in someone else's name, or without a seat. Nobody opens or closes a debate in someone else's name either, and those names and times never change.
@@ -55,6 +64,11 @@ There are none.
 - A settled or contested objection isn't among its author's points to answer. Once a debate is closed, one that was awaiting a reply is shown as having no reply.
 - The closing dialog names the authors whose replies are awaited, and the chair may close anyway. It lists every move, newest first, and marks those made since the page was opened.
 - The diagram can be narrowed to one point and whatever attacks that, directly or through others. That leaves out withdrawn attackers, and changes no label.
+- Your points has the reader's own points to answer first, and then a section for each person covered. Those, and the stand-ins at the foot of the agenda, go in the order in which the people covered were seated.
+- Two people may stand in for each other. A disabled account keeps its seat, and so its cover either way, while deleting an invitation ends both. A closed debate goes on showing the stand-ins that it had.
+- A stand-in isn't replaced or removed from a screen that shows an old one.
+- The list of debates gives every reader the count of disputes, unless there are none. It says how many of their points to answer are theirs as a stand-in.
+- On the agenda, at any width and in print, a failed rebuttal or a settled objection has a whole row for its headline, with "fell to" beneath it.
 - A point may attack nothing, or another of its author's own. A withdrawn point can't be newly attacked.
 - A debate has room for 300 points, withdrawn ones included, and one member may use them all. Replies use none of them. A point has room for 12 attacks. A line has up to 140 characters, and longer text up to 5,000.
 - There's no limit on moves.
