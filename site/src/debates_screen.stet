@@ -34,14 +34,14 @@ view DebatesScreen() at "/" in Shell {
       </p>
     } else {
       <ul class="open-debates">
-        for summary in @open { <OpenDebate summary={summary} is_chair={@is_chair}/> }
+        for summary in @open { <OpenDebate summary={summary}/> }
       </ul>
     }
     if not @closed.is_empty() { <ClosedDebates rows={@closed}/> }
   </main>
 }
 
-view OpenDebate(summary: Summary, is_chair: Bool) {
+view OpenDebate(summary: Summary) {
   var today = locale.local_date(Clock.now())
   live is_overdue = @today is some(day) and summary.meeting < day
 
@@ -62,7 +62,7 @@ view OpenDebate(summary: Summary, is_chair: Bool) {
         <Icon name={icons.reply}/>"Defend {summary.setback_count} of your points"
       </a>
     }
-    if is_chair and summary.dispute_count > 0 {
+    if summary.dispute_count > 0 {
       <a class="todo" href="/debates/{summary.id}?tab=agenda">
         <Icon name={icons.list_ordered}/>
         "{summary.dispute_count.with_noun("dispute", "disputes")} on the agenda"

@@ -3,14 +3,15 @@ import test_tabs { css }
 import server/scenarios { wait }
 import ../account { signed_in }
 import ../chair
-import ../committee { march, proposal_for }
+import ../committee { accept, march, proposal_for }
 import ../main { play }
 import ../people { invited }
 import ./cold_store { cold_store }
+import ./two_objections { two_objections }
 
 with scenarios, test_tabs
 
-test "the list tells a member what to defend, and the chair what's unresolved" {
+test "the list tells each reader what to defend, and what's unresolved" {
   play(() => {
     it = cold_store()
     _ = it.chair.send(Server.chair.open(proposal_for("Later"), march(20), []))
@@ -21,9 +22,22 @@ test "the list tells a member what to defend, and the chair what's unresolved" {
     expect chair.texts(css(".todo")) == ["Defend 1 of your points", "4 disputes on the agenda"]
 
     expect ann.texts(css(".state")) == ["2 objections still standing"]
-    expect ann.texts(css(".todo")) == ["Defend 2 of your points"]
+    expect ann.texts(css(".todo")) == ["Defend 2 of your points", "4 disputes on the agenda"]
     ann.click("Defend 2 of your points")
     expect ann.is_visible("What you still need to answer")
+  })
+}
+
+test "a member is told of the disputes that are left when every objection is defeated" {
+  play(() => {
+    (it, _) = two_objections()
+    bo = it.bo.open_tab("/")
+    expect bo.texts(css(".state")) == ["Every objection is defeated"]
+    expect bo.texts(css(".todo")) == ["2 disputes on the agenda"]
+    accept(it.ann, it.id, 1, [3])
+    expect test_tabs.becomes_true(15s, () => bo.texts(css(".todo")) == ["1 dispute on the agenda"])
+    accept(it.ann, it.id, 2, [3])
+    expect test_tabs.becomes_true(15s, () => bo.count(css(".todo")) == 0)
   })
 }
 

@@ -43,7 +43,8 @@ test "a settled or contested objection is shown apart, with what it fell to, unt
     accept_one_and_contest_two(it)
     _ = post(cy, it.id, "The parent will lend", [1, 2])
     wait(15s)
-    expect tab.is_visible("You have nothing left to answer.") and list.count(css(".todo")) == 0
+    expect tab.is_visible("You have nothing left to answer.")
+    expect list.texts(css(".todo")) == ["1 dispute on the agenda"]
     expect tab.texts(css(".yours-replied header b")) == ["Your #1", "Your #2"]
     expect tab.texts(css(".yours-replied [aria-label='Fell to'] b")) == ["#3", "#4", "#3", "#4"]
 
