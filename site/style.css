@@ -144,8 +144,8 @@ main.debate { max-width: 90rem; gap: 1.25rem }
 .agenda > li { position: relative; margin: 0; padding-inline-start: 3.25rem; counter-increment: item; break-inside: avoid }
 .agenda > li::before { content: counter(item); position: absolute; inset-inline-start: 0; top: .875rem; width: 3.25rem; text-align: center; font: 600 1.5rem/1 var(--font-heading); color: var(--tone) }
 .downfall { font-size: .9375rem; white-space: pre-line }
-.links > li:has(> .downfall) { flex-wrap: wrap; gap: .25rem }
-.links > li > :is(.downfall, .reply) { flex-basis: 100%; margin: 0; padding-inline-start: 1.5rem }
+.links > li:has(> .downfall) { display: grid; grid-template-columns: minmax(0, 1fr); gap: .25rem }
+.links > li > :is(.downfall, .reply) { margin: 0; padding-inline-start: 1.5rem }
 .settled > .links { gap: .75rem }
 @media print {
   .shell > header, .debate [role=tablist], .debate button:not(.node) { display: none }
