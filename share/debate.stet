@@ -18,6 +18,7 @@ pub data Debate {
   proposal: Proposal,
   meeting: time.Date,
   seats: List<Person>,
+  stand_ins: Map<Text, Text>,  // Each stand-in's id, by that of the person covered.
   argument: Argument,
   moves: List<Move>,
   progress: Progress,

@@ -1,4 +1,4 @@
-import calls { Seen }
+import calls { Edit, Seen }
 import server/access_test { Customer }
 import server/request_search
 import server/scenarios { anonymous }
@@ -65,6 +65,19 @@ test "a member without a seat can't tell why an objection is contested, or that 
   })
 }
 
+test "a member without a seat can't tell that a stand-in has been named" with scenarios {
+  set_time_limit(5m)
+  two_worlds.run(play, worlds => {
+    (it, (outsider, _)) = (Committee(), invited("cy"))
+    (ann_id, change) = (it.id_of("ann"), Edit<Text?>.of(none, it.id_of("bo")))
+    _ = worlds.secretly(
+      owner: it.chair,
+      outsiders: [outsider, anonymous()],
+      () => it.chair.post_call(Server.chair.set_stand_in(it.id, ann_id, change)),
+    )
+  })
+}
+
 test "a member without a seat can't tell that a debate has been opened" with scenarios {
   set_time_limit(5m)
   two_worlds.run(play, worlds => {
@@ -114,6 +127,7 @@ fn set_up_users(name: Str) -> Customer {
     (invited("clerk-{name}", :chair), invited("left-{name}", :chair))
   debate_id = open_debate(admin, [user_id], title: "A loan for {name}")
   admin.send(Server.chair.seat(debate_id, leaver_id))
+  _ = admin.send(Server.chair.set_stand_in(debate_id, leaver_id, Edit<Text?>.of(none, user_id)))
   admin.send(Server.people.invite("Guest of {name}", "guest-{name}@example.com", :member))
   admin.send(Server.chair.seat(debate_id, id_of(admin, "guest-{name}")))
   admin.send(Server.people.invite("Stray", "stray-{name}@example.com", :member))

@@ -106,7 +106,7 @@ export mutation seat(chair: Staff, edit db: State, id: Text, user_id: Text) {
   db.debates.put(id, debate)
 }
 
-// Their points stay in the debate.
+// Their points stay in the debate. Any cover that they gave or had ends.
 export mutation unseat(chair: Staff, edit db: State, id: Text, user_id: Text) {
   claim succeeds == is_open(old db, id)
   claim if succeeds {
@@ -116,8 +116,36 @@ export mutation unseat(chair: Staff, edit db: State, id: Text, user_id: Text) {
   }
 
   var debate = access.to_chair(db, chair, id)
-  debate.seats.retain(seated => seated.id != user_id)
+  debate.unseat(user_id)
   db.debates.put(id, debate)
+}
+
+// Names or replaces the stand-in for `user_id`, or with none removes them.
+export mutation set_stand_in(
+  chair: Staff,
+  edit db: State,
+  id: Text,
+  user_id: Text,
+  stand_in: Edit<Text?>,
+) -> Text? {
+  var debate = access.to_chair(db, chair, id)
+  if debate.seat_of(user_id) is none {
+    fail calls.invalid("Only someone who has a seat in this debate can have a stand-in.")
+  }
+
+  wanted = stand_in.over(debate.stand_ins.get(user_id))
+  if wanted is some(other) {
+    if other == user_id or debate.seat_of(other) is none {
+      fail calls.invalid("A stand-in has to be another person who has a seat in this debate.")
+    }
+
+    debate.stand_ins[user_id] = other
+  } else {
+    _ = debate.stand_ins.swap_remove(user_id)
+  }
+
+  db.debates.put(id, debate)
+  wanted
 }
 
 export mutation move_meeting(

@@ -1,5 +1,5 @@
 // The people and the debates that scenes start from.
-import calls { Seen }
+import calls { Edit, Seen }
 import time
 import server/scenarios { TestClient }
 import ../share/debate { Debate }
@@ -51,6 +51,18 @@ pub fn Committee.debate(self) -> Debate { @chair.send(Server.debates.get(@id)) }
 
 pub fn Committee.close(self, remarks: Prose = "") {
   @chair.send(Server.chair.close(Seen.of(@debate().progress), remarks))
+}
+
+// The id of whoever has a seat under this name.
+pub fn Committee.id_of(self, name: Str) -> Text {
+  @debate().seats.first_where(seat => seat.name == name)?.id else panic("they have no seat")
+}
+
+// Has the chair name, replace or remove a stand-in, from a screen that's up to date.
+pub fn Committee.set_stand_in(self, covered: Str, stand_in: Text?) {
+  user_id = @id_of(covered)
+  change = Edit<Text?>.of(@debate().stand_ins.get(user_id), stand_in.map(name => @id_of(name)))
+  _ = @chair.send(Server.chair.set_stand_in(@id, user_id, change))
 }
 
 // One letter for each point's status, starting with the proposal's.

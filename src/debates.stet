@@ -59,6 +59,7 @@ spec fn shows_saved_details(db: State, id: Text, shown: Debate) -> Bool {
   Private(id, shown.proposal) == saved.proposal
     and shown.meeting == saved.meeting
     and shown.seats == saved.seats
+    and shown.stand_ins == saved.stand_ins
     and shown.closing.map(it => SavedClosing {
       by: it.by,
       at: it.at,
@@ -135,6 +136,7 @@ export query get(user: User, db: State, id: Text) -> Debate {
     proposal: visit.read(visit.debate.proposal),
     meeting: visit.debate.meeting,
     seats: visit.debate.seats,
+    stand_ins: visit.debate.stand_ins,
     argument,
     moves,
     progress: progress_of(db, id),

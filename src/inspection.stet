@@ -3,6 +3,7 @@
 import error
 import ../share/history { Move }
 import ../share/point { max_points, max_targets, proposal_number }
+import ./rules
 import ./state { SavedDebate, SavedMove, SavedPoint, SavedReply, State, saved_move }
 import ./validity { is_valid }
 
@@ -10,6 +11,7 @@ import ./validity { is_valid }
 table Fault       | words: Literal {
   orphaned        | "it has points or moves, but no proposal"
   strayed_words   | "some of its words belong to another debate"
+  unseated_cover  | "a stand-in is the person covered, or one of them has no seat"
   gap             | "a point or a move is missing"
   impossible_move | "its history has a move that isn't allowed"
   untrue_history  | "its history doesn't end at its points"
@@ -17,6 +19,11 @@ table Fault       | words: Literal {
 
 pub fn check_saved_debates(db: State) {
   claim if succeeds { is_valid(db) }
+  claim if succeeds {
+    every id: Text {
+      if db.debates.row(id) is some(saved) { rules.is_cover_between_seats(saved) }
+    }
+  }
 
   ids = debate_ids(db)
   for id in ids {
@@ -86,6 +93,7 @@ fn fault_in(db: State, id: Text) -> Fault? {
     return :strayed_words
   }
 
+  if not rules.is_cover_between_seats(debate) { return :unseated_cover }
   if not is_numbered_in_order(db, id) { return :gap }
 
   var traces: List<Trace> = [Trace { posted_at: debate.opened_at, targets: [] }]

@@ -99,6 +99,21 @@ test "no row can be missing, or be there without a debate" {
   expect check_saved_debates(db) fails e and "{e}".contains("debate d breaks the record's rules")
 }
 
+fn fault_with_cover(covered: Text, stand_in: Text) -> Fault? {
+  fault_after(db => {
+    _ = db.debates.update("d", debate => {
+      debate.seats = [ann, Person { id: "bo", name: "Bo" }]
+      debate.stand_ins[covered] = stand_in
+    })
+  })
+}
+
+test "a stand-in has to be another person, and both need seats" {
+  expect fault_with_cover("ann", "bo") is none
+  expect fault_with_cover("ann", each("ann", "di")) == :unseated_cover
+  expect fault_with_cover("di", "ann") == :unseated_cover
+}
+
 test "each point has to be as its history leaves it" {
   expect fault_with(point => { point.targets = [0] }) == :untrue_history
   expect fault_with(point => { point.is_withdrawn = true }) == :untrue_history

@@ -117,7 +117,7 @@ export mutation withdraw(staff: Staff, edit db: State, edit tx: Tx, id: Text) {
 
     var debate = db.debates.get(debate_id) else continue
     if debate.closing is not none or debate.seat_of(id) is none { continue }
-    debate.seats.retain(seat => seat.id != id)
+    debate.unseat(id)
     db.debates.put(debate_id, debate)
   }
 }

@@ -2,7 +2,7 @@
 // after it, and read only the rows that differ.
 import ../share/person { Person }
 import ../share/point { max_points, max_targets, proposal_number }
-import ./state { SavedAction, SavedPoint, State }
+import ./state { SavedAction, SavedDebate, SavedPoint, State }
 
 pub fn closed_debates_are_untouched(before: State, after: State) -> Bool {
   after.debates.all_old_rows(before.debates, debate => debate.closing is none)
@@ -62,6 +62,22 @@ pub fn seats_are_not_left_behind(before: State, after: State) -> Bool {
       debate.closing is not none
         or debate.seats.all(seat => seat.id != user_id or has_own_name(after, seat))
     })
+  })
+}
+
+// It's true of every debate to begin with, since inspection.stet checks that at each start.
+pub fn cover_stays_between_seats(before: State, after: State) -> Bool {
+  after.debates.all_changes(before.debates, (_, old_debate, new_debate) => {
+    debate = new_debate else return true
+    is_cover_between_seats(debate) or (old_debate is some(was) and not is_cover_between_seats(was))
+  })
+}
+
+pub fn is_cover_between_seats(debate: SavedDebate) -> Bool {
+  debate.stand_ins.all((covered, stand_in) => {
+    covered != stand_in
+      and debate.seats.any(seat => seat.id == covered)
+      and debate.seats.any(seat => seat.id == stand_in)
   })
 }
 

@@ -24,6 +24,7 @@ pub data SavedDebate {
   meeting: time.Date,
   seats: List<Person>,
   closing: SavedClosing? = none,
+  stand_ins: Map<Text, Text> = Map(),  // Each stand-in's id, by that of the person covered.
 }
 
 pub data SavedClosing {
@@ -40,6 +41,12 @@ pub fn SavedDebate.seat_of(self, user_id: Str) -> Person? {
   claim if result is some(seat) { seat.id == user_id }
 
   @seats.first_where(seat => seat.id == user_id)
+}
+
+// Cover ends along with either seat.
+pub fn SavedDebate.unseat(edit self, user_id: Str) {
+  @seats.retain(seat => seat.id != user_id)
+  @stand_ins.retain((covered, stand_in) => covered != user_id and stand_in != user_id)
 }
 
 // Labels aren't saved. They're worked out from these rows whenever they're shown.
@@ -154,6 +161,12 @@ pub State is saved_state.Stored {
       rules.seats_are_not_left_behind(before, after),
     )
     proved require kept_holders
+
+    kept_cover = tx.keeps_rule(
+      "a stand-in isn't the person covered, and both have seats",
+      rules.cover_stays_between_seats(before, after),
+    )
+    proved require kept_cover
 
     kept_numbering = tx.keeps_rule(
       "a new point gets the next number",

@@ -338,6 +338,32 @@ test "a seat keeps the name that its holder had when they were seated" {
   expect broken_rule_from(renamed, "cy", db => db.debates.put("open", reseated)) == rule
 }
 
+const seated_cover = "a stand-in isn't the person covered, and both have seats"
+
+fn with_cover(id: Str, covered: Text, stand_in: Text) -> SavedDebate {
+  var saved = debate(id)
+  saved.stand_ins[covered] = stand_in
+  saved
+}
+
+test "only a chair names a stand-in, who isn't the person covered, and both have seats" {
+  id = each("open", "new")
+  expect broken_rule("cy", db => db.debates.put(id, with_cover(id, "ann", "bo"))) == ""
+  expect broken_rule("ann", db => db.debates.put(id, with_cover(id, "ann", "bo")))
+    == "only a chair opens or changes a debate"
+  (covered, stand_in) = each(("ann", "ann"), ("ann", "di"), ("di", "ann"))
+  expect broken_rule("cy", db => db.debates.put(id, with_cover(id, covered, stand_in)))
+    == seated_cover
+}
+
+test "cover can't outlast either seat" {
+  var before = sample_state()
+  before.debates.put("open", with_cover("open", "ann", "bo"))
+  seats: List<Person> = [named("cy"), named(each("ann", "bo"))]
+  unseated = SavedDebate { ..with_cover("open", "ann", "bo"), seats }
+  expect broken_rule_from(before, "cy", db => db.debates.put("open", unseated)) == seated_cover
+}
+
 test "what's written in a debate is private to that debate" {
   rule: Str = "what's written in a debate is private to that debate"
   expect broken_rule("cy", db => db.debates.put("new", debate("open"))) == rule

@@ -35,12 +35,13 @@ fn upgraded() -> (TestClient, Text, Text) {
   (ann, copy open.id, copy closed.id)
 }
 
-test "debates that were saved before have the same labels and the same moves" {
+test "debates that were saved before have the same labels and moves, and no stand-ins" {
   play(() => {
     (ann, open, closed) = upgraded()
     for id in [open, closed] {
       debate = ann.send(Server.debates.get(id))
       expect debate.argument.statuses == [:standing, :defeated, :defeated, :standing]
+      expect debate.stand_ins.is_empty()
       expect debate.moves.map(move => (move.number, copy move.action))
         == [(1, :posted([0])), (2, :posted([0])), (3, :posted([1, 2]))]
     }

@@ -1,0 +1,146 @@
+// Naming stand-ins, and what ends their cover, through the server's calls.
+import calls { Edit }
+import tasks
+import server/scenarios { TestClient, kill, start }
+import ../../share/debate { Debate }
+import ../chair
+import ../committee { Committee, open_debate }
+import ../debates
+import ../main { play }
+import ../people { id_of, invited }
+import ./two_objections { two_objections }
+
+with scenarios
+
+// Each stand-in and the person covered, in alphabetical order.
+pub fn pairs(it: Committee) -> List<Text> {
+  debate = it.debate()
+  debate.stand_ins
+    .map((covered, stand_in) => "{name_of(debate, stand_in)} for {name_of(debate, covered)}")
+    .sorted()
+}
+
+fn name_of(debate: Debate, id: Str) -> Text {
+  debate.seats.first_where(seat => seat.id == id)?.name else "someone with no seat"
+}
+
+// From a screen that shows no stand-in.
+fn name(by: TestClient, debate_id: Str, covered: Str, stand_in: Text) {
+  _ = by.send(Server.chair.set_stand_in(debate_id, covered, Edit<Text?>.of(none, stand_in)))
+}
+
+test "a chair names, replaces and removes stand-ins, and nothing else in the debate changes" {
+  play(() => {
+    (it, _) = two_objections()
+    before = it.debate()
+    it.set_stand_in("Ann", "Cy")
+    it.set_stand_in("Bo", "Cy")
+    it.set_stand_in("Cy", "Ann")
+    kill()
+    start([])
+    expect pairs(it) == ["Ann for Cy", "Cy for Ann", "Cy for Bo"]
+    expect Debate { ..it.debate(), stand_ins: Map() } == before
+
+    it.set_stand_in("Ann", "Mei")
+    for _ in 0..2 { it.set_stand_in("Cy", none) }
+    expect pairs(it) == ["Cy for Bo", "Mei for Ann"]
+    expect Debate { ..it.debate(), stand_ins: Map() } == before
+  })
+}
+
+test "only a chair names a stand-in, who is another person, and both need seats in that debate" {
+  play(() => {
+    (it, _) = two_objections()
+    (ann, cy, di) = (it.id_of("Ann"), it.id_of("Cy"), invited("Di").1)
+    _ = open_debate(it.chair, [di, copy ann], title: "Ferry")
+    before = it.debate()
+    for stand_in in [copy ann, copy di, "nobody", ""] {
+      expect name(it.chair, it.id, ann, stand_in) fails e
+        and e.message == "A stand-in has to be another person who has a seat in this debate."
+    }
+
+    expect name(it.chair, it.id, di, cy) fails e
+      and e.message == "Only someone who has a seat in this debate can have a stand-in."
+    expect name(it.ann, it.id, ann, cy) fails e and e.kind is :forbidden
+    expect it.debate() == before
+
+    // A chair needs no seat for this.
+    name(invited("Eve", :chair).0, it.id, ann, cy)
+    removal = Server.chair.set_stand_in(it.id, ann, Edit<Text?>.of(cy, none))
+    expect it.ann.send(removal) fails e and e.kind is :forbidden
+    expect pairs(it) == ["Cy for Ann"]
+  })
+}
+
+test "a stand-in isn't replaced or removed from a screen that shows an old one" {
+  play(() => {
+    (it, _) = two_objections()
+    it.set_stand_in("Ann", "Bo")
+    for wanted in [some(it.id_of("Mei")), none] {
+      stale = Edit<Text?>.of(it.id_of("Cy"), wanted)
+      expect it.chair.send(Server.chair.set_stand_in(it.id, it.id_of("Ann"), stale)) fails _
+    }
+
+    expect pairs(it) == ["Bo for Ann"]
+  })
+}
+
+test "cover ends with either seat, a new seat doesn't bring it back, and other cover stays" {
+  play(() => {
+    (it, _) = two_objections()
+    it.set_stand_in("Ann", "Cy")
+    it.set_stand_in("Bo", "Mei")
+    leaver = it.id_of(each("Ann", "Cy"))
+    it.chair.send(Server.chair.unseat(it.id, leaver))
+    expect pairs(it) == ["Mei for Bo"]
+    it.chair.send(Server.chair.seat(it.id, leaver))
+    expect pairs(it) == ["Mei for Bo"]
+  })
+}
+
+test "deleting an invitation ends its cover both ways, and disabling an account doesn't" {
+  play(() => {
+    (it, _) = two_objections()
+    it.chair.send(Server.people.invite("Di", "di@example.com", :member))
+    it.chair.send(Server.chair.seat(it.id, id_of(it.chair, "di")))
+    it.set_stand_in("Ann", "Di")
+    it.set_stand_in("Di", "Cy")
+    it.set_stand_in("Bo", "Cy")
+    it.chair.send(Server.people.withdraw(it.id_of("Di")))
+    it.chair.send(Server.people.set_disabled(it.id_of("Bo"), true))
+    expect pairs(it) == ["Cy for Bo"]
+  })
+}
+
+test "a closed debate keeps its stand-ins, and they can't be changed" {
+  play(() => {
+    (it, _) = two_objections()
+    it.set_stand_in("Ann", "Cy")
+    it.close()
+    expect it.set_stand_in("Ann", each<Text?>("Bo", none)) fails e
+      and e.message == "The chair has closed this debate, so nothing in it can change."
+    expect pairs(it) == ["Cy for Ann"]
+  })
+}
+
+test "when two namings race an unseating, only a seated stand-in is left" {
+  play(() => {
+    (it, _) = two_objections()
+    (ann, cy) = (it.id_of("Ann"), it.id_of("Cy"))
+    choices = [it.id_of("Bo"), copy cy]
+    simulate(only: [], () => {
+      are_saved = tasks.map_index(3, i => {
+        reply = if choices.get(i) is some(choice) {
+          it.chair.post_call(Server.chair.set_stand_in(it.id, ann, Edit<Text?>.of(none, choice)))
+        } else {
+          it.chair.post_call(Server.chair.unseat(it.id, cy))
+        }
+
+        reply.status() < 300
+      })
+
+      expect are_saved[2] and (are_saved[0] or are_saved[1])
+      expect pairs(it) == if are_saved[0] { ["Bo for Ann"] } else { [] }
+    })
+  })
+}
