@@ -2,11 +2,13 @@
 import time
 import ./agenda { Agenda }
 import ./argument { Argument }
+import ./cover
 import ./history { Move }
 import ./person { Person }
 import ./point { proposal_number }
 import ./proposal { Proposal, Prose }
 import ./replies { ReplyState }
+import ./setbacks
 
 pub data Closing { by: Person, at: Moment, remarks: Prose }
 
@@ -30,6 +32,14 @@ pub data Debate {
 }
 
 pub fn Debate.agenda(self) -> Agenda { Agenda(@argument, @has_right_of_reply) }
+
+// The people whom the reader stands in for.
+pub fn Debate.covered(self) -> List<Person> { cover.covered_by(@seats, @stand_ins, @reader_id) }
+
+// How many points the reader has to answer, which includes those of the people covered.
+pub fn Debate.setback_count(self) -> Int {
+  setbacks.count_of(@argument, @reader_id) + cover.count_for(@argument, @covered())
+}
 
 // How to show a defeated objection. It's none for any other point.
 pub fn Debate.reply_state(self, number: Int) -> ReplyState? {

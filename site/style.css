@@ -133,6 +133,7 @@ main.debate { max-width: 90rem; gap: 1.25rem }
 .reading > section > * { margin: 0 }
 .reading > section { display: grid; grid-template-columns: minmax(0, 1fr); gap: .75rem; margin-top: .5rem }
 .reading hgroup p { margin: .125rem 0 0 }
+.standing-in { overflow-wrap: anywhere }
 .blockers > li { flex-wrap: wrap; padding: .5rem .75rem; border-radius: var(--radius); background: var(--muted) }
 .blockers button { background: var(--card); box-shadow: 0 0 0 1px var(--border) }
 .blockers .point-link { flex-basis: 14rem }

@@ -2,6 +2,7 @@
 import time
 import server/backend { User }
 import server/private_rows { Private }
+import ../share/cover
 import ../share/setbacks
 import ../share/tally { Tally }
 import ../share/agenda { Agenda }
@@ -14,7 +15,8 @@ import ./roles { Role }
 import ./state { SavedClosing, SavedMove, SavedReply, State }
 import ./validity { is_valid }
 
-// `point_count` leaves out withdrawn points, and `setback_count` is of the reader's own.
+// `point_count` leaves out withdrawn points. `setback_count` is of those that the reader has to
+// answer, and `covered_count` of them are theirs as a stand-in.
 pub data Summary {
   key id: Text,
   title: Text,
@@ -25,6 +27,7 @@ pub data Summary {
   tally: Tally,
   point_count: Int,
   setback_count: Int,
+  covered_count: Int,
   dispute_count: Int,
 }
 
@@ -81,6 +84,8 @@ fn summary_of(db: State, visit: Visit, reader: User) -> Summary {
   claim result.id == visit.id
 
   (proposal, argument) = (visit.read(visit.debate.proposal), argument_of(db, visit))
+  covered = cover.covered_by(visit.debate.seats, visit.debate.stand_ins, reader.id)
+  covered_count = cover.count_for(argument, covered)
   Summary {
     id: visit.id,
     title: proposal.title,
@@ -90,7 +95,8 @@ fn summary_of(db: State, visit: Visit, reader: User) -> Summary {
     is_closed: visit.debate.closing is not none,
     tally: Tally(argument),
     point_count: argument.points[1..].count(point => not point.is_withdrawn),
-    setback_count: setbacks.count_of(argument, reader.id),
+    setback_count: setbacks.count_of(argument, reader.id) + covered_count,
+    covered_count,
     dispute_count: Agenda(argument, visit.debate.has_right_of_reply()).size(),
   }
 }

@@ -59,7 +59,7 @@ view OpenDebate(summary: Summary) {
     </p>
     if summary.setback_count > 0 {
       <a class="todo" href="/debates/{summary.id}?tab=yours">
-        <Icon name={icons.reply}/>"Defend {summary.setback_count} of your points"
+        <Icon name={icons.reply}/>{call_to_defend(summary)}
       </a>
     }
     if summary.dispute_count > 0 {
@@ -69,6 +69,12 @@ view OpenDebate(summary: Summary) {
       </a>
     }
   </li>
+}
+
+fn call_to_defend(summary: Summary) -> Text {
+  if summary.covered_count == 0 { return "Defend {summary.setback_count} of your points" }
+  points = summary.setback_count.with_noun("point", "points")
+  "Defend {points}, {summary.covered_count} as a stand-in"
 }
 
 pub data ClosedRow {

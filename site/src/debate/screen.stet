@@ -6,7 +6,6 @@ import ../../../share/agenda { Agenda }
 import ../../../share/argument { Status }
 import ../../../share/debate { Debate }
 import ../../../share/point { proposal_number }
-import ../../../share/setbacks
 import ../../../share/tally { Tally }
 import ../../../src/debates
 import ../layout { Shell }
@@ -36,7 +35,7 @@ view DebateScreen(
   edit point: Int = proposal_number,
 ) at "/debates/{id}" in Shell {
   live debate = await Server.debates.get(id)
-  live setback_count = setbacks.count_of(@debate.argument, @debate.reader_id)
+  live setback_count = @debate.setback_count()
   live agenda = @debate.agenda()
 
   <title>{@debate.proposal.title}</title>

@@ -1,5 +1,7 @@
-// Which of the reader's points have fallen and to what, with a way to answer each attacker.
+// Which of the reader's points have fallen and to what, with a way to answer each attacker. It has
+// the same for each person whom they stand in for.
 import ../../../share/debate { Debate }
+import ../../../share/person { Person }
 import ../../../share/setbacks { Setback }
 import ./parts { PointLink, PointLinks, ReplyBadge, ReplyNote, StatusBadge }
 import ./point_actions { PointActions, RebutButton }
@@ -10,6 +12,7 @@ pub view YourPoints(debate: Debate) {
   live replied_for = setbacks.replied_for(debate.argument, debate.reader_id)
   live standing = @own.filter(number => debate.argument.statuses[number] == :standing)
   live withdrawn = @own.filter(number => debate.argument.statuses[number] == :withdrawn)
+  live covered = debate.covered()
 
   <div class="stack reading">
     if @own.is_empty() {
@@ -17,7 +20,13 @@ pub view YourPoints(debate: Debate) {
     } else if @troubled.is_empty() and @replied_for.is_empty() {
       <p class="alert success">"None of your points is defeated or undecided."</p>
     } else if @troubled.is_empty() {
-      <p class="alert success">"You have nothing left to answer."</p>
+      <p class="alert success">
+        if @covered.is_empty() {
+          "You have nothing left to answer."
+        } else {
+          "You have nothing of your own left to answer."
+        }
+      </p>
     } else {
       <section aria-label="Setbacks">
         <h2>
@@ -26,6 +35,7 @@ pub view YourPoints(debate: Debate) {
         for setback in @troubled { <SetbackCard debate={debate} setback={setback}/> }
       </section>
     }
+    for person in @covered { <StandingIn debate={debate} person={person}/> }
     if not @replied_for.is_empty() {
       <section class="yours-replied">
         <h2>"Settled or contested"</h2>
@@ -47,27 +57,47 @@ pub view YourPoints(debate: Debate) {
   </div>
 }
 
+view StandingIn(debate: Debate, person: Person) {
+  live troubled = setbacks.setbacks_of(debate.argument, person.id)
+
+  <section class="standing-in">
+    <h2>"Standing in for {person.name}"</h2>
+    if @troubled.is_empty() {
+      <p class="muted">"There's nothing to answer for {person.name}."</p>
+    } else if debate.may_post {
+      <p class="muted">
+        "You rebut in your own name. Only {person.name} can accept, contest or withdraw."
+      </p>
+    }
+    for setback in @troubled { <SetbackCard debate={debate} setback={setback}/> }
+  </section>
+}
+
 view SetbackCard(debate: Debate, setback: Setback) {
   live number = setback.number
+  live point = debate.argument.points[@number]
+  live is_mine = debate.is_mine(@number)
   live status = debate.argument.statuses[@number]
   live reply_state = debate.reply_state(@number)
 
   <article class="card point is-{@status.name}" id="setback-{@number}">
     <header>
-      <b>"Your #{@number}"</b>
+      <b>
+        if @is_mine { "Your #{@number}" } else { "{@point.author.name}'s #{@number}" }
+      </b>
       <StatusBadge status={@status}/>
       if @reply_state is some(state) {
         <ReplyBadge state={state} is_closed={debate.closing is not none}/>
       }
     </header>
-    <h3>{debate.argument.points[@number].wording.headline}</h3>
+    <h3>{@point.wording.headline}</h3>
     <Blockers debate={debate} title="Fell to" numbers={setback.fell_to}/>
     <Blockers debate={debate} title="Hangs on" numbers={setback.hangs_on}/>
     <Blockers debate={debate} title="Rebutting that would revive" numbers={setback.would_return}/>
     if @reply_state is some(state) {
-      <ReplyNote point={debate.argument.points[@number]} state={state}/>
+      <ReplyNote point={@point} state={state}/>
     }
-    <PointActions debate={debate} number={@number}/>
+    if @is_mine { <PointActions debate={debate} number={@number}/> }
   </article>
 }
 

@@ -1,0 +1,160 @@
+// What a stand-in is shown, through the page.
+import test_tabs { BrowserTab, css }
+import server/scenarios { TestClient, kill, start, wait }
+import ../chair
+import ../committee { Committee, accept, contest, post }
+import ../main { play }
+import ../points
+import ./two_objections { two_objections }
+
+with scenarios, test_tabs
+
+// As in two_objections.tests, and Cy stands in for Ann.
+fn cy_covering_ann() -> (Committee, TestClient) {
+  (it, cy) = two_objections()
+  it.set_stand_in("Ann", "Cy")
+  (it, cy)
+}
+
+// A member's Your points, and their list of debates.
+data Screens { yours: BrowserTab, list: BrowserTab }
+
+fn Screens.new(it: Committee, reader: TestClient) -> Screens {
+  Screens { yours: reader.open_tab("/debates/{it.id}?tab=yours"), list: reader.open_tab("/") }
+}
+
+fn Screens.sections(self) -> List<Text> { @yours.texts(css(".standing-in h2")) }
+
+fn Screens.cards(self) -> List<Text> { @yours.texts(css(".point > header b")) }
+
+// Their count of points to answer, on which the tab and the list have to agree.
+fn Screens.count(self) -> Int {
+  badges = @yours.texts(css("[role=tab] .badge.danger"))
+  expect @list.texts(css(".todo[href$=yours]")).map(link => Text(link.words().list()[1])) == badges
+  badges.sum(badge => badge.to_int() else panic("that's a count"))
+}
+
+test "a stand-in is shown the points to answer and what each fell to, even after a restart" {
+  play(() => {
+    (it, cy_client) = cy_covering_ann()
+    if each(false, true) {
+      kill()
+      start([])
+    }
+
+    (cy, ann, bo) = (Screens(it, cy_client), Screens(it, it.ann), Screens(it, it.bo))
+    expect cy.sections() == ["Standing in for Ann"] and cy.cards() == ["Ann's #1", "Ann's #2"]
+    expect cy.yours.texts(css(".standing-in [aria-label='Fell to'] b")) == ["#3", "#3"]
+    expect (cy.count(), ann.count(), bo.count()) == (2, 2, 0)
+    expect cy.list.is_visible("Defend 2 points, 2 as a stand-in")
+    expect ann.sections() == [] and ann.cards() == ["Your #1", "Your #2"]
+    expect ann.list.is_visible("Defend 2 of your points")
+    expect bo.sections() == [] and it.debate().moves.size == 3
+  })
+}
+
+test "a stand-in rebuts from the section, in their own name, and may cover several people" {
+  play(() => {
+    (it, cy_client) = cy_covering_ann()
+    (cy, ann, bo) = (Screens(it, cy_client), Screens(it, it.ann), Screens(it, it.bo))
+    cy.yours.click(css(".standing-in #setback-1 button", text: "Rebut #3"))
+    cy.yours.type("Your point, in one line", "The contract isn't signed")
+    cy.yours.click("Post")
+    wait(15s)
+    expect it.letters() == "dssds" and it.debate().argument.points[4].author.name == "Cy"
+    expect cy.yours.is_visible("There's nothing to answer for Ann.") and cy.cards() == []
+    expect (cy.count(), ann.count(), bo.count()) == (0, 0, 1)
+
+    it.set_stand_in("Bo", "Cy")
+    wait(15s)
+    expect cy.sections() == ["Standing in for Ann", "Standing in for Bo"]
+    expect cy.cards() == ["Bo's #3"] and cy.count() == 1
+  })
+}
+
+test "a point that's replied for leaves the section, and the section goes with the cover" {
+  play(() => {
+    (it, cy_client) = cy_covering_ann()
+    (cy, bo) = (Screens(it, cy_client), Screens(it, it.bo))
+    if each(true, false) { contest(it.ann, it.id, 2, "No") } else { accept(it.ann, it.id, 2, [3]) }
+    wait(15s)
+    expect cy.cards() == ["Ann's #1"] and cy.count() == 1
+
+    it.set_stand_in("Ann", "Bo")
+    wait(15s)
+    expect cy.sections() == [] and (cy.count(), bo.count()) == (0, 1)
+    it.set_stand_in("Ann", none)
+    wait(15s)
+    expect bo.sections() == [] and bo.count() == 0
+  })
+}
+
+test "cover isn't passed on to a stand-in's own stand-in" {
+  play(() => {
+    (it, cy_client) = cy_covering_ann()
+    _ = post(it.bo, it.id, "It was revalued", [post(cy_client, it.id, "The valuation is old", [0])])
+    it.set_stand_in("Cy", "Bo")
+    (cy, bo) = (Screens(it, cy_client), Screens(it, it.bo))
+    expect cy.cards() == ["Your #4", "Ann's #1", "Ann's #2"] and cy.count() == 3
+    expect cy.list.is_visible("Defend 3 points, 2 as a stand-in")
+    expect bo.sections() == ["Standing in for Cy"] and bo.cards() == ["Cy's #4"] and bo.count() == 1
+
+    // Cy still has Ann's to answer, and so isn't told that there's nothing left.
+    accept(cy_client, it.id, 4, [5])
+    wait(15s)
+    expect cy.yours.texts(css(".alert")) == ["You have nothing of your own left to answer."]
+  })
+}
+
+test "nothing is left to answer once either person has been unseated and seated again" {
+  play(() => {
+    (it, cy_client) = cy_covering_ann()
+    leaver = it.id_of(each("Ann", "Cy"))
+    it.chair.send(Server.chair.unseat(it.id, leaver))
+    it.chair.send(Server.chair.seat(it.id, leaver))
+    cy = Screens(it, cy_client)
+    expect cy.sections() == [] and cy.count() == 0
+  })
+}
+
+test "sections go by seat, and not by name or by when the stand-in was named" {
+  play(() => {
+    (it, cy_client) = two_objections()
+    for name in ["Bo", "Mei", "Ann"] { it.set_stand_in(name, "Cy") }
+    expect Screens(it, cy_client).sections()
+      == ["Standing in for Mei", "Standing in for Ann", "Standing in for Bo"]
+  })
+}
+
+test "a stand-in is shown what an undecided point hangs on" {
+  play(() => {
+    (it, cy_client) = cy_covering_ann()
+    it.ann.send(Server.points.attack(it.id, 1, 3))
+    cy = Screens(it, cy_client)
+    expect cy.yours.texts(css(".standing-in [aria-label='Hangs on'] b")) == ["#3", "#3"]
+    expect cy.count() == 2
+  })
+}
+
+test "a stand-in can only rebut, and can't reply for a point, aim it or withdraw it" {
+  play(() => {
+    (it, cy_client) = cy_covering_ann()
+    (before, cy) = (it.debate(), Screens(it, cy_client))
+    expect cy.yours.texts(css(".standing-in button")) == ["Rebut #3", "Rebut #3"]
+    expect accept(cy_client, it.id, 1, [3]) fails e and e.kind is :forbidden
+    expect contest(cy_client, it.id, 1, "No") fails e and e.kind is :forbidden
+    for call in [
+      Server.points.attack(it.id, 1, 3),
+      Server.points.drop_attack(it.id, 1, 0),
+      Server.points.withdraw(it.id, 1),
+    ] {
+      expect cy_client.send(call) fails e and e.kind is :forbidden
+    }
+
+    expect it.debate() == before
+    it.close()
+    wait(15s)
+    expect cy.cards() == ["Ann's #1", "Ann's #2"]
+      and cy.yours.count(css(".standing-in button")) == 0
+  })
+}
