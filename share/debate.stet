@@ -33,6 +33,11 @@ pub data Debate {
 
 pub fn Debate.agenda(self) -> Agenda { Agenda(@argument, @has_right_of_reply) }
 
+pub fn Debate.stand_in_for(self, user_id: Str) -> Person? {
+  stand_in = try @stand_ins.get(user_id)
+  @seats.first_where(seat => seat.id == stand_in)
+}
+
 // The people whom the reader stands in for.
 pub fn Debate.covered(self) -> List<Person> { cover.covered_by(@seats, @stand_ins, @reader_id) }
 

@@ -34,6 +34,12 @@ fn Screens.count(self) -> Int {
   badges.sum(badge => badge.to_int() else panic("that's a count"))
 }
 
+fn agenda_foot(it: Committee, reader: TestClient) -> List<Text> {
+  tab = reader.open_tab("/debates/{it.id}?tab=agenda")
+  expect tab.is_visible("Agenda: 2 unresolved disputes")
+  tab.texts(css(".stand-ins li"))
+}
+
 test "a stand-in is shown the points to answer and what each fell to, even after a restart" {
   play(() => {
     (it, cy_client) = cy_covering_ann()
@@ -50,6 +56,9 @@ test "a stand-in is shown the points to answer and what each fell to, even after
     expect ann.sections() == [] and ann.cards() == ["Your #1", "Your #2"]
     expect ann.list.is_visible("Defend 2 of your points")
     expect bo.sections() == [] and it.debate().moves.size == 3
+    for reader in [copy it.bo, copy it.ann, copy it.chair, copy cy_client] {
+      expect agenda_foot(it, reader) == ["Cy stands in for Ann"]
+    }
   })
 }
 
@@ -113,16 +122,18 @@ test "nothing is left to answer once either person has been unseated and seated 
     it.chair.send(Server.chair.unseat(it.id, leaver))
     it.chair.send(Server.chair.seat(it.id, leaver))
     cy = Screens(it, cy_client)
-    expect cy.sections() == [] and cy.count() == 0
+    expect cy.sections() == [] and cy.count() == 0 and agenda_foot(it, it.bo) == []
   })
 }
 
-test "sections go by seat, and not by name or by when the stand-in was named" {
+test "sections and the agenda's foot go by seat, and not by name or by when the stand-in was named" {
   play(() => {
     (it, cy_client) = two_objections()
     for name in ["Bo", "Mei", "Ann"] { it.set_stand_in(name, "Cy") }
     expect Screens(it, cy_client).sections()
       == ["Standing in for Mei", "Standing in for Ann", "Standing in for Bo"]
+    expect agenda_foot(it, it.bo)
+      == ["Cy stands in for Mei", "Cy stands in for Ann", "Cy stands in for Bo"]
   })
 }
 

@@ -9,6 +9,9 @@ import ./parts { PointLink, PointLinks, ReplyNote, in_words, names_of }
 pub view AgendaSheet(debate: Debate) {
   live agenda = debate.agenda()
   live silent = debate.seats.filter(seat => setbacks.points_by(debate.argument, seat.id).is_empty())
+  live cover = debate.seats.filter_map(seat => {
+    debate.stand_in_for(seat.id).map(stand_in => "{stand_in.name} stands in for {seat.name}")
+  })
 
   <div class="stack reading">
     <header class="row">
@@ -51,6 +54,11 @@ pub view AgendaSheet(debate: Debate) {
     }
     if not @silent.is_empty() {
       <p class="muted">"Not heard from: {in_words(@silent.map(seat => copy seat.name))}."</p>
+    }
+    if not @cover.is_empty() {
+      <ul class="links stand-ins muted" aria-label="Stand-ins">
+        for i, line in @cover key i { <li>{line}</li> }
+      </ul>
     }
   </div>
 }
