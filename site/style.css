@@ -167,6 +167,7 @@ main.debate { max-width: 90rem; gap: 1.25rem }
 /* Making a move */
 .wide-dialog { width: 38rem; overflow-wrap: anywhere }
 footer > small { flex: 1 1 12rem; align-self: center }
+.seats .stand-in { justify-self: start; font-size: .8125rem; text-align: start; white-space: normal }
 .meeting-day > button { align-self: start; margin-top: 1.625rem }
 .quote { max-height: 9rem; margin: 0; padding-inline-start: .875rem; border-inline-start: 3px solid var(--border); overflow-y: auto }
 .quote p { margin: .25rem 0 0 }

@@ -1,12 +1,14 @@
 // Running and closing a debate, through the page.
-import test_tabs { css }
+import test_tabs { BrowserTab, css }
 import server/scenarios { wait }
 import ../../share/proposal { Line }
+import ../chair
 import ../committee { Committee, accept, contest, march, post }
 import ../main { play }
 import ../people { id_of, invited }
 import ../points
 import ./cold_store { cold_store }
+import ./stand_ins { pairs }
 import ./two_objections { two_objections }
 
 with scenarios, test_tabs
@@ -199,6 +201,71 @@ test "the chair changes who has a seat, and moves the meeting" {
     chair.type("Meeting day", "2027-03-17")
     chair.click("Move the meeting")
     expect it.debate().meeting == march(17)
+  })
+}
+
+// Opens the form for Ann's stand-in.
+fn choosing_for_ann(it: Committee) -> BrowserTab {
+  tab = it.chair.open_tab("/debates/{it.id}")
+  tab.click("Seats and date")
+  tab.click("Name a stand-in for Ann, ann@example.com")
+  tab
+}
+
+test "the chair names, replaces and removes a stand-in, from among the others who have seats" {
+  play(() => {
+    ((it, _), _) = (two_objections(), invited("Di"))
+    tab = choosing_for_ann(it)
+    expect tab.texts(css("option"))
+      == ["Nobody", "Mei (mei@example.com)", "Bo (bo@example.com)", "Cy (cy@example.com)"]
+    for name in ["Cy", "Bo"] {
+      tab.type("Stand-in for Ann", it.id_of(name))
+      tab.click("Save")
+      expect pairs(it) == ["{name} for Ann"]
+      tab.click("{name} stands in for Ann, ann@example.com")
+      expect tab.value("Stand-in for Ann") == it.id_of(name)
+    }
+
+    tab.type("Stand-in for Ann", "Nobody")
+    tab.click("Save")
+    expect pairs(it) == [] and tab.count(css(".stand-in", text: "Name a stand-in")) == 4
+  })
+}
+
+test "leaving the stand-in's form saves nothing, and goes back to Seats and date" {
+  play(() => {
+    (it, _) = two_objections()
+    tab = choosing_for_ann(it)
+    tab.type("Stand-in for Ann", it.id_of("Cy"))
+    if each(true, false) { tab.click("Cancel") } else { tab.press("escape") }
+    expect pairs(it) == [] and tab.is_focused("Name a stand-in for Ann, ann@example.com")
+  })
+}
+
+test "the chair is stopped if a seat or the stand-in changes while they're choosing" {
+  play(() => {
+    (it, _) = two_objections()
+    tab = choosing_for_ann(it)
+    tab.type("Stand-in for Ann", it.id_of("Cy"))
+
+    // After 15 seconds the page has heard of the change, and no longer offers Cy.
+    delay = each(0s, 15s)
+    not_seated: Text = "A stand-in has to be another person who has a seat in this debate."
+    (leaver, message) = each<(Text?, Text)>(
+      ("Ann", "Only someone who has a seat in this debate can have a stand-in."),
+      ("Cy", if delay == 0s { not_seated } else { "Choose one of the options." }),
+      (none, "This changed to “Bo (bo@example.com)” while you were editing."),
+    )
+    if leaver is some(name) {
+      it.chair.send(Server.chair.unseat(it.id, it.id_of(name)))
+    } else {
+      it.set_stand_in("Ann", "Bo")
+    }
+
+    before = pairs(it)
+    wait(delay)
+    tab.click("Save")
+    expect pairs(it) == before and tab.has_text(css("[aria-label='Choose a stand-in']"), message)
   })
 }
 

@@ -1,4 +1,5 @@
 // Long text on a narrow screen. These need a layout, so they only run with --browser.
+import calls { Edit }
 import test_tabs { css }
 import server/scenarios
 import ../../share/point { Wording }
@@ -29,9 +30,10 @@ test "the longest words that are allowed fit on every screen" {
   set_time_limit(5m)
   play(() => {
     line = Line.of("W".repeat(140)) else panic("that's the limit")
-    (ann, _) = invited("Ann {"W".repeat(96)}", :chair)
+    (ann, ann_id) = invited("Ann {"W".repeat(96)}", :chair)
+    (bo, bo_id) = invited("Bo {"W".repeat(97)}")
     proposal = Proposal { title: line, borrower: line, terms: line, summary: line }
-    id = ann.send(Server.chair.open(proposal, march(10), [invited("Bo {"W".repeat(97)}").1]))
+    id = ann.send(Server.chair.open(proposal, march(10), [copy bo_id]))
 
     // #1 stands, #2 is defeated by #3, and #4 and #5 are deadlocked.
     for target in [0, 0, 2, 0, 4] {
@@ -40,6 +42,7 @@ test "the longest words that are allowed fit on every screen" {
 
     ann.send(Server.points.attack(id, 4, 5))
     contest(ann, id, 2, line)
+    _ = ann.send(Server.chair.set_stand_in(id, ann_id, Edit<Text?>.of(none, bo_id)))
     tab = ann.open_tab("/")
     tab.resize(390, 800)
     tabs = ["diagram", "yours", "agenda", "points", "history"].map(it => "/debates/{id}?tab={it}")
@@ -49,5 +52,17 @@ test "the longest words that are allowed fit on every screen" {
     })
 
     expect spilling == []
+
+    tab.visit("/debates/{id}")
+    tab.click("Seats and date")
+    tab.click(css(".stand-in", text: "Bo {"W".repeat(97)} stands in"))
+    for name in ["Seats and date", "Choose a stand-in"] {
+      expect not tab.overflows_horizontally(css("dialog[aria-label='{name}']"))
+    }
+
+    stand_in = bo.open_tab("/debates/{id}?tab=yours")
+    stand_in.resize(390, 800)
+    expect stand_in.count(css(".standing-in .point")) == 2
+    expect not stand_in.overflows_horizontally(css("html"))
   })
 }

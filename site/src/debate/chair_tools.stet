@@ -43,7 +43,9 @@ pub view ChairTools(debate: Debate, on.closed) {
 
 view Arrangements(debate: Debate, on.close) {
   live roster = Server.chair.roster()
+  live rows = if @roster is some(roster) { rows_of(debate, roster) } else { [] }
   var meeting = Draft.of(debate.meeting)
+  var covering: Row? = none
 
   <dialog.Dialog class="wide-dialog stack" aria-label="Seats and date" on.close={on.close()}>
     <h2>"Seats and date"</h2>
@@ -60,15 +62,20 @@ view Arrangements(debate: Debate, on.close) {
       <button>"Move the meeting"</button>
     </form>
     <ul class="list seats">
-      if @roster is some(roster) {
-        for row in rows_of(debate, roster) { <SeatRow debate={debate} row={row}/> }
+      for row in @rows {
+        <SeatRow debate={debate} row={row} on.cover={@covering = row}/>
       }
     </ul>
     <footer>
-      <small class="muted">"If someone loses their seat, their points stay in the debate."</small>
+      <small class="muted">
+        "If someone loses their seat, their points stay in the debate. They stop standing in, and lose their own stand-in."
+      </small>
       <button on.click={on.close()}>"Done"</button>
     </footer>
   </dialog.Dialog>
+  if @covering is some(row) {
+    <StandInDialog debate={debate} covered={row} rows={@rows} on.close={@covering = none}/>
+  }
 }
 
 // `detail` tells apart people who have the same name.
@@ -84,8 +91,9 @@ fn rows_of(debate: Debate, roster: Roster) -> List<Row> {
   current + former
 }
 
-view SeatRow(debate: Debate, row: Row) {
+view SeatRow(debate: Debate, row: Row, on.cover) {
   live is_seated = debate.has_seat(row.id)
+  live cover = debate.stand_in_for(row.id).map(it => "{it.name} stands in") else "Name a stand-in"
 
   <li>
     <Avatar name={row.name}/>
@@ -95,6 +103,15 @@ view SeatRow(debate: Debate, row: Row) {
         if @is_seated { "Has a seat · " } else { "No seat · " }
         <span>{row.detail}</span>
       </small>
+      if @is_seated {
+        <button
+          class="link stand-in"
+          aria-label="{@cover} for {row.name}, {row.detail}"
+          on.click={on.cover()}
+        >
+          {@cover}
+        </button>
+      }
     </div>
     if @is_seated {
       <button
@@ -114,6 +131,41 @@ view SeatRow(debate: Debate, row: Row) {
       </button>
     }
   </li>
+}
+
+view StandInDialog(debate: Debate, covered: Row, rows: [Row], on.close) {
+  var stand_in = Draft.of(debate.stand_ins.get(covered.id))
+
+  <dialog.Dialog class="wide-dialog" aria-label="Choose a stand-in" on.close={on.close()}>
+    <form
+      edits={edit @stand_in}
+      key={covered.id}
+      on.submit={
+        await Server.chair.set_stand_in(debate.id, covered.id, form)
+        await on.close()
+      }
+    >
+      <hgroup>
+        <h2>"Who stands in for {covered.name}?"</h2>
+        <p>"They're shown the points that {covered.name} still needs to answer."</p>
+      </hgroup>
+      <div>
+        <label>
+          "Stand-in for {covered.name}"
+          <select value={edit @stand_in} autofocus>
+            <option value="">"Nobody"</option>
+            for row in rows if row.id != covered.id and debate.has_seat(row.id) {
+              <option value={row.id}>"{row.name} ({row.detail})"</option>
+            }
+          </select>
+        </label>
+      </div>
+      <footer>
+        <button type="button" on.click={on.close()}>"Cancel"</button>
+        <button class="primary">"Save"</button>
+      </footer>
+    </form>
+  </dialog.Dialog>
 }
 
 // The decision is on the debate as this dialog shows it. If a move arrives while it's open, the
