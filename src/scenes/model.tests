@@ -1,5 +1,5 @@
 // Plays generated moves on the real server and on a plain model of NOTES.md, and compares them.
-import calls { Seen }
+import calls { Edit, Seen }
 import server/scenarios { TestClient, kill, start }
 import ../../share/argument { Argument }
 import ../../share/debate { Debate, Progress }
@@ -15,6 +15,13 @@ import ../points
 with scenarios
 
 type Member = ann | bo
+
+// These are in the order of the debate's first seats.
+type Colleague = chair | ann | bo
+
+fn Member.colleague(self) -> Colleague {
+  if self is :ann { :ann } else { :bo }
+}
 
 // There are few of these, so that steps often name the same point, or one that isn't there.
 type Number = Int where 0 <= it <= 4
@@ -32,6 +39,7 @@ type Step =
   | accept(Number, is_by_author: Bool, is_from_old_screen: Bool)
   | contest(Number, Reason, is_by_author: Bool)
   | change_seat(Member)
+  | set_stand_in(covered: Colleague, stand_in: Colleague?)
   | look  // The old screens catch up.
   | close
   | restart
@@ -49,6 +57,7 @@ data ModelPoint {
 data Model {
   points: List<ModelPoint> = [],
   seated: List<Member> = [:ann, :bo],
+  stand_ins: Map<Colleague, Colleague> = Map(),  // by the person covered
   move_count: Int = 0,
   moves_seen: Int = 0,
   points_seen: List<ModelPoint> = [],
@@ -57,6 +66,10 @@ data Model {
 
 fn Model.may_speak(self, member: Member) -> Bool { not @is_closed and @seated.has(member) }
 
+fn Model.has_seat(self, colleague: Colleague) -> Bool {
+  colleague is :chair or @seated.any(member => member.colleague() == colleague)
+}
+
 fn Model.is_live(self, number: Int) -> Bool { @points.get(number - 1)?.is_withdrawn == false }
 
 fn Model.caller(self, number: Int, is_by_author: Bool) -> Member {
@@ -64,9 +77,9 @@ fn Model.caller(self, number: Int, is_by_author: Bool) -> Member {
   if is_anns == is_by_author { :ann } else { :bo }
 }
 
-// The standing attackers of point `number`. A point is taken to stand once each of its attackers is
-// attacked by one that does, until no more can be.
-fn rebuttals(points: [ModelPoint], number: Int) -> List<Int> {
+// A point is taken to stand once each of its attackers is attacked by one that does, until no more
+// can be.
+fn standing_points(points: [ModelPoint]) -> List<Int> {
   live = List.filled_by(points.size, index => index + 1).filter(n => not points[n - 1].is_withdrawn)
   var standing = List<Int>()
   for _ in live {
@@ -76,7 +89,12 @@ fn rebuttals(points: [ModelPoint], number: Int) -> List<Int> {
     })
   }
 
-  standing.filter(n => points[n - 1].targets.has(number))
+  standing
+}
+
+// The standing attackers of point `number`.
+fn rebuttals(points: [ModelPoint], number: Int) -> List<Int> {
+  standing_points(points).filter(n => points[n - 1].targets.has(number))
 }
 
 fn Model.shown_rebuttals(self, number: Int, is_old_screen: Bool) -> List<Int> {
@@ -103,6 +121,17 @@ fn Model.sort_objections(self) -> (List<Int>, List<Int>, List<Int>) {
   }
 
   (settled, contested, awaiting)
+}
+
+// How many points a member has to answer, whether for themselves or as their author's stand-in.
+fn Model.to_answer(self, member: Member) -> Int {
+  (settled, contested, _) = @sort_objections()
+  needing_none = standing_points(@points) + settled + contested
+  List.filled_by(@points.size, index => index + 1).count(number => {
+    author = @points[number - 1].author
+    is_theirs = author == member or @stand_ins.get(author.colleague()) == member.colleague()
+    is_theirs and @is_live(number) and not needing_none.has(number)
+  })
 }
 
 // Returns whether the step is accepted.
@@ -147,6 +176,13 @@ fn Model.take_step(edit self, step: Step) -> Bool {
     :change_seat(member) => {
       if @is_closed { return false }
       if @seated.has(member) { @seated.retain(it => it != member) } else { @seated.push(member) }
+      @stand_ins.retain((covered, stand_in) => not [covered, stand_in].has(member.colleague()))
+    }
+    :set_stand_in(covered, stand_in) => {
+      if @is_closed or not @has_seat(covered) or stand_in == covered { return false }
+      if stand_in is some(other) and not @has_seat(other) { return false }
+      @stand_ins.retain((person, _) => person != covered)
+      if stand_in is some(other) { @stand_ins[covered] = other }
     }
     :close => {
       if @is_closed or @moves_seen < @move_count { return false }
@@ -185,8 +221,13 @@ fn send(it: Committee, ids: [Text], model: Model, edit screen: Progress, step: S
     :contest(number, reason, is_by_author) =>
       contest(client_of(it, model.caller(number, is_by_author)), it.id, number, reason.line)
     :change_seat(member) if model.seated.has(member) =>
-      it.chair.send(Server.chair.unseat(it.id, ids[Int(member)]))
-    :change_seat(member) => it.chair.send(Server.chair.seat(it.id, ids[Int(member)]))
+      it.chair.send(Server.chair.unseat(it.id, ids[Int(member.colleague())]))
+    :change_seat(member) => it.chair.send(Server.chair.seat(it.id, ids[Int(member.colleague())]))
+    :set_stand_in(covered, stand_in) => {
+      was = model.stand_ins.get(covered).map(other => copy ids[Int(other)])
+      change = Edit<Text?>.of(was, stand_in.map(other => copy ids[Int(other)]))
+      _ = it.chair.send(Server.chair.set_stand_in(it.id, ids[Int(covered)], change))
+    }
     :look => screen = it.debate().progress
     :close => it.chair.send(Server.chair.close(Seen.of(screen), ""))
     :restart => {
@@ -202,7 +243,7 @@ fn preview(before: Argument, move: history.Move) -> List<history.Effect> {
   history.effects_of(before, move.number, move.action)
 }
 
-fn expect_as_in_model(it: Committee, model: Model, debate: Debate) {
+fn expect_as_in_model(it: Committee, ids: [Text], model: Model, debate: Debate) {
   shown = debate.argument.points[1..].map(point => ModelPoint {
     author: Member.from_name(point.author.name) else panic("only Ann and Bo post"),
     targets: point.targets,
@@ -214,10 +255,19 @@ fn expect_as_in_model(it: Committee, model: Model, debate: Debate) {
   expect (debate.closing is not none) == model.is_closed
   agenda = debate.agenda()
   expect (agenda.settled, agenda.contested, agenda.awaiting) == model.sort_objections()
+  for covered in Colleague.all {
+    expect debate.stand_ins.get(ids[Int(covered)])
+      == model.stand_ins.get(covered).map(other => copy ids[Int(other)])
+  }
+
   for member in Member.all {
     if model.seated.has(member) {
       own = client_of(it, member).send(Server.debates.get(it.id))
       expect own.argument == debate.argument and own.may_post == model.may_speak(member)
+      summaries = client_of(it, member).send(Server.debates.list())
+      expect summaries.first_where(summary => summary.id == it.id)?.setback_count
+        == model.to_answer(member)
+      expect own.setback_count() == model.to_answer(member)
     } else {
       expect client_of(it, member).send(Server.debates.get(it.id)) fails e and e.kind is :not_found
     }
@@ -235,18 +285,22 @@ const replying: List<Step> = [
   :contest(3, :unsigned, true),
 ]
 
+// Bo stands in for Ann, but not for the chair, whom she stands in for.
+const covering: List<Step> = [:set_stand_in(:ann, :bo), :set_stand_in(:chair, :ann)]
+
 test "the server agrees with a plain model, and so do its previews and replays" (
   steps: Steps,
   has_replies: Bool,
+  has_cover: Bool,
 ) {
   set_time_limit(5m)
   play(() => {
     it = Committee()
     first = it.debate()
-    ids = first.seats[1..].map(seat => copy seat.id)
+    ids = first.seats.map(seat => copy seat.id)
 
     // Another debate's rows are beside this one's, and have the same numbers.
-    other_id = open_debate(it.chair, ids, title: "Ferry")
+    other_id = open_debate(it.chair, ids[1..], title: "Ferry")
     for target in 0..4 { _ = post(it.bo, other_id, "Elsewhere", [target]) }
     other = it.chair.send(Server.debates.get(other_id))
 
@@ -254,8 +308,10 @@ test "the server agrees with a plain model, and so do its previews and replays" 
     var screen = copy first.progress
     var states: List<Argument> = [copy first.argument]
 
+    first_steps = opening + replying.filter(_ => has_replies) + covering.filter(_ => has_cover)
+
     // The last restart shows that the server takes what it has saved.
-    for step in opening + replying.filter(_ => has_replies) + steps + [:restart] {
+    for step in first_steps + steps + [:restart] {
       var is_accepted = true
       send(it, ids, model, edit screen, step) catch e {
         expect e.kind is :invalid | :forbidden | :not_found
@@ -264,7 +320,7 @@ test "the server agrees with a plain model, and so do its previews and replays" 
 
       expect is_accepted == model.take_step(step)
       debate = it.debate()
-      expect_as_in_model(it, model, debate)
+      expect_as_in_model(it, ids, model, debate)
       if debate.moves.get(states.size - 1) is some(move) {
         before = states[states.size - 1]
         expect preview(before, move) == history.effects(before, debate.argument)
