@@ -43,6 +43,8 @@ pub fn Debate.covered(self) -> List<Person> { cover.covered_by(@seats, @stand_in
 
 // How many points the reader has to answer, which includes those of the people covered.
 pub fn Debate.setback_count(self) -> Int {
+  claim result == cover.due_from(@argument, @seats, @stand_ins, @reader_id)
+
   setbacks.count_of(@argument, @reader_id) + cover.count_for(@argument, @covered())
 }
 

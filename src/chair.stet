@@ -24,6 +24,10 @@ spec fn has_seat(db: State, id: Text, user_id: Text) -> Bool {
   db.debates.row(id) is some(debate) and (any seat in debate.seats { seat.id == user_id })
 }
 
+spec fn stand_in_of(db: State, id: Text, user_id: Text) -> Text? {
+  db.debates.row(id)?.stand_ins.get(user_id)
+}
+
 // It's still that day, or an earlier one, somewhere on Earth.
 spec fn is_still_to_come(day: time.Date, now: Moment) -> Bool { time.date(now - 12h) <= day }
 
@@ -65,6 +69,10 @@ export mutation open(
       })
   }
 
+  claim if succeeds {
+    every user_id: Text { stand_in_of(db, result, user_id) is none }
+  }
+
   check_still_to_come(meeting, tx.now)
   opened_by = person(db, tx.user_id)
   var people: List<Person> = [copy opened_by]
@@ -100,6 +108,9 @@ export mutation seat(chair: Staff, edit db: State, id: Text, user_id: Text) {
     }
   }
 
+  // A new seat brings no cover back.
+  claim every other: Text { stand_in_of(db, id, other) == stand_in_of(old db, id, other) }
+
   var debate = access.to_chair(db, chair, id)
   if debate.seat_of(user_id) is not none { return }
   debate.seats.push(person(db, user_id))
@@ -112,6 +123,13 @@ export mutation unseat(chair: Staff, edit db: State, id: Text, user_id: Text) {
   claim if succeeds {
     every other: Text {
       has_seat(db, id, other) == (other != user_id and has_seat(old db, id, other))
+    }
+  }
+
+  claim if succeeds {
+    every other: Text {
+      was = stand_in_of(old db, id, other)
+      stand_in_of(db, id, other) == (if other == user_id or was == user_id { none } else { was })
     }
   }
 
@@ -128,6 +146,27 @@ export mutation set_stand_in(
   user_id: Text,
   stand_in: Edit<Text?>,
 ) -> Text? {
+  claim if stand_in.over(stand_in_of(old db, id, user_id)) returns wanted {
+    is_another_seat =
+      wanted is not some(other) or (other != user_id and has_seat(old db, id, other))
+    succeeds == (is_open(old db, id) and has_seat(old db, id, user_id) and is_another_seat)
+      and (if succeeds { result == wanted })
+  }
+
+  claim if succeeds {
+    every other: Text {
+      stand_in_of(db, id, other)
+        == (if other == user_id { result } else { stand_in_of(old db, id, other) })
+    }
+  }
+
+  // It isn't a move, and it changes nothing that a label or a dispute is worked out from.
+  claim identical(db.points, old db.points) and identical(db.moves, old db.moves)
+  claim db.debates.differs_only_at(old db.debates, id)
+  claim if (old db).debates.row(id) is some(was) {
+    db.debates.row(id) is some(now) and now == SavedDebate { ..was, stand_ins: now.stand_ins }
+  }
+
   var debate = access.to_chair(db, chair, id)
   if debate.seat_of(user_id) is none {
     fail calls.invalid("Only someone who has a seat in this debate can have a stand-in.")
