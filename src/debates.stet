@@ -82,6 +82,10 @@ export query list(user: User, db: State) -> List<Summary> {
 
 fn summary_of(db: State, visit: Visit, reader: User) -> Summary {
   claim result.id == visit.id
+  claim if argument_of(db, visit) returns shown {
+    result.setback_count
+      == cover.due_from(shown, visit.debate.seats, visit.debate.stand_ins, reader.id)
+  }
 
   (proposal, argument) = (visit.read(visit.debate.proposal), argument_of(db, visit))
   covered = cover.covered_by(visit.debate.seats, visit.debate.stand_ins, reader.id)
