@@ -1,5 +1,6 @@
 #!/usr/bin/env node
-// Fills a debate to every limit on the built server, reads its labels back, and replies in it.
+// Fills a debate to every limit on the built server, reads its labels back, replies in it, and
+// names a stand-in for the author of all its points.
 import assert from "node:assert/strict";
 import { spawn } from "node:child_process";
 import { randomUUID } from "node:crypto";
@@ -7,11 +8,19 @@ import { setTimeout as sleep } from "node:timers/promises";
 
 const admin = { email: "admin@example.com", password: randomUUID() };
 const server = spawn(process.env.PROGRAM, {
-  env: { ...process.env, ADMIN_EMAIL: admin.email, ADMIN_PASSWORD: admin.password },
-  stdio: "ignore",
+  env: {
+    ...process.env,
+    ADMIN_EMAIL: admin.email,
+    ADMIN_PASSWORD: admin.password,
+    SMTP: "log",
+    MAIL_FROM: "app@example.com",
+    SITE_URL: process.env.URL,
+  },
   timeout: 120_000,
 });
 let cookie = "";
+let log = "";
+for (const stream of [server.stdout, server.stderr]) stream.on("data", (text) => (log += text));
 
 async function call(name, args) {
   const reply = await fetch(`${process.env.URL}/_calls/${name}`, {
@@ -36,6 +45,15 @@ async function waitForServer() {
     await sleep(100);
   }
   assert.fail("the server didn't start");
+}
+
+async function waitForInvitation() {
+  for (let tries = 0; tries < 300; tries++) {
+    const code = log.match(/\/reset#([\w.-]+)[^\w.-]/)?.[1];
+    if (code) return code;
+    await sleep(100);
+  }
+  assert.fail("no invitation was logged");
 }
 
 try {
@@ -72,6 +90,20 @@ try {
   assert.deepEqual(replied.argument.statuses, expected);
   assert.equal(replied.moves.length, 318);
   assert.equal((await call("debates/list", {}))[0].dispute_count, 6);
+
+  await call("people/invite", { name: "Cy", email: "cy@example.com", role: "member" });
+  const { me, others: [cy] } = await call("chair/roster", {});
+  await call("chair/seat", { id, user_id: cy.id });
+  await call("chair/set_stand_in", { id, user_id: me.id, stand_in: { was: null, now: cy.id } });
+  const password = randomUUID();
+  await call("reset/set_password", { code: await waitForInvitation(), password });
+  cookie = "";
+  await call("account/sign_in", { email: cy.email, password });
+
+  // 150 points are defeated, and 12 of those have been replied for.
+  const [summary] = await call("debates/list", {});
+  assert.deepEqual([summary.setback_count, summary.covered_count], [138, 138]);
+  assert.equal(summary.dispute_count, 6);
 } finally {
   server.kill();
 }

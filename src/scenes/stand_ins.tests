@@ -78,7 +78,8 @@ test "a stand-in isn't replaced or removed from a screen that shows an old one" 
     it.set_stand_in("Ann", "Bo")
     for wanted in [some(it.id_of("Mei")), none] {
       stale = Edit<Text?>.of(it.id_of("Cy"), wanted)
-      expect it.chair.send(Server.chair.set_stand_in(it.id, it.id_of("Ann"), stale)) fails _
+      expect it.chair.send(Server.chair.set_stand_in(it.id, it.id_of("Ann"), stale)) fails e
+        and e.message.contains("changed since you saw it")
     }
 
     expect pairs(it) == ["Bo for Ann"]
