@@ -168,10 +168,13 @@ test "whatever people are called, the chair seats and unseats just whom they mea
 
     // A screen reader gives just a button's name.
     chair.click("Seats and date")
-    buttons =
-      List.filled_by(names.size + 1, i => chair.name_of(css(".seats li:nth-child({i + 1}) button")))
-    expect Set.of(buttons).size == buttons.size
-    chair.click(in_row(address, css("button")))
+    rows = List.filled_by(names.size + 1, i => ".seats li:nth-child({i + 1})")
+    buttons = rows.map(row => chair.name_of(css("{row} > button")))
+      + rows
+        .filter(row => chair.count(css("{row} .stand-in")) > 0)
+        .map(row => chair.name_of(css("{row} .stand-in")))
+    expect Set.of(buttons).size == rows.size + seats.size
+    chair.click(in_row(address, css("button", text: "Unseat")))
     expect admin.send(Server.debates.get(debate_id)).seats == seats[..1]
   })
 }
