@@ -133,6 +133,7 @@ export mutation attack(
   check_target(db, debate_id, number, target)
   check_target_count(point.targets.size + 1)
   point.targets.push(target)
+  prove if is_valid(db) { validity.is_valid_debate(db, debate_id) }
   record(edit db, tx, debate_id, number, :attacked(target), point)
 }
 
@@ -168,6 +169,7 @@ export mutation withdraw(user: User, edit db: State, edit tx: Tx, debate_id: Tex
   access.check_can_see(db, user, debate_id)
   var point = access.own_point(db, tx, debate_id, number)
   point.is_withdrawn = true
+  prove if is_valid(db) { validity.is_valid_debate(db, debate_id) }
   record(edit db, tx, debate_id, number, :withdrew, point)
 }
 
