@@ -29,33 +29,47 @@ Sign in at http://127.0.0.1:8081, invite the committee under People, and open a 
 `stet prove` checks the proofs, and `stet test --scripts` runs the tests. The tests of clicking in the diagram, of scrolling a long list of moves, and of the agenda's layout and a phone's, only run with `--browser`.
 
 ## What's proved
-- **The labels.** A point stands exactly when all its attackers are defeated, and is defeated exactly when one stands. A point is only decided if every way of following that rule agrees, and putting the points in another order changes no label. Nor does any reply.
-- **Reading a debate.** The server's answer has every saved point of that debate and no other, each with its own words, author, label, attackers and latest reply, and the whole saved history. Its proposal, meeting day, seats, stand-ins and closing are the saved ones, and so is whether it was closed before there were replies.
-- **What a member has to answer.** The list has each of their defeated or undecided points once, except for settled or contested objections, and no other. Those are in a second list, each once and with exactly its standing attackers. Each names exactly its standing attackers and its undecided ones, and at least one of those. A new point that attacked all that's named would have it stand again, though the limits may not leave room to post one. Defeated attackers are only named when rebutting the standing and undecided ones wouldn't be enough, and then more of them may be named than are needed. Just which ones, and the list's order, are only tested.
+An *objection* is a point that attacks the proposal, and its *rebuttals* are its standing attackers. A *move* is any change to a point, such as posting it or replying for it. An admin counts as a chair.
+
+- **The labels.** A point stands exactly when all its attackers are defeated, and is defeated exactly when one stands. A withdrawn point attacks nothing. Nobody wins a circle of attacks, since a point is only decided if every way of following that rule agrees. No label depends on the order of the points, or on any reply.
+- **Reading a debate.** The server sends every saved point of that debate and no other, each with its own words, author, label, attackers and latest reply. It also sends the history, proposal, meeting day, seats, stand-ins and closing as they were saved. Copying the proposal's words and author onto its card, which is where people read the case for it, is only tested.
+- **What a member has to answer.**
+  - Their list has each of their defeated or undecided points once, and no other. Settled and contested objections go in a second list instead.
+  - Each point names exactly its standing attackers and its undecided ones. A point to answer always names at least one.
+  - A new point against all that's named would have it stand again, though the limits may not leave room to post one.
+  - A defeated attacker is only named when rebutting the others wouldn't be enough, and then more may be named than are needed. Just which ones, and the list's order, are only tested.
 - **Stand-ins.**
-  - For every mutation, only a chair changes a debate's stand-ins, none is the person covered, and both have seats in that debate.
-  - A chair's naming, replacing or removing of one is accepted exactly when NOTES.md allows it, and changes that one person's stand-in and nothing else in any debate. It adds no move, and every reader gets the same points, labels and replies as before, and so the same disputes.
-  - A new debate has none. Unseating someone ends just the cover that they gave or had, and seating someone brings none back.
-  - A reader covers exactly the seated people whose stand-in they are, so cover isn't passed on. Their count, for the tab and for the list, is their own plus each of those people's.
-  - The order of the sections, the agenda's foot, the refusal of a change from an old screen, and that deleting an invitation leaves other people's cover alone, are only tested.
-- **Defeated objections.** Each is settled, contested or awaiting a reply just as NOTES.md says, and no other point is any of those. An objection that isn't withdrawn is only ever off the agenda if its latest reply accepts rebuttals that all still stand against it. The exception is a debate that was closed before there were replies, whose defeated objections are all listed as settled. Closing a debate today never makes it one of those.
-- **The agenda.** It has exactly the standing objections, the contested ones, those awaiting a reply and the settled ones, each kind by number. Each undecided point, other than the proposal, is in exactly one deadlock, with just the undecided points that attacks join it to. Deadlocks over an objection are marked, and come first. The agenda is never empty unless the proposal stands. Which of a deadlock's points are in the circle, and which are only waiting, is only tested, and so are the order of the kinds and the count of disputes.
-- **The record,** for every mutation, including any that's added later.
+  - Only a chair changes a debate's stand-ins. A stand-in is never the person covered, and both have seats in that debate.
+  - From a screen that's up to date, a chair can name, replace or remove one exactly when NOTES.md allows it. That changes nothing else in any debate, so it adds no move and changes no label or dispute.
+  - A new debate has none. Unseating someone from a debate ends just the cover that they gave or had in it, and seating them brings none back.
+  - A reader covers exactly the seated people whose stand-in they are, so cover isn't passed on. Their count of points to answer is their own plus each of those people's.
+  - The order of the sections, the agenda's foot, and that deleting an invitation leaves other people's cover alone, are only tested.
+- **Defeated objections.** Each is settled, contested or awaiting a reply just as NOTES.md says, and no other point is any of those. An objection is only left out of the disputes if it's withdrawn, or its latest reply accepts rebuttals that all still stand against it. The exception is a debate that was closed before the app had replies, whose defeated objections are all listed as settled. Closing a debate today never makes it one of those.
+- **The agenda.**
+  - It lists exactly the objections that are standing, contested, awaiting a reply or settled, each kind by number. It always has a dispute unless the proposal stands.
+  - Each undecided point, other than the proposal, is in exactly one *deadlock*, with just the undecided points that attacks join it to. Deadlocks that have an objection in them are marked, and come before the others.
+  - Which of a deadlock's points form the circle, the order of the kinds, and the count of disputes are only tested.
+- **The record.** These hold for every change that the server can make, including any that's added later.
   - Only a chair opens, changes or closes a debate, and nothing in a closed debate changes.
   - A debate names just who opened and closed it, and when. A seat keeps the name that its holder had, and a point has the name on its author's seat. Nobody is renamed or deleted while they have a seat in an open debate.
   - Only a point's author, who has a seat, posts it, withdraws it, changes its attacks or replies for it. Only an objection gets a reply, and that changes nothing else about any point.
   - No proposal or point is reworded or deleted, and no withdrawal is undone.
   - A new attack is on the proposal, or on another point of the same debate that isn't withdrawn. No debate goes over 300 points, and no point over 12 attacks.
-- **The history,** for every mutation too. Each change to a point, such as a reply, adds one move, which says just what changed, and no move is added without one. It goes at the end, and is never rewritten. Replaying all the moves ends at the debate as it's shown.
-- **What's accepted.** A post, an attack, a dropped attack or a withdrawal is accepted exactly when NOTES.md allows it, and saves what was asked for. So is a reply: it's for a defeated objection, an acceptance names exactly its standing attackers, and a repeat changes nothing. So is a chair's opening of a debate, moving of its meeting, and seating or unseating of someone. That the page sends the rebuttals that it showed, and that a meeting isn't moved from a screen that shows an old day, are only tested.
-- **Closing.** A debate is sent with the count of the moves that are in that answer, and a chair's closing is accepted exactly when the debate is open, that count is still right, and the chair has a name to sign it with. That the page lists every move for the chair, and sends back that count, is only tested.
-- **Who can read.** A debate is sent to exactly the chairs and those who have a seat, and the list has just those debates. Its words, a contest's reason among them, can't be unlocked by any other way than `access.find`, which has that same rule. A member with no seat who reads it or makes a move in it is refused just as if it didn't exist. That nothing leaks by another route, or through the figures in the list, is only tested.
+  - Each change to a point adds one move to the end of the history, which says just what changed. The history has nothing else, and is never rewritten. Replaying it ends at the points as they're shown.
+- **What the server allows.** Each of these goes through exactly when NOTES.md allows it, and saves what was asked for.
+  - Posting a point, adding or dropping an attack, and withdrawing.
+  - Replying. It has to be for a defeated objection, an acceptance has to name exactly its rebuttals, and a repeat changes nothing.
+  - A chair's opening a debate, seating or unseating someone, and moving the meeting from a screen that's up to date.
+- **Closing.** A chair can close a debate exactly when it's open, their screen has every move that's been made, and they have a name to sign it with. The server goes by a count of moves, which it sends with the debate. That the page lists those moves, and sends back that count, is only tested.
+- **Who can read.** A debate is sent to exactly the chairs and those who have a seat, and the list has just those debates. Its words, a contest's reason among them, can only be unlocked by `access.find`, which has that same rule. A member with no seat who tries to read it or make a move in it is refused just as if it didn't exist. That nothing leaks by another route, or through the figures in the list, is only tested.
 
 ### Where the proofs stop
-- They end at the values that the server sends and that share/ works out. Sending them, and drawing them on the page, are only tested.
-- They take the libraries' word that the store saves what it's given, that a caller is who they signed in as, and that only a chair gets into an export that takes `Staff`. A claim says nothing about a call that panics, or that the store can't save.
-- The rule that a stand-in and the person covered are two people with seats is proved in two halves: the check at each start only passes debates that keep it, and no change breaks it.
-- Reading a debate, and so all that's worked out from it, rests on the saved rows being valid, as src/validity.stet defines that. It's proved that every change keeps them so, and that the check at each start only passes rows that are. That the server makes that check, and that it passes all the rows that the server can save, are only tested.
+- **The screens.** It's only tested that each screen, and the list of debates, gives the proved code the right debate and reader, and shows its answer. So is that Accept sends the rebuttals that were on the screen. The page should also stop one press of Accept after they change, and REVIEWS.md has cases where it doesn't.
+- **Old screens.** That a meeting day or a stand-in can't be changed from a screen that shows an old one is only tested.
+- **A chair's other changes.** It isn't proved that opening, closing, seating, unseating and moving a meeting change only what was asked for. A slip there could alter an open debate's day, seats or stand-ins, though not a point or the history.
+- **Who is a chair.** Giving out roles, and that a member ranks below a chair, are only tested.
+- **The libraries.** The proofs take their word that the store saves what it's given, that a caller is who they signed in as, and that only a chair gets into an export that takes `Staff`. They say nothing about a call that panics, or that the store can't save.
+- **Saved data.** What's proved of reading a debate assumes that its saved rows are valid (src/validity.stet), and the rule about stand-ins' seats assumes that it held at the start. It's proved that no change breaks either, and that the check at each start refuses data that does. That the server runs that check, and that good data always passes it, are only tested.
 
 ## What's checked at run time
 Only a chair can set someone else's name. That's checked on every change, as are the proved rules in `State.rules`. The limits on the length of text are checked as each request is read.
