@@ -1,0 +1,100 @@
+// An objector only accepts the objection and the rebuttals that they were asked to confirm.
+import test_tabs { BrowserTab, css }
+import server/scenarios { wait }
+import ../committee { Committee, post }
+import ../main { play }
+import ../points
+import ./agenda { items }
+import ./one_objection { one_objection }
+import ./two_objections { states }
+
+with scenarios, test_tabs
+
+// Ann's screen, on each tab that has Accept.
+fn anns_tab(it: Committee) -> BrowserTab {
+  it.ann.open_tab("/debates/{it.id}?{each("tab=yours", "tab=points", "point=1")}")
+}
+
+// The numbers of the objection and then the rebuttals that the dialog quotes.
+pub fn asked_about(tab: BrowserTab) -> List<Text> { tab.texts(css("dialog .words b")) }
+
+fn agenda_of(it: Committee) -> List<Text> {
+  items(it.chair.open_tab("/debates/{it.id}?tab=agenda"))
+}
+
+test "a press that lands on another objection's Accept only asks about that one" {
+  play(() => {
+    it = one_objection()
+    _ = post(it.ann, it.id, "The valuation is old", [0])
+    _ = post(it.bo, it.id, "It was revalued", [2])
+    tab = it.ann.open_tab("/debates/{it.id}?tab=yours")
+    _ = post(it.bo, it.id, "A contract is expected", [1])
+    wait(2s)
+    button: Str = "Accept the rebuttals of #1"
+    if each(false, true) { tab.double_click(button) } else { tab.click(button) }
+    expect it.debate().moves.size == 4 and asked_about(tab) == ["#1", "#4"]
+    expect tab.has_text(css("dialog"), "Cash flow is thin")
+    expect tab.has_text(css("dialog"), "A contract is expected")
+
+    if each(false, true) { tab.press("escape") } else { tab.click("Cancel") }
+    tab.click("Accept the rebuttals of #2")
+    tab.click("Accept them")
+    expect states(it) == (:awaiting, :settled) and tab.is_visible("Ann accepted #3.")
+    expect agenda_of(it) == ["Objection awaiting a reply: #1, Ann"] and it.debate().moves.size == 5
+  })
+}
+
+fn replace_rebuttal(it: Committee) {
+  it.bo.send(Server.points.withdraw(it.id, 2))
+  wait(2s)
+  _ = post(it.bo, it.id, "The new contract is expected", [1])
+  wait(2s)
+}
+
+test "confirming saves nothing if the rebuttal has been replaced, and asks about the new one" {
+  play(() => {
+    it = one_objection()
+    _ = post(it.bo, it.id, "The new contract is signed", [1])
+    tab = anns_tab(it)
+    tab.click("Accept the rebuttals of #1")
+    expect it.debate().moves.size == 2 and asked_about(tab) == ["#1", "#2"]
+
+    replace_rebuttal(it)
+    if each(false, true) { tab.double_click("Accept them") } else { tab.click("Accept them") }
+    expect it.debate().moves.size == 4 and asked_about(tab) == ["#1", "#3"]
+    expect tab.has_text(css("dialog"), "The rebuttals of #1 have changed. Nothing was saved.")
+    expect tab.has_text(css("dialog"), "The new contract is expected")
+
+    tab.click("Accept them")
+    expect tab.is_visible("Ann accepted #3.") and it.debate().moves.size == 5
+  })
+}
+
+test "a rebuttal that's replaced before the first press isn't asked about" {
+  play(() => {
+    it = one_objection()
+    _ = post(it.bo, it.id, "The new contract is signed", [1])
+    tab = anns_tab(it)
+    replace_rebuttal(it)
+    tab.click("Accept the rebuttals of #1")
+    expect it.debate().moves.size == 4 and asked_about(tab) == ["#1", "#3"]
+    tab.click("Accept them")
+    expect tab.is_visible("Ann accepted #3.") and it.debate().moves.size == 5
+  })
+}
+
+test "an objection that stands again while its author is being asked can't be accepted" {
+  play(() => {
+    it = one_objection()
+    _ = post(it.bo, it.id, "The new contract is signed", [1])
+    tab = anns_tab(it)
+    tab.click("Accept the rebuttals of #1")
+    expect it.debate().moves.size == 2 and asked_about(tab) == ["#1", "#2"]
+
+    _ = post(it.chair, it.id, "It was canceled", [2])
+    wait(2s)
+    tab.click("Accept them")
+    expect tab.is_visible("#1 isn't a defeated objection, so it takes no reply.")
+    expect it.debate().moves.size == 3 and agenda_of(it) == ["Standing objection: #1, Ann"]
+  })
+}
