@@ -1,12 +1,14 @@
 // An objector only accepts the objection and the rebuttals that they were asked to confirm.
 import test_tabs { BrowserTab, css }
 import server/scenarios { wait }
+import ../../share/point { Reply }
+import ../../share/replies
 import ../committee { Committee, post }
 import ../main { play }
 import ../points
 import ./agenda { items }
 import ./one_objection { one_objection }
-import ./two_objections { states }
+import ./two_objections { states, two_objections }
 
 with scenarios, test_tabs
 
@@ -96,5 +98,85 @@ test "an objection that stands again while its author is being asked can't be ac
     tab.click("Accept them")
     expect tab.is_visible("#1 isn't a defeated objection, so it takes no reply.")
     expect it.debate().moves.size == 3 and agenda_of(it) == ["Standing objection: #1, Ann"]
+  })
+}
+
+// ## Whatever happens, and whenever
+
+type Objection = Int where 1 <= it <= 2
+
+// `which` picks one of an objection's rebuttals.
+type Change = rebut(Objection) | withdraw(Objection, which: u8) | defeat(Objection, which: u8)
+
+// Bo makes the changes, and Ann does the rest.
+type Step = change(Change) | press(Objection) | confirm | cancel
+type Steps = List<Step> where it.size <= 12
+
+fn rebuttals_now(it: Committee, number: Int) -> List<Int> {
+  replies.rebuttals_of(it.debate().argument, number)
+}
+
+fn pick(numbers: [Int], which: u8) -> Int? { numbers.get(Int(which) % max(numbers.size, 1)) }
+
+fn make(it: Committee, change: Change) {
+  match change {
+    :rebut(number) => _ = post(it.bo, it.id, "No", [number])
+    :withdraw(number, which) => {
+      it.bo.send(Server.points.withdraw(it.id, pick(rebuttals_now(it, number), which) else return))
+    }
+    :defeat(number, which) => {
+      _ = post(it.bo, it.id, "No", [pick(rebuttals_now(it, number), which) else return])
+    }
+  }
+}
+
+fn numbers_asked_about(tab: BrowserTab) -> List<Int> {
+  asked_about(tab).filter_map(name => name[1..].to_int())
+}
+
+fn latest_replies(it: Committee) -> List<Reply?> {
+  it.debate().argument.points[1..3].map(point => copy point.reply)
+}
+
+test "only confirming saves a reply, and it's for just what was quoted" (steps: Steps) {
+  set_time_limit(2m)
+  play(() => {
+    (it, _) = two_objections()
+    tab = it.ann.open_tab("/debates/{it.id}?tab=yours")
+
+    // This is only read after a press of Ann's, since she may not notice what changes by itself.
+    var asked = List<Int>()
+    var expected = latest_replies(it)
+    for step in [Step.press(1)] + steps + [Step.confirm, Step.confirm] {
+      match step {
+        :change(change) => make(it, change)
+        :press(number) if asked.is_empty() and not rebuttals_now(it, number).is_empty() => {
+          tab.click("Accept the rebuttals of #{number}")
+          expect latest_replies(it) == expected
+          asked = numbers_asked_about(tab)
+          expect asked == [number] + rebuttals_now(it, number)
+        }
+        :confirm if not asked.is_empty() => {
+          (number, quoted) = (asked[0], asked[1..].list())
+          current = rebuttals_now(it, number)
+          tab.click("Accept them")
+          asked = numbers_asked_about(tab)
+          if quoted == current {
+            expected[number - 1] = :accepted(quoted)
+            expect asked == []
+          } else {
+            expect asked == [number] + if current.is_empty() { quoted } else { current }
+          }
+        }
+        :cancel if not asked.is_empty() => {
+          tab.click("Cancel")
+          asked = []
+        }
+        else => {}
+      }
+
+      wait(2s)
+      expect latest_replies(it) == expected
+    }
   })
 }
