@@ -23,7 +23,8 @@
 ### Replies and the agenda
 - The author of a defeated objection can **accept** its *rebuttals*, which are its standing attackers, or **contest** them with a reason of one line. No other point takes a reply.
 - Only its author replies for an objection, from a seat, and never after the closing, even from an old screen.
-- An acceptance is refused if the rebuttals differ from those on the author's screen, and the author is shown the current ones.
+- An author only accepts the objection and the rebuttals that they were asked to confirm. Accept always asks, quoting each one's number and headline, and only confirming saves anything. A double click never confirms.
+- If the rebuttals are no longer those first quoted, confirming saves nothing, says so, and asks about the current ones.
 - A defeated objection is **settled** if its latest reply is an acceptance, and every rebuttal accepted still stands and attacks it. It's **contested** if its latest reply is a contest. Otherwise it's **awaiting a reply**.
 - While a point isn't a defeated objection, its reply is kept but counts for nothing. Unseating its author removes no reply.
 - An *unresolved dispute* is an objection that's standing, contested or awaiting a reply, or a group of undecided points that are joined by attacks (a *deadlock*).
@@ -60,7 +61,7 @@
 - Two people may have the same name, and only a chair sees their addresses.
 - Everyone who can see a debate can read its agenda, and not only the chair. It has the standing objections, the deadlocks, the contested objections and then those awaiting a reply. Objections of one kind go by number.
 - The latest reply replaces any earlier one, and an identical repeat changes nothing. A repeat is still refused whenever a first reply would be.
-- If the rebuttals change while the author's screen is showing them, their next press of Accept is stopped once, since they may not have noticed.
+- What Accept quotes doesn't change while its question is open. If the objection stands again meanwhile, its author is told when they confirm.
 - A settled or contested objection isn't among its author's points to answer. Once a debate is closed, one that was awaiting a reply is shown as having no reply.
 - The closing dialog names the authors whose replies are awaited, and the chair may close anyway. It lists every move, newest first, and marks those made since the page was opened.
 - The diagram can be narrowed to one point and whatever attacks that, directly or through others. That leaves out withdrawn attackers, and changes no label.

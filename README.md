@@ -4,7 +4,7 @@ A credit committee debates a proposal in writing before it meets. Members post p
 
 - The **diagram** draws the whole argument, and follows other people's moves as they're made. It can be narrowed to one point and whatever attacks that.
 - **Your points** shows a member what has fallen, to what, and what they'd have to rebut.
-- An objector has the **right of reply**. When their objection is defeated they accept the rebuttals or contest them, and only an acceptance settles it.
+- An objector has the **right of reply**. When their objection is defeated they accept the rebuttals or contest them, and only an acceptance settles it. Accept quotes what's being accepted, and asks them to confirm.
 - A chair can name a **stand-in** for an absent member, in Seats and date. That member's points to answer then show in the stand-in's Your points too.
 - The **agenda** lists the standing objections, the deadlocks, and the objections that are contested or awaiting a reply, ready to print.
 - The **history** replays the debate a move at a time.
@@ -64,7 +64,7 @@ An *objection* is a point that attacks the proposal, and its *rebuttals* are its
 - **Who can read.** A debate is sent to exactly the chairs and those who have a seat, and the list has just those debates. Its words, a contest's reason among them, can only be unlocked by `access.find`, which has that same rule. A member with no seat who tries to read it or make a move in it is refused just as if it didn't exist. That nothing leaks by another route, or through the figures in the list, is only tested.
 
 ### Where the proofs stop
-- **The screens.** It's only tested that each screen, and the list of debates, gives the proved code the right debate and reader, and shows its answer. So is that Accept sends the rebuttals that were on the screen. The page should also stop one press of Accept after they change, and REVIEWS.md has cases where it doesn't.
+- **The screens.** It's only tested that each screen, and the list of debates, gives the proved code the right debate and reader, and shows its answer. So is that Accept asks first, and sends just the objection and the rebuttals that it quoted.
 - **Old screens.** That a meeting day or a stand-in can't be changed from a screen that shows an old one is only tested.
 - **A chair's other changes.** It isn't proved that opening, closing, seating, unseating and moving a meeting change only what was asked for. A slip there could alter an open debate's day, seats or stand-ins, though not a point or the history.
 - **Who is a chair.** Giving out roles, and that a member ranks below a chair, are only tested.

@@ -85,7 +85,7 @@ main.debate { max-width: 90rem; gap: 1.25rem }
 .point-link { display: flex; flex: 1; gap: .5rem; min-width: 0; font-size: .9375rem; color: inherit; text-decoration: none; overflow-wrap: anywhere }
 .point-link:hover .words { text-decoration: underline }
 .point-link .mark { margin-top: .2em; align-self: start }
-.point-link small { display: inline-block; color: var(--muted-foreground) }
+.words small { display: inline-block; color: var(--muted-foreground) }
 
 .point > footer { margin-top: .25rem }
 
@@ -178,8 +178,8 @@ footer > small { flex: 1 1 12rem; align-self: center }
 .all-moves ul { margin: .375rem 0 0; padding: 0; list-style: none }
 .all-moves li { margin: 0; padding-block: .125rem }
 .preview p { margin: 0 }
-.preview li > span { flex: none; font-weight: 500 }
-.preview small { overflow: hidden; white-space: nowrap; text-overflow: ellipsis; color: var(--muted-foreground) }
+.preview li > span:not(.words) { flex: none; font-weight: 500 }
+.preview li > small { overflow: hidden; white-space: nowrap; text-overflow: ellipsis; color: var(--muted-foreground) }
 
 @media (max-width: 30rem) {
   footer > small { flex-basis: 100% }

@@ -173,7 +173,7 @@ export mutation withdraw(user: User, edit db: State, edit tx: Tx, debate_id: Tex
   record(edit db, tx, debate_id, number, :withdrew, point)
 }
 
-// `rebuttals` are the objection's standing attackers, as its author's screen showed them.
+// `rebuttals` are the objection's standing attackers, as its author was asked to confirm them.
 export mutation accept(
   user: User,
   edit db: State,
@@ -208,7 +208,7 @@ export mutation accept(
 
   rebuttals.check_unchanged(
     current,
-    message: "The rebuttals of #{number} have changed. Have a look, and then reply.",
+    message: "The rebuttals of #{number} have changed. Nothing was saved. Have a look, and then reply.",
   )
 
   record_reply(edit db, tx, debate_id, number, :accepted(current), point)

@@ -32,8 +32,7 @@ test "a press that lands on another objection's Accept only asks about that one"
     tab = it.ann.open_tab("/debates/{it.id}?tab=yours")
     _ = post(it.bo, it.id, "A contract is expected", [1])
     wait(2s)
-    button: Str = "Accept the rebuttals of #1"
-    if each(false, true) { tab.double_click(button) } else { tab.click(button) }
+    tab.click("Accept the rebuttals of #1")
     expect it.debate().moves.size == 4 and asked_about(tab) == ["#1", "#4"]
     expect tab.has_text(css("dialog"), "Cash flow is thin")
     expect tab.has_text(css("dialog"), "A contract is expected")
@@ -43,6 +42,25 @@ test "a press that lands on another objection's Accept only asks about that one"
     tab.click("Accept them")
     expect states(it) == (:awaiting, :settled) and tab.is_visible("Ann accepted #3.")
     expect agenda_of(it) == ["Objection awaiting a reply: #1, Ann"] and it.debate().moves.size == 5
+  })
+}
+
+test "a double click on Accept never confirms, and nor does a second Enter" {
+  test_tabs.browser_only()
+  set_time_limit(5m)
+  play(() => {
+    it = one_objection()
+    _ = post(it.bo, it.id, "The new contract is signed", [1])
+    tab = anns_tab(it)
+    if each(false, true) {
+      tab.double_click("Accept the rebuttals of #1")
+    } else {
+      tab.press_in("Accept the rebuttals of #1", "enter")
+      tab.press("enter")
+    }
+
+    wait(2s)
+    expect it.debate().moves.size == 2 and asked_about(tab) == ["#1", "#2"]
   })
 }
 

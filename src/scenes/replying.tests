@@ -4,6 +4,7 @@ import server/scenarios { kill, start, wait }
 import ../committee { post }
 import ../main { play }
 import ../points
+import ./accepting { asked_about }
 import ./agenda { items }
 import ./two_objections { accept_one_and_contest_two, states, two_objections }
 
@@ -24,6 +25,7 @@ test "an objector accepts and contests, from Your points or from the point's car
     expect tab.texts(css("[role=tab] .badge.danger")) == ["2"]
     for _ in 0..2 {
       tab.click("Accept the rebuttals of #1")
+      tab.click("Accept them")
       start_contest(tab, 2, "The contract isn't signed")
       tab.click("Contest them")
       expect tab.texts(css(".reply-state")) == ["Settled", "Contested"]
@@ -77,20 +79,22 @@ test "an acceptance is refused if a rebuttal gets there first, and the author is
 
     // The new rebuttal reaches her screen just before the press, or the server just after it.
     is_on_screen = each(true, false)
+    tab.click("Accept the rebuttals of #1")
     if not is_on_screen {
       tab.set_network(:late_request(3s))
-      tab.click("Accept the rebuttals of #1")
+      tab.click("Accept them")
     }
 
     _ = post(cy, it.id, "The parent will lend", [1])
     wait(5s)
     tab.set_network(:ok)
-    if is_on_screen { tab.click("Accept the rebuttals of #1") }
+    if is_on_screen { tab.click("Accept them") }
     wait(5s)
     expect it.debate().moves.size == 4 and tab.screen().contains("changed")
     expect tab.texts(css("#setback-1 .blockers b, #point-1 .attackers b")) == ["#3", "#4"]
+    expect asked_about(tab) == ["#1", "#3", "#4"]
 
-    tab.click("Accept the rebuttals of #1")
+    tab.click("Accept them")
     expect states(it).0 == :settled and tab.is_visible("Ann accepted #3 and #4.")
   })
 }
@@ -103,11 +107,13 @@ test "a screen that has missed a rebuttal catches up when its acceptance is refu
     _ = post(cy, it.id, "The parent will lend", [1])
     expect tab.texts(css("#setback-1 .blockers b")) == ["#3"]
     tab.click("Accept the rebuttals of #1")
+    tab.click("Accept them")
     tab.set_network(:ok)
     wait(15s)
     expect tab.screen().contains("The rebuttals of #1 have changed.")
     expect tab.texts(css("#setback-1 .blockers b")) == ["#3", "#4"] and it.debate().moves.size == 4
-    tab.click("Accept the rebuttals of #1")
+    expect asked_about(tab) == ["#1", "#3", "#4"]
+    tab.click("Accept them")
     expect states(it).0 == :settled
   })
 }
@@ -136,8 +142,9 @@ test "an acceptance that's overtaken by the closing is refused, and the objectio
     tab = it.ann.open_tab("/debates/{it.id}?tab=yours")
     start_contest(tab, 2, "The contract isn't signed")
     tab.click("Contest them")
-    tab.set_network(:late_request(3s))
     tab.click("Accept the rebuttals of #1")
+    tab.set_network(:late_request(3s))
+    tab.click("Accept them")
     it.close()
     wait(15s)
     expect tab.is_visible("The chair has closed this debate, so nothing in it can change.")

@@ -49,17 +49,20 @@ pub view ReplyNote(point: Point, state: ReplyState) {
 
 // A point in one line, which leads to it in the diagram.
 pub view PointLink(debate: Debate, number: Int) {
-  live point = debate.argument.points[number]
   live status = debate.argument.statuses[number]
 
   <a class="point-link is-{@status.name}" href="/debates/{debate.id}?point={number}">
     <span class="mark" role="img" aria-label={@status.title}><StatusIcon status={@status}/></span>
-    <span class="words">
-      <b>{title_of(number)}</b>
-      " {@point.wording.headline} "
-      if number != proposal_number { <small>{@point.author.name}</small> }
-    </span>
+    <PointWords point={debate.argument.points[number]}/>
   </a>
+}
+
+pub view PointWords(point: Point) {
+  <span class="words">
+    <b>{title_of(point.number)}</b>
+    " {point.wording.headline} "
+    if point.number != proposal_number { <small>{point.author.name}</small> }
+  </span>
 }
 
 pub view PointLinks(debate: Debate, numbers: [Int], ...ul) {

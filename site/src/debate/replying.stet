@@ -1,29 +1,36 @@
-// The buttons with which an objector accepts or contests the rebuttals, and the contest's dialog.
-import calls
+// The buttons and the dialogs with which an objector accepts or contests the rebuttals.
+import calls { Seen }
 import icons { Icon }
 import widgets/dialog
 import widgets/toasts
 import ../../../share/debate { Debate }
+import ../../../share/point { Point }
 import ../../../share/replies
+import ../../../src/debates
 import ../../../src/points
 import ../layout { Field }
-import ./parts { PointLinks }
+import ./parts { PointLinks, PointWords }
 
+// What an author is asked to confirm. It doesn't follow other people's moves, and only changes
+// along with a refusal that says so.
+data Accepting { debate_id: Text, objection: Point, rebuttals: List<Point> }
 data Contesting { debate_id: Text, number: Int }
 
+var accepting: Accepting? = none
 var contesting: Contesting? = none
 
-// If the rebuttals change while these are showing, the next press of Accept is stopped.
-pub view ReplyButtons(debate: Debate, number: Int) {
-  live decision = calls.deciding_on(replies.rebuttals_of(debate.argument, number))
+fn ask_to_accept(debate: Debate, number: Int) {
+  points = debate.argument.points
+  rebuttals = replies.rebuttals_of(debate.argument, number).map(it => copy points[it])
+  if rebuttals.is_empty() { return }  // It's no longer defeated, which confirming will say.
+  @accepting = Accepting { debate_id: debate.id, objection: points[number], rebuttals }
+}
 
+pub view ReplyButtons(debate: Debate, number: Int) {
   <button
     class="small"
     aria-label="Accept the rebuttals of #{number}"
-    on.click={
-      await Server.points.accept(debate.id, number, @decision.seen)
-      toasts.show("You accepted the rebuttals of #{number}", kind: :success)
-    }
+    on.click={ask_to_accept(debate, number)}
   >
     <Icon name={icons.handshake}/>"Accept the rebuttals"
   </button>
@@ -36,12 +43,65 @@ pub view ReplyButtons(debate: Debate, number: Int) {
   </button>
 }
 
-// The screen draws this, and not the objection's card, which someone else's move could take away
-// along with what's been typed.
-pub view ContestDialog(debate: Debate) {
+// The screen draws these, and not the objection's card, which someone else's move could take away
+// along with what's been quoted or typed.
+pub view ReplyDialogs(debate: Debate) {
+  if @accepting is some(accepting) and accepting.debate_id == debate.id {
+    <AcceptForm
+      asked={accepting}
+      on.changed={ask_to_accept(value, accepting.objection.number)}
+      on.close={@accepting = none}
+    />
+  }
   if @contesting is some(contesting) and contesting.debate_id == debate.id {
     <ContestForm debate={debate} number={contesting.number} on.close={@contesting = none}/>
   }
+}
+
+view AcceptForm(asked: Accepting, on.changed: Debate, on.close) {
+  live number = asked.objection.number
+
+  fn accept() {
+    // allow(unchecked-edit): No refresh changes `asked`, so this is what the author has read.
+    seen = Seen.of(asked.rebuttals.map(point => point.number))
+    await Server.points.accept(asked.debate_id, @number, seen) catch error {
+      // The screen may not have heard of the change yet.
+      if error.code == "changed_elsewhere" { on.changed(await Server.debates.get(asked.debate_id)) }
+      fail error
+    }
+
+    toasts.show("You accepted the rebuttals of #{@number}", kind: :success)
+    await on.close()
+  }
+
+  <dialog.AlertDialog
+    class="wide-dialog"
+    aria-label="Confirm your acceptance"
+    on.close={on.close()}
+  >
+    <form on.submit={await accept()}>
+      // The focus starts here, so that a second Enter confirms nothing.
+      <h2 tabindex="-1" autofocus>"Accept the rebuttals of #{@number}?"</h2>
+      <div class="preview">
+        <h4>"Your objection"</h4>
+        <PointWords point={asked.objection}/>
+        <h4>"Fell to"</h4>
+        <ul class="links">
+          for rebuttal in asked.rebuttals {
+            <li><PointWords point={rebuttal}/></li>
+          }
+        </ul>
+      </div>
+      <footer>
+        <small class="muted">"This settles it, and takes it off the agenda's disputes."</small>
+        <button type="button" on.click={on.close()}>"Cancel"</button>
+        // The page drops the rest of a quick double click by itself, but not of a slow one.
+        <button class="primary" on.click={if event.click_count > 1 { event.prevent_default() }}>
+          "Accept them"
+        </button>
+      </footer>
+    </form>
+  </dialog.AlertDialog>
 }
 
 view ContestForm(debate: Debate, number: Int, on.close) {

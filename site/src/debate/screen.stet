@@ -17,7 +17,7 @@ import ./parts { StatusIcon }
 import ./point_card { PointCard }
 import ./point_list { PointList }
 import ./replay { Replay }
-import ./replying { ContestDialog }
+import ./replying { ReplyDialogs }
 import ./your_points { YourPoints }
 
 table Tab | title: Str {
@@ -82,7 +82,7 @@ view DebateScreen(
       }
     </tabs.Panel>
     <composer.Composer debate={@debate}/>
-    <ContestDialog debate={@debate}/>
+    <ReplyDialogs debate={@debate}/>
   </main>
 }
 
