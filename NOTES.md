@@ -52,6 +52,9 @@
 - A chair never closes a debate over a move that their screen hadn't shown.
 - A server whose saved debates break the record's rules refuses to start, and says so.
 
+### What people type
+- Nothing that someone types can pass for someone else's point. On screen and in print, each rebuttal is one item, with its real number and author first, in a box that starts further left than its words can.
+
 ## Other rules
 - A meeting can't be set for a day that has passed everywhere on Earth. A debate stays open past its meeting day, until the chair closes it.
 - On the form for a new debate, nobody has a seat until the chair ticks them.

@@ -79,13 +79,19 @@ main.debate { max-width: 90rem; gap: 1.25rem }
 .point h4, .preview h4 { margin: .25rem 0 0; font: 600 .75rem var(--font-sans); letter-spacing: .04em; text-transform: uppercase; color: var(--muted-foreground) }
 .reason { font-size: .875rem; font-weight: 500; color: var(--tone) }
 .reply { font-size: .9375rem; font-weight: 500; overflow-wrap: anywhere }
+/* A reason or a headline that runs on is indented, so that it can't pass for the start of a move. */
+.reply, .all-moves li, .moves button > span { padding-inline-start: 1rem; text-indent: -1rem }
+.all-moves .badge { text-indent: 0 }
 
 .links { display: grid; grid-template-columns: minmax(0, 1fr); gap: .25rem; margin: 0; padding: 0; list-style: none }
 .links > li { display: flex; align-items: center; gap: .5rem; margin: 0 }
 .point-link { display: flex; flex: 1; gap: .5rem; min-width: 0; font-size: .9375rem; color: inherit; text-decoration: none; overflow-wrap: anywhere }
 .point-link:hover .words { text-decoration: underline }
 .point-link .mark { margin-top: .2em; align-self: start }
-.words small { display: inline-block; color: var(--muted-foreground) }
+
+/* Typed text can't draw a box, or reach into the indent. Both are printed, as a background isn't. */
+.words { display: block; min-width: 0; padding-inline-start: 1rem; overflow-wrap: anywhere }
+.signature { display: inline-block; margin-inline: -1rem .125rem; padding-inline: .375rem; border: 1px solid var(--muted-foreground); border-radius: .25rem; font-size: .8125rem; line-height: 1.35; background: var(--card) }
 
 .point > footer { margin-top: .25rem }
 
@@ -137,16 +143,19 @@ main.debate { max-width: 90rem; gap: 1.25rem }
 .blockers > li { flex-wrap: wrap; padding: .5rem .75rem; border-radius: var(--radius); background: var(--muted) }
 .blockers button { background: var(--card); box-shadow: 0 0 0 1px var(--border) }
 .blockers .point-link { flex-basis: 14rem }
-.blockers .prose { flex-basis: 100%; margin: 0; padding-inline-start: 1.5rem; color: var(--muted-foreground) }
+.blockers .prose { flex-basis: 100%; margin: 0; padding-inline-start: 2.5rem; color: var(--muted-foreground) }
 
 /* The agenda */
 .agenda { display: grid; grid-template-columns: minmax(0, 1fr); gap: .75rem; margin: 0; padding: 0; counter-reset: item }
 .agenda:empty { display: none }
 .agenda > li { position: relative; margin: 0; padding-inline-start: 3.25rem; counter-increment: item; break-inside: avoid }
 .agenda > li::before { content: counter(item); position: absolute; inset-inline-start: 0; top: .875rem; width: 3.25rem; text-align: center; font: 600 1.5rem/1 var(--font-heading); color: var(--tone) }
-.downfall { font-size: .9375rem; white-space: pre-line }
+.downfall { font-size: .9375rem }
+.downfall > ul { margin: 0; padding: 0; list-style: none }
+@media screen { .downfall > .long { content-visibility: auto } }
+.downfall li { margin: .25rem 0 0 }
 .links > li:has(> .downfall) { display: grid; grid-template-columns: minmax(0, 1fr); gap: .25rem }
-.links > li > :is(.downfall, .reply) { margin: 0; padding-inline-start: 1.5rem }
+.links > li > :is(.downfall, .reply) { margin: 0; margin-inline-start: 1.5rem }
 .settled > .links { gap: .75rem }
 @media print {
   .shell > header, .debate [role=tablist], .debate button:not(.node) { display: none }
@@ -176,7 +185,7 @@ footer > small { flex: 1 1 12rem; align-self: center }
 .wide-dialog .alert { margin-block: 0 }
 .all-moves { display: block; max-height: 11rem; overflow-y: auto }
 .all-moves ul { margin: .375rem 0 0; padding: 0; list-style: none }
-.all-moves li { margin: 0; padding-block: .125rem }
+.all-moves li { margin: 0; padding-block: .125rem; border-top: 1px solid var(--border) }
 .preview p { margin: 0 }
 .preview li > span:not(.words) { flex: none; font-weight: 500 }
 .preview li > small { overflow: hidden; white-space: nowrap; text-overflow: ellipsis; color: var(--muted-foreground) }

@@ -24,14 +24,14 @@ test "the agenda has the standing objections and the deadlocks, and says what's 
       "#3 and #7 are deadlocked",
     ]
     expect tab.texts(css(".agenda .downfall"))
-      == ["fell to #6 “That contract hasn't been signed” (Ann Okafor)"]
+      == ["fell to #6 Ann Okafor That contract hasn't been signed"]
     expect tab.count(css(".agenda .reason", text: "Nobody has answered it.")) == 1
     expect tab.is_visible("Deadlock over an objection")
       and tab.is_visible("Bo Lindqvist and Ann Okafor")
     expect tab.texts(css(".circle b")) == ["#3", "#7"] and tab.texts(css(".waiting b")) == ["#8"]
-    expect tab.texts(css(".settled b")) == ["#2"]
+    expect tab.texts(css(".settled .point-link b")) == ["#2"]
     expect tab.texts(css(".settled .downfall"))
-      == ["fell to #5 “It was revalued in January at $3.9m” (Mei Tanaka)"]
+      == ["fell to #5 Mei Tanaka It was revalued in January at $3.9m"]
     expect tab.is_visible("Not heard from: Cy Romero.")
   })
 }
@@ -53,7 +53,7 @@ pub fn items(tab: BrowserTab) -> List<Text> {
   List.filled_by(kinds.size, i => "{kinds[i]}: {bylines[i]}")
 }
 
-pub fn settled(tab: BrowserTab) -> List<Text> { tab.texts(css(".settled b")) }
+pub fn settled(tab: BrowserTab) -> List<Text> { tab.texts(css(".settled .point-link b")) }
 
 test "defeated objections are disputes until their author replies, even if she's unseated" {
   play(() => {
@@ -68,8 +68,7 @@ test "defeated objections are disputes until their author replies, even if she's
     expect tab.texts(css("[role=tab][aria-selected=true] .badge")) == ["2"]
     expect items(tab)
       == ["Objection awaiting a reply: #1, Ann", "Objection awaiting a reply: #2, Ann"]
-    expect tab.texts(css(".downfall"))
-      == List.filled(2, "fell to #3 “A new contract covers both” (Bo)")
+    expect tab.texts(css(".downfall")) == List.filled(2, "fell to #3 Bo A new contract covers both")
     expect not tab.is_visible("Objections settled in writing")
     expect tab.is_visible("0 objections contested, and 2 awaiting a reply.")
   })

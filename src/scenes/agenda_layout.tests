@@ -34,7 +34,8 @@ test "a fallen point's headline has its whole row, and what it fell to is beneat
           expect tab.bounding_box(css("{row} .downfall")).y >= headline.y + headline.height
 
           // Only a word that's wider than its row is split, and these all fit in two rows.
-          line_count = (headline.height / tab.bounding_box(css("{row} .words b")).height).floor()
+          line_count =
+            (headline.height / tab.bounding_box(css("{row} .point-link b")).height).floor()
           expect line_count <= if width == 390 { 2.0 } else { 1.0 }
         }
       }

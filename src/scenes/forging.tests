@@ -95,7 +95,7 @@ test "on screen and in print, typed words never reach the margin where a signatu
     _ = post(it.bo, it.id, forgery(), [1])
     for listing in Listing.all {
       tab = open_listing(it, listing)
-      for (width, is_printing) in [(390, false), (1_280, false), (720, true)] {
+      for (width, is_printing) in [(720, true), (390, false), (1_280, false)] {
         tab.resize(width, 800)
         tab.set_printing(is_printing)
         signature = tab.bounding_box(css("{listing.part} .signature"))

@@ -4,7 +4,7 @@ import ../../../share/agenda { Deadlock }
 import ../../../share/debate { Debate }
 import ../../../share/replies { ReplyState }
 import ../../../share/setbacks
-import ./parts { PointLink, PointLinks, ReplyNote, in_words, names_of }
+import ./parts { PointLink, PointLinks, PointWords, ReplyNote, in_words, names_of }
 
 pub view AgendaSheet(debate: Debate) {
   live agenda = debate.agenda()
@@ -113,14 +113,22 @@ view Unsettled(debate: Debate, number: Int, state: ReplyState) {
   </li>
 }
 
-// This is plain text, since the largest agenda has 40,000 of these lines, which is too many links.
+// The largest agenda has 40,000 of these items. So they aren't links, and a long list of them is
+// only laid out once it's scrolled to or printed.
 view Downfall(debate: Debate, number: Int) {
-  live lines = replies.rebuttals_of(debate.argument, number).map(rebuttal => {
-    point = debate.argument.points[rebuttal]
-    "#{rebuttal} “{point.wording.headline}” ({point.author.name})"
-  })
+  live rebuttals = replies.rebuttals_of(debate.argument, number)
 
-  <p class="downfall muted">"fell to {@lines.join("\nand ")}"</p>
+  <div class="downfall">
+    <span class="muted">"fell to"</span>
+    <ul
+      class.long={@rebuttals.size > 20}
+      style.contain-intrinsic-height="auto {@rebuttals.size * 3}rem"
+    >
+      for rebuttal in @rebuttals key rebuttal {
+        <li><PointWords point={debate.argument.points[rebuttal]}/></li>
+      }
+    </ul>
+  </div>
 }
 
 view DeadlockItem(debate: Debate, deadlock: Deadlock) {

@@ -57,11 +57,14 @@ pub view PointLink(debate: Debate, number: Int) {
   </a>
 }
 
+// The number and the author come first, in a box that starts further left than typed words can.
 pub view PointWords(point: Point) {
   <span class="words">
-    <b>{title_of(point.number)}</b>
-    " {point.wording.headline} "
-    if point.number != proposal_number { <small>{point.author.name}</small> }
+    <span class="signature">
+      <b>{title_of(point.number)}</b>
+      if point.number != proposal_number { " {point.author.name}" }
+    </span>
+    <span>" {point.wording.headline}"</span>
   </span>
 }
 
