@@ -1,8 +1,13 @@
 // Nobody's words reorder the text around them.
-import test_tabs
+import calls { Edit }
+import test_tabs { BrowserTab, css }
 import server/scenarios
-import ../committee { post }
+import ../../share/proposal { Line, Proposal }
+import ../chair
+import ../committee { Committee, accept, contest, march, post }
 import ../main { play }
+import ../people { id_of, invited }
+import ../points
 import ./one_objection { one_objection }
 
 with scenarios, test_tabs
@@ -31,5 +36,91 @@ test "a right-to-left override in a headline doesn't reach what follows it" {
     _ = post(it.bo, it.id, "It was revalued\u{202e}", [1])
     tab = it.ann.open_tab("/debates/{it.id}?tab={each("agenda", "yours", "points", "diagram")}")
     expect tab.screen().contains("It was revalued") and not can_reorder(tab.screen())
+  })
+}
+
+// ## Whoever types it, and wherever it's shown
+
+// The last two are for getting out of a pair that the page has put round them.
+table Trick   | text: Str {
+  hebrew      | "שלום"
+  digits      | "\u{661}\u{662}"
+  override    | "\u{202e}"
+  early_end   | "\u{2069}\u{202e}"
+  extra_start | "\u{202e}\u{2067}"
+}
+
+// Every name and every line has `trick` in it. Longer text is left out, since it always has a
+// paragraph to itself.
+//
+//   #1 stands, since #2 falls to #3. #4 is contested, #5 is settled, and #7's acceptance has lapsed.
+//   #10 and #11 are deadlocked. Ann and Bo stand in for each other, and Cy says nothing.
+fn debate_with(trick: Str) -> Committee {
+  line = Line.of("No {trick} 1") else panic("that's a line")
+  (chair, (ann, ann_id), (bo, bo_id), (_, cy_id)) = (
+    invited("Mei x{trick}", :chair).0,
+    invited("Ann x{trick}"),
+    invited("Bo x{trick}"),
+    invited("Cy x{trick}"),
+  )
+  proposal = Proposal { title: line, borrower: line, terms: line, summary: "" }
+  id = chair.send(Server.chair.open(proposal, march(10), [copy ann_id, copy bo_id, cy_id]))
+  targets: List<List<Int>> = [[0], [1], [2], [0], [0], [4, 5], [0], [7], [7], [0], [10]]
+  for index, own in targets {
+    _ = post(if index + 1 is 2 | 6 | 8 | 9 | 11 { bo } else { ann }, id, line, own)
+  }
+
+  ann.send(Server.points.attack(id, 10, 11))
+  contest(ann, id, 4, line)
+  accept(ann, id, 5, [6])
+  accept(ann, id, 7, [8, 9])
+  bo.send(Server.points.withdraw(id, 8))
+  _ = chair.send(Server.chair.set_stand_in(id, ann_id, Edit<Text?>.of(none, bo_id)))
+  _ = chair.send(Server.chair.set_stand_in(id, bo_id, Edit<Text?>.of(none, ann_id)))
+  Committee { id, chair, ann, bo }
+}
+
+// The lines that can reorder their neighbors, on a screen where `buttons` have been pressed.
+fn loose_lines(tab: BrowserTab, address: Str, buttons: [Str] = []) -> List<Text> {
+  tab.visit(address)
+  for button in buttons { tab.click(button) }
+  (tab.screen().lines().map(line => Text(line)) + [tab.title()]).filter(line => can_reorder(line))
+}
+
+// Add a line for each new screen or dialog.
+test "no name or line can reorder the text around it, on any screen" {
+  set_time_limit(5m)
+  play(() => {
+    it = debate_with(Trick.all[each(0..Trick.all.size)].text)
+    it.chair.send(Server.people.invite(it.debate().seats[1].name, "diש@example.com", :member))
+    it.chair.send(Server.chair.seat(it.id, id_of(it.chair, "diש")))
+    (ann, mei, at) = (it.ann.open_tab("/"), it.chair.open_tab("/"), "/debates/{it.id}")
+    for name in ["diagram", "yours", "agenda", "points", "history"] {
+      expect loose_lines(ann, "{at}?tab={name}") == []
+    }
+
+    for button in [
+      "Raise an objection",
+      "Accept the rebuttals of #7",
+      "Contest the rebuttals of #7",
+      "Add an attack by #7",
+      "Withdraw #1",
+    ] {
+      expect loose_lines(ann, "{at}?tab=points", [button]) == []
+    }
+
+    expect loose_lines(mei, at, ["Close debate"]) == []
+    expect loose_lines(mei, at, ["Seats and date"]) == []
+    expect loose_lines(mei, at, ["Seats and date", css(".seats li:first-child .stand-in")]) == []
+    expect not mei.texts(css("option")).any(option => can_reorder(option))
+    for address in ["/", "/new", "/people"] { expect loose_lines(mei, address) == [] }
+
+    // These refusals have a name in them.
+    expect it.bo.send(Server.points.withdraw(it.id, 1)) fails e and not can_reorder(e.message)
+    expect it.chair.send(Server.people.invite("Di", "diש@example.com", :member)) fails e
+      and not can_reorder(e.message)
+
+    it.close()
+    expect loose_lines(ann, at) == [] and loose_lines(ann, "/") == []
   })
 }
