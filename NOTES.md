@@ -54,6 +54,7 @@
 
 ### What people type
 - Nothing that someone types can pass for someone else's point. On screen and in print, each rebuttal is one item, with its real number and author first, in a box that starts further left than its words can.
+- Nobody's words reorder the text around them, on any screen.
 
 ## Other rules
 - A meeting can't be set for a day that has passed everywhere on Earth. A debate stays open past its meeting day, until the chair closes it.
@@ -75,5 +76,6 @@
 - On the agenda, at any width and in print, a failed rebuttal or a settled objection has a whole row for its headline, with "fell to" beneath it.
 - A point may attack nothing, or another of its author's own. A withdrawn point can't be newly attacked.
 - A debate has room for 300 points, withdrawn ones included, and one member may use them all. Replies use none of them. A point has room for 12 attacks. A line has up to 140 characters, and longer text up to 5,000.
+- A name or a line is saved as it was typed, but shown without any overrides or other embedded controls of direction. Right-to-left scripts still read from right to left.
 - There's no limit on moves.
 - Nobody is mailed about a debate. The only mail is for invitations and passwords.

@@ -2,6 +2,7 @@
 // 0, so a point's number is also its place in a list of them.
 import ./person { Person }
 import ./proposal { Line, Prose }
+import ./typed { isolated }
 
 pub const proposal_number = 0
 
@@ -24,6 +25,8 @@ pub data Point {
   is_withdrawn: Bool = false,
   reply: Reply? = none,
 }
+
+pub fn Point.shown_headline(self) -> Text { isolated(@wording.headline) }
 
 // The proposal comes first, each point is at its number, and each attack is on another of them.
 pub spec fn are_well_formed(points: [Point]) -> Bool {

@@ -92,7 +92,7 @@ pub fn own_point(db: State, tx: Tx, debate_id: Str, number: Int) -> SavedPoint {
     db.points.get((debate_id, number)) else fail calls.not_found("There's no point #{number}.")
   if point.author.id != tx.user_id {
     fail calls.forbidden(
-      "Only {point.author.name}, who posted #{number}, can change or withdraw it."
+      "Only {point.author.shown_name()}, who posted #{number}, can change or withdraw it."
     )
   }
 

@@ -89,7 +89,7 @@ fn check_seats_allow(db: State, user_id: Str, name: Str) {
     if debate.closing is not none { continue }
     if debate.seats.first_where(seat => seat.id == user_id and seat.name != name) is some(seat) {
       fail calls.invalid(
-        "That address has a seat as {seat.name}. To change the name, delete the invitation first.",
+        "That address has a seat as {seat.shown_name()}. To change the name, delete the invitation first.",
         field: "name",
       )
     }

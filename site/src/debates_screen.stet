@@ -5,6 +5,7 @@ import locale
 import time
 import extra/data_table { DataTable }
 import ../../share/argument { Status }
+import ../../share/typed { isolated }
 import ../../src/account
 import ../../src/debates { Summary }
 import ./debate/parts { StatusBadge, StatusIcon }
@@ -52,8 +53,8 @@ view OpenDebate(summary: Summary) {
       {locale.date(summary.meeting)}
       <span class="end">{summary.point_count.with_noun("point", "points")}</span>
     </p>
-    <h2><a href="/debates/{summary.id}">{summary.title}</a></h2>
-    <p class="terms"><b>{summary.borrower}</b><br/>{summary.terms}</p>
+    <h2><a href="/debates/{summary.id}">{isolated(summary.title)}</a></h2>
+    <p class="terms"><b>{isolated(summary.borrower)}</b><br/>{isolated(summary.terms)}</p>
     <p class="state is-{summary.tally.proposal.name}">
       <StatusIcon status={summary.tally.proposal}/>{summary.tally.headline()}
     </p>
@@ -114,7 +115,10 @@ view ClosedDebates(rows: List<ClosedRow>) {
     <DataTable table={@table} label="Closed debates">
       view cell(row, field) {
         match field {
-          "title" => <a class="row-link" href="/debates/{row.id}?tab=agenda">{row.title}</a>
+          "title" => <a class="row-link" href="/debates/{row.id}?tab=agenda">
+            {isolated(row.title)}
+          </a>
+          "borrower" => "{isolated(row.borrower)}"
           "meeting" => "{locale.date(row.meeting)}"
           "outcome" => <StatusBadge status={row.outcome}/>
           else => "{@table.cell_text(row, field)}"

@@ -3,6 +3,7 @@ import editing { Draft }
 import router
 import time
 import ../../share/proposal { Proposal }
+import ../../share/typed { isolated }
 import ../../src/chair
 import ./layout { Field, Shell }
 
@@ -30,7 +31,9 @@ view NewDebateScreen() at "/new" in Shell {
         for person in @roster.others {
           <label>
             <input type="checkbox" name="seats" value={person.id}/>
-            <span>"{person.name} "<small class="muted">{person.email}</small></span>
+            <span>
+              "{isolated(person.name)} "<small class="muted">{isolated(person.email)}</small>
+            </span>
           </label>
         }
         <p class="muted">

@@ -1,5 +1,6 @@
 // A chair's list of accounts. For anyone else the query is refused, and they get the error page.
 import avatar { Avatar }
+import ../../share/typed { isolated }
 import ../../src/account
 import ../../src/people { Person }
 import ../../src/roles { Role }
@@ -42,12 +43,14 @@ view PeopleScreen() at "/people" in Shell {
 }
 
 view PersonRow(person: Person, is_admin: Bool) {
+  live email = isolated(person.email)
+
   <li tabindex="-1">
     <Avatar name={person.name}/>
     <div>
-      {person.name}
+      {isolated(person.name)}
       <small>
-        "{person.email} · {person.role.name}"
+        "{@email} · {person.role.name}"
         if person.is_invited { ", invited" }
         if person.is_disabled { ", disabled" }
       </small>
@@ -56,7 +59,7 @@ view PersonRow(person: Person, is_admin: Bool) {
       for role in Role.all.filter(it => is_admin and it != person.role) key role {
         <button
           class="ghost small"
-          aria-label="Make {person.email} {role.name}"
+          aria-label="Make {@email} {role.name}"
           on.click={await Server.people.set_role(person.id, role)}
         >
           "Make {role.name}"
@@ -65,7 +68,7 @@ view PersonRow(person: Person, is_admin: Bool) {
       verb = if person.is_disabled { "Enable" } else { "Disable" }
       <button
         class="ghost small"
-        aria-label="{verb} {person.email}"
+        aria-label="{verb} {@email}"
         on.click={await Server.people.set_disabled(person.id, not person.is_disabled)}
       >
         {verb}
@@ -73,7 +76,7 @@ view PersonRow(person: Person, is_admin: Bool) {
       if person.is_invited {
         <button
           class="ghost small"
-          aria-label="Delete {person.email}"
+          aria-label="Delete {@email}"
           on.click={await Server.people.withdraw(person.id)}
         >
           "Delete"

@@ -80,11 +80,12 @@ fn debate_with(trick: Str) -> Committee {
   Committee { id, chair, ann, bo }
 }
 
-// The lines that can reorder their neighbors, on a screen where `buttons` have been pressed.
-fn loose_lines(tab: BrowserTab, address: Str, buttons: [Str] = []) -> List<Text> {
+// A screen's text and title once `buttons` have been pressed, if they have anything that can
+// reorder.
+fn loose_text(tab: BrowserTab, address: Str, buttons: [Str] = []) -> List<Text> {
   tab.visit(address)
   for button in buttons { tab.click(button) }
-  (tab.screen().lines().map(line => Text(line)) + [tab.title()]).filter(line => can_reorder(line))
+  (tab.texts(css("body")) + [tab.title()]).filter(text => can_reorder(text))
 }
 
 // Add a line for each new screen or dialog.
@@ -96,7 +97,7 @@ test "no name or line can reorder the text around it, on any screen" {
     it.chair.send(Server.chair.seat(it.id, id_of(it.chair, "diש")))
     (ann, mei, at) = (it.ann.open_tab("/"), it.chair.open_tab("/"), "/debates/{it.id}")
     for name in ["diagram", "yours", "agenda", "points", "history"] {
-      expect loose_lines(ann, "{at}?tab={name}") == []
+      expect loose_text(ann, "{at}?tab={name}") == []
     }
 
     for button in [
@@ -106,14 +107,14 @@ test "no name or line can reorder the text around it, on any screen" {
       "Add an attack by #7",
       "Withdraw #1",
     ] {
-      expect loose_lines(ann, "{at}?tab=points", [button]) == []
+      expect loose_text(ann, "{at}?tab=points", [button]) == []
     }
 
-    expect loose_lines(mei, at, ["Close debate"]) == []
-    expect loose_lines(mei, at, ["Seats and date"]) == []
-    expect loose_lines(mei, at, ["Seats and date", css(".seats li:first-child .stand-in")]) == []
+    expect loose_text(mei, at, ["Close debate"]) == []
+    expect loose_text(mei, at, ["Seats and date"]) == []
+    expect loose_text(mei, at, ["Seats and date", css(".seats li:first-child .stand-in")]) == []
     expect not mei.texts(css("option")).any(option => can_reorder(option))
-    for address in ["/", "/new", "/people"] { expect loose_lines(mei, address) == [] }
+    for address in ["/", "/new", "/people"] { expect loose_text(mei, address) == [] }
 
     // These refusals have a name in them.
     expect it.bo.send(Server.points.withdraw(it.id, 1)) fails e and not can_reorder(e.message)
@@ -121,6 +122,6 @@ test "no name or line can reorder the text around it, on any screen" {
       and not can_reorder(e.message)
 
     it.close()
-    expect loose_lines(ann, at) == [] and loose_lines(ann, "/") == []
+    expect loose_text(ann, at) == [] and loose_text(ann, "/") == []
   })
 }

@@ -4,20 +4,22 @@ import ../../../share/agenda { Deadlock }
 import ../../../share/debate { Debate }
 import ../../../share/replies { ReplyState }
 import ../../../share/setbacks
+import ../../../share/typed { isolated }
 import ./parts { PointLink, PointLinks, PointWords, ReplyNote, in_words, names_of }
 
 pub view AgendaSheet(debate: Debate) {
   live agenda = debate.agenda()
   live silent = debate.seats.filter(seat => setbacks.points_by(debate.argument, seat.id).is_empty())
   live cover = debate.seats.filter_map(seat => {
-    debate.stand_in_for(seat.id).map(stand_in => "{stand_in.name} stands in for {seat.name}")
+    debate.stand_in_for(seat.id)
+      .map(stand_in => "{stand_in.shown_name()} stands in for {seat.shown_name()}")
   })
 
   <div class="stack reading">
     <header class="row">
       <hgroup>
         <h2>"Agenda: {@agenda.size().with_noun("unresolved dispute", "unresolved disputes")}"</h2>
-        <p>{debate.proposal.terms}</p>
+        <p>{isolated(debate.proposal.terms)}</p>
       </hgroup>
       <button class="end" on.click={Window.print()}>
         <Icon name={icons.printer}/>"Print"
@@ -53,7 +55,7 @@ pub view AgendaSheet(debate: Debate) {
       </section>
     }
     if not @silent.is_empty() {
-      <p class="muted">"Not heard from: {in_words(@silent.map(seat => copy seat.name))}."</p>
+      <p class="muted">"Not heard from: {in_words(@silent.map(seat => seat.shown_name()))}."</p>
     }
     if not @cover.is_empty() {
       <ul class="links stand-ins muted" aria-label="Stand-ins">
@@ -69,9 +71,10 @@ view Objection(debate: Debate, number: Int) {
 
   <li class="card point is-standing">
     <header>
-      <b>"Standing objection"</b><span class="muted">"#{number}, {@point.author.name}"</span>
+      <b>"Standing objection"</b>
+      <span class="muted">"#{number}, {@point.author.shown_name()}"</span>
     </header>
-    <h3>{@point.wording.headline}</h3>
+    <h3>{@point.shown_headline()}</h3>
     if not @point.wording.detail.is_blank() { <p class="prose">{@point.wording.detail}</p> }
     if @rebuttals.is_empty() {
       <p class="reason">"Nobody has answered it."</p>
@@ -104,9 +107,9 @@ view Unsettled(debate: Debate, number: Int, state: ReplyState) {
           "Objection with no reply"
         }
       </b>
-      <span class="muted">"#{number}, {@point.author.name}"</span>
+      <span class="muted">"#{number}, {@point.author.shown_name()}"</span>
     </header>
-    <h3>{@point.wording.headline}</h3>
+    <h3>{@point.shown_headline()}</h3>
     if not @point.wording.detail.is_blank() { <p class="prose">{@point.wording.detail}</p> }
     <Downfall debate={debate} number={number}/>
     <ReplyNote point={@point} state={state}/>
@@ -139,7 +142,7 @@ view DeadlockItem(debate: Debate, deadlock: Deadlock) {
       <b>
         if deadlock.has_objection { "Deadlock over an objection" } else { "Side deadlock" }
       </b>
-      <span class="muted">{in_words(@authors.map(author => copy author.name))}</span>
+      <span class="muted">{in_words(@authors.map(author => author.shown_name()))}</span>
     </header>
     <h3>"{names_of(deadlock.circle)} are deadlocked"</h3>
     <PointLinks class="circle" debate={debate} numbers={deadlock.circle}/>

@@ -7,6 +7,7 @@ import widgets/dialog
 import widgets/toasts
 import ../../../share/debate { Debate }
 import ../../../share/tally { Tally }
+import ../../../share/typed { isolated }
 import ../../../src/chair { Roster }
 import ../layout { Field }
 import ./parts { describe, in_words }
@@ -83,8 +84,12 @@ data Row { key id: Text, name: Text, detail: Text }
 
 // Someone whose account has been disabled isn't on the roster, but may still have a seat.
 fn rows_of(debate: Debate, roster: Roster) -> List<Row> {
-  current =
-    ([copy roster.me] + roster.others).map(it => Row { id: it.id, name: it.name, detail: it.email })
+  current = ([copy roster.me] + roster.others).map(it => Row {
+    id: it.id,
+    name: it.name,
+    detail: isolated(it.email),
+  })
+
   former = debate.seats
     .filter(seat => not current.any(row => row.id == seat.id))
     .map(seat => Row { id: seat.id, name: seat.name, detail: "can't sign in" })
@@ -92,13 +97,15 @@ fn rows_of(debate: Debate, roster: Roster) -> List<Row> {
 }
 
 view SeatRow(debate: Debate, row: Row, on.cover) {
+  live name = isolated(row.name)
   live is_seated = debate.has_seat(row.id)
-  live cover = debate.stand_in_for(row.id).map(it => "{it.name} stands in") else "Name a stand-in"
+  live cover =
+    debate.stand_in_for(row.id).map(it => "{it.shown_name()} stands in") else "Name a stand-in"
 
   <li>
     <Avatar name={row.name}/>
     <div>
-      {row.name}
+      {@name}
       <small>
         if @is_seated { "Has a seat · " } else { "No seat · " }
         <span>{row.detail}</span>
@@ -106,7 +113,7 @@ view SeatRow(debate: Debate, row: Row, on.cover) {
       if @is_seated {
         <button
           class="link stand-in"
-          aria-label="{@cover} for {row.name}, {row.detail}"
+          aria-label="{@cover} for {@name}, {row.detail}"
           on.click={on.cover()}
         >
           {@cover}
@@ -116,7 +123,7 @@ view SeatRow(debate: Debate, row: Row, on.cover) {
     if @is_seated {
       <button
         class="ghost small"
-        aria-label="Unseat {row.name}, {row.detail}"
+        aria-label="Unseat {@name}, {row.detail}"
         on.click={await Server.chair.unseat(debate.id, row.id)}
       >
         "Unseat"
@@ -124,7 +131,7 @@ view SeatRow(debate: Debate, row: Row, on.cover) {
     } else {
       <button
         class="small"
-        aria-label="Seat {row.name}, {row.detail}"
+        aria-label="Seat {@name}, {row.detail}"
         on.click={await Server.chair.seat(debate.id, row.id)}
       >
         "Seat"
@@ -134,6 +141,7 @@ view SeatRow(debate: Debate, row: Row, on.cover) {
 }
 
 view StandInDialog(debate: Debate, covered: Row, rows: [Row], on.close) {
+  live name = isolated(covered.name)
   var stand_in = Draft.of(debate.stand_ins.get(covered.id))
 
   <dialog.Dialog class="wide-dialog" aria-label="Choose a stand-in" on.close={on.close()}>
@@ -146,16 +154,16 @@ view StandInDialog(debate: Debate, covered: Row, rows: [Row], on.close) {
       }
     >
       <hgroup>
-        <h2>"Who stands in for {covered.name}?"</h2>
-        <p>"They're shown the points that {covered.name} still needs to answer."</p>
+        <h2>"Who stands in for {@name}?"</h2>
+        <p>"They're shown the points that {@name} still needs to answer."</p>
       </hgroup>
       <div>
         <label>
-          "Stand-in for {covered.name}"
+          "Stand-in for {@name}"
           <select value={edit @stand_in} autofocus>
             <option value="">"Nobody"</option>
             for row in rows if row.id != covered.id and debate.has_seat(row.id) {
-              <option value={row.id}>"{row.name} ({row.detail})"</option>
+              <option value={row.id}>"{isolated(row.name)} ({row.detail})"</option>
             }
           </select>
         </label>
@@ -191,7 +199,7 @@ view CloseDialog(debate: Debate, moves_on_arrival: Int, edit remarks: Text, on.c
       <p class="alert">"{Tally(debate.argument).headline()}, with {@disputes} on the agenda."</p>
       if not @agenda.awaiting.is_empty() {
         <p class="alert warning awaited">
-          "Still awaiting a reply from {in_words(@awaited.map(author => copy author.name))}. You can close anyway, and those objections stay on the agenda."
+          "Still awaiting a reply from {in_words(@awaited.map(author => author.shown_name()))}. You can close anyway, and those objections stay on the agenda."
         </p>
       }
       <AllMoves debate={debate} first_new={moves_on_arrival}/>
@@ -238,6 +246,6 @@ view MoveRow(debate: Debate, position: Int, is_new: Bool) {
 
   <li>
     if is_new { <span class="badge primary">"New"</span>" " }
-    "{describe(debate, @move)}: {debate.argument.points[@move.number].wording.headline}"
+    "{describe(debate, @move)}: {debate.argument.points[@move.number].shown_headline()}"
   </li>
 }

@@ -90,7 +90,7 @@ view PointForm(debate: Debate, first_targets: List<Int>, on.close) {
 // The dialog covers the point that's being answered, so it repeats it.
 view Quote(point: Point) {
   <blockquote class="quote">
-    <b>{point.wording.headline}</b>
+    <b>{point.shown_headline()}</b>
     if not point.wording.detail.is_blank() { <p class="prose">{point.wording.detail}</p> }
   </blockquote>
 }
@@ -108,6 +108,6 @@ pub fn target_options(debate: Debate, search: Str) -> List<Option> {
 }
 
 fn option_for(debate: Debate, number: Int) -> Option {
-  headline = debate.argument.points[number].wording.headline
+  headline = debate.argument.points[number].shown_headline()
   Option { value: "{number}", label: "{title_of(number)}: {headline}" }
 }

@@ -109,17 +109,17 @@ view Card(
   <foreignObject x={corner.x} y={corner.y} width={card_width} height={card_height}>
     <button
       class="plain node is-{@status.name}"
-      aria-label="{title_of(number)}, {@status.name}{@state_in_words}: {@point.wording.headline}"
+      aria-label="{title_of(number)}, {@status.name}{@state_in_words}: {@point.shown_headline()}"
       aria-pressed={is_selected}
-      data-tip={@point.wording.headline}
+      data-tip={@point.shown_headline()}
       on.click={on.select()}
     >
       <span class="byline">
         <span class="mark"><StatusIcon status={@status}/></span>
         <b>{title_of(number)}</b>
-        if number != proposal_number { <span>{@point.author.name}</span> }
+        if number != proposal_number { <span>{@point.author.shown_name()}</span> }
       </span>
-      <span class="headline">{@point.wording.headline}</span>
+      <span class="headline">{@point.shown_headline()}</span>
       if reply_state is some(state) { <ReplyBadge state={state} is_closed={is_closed}/> }
     </button>
   </foreignObject>

@@ -6,6 +6,7 @@ import ../../../share/debate { Debate }
 import ../../../share/history { Move }
 import ../../../share/point { Point, name_of, proposal_number }
 import ../../../share/replies { ReplyState }
+import ../../../share/typed { isolated }
 
 // Each status has its own shape, so that nothing depends on telling colors apart.
 pub view StatusIcon(status: Status) {
@@ -36,12 +37,14 @@ pub view ReplyBadge(state: ReplyState, is_closed: Bool = false) {
 // What the author of a defeated objection has said, if anything.
 pub view ReplyNote(point: Point, state: ReplyState) {
   match point.reply {
-    some(:contested(reason)) => <p class="reply">"{point.author.name} contests this: “{reason}”"</p>
+    some(:contested(reason)) => <p class="reply">
+      "{point.author.shown_name()} contests this: “{isolated(reason)}”"
+    </p>
     some(:accepted(rebuttals)) if state is :settled => <p class="reply">
-      "{point.author.name} accepted {names_of(rebuttals)}."
+      "{point.author.shown_name()} accepted {names_of(rebuttals)}."
     </p>
     some(:accepted(rebuttals)) => <p class="reply">
-      "{point.author.name}'s acceptance of {names_of(rebuttals)} has lapsed."
+      "{point.author.shown_name()}'s acceptance of {names_of(rebuttals)} has lapsed."
     </p>
     none => {}
   }
@@ -62,9 +65,9 @@ pub view PointWords(point: Point) {
   <span class="words">
     <span class="signature">
       <b>{title_of(point.number)}</b>
-      if point.number != proposal_number { " {point.author.name}" }
+      if point.number != proposal_number { " {point.author.shown_name()}" }
     </span>
-    <span>" {point.wording.headline}"</span>
+    <span>" {point.shown_headline()}"</span>
   </span>
 }
 
@@ -89,7 +92,7 @@ pub fn in_words(names: [Text]) -> Text {
 
 // A move in a few words.
 pub fn describe(debate: Debate, move: Move) -> Text {
-  (author, point) = (debate.argument.points[move.number].author.name, name_of(move.number))
+  (author, point) = (debate.argument.points[move.number].author.shown_name(), name_of(move.number))
   match move.action {
     :posted(targets) if targets.is_empty() => "{author} posted {point}"
     :posted(targets) => "{author} posted {point} against {names_of(targets)}"
@@ -97,7 +100,8 @@ pub fn describe(debate: Debate, move: Move) -> Text {
     :dropped(target) => "{author} stopped {point} attacking {name_of(target)}"
     :withdrew => "{author} withdrew {point}"
     :replied(:accepted(rebuttals)) => "{author} accepted {names_of(rebuttals)} against {point}"
-    :replied(:contested(reason)) => "{author} contested the rebuttals of {point} (“{reason}”)"
+    :replied(:contested(reason)) =>
+      "{author} contested the rebuttals of {point} (“{isolated(reason)}”)"
   }
 }
 

@@ -77,7 +77,7 @@ view AttackDialog(debate: Debate, number: Int, on.close) {
         await on.close()
       }
     >
-      <hgroup><h2>"What else does #{number} attack?"</h2><p>{@point.wording.headline}</p></hgroup>
+      <hgroup><h2>"What else does #{number} attack?"</h2><p>{@point.shown_headline()}</p></hgroup>
       <combobox.Combobox
         aria-label="Point to attack"
         placeholder="Find a point"
@@ -114,7 +114,7 @@ view WithdrawDialog(debate: Debate, number: Int, on.close) {
     >
       <hgroup>
         <h2>"Withdraw #{number}?"</h2>
-        <p>{debate.argument.points[number].wording.headline}</p>
+        <p>{debate.argument.points[number].shown_headline()}</p>
       </hgroup>
       <p>
         "It will stay on the record, struck out, and will attack nothing. This can't be undone."

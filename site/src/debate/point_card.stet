@@ -15,14 +15,14 @@ pub view PointCard(debate: Debate, number: Int) {
     <header>
       <b>{title_of(number)}</b>
       <span class="muted">
-        "{@point.author.name}, "<RelativeTime at={@point.posted_at} is_past={true}/>
+        "{@point.author.shown_name()}, "<RelativeTime at={@point.posted_at} is_past={true}/>
       </span>
       <StatusBadge status={@status}/>
       if @reply_state is some(state) {
         <ReplyBadge state={state} is_closed={debate.closing is not none}/>
       }
     </header>
-    <h3>{@point.wording.headline}</h3>
+    <h3>{@point.shown_headline()}</h3>
     if not @point.wording.detail.is_blank() { <p class="prose">{@point.wording.detail}</p> }
     <p class="reason">{reason_for(debate.argument, number)}</p>
     if @reply_state is some(state) { <ReplyNote point={@point} state={state}/> }

@@ -12,7 +12,7 @@ pub view Preview(debate: Debate, effects: [Effect]) {
         <li class="is-{effect.status.name}">
           <span class="mark"><StatusIcon status={effect.status}/></span>
           <span>"{title_of(effect.number)} would be {effect.status.name}"</span>
-          <small>{debate.argument.points[effect.number].wording.headline}</small>
+          <small>{debate.argument.points[effect.number].shown_headline()}</small>
         </li>
       }
     </ul>

@@ -116,7 +116,7 @@ view ContestForm(debate: Debate, number: Int, on.close) {
     >
       <hgroup>
         <h2>"Contest the rebuttals of #{number}"</h2>
-        <p>{debate.argument.points[number].wording.headline}</p>
+        <p>{debate.argument.points[number].shown_headline()}</p>
       </hgroup>
       <div class="quote">
         <PointLinks debate={debate} numbers={replies.rebuttals_of(debate.argument, number)}/>

@@ -7,6 +7,7 @@ import ../../../share/argument { Status }
 import ../../../share/debate { Debate }
 import ../../../share/point { proposal_number }
 import ../../../share/tally { Tally }
+import ../../../share/typed { isolated }
 import ../../../src/debates
 import ../layout { Shell }
 import ./agenda_sheet { AgendaSheet }
@@ -38,12 +39,12 @@ view DebateScreen(
   live setback_count = @debate.setback_count()
   live agenda = @debate.agenda()
 
-  <title>{@debate.proposal.title}</title>
+  <title>{isolated(@debate.proposal.title)}</title>
   <main class="flow debate">
     <header>
       <hgroup>
-        <h1>{@debate.proposal.title}</h1>
-        <p>"{@debate.proposal.borrower} · Meeting on {locale.date(@debate.meeting)}"</p>
+        <h1>{isolated(@debate.proposal.title)}</h1>
+        <p>"{isolated(@debate.proposal.borrower)} · Meeting on {locale.date(@debate.meeting)}"</p>
       </hgroup>
       <div class="row">
         <ChairTools debate={@debate} on.closed={@tab = :agenda}/>
@@ -108,7 +109,7 @@ view Notice(debate: Debate) {
     <div class="notice">
       <Icon name={icons.lock}/>
       <div>
-        <b>"{closing.by.name} closed this debate on {locale.date_time(closing.at)}."</b>
+        <b>"{closing.by.shown_name()} closed this debate on {locale.date_time(closing.at)}."</b>
         if not closing.remarks.is_blank() { <p class="prose">{closing.remarks}</p> }
       </div>
     </div>

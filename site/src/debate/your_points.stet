@@ -61,12 +61,12 @@ view StandingIn(debate: Debate, person: Person) {
   live troubled = setbacks.setbacks_of(debate.argument, person.id)
 
   <section class="standing-in">
-    <h2>"Standing in for {person.name}"</h2>
+    <h2>"Standing in for {person.shown_name()}"</h2>
     if @troubled.is_empty() {
-      <p class="muted">"There's nothing to answer for {person.name}."</p>
+      <p class="muted">"There's nothing to answer for {person.shown_name()}."</p>
     } else if debate.may_post {
       <p class="muted">
-        "You rebut in your own name. Only {person.name} can accept, contest or withdraw."
+        "You rebut in your own name. Only {person.shown_name()} can accept, contest or withdraw."
       </p>
     }
     for setback in @troubled { <SetbackCard debate={debate} setback={setback}/> }
@@ -83,14 +83,14 @@ view SetbackCard(debate: Debate, setback: Setback) {
   <article class="card point is-{@status.name}" id="setback-{@number}">
     <header>
       <b>
-        if @is_mine { "Your #{@number}" } else { "{@point.author.name}'s #{@number}" }
+        if @is_mine { "Your #{@number}" } else { "{@point.author.shown_name()}'s #{@number}" }
       </b>
       <StatusBadge status={@status}/>
       if @reply_state is some(state) {
         <ReplyBadge state={state} is_closed={debate.closing is not none}/>
       }
     </header>
-    <h3>{@point.wording.headline}</h3>
+    <h3>{@point.shown_headline()}</h3>
     <Blockers debate={debate} title="Fell to" numbers={setback.fell_to}/>
     <Blockers debate={debate} title="Hangs on" numbers={setback.hangs_on}/>
     <Blockers debate={debate} title="Rebutting that would revive" numbers={setback.would_return}/>
