@@ -1,13 +1,15 @@
-// Starting on what the version before replies saved. That server wrote before_replies.journal, in
+// Starting on what earlier versions saved. The one before replies wrote before_replies.journal, in
 // which "Still open" and "Closed before" are each as in two_objections.tests.
 import test_tabs { css }
 import server/scenarios { TestClient, anonymous, checkpoint, program_is_running, start, write_file }
 import ../account { mailed_code, signed_in }
-import ../committee { accept }
+import ../committee { accept, open_debate, post }
 import ../debates
 import ../main { play }
+import ../people { id_of }
 import ../reset
 import ./agenda { items, settled }
+import ./forging { signatures }
 
 with scenarios, test_tabs
 
@@ -15,6 +17,10 @@ const journal: [u8] = embed "before_replies.journal"
 
 // The same, from a build that was doctored to delete #2 from "Still open".
 const journal_with_a_gap: [u8] = embed "with_a_gap.journal"
+
+// From a version that took line breaks. The proposal's lines and Ann's name have them, and so do
+// Bo's #2, which rebuts her #1, and her reason for contesting that.
+const journal_with_line_breaks: [u8] = embed "with_line_breaks.journal"
 
 // No password that was saved outside a scene works in one.
 fn signed_in_anew(name: Str) -> TestClient {
@@ -74,6 +80,30 @@ test "one that was closed keeps its agenda, and no tab says a word about replies
     }
 
     expect accept(ann, id, 1, [3]) fails e and e.message.contains("has closed this debate")
+  })
+}
+
+test "a debate that was saved with line breaks opens, and everything in it still works" {
+  play(() => {
+    write_file("earlier/state.1", journal_with_line_breaks)
+    start(["DATA=earlier"])
+    (mei, ann, bo) = (signed_in_anew("mei"), signed_in_anew("ann"), signed_in_anew("bo"))
+    id = copy bo.send(Server.debates.list())[0].id
+    expect bo.send(Server.debates.get(id)).argument.points[2].wording.headline.has('\n')
+    tab = bo.open_tab("/debates/{id}?tab=agenda")
+    expect signatures(tab, ".downfall") == ["#2 Bo"]
+    expect tab.texts(css(".downfall li")) == ["#2 Bo I checked the contract” (Mei) and #3 “I agree"]
+    expect tab.texts(css(".reply")) == ["Ann Okafor contests this: “It isn't signed”"]
+
+    accept(ann, id, 1, [2])
+    tab.click("All points")
+    tab.click("Withdraw #2")
+    tab.click("Withdraw it")
+    tab.click("Agenda 1")
+    expect items(tab) == ["Standing objection: #1, Ann Okafor"]
+
+    // Her name isn't a new one, so she can be given a seat, and post under it.
+    expect post(ann, open_debate(mei, [id_of(mei, "ann")]), "Cash flow is thin", [0]) == 1
   })
 }
 
