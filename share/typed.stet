@@ -1,5 +1,8 @@
 // Keeps a name or a line that someone has typed from acting on the text around it.
 
+// This isn't a rule of Line or UserName, since earlier versions saved some that break it.
+pub fn is_one_line(text: Str) -> Bool { not text.chars.list().any(is_break) }
+
 // Show every name and line through this. Most come back as they are. One that could run from right
 // to left is put between the two marks that isolate it, having lost whatever could get out of them.
 // A <bdi> wouldn't do, since a typed mark can end that too.

@@ -9,3 +9,8 @@ test "text that may run from right to left is isolated, and has no way out" {
   expect isolated("א\u{2069}\u{202e}\u{2067}ב\u{2029}ג\nד") == "\u{2068}אב ג ד\u{2069}"
   expect isolated("It was revalued\u{202e}") == "It was revalued"
 }
+
+test "text is one line unless it has a NUL, or something that ends a line or a paragraph" {
+  breaks = List.filled_by(0x3100, code => code).filter(code => not is_one_line("a{Char(code)}b"))
+  expect breaks == [0, 0xa, 0xb, 0xc, 0xd, 0x1c, 0x1d, 0x1e, 0x85, 0x2028, 0x2029]
+}

@@ -7,6 +7,7 @@ import server/private_rows { Private }
 import ../share/debate { Progress }
 import ../share/person { Person }
 import ../share/proposal { Proposal, Prose }
+import ../share/typed { is_one_line }
 import ./access
 import ./debates
 import ./state { database, SavedClosing, SavedDebate, State }
@@ -58,6 +59,9 @@ export mutation open(
 ) -> Text {
   claim succeeds
     == (is_still_to_come(meeting, old tx.now)
+      and is_one_line(proposal.title)
+      and is_one_line(proposal.borrower)
+      and is_one_line(proposal.terms)
       and (old db).names.row(old tx.user_id) is not none
       and (every user_id in seats { (old db).names.row(user_id) is not none }))
   claim if succeeds {

@@ -10,6 +10,7 @@ import ../share/point {
 }
 import ../share/proposal { Line }
 import ../share/replies
+import ../share/typed { is_one_line }
 import ./access
 import ./debates
 import ./state { SavedPoint, SavedReply, State, saved_move, saved_reply }
@@ -73,6 +74,7 @@ export mutation post(
   claim if user.id == old tx.user_id {
     succeeds
       == (may_speak(old db, user.id, debate_id)
+        and is_one_line(wording.headline)
         and next <= 300
         and targets.size <= 12
         and targets.all_distinct(target => target)
@@ -224,7 +226,10 @@ export mutation contest(
 ) {
   spec is_author = may_change(old db, old tx.user_id, debate_id, number)
   claim if is_valid(old db) and debates.get(user, old db, debate_id) returns shown {
-    succeeds == (is_author and replies.is_defeated_objection(shown.argument, number))
+    succeeds
+      == (is_author
+        and replies.is_defeated_objection(shown.argument, number)
+        and is_one_line(reason))
   }
 
   claim if succeeds {

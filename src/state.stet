@@ -9,6 +9,7 @@ import ../share/history { Move }
 import ../share/person { Person }
 import ../share/point { Reply, Wording }
 import ../share/proposal { Line, Proposal, Prose }
+import ../share/typed { is_one_line }
 import ./roles { Role }
 import ./rules
 import ./validity { is_valid }
@@ -123,6 +124,15 @@ pub State is saved_state.Stored {
 
     only_own_name = names.all_changes(before.names, (member_id, _, _) => member_id == tx.user_id)
     tx.guard_rule("only a chair can set someone else's name", only_own_name or is_chair)
+
+    kept_one_line = tx.keeps_rule(
+      "a new name is one line",
+      names.all_changes(
+        before.names,
+        (_, was, name) => name == was or name is not some(new) or is_one_line(new),
+      ),
+    )
+    proved require kept_one_line
 
     by_a_chair = debates.all_changes(before.debates, (_, _, _) => is_chair)
     kept_by_a_chair = tx.keeps_rule("only a chair opens or changes a debate", by_a_chair)

@@ -71,6 +71,11 @@ test "only a chair can set someone else's name" {
     == "only a chair can set someone else's name"
 }
 
+test "a new name is one line" {
+  expect broken_rule("cy", db => db.names.put(each("di", "ed"), "Di\nMei"))
+    == "a new name is one line"
+}
+
 test "someone with a seat in an open debate isn't renamed or deleted" {
   rule: Str = "someone with a seat in an open debate isn't renamed or deleted"
   expect broken_rule(each("ann", "cy"), db => db.names.put("ann", "Bo")) == rule
