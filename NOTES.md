@@ -55,6 +55,7 @@
 ### What people type
 - Nothing that someone types can pass for someone else's point. On screen and in print, each rebuttal is one item, with its real number and author first, in a box that starts further left than its words can.
 - Nobody's words reorder the text around them, on any screen.
+- A new headline, contest's reason, title, borrower, terms or name is refused if it has any kind of line break, or a NUL. Those that were saved earlier still work, and are shown with a space in its place.
 
 ## Other rules
 - A meeting can't be set for a day that has passed everywhere on Earth. A debate stays open past its meeting day, until the chair closes it.

@@ -1,7 +1,17 @@
 // Keeps a name or a line that someone has typed from acting on the text around it.
+import calls
 
 // This isn't a rule of Line or UserName, since earlier versions saved some that break it.
 pub fn is_one_line(text: Str) -> Bool { not text.chars.list().any(is_break) }
+
+// `field` is where a form shows the refusal.
+pub fn check_one_line(text: Str, field: Str) {
+  claim succeeds == is_one_line(text)
+
+  if not is_one_line(text) {
+    fail calls.invalid("Keep this to one line, with no line break or NUL in it.", field: field)
+  }
+}
 
 // Show every name and line through this. Most come back as they are. One that could run from right
 // to left is put between the two marks that isolate it, having lost whatever could get out of them.

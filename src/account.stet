@@ -1,7 +1,9 @@
 // Joining, signing in, and a user's own account.
 import calls
+import error
 import server/backend { Password, Session, User }
 import ../share/joining { anyone_may_join }
+import ../share/typed { is_one_line }
 import ./access
 import ./account_mail
 import ./roles { Role }
@@ -32,6 +34,7 @@ export mutation join(
   if not anyone_may_join { fail calls.forbidden("You need an invitation to join.") }
   account_mail.check_can_send()
   backend.sign_up_with_code(edit session, email, password, code, database, (draft, user) => {
+    if not is_one_line(name) { fail error.bad_request("A name has to be one line.") }
     draft.state.names.insert(user.id, name)
   })
 }

@@ -7,7 +7,7 @@ import server/private_rows { Private }
 import ../share/debate { Progress }
 import ../share/person { Person }
 import ../share/proposal { Proposal, Prose }
-import ../share/typed { is_one_line }
+import ../share/typed { check_one_line, is_one_line }
 import ./access
 import ./debates
 import ./state { database, SavedClosing, SavedDebate, State }
@@ -77,6 +77,9 @@ export mutation open(
     every user_id: Text { stand_in_of(db, result, user_id) is none }
   }
 
+  check_one_line(proposal.title, "proposal.title")
+  check_one_line(proposal.borrower, "proposal.borrower")
+  check_one_line(proposal.terms, "proposal.terms")
   check_still_to_come(meeting, tx.now)
   opened_by = person(db, tx.user_id)
   var people: List<Person> = [copy opened_by]

@@ -5,11 +5,13 @@
 // Nothing here sets a password or an address, since whoever can do that can sign in as anyone, and
 // read what's private to them. People choose their own passwords, by a link that's mailed to them.
 import calls
+import error
 import settings
 import server/backend { After, Staff, Tx }
 import server/config
 import server/members
 import server/password_reset
+import ../share/typed { check_one_line, is_one_line }
 import ./account
 import ./account { UserName }
 import ./account_mail
@@ -28,7 +30,11 @@ pub fn add_first_admin() {
     "ADMIN_PASSWORD",
     database,
     Role.admin.rank(),
-    (draft, admin) => { draft.state.names.insert(admin.id, name) },
+    (draft, admin) => {
+      // This is tested here so that a server whose admin was named earlier still starts.
+      if not is_one_line(name) { fail error.bad_request("ADMIN_NAME has to be one line.") }
+      draft.state.names.insert(admin.id, name)
+    },
   )
 }
 
@@ -68,6 +74,7 @@ data Invitation { name: UserName, email: Text, role: Role }
 Invitation is backend.Change {
   fn save(self, staff: Staff, edit db: State, edit tx: Tx) {
     if @role is not :member { roles.check_at_least(staff.role, :admin) }
+    check_one_line(@name, "name")
     member = password_reset.invite(edit tx, @email, members.as_staff(staff), database)
     members.set_role(edit tx, member.id, @role.rank(), members.as_staff(staff), database)
     check_seats_allow(db, member.id, @name)

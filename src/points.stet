@@ -10,7 +10,7 @@ import ../share/point {
 }
 import ../share/proposal { Line }
 import ../share/replies
-import ../share/typed { is_one_line }
+import ../share/typed { check_one_line, is_one_line }
 import ./access
 import ./debates
 import ./state { SavedPoint, SavedReply, State, saved_move, saved_reply }
@@ -99,6 +99,7 @@ export mutation post(
     fail calls.invalid("A debate has room for {max_points} points.")
   }
 
+  check_one_line(wording.headline, "wording.headline")
   check_target_count(targets.size)
   if Set.of(targets).size < targets.size { fail calls.invalid("Name each point only once.") }
   for target in targets { check_target(db, debate_id, number, target) }
@@ -242,6 +243,7 @@ export mutation contest(
   argument = debates.argument_of(db, access.visit(db, user, debate_id))
   point = access.own_point(db, tx, debate_id, number)
   check_takes_reply(argument, number)
+  check_one_line(reason, "reason")
   record_reply(edit db, tx, debate_id, number, :contested(reason), point)
 }
 

@@ -67,7 +67,8 @@ test "a new admin's name can't have one, though a server that has its admin stil
 
     since = checkpoint()
     start(["DATA=fresh", "ADMIN_NAME=Mei\nTanaka"])
-    expect not program_is_running() and since.was_logged("ADMIN_NAME")
+    expect not program_is_running() and since.exit_codes().last() == 1
+    expect since.was_logged("ADMIN_NAME")
   })
 }
 
