@@ -1,6 +1,7 @@
 // What someone has written in a dialog is never lost without a word.
 import test_tabs { BrowserTab, css }
 import server/scenarios { wait }
+import ../../share/proposal { Line }
 import ../account { sign_in_by_form }
 import ../committee { Committee, open_debate, post }
 import ../main { play }
@@ -9,49 +10,119 @@ import ./one_objection { one_objection }
 
 with scenarios, test_tabs
 
-// Add a row for each dialog that has room for more than a line.
-table Writing | button: Str          | field: Str {
-  point       | "Raise an objection" | "Reasons and evidence"
-  remarks     | "Close debate"       | "Closing remarks, if any"
+// Add a row for each dialog that has words to type. The buttons are all in All points.
+table Writing | button: Str                   | field: Str {
+  point       | "Raise an objection"          | "Reasons and evidence"
+  rebuttal    | "Rebut #2"                    | "Your point, in one line"
+  reason      | "Contest the rebuttals of #1" | "Your reason, in one line"
+  remarks     | "Close debate"                | "Closing remarks, if any"
 }
 
-type Slip = escape | reload | back
+// Each of these starts and ends in Cold store, with the list of debates one step back.
+type Slip = escape | reload | back | link | other_debate | new_move | sign_out | deputy | reopen
+type Slips = List<Slip> where it.size <= 5
 
-fn slip_up(tab: BrowserTab, slip: Slip) {
+const words = "Please bring the contract."
+
+// In Cold store and in Ferry, Mei's #1 has fallen to Bo's #2. Di is a deputy, and has a seat too.
+fn two_debates() -> Committee {
+  (chair, (ann, ann_id), (bo, bo_id), (_, di_id)) =
+    (invited("Mei", :chair).0, invited("Ann"), invited("Bo"), invited("Di", :chair))
+  ids = ["Ferry", "Cold store"].map(title => {
+    id = open_debate(
+      chair,
+      [copy ann_id, copy bo_id, copy di_id],
+      title: Line.of(title) else panic("that's a line"),
+    )
+    _ = post(bo, id, "A contract is expected", [post(chair, id, "Cash flow is thin", [0])])
+    id
+  })
+
+  Committee { id: ids[1], chair, ann, bo }
+}
+
+fn open_dialog(tab: BrowserTab, writing: Writing) {
+  if tab.is_visible(writing.field) { return }
+  tab.click("All points")
+  tab.click(writing.button)
+}
+
+fn sign_in_as(tab: BrowserTab, name: Str) {
+  tab.back()
+  tab.click("Sign out")
+  sign_in_by_form(tab, name, "a-password")
+  tab.click("Cold store")
+}
+
+fn slip_up(it: Committee, tab: BrowserTab, writing: Writing, slip: Slip) {
   match slip {
-    :escape => tab.press("escape")
+    :escape => {
+      tab.press("escape")
+      if tab.is_visible("Keep writing") { tab.click("Keep writing") }
+    }
     :reload => tab.reload()
     :back => {
       tab.back()
       tab.forward()
     }
+    :link => {
+      tab.back()
+      tab.click("Cold store")
+    }
+    :other_debate => {
+      tab.back()
+      tab.click("Ferry")
+      open_dialog(tab, writing)
+      expect not tab.screen().contains(words)
+      tab.back()
+      tab.click("Cold store")
+    }
+    :new_move => _ = post(it.ann, it.id, "The valuation is old", [0])
+    :sign_out => sign_in_as(tab, "mei")
+    :deputy => {
+      sign_in_as(tab, "di")
+      if writing is not :reason { open_dialog(tab, writing) }
+      expect not tab.screen().contains(words)
+      sign_in_as(tab, "mei")
+    }
+    :reopen => open_dialog(tab, writing)
   }
 
   wait(5s)
 }
 
+fn check_words_outlast(writing: Writing, slips: [Slip]) {
+  it = two_debates()
+  tab = it.chair.open_tab("/")
+  tab.click("Cold store")
+  open_dialog(tab, writing)
+  tab.type(writing.field, words)
+  for slip in slips { slip_up(it, tab, writing, slip) }
+  open_dialog(tab, writing)
+  expect tab.screen().contains(words)
+}
+
 test "after a slip of the hand, what was written is in its field or quoted" {
+  set_time_limit(2m)
   play(() => {
     (writing, slip) = (Writing.all[each(0..Writing.all.size)], Slip.all[each(0..Slip.all.size)])
-    it = Committee()
-    tab = it.chair.open_tab("/")
-    tab.click("Cold store")
-    tab.click(writing.button)
-    tab.type(writing.field, "Please bring the contract.")
-    slip_up(tab, slip)
-    if tab.is_visible("Keep writing") { tab.click("Keep writing") }
-    if not tab.is_visible(writing.field) { tab.click(writing.button) }
-    expect tab.screen().contains("Please bring the contract.")
+    check_words_outlast(writing, [slip])
   })
 }
 
-const remarks = "Please bring the contract."
+test "after any run of slips, what was written is in its field or quoted" (
+  writing: Writing,
+  slips: Slips,
+) {
+  set_time_limit(2m)
+  play(() => check_words_outlast(writing, slips))
+}
 
 // Mei has written her remarks, and left the dialog.
 fn remarks_left(it: Committee) -> BrowserTab {
   tab = it.chair.open_tab("/debates/{it.id}")
   tab.click("Close debate")
-  tab.type("Closing remarks, if any", remarks)
+  tab.type("Closing remarks, if any", words)
   if each(true, false) { tab.press("escape") } else { tab.click("Keep it open") }
   tab
 }
@@ -68,11 +139,11 @@ test "closing remarks outlast their dialog, and then a reload or a visit to anot
     }
 
     tab.click("Close debate")
-    expect tab.value("Closing remarks, if any") == remarks
+    expect tab.value("Closing remarks, if any") == words
     tab.click("Close it for good")
-    expect it.debate().closing?.remarks == remarks
+    expect it.debate().closing?.remarks == words
     tab.reload()
-    expect tab.screen().split_text(remarks).list().size == 2  // They're only in the closing.
+    expect tab.screen().split_text(words).list().size == 2  // They're only in the closing.
   })
 }
 
@@ -84,14 +155,14 @@ test "closing remarks aren't shown in another debate, or to a deputy who signs i
     tab.click("Debates")
     tab.click("Ferry")
     tab.click("Close debate")
-    expect not tab.screen().contains(remarks)
+    expect not tab.screen().contains(words)
 
     tab.click("Keep it open")
     tab.click("Sign out")
     sign_in_by_form(tab, "di", "a-password")
     tab.click("Cold store")
     tab.click("Close debate")
-    expect not tab.screen().contains(remarks)
+    expect not tab.screen().contains(words)
   })
 }
 
