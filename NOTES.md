@@ -56,6 +56,8 @@
 - Nothing that someone types can pass for someone else's point. On screen and in print, each rebuttal is one item, with its real number and author first, in a box that starts further left than its words can.
 - Nobody's words reorder the text around them, on any screen.
 - A new headline, contest's reason, title, borrower, terms or name is refused if it has any kind of line break, or a NUL. Those that were saved earlier still work, and are shown with a space in its place.
+- A point or closing remarks that someone is writing are never lost without a word. When they return to that dialog in the same browser tab, by any route, the words are in the fields or quoted in a notice. That ends once they send them, press Cancel or agree to discard them.
+- Unsent words never appear in another debate, or to another account.
 
 ## Other rules
 - A meeting can't be set for a day that has passed everywhere on Earth. A debate stays open past its meeting day, until the chair closes it.
@@ -78,5 +80,7 @@
 - A point may attack nothing, or another of its author's own. A withdrawn point can't be newly attacked.
 - A debate has room for 300 points, withdrawn ones included, and one member may use them all. Replies use none of them. A point has room for 12 attacks. A line has up to 140 characters, and longer text up to 5,000.
 - A name or a line is saved as it was typed, but shown without any overrides or other embedded controls of direction. Right-to-left scripts still read from right to left.
+- A contest's reason is kept just as an unsent point is. "Keep it open" isn't a Cancel, and keeps the closing remarks. Each button that starts a point, such as Rebut #2, has a draft of its own, which includes what it attacks.
+- While a draft's dialog is closed, it's quoted above its debate, where it can be discarded. That isn't printed.
 - There's no limit on moves.
 - Nobody is mailed about a debate. The only mail is for invitations and passwords.

@@ -17,6 +17,7 @@ A credit committee debates a proposal in writing before it meets. Members post p
 - A chair or an admin can read and run every debate, even one in which they have a conflict.
 - A closed debate's seats are fixed, so someone who was seated by mistake can read it until their account is disabled.
 - A proposal can't be reworded or withdrawn, and only a point's author says what it attacks.
+- Unsent words stay in the browser through a sign-out, for that account's next sign-in, until they've gone unopened for six months. The app shows them to nobody else, but they could be read from a shared device's storage.
 - A stand-in rebuts in their own name, and can't accept, contest or withdraw for the person covered.
 
 ## Starting it
@@ -90,7 +91,7 @@ NOTES.md has the rules, and the choices that the brief left open.
 - src/ is the server. state.stet and rules.stet say what's saved and how it may change, and access.stet says who may see and do what. inspection.stet checks the saved debates at a start. validity.stet and privacy.stet are only for proofs.
 - site/ is the page, and a debate's screen is in site/src/debate/.
 
-The page uses Stet's look, dialogs, tabs, comboboxes, toasts, tooltips, data table and zoomable frame. It leaves out extra/panes, since the diagram scrolls with the page and has to stack on a phone, and extra/tree_view, since attacks form circles and not a tree. A stand-in is picked from a plain select and not a combobox, since a committee has few seats.
+The page uses Stet's look, dialogs, tabs, comboboxes, drafts, toasts, tooltips, data table and zoomable frame. It leaves out extra/panes, since the diagram scrolls with the page and has to stack on a phone, and extra/tree_view, since attacks form circles and not a tree. A stand-in is picked from a plain select and not a combobox, since a committee has few seats.
 
 ## Putting it online
 Stet's pages are experimental, and `stet doc KNOWN.pages` lists their known bugs.

@@ -158,7 +158,7 @@ main.debate { max-width: 90rem; gap: 1.25rem }
 .links > li > :is(.downfall, .reply) { margin: 0; margin-inline-start: 1.5rem }
 .settled > .links { gap: .75rem }
 @media print {
-  .shell > header, .debate [role=tablist], .debate button:not(.node) { display: none }
+  .shell > header, .draft, .debate [role=tablist], .debate button:not(.node) { display: none }
 }
 
 /* The history */
@@ -177,6 +177,11 @@ main.debate { max-width: 90rem; gap: 1.25rem }
 .wide-dialog { width: 38rem; overflow-wrap: anywhere }
 footer > small { flex: 1 1 12rem; align-self: center }
 .seats .stand-in { justify-self: start; font-size: .8125rem; text-align: start; white-space: normal }
+/* What's been typed and not sent. It's in its dialog, or else above the screen. */
+.draft { padding: .625rem .875rem; border: 1px dashed var(--muted-foreground); border-radius: var(--radius); background: var(--card); overflow-wrap: anywhere }
+.shell > .draft { box-sizing: border-box; width: min(100% - 2rem, 50rem); margin: 1rem auto 0 }
+.draft :is(p, dl) { margin: 0 0 .5rem }
+.draft dl { max-height: 12rem; overflow-y: auto }
 .meeting-day > button { align-self: start; margin-top: 1.625rem }
 .quote { max-height: 9rem; margin: 0; padding-inline-start: .875rem; border-inline-start: 3px solid var(--border); overflow-y: auto }
 .quote p { margin: .25rem 0 0 }

@@ -72,7 +72,7 @@ test "a new admin's name can't have one, though a server that has its admin stil
   })
 }
 
-test "a form says so at the field that has one" {
+test "a form says which field has one" {
   play(() => {
     it = one_objection()
     _ = post(it.bo, it.id, "A contract is expected", [1])
@@ -99,8 +99,12 @@ test "a form says so at the field that has one" {
 
     tab.paste(field, "I\u{2028}agree")
     tab.click(sender)
-    expect tab.texts(css(".field-error")) == [refusal]
-      and tab.attribute(field, "aria-invalid") == "true"
+    if sender == "Contest them" {
+      expect tab.texts(css("dialog .form-error")) == [refusal]  // It has no other field.
+    } else {
+      expect tab.texts(css(".field-error")) == [refusal]
+      expect tab.attribute(field, "aria-invalid") == "true"
+    }
   })
 }
 

@@ -29,6 +29,7 @@ test "an objector accepts and contests, from Your points or from the point's car
       start_contest(tab, 2, "The contract isn't signed")
       tab.click("Contest them")
       expect tab.texts(css(".reply-state")) == ["Settled", "Contested"]
+      expect tab.count(css(".draft")) == 0
       expect tab.texts(css(".reply"))
         == ["Ann accepted #3.", "Ann contests this: “The contract isn't signed”"]
       expect tab.count(css("[role=tab] .badge.danger")) == 0 and it.debate().moves.size == 5

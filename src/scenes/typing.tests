@@ -1,11 +1,13 @@
 // What someone has written in a dialog is never lost without a word.
-import test_tabs { BrowserTab, css }
+import test_tabs { BrowserTab, css, role }
 import server/scenarios { wait }
 import ../../share/proposal { Line }
 import ../account { sign_in_by_form }
+import ../chair
 import ../committee { Committee, open_debate, post }
 import ../main { play }
 import ../people { invited }
+import ../points
 import ./one_objection { one_objection }
 
 with scenarios, test_tabs
@@ -42,7 +44,7 @@ fn two_debates() -> Committee {
 }
 
 fn open_dialog(tab: BrowserTab, writing: Writing) {
-  if tab.is_visible(writing.field) { return }
+  if tab.count(css("dialog")) > 0 { return }
   tab.click("All points")
   tab.click(writing.button)
 }
@@ -99,22 +101,22 @@ fn check_words_outlast(writing: Writing, slips: [Slip]) {
   tab.type(writing.field, words)
   for slip in slips { slip_up(it, tab, writing, slip) }
   open_dialog(tab, writing)
-  expect tab.screen().contains(words)
+  expect tab.value(writing.field) == words
 }
 
-test "after a slip of the hand, what was written is in its field or quoted" {
-  set_time_limit(2m)
+test "after a slip of the hand, what was written is back in its field" {
+  set_time_limit(5m)
   play(() => {
     (writing, slip) = (Writing.all[each(0..Writing.all.size)], Slip.all[each(0..Slip.all.size)])
     check_words_outlast(writing, [slip])
   })
 }
 
-test "after any run of slips, what was written is in its field or quoted" (
+test "after any run of slips, what was written is back in its field" (
   writing: Writing,
   slips: Slips,
 ) {
-  set_time_limit(2m)
+  set_time_limit(5m)
   play(() => check_words_outlast(writing, slips))
 }
 
@@ -189,5 +191,93 @@ test "a rebuttal that's left by Back is there when its dialog next opens, until 
       expect tab.value("Your point, in one line") == "" and tab.value("Reasons and evidence") == ""
       tab.click("Cancel")
     }
+  })
+}
+
+test "Cancel ends a draft, and so does agreeing to discard it" {
+  play(() => {
+    (writing, button) = each<(Writing, Str)>(
+      (:rebuttal, "Cancel"),
+      (:reason, "Cancel"),
+      (:remarks, "Discard"),
+      (:rebuttal, ""),
+    )
+    it = two_debates()
+    tab = it.chair.open_tab("/debates/{it.id}")
+    open_dialog(tab, writing)
+    tab.type(writing.field, words)
+    tab.reload()
+    open_dialog(tab, writing)
+    if button.is_empty() {
+      tab.press("escape")
+      tab.click(css(".confirm-buttons button", text: "Discard"))
+    } else {
+      tab.click(button)
+    }
+
+    tab.reload()
+    open_dialog(tab, writing)
+    expect not tab.screen().contains(words)
+  })
+}
+
+test "a point comes back with what it attacks, and not under another point" {
+  play(() => {
+    it = two_debates()
+    tab = it.ann.open_tab("/debates/{it.id}?tab=points")
+    tab.click("Rebut #2")
+    tab.type("Your point, in one line", words)
+    tab.type("What it attacks", "cash")
+    tab.click(role(:option, "#1: Cash flow is thin"))
+    tab.reload()
+    tab.click("Rebut #1")
+    expect tab.value("Your point, in one line") == ""
+    tab.click("Cancel")
+    tab.click("Rebut #2")
+    tab.click("Post")
+    point = copy it.debate().argument.points[3]
+    expect point.wording.headline == words and point.targets == [2, 1]
+  })
+}
+
+test "what was written is quoted if there's no longer a way to its dialog" {
+  play(() => {
+    it = two_debates()
+    tab = it.ann.open_tab("/debates/{it.id}?tab=points")
+    tab.click("Rebut #2")
+    tab.type("Reasons and evidence", words)
+    match each("withdrawn", "closed", "unseated") {
+      "withdrawn" => it.bo.send(Server.points.withdraw(it.id, 2))
+      "closed" => it.close()
+      else => it.chair.send(Server.chair.unseat(it.id, it.id_of("Ann")))
+    }
+
+    tab.reload()
+    wait(5s)
+    expect not tab.is_visible("Rebut #2") and tab.screen().contains(words)
+  })
+}
+
+test "words that were refused are kept, and those that were saved aren't, even if their screen was left" {
+  play(() => {
+    (writing, sender) = each<(Writing, Str)>(
+      (:rebuttal, "Post"),
+      (:reason, "Contest them"),
+      (:remarks, "Close it for good"),
+    )
+    (it, is_refused) = (two_debates(), each(true, false))
+    tab = it.chair.open_tab("/")
+    tab.click("Cold store")
+    open_dialog(tab, writing)
+    tab.type(writing.field, words)
+    tab.set_network(:late_request(1s))
+    tab.click(sender)
+    if is_refused { it.bo.send(Server.points.withdraw(it.id, 2)) }
+    if each(false, true) { tab.back() }
+    wait(15s)
+    tab.set_network(:ok)
+    tab.visit("/debates/{it.id}")
+    wait(15s)
+    expect tab.texts(css(".draft dd")) == if is_refused { [Text(words)] } else { [] }
   })
 }

@@ -1,11 +1,13 @@
 // The chair's buttons on an open debate, and the dialogs behind them.
 import avatar { Avatar }
 import calls
+import drafts
 import editing { Draft }
 import icons { Icon }
 import widgets/dialog
 import widgets/toasts
 import ../../../share/debate { Debate }
+import ../../../share/proposal { Prose }
 import ../../../share/tally { Tally }
 import ../../../share/typed { isolated }
 import ../../../src/chair { Roster }
@@ -17,9 +19,6 @@ type Tool = arrangements | closing
 pub view ChairTools(debate: Debate, on.closed) {
   var using: Tool? = none
   var moves_on_arrival = debate.moves.size
-
-  // These outlast their dialog, so that the chair can leave it to read a new move.
-  var remarks = ""
 
   if debate.may_chair {
     <button class="ghost" on.click={@using = :arrangements}>
@@ -35,7 +34,6 @@ pub view ChairTools(debate: Debate, on.closed) {
     <CloseDialog
       debate={debate}
       moves_on_arrival={@moves_on_arrival}
-      remarks={edit @remarks}
       on.close={@using = none}
       on.closed={on.closed()}
     />
@@ -178,7 +176,9 @@ view StandInDialog(debate: Debate, covered: Row, rows: [Row], on.close) {
 
 // The decision is on the debate as this dialog shows it. If a move arrives while it's open, the
 // first press is stopped.
-view CloseDialog(debate: Debate, moves_on_arrival: Int, edit remarks: Text, on.close, on.closed) {
+view CloseDialog(debate: Debate, moves_on_arrival: Int, on.close, on.closed) {
+  // Leaving the dialog keeps these, so that the chair can go and read a new move.
+  var remarks = Draft<Prose>.blank()
   live decision = calls.deciding_on(debate.progress)
   live agenda = debate.agenda()
   live disputes = @agenda.size().with_noun("dispute", "disputes")
@@ -186,6 +186,8 @@ view CloseDialog(debate: Debate, moves_on_arrival: Int, edit remarks: Text, on.c
 
   <dialog.AlertDialog class="wide-dialog" aria-label="Close the debate" on.close={on.close()}>
     <form
+      edits={edit @remarks}
+      key={debate.id}
       on.submit={
         await Server.chair.close(@decision.seen, form)
         await on.closed()
@@ -206,9 +208,10 @@ view CloseDialog(debate: Debate, moves_on_arrival: Int, edit remarks: Text, on.c
       <div>
         <label>
           "Closing remarks, if any"
-          <textarea name="remarks" value={edit @remarks} autofocus></textarea>
+          <textarea value={edit @remarks} autofocus></textarea>
         </label>
       </div>
+      <drafts.Autosave name="closing remarks"/>
       <footer>
         <button type="button" on.click={on.close()}>"Keep it open"</button>
         <button class="danger">"Close it for good"</button>

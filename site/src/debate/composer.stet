@@ -1,4 +1,7 @@
 // The dialog in which someone writes a point, and chooses what it attacks.
+import drafts
+import editing { Draft }
+import form_state
 import widgets/combobox { Option }
 import widgets/dialog
 import widgets/toasts
@@ -7,7 +10,7 @@ import ../../../share/history
 import ../../../share/point { Point, Wording, proposal_number }
 import ../../../src/points
 import ../layout { Field }
-import ./parts { matches, title_of }
+import ./parts { matches, names_of, title_of }
 import ./preview { Preview }
 
 // Buttons all over a debate's screen open the one dialog.
@@ -25,66 +28,84 @@ pub view Composer(debate: Debate) {
   }
 }
 
+data NewPoint { wording: Wording, targets: List<Int> }
+
+// Each way into this dialog keeps a draft of its own, so that words about one point don't turn up
+// under another.
 view PointDialog(debate: Debate, first_targets: List<Int>, on.close) {
-  var has_typed = false
+  var draft = Draft<NewPoint>.blank().preset((edit new) => new.targets.set(first_targets))
+  var search = ""
+
+  // A draft can outlast a point that it names, if the server goes back to a backup.
+  live targets = (@draft.targets.value() else []).filter(it => it < debate.argument.points.size)
+
+  fn post(point: NewPoint) {
+    number = await Server.points.post(debate.id, point.wording, @targets)
+    toasts.show("Posted as #{number}", kind: :success)
+  }
 
   // Escape also closes the list of points, so it's easy to press once too often.
   fn escape() {
-    if @has_typed {
-      is_sure =
-        await dialog.confirm("Discard this point?", accept: "Discard", decline: "Keep writing")
-      if not is_sure { return }
+    if not form_state.is_dirty("new-point") { return on.close() }
+    if await dialog.confirm("Discard this point?", accept: "Discard", decline: "Keep writing") {
+      Window.click_match("#cancel-point", 0)  // Only the form's own handlers can reset it.
     }
-
-    await on.close()
   }
 
-  <dialog.AlertDialog
-    class="wide-dialog"
-    aria-label="New point"
-    on.input={@has_typed = true}
-    on.close={await escape()}
-  >
-    <PointForm debate={debate} first_targets={first_targets} on.close={on.close()}/>
-  </dialog.AlertDialog>
-}
-
-view PointForm(debate: Debate, first_targets: List<Int>, on.close) {
-  var targets = first_targets
-  var search = ""
-
-  fn post(wording: Wording) {
-    number = await Server.points.post(debate.id, wording, @targets)
-    toasts.show("Posted as #{number}", kind: :success)
-    await on.close()
-  }
-
-  // allow(unchecked-edit): This only adds a point, and replaces nothing.
-  <form on.submit={await post(form)}>
-    <h2>{heading(@targets)}</h2>
-    if @targets is [target] { <Quote point={debate.argument.points[target]}/> }
-    <Field label="Your point, in one line" name="headline" required autofocus autocomplete="off"/>
-    <div>
-      <label>"Reasons and evidence" <textarea name="detail" rows="4"></textarea></label>
-    </div>
-    <div class="field">
-      <label for="targets">"What it attacks"</label>
-      <combobox.MultiSelect
-        id="targets"
-        placeholder="Find a point"
-        chosen={@targets.map(number => option_for(debate, number))}
-        options={target_options(debate, @search)}
-        on.search={@search = value}
-        on.change={@targets = value.filter_map(option => option.value.to_int())}
+  <dialog.AlertDialog class="wide-dialog" aria-label="New point" on.close={await escape()}>
+    <form
+      id="new-point"
+      edits={edit @draft}
+      key={names_of(first_targets)}
+      on.submit={
+        await post(form)
+        form.reset()
+        await on.close()
+      }
+    >
+      <h2>{heading(@targets)}</h2>
+      if @targets is [target] { <Quote point={debate.argument.points[target]}/> }
+      <Field
+        label="Your point, in one line"
+        value={edit @draft.wording.headline}
+        required
+        autofocus
+        autocomplete="off"
       />
-    </div>
-    <Preview debate={debate} effects={history.effects_of_posting(debate.argument, @targets)}/>
-    <footer>
-      <small class="muted">"You can withdraw a point later, but not reword it."</small>
-      <button type="button" on.click={on.close()}>"Cancel"</button>
-      <button class="primary">"Post"</button>
-    </footer>
-  </form>
+      <div>
+        <label>
+          "Reasons and evidence" <textarea rows="4" value={edit @draft.wording.detail}></textarea>
+        </label>
+      </div>
+      <div class="field">
+        <label for="targets">"What it attacks"</label>
+        <combobox.MultiSelect
+          id="targets"
+          placeholder="Find a point"
+          chosen={@targets.map(number => option_for(debate, number))}
+          options={target_options(debate, @search)}
+          on.search={@search = value}
+          on.change={@draft.targets.set(value.filter_map(option => option.value.to_int()))}
+        />
+      </div>
+      <Preview debate={debate} effects={history.effects_of_posting(debate.argument, @targets)}/>
+      <drafts.Autosave name="point against {names_of(first_targets)}"/>
+      <footer>
+        <small class="muted">"You can withdraw a point later, but not reword it."</small>
+        <button
+          type="button"
+          id="cancel-point"
+          on.click={
+            form.reset()
+            on.close()
+          }
+        >
+          "Cancel"
+        </button>
+        <button class="primary">"Post"</button>
+      </footer>
+    </form>
+  </dialog.AlertDialog>
 }
 
 // The dialog covers the point that's being answered, so it repeats it.

@@ -1,10 +1,13 @@
 // The buttons and the dialogs with which an objector accepts or contests the rebuttals.
 import calls { Seen }
+import drafts
+import editing { Draft }
 import icons { Icon }
 import widgets/dialog
 import widgets/toasts
 import ../../../share/debate { Debate }
 import ../../../share/point { Point }
+import ../../../share/proposal { Line }
 import ../../../share/replies
 import ../../../src/debates
 import ../../../src/points
@@ -105,9 +108,13 @@ view AcceptForm(asked: Accepting, on.changed: Debate, on.close) {
 }
 
 view ContestForm(debate: Debate, number: Int, on.close) {
+  var reason = Draft<Line>.blank()
+
   <dialog.AlertDialog class="wide-dialog" aria-label="Contest the rebuttals" on.close={on.close()}>
     // allow(unchecked-edit): The field starts blank, and the latest reply is meant to replace any other.
     <form
+      edits={edit @reason}
+      key={number}
       on.submit={
         await Server.points.contest(debate.id, number, form)
         toasts.show("You contested the rebuttals of #{number}", kind: :success)
@@ -121,10 +128,25 @@ view ContestForm(debate: Debate, number: Int, on.close) {
       <div class="quote">
         <PointLinks debate={debate} numbers={replies.rebuttals_of(debate.argument, number)}/>
       </div>
-      <Field label="Your reason, in one line" name="reason" required autofocus autocomplete="off"/>
+      <Field
+        label="Your reason, in one line"
+        value={edit @reason}
+        required
+        autofocus
+        autocomplete="off"
+      />
+      <drafts.Autosave name="contest of #{number}"/>
       <footer>
         <small class="muted">"This goes on the agenda. It changes no label."</small>
-        <button type="button" on.click={on.close()}>"Cancel"</button>
+        <button
+          type="button"
+          on.click={
+            form.reset()
+            on.close()
+          }
+        >
+          "Cancel"
+        </button>
         <button class="primary">"Contest them"</button>
       </footer>
     </form>
