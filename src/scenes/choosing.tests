@@ -61,3 +61,81 @@ test "on a phone, a link shows that card, and a debate still opens at its top" {
     expect tab.bounding_box(css("html")).y == 0.0
   })
 }
+
+// ## At any size, and by any way
+
+// The two in the middle are on each side of where the card moves beside the diagram.
+fn each_size() -> (Int, Int) {
+  each((390, 800), (800, 360), (959, 800), (960, 800), (1_280, 420))
+}
+
+fn top_of(tab: BrowserTab, target: Str) -> F64 { tab.bounding_box(target).y }
+
+test "any point that's chosen in the diagram shows its card, with a way back to the same place" {
+  test_tabs.browser_only()
+  set_time_limit(5m)
+  play(() => {
+    (it, (width, height)) = (tall_debate(), each_size())
+    tab = sized_tab(it.bo.open_tab("/debates/{it.id}"), width, height)
+    for number in [1, 13, 13, 26] {
+      tab.hover(node(number))
+      place = top_of(tab, node(number))
+      tab.click(node(number))
+      expect shows_card(tab, number, height)
+      if tab.is_visible("Back to the diagram") {
+        tab.click("Back to the diagram")
+        expect (top_of(tab, node(number)) - place).abs() < 1.0
+      }
+
+      expect is_in_view(tab, node(number), height) and tab.is_focused(node(number))
+      wait(1s)
+    }
+  })
+}
+
+test "any link to a point shows its card" {
+  test_tabs.browser_only()
+  set_time_limit(5m)
+  play(() => {
+    (it, (width, height)) = (tall_debate(), each_size())
+    tab = sized_tab(it.ann.open_tab("/debates/{it.id}"), width, height)
+    for (query, link, number) in [
+      ("tab=yours", ".blockers a", 26),
+      ("tab=yours&point=26", ".blockers a", 26),
+      ("tab=points", "#point-1 .targets a", 0),
+      ("point=26", ".targets a", 25),
+      ("point=25", ".targets a", 0),
+      ("point=0", ".attackers li:last-child a", 25),
+    ] {
+      tab.visit("/debates/{it.id}?{query}")
+      tab.click(css(link))
+      expect shows_card(tab, number, height)
+    }
+
+    // This is a link from outside the app.
+    tab.visit("/debates/{it.id}?point=13")
+    expect shows_card(tab, 13, height)
+  })
+}
+
+test "other people's moves leave the page where it is" {
+  test_tabs.browser_only()
+  set_time_limit(5m)
+  play(() => {
+    (it, (width, height)) = (tall_debate(), each_size())
+
+    // The address names a point that's yet to be posted.
+    tab = sized_tab(it.bo.open_tab("/debates/{it.id}?point=27"), width, height)
+    tab.hover(node(13))
+    place = top_of(tab, node(13))
+    _ = post(it.ann, it.id, "Too risky", [0])
+    wait(2s)
+    expect tab.count(css("#point-27")) == 1 and (top_of(tab, node(13)) - place).abs() < 1.0
+
+    tab.click(node(13))
+    card = top_of(tab, css("#point-13"))
+    _ = post(it.ann, it.id, "Too risky", [0])
+    wait(2s)
+    expect tab.count(node(28)) == 1 and (top_of(tab, css("#point-13")) - card).abs() < 1.0
+  })
+}
