@@ -72,6 +72,7 @@
 - A settled or contested objection isn't among its author's points to answer. Once a debate is closed, one that was awaiting a reply is shown as having no reply.
 - The closing dialog names the authors whose replies are awaited, and the chair may close anyway. It lists every move, newest first, and marks those made since the page was opened.
 - The diagram can be narrowed to one point and whatever attacks that, directly or through others. That leaves out withdrawn attackers, and changes no label.
+- At any width, choosing a point in the diagram, or by a link, brings its card into view. Where the card is below the diagram, "Back to the diagram" returns to the same place, or after a link to that point. Other people's moves never scroll the page. History has no cards, and a click there still only goes to that point's posting.
 - Your points has the reader's own points to answer first, and then a section for each person covered. Those, and the stand-ins at the foot of the agenda, go in the order in which the people covered were seated.
 - Two people may stand in for each other. A disabled account keeps its seat, and so its cover either way, while deleting an invitation ends both. A closed debate goes on showing the stand-ins that it had.
 - A stand-in isn't replaced or removed from a screen that shows an old one.

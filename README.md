@@ -27,7 +27,7 @@ It needs Stet, and Node 22.15 or later.
 
 Sign in at http://127.0.0.1:8081, invite the committee under People, and open a debate. `stet run` prints each invitation's link in the terminal. A built server can't invite anyone until mail is set up (below), or `SMTP=log` has it print the links too. The server also starts with no settings, but then nobody can sign in. Admins give out roles, and can demote or disable each other.
 
-`stet prove` checks the proofs, and `stet test --scripts` runs the tests. The tests of clicking in the diagram, of scrolling a long list of moves, and of the agenda's layout and a phone's, only run with `--browser`.
+`stet prove` checks the proofs, and `stet test --scripts` runs the tests. Those that need a real browser only run with `--browser`. They're the tests of clicking in the diagram, of a double click on Accept, of scrolling to a card or through a long list of moves, and of the layout of the agenda, a rebuttal and a phone.
 
 ## What's proved
 An *objection* is a point that attacks the proposal, and its *rebuttals* are its standing attackers. A *move* is any change to a point, such as posting it or replying for it. An admin counts as a chair.

@@ -101,8 +101,15 @@ main.debate { max-width: 90rem; gap: 1.25rem }
   .explorer { grid-template-columns: minmax(0, 1fr) 22rem }
   /* Below the proposal is always empty, and unlike the bottom corner it's in view in a tall diagram. */
   .diagram .zoomable-buttons { inset: 9.5rem auto auto 1rem; flex-direction: column }
+  #way-back { display: none }
   .explorer > .card { position: sticky; top: 4.5rem; max-height: calc(100dvh - 5.5rem); overflow-y: auto }
 }
+/* This leaves room to bring the card to the top, where a diagram that grows doesn't push it away. */
+@media screen and (width < 60rem) { .explorer:has(> #way-back) { grid-template-rows: auto auto minmax(calc(100dvh - 8rem), auto) } }
+#way-back { justify-self: start; margin-bottom: -.5rem }
+/* What's scrolled to has to clear the bars, and a headline brings its point's number with it. */
+#way-back, .node { scroll-margin-block: 4.5rem }
+.explorer h3 { scroll-margin-block: 8rem 1rem }
 .explorer .point > header .muted { order: 1; flex-basis: 100% }
 .diagram { margin: 0; overflow: hidden; border: 1px solid var(--border); border-radius: var(--radius); background: var(--card) }
 .narrowing { --gap: .25rem; min-height: 2.75rem; padding: .25rem .5rem .25rem 1rem; border-bottom: 1px solid var(--border); font-size: .8125rem }

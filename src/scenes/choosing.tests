@@ -1,4 +1,4 @@
-// Choosing a point brings its card into view. These need a layout, so they only run with --browser.
+// Choosing a point brings its card into view. Tests that need a layout only run with --browser.
 import test_tabs { BrowserTab, css }
 import server/scenarios { wait }
 import ../committee { Committee, post }
@@ -62,9 +62,24 @@ test "on a phone, a link shows that card, and a debate still opens at its top" {
   })
 }
 
+test "the keyboard goes to the card and back, but only where that's below the diagram" {
+  play(() => {
+    (it, width) = (one_objection(), each(959, 960))
+    tab = sized_tab(it.bo.open_tab("/debates/{it.id}"), width, 800)
+    tab.press_in(node(1), "enter")
+    expect tab.is_visible("Back to the diagram") == (width == 959)
+    if width == 959 {
+      expect tab.is_focused("Back to the diagram")
+      tab.press("enter")
+    }
+
+    expect tab.is_focused(node(1)) and tab.count(css("#point-1")) == 1
+  })
+}
+
 // ## At any size, and by any way
 
-// The two in the middle are on each side of where the card moves beside the diagram.
+// The card moves beside the diagram at 960.
 fn each_size() -> (Int, Int) {
   each((390, 800), (800, 360), (959, 800), (960, 800), (1_280, 420))
 }

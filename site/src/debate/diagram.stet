@@ -108,6 +108,7 @@ view Card(
 
   <foreignObject x={corner.x} y={corner.y} width={card_width} height={card_height}>
     <button
+      id="node-{number}"
       class="plain node is-{@status.name}"
       aria-label="{title_of(number)}, {@status.name}{@state_in_words}: {@point.shown_headline()}"
       aria-pressed={is_selected}

@@ -22,7 +22,7 @@ pub view PointCard(debate: Debate, number: Int) {
         <ReplyBadge state={state} is_closed={debate.closing is not none}/>
       }
     </header>
-    <h3>{@point.shown_headline()}</h3>
+    <h3 id="headline-{number}">{@point.shown_headline()}</h3>
     if not @point.wording.detail.is_blank() { <p class="prose">{@point.wording.detail}</p> }
     <p class="reason">{reason_for(debate.argument, number)}</p>
     if @reply_state is some(state) { <ReplyNote point={@point} state={state}/> }

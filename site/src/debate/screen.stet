@@ -1,6 +1,8 @@
 // One debate. Everything on it is drawn from a single query, so its parts always agree.
+import browser
 import icons { Icon }
 import locale
+import router
 import widgets/tabs
 import ../../../share/agenda { Agenda }
 import ../../../share/argument { Status }
@@ -38,6 +40,18 @@ view DebateScreen(
   live debate = await Server.debates.get(id)
   live setback_count = @debate.setback_count()
   live agenda = @debate.agenda()
+
+  // This goes by the address and not by the debate, so nobody's move scrolls the page. Back and
+  // Forward keep their own place.
+  task follow_link {
+    restart on router.url
+
+    if router.arrival is :loaded | :pushed
+        and router.query("point") is not none
+        and @tab is :diagram {
+      show_card(@point)
+    }
+  }
 
   <title>{isolated(@debate.proposal.title)}</title>
   <main class="flow debate">
@@ -87,9 +101,24 @@ view DebateScreen(
   </main>
 }
 
-// The diagram, with the selected point beside it.
+// How far the page had been scrolled when a point was chosen in the diagram.
+data Place { number: Int, top: Int }
+
+// The diagram, with the selected point beside it, or in a narrow window below it.
 view Explorer(debate: Debate, selected: Int, on.select: Int) {
   live number = if 0 <= selected < debate.argument.points.size { selected } else { proposal_number }
+  var place: Place? = none
+
+  fn choose(chosen: Int) {
+    @place = Place { number: chosen, top: window.scroll_y.to_int_clamped(0, Int.max_value()) }
+    on.select(chosen)
+    show_card(chosen)
+  }
+
+  fn go_back() {
+    Window.scroll("html", 0, if @place is some(it) and it.number == @number { it.top } else { 0 })
+    Window.focus("node-{@number}")  // This scrolls further if it has to.
+  }
 
   <div class="explorer">
     <Diagram
@@ -97,10 +126,20 @@ view Explorer(debate: Debate, selected: Int, on.select: Int) {
       has_right_of_reply={debate.has_right_of_reply}
       is_closed={debate.closing is not none}
       selected={@number}
-      on.select={on.select(value)}
+      on.select={choose(value)}
     />
+    <button id="way-back" class="ghost small" on.click={go_back()}>
+      <Icon name={icons.arrow_up}/>"Back to the diagram"
+    </button>
     <PointCard key={@number} debate={debate} number={@number}/>
   </div>
+}
+
+// The way back is hidden while the card is beside the diagram, and then only the last line acts.
+fn show_card(number: Int) {
+  Window.scroll_to("way-back")
+  Window.focus("way-back")
+  Window.scroll_into_view("headline-{number}")
 }
 
 // Says why the reader can't post, if they can't.
