@@ -1,7 +1,7 @@
 # Notes
 
 ## Open questions
-- Should a stand-in be able to accept or contest for the person they cover? The ticket has them "deal with" that person's points, but only an author replies for a point, aims it or withdraws it, and the ticket doesn't lift that. So for now a stand-in only rebuts, in their own name.
+There are none.
 
 ## Rules that always hold
 
@@ -39,7 +39,7 @@
 - Cover isn't passed on to a stand-in's own stand-in.
 - Naming or removing a stand-in isn't a move, and changes no label and no dispute.
 - A stand-in is shown just the points that the person covered still needs to answer, and those are added to their own count. That person's list and count stay as they were.
-- A stand-in gains no right over that person's points.
+- A stand-in gains no right over that person's points, so they can't accept or contest. They only rebut, in their own name.
 
 ### The record
 - Nobody posts in someone else's name, or without a seat. Nobody opens or closes a debate in someone else's name either, and those names and times never change.

@@ -17,6 +17,8 @@ A credit committee debates a proposal in writing before it meets. Members post p
 - A chair or an admin can read and run every debate, even one in which they have a conflict.
 - A closed debate's seats are fixed, so someone who was seated by mistake can read it until their account is disabled.
 - A proposal can't be reworded or withdrawn, and only a point's author says what it attacks.
+- Long arrows in the diagram can share a line, so a point's card is the authority on its attacks.
+- Saved data that's been cut short loses its latest changes, even a closing. The server still starts, and only warns in its log.
 - Unsent words stay in the browser through a sign-out, for that account's next sign-in, until they've gone unopened for six months. The app shows them to nobody else, but they could be read from a shared device's storage.
 - A stand-in rebuts in their own name, and can't accept, contest or withdraw for the person covered.
 
@@ -61,11 +63,13 @@ An *objection* is a point that attacks the proposal, and its *rebuttals* are its
   - Posting a point, adding or dropping an attack, and withdrawing.
   - Replying. It has to be for a defeated objection, an acceptance has to name exactly its rebuttals, and a repeat changes nothing.
   - A chair's opening a debate, seating or unseating someone, and moving the meeting from a screen that's up to date.
+- **One line.** No new headline, contest's reason, title, borrower, terms or name is saved with a line break or a NUL. For names, that holds for any change that's added later too. Which characters count as those is only tested.
 - **Closing.** A chair can close a debate exactly when it's open, their screen has every move that's been made, and they have a name to sign it with. The server goes by a count of moves, which it sends with the debate. That the page lists those moves, and sends back that count, is only tested.
 - **Who can read.** A debate is sent to exactly the chairs and those who have a seat, and the list has just those debates. Its words, a contest's reason among them, can only be unlocked by `access.find`, which has that same rule. A member with no seat who tries to read it or make a move in it is refused just as if it didn't exist. That nothing leaks by another route, or through the figures in the list, is only tested.
 
 ### Where the proofs stop
 - **The screens.** It's only tested that each screen, and the list of debates, gives the proved code the right debate and reader, and shows its answer. So is that Accept asks first, and sends just the objection and the rebuttals that it quoted.
+- **What people type.** It's only tested that a rebuttal is shown with its real number and author, that nobody's words reorder the text around them, and that unsent words are kept.
 - **Old screens.** That a meeting day or a stand-in can't be changed from a screen that shows an old one is only tested.
 - **A chair's other changes.** It isn't proved that opening, closing, seating, unseating and moving a meeting change only what was asked for. A slip there could alter an open debate's day, seats or stand-ins, though not a point or the history.
 - **Who is a chair.** Giving out roles, and that a member ranks below a chair, are only tested.
@@ -81,7 +85,7 @@ At every start, the server plays each saved history and compares it with the sav
 Everything else, including the previews, the diagram and its narrowing, the other figures in the list of debates, invitations and signing in.
 - The labels, the setbacks and the deadlocks are each compared with a plain model, and so is the running server, over generated moves, replies, stand-ins and restarts.
 - Scenes in src/scenes/ open the page as several people and read it back. Others try old screens, races, lost replies, crashes and strangers, and a script fills a debate to its limits on the built server.
-- src/scenes/upgrade.tests starts the server on a journal that the version before replies wrote, and on one with a point missing.
+- src/scenes/upgrade.tests starts the server on a journal that the version before replies wrote, on one that has line breaks in its lines, and on one with a point missing.
 - src/state.tests breaks each rule about the record on purpose, since a rule that allowed too much would be proved too.
 
 ## Finding your way
