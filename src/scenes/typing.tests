@@ -120,11 +120,18 @@ test "after any run of slips, what was written is back in its field" (
   play(() => check_words_outlast(writing, slips))
 }
 
-// Mei has written her remarks, and left the dialog.
+// Mei has written her remarks, may have been stopped by a new move, and has left the dialog.
 fn remarks_left(it: Committee) -> BrowserTab {
   tab = it.chair.open_tab("/debates/{it.id}")
   tab.click("Close debate")
   tab.type("Closing remarks, if any", words)
+  if each(false, true) {
+    _ = post(it.bo, it.id, "A contract is expected", [1])
+    wait(5s)
+    tab.click("Close it for good")
+    expect it.debate().closing is none
+  }
+
   if each(true, false) { tab.press("escape") } else { tab.click("Keep it open") }
   tab
 }

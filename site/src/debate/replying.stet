@@ -111,7 +111,6 @@ view ContestForm(debate: Debate, number: Int, on.close) {
   var reason = Draft<Line>.blank()
 
   <dialog.AlertDialog class="wide-dialog" aria-label="Contest the rebuttals" on.close={on.close()}>
-    // allow(unchecked-edit): The field starts blank, and the latest reply is meant to replace any other.
     <form
       edits={edit @reason}
       key={number}
