@@ -40,7 +40,7 @@ test "a member without a seat can't tell what's said in a debate, or that anythi
     with scenarios {
   set_time_limit(5m)
   two_worlds.run(play, worlds => {
-    (it, (outsider, _)) = (Committee(), invited("cy"))
+    (it, (outsider, _)) = (Committee(), invited("Di"))
     point = Wording { headline: "The founder is ill", detail: "" }
     _ = worlds.secretly(
       owner: it.ann,
@@ -54,7 +54,7 @@ test "a member without a seat can't tell why an objection is contested, or that 
     with scenarios {
   set_time_limit(5m)
   two_worlds.run(play, worlds => {
-    (it, (outsider, _)) = (Committee(), invited("cy"))
+    (it, (outsider, _)) = (Committee(), invited("Di"))
     _ = post(it.ann, it.id, "Cash flow is thin", [0])
     _ = post(it.bo, it.id, "A new contract covers it", [1])
     _ = worlds.secretly(
@@ -68,8 +68,8 @@ test "a member without a seat can't tell why an objection is contested, or that 
 test "a member without a seat can't tell that a stand-in has been named" with scenarios {
   set_time_limit(5m)
   two_worlds.run(play, worlds => {
-    (it, (outsider, _)) = (Committee(), invited("cy"))
-    (ann_id, change) = (it.id_of("ann"), Edit<Text?>.of(none, it.id_of("bo")))
+    (it, (outsider, _)) = (Committee(), invited("Di"))
+    (ann_id, change) = (id_of(it.chair, "Ann"), Edit<Text?>.of(none, id_of(it.chair, "Bo")))
     _ = worlds.secretly(
       owner: it.chair,
       outsiders: [outsider, anonymous()],

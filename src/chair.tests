@@ -5,7 +5,7 @@ import ./account { signed_in }
 import ./committee { Committee, march, open_debate, post, proposal_for }
 import ./debates
 import ./main { play }
-import ./people { invited }
+import ./people { id_of, invited }
 import ./points
 
 with scenarios
@@ -72,7 +72,7 @@ test "someone who loses their seat is shut out, and their points stay" {
 
     for _ in 0..2 { it.chair.send(Server.chair.seat(it.id, ann_id)) }
     it.ann.send(Server.points.withdraw(it.id, 1))
-    expect it.debate().seats.size == 3 and it.letters() == "sw"
+    expect it.debate().seats.size == 4 and it.letters() == "sw"
   })
 }
 
@@ -91,7 +91,7 @@ test "nothing changes after a debate is closed, even after a restart" {
       (copy it.ann, Server.points.attack(it.id, 1, 2)),
       (copy it.bo, Server.points.drop_attack(it.id, 2, 1)),
       (copy it.bo, Server.points.withdraw(it.id, 2)),
-      (copy it.chair, Server.chair.seat(it.id, invited("cy").1)),
+      (copy it.chair, Server.chair.seat(it.id, invited("Di").1)),
       (copy it.chair, Server.chair.unseat(it.id, closed.seats[1].id)),
       (copy it.chair, Server.chair.close(Seen.of(closed.progress), "Again")),
     ] {
@@ -176,7 +176,7 @@ test "the proposal is shown as the chair put it, under their name and with its t
     shown = Committee().debate().argument.points[0]
     proposal = proposal_for("Cold store")
     expect shown.wording == Wording { headline: proposal.terms, detail: proposal.summary }
-    expect shown.author.name == "Admin" and earliest <= shown.posted_at <= Clock.now()
+    expect shown.author.name == "Mei" and earliest <= shown.posted_at <= Clock.now()
   })
 }
 
@@ -194,8 +194,8 @@ fn february_28() -> time.Date { march(1).plus_days(-1) else panic("that's a date
 test "a deputy can close a debate, and it's their name that goes on the record" {
   play(() => {
     it = Committee()
-    invited("cy", :chair).0.send(Server.chair.close(Seen.of(it.debate().progress), ""))
-    expect it.debate().closing?.by.name == "cy"
+    invited("Di", :chair).0.send(Server.chair.close(Seen.of(it.debate().progress), ""))
+    expect it.debate().closing?.by.name == "Di"
   })
 }
 
@@ -204,5 +204,22 @@ test "someone whose account is disabled isn't offered a seat" {
     (admin, _, (_, bo_id)) = (signed_in("admin"), invited("ann"), invited("bo"))
     admin.send(Server.people.set_disabled(bo_id, true))
     expect admin.send(Server.chair.roster()).others.map(other => copy other.name) == ["ann"]
+  })
+}
+
+test "an admin can run a debate as its chair does" {
+  play(() => {
+    it = Committee { ..Committee(), chair: signed_in("admin") }
+    it.chair.send(Server.chair.unseat(it.id, id_of(it.chair, "Cy")))
+    it.chair.send(Server.chair.seat(it.id, id_of(it.chair, "Admin")))
+    it.set_stand_in("Ann", "Admin")
+    _ = it.chair.send(Server.chair.move_meeting(it.id, Edit.of(march(10), march(11))))
+    expect post(it.chair, it.id, "Cash flow is thin", [0]) == 1 and it.debate().may_chair
+    it.close()
+
+    debate = it.debate()
+    expect debate.seats.map(seat => copy seat.name) == ["Mei", "Ann", "Bo", "Admin"]
+    expect debate.covered().map(seat => copy seat.name) == ["Ann"]
+    expect debate.meeting == march(11) and debate.closing?.by.name == "Admin"
   })
 }

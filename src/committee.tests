@@ -5,10 +5,9 @@ import server/scenarios { TestClient }
 import ../share/debate { Debate }
 import ../share/point { Wording }
 import ../share/proposal { Line, Proposal, Prose }
-import ./account { signed_in }
 import ./chair
 import ./debates
-import ./people { invited }
+import ./people { id_of, invited }
 import ./points
 
 // Scenes start on March 1, 2027.
@@ -39,12 +38,26 @@ pub fn contest(by: TestClient, debate_id: Str, number: Int, reason: Line) {
   by.send(Server.points.contest(debate_id, number, reason))
 }
 
-// An open debate, in which the chair, Ann and Bo have seats.
-pub data Committee { id: Text, chair: TestClient, ann: TestClient, bo: TestClient }
+// An open debate. Mei chairs it, and she, Ann, Bo and Cy have seats, in that order.
+pub data Committee { id: Text, chair: TestClient, ann: TestClient, bo: TestClient, cy: TestClient }
 
-pub fn Committee.new() -> Committee {
-  (chair, (ann, ann_id), (bo, bo_id)) = (signed_in("admin"), invited("ann"), invited("bo"))
-  Committee { id: open_debate(chair, [ann_id, bo_id]), chair, ann, bo }
+// `surnames` are in the order of the seats.
+pub fn Committee.new(
+  proposal: Proposal = proposal_for("Cold store"),
+  surnames: List<Text> = ["", "", "", ""],
+) -> Committee {
+  (chair, _) = invited("Mei {surnames[0]}".trim(), :chair)
+  (ann, ann_id) = invited("Ann {surnames[1]}".trim())
+  (bo, bo_id) = invited("Bo {surnames[2]}".trim())
+  (cy, cy_id) = invited("Cy {surnames[3]}".trim())
+  id = chair.send(Server.chair.open(proposal, march(10), [ann_id, bo_id, cy_id]))
+  Committee { id, chair, ann, bo, cy }
+}
+
+// The same people, in a second debate.
+pub fn Committee.in_new_debate(self, title: Line) -> Committee {
+  seats = @debate().seats.map(seat => copy seat.id)
+  Committee { ..self, id: open_debate(@chair, seats, title: title) }
 }
 
 pub fn Committee.debate(self) -> Debate { @chair.send(Server.debates.get(@id)) }
@@ -53,15 +66,11 @@ pub fn Committee.close(self, remarks: Prose = "") {
   @chair.send(Server.chair.close(Seen.of(@debate().progress), remarks))
 }
 
-// The id of whoever has a seat under this name.
-pub fn Committee.id_of(self, name: Str) -> Text {
-  @debate().seats.first_where(seat => seat.name == name)?.id else panic("they have no seat")
-}
-
 // Has the chair name, replace or remove a stand-in, from a screen that's up to date.
 pub fn Committee.set_stand_in(self, covered: Str, stand_in: Text?) {
-  user_id = @id_of(covered)
-  change = Edit<Text?>.of(@debate().stand_ins.get(user_id), stand_in.map(name => @id_of(name)))
+  user_id = id_of(@chair, covered)
+  change =
+    Edit<Text?>.of(@debate().stand_ins.get(user_id), stand_in.map(name => id_of(@chair, name)))
   _ = @chair.send(Server.chair.set_stand_in(@id, user_id, change))
 }
 

@@ -19,9 +19,10 @@ pub fn invited(full_name: Str, role: Role = :member) -> (TestClient, Text) {
   (signed_in(name), id_of(admin, name))
 }
 
+// The id of the account that has this first name in its address.
 pub fn id_of(staff: TestClient, name: Str) -> Text {
-  everyone = staff.send(Server.people.list())
-  copy (everyone.first_where(it => it.email == "{name}@example.com") else panic("not listed")).id
+  (everyone, email) = (staff.send(Server.people.list()), "{name.lower_ascii()}@example.com")
+  copy (everyone.first_where(it => it.email == email) else panic("not listed")).id
 }
 
 test "an admin invites someone as a chair, demotes them, and disables them"
@@ -64,11 +65,11 @@ test "an admin can disable another, even the first, but not themselves" with sce
   })
 }
 
-// Invites cy@example.com under this name, and returns the id of the account, which nobody has
+// Invites di@example.com under this name, and returns the id of the account, which nobody has
 // accepted yet.
-fn invite_cy(staff: TestClient, name: UserName) -> Text {
-  staff.send(Server.people.invite(name, "cy@example.com", :member))
-  id_of(staff, "cy")
+fn invite_di(staff: TestClient, name: UserName) -> Text {
+  staff.send(Server.people.invite(name, "di@example.com", :member))
+  id_of(staff, "Di")
 }
 
 fn seats_in(staff: TestClient, debate_id: Str) -> List<Text> {
@@ -78,13 +79,13 @@ fn seats_in(staff: TestClient, debate_id: Str) -> List<Text> {
 test "deleting an invitation gives up its seats, except in a debate that's closed" with scenarios {
   play(() => {
     it = Committee()
-    cy_id = invite_cy(it.chair, "Cy")
-    it.chair.send(Server.chair.seat(it.id, cy_id))
+    di_id = invite_di(it.chair, "Di")
+    it.chair.send(Server.chair.seat(it.id, di_id))
     it.close()
-    still_open = [open_debate(it.chair, [cy_id]), open_debate(it.chair, [cy_id])]
-    it.chair.send(Server.people.withdraw(cy_id))
-    for id in still_open { expect seats_in(it.chair, id) == ["Admin"] }
-    expect seats_in(it.chair, it.id) == ["Admin", "ann", "bo", "Cy"]
+    still_open = [open_debate(it.chair, [di_id]), open_debate(it.chair, [di_id])]
+    it.chair.send(Server.people.withdraw(di_id))
+    for id in still_open { expect seats_in(it.chair, id) == ["Mei"] }
+    expect seats_in(it.chair, it.id) == ["Mei", "Ann", "Bo", "Cy", "Di"]
   })
 }
 
@@ -92,16 +93,16 @@ test "inviting an address again doesn't put its holder in a seat that has anothe
     with scenarios {
   play(() => {
     it = Committee()
-    cy_id = invite_cy(it.chair, "Di")
-    it.chair.send(Server.chair.seat(it.id, cy_id))
-    expect invite_cy(it.chair, "Di") == cy_id
-    expect invite_cy(it.chair, "Cy") fails e and e.message.contains("has a seat as Di")
+    di_id = invite_di(it.chair, "Eve")
+    it.chair.send(Server.chair.seat(it.id, di_id))
+    expect invite_di(it.chair, "Eve") == di_id
+    expect invite_di(it.chair, "Di") fails e and e.message.contains("has a seat as Eve")
 
     // With no seat, the name can be put right.
-    it.chair.send(Server.chair.unseat(it.id, cy_id))
-    (cy, _) = invited("Cy")
-    it.chair.send(Server.chair.seat(it.id, cy_id))
-    _ = post(cy, it.id, "Cash flow is thin", [0])
-    expect it.debate().argument.points[1].author.name == "Cy"
+    it.chair.send(Server.chair.unseat(it.id, di_id))
+    (di, _) = invited("Di")
+    it.chair.send(Server.chair.seat(it.id, di_id))
+    _ = post(di, it.id, "Cash flow is thin", [0])
+    expect it.debate().argument.points[1].author.name == "Di"
   })
 }

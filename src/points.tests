@@ -40,7 +40,7 @@ test "nobody but its author can withdraw a point or change its attacks, not even
         Server.points.drop_attack(it.id, 1, 0),
       ] {
         expect other.send(call) fails e
-          and e.message == "Only ann, who posted #1, can change or withdraw it."
+          and e.message == "Only Ann, who posted #1, can change or withdraw it."
       }
     }
 
@@ -51,7 +51,7 @@ test "nobody but its author can withdraw a point or change its attacks, not even
 
 test "a stranger can't tell that a debate exists, and a chair needs a seat to post" {
   play(() => {
-    (it, (stranger, _), (deputy, _)) = (Committee(), invited("cy"), invited("di", :chair))
+    (it, (stranger, _), (deputy, _)) = (Committee(), invited("Di"), invited("Eve", :chair))
     for id in [copy it.id, "no-such-id"] {
       expect stranger.send(Server.debates.get(id)) fails e and e.kind is :not_found
       expect post(stranger, id, "Hello", []) fails e and e.kind is :not_found

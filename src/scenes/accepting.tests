@@ -159,7 +159,7 @@ fn latest_replies(it: Committee) -> List<Reply?> {
 test "only confirming saves a reply, and it's for just what was quoted" (steps: Steps) {
   set_time_limit(2m)
   play(() => {
-    (it, _) = two_objections()
+    it = two_objections()
     tab = it.ann.open_tab("/debates/{it.id}?tab=yours")
 
     // This is only read after a press of Ann's, since she may not notice what changes by itself.

@@ -57,9 +57,9 @@ pub fn settled(tab: BrowserTab) -> List<Text> { tab.texts(css(".settled .point-l
 
 test "defeated objections are disputes until their author replies, even if she's unseated" {
   play(() => {
-    (it, _) = two_objections()
+    it = two_objections()
     if each(false, true) {
-      it.chair.send(Server.chair.unseat(it.id, id_of(it.chair, "ann")))
+      it.chair.send(Server.chair.unseat(it.id, id_of(it.chair, "Ann")))
     }
 
     tab = it.chair.open_tab("/")
@@ -76,11 +76,11 @@ test "defeated objections are disputes until their author replies, even if she's
 
 test "an acceptance settles an objection until it lapses, and a contest lasts" {
   play(() => {
-    (it, cy) = two_objections()
+    it = two_objections()
     accept_one_and_contest_two(it)
     tab = it.chair.open_tab("/debates/{it.id}?tab=agenda")
     for has_posted in [false, true] {
-      if has_posted { _ = post(cy, it.id, "The parent will lend", [1, 2]) }
+      if has_posted { _ = post(it.cy, it.id, "The parent will lend", [1, 2]) }
       wait(15s)
       expect tab.is_visible("Agenda: 1 unresolved dispute")
       expect items(tab) == ["Contested objection: #2, Ann"] and settled(tab) == ["#1"]
@@ -99,9 +99,9 @@ test "an acceptance settles an objection until it lapses, and a contest lasts" {
 
 test "an objection that stands again is listed once, and its reply counts again when it falls" {
   play(() => {
-    (it, cy) = two_objections()
+    it = two_objections()
     accept_one_and_contest_two(it)
-    _ = post(cy, it.id, "That contract was canceled", [3])
+    _ = post(it.cy, it.id, "That contract was canceled", [3])
     tab = it.chair.open_tab("/debates/{it.id}?tab=agenda")
     expect items(tab) == ["Standing objection: #1, Ann", "Standing objection: #2, Ann"]
     expect tab.count(css(".reply")) == 0 and settled(tab) == []

@@ -108,12 +108,12 @@ test "no kind of move is closed over unseen, whichever tab is showing and whenev
 
     // The dialog covers the rest of the screen, so it has to say this itself.
     expect tab.texts(css("dialog li")) == [
-      "New ann withdrew #2: So are margins",
-      "New ann stopped #2 attacking #1: So are margins",
-      "New ann turned #1 on #3: Cash flow is thin",
-      "New bo posted #3: The founder is ill",
-      "ann posted #2 against #1: So are margins",
-      "ann posted #1: Cash flow is thin",
+      "New Ann withdrew #2: So are margins",
+      "New Ann stopped #2 attacking #1: So are margins",
+      "New Ann turned #1 on #3: Cash flow is thin",
+      "New Bo posted #3: The founder is ill",
+      "Ann posted #2 against #1: So are margins",
+      "Ann posted #1: Cash flow is thin",
     ]
     expect it.debate().closing is none
     tab.click("Close it for good")
@@ -123,7 +123,7 @@ test "no kind of move is closed over unseen, whichever tab is showing and whenev
 
 test "a reply stops the closing like any move, and a reload leaves every move in the dialog" {
   play(() => {
-    (it, _) = two_objections()
+    it = two_objections()
     tab = it.chair.open_tab("/debates/{it.id}")
     tab.click("Close debate")
     contest(it.ann, it.id, 2, "The contract isn't signed")
@@ -149,20 +149,20 @@ test "a reply stops the closing like any move, and a reload leaves every move in
 
 test "the closing dialog names each author whose reply is awaited, once, and no other" {
   play(() => {
-    (it, cy) = two_objections()
+    it = two_objections()
     tab = it.chair.open_tab("/debates/{it.id}")
     tab.click("Close debate")
     expect tab.is_visible("Every objection is defeated, with 2 disputes on the agenda.")
     expect tab.has_text(css(".awaited"), "Still awaiting a reply from Ann.")
 
-    _ = post(it.bo, it.id, "It was revalued", [post(cy, it.id, "The valuation is old", [0])])
+    _ = post(it.bo, it.id, "It was revalued", [post(it.cy, it.id, "The valuation is old", [0])])
     wait(15s)
     expect tab.has_text(css(".awaited"), "from Ann and Cy.")
     accept(it.ann, it.id, 1, [3])
     contest(it.ann, it.id, 2, "The contract isn't signed")
     wait(15s)
     expect tab.has_text(css(".awaited"), "from Cy.")
-    accept(cy, it.id, 4, [5])
+    accept(it.cy, it.id, 4, [5])
     wait(15s)
     expect tab.count(css(".awaited")) == 0
   })
@@ -187,12 +187,12 @@ test "a chair who's stopped by a new move can go and read it, and keep their rem
 
 test "the chair changes who has a seat, and moves the meeting" {
   play(() => {
-    (it, _) = (Committee(), invited("cy"))
+    (it, _) = (Committee(), invited("Di"))
     (chair, bo) = (it.chair.open_tab("/debates/{it.id}"), it.bo.open_tab("/debates/{it.id}"))
     chair.click("Seats and date")
-    chair.click("Seat cy, cy@example.com")
-    chair.click("Unseat bo, bo@example.com")
-    expect it.debate().seats.map(seat => copy seat.name) == ["Admin", "ann", "cy"]
+    chair.click("Seat Di, di@example.com")
+    chair.click("Unseat Bo, bo@example.com")
+    expect it.debate().seats.map(seat => copy seat.name) == ["Mei", "Ann", "Cy", "Di"]
     expect test_tabs.becomes_true(15s, () => not bo.is_visible("Cold store"))
 
     chair.type("Meeting day", "2027-02-01")
@@ -214,16 +214,16 @@ fn choosing_for_ann(it: Committee) -> BrowserTab {
 
 test "the chair names, replaces and removes a stand-in, from among the others who have seats" {
   play(() => {
-    ((it, _), _) = (two_objections(), invited("Di"))
+    (it, _) = (two_objections(), invited("Di"))
     tab = choosing_for_ann(it)
     expect tab.texts(css("option"))
       == ["Nobody", "Mei (mei@example.com)", "Bo (bo@example.com)", "Cy (cy@example.com)"]
     for name in ["Cy", "Bo"] {
-      tab.type("Stand-in for Ann", it.id_of(name))
+      tab.type("Stand-in for Ann", id_of(it.chair, name))
       tab.click("Save")
       expect pairs(it) == ["{name} for Ann"]
       tab.click("{name} stands in for Ann, ann@example.com")
-      expect tab.value("Stand-in for Ann") == it.id_of(name)
+      expect tab.value("Stand-in for Ann") == id_of(it.chair, name)
     }
 
     tab.type("Stand-in for Ann", "Nobody")
@@ -234,9 +234,9 @@ test "the chair names, replaces and removes a stand-in, from among the others wh
 
 test "leaving the stand-in's form saves nothing, and goes back to Seats and date" {
   play(() => {
-    (it, _) = two_objections()
+    it = two_objections()
     tab = choosing_for_ann(it)
-    tab.type("Stand-in for Ann", it.id_of("Cy"))
+    tab.type("Stand-in for Ann", id_of(it.chair, "Cy"))
     if each(true, false) { tab.click("Cancel") } else { tab.press("escape") }
     expect pairs(it) == [] and tab.is_focused("Name a stand-in for Ann, ann@example.com")
   })
@@ -244,9 +244,9 @@ test "leaving the stand-in's form saves nothing, and goes back to Seats and date
 
 test "the chair is stopped if a seat or the stand-in changes while they're choosing" {
   play(() => {
-    (it, _) = two_objections()
+    it = two_objections()
     tab = choosing_for_ann(it)
-    tab.type("Stand-in for Ann", it.id_of("Cy"))
+    tab.type("Stand-in for Ann", id_of(it.chair, "Cy"))
 
     // After 15 seconds the page has heard of the change, and no longer offers Cy.
     delay = each(0s, 15s)
@@ -257,7 +257,7 @@ test "the chair is stopped if a seat or the stand-in changes while they're choos
       (none, "This changed to “Bo (bo@example.com)” while you were editing."),
     )
     if leaver is some(name) {
-      it.chair.send(Server.chair.unseat(it.id, it.id_of(name)))
+      it.chair.send(Server.chair.unseat(it.id, id_of(it.chair, name)))
     } else {
       it.set_stand_in("Ann", "Bo")
     }
@@ -272,11 +272,11 @@ test "the chair is stopped if a seat or the stand-in changes while they're choos
 test "a chair who has no seat is told why they can't post, and can take one" {
   play(() => {
     it = Committee()
-    tab = invited("cy", :chair).0.open_tab("/debates/{it.id}")
+    tab = invited("Di", :chair).0.open_tab("/debates/{it.id}")
     expect tab.has_text(css("main"), "You have no seat")
       and not tab.is_visible("Raise an objection")
     tab.click("Seats and date")
-    tab.click("Seat cy, cy@example.com")
+    tab.click("Seat Di, di@example.com")
     tab.click("Done")
     expect tab.is_visible("Raise an objection")
   })
@@ -285,9 +285,9 @@ test "a chair who has no seat is told why they can't post, and can take one" {
 test "the chair can tell apart two people who have the same name" {
   play(() => {
     it = Committee()
-    it.chair.send(Server.people.invite("ann", "other@example.com", :member))
+    it.chair.send(Server.people.invite("Ann", "other@example.com", :member))
     tab = it.chair.open_tab("/new")
-    expect Set.of(tab.texts(css(".seat-choices label"))).size == 3
+    expect Set.of(tab.texts(css(".seat-choices label"))).size == 5
 
     tab.visit("/debates/{it.id}")
     tab.click("Seats and date")
@@ -299,11 +299,11 @@ test "the chair can tell apart two people who have the same name" {
 test "someone who's disabled is marked as such while they have a seat" {
   play(() => {
     it = Committee()
-    it.chair.send(Server.people.set_disabled(id_of(it.chair, "bo"), true))
+    it.chair.send(Server.people.set_disabled(id_of(it.chair, "Bo"), true))
     tab = it.chair.open_tab("/debates/{it.id}")
     tab.click("Seats and date")
-    tab.click("Unseat bo, can't sign in")
-    expect it.debate().seats.size == 2 and tab.count(css(".seats li")) == 2
+    tab.click("Unseat Bo, can't sign in")
+    expect it.debate().seats.size == 3 and tab.count(css(".seats li")) == 4
   })
 }
 
@@ -311,7 +311,7 @@ test "in a real browser, a long history can be scrolled through to its first mov
   test_tabs.browser_only()
   set_time_limit(5m)
   play(() => {
-    (it, _) = two_objections()
+    it = two_objections()
     for count in 1..=1_000 {
       contest(it.ann, it.id, 1, Line.of("No, for time {count}") else panic("that's a line"))
     }

@@ -8,28 +8,31 @@
 import server/scenarios { TestClient, wait }
 import ../../share/point { Wording }
 import ../../share/proposal { Line, Prose }
-import ../committee { Committee, open_debate }
-import ../people { invited }
+import ../committee { Committee }
 import ../points
 
 pub fn cold_store() -> Committee {
-  (chair, (ann, ann_id), (bo, bo_id)) =
-    (invited("Mei Tanaka", :chair).0, invited("Ann Okafor"), invited("Bo Lindqvist"))
-  id = open_debate(chair, [ann_id, bo_id, invited("Cy Romero").1])
-  say(ann, id, [0], "Cash flow won't cover the repayments", "Cover falls to 1.05x in year two.")
-  say(ann, id, [0], "The valuation is three years old")
-  say(bo, id, [0], "One customer is 60% of sales")
-  say(bo, id, [1], "The new contract adds $400k a year", "That lifts cover to 1.4x.")
-  say(chair, id, [2], "It was revalued in January at $3.9m")
-  say(ann, id, [4], "That contract hasn't been signed", "We've only seen a letter of intent.")
-  say(ann, id, [3], "That customer is tied in until 2032")
-  say(chair, id, [], "We should ask for a second guarantor")
-  say(bo, id, [0], "The finance director is leaving")
-  say(bo, id, [0], "Energy costs aren't hedged")
-  bo.send(Server.points.attack(id, 3, 7))
-  ann.send(Server.points.attack(id, 7, 8))
-  bo.send(Server.points.withdraw(id, 9))
-  Committee { id, chair, ann, bo }
+  it = Committee(surnames: ["Tanaka", "Okafor", "Lindqvist", "Romero"])
+  say(
+    it.ann,
+    it.id,
+    [0],
+    "Cash flow won't cover the repayments",
+    "Cover falls to 1.05x in year two.",
+  )
+  say(it.ann, it.id, [0], "The valuation is three years old")
+  say(it.bo, it.id, [0], "One customer is 60% of sales")
+  say(it.bo, it.id, [1], "The new contract adds $400k a year", "That lifts cover to 1.4x.")
+  say(it.chair, it.id, [2], "It was revalued in January at $3.9m")
+  say(it.ann, it.id, [4], "That contract hasn't been signed", "We've only seen a letter of intent.")
+  say(it.ann, it.id, [3], "That customer is tied in until 2032")
+  say(it.chair, it.id, [], "We should ask for a second guarantor")
+  say(it.bo, it.id, [0], "The finance director is leaving")
+  say(it.bo, it.id, [0], "Energy costs aren't hedged")
+  it.bo.send(Server.points.attack(it.id, 3, 7))
+  it.ann.send(Server.points.attack(it.id, 7, 8))
+  it.bo.send(Server.points.withdraw(it.id, 9))
+  it
 }
 
 fn say(by: TestClient, id: Str, targets: List<Int>, headline: Line, detail: Prose = "") {

@@ -50,12 +50,12 @@ test "a title, a borrower, terms or a name that has one is refused" {
       }
 
       name = UserName.of(text) else panic("that's short enough")
-      expect it.chair.send(Server.people.invite(name, "cy@example.com", :member)) fails e
+      expect it.chair.send(Server.people.invite(name, "di@example.com", :member)) fails e
         and e.message == refusal
     }
 
     expect it.chair.send(Server.debates.list()).size == 1
-    expect it.chair.send(Server.people.list()).size == 4
+    expect it.chair.send(Server.people.list()).size == 5
   })
 }
 
@@ -92,7 +92,7 @@ test "a form says which field has one" {
     tab.click(opener)
     for (other, text) in [
       ("Title", "Ferry"), ("What's proposed", "Lend"), ("Meeting day", "2027-03-10"),
-      ("Their email", "cy@example.com"),
+      ("Their email", "di@example.com"),
     ] {
       if tab.is_visible(other) { tab.type(other, text) }
     }

@@ -30,7 +30,7 @@ test "the list tells each reader what to defend, and what's unresolved" {
 
 test "a member is told of the disputes that are left when every objection is defeated" {
   play(() => {
-    (it, _) = two_objections()
+    it = two_objections()
     bo = it.bo.open_tab("/")
     expect bo.texts(css(".state")) == ["Every objection is defeated"]
     expect bo.texts(css(".todo")) == ["2 disputes on the agenda"]

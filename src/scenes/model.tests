@@ -16,7 +16,7 @@ with scenarios
 
 type Member = ann | bo
 
-// These are in the order of the debate's first seats.
+// These are in the order of the debate's first seats. Cy has the last, and takes no part.
 type Colleague = chair | ann | bo
 
 fn Member.colleague(self) -> Colleague {
@@ -245,7 +245,7 @@ fn preview(before: Argument, move: history.Move) -> List<history.Effect> {
 
 fn expect_as_in_model(it: Committee, ids: [Text], model: Model, debate: Debate) {
   shown = debate.argument.points[1..].map(point => ModelPoint {
-    author: Member.from_name(point.author.name) else panic("only Ann and Bo post"),
+    author: Member.from_name(point.author.name.lower_ascii()) else panic("only Ann and Bo post"),
     targets: point.targets,
     is_withdrawn: point.is_withdrawn,
     reply: point.reply,

@@ -127,9 +127,9 @@ test "a card or a link selects its point, and a number that isn't there selects 
 
 test "the diagram is narrowed to one point and whatever attacks that, and widened again" {
   play(() => {
-    (it, cy) = two_objections()
+    it = two_objections()
     accept_one_and_contest_two(it)
-    _ = post(cy, it.id, "That contract was canceled", [3])
+    _ = post(it.cy, it.id, "That contract was canceled", [3])
     tab = it.ann.open_tab("/debates/{it.id}?point=1")
     tab.click("Narrow to #1")
     _ = post(it.bo, it.id, "It was renewed", [4])

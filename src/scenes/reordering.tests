@@ -1,12 +1,11 @@
 // Nobody's words reorder the text around them.
-import calls { Edit }
 import test_tabs { BrowserTab, css }
 import server/scenarios
 import ../../share/proposal { Line, Proposal }
 import ../chair
-import ../committee { Committee, accept, contest, march, post }
+import ../committee { Committee, accept, contest, post }
 import ../main { play }
-import ../people { id_of, invited }
+import ../people { id_of }
 import ../points
 import ./one_objection { one_objection }
 
@@ -57,27 +56,21 @@ table Trick   | text: Str {
 //   #10 and #11 are deadlocked. Ann and Bo stand in for each other, and Cy says nothing.
 fn debate_with(trick: Str) -> Committee {
   line = Line.of("No {trick} 1") else panic("that's a line")
-  (chair, (ann, ann_id), (bo, bo_id), (_, cy_id)) = (
-    invited("Mei x{trick}", :chair).0,
-    invited("Ann x{trick}"),
-    invited("Bo x{trick}"),
-    invited("Cy x{trick}"),
-  )
   proposal = Proposal { title: line, borrower: line, terms: line, summary: "" }
-  id = chair.send(Server.chair.open(proposal, march(10), [copy ann_id, copy bo_id, cy_id]))
+  it = Committee(proposal: proposal, surnames: List.filled(4, "x{trick}"))
   targets: List<List<Int>> = [[0], [1], [2], [0], [0], [4, 5], [0], [7], [7], [0], [10]]
   for index, own in targets {
-    _ = post(if index + 1 is 2 | 6 | 8 | 9 | 11 { bo } else { ann }, id, line, own)
+    _ = post(if index + 1 is 2 | 6 | 8 | 9 | 11 { it.bo } else { it.ann }, it.id, line, own)
   }
 
-  ann.send(Server.points.attack(id, 10, 11))
-  contest(ann, id, 4, line)
-  accept(ann, id, 5, [6])
-  accept(ann, id, 7, [8, 9])
-  bo.send(Server.points.withdraw(id, 8))
-  _ = chair.send(Server.chair.set_stand_in(id, ann_id, Edit<Text?>.of(none, bo_id)))
-  _ = chair.send(Server.chair.set_stand_in(id, bo_id, Edit<Text?>.of(none, ann_id)))
-  Committee { id, chair, ann, bo }
+  it.ann.send(Server.points.attack(it.id, 10, 11))
+  contest(it.ann, it.id, 4, line)
+  accept(it.ann, it.id, 5, [6])
+  accept(it.ann, it.id, 7, [8, 9])
+  it.bo.send(Server.points.withdraw(it.id, 8))
+  it.set_stand_in("Ann", "Bo")
+  it.set_stand_in("Bo", "Ann")
+  it
 }
 
 // A screen's text and title once `buttons` have been pressed, if they have anything that can

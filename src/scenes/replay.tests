@@ -52,19 +52,19 @@ test "a dropped attack stays in the history" {
     _ = post(it.ann, it.id, "Cash flow is thin", [0])
     it.ann.send(Server.points.drop_attack(it.id, 1, 0))
     tab = it.bo.open_tab("/debates/{it.id}?tab=history")
-    expect tab.texts(css(".outcome h3")) == ["ann stopped #1 attacking the proposal"]
+    expect tab.texts(css(".outcome h3")) == ["Ann stopped #1 attacking the proposal"]
     expect tab.texts(css(".outcome li")) == ["The proposal is now standing"]
   })
 }
 
 test "each reply is a move, and the replay shows how each objection was left after every move" {
   play(() => {
-    (it, cy) = two_objections()
+    it = two_objections()
     accept_one_and_contest_two(it)
-    _ = post(cy, it.id, "The parent will lend", [1, 2])
+    _ = post(it.cy, it.id, "The parent will lend", [1, 2])
     it.bo.send(Server.points.withdraw(it.id, 3))
     it.close()
-    tab = cy.open_tab("/debates/{it.id}")
+    tab = it.cy.open_tab("/debates/{it.id}")
     expect tab.texts(css(".node .reply-state")) == ["No reply", "Contested"]
 
     tab.click("History")
@@ -95,7 +95,7 @@ test "each reply is a move, and the replay shows how each objection was left aft
 
 test "a narrowed replay stays narrowed, except at the moves before its point was posted" {
   play(() => {
-    (it, _) = two_objections()
+    it = two_objections()
     tab = it.ann.open_tab("/debates/{it.id}?tab=history")
     tab.type("Move", "2")
     tab.click("Narrow to #2")

@@ -14,7 +14,7 @@ with scenarios
 
 test "each reply is a move that changes no label, and a repeat is none" {
   play(() => {
-    (it, _) = two_objections()
+    it = two_objections()
     expect it.letters() == "sdds" and states(it) == (:awaiting, :awaiting)
     accept_one_and_contest_two(it)
     expect it.letters() == "sdds" and states(it) == (:settled, :contested)
@@ -32,7 +32,7 @@ test "each reply is a move that changes no label, and a repeat is none" {
 
 test "the latest reply replaces any earlier one" {
   play(() => {
-    (it, _) = two_objections()
+    it = two_objections()
     accept_one_and_contest_two(it)
     contest(it.ann, it.id, 1, "On second thoughts")
     contest(it.ann, it.id, 1, "On third thoughts")
@@ -44,9 +44,9 @@ test "the latest reply replaces any earlier one" {
 
 test "an objection that stands again takes no reply, and its old one counts once it falls" {
   play(() => {
-    (it, cy) = two_objections()
+    it = two_objections()
     accept_one_and_contest_two(it)
-    _ = post(cy, it.id, "That contract was canceled", [3])
+    _ = post(it.cy, it.id, "That contract was canceled", [3])
     expect states(it) == (none, none)
     for number in [1, 2] {
       reason = "#{number} isn't a defeated objection, so it takes no reply."
@@ -62,8 +62,8 @@ test "an objection that stands again takes no reply, and its old one counts once
 
 test "an acceptance has to name just the rebuttals that stand, and lapses if one is withdrawn" {
   play(() => {
-    (it, cy) = two_objections()
-    _ = post(cy, it.id, "The parent will lend", [1])
+    it = two_objections()
+    _ = post(it.cy, it.id, "The parent will lend", [1])
     wrong: List<List<Int>> = [[3], [4], [], [2, 3, 4]]
     for rebuttals in wrong {
       expect accept(it.ann, it.id, 1, rebuttals) fails e and e.message.contains("have changed")
@@ -72,14 +72,14 @@ test "an acceptance has to name just the rebuttals that stand, and lapses if one
     expect it.debate().moves.size == 4
     accept(it.ann, it.id, 1, [3, 4])
     expect states(it).0 == :settled
-    cy.send(Server.points.withdraw(it.id, 4))
+    it.cy.send(Server.points.withdraw(it.id, 4))
     expect states(it).0 == :awaiting
   })
 }
 
 test "only an objection's author replies, with a reason that's one line" {
   play(() => {
-    (it, cy) = two_objections()
+    it = two_objections()
     before = it.debate()
     for (caller, number) in [(copy it.bo, 1), (copy it.chair, 1), (copy it.chair, 0)] {
       expect accept(caller, it.id, number, [3]) fails e and e.kind is :forbidden
@@ -97,7 +97,7 @@ test "only an objection's author replies, with a reason that's one line" {
 
     expect it.debate() == before
 
-    _ = post(cy, it.id, "That contract was canceled", [3])
+    _ = post(it.cy, it.id, "That contract was canceled", [3])
     expect accept(it.bo, it.id, 3, [4]) fails e and e.message.contains("isn't a defeated objection")
     expect contest(it.bo, it.id, 3, "No") fails e and e.message.contains("takes no reply")
     expect it.debate().moves.size == 4
@@ -106,9 +106,9 @@ test "only an objection's author replies, with a reason that's one line" {
 
 test "an author who's unseated is refused as if there were no debate, and their replies stay" {
   play(() => {
-    (it, _) = two_objections()
+    it = two_objections()
     accept(it.ann, it.id, 1, [3])
-    it.chair.send(Server.chair.unseat(it.id, id_of(it.chair, "ann")))
+    it.chair.send(Server.chair.unseat(it.id, id_of(it.chair, "Ann")))
     for id in [copy it.id, "no-such-id"] {
       reason: Str = "That debate doesn't exist, or you don't have a seat in it."
       expect accept(it.ann, id, 2, [3]) fails e and e.kind is :not_found and e.message == reason
@@ -121,13 +121,13 @@ test "an author who's unseated is refused as if there were no debate, and their 
 
 test "when an acceptance races a new rebuttal and the closing, each is judged on what came before" {
   play(() => {
-    (it, cy) = two_objections()
+    it = two_objections()
     closing = Server.chair.close(Seen.of(it.debate().progress), "")
     simulate(only: [], () => {
       went_through = tasks.map_index(3, i => {
         match i {
           0 => accept(it.ann, it.id, 1, [3])
-          1 => _ = post(cy, it.id, "The parent will lend", [1])
+          1 => _ = post(it.cy, it.id, "The parent will lend", [1])
           else => it.chair.send(closing)
         } catch _ {
           return false

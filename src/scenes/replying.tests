@@ -19,7 +19,7 @@ fn start_contest(tab: BrowserTab, number: Int, reason: Str) {
 
 test "an objector accepts and contests, from Your points or from the point's card" {
   play(() => {
-    (it, _) = two_objections()
+    it = two_objections()
     tab = it.ann.open_tab("/debates/{it.id}?tab={each("yours", "points")}")
     expect tab.texts(css(".reply-state")) == ["Awaiting a reply", "Awaiting a reply"]
     expect tab.texts(css("[role=tab] .badge.danger")) == ["2"]
@@ -39,12 +39,12 @@ test "an objector accepts and contests, from Your points or from the point's car
 
 test "a settled or contested objection is shown apart, with what it fell to, until that lapses" {
   play(() => {
-    (it, cy) = two_objections()
+    it = two_objections()
     (tab, list) = (it.ann.open_tab("/debates/{it.id}?tab=yours"), it.ann.open_tab("/"))
     expect to_answer(tab) == ["Your #1", "Your #2"] and list.is_visible("Defend 2 of your points")
 
     accept_one_and_contest_two(it)
-    _ = post(cy, it.id, "The parent will lend", [1, 2])
+    _ = post(it.cy, it.id, "The parent will lend", [1, 2])
     wait(15s)
     expect tab.is_visible("You have nothing left to answer.")
     expect list.texts(css(".todo")) == ["1 dispute on the agenda"]
@@ -61,8 +61,8 @@ test "a settled or contested objection is shown apart, with what it fell to, unt
 
 test "nobody else is offered a reply, and nor is the author of a point that's no objection" {
   play(() => {
-    (it, cy) = two_objections()
-    _ = post(cy, it.id, "That contract was canceled", [3])
+    it = two_objections()
+    _ = post(it.cy, it.id, "That contract was canceled", [3])
     _ = post(it.bo, it.id, "The parent will lend", [1])
     for (reader, count) in [(copy it.ann, 1), (copy it.bo, 0), (copy it.chair, 0)] {
       tab = reader.open_tab("/debates/{it.id}?tab=points")
@@ -75,7 +75,7 @@ test "nobody else is offered a reply, and nor is the author of a point that's no
 
 test "an acceptance is refused if a rebuttal gets there first, and the author is shown it" {
   play(() => {
-    (it, cy) = two_objections()
+    it = two_objections()
     tab = it.ann.open_tab("/debates/{it.id}?{each("tab=yours", "point=1")}")
 
     // The new rebuttal reaches her screen just before the press, or the server just after it.
@@ -86,7 +86,7 @@ test "an acceptance is refused if a rebuttal gets there first, and the author is
       tab.click("Accept them")
     }
 
-    _ = post(cy, it.id, "The parent will lend", [1])
+    _ = post(it.cy, it.id, "The parent will lend", [1])
     wait(5s)
     tab.set_network(:ok)
     if is_on_screen { tab.click("Accept them") }
@@ -102,10 +102,10 @@ test "an acceptance is refused if a rebuttal gets there first, and the author is
 
 test "a screen that has missed a rebuttal catches up when its acceptance is refused" {
   play(() => {
-    (it, cy) = two_objections()
+    it = two_objections()
     tab = it.ann.open_tab("/debates/{it.id}?tab=yours")
     tab.set_network(:offline)
-    _ = post(cy, it.id, "The parent will lend", [1])
+    _ = post(it.cy, it.id, "The parent will lend", [1])
     expect tab.texts(css("#setback-1 .blockers b")) == ["#3"]
     tab.click("Accept the rebuttals of #1")
     tab.click("Accept them")
@@ -121,14 +121,14 @@ test "a screen that has missed a rebuttal catches up when its acceptance is refu
 
 test "a reason that's blank or too long is refused, and one that comes too late is kept" {
   play(() => {
-    (it, cy) = two_objections()
+    it = two_objections()
     tab = it.ann.open_tab("/debates/{it.id}?tab=yours")
     start_contest(tab, 1, each(" ", "x".repeat(141)))
     tab.click("Contest them")
     expect tab.is_visible("Write one line, of up to 140 characters.")
 
     tab.type("Your reason, in one line", "It isn't signed")
-    _ = post(cy, it.id, "That contract was canceled", [3])
+    _ = post(it.cy, it.id, "That contract was canceled", [3])
     wait(15s)
     tab.click("Contest them")
     expect tab.is_visible("#1 isn't a defeated objection, so it takes no reply.")
@@ -139,7 +139,7 @@ test "a reason that's blank or too long is refused, and one that comes too late 
 
 test "an acceptance that's overtaken by the closing is refused, and the objection has no reply" {
   play(() => {
-    (it, _) = two_objections()
+    it = two_objections()
     tab = it.ann.open_tab("/debates/{it.id}?tab=yours")
     start_contest(tab, 2, "The contract isn't signed")
     tab.click("Contest them")

@@ -31,7 +31,7 @@ fn name(by: TestClient, debate_id: Str, covered: Str, stand_in: Text) {
 
 test "a chair names, replaces and removes stand-ins, and nothing else in the debate changes" {
   play(() => {
-    (it, _) = two_objections()
+    it = two_objections()
     before = it.debate()
     it.set_stand_in("Ann", "Cy")
     it.set_stand_in("Bo", "Cy")
@@ -50,8 +50,8 @@ test "a chair names, replaces and removes stand-ins, and nothing else in the deb
 
 test "only a chair names a stand-in, who is another person, and both need seats in that debate" {
   play(() => {
-    (it, _) = two_objections()
-    (ann, cy, di) = (it.id_of("Ann"), it.id_of("Cy"), invited("Di").1)
+    it = two_objections()
+    (ann, cy, di) = (id_of(it.chair, "Ann"), id_of(it.chair, "Cy"), invited("Di").1)
     _ = open_debate(it.chair, [di, copy ann], title: "Ferry")
     before = it.debate()
     for stand_in in [copy ann, copy di, "nobody", ""] {
@@ -74,11 +74,11 @@ test "only a chair names a stand-in, who is another person, and both need seats 
 
 test "a stand-in isn't replaced or removed from a screen that shows an old one" {
   play(() => {
-    (it, _) = two_objections()
+    it = two_objections()
     it.set_stand_in("Ann", "Bo")
-    for wanted in [some(it.id_of("Mei")), none] {
-      stale = Edit<Text?>.of(it.id_of("Cy"), wanted)
-      expect it.chair.send(Server.chair.set_stand_in(it.id, it.id_of("Ann"), stale)) fails e
+    for wanted in [some(id_of(it.chair, "Mei")), none] {
+      stale = Edit<Text?>.of(id_of(it.chair, "Cy"), wanted)
+      expect it.chair.send(Server.chair.set_stand_in(it.id, id_of(it.chair, "Ann"), stale)) fails e
         and e.message.contains("changed since you saw it")
     }
 
@@ -88,10 +88,10 @@ test "a stand-in isn't replaced or removed from a screen that shows an old one" 
 
 test "cover ends with either seat, a new seat doesn't bring it back, and other cover stays" {
   play(() => {
-    (it, _) = two_objections()
+    it = two_objections()
     it.set_stand_in("Ann", "Cy")
     it.set_stand_in("Bo", "Mei")
-    leaver = it.id_of(each("Ann", "Cy"))
+    leaver = id_of(it.chair, each("Ann", "Cy"))
     it.chair.send(Server.chair.unseat(it.id, leaver))
     expect pairs(it) == ["Mei for Bo"]
     it.chair.send(Server.chair.seat(it.id, leaver))
@@ -101,21 +101,21 @@ test "cover ends with either seat, a new seat doesn't bring it back, and other c
 
 test "deleting an invitation ends its cover both ways, and disabling an account doesn't" {
   play(() => {
-    (it, _) = two_objections()
+    it = two_objections()
     it.chair.send(Server.people.invite("Di", "di@example.com", :member))
-    it.chair.send(Server.chair.seat(it.id, id_of(it.chair, "di")))
+    it.chair.send(Server.chair.seat(it.id, id_of(it.chair, "Di")))
     it.set_stand_in("Ann", "Di")
     it.set_stand_in("Di", "Cy")
     it.set_stand_in("Bo", "Cy")
-    it.chair.send(Server.people.withdraw(it.id_of("Di")))
-    it.chair.send(Server.people.set_disabled(it.id_of("Bo"), true))
+    it.chair.send(Server.people.withdraw(id_of(it.chair, "Di")))
+    it.chair.send(Server.people.set_disabled(id_of(it.chair, "Bo"), true))
     expect pairs(it) == ["Cy for Bo"]
   })
 }
 
 test "a closed debate keeps its stand-ins, and they can't be changed" {
   play(() => {
-    (it, _) = two_objections()
+    it = two_objections()
     it.set_stand_in("Ann", "Cy")
     it.close()
     expect it.set_stand_in("Ann", each<Text?>("Bo", none)) fails e
@@ -126,9 +126,9 @@ test "a closed debate keeps its stand-ins, and they can't be changed" {
 
 test "when two namings race an unseating, only a seated stand-in is left" {
   play(() => {
-    (it, _) = two_objections()
-    (ann, cy) = (it.id_of("Ann"), it.id_of("Cy"))
-    choices = [it.id_of("Bo"), copy cy]
+    it = two_objections()
+    (ann, cy) = (id_of(it.chair, "Ann"), id_of(it.chair, "Cy"))
+    choices = [id_of(it.chair, "Bo"), copy cy]
     simulate(only: [], () => {
       are_saved = tasks.map_index(3, i => {
         reply = if choices.get(i) is some(choice) {

@@ -4,16 +4,17 @@ import server/scenarios { TestClient, kill, start, wait }
 import ../chair
 import ../committee { Committee, accept, contest, post }
 import ../main { play }
+import ../people { id_of }
 import ../points
 import ./two_objections { two_objections }
 
 with scenarios, test_tabs
 
 // As in two_objections.tests, and Cy stands in for Ann.
-fn cy_covering_ann() -> (Committee, TestClient) {
-  (it, cy) = two_objections()
+fn cy_covering_ann() -> Committee {
+  it = two_objections()
   it.set_stand_in("Ann", "Cy")
-  (it, cy)
+  it
 }
 
 // A member's Your points, and their list of debates.
@@ -42,13 +43,13 @@ fn agenda_foot(it: Committee, reader: TestClient) -> List<Text> {
 
 test "a stand-in is shown the points to answer and what each fell to, even after a restart" {
   play(() => {
-    (it, cy_client) = cy_covering_ann()
+    it = cy_covering_ann()
     if each(false, true) {
       kill()
       start([])
     }
 
-    (cy, ann, bo) = (Screens(it, cy_client), Screens(it, it.ann), Screens(it, it.bo))
+    (cy, ann, bo) = (Screens(it, it.cy), Screens(it, it.ann), Screens(it, it.bo))
     expect cy.sections() == ["Standing in for Ann"] and cy.cards() == ["Ann's #1", "Ann's #2"]
     expect cy.yours.texts(css(".standing-in [aria-label='Fell to'] b")) == ["#3", "#3"]
     expect (cy.count(), ann.count(), bo.count()) == (2, 2, 0)
@@ -56,7 +57,7 @@ test "a stand-in is shown the points to answer and what each fell to, even after
     expect ann.sections() == [] and ann.cards() == ["Your #1", "Your #2"]
     expect ann.list.is_visible("Defend 2 of your points")
     expect bo.sections() == [] and it.debate().moves.size == 3
-    for reader in [copy it.bo, copy it.ann, copy it.chair, copy cy_client] {
+    for reader in [copy it.bo, copy it.ann, copy it.chair, copy it.cy] {
       expect agenda_foot(it, reader) == ["Cy stands in for Ann"]
     }
   })
@@ -64,8 +65,8 @@ test "a stand-in is shown the points to answer and what each fell to, even after
 
 test "a stand-in rebuts from the section, in their own name, and may cover several people" {
   play(() => {
-    (it, cy_client) = cy_covering_ann()
-    (cy, ann, bo) = (Screens(it, cy_client), Screens(it, it.ann), Screens(it, it.bo))
+    it = cy_covering_ann()
+    (cy, ann, bo) = (Screens(it, it.cy), Screens(it, it.ann), Screens(it, it.bo))
     cy.yours.click(css(".standing-in #setback-1 button", text: "Rebut #3"))
     cy.yours.type("Your point, in one line", "The contract isn't signed")
     cy.yours.click("Post")
@@ -83,8 +84,8 @@ test "a stand-in rebuts from the section, in their own name, and may cover sever
 
 test "a point that's replied for leaves the section, and the section goes with the cover" {
   play(() => {
-    (it, cy_client) = cy_covering_ann()
-    (cy, bo) = (Screens(it, cy_client), Screens(it, it.bo))
+    it = cy_covering_ann()
+    (cy, bo) = (Screens(it, it.cy), Screens(it, it.bo))
     if each(true, false) { contest(it.ann, it.id, 2, "No") } else { accept(it.ann, it.id, 2, [3]) }
     wait(15s)
     expect cy.cards() == ["Ann's #1"] and cy.count() == 1
@@ -100,16 +101,16 @@ test "a point that's replied for leaves the section, and the section goes with t
 
 test "cover isn't passed on to a stand-in's own stand-in" {
   play(() => {
-    (it, cy_client) = cy_covering_ann()
-    _ = post(it.bo, it.id, "It was revalued", [post(cy_client, it.id, "The valuation is old", [0])])
+    it = cy_covering_ann()
+    _ = post(it.bo, it.id, "It was revalued", [post(it.cy, it.id, "The valuation is old", [0])])
     it.set_stand_in("Cy", "Bo")
-    (cy, bo) = (Screens(it, cy_client), Screens(it, it.bo))
+    (cy, bo) = (Screens(it, it.cy), Screens(it, it.bo))
     expect cy.cards() == ["Your #4", "Ann's #1", "Ann's #2"] and cy.count() == 3
     expect cy.list.is_visible("Defend 3 points, 2 as a stand-in")
     expect bo.sections() == ["Standing in for Cy"] and bo.cards() == ["Cy's #4"] and bo.count() == 1
 
     // Cy still has Ann's to answer, and so isn't told that there's nothing left.
-    accept(cy_client, it.id, 4, [5])
+    accept(it.cy, it.id, 4, [5])
     wait(15s)
     expect cy.yours.texts(css(".alert")) == ["You have nothing of your own left to answer."]
   })
@@ -117,20 +118,20 @@ test "cover isn't passed on to a stand-in's own stand-in" {
 
 test "nothing is left to answer once either person has been unseated and seated again" {
   play(() => {
-    (it, cy_client) = cy_covering_ann()
-    leaver = it.id_of(each("Ann", "Cy"))
+    it = cy_covering_ann()
+    leaver = id_of(it.chair, each("Ann", "Cy"))
     it.chair.send(Server.chair.unseat(it.id, leaver))
     it.chair.send(Server.chair.seat(it.id, leaver))
-    cy = Screens(it, cy_client)
+    cy = Screens(it, it.cy)
     expect cy.sections() == [] and cy.count() == 0 and agenda_foot(it, it.bo) == []
   })
 }
 
 test "sections and the agenda's foot go by seat, and not by name or by when the stand-in was named" {
   play(() => {
-    (it, cy_client) = two_objections()
+    it = two_objections()
     for name in ["Bo", "Mei", "Ann"] { it.set_stand_in(name, "Cy") }
-    expect Screens(it, cy_client).sections()
+    expect Screens(it, it.cy).sections()
       == ["Standing in for Mei", "Standing in for Ann", "Standing in for Bo"]
     expect agenda_foot(it, it.bo)
       == ["Cy stands in for Mei", "Cy stands in for Ann", "Cy stands in for Bo"]
@@ -139,9 +140,9 @@ test "sections and the agenda's foot go by seat, and not by name or by when the 
 
 test "a stand-in is shown what an undecided point hangs on" {
   play(() => {
-    (it, cy_client) = cy_covering_ann()
+    it = cy_covering_ann()
     it.ann.send(Server.points.attack(it.id, 1, 3))
-    cy = Screens(it, cy_client)
+    cy = Screens(it, it.cy)
     expect cy.yours.texts(css(".standing-in [aria-label='Hangs on'] b")) == ["#3", "#3"]
     expect cy.count() == 2
   })
@@ -149,17 +150,17 @@ test "a stand-in is shown what an undecided point hangs on" {
 
 test "a stand-in can only rebut, and can't reply for a point, aim it or withdraw it" {
   play(() => {
-    (it, cy_client) = cy_covering_ann()
-    (before, cy) = (it.debate(), Screens(it, cy_client))
+    it = cy_covering_ann()
+    (before, cy) = (it.debate(), Screens(it, it.cy))
     expect cy.yours.texts(css(".standing-in button")) == ["Rebut #3", "Rebut #3"]
-    expect accept(cy_client, it.id, 1, [3]) fails e and e.kind is :forbidden
-    expect contest(cy_client, it.id, 1, "No") fails e and e.kind is :forbidden
+    expect accept(it.cy, it.id, 1, [3]) fails e and e.kind is :forbidden
+    expect contest(it.cy, it.id, 1, "No") fails e and e.kind is :forbidden
     for call in [
       Server.points.attack(it.id, 1, 3),
       Server.points.drop_attack(it.id, 1, 0),
       Server.points.withdraw(it.id, 1),
     ] {
-      expect cy_client.send(call) fails e and e.kind is :forbidden
+      expect it.cy.send(call) fails e and e.kind is :forbidden
     }
 
     expect it.debate() == before

@@ -37,7 +37,7 @@ test "the agenda has every deadlock, and blames only the attackers that stand" {
       == ["Deadlock over an objection", "Side deadlock", "Objection awaiting a reply"]
     expect tab.texts(css(".agenda h3"))
       == ["#1 and #2 are deadlocked", "#3 and #4 are deadlocked", "No"]
-    expect tab.texts(css(".downfall")) == ["fell to #6 bo No #7 bo No"]
+    expect tab.texts(css(".downfall")) == ["fell to #6 Bo No #7 Bo No"]
     expect tab.texts(css(".verdict h2")) == ["1 objection undecided"]
   })
 }

@@ -1,12 +1,11 @@
 // What someone has written in a dialog is never lost without a word.
 import test_tabs { BrowserTab, css, role }
 import server/scenarios { wait }
-import ../../share/proposal { Line }
 import ../account { sign_in_by_form }
 import ../chair
 import ../committee { Committee, open_debate, post }
 import ../main { play }
-import ../people { invited }
+import ../people { id_of, invited }
 import ../points
 import ./one_objection { one_objection }
 
@@ -28,19 +27,13 @@ const words = "Please bring the contract."
 
 // In Cold store and in Ferry, Mei's #1 has fallen to Bo's #2. Di is a deputy, and has a seat too.
 fn two_debates() -> Committee {
-  (chair, (ann, ann_id), (bo, bo_id), (_, di_id)) =
-    (invited("Mei", :chair).0, invited("Ann"), invited("Bo"), invited("Di", :chair))
-  ids = ["Ferry", "Cold store"].map(title => {
-    id = open_debate(
-      chair,
-      [copy ann_id, copy bo_id, copy di_id],
-      title: Line.of(title) else panic("that's a line"),
-    )
-    _ = post(bo, id, "A contract is expected", [post(chair, id, "Cash flow is thin", [0])])
-    id
-  })
+  (it, (_, di_id)) = (Committee(), invited("Di", :chair))
+  for id in [copy it.id, it.in_new_debate("Ferry").id] {
+    it.chair.send(Server.chair.seat(id, di_id))
+    _ = post(it.bo, id, "A contract is expected", [post(it.chair, id, "Cash flow is thin", [0])])
+  }
 
-  Committee { id: ids[1], chair, ann, bo }
+  it
 }
 
 fn open_dialog(tab: BrowserTab, writing: Writing) {
@@ -256,7 +249,7 @@ test "what was written is quoted if there's no longer a way to its dialog" {
     match each("withdrawn", "closed", "unseated") {
       "withdrawn" => it.bo.send(Server.points.withdraw(it.id, 2))
       "closed" => it.close()
-      else => it.chair.send(Server.chair.unseat(it.id, it.id_of("Ann")))
+      else => it.chair.send(Server.chair.unseat(it.id, id_of(it.chair, "Ann")))
     }
 
     tab.reload()
