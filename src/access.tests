@@ -6,7 +6,7 @@ import server/two_worlds
 import ../share/point { Wording }
 import ./account { joined, signed_in }
 import ./chair
-import ./committee { Committee, accept, contest, march, open_debate, post, proposal_for }
+import ./helpers/committee { Committee, accept, contest, march, open_debate, post, proposal_for }
 import ./main { play }
 import ./people { id_of, invited }
 import ./points

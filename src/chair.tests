@@ -2,8 +2,8 @@ import tasks
 import server/scenarios { TestClient, anonymous, kill, start, wait }
 import ../share/point { Wording }
 import ./account { signed_in }
-import ./committee { Committee, march, open_debate, post, proposal_for }
 import ./debates
+import ./helpers/committee { Committee, march, open_debate, post, proposal_for }
 import ./main { play }
 import ./people { id_of, invited }
 import ./points

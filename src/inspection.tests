@@ -4,7 +4,7 @@ import server/private_rows { Private }
 import ../share/person { Person }
 import ../share/point { Wording }
 import ../share/proposal { Line, Prose }
-import ./committee { march, proposal_for }
+import ./helpers/committee { march, proposal_for }
 import ./state { SavedAction, SavedClosing, SavedPoint }
 
 const ann = Person { id: "ann", name: "Ann" }

@@ -2,8 +2,8 @@ import test_tabs { open_tab }
 import server/scenarios { TestClient, anonymous, checkpoint }
 import ./account { mailed_code, signed_in }
 import ./chair
-import ./committee { Committee, open_debate, post }
 import ./debates
+import ./helpers/committee { Committee, open_debate, post }
 import ./main { play }
 import ./people
 import ./reset

@@ -1,10 +1,10 @@
 import tasks
 import server/scenarios { kill, start }
 import ../share/history
-import ./committee { Committee, accept, open_debate, post }
+import ./debates
+import ./helpers/committee { Committee, accept, open_debate, post }
 import ./main { play }
 import ./people { invited }
-import ./debates
 
 with scenarios
 

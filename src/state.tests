@@ -1,6 +1,6 @@
 // These tests break each rule in `State.rules` on purpose. The mutations never do, so nothing else
 // would notice if a rule were weakened or removed.
-import ./committee { march, proposal_for }
+import ./helpers/committee { march, proposal_for }
 
 fn name_for(id: Str) -> UserName { UserName.of(id.upper_ascii()) else panic("that's blank") }
 

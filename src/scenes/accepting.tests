@@ -3,25 +3,17 @@ import test_tabs { BrowserTab, css }
 import server/scenarios { wait }
 import ../../share/point { Reply }
 import ../../share/replies
-import ../committee { Committee, post }
+import ../helpers/committee { Committee, post }
+import ../helpers/samples { one_objection, two_objections }
+import ../helpers/screens { asked_about, items, open_agenda }
 import ../main { play }
 import ../points
-import ./agenda { items }
-import ./one_objection { one_objection }
-import ./two_objections { states, two_objections }
 
 with scenarios, test_tabs
 
 // Ann's screen, on each tab that has Accept.
 fn anns_tab(it: Committee) -> BrowserTab {
   it.ann.open_tab("/debates/{it.id}?{each("tab=yours", "tab=points", "point=1")}")
-}
-
-// The numbers of the objection and then the rebuttals that the dialog quotes.
-pub fn asked_about(tab: BrowserTab) -> List<Text> { tab.texts(css("dialog .words b")) }
-
-fn agenda_of(it: Committee) -> List<Text> {
-  items(it.chair.open_tab("/debates/{it.id}?tab=agenda"))
 }
 
 test "a press that lands on another objection's Accept only asks about that one" {
@@ -40,8 +32,9 @@ test "a press that lands on another objection's Accept only asks about that one"
     if each(false, true) { tab.press("escape") } else { tab.click("Cancel") }
     tab.click("Accept the rebuttals of #2")
     tab.click("Accept them")
-    expect states(it) == (:awaiting, :settled) and tab.is_visible("Ann accepted #3.")
-    expect agenda_of(it) == ["Objection awaiting a reply: #1, Ann"] and it.debate().moves.size == 5
+    expect it.states() == (:awaiting, :settled) and tab.is_visible("Ann accepted #3.")
+    expect items(open_agenda(it)) == ["Objection awaiting a reply: #1, Ann"]
+      and it.debate().moves.size == 5
   })
 }
 
@@ -115,7 +108,7 @@ test "an objection that stands again while its author is being asked can't be ac
     wait(2s)
     tab.click("Accept them")
     expect tab.is_visible("#1 isn't a defeated objection, so it takes no reply.")
-    expect it.debate().moves.size == 3 and agenda_of(it) == ["Standing objection: #1, Ann"]
+    expect it.debate().moves.size == 3 and items(open_agenda(it)) == ["Standing objection: #1, Ann"]
   })
 }
 

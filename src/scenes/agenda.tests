@@ -1,13 +1,13 @@
 // The chair's agenda, through the page.
-import test_tabs { BrowserTab, css }
+import test_tabs { css }
 import server/scenarios { wait }
 import ../chair
-import ../committee { Committee, accept, contest, post }
+import ../helpers/committee { Committee, accept, contest, post }
+import ../helpers/samples { accept_one_and_contest_two, cold_store, two_objections }
+import ../helpers/screens { items, open_agenda, settled }
 import ../main { play }
 import ../people { id_of }
 import ../points
-import ./cold_store { cold_store }
-import ./two_objections { accept_one_and_contest_two, two_objections }
 
 with scenarios, test_tabs
 
@@ -15,7 +15,7 @@ test "the agenda has the standing objections and the deadlocks, and says what's 
   play(() => {
     it = cold_store()
     accept(it.ann, it.id, 2, [5])
-    tab = it.chair.open_tab("/debates/{it.id}?tab=agenda")
+    tab = open_agenda(it)
     expect tab.is_visible("Agenda: 3 unresolved disputes")
     expect tab.texts(css("[role=tab][aria-selected=true] .badge")) == ["3"]
     expect tab.texts(css(".agenda h3")) == [
@@ -42,18 +42,10 @@ test "an agenda with nothing on it says so" {
     _ = post(it.ann, it.id, "Cash flow is thin", [0])
     _ = post(it.bo, it.id, "A new contract covers it", [1])
     accept(it.ann, it.id, 1, [2])
-    tab = it.chair.open_tab("/debates/{it.id}?tab=agenda")
+    tab = open_agenda(it)
     expect tab.is_visible("No objection is standing, and no point is undecided.")
   })
 }
-
-// Each item's kind, number and author.
-pub fn items(tab: BrowserTab) -> List<Text> {
-  (kinds, bylines) = (tab.texts(css(".agenda header b")), tab.texts(css(".agenda header .muted")))
-  List.filled_by(kinds.size, i => "{kinds[i]}: {bylines[i]}")
-}
-
-pub fn settled(tab: BrowserTab) -> List<Text> { tab.texts(css(".settled .point-link b")) }
 
 test "defeated objections are disputes until their author replies, even if she's unseated" {
   play(() => {
@@ -78,7 +70,7 @@ test "an acceptance settles an objection until it lapses, and a contest lasts" {
   play(() => {
     it = two_objections()
     accept_one_and_contest_two(it)
-    tab = it.chair.open_tab("/debates/{it.id}?tab=agenda")
+    tab = open_agenda(it)
     for has_posted in [false, true] {
       if has_posted { _ = post(it.cy, it.id, "The parent will lend", [1, 2]) }
       wait(15s)
@@ -102,7 +94,7 @@ test "an objection that stands again is listed once, and its reply counts again 
     it = two_objections()
     accept_one_and_contest_two(it)
     _ = post(it.cy, it.id, "That contract was canceled", [3])
-    tab = it.chair.open_tab("/debates/{it.id}?tab=agenda")
+    tab = open_agenda(it)
     expect items(tab) == ["Standing objection: #1, Ann", "Standing objection: #2, Ann"]
     expect tab.count(css(".reply")) == 0 and settled(tab) == []
 
@@ -117,7 +109,7 @@ test "defeated objections come after the standing ones and the deadlocks" {
     it = cold_store()
     _ = post(it.chair, it.id, "They're hedged until 2030", [10])
     contest(it.bo, it.id, 10, "Only half of them")
-    expect items(it.chair.open_tab("/debates/{it.id}?tab=agenda")) == [
+    expect items(open_agenda(it)) == [
       "Standing objection: #1, Ann Okafor",
       "Deadlock over an objection: Bo Lindqvist and Ann Okafor",
       "Contested objection: #10, Bo Lindqvist",

@@ -2,13 +2,13 @@
 // --browser.
 import test_tabs { BrowserTab, css }
 import server/scenarios
-import ../committee { Committee, accept, post }
+import ../helpers/committee { Committee, accept, post }
 import ../main { play }
 
 with scenarios, test_tabs
 
 // #2 is a rebuttal that failed, and #4 an objection that's settled.
-fn open_agenda() -> BrowserTab {
+fn agenda_with_downfalls() -> BrowserTab {
   it = Committee()
   _ = post(it.ann, it.id, "Cash flow won't cover the repayments", [0])
   _ = post(it.bo, it.id, "The new contract adds $400k a year", [1])
@@ -23,7 +23,7 @@ test "a fallen point's headline has its whole row, and what it fell to is beneat
   test_tabs.browser_only()
   set_time_limit(5m)
   play(() => {
-    tab = open_agenda()
+    tab = agenda_with_downfalls()
     for is_printing in [false, true] {
       tab.set_printing(is_printing)
       for width in [390, 768, 1_280, 1_920] {

@@ -1,9 +1,9 @@
 // What each member still needs to answer, through the page.
 import test_tabs { BrowserTab, css }
 import server/scenarios
-import ../committee { Committee, post }
+import ../helpers/committee { Committee, post }
+import ../helpers/samples { cold_store }
 import ../main { play }
-import ./cold_store { cold_store }
 
 with scenarios, test_tabs
 

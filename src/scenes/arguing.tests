@@ -1,10 +1,10 @@
 // Making moves, through the page.
 import test_tabs { BrowserTab, css, role }
 import server/scenarios { wait }
-import ../committee { Committee, post }
+import ../helpers/committee { Committee, post }
+import ../helpers/samples { cold_store }
 import ../main { play }
 import ../points
-import ./cold_store { cold_store }
 
 with scenarios, test_tabs
 

@@ -3,13 +3,12 @@ import test_tabs { BrowserTab, css }
 import server/scenarios { wait }
 import ../../share/proposal { Line }
 import ../chair
-import ../committee { Committee, accept, contest, march, post }
+import ../helpers/committee { Committee, accept, contest, march, post }
+import ../helpers/samples { cold_store, two_objections }
+import ../helpers/screens { open_agenda }
 import ../main { play }
 import ../people { id_of, invited }
 import ../points
-import ./cold_store { cold_store }
-import ./stand_ins { pairs }
-import ./two_objections { two_objections }
 
 with scenarios, test_tabs
 
@@ -81,7 +80,7 @@ test "the chair is stopped once if a point arrives while they're closing" {
 test "a chair who's on the agenda is shown a new point that isn't on it, before they close" {
   play(() => {
     it = Committee()
-    tab = it.chair.open_tab("/debates/{it.id}?tab=agenda")
+    tab = open_agenda(it)
     _ = post(it.bo, it.id, "The founder is under investigation", [])
     wait(15s)
     tab.click("Close debate")
@@ -221,14 +220,14 @@ test "the chair names, replaces and removes a stand-in, from among the others wh
     for name in ["Cy", "Bo"] {
       tab.type("Stand-in for Ann", id_of(it.chair, name))
       tab.click("Save")
-      expect pairs(it) == ["{name} for Ann"]
+      expect it.pairs() == ["{name} for Ann"]
       tab.click("{name} stands in for Ann, ann@example.com")
       expect tab.value("Stand-in for Ann") == id_of(it.chair, name)
     }
 
     tab.type("Stand-in for Ann", "Nobody")
     tab.click("Save")
-    expect pairs(it) == [] and tab.count(css(".stand-in", text: "Name a stand-in")) == 4
+    expect it.pairs() == [] and tab.count(css(".stand-in", text: "Name a stand-in")) == 4
   })
 }
 
@@ -238,7 +237,7 @@ test "leaving the stand-in's form saves nothing, and goes back to Seats and date
     tab = choosing_for_ann(it)
     tab.type("Stand-in for Ann", id_of(it.chair, "Cy"))
     if each(true, false) { tab.click("Cancel") } else { tab.press("escape") }
-    expect pairs(it) == [] and tab.is_focused("Name a stand-in for Ann, ann@example.com")
+    expect it.pairs() == [] and tab.is_focused("Name a stand-in for Ann, ann@example.com")
   })
 }
 
@@ -262,10 +261,10 @@ test "the chair is stopped if a seat or the stand-in changes while they're choos
       it.set_stand_in("Ann", "Bo")
     }
 
-    before = pairs(it)
+    before = it.pairs()
     wait(delay)
     tab.click("Save")
-    expect pairs(it) == before and tab.has_text(css("[aria-label='Choose a stand-in']"), message)
+    expect it.pairs() == before and tab.has_text(css("[aria-label='Choose a stand-in']"), message)
   })
 }
 

@@ -1,9 +1,9 @@
 // Choosing a point brings its card into view. Tests that need a layout only run with --browser.
 import test_tabs { BrowserTab, css }
 import server/scenarios { wait }
-import ../committee { Committee, post }
+import ../helpers/committee { Committee, post }
+import ../helpers/samples { one_objection }
 import ../main { play }
-import ./one_objection { one_objection }
 
 with scenarios, test_tabs
 

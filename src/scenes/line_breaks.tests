@@ -5,12 +5,12 @@ import ../../share/point { Wording }
 import ../../share/proposal { Line, Proposal }
 import ../account { UserName }
 import ../chair
-import ../committee { contest, march, post, proposal_for }
 import ../debates
+import ../helpers/committee { contest, march, post, proposal_for }
+import ../helpers/samples { one_objection }
 import ../main { play }
 import ../people
 import ../points
-import ./one_objection { one_objection }
 
 with scenarios, test_tabs
 

@@ -3,11 +3,10 @@ import test_tabs { css }
 import server/scenarios { wait }
 import ../account { signed_in }
 import ../chair
-import ../committee { accept, march, proposal_for }
+import ../helpers/committee { accept, march, proposal_for }
+import ../helpers/samples { cold_store, two_objections }
 import ../main { play }
 import ../people { invited }
-import ./cold_store { cold_store }
-import ./two_objections { two_objections }
 
 with scenarios, test_tabs
 

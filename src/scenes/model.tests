@@ -7,8 +7,8 @@ import ../../share/history { Action }
 import ../../share/point { Reply }
 import ../../share/proposal { Line }
 import ../chair
-import ../committee { Committee, accept, contest, open_debate, post }
 import ../debates
+import ../helpers/committee { Committee, accept, contest, open_debate, post }
 import ../main { play }
 import ../points
 

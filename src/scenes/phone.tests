@@ -6,7 +6,7 @@ import ../../share/point { Wording }
 import ../../share/proposal { Line, Proposal }
 import ../account { signed_in }
 import ../chair
-import ../committee { contest, march, open_debate, post }
+import ../helpers/committee { contest, march, open_debate, post }
 import ../main { play }
 import ../people { invited }
 import ../points

@@ -1,11 +1,10 @@
 // Reading a debate, through the page.
 import test_tabs { css }
 import server/scenarios
-import ../committee { Committee, post }
+import ../helpers/committee { Committee, post }
+import ../helpers/samples { accept_one_and_contest_two, cold_store, two_objections }
 import ../main { play }
 import ../points
-import ./cold_store { cold_store }
-import ./two_objections { accept_one_and_contest_two, two_objections }
 
 with scenarios, test_tabs
 

@@ -3,11 +3,11 @@ import test_tabs { BrowserTab, css }
 import server/scenarios
 import ../../share/proposal { Line, Proposal }
 import ../chair
-import ../committee { Committee, accept, contest, post }
+import ../helpers/committee { Committee, accept, contest, post }
+import ../helpers/samples { one_objection }
 import ../main { play }
 import ../people { id_of }
 import ../points
-import ./one_objection { one_objection }
 
 with scenarios, test_tabs
 

@@ -2,22 +2,23 @@
 import calls { Seen }
 import tasks
 import server/scenarios { kill, start }
+import ../../share/debate
 import ../../share/history
 import ../chair
-import ../committee { accept, contest, post }
+import ../helpers/committee { accept, contest, post }
+import ../helpers/samples { accept_one_and_contest_two, two_objections }
 import ../main { play }
 import ../people { id_of }
 import ../points
-import ./two_objections { accept_one_and_contest_two, states, two_objections }
 
 with scenarios
 
 test "each reply is a move that changes no label, and a repeat is none" {
   play(() => {
     it = two_objections()
-    expect it.letters() == "sdds" and states(it) == (:awaiting, :awaiting)
+    expect it.letters() == "sdds" and it.states() == (:awaiting, :awaiting)
     accept_one_and_contest_two(it)
-    expect it.letters() == "sdds" and states(it) == (:settled, :contested)
+    expect it.letters() == "sdds" and it.states() == (:settled, :contested)
     debate = it.debate()
     expect debate.moves[3..].map(move => (move.number, copy move.action))
       == [(1, :replied(:accepted([3]))), (2, :replied(:contested("The contract isn't signed")))]
@@ -37,7 +38,7 @@ test "the latest reply replaces any earlier one" {
     contest(it.ann, it.id, 1, "On second thoughts")
     contest(it.ann, it.id, 1, "On third thoughts")
     accept(it.ann, it.id, 2, [3])
-    expect states(it) == (:contested, :settled) and it.debate().moves.size == 8
+    expect it.states() == (:contested, :settled) and it.debate().moves.size == 8
     expect it.debate().argument.points[1].reply == :contested("On third thoughts")
   })
 }
@@ -47,7 +48,7 @@ test "an objection that stands again takes no reply, and its old one counts once
     it = two_objections()
     accept_one_and_contest_two(it)
     _ = post(it.cy, it.id, "That contract was canceled", [3])
-    expect states(it) == (none, none)
+    expect it.states() == (none, none)
     for number in [1, 2] {
       reason = "#{number} isn't a defeated objection, so it takes no reply."
       expect accept(it.ann, it.id, number, each([3], [])) fails e and e.message == reason
@@ -56,7 +57,7 @@ test "an objection that stands again takes no reply, and its old one counts once
     }
 
     _ = post(it.bo, it.id, "It was renewed", [4])
-    expect states(it) == (:settled, :contested) and it.debate().moves.size == 7
+    expect it.states() == (:settled, :contested) and it.debate().moves.size == 7
   })
 }
 
@@ -71,9 +72,9 @@ test "an acceptance has to name just the rebuttals that stand, and lapses if one
 
     expect it.debate().moves.size == 4
     accept(it.ann, it.id, 1, [3, 4])
-    expect states(it).0 == :settled
+    expect it.states().0 == :settled
     it.cy.send(Server.points.withdraw(it.id, 4))
-    expect states(it).0 == :awaiting
+    expect it.states().0 == :awaiting
   })
 }
 
@@ -115,7 +116,7 @@ test "an author who's unseated is refused as if there were no debate, and their 
       expect contest(it.ann, id, 2, "No") fails e and e.kind is :not_found and e.message == reason
     }
 
-    expect states(it) == (:settled, :awaiting) and it.debate().moves.size == 4
+    expect it.states() == (:settled, :awaiting) and it.debate().moves.size == 4
   })
 }
 

@@ -1,12 +1,11 @@
 // Accepting and contesting rebuttals, through the page.
 import test_tabs { BrowserTab, css }
 import server/scenarios { kill, start, wait }
-import ../committee { post }
+import ../helpers/committee { post }
+import ../helpers/samples { accept_one_and_contest_two, two_objections }
+import ../helpers/screens { asked_about, items, open_agenda }
 import ../main { play }
 import ../points
-import ./accepting { asked_about }
-import ./agenda { items }
-import ./two_objections { accept_one_and_contest_two, states, two_objections }
 
 with scenarios, test_tabs
 
@@ -96,7 +95,7 @@ test "an acceptance is refused if a rebuttal gets there first, and the author is
     expect asked_about(tab) == ["#1", "#3", "#4"]
 
     tab.click("Accept them")
-    expect states(it).0 == :settled and tab.is_visible("Ann accepted #3 and #4.")
+    expect it.states().0 == :settled and tab.is_visible("Ann accepted #3 and #4.")
   })
 }
 
@@ -115,7 +114,7 @@ test "a screen that has missed a rebuttal catches up when its acceptance is refu
     expect tab.texts(css("#setback-1 .blockers b")) == ["#3", "#4"] and it.debate().moves.size == 4
     expect asked_about(tab) == ["#1", "#3", "#4"]
     tab.click("Accept them")
-    expect states(it).0 == :settled
+    expect it.states().0 == :settled
   })
 }
 
@@ -154,7 +153,7 @@ test "an acceptance that's overtaken by the closing is refused, and the objectio
 
     kill()
     start([])
-    chair = it.chair.open_tab("/debates/{it.id}?tab=agenda")
+    chair = open_agenda(it)
     expect items(chair) == ["Contested objection: #2, Ann", "Objection with no reply: #1, Ann"]
     expect chair.is_visible("1 objection contested, and 1 with no reply.")
   })

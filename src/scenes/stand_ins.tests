@@ -4,25 +4,12 @@ import tasks
 import server/scenarios { TestClient, kill, start }
 import ../../share/debate { Debate }
 import ../chair
-import ../committee { Committee, open_debate }
-import ../debates
+import ../helpers/committee { open_debate }
+import ../helpers/samples { two_objections }
 import ../main { play }
 import ../people { id_of, invited }
-import ./two_objections { two_objections }
 
 with scenarios
-
-// Each stand-in and the person covered, in alphabetical order.
-pub fn pairs(it: Committee) -> List<Text> {
-  debate = it.debate()
-  debate.stand_ins
-    .map((covered, stand_in) => "{name_of(debate, stand_in)} for {name_of(debate, covered)}")
-    .sorted()
-}
-
-fn name_of(debate: Debate, id: Str) -> Text {
-  debate.seats.first_where(seat => seat.id == id)?.name else "someone with no seat"
-}
 
 // From a screen that shows no stand-in.
 fn name(by: TestClient, debate_id: Str, covered: Str, stand_in: Text) {
@@ -38,12 +25,12 @@ test "a chair names, replaces and removes stand-ins, and nothing else in the deb
     it.set_stand_in("Cy", "Ann")
     kill()
     start([])
-    expect pairs(it) == ["Ann for Cy", "Cy for Ann", "Cy for Bo"]
+    expect it.pairs() == ["Ann for Cy", "Cy for Ann", "Cy for Bo"]
     expect Debate { ..it.debate(), stand_ins: Map() } == before
 
     it.set_stand_in("Ann", "Mei")
     for _ in 0..2 { it.set_stand_in("Cy", none) }
-    expect pairs(it) == ["Cy for Bo", "Mei for Ann"]
+    expect it.pairs() == ["Cy for Bo", "Mei for Ann"]
     expect Debate { ..it.debate(), stand_ins: Map() } == before
   })
 }
@@ -68,7 +55,7 @@ test "only a chair names a stand-in, who is another person, and both need seats 
     name(invited("Eve", :chair).0, it.id, ann, cy)
     removal = Server.chair.set_stand_in(it.id, ann, Edit<Text?>.of(cy, none))
     expect it.ann.send(removal) fails e and e.kind is :forbidden
-    expect pairs(it) == ["Cy for Ann"]
+    expect it.pairs() == ["Cy for Ann"]
   })
 }
 
@@ -82,7 +69,7 @@ test "a stand-in isn't replaced or removed from a screen that shows an old one" 
         and e.message.contains("changed since you saw it")
     }
 
-    expect pairs(it) == ["Bo for Ann"]
+    expect it.pairs() == ["Bo for Ann"]
   })
 }
 
@@ -93,9 +80,9 @@ test "cover ends with either seat, a new seat doesn't bring it back, and other c
     it.set_stand_in("Bo", "Mei")
     leaver = id_of(it.chair, each("Ann", "Cy"))
     it.chair.send(Server.chair.unseat(it.id, leaver))
-    expect pairs(it) == ["Mei for Bo"]
+    expect it.pairs() == ["Mei for Bo"]
     it.chair.send(Server.chair.seat(it.id, leaver))
-    expect pairs(it) == ["Mei for Bo"]
+    expect it.pairs() == ["Mei for Bo"]
   })
 }
 
@@ -109,7 +96,7 @@ test "deleting an invitation ends its cover both ways, and disabling an account 
     it.set_stand_in("Bo", "Cy")
     it.chair.send(Server.people.withdraw(id_of(it.chair, "Di")))
     it.chair.send(Server.people.set_disabled(id_of(it.chair, "Bo"), true))
-    expect pairs(it) == ["Cy for Bo"]
+    expect it.pairs() == ["Cy for Bo"]
   })
 }
 
@@ -120,7 +107,7 @@ test "a closed debate keeps its stand-ins, and they can't be changed" {
     it.close()
     expect it.set_stand_in("Ann", each<Text?>("Bo", none)) fails e
       and e.message == "The chair has closed this debate, so nothing in it can change."
-    expect pairs(it) == ["Cy for Ann"]
+    expect it.pairs() == ["Cy for Ann"]
   })
 }
 
@@ -141,7 +128,7 @@ test "when two namings race an unseating, only a seated stand-in is left" {
       })
 
       expect are_saved[2] and (are_saved[0] or are_saved[1])
-      expect pairs(it) == if are_saved[0] { ["Bo for Ann"] } else { [] }
+      expect it.pairs() == if are_saved[0] { ["Bo for Ann"] } else { [] }
     })
   })
 }

@@ -2,15 +2,15 @@
 import test_tabs { BrowserTab, css }
 import server/scenarios { TestClient, kill, start, wait }
 import ../chair
-import ../committee { Committee, accept, contest, post }
+import ../helpers/committee { Committee, accept, contest, post }
+import ../helpers/samples { two_objections }
 import ../main { play }
 import ../people { id_of }
 import ../points
-import ./two_objections { two_objections }
 
 with scenarios, test_tabs
 
-// As in two_objections.tests, and Cy stands in for Ann.
+// As in `two_objections`, and Cy stands in for Ann.
 fn cy_covering_ann() -> Committee {
   it = two_objections()
   it.set_stand_in("Ann", "Cy")

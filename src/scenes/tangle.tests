@@ -1,38 +1,18 @@
-// A debate with two of everything, so that a screen can't pass by showing only the first, or by
-// showing every attacker.
-//
-//   #1 objects, and it and #2 attack each other. #3 and #4 do too, on the side.
-//   #5 objects, and falls to both #6 and #7.
-//   #8 attacks #1 and #5, but is defeated by #9.
-//   #9 also attacks #10, which was withdrawn.
+// Screens that have two of everything to show.
 import test_tabs { css }
 import server/scenarios
-import ../committee { Committee, post }
+import ../helpers/committee { Committee, post }
+import ../helpers/samples { tangle }
+import ../helpers/screens { open_agenda }
 import ../main { play }
 import ../points
 
 with scenarios, test_tabs
 
-fn tangle() -> Committee {
-  it = Committee()
-  targets: List<List<Int>> = [[0], [1], [], [3], [0], [5], [5], [1, 5], [8], []]
-  for index, own in targets {
-    _ = post(if index + 1 is 1 | 3 | 5 | 9 { it.ann } else { it.bo }, it.id, "No", own)
-  }
-
-  for (number, target) in [(1, 2), (3, 4), (9, 10)] {
-    it.ann.send(Server.points.attack(it.id, number, target))
-  }
-
-  it.bo.send(Server.points.withdraw(it.id, 10))
-  expect it.letters() == "uuuuudssdsw"
-  it
-}
-
 test "the agenda has every deadlock, and blames only the attackers that stand" {
   play(() => {
     it = tangle()
-    tab = it.chair.open_tab("/debates/{it.id}?tab=agenda")
+    tab = open_agenda(it)
     expect tab.texts(css(".agenda header b"))
       == ["Deadlock over an objection", "Side deadlock", "Objection awaiting a reply"]
     expect tab.texts(css(".agenda h3"))

@@ -1,13 +1,14 @@
 // What someone has written in a dialog is never lost without a word.
 import test_tabs { BrowserTab, css, role }
 import server/scenarios { wait }
+import ../../share/point
 import ../account { sign_in_by_form }
 import ../chair
-import ../committee { Committee, open_debate, post }
+import ../helpers/committee { Committee, open_debate, post }
+import ../helpers/samples { one_objection }
 import ../main { play }
 import ../people { id_of, invited }
 import ../points
-import ./one_objection { one_objection }
 
 with scenarios, test_tabs
 

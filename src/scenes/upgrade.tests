@@ -1,15 +1,15 @@
 // Starting on what earlier versions saved. The one before replies wrote before_replies.journal, in
-// which "Still open" and "Closed before" are each as in two_objections.tests.
+// which "Still open" and "Closed before" are each like `two_objections`.
 import test_tabs { css }
 import server/scenarios { TestClient, anonymous, checkpoint, program_is_running, start, write_file }
+import ../../share/debate
 import ../account { mailed_code, signed_in }
-import ../committee { accept, open_debate, post }
 import ../debates
+import ../helpers/committee { accept, open_debate, post }
+import ../helpers/screens { items, settled, signatures }
 import ../main { play }
 import ../people { id_of }
 import ../reset
-import ./agenda { items, settled }
-import ./forging { signatures }
 
 with scenarios, test_tabs
 

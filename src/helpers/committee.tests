@@ -1,14 +1,15 @@
-// The people and the debates that scenes start from.
+// The people that tests start from, and what they do and read through the server's calls.
 import calls { Edit, Seen }
 import time
 import server/scenarios { TestClient }
-import ../share/debate { Debate }
-import ../share/point { Wording }
-import ../share/proposal { Line, Proposal, Prose }
-import ./chair
-import ./debates
-import ./people { id_of, invited }
-import ./points
+import ../../share/debate { Debate }
+import ../../share/point { Wording }
+import ../../share/proposal { Line, Proposal, Prose }
+import ../../share/replies { ReplyState }
+import ../chair
+import ../debates
+import ../people { id_of, invited }
+import ../points
 
 // Scenes start on March 1, 2027.
 pub fn march(day: Int) -> time.Date { time.Date.of(2027, 3, day) else panic("that's not in March") }
@@ -77,4 +78,22 @@ pub fn Committee.set_stand_in(self, covered: Str, stand_in: Text?) {
 // One letter for each point's status, starting with the proposal's.
 pub fn Committee.letters(self) -> Text {
   @debate().argument.statuses.map(status => Text(status.name[..1])).join("")
+}
+
+// How #1 and #2 have been left.
+pub fn Committee.states(self) -> (ReplyState?, ReplyState?) {
+  argument = @debate().argument
+  (replies.state_of(argument, 1), replies.state_of(argument, 2))
+}
+
+// Each stand-in and the person covered, in alphabetical order.
+pub fn Committee.pairs(self) -> List<Text> {
+  debate = @debate()
+  debate.stand_ins
+    .map((covered, stand_in) => "{name_of(debate, stand_in)} for {name_of(debate, covered)}")
+    .sorted()
+}
+
+fn name_of(debate: Debate, id: Str) -> Text {
+  debate.seats.first_where(seat => seat.id == id)?.name else "someone with no seat"
 }
