@@ -1,7 +1,6 @@
 // What someone has written in a dialog is never lost without a word.
 import test_tabs { BrowserTab, css, role }
 import server/scenarios { wait }
-import ../../share/point
 import ../account { sign_in_by_form }
 import ../chair
 import ../helpers/committee { Committee, open_debate, post }

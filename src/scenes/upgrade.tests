@@ -2,7 +2,6 @@
 // which "Still open" and "Closed before" are each like `two_objections`.
 import test_tabs { css }
 import server/scenarios { TestClient, anonymous, checkpoint, program_is_running, start, write_file }
-import ../../share/debate
 import ../account { mailed_code, signed_in }
 import ../debates
 import ../helpers/committee { accept, open_debate, post }
