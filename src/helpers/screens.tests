@@ -19,3 +19,6 @@ pub fn signatures(tab: BrowserTab, part: Str) -> List<Text> { tab.texts(css("{pa
 
 // The numbers of the objection and then the rebuttals that Accept's dialog quotes.
 pub fn asked_about(tab: BrowserTab) -> List<Text> { tab.texts(css("dialog .words b")) }
+
+// Each label that a dialog says its move would change.
+pub fn preview(tab: BrowserTab) -> List<Text> { tab.texts(css(".preview li > span:not(.mark)")) }

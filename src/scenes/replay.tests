@@ -1,4 +1,4 @@
-// A debate's history, through the page.
+// A debate's history.
 import test_tabs { css }
 import server/scenarios { wait }
 import ../helpers/committee { Committee, post }

@@ -1,4 +1,4 @@
-// The list of debates, through the page.
+// The list of debates.
 import test_tabs { css }
 import server/scenarios { wait }
 import ../account { signed_in }

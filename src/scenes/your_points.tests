@@ -1,14 +1,96 @@
-// What a stand-in is shown, through the page.
+// What each member still needs to answer, for themselves and as a stand-in.
 import test_tabs { BrowserTab, css }
 import server/scenarios { TestClient, kill, start, wait }
 import ../chair
 import ../helpers/committee { Committee, accept, contest, post }
-import ../helpers/samples { two_objections }
+import ../helpers/samples { accept_one_and_contest_two, cold_store, tangle, two_objections }
 import ../main { play }
 import ../people { id_of }
 import ../points
 
 with scenarios, test_tabs
+
+fn blockers(tab: BrowserTab, number: Int, title: Str) -> List<Text> {
+  tab.texts(css("#setback-{number} [aria-label='{title}'] b"))
+}
+
+test "each member sees which of their own points have fallen, and to what" {
+  play(() => {
+    it = cold_store()
+    ann = it.ann.open_tab("/debates/{it.id}?tab=yours")
+    expect ann.texts(css(".point > header b")) == ["Your #2", "Your #7"]
+    expect blockers(ann, 2, "Fell to") == ["#5"] and blockers(ann, 7, "Hangs on") == ["#3"]
+    expect ann.texts(css(".yours-standing b")) == ["#1", "#6"]
+    expect ann.texts(css("[role=tab][aria-selected=true] .badge")) == ["2"]
+
+    bo = it.bo.open_tab("/debates/{it.id}?tab=yours")
+    expect bo.texts(css(".point > header b")) == ["Your #4", "Your #3"]
+    expect blockers(bo, 4, "Fell to") == ["#6"] and bo.texts(css(".yours-withdrawn b")) == ["#9"]
+
+    chair = it.chair.open_tab("/debates/{it.id}?tab=yours")
+    expect chair.texts(css(".point > header b")) == ["Your #8"]
+  })
+}
+
+test "a member is warned of an attacker that would come back, and answers both" {
+  play(() => {
+    it = Committee()
+    tab = it.ann.open_tab("/debates/{it.id}?tab=yours")
+    expect tab.is_visible("You haven't posted a point in this debate.")
+    _ = post(it.ann, it.id, "Cash flow is thin", [0])
+    _ = post(it.bo, it.id, "The parent will lend", [1])
+    _ = post(it.chair, it.id, "No loan is needed, from anyone", [1, 2])
+    expect test_tabs.becomes_true(15s, () => blockers(tab, 1, "Fell to") == ["#3"])
+    expect blockers(tab, 1, "Rebutting that would revive") == ["#2"]
+
+    for number in [3, 2] {
+      tab.click("Rebut #{number}")
+      tab.type("Your point, in one line", "The accounts say otherwise")
+      tab.click("Post")
+    }
+
+    expect tab.is_visible("None of your points is defeated or undecided.")
+    expect tab.count(css("[role=tab][aria-selected=true] .badge")) == 0
+  })
+}
+
+test "a member is shown every attacker that they have to answer, and no other" {
+  play(() => {
+    it = tangle()
+    tab = it.ann.open_tab("/debates/{it.id}?tab=yours")
+    expect tab.texts(css(".point > header b")) == ["Your #5", "Your #1", "Your #3"]
+    expect tab.texts(css("#setback-5 .blockers b")) == ["#6", "#7"]
+    expect tab.texts(css("#setback-1 .blockers b")) == ["#2"]
+    tab.visit("/debates/{it.id}?point=1")
+    expect tab.texts(css(".reason")) == ["It hangs on #2."]
+  })
+}
+
+fn to_answer(tab: BrowserTab) -> List<Text> { tab.texts(css("[aria-label=Setbacks] header b")) }
+
+test "a settled or contested objection is shown apart, with what it fell to, until that lapses" {
+  play(() => {
+    it = two_objections()
+    (tab, list) = (it.ann.open_tab("/debates/{it.id}?tab=yours"), it.ann.open_tab("/"))
+    expect to_answer(tab) == ["Your #1", "Your #2"] and list.is_visible("Defend 2 of your points")
+
+    accept_one_and_contest_two(it)
+    _ = post(it.cy, it.id, "The parent will lend", [1, 2])
+    wait(15s)
+    expect tab.is_visible("You have nothing left to answer.")
+    expect list.texts(css(".todo")) == ["1 dispute on the agenda"]
+    expect tab.texts(css(".yours-replied header b")) == ["Your #1", "Your #2"]
+    expect tab.texts(css(".yours-replied [aria-label='Fell to'] b")) == ["#3", "#4", "#3", "#4"]
+
+    it.bo.send(Server.points.withdraw(it.id, 3))
+    wait(15s)
+    expect to_answer(tab) == ["Your #1"] and list.is_visible("Defend 1 of your points")
+    expect tab.texts(css("[role=tab] .badge.danger")) == ["1"]
+    expect tab.texts(css(".yours-replied header b")) == ["Your #2"]
+  })
+}
+
+// ## As a stand-in
 
 // As in `two_objections`, and Cy stands in for Ann.
 fn cy_covering_ann() -> Committee {

@@ -1,9 +1,9 @@
-// The chair's agenda, through the page.
-import test_tabs { css }
+// The agenda.
+import test_tabs { BrowserTab, css }
 import server/scenarios { wait }
 import ../chair
 import ../helpers/committee { Committee, accept, contest, post }
-import ../helpers/samples { accept_one_and_contest_two, cold_store, two_objections }
+import ../helpers/samples { accept_one_and_contest_two, cold_store, tangle, two_objections }
 import ../helpers/screens { items, open_agenda, settled }
 import ../main { play }
 import ../people { id_of }
@@ -115,5 +115,56 @@ test "defeated objections come after the standing ones and the deadlocks" {
       "Contested objection: #10, Bo Lindqvist",
       "Objection awaiting a reply: #2, Ann Okafor",
     ]
+  })
+}
+
+test "the agenda has every deadlock, and blames only the attackers that stand" {
+  play(() => {
+    it = tangle()
+    tab = open_agenda(it)
+    expect tab.texts(css(".agenda header b"))
+      == ["Deadlock over an objection", "Side deadlock", "Objection awaiting a reply"]
+    expect tab.texts(css(".agenda h3"))
+      == ["#1 and #2 are deadlocked", "#3 and #4 are deadlocked", "No"]
+    expect tab.texts(css(".downfall")) == ["fell to #6 Bo No #7 Bo No"]
+    expect tab.texts(css(".verdict h2")) == ["1 objection undecided"]
+  })
+}
+
+// ## Its layout, which is only tested with --browser
+
+// #2 is a rebuttal that failed, and #4 an objection that's settled.
+fn agenda_with_downfalls() -> BrowserTab {
+  it = Committee()
+  _ = post(it.ann, it.id, "Cash flow won't cover the repayments", [0])
+  _ = post(it.bo, it.id, "The new contract adds $400k a year", [1])
+  _ = post(it.ann, it.id, "That contract hasn't been signed", [2])
+  _ = post(it.ann, it.id, "The valuation is three years old", [0])
+  _ = post(it.bo, it.id, "It was revalued in January at $3.9m", [4])
+  accept(it.ann, it.id, 4, [5])
+  it.bo.open_tab("/debates/{it.id}?tab=agenda")
+}
+
+test "a fallen point's headline has its whole row, and what it fell to is beneath it" {
+  test_tabs.browser_only()
+  set_time_limit(5m)
+  play(() => {
+    tab = agenda_with_downfalls()
+    for is_printing in [false, true] {
+      tab.set_printing(is_printing)
+      for width in [390, 768, 1_280, 1_920] {
+        tab.resize(width, 1_000)
+        for row in [".agenda .links > li", ".settled .links > li"] {
+          headline = tab.bounding_box(css("{row} .point-link"))
+          expect headline.width == tab.bounding_box(css(row)).width
+          expect tab.bounding_box(css("{row} .downfall")).y >= headline.y + headline.height
+
+          // Only a word that's wider than its row is split, and these all fit in two rows.
+          line_count =
+            (headline.height / tab.bounding_box(css("{row} .point-link b")).height).floor()
+          expect line_count <= if width == 390 { 2.0 } else { 1.0 }
+        }
+      }
+    }
   })
 }

@@ -1,14 +1,13 @@
-// Making moves, through the page.
-import test_tabs { BrowserTab, css, role }
+// Writing and posting a point.
+import test_tabs { css, role }
 import server/scenarios { wait }
 import ../helpers/committee { Committee, post }
 import ../helpers/samples { cold_store }
+import ../helpers/screens { preview }
 import ../main { play }
 import ../points
 
 with scenarios, test_tabs
-
-fn preview(tab: BrowserTab) -> List<Text> { tab.texts(css(".preview li > span:not(.mark)")) }
 
 test "a member raises an objection, and is told if it has no words" {
   play(() => {
@@ -47,35 +46,6 @@ test "a rebuttal of two points does just what its preview said" {
     tab.type("Your point, in one line", "Both contracts were signed today")
     tab.click("Post")
     expect it.letters() == "uddussduuwds"
-  })
-}
-
-test "an author answers back, drops an attack, and withdraws" {
-  play(() => {
-    it = Committee()
-    _ = post(it.ann, it.id, "Cash flow is thin", [0])
-    _ = post(it.bo, it.id, "A new contract covers it", [1])
-    tab = it.ann.open_tab("/debates/{it.id}?tab=points")
-    expect not tab.is_visible("Withdraw #2") and not tab.is_visible("Stop #2 attacking #1")
-
-    tab.click("Add an attack by #1")
-    tab.type("Point to attack", "c")
-    expect tab.texts(role(:option)) == ["#2: A new contract covers it"]
-    tab.press("enter")
-    expect preview(tab).size == 3
-    tab.click("Attack it")
-    expect it.letters() == "uuu"
-
-    tab.click("Stop #1 attacking the proposal")
-    expect it.letters() == "suu"
-
-    tab.click("Withdraw #1")
-    expect preview(tab) == ["#2 would be standing"]
-    tab.click("Keep it")
-    expect it.letters() == "suu"
-    tab.click("Withdraw #1")
-    tab.click("Withdraw it")
-    expect it.letters() == "sws" and not tab.is_visible("Withdraw #1")
   })
 }
 

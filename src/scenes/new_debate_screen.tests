@@ -1,4 +1,4 @@
-// Opening a debate, through the page.
+// Opening a debate.
 import test_tabs { BrowserTab, css, in_row }
 import server/scenarios { TestClient, wait }
 import ../account { UserName, signed_in }

@@ -1,72 +1,11 @@
-// Reading a debate, through the page.
+// What the diagram draws, and narrowing it.
 import test_tabs { css }
 import server/scenarios
 import ../helpers/committee { Committee, post }
-import ../helpers/samples { accept_one_and_contest_two, cold_store, two_objections }
+import ../helpers/samples { accept_one_and_contest_two, cold_store, tangle, two_objections }
 import ../main { play }
-import ../points
 
 with scenarios, test_tabs
-
-test "the verdict counts objections, and the figures count every point" {
-  play(() => {
-    it = cold_store()
-    tab = it.ann.open_tab("/debates/{it.id}")
-    expect tab.is_visible("2 objections still standing")
-    expect tab.is_visible("As things are, the proposal is defeated.")
-    expect tab.texts(css(".verdict figcaption")) == ["All points, not just objections"]
-    expect tab.texts(css(".verdict dt")) == ["Standing", "Undecided", "Defeated"]
-    expect tab.texts(css(".verdict dd")) == ["4", "3", "2"]
-  })
-}
-
-test "the verdict follows other people's moves" {
-  play(() => {
-    it = Committee()
-    tab = it.chair.open_tab("/debates/{it.id}")
-    expect tab.is_visible("No objections")
-    _ = post(it.ann, it.id, "Cash flow is thin", [0])
-    expect test_tabs.becomes_true(15s, () => tab.is_visible("1 objection still standing"))
-    _ = post(it.bo, it.id, "A new contract covers it", [1])
-    expect test_tabs.becomes_true(15s, () => tab.is_visible("Every objection is defeated"))
-    expect tab.is_visible("As things are, the proposal stands.")
-    it.ann.send(Server.points.attack(it.id, 1, 2))
-    expect test_tabs.becomes_true(15s, () => tab.is_visible("1 objection undecided"))
-    expect tab.is_visible("As things are, the proposal is undecided.")
-  })
-}
-
-test "each point gives the reason for its label, and the list can be narrowed" {
-  play(() => {
-    it = cold_store()
-    tab = it.ann.open_tab("/debates/{it.id}?tab=points")
-    expect tab.texts(css(".reason")) == [
-      "It falls to #1 and #10.",
-      "It stands, since everything that attacks it is defeated.",
-      "It falls to #5.",
-      "It hangs on #7.",
-      "It falls to #6.",
-      "It stands, since nothing attacks it.",
-      "It stands, since nothing attacks it.",
-      "It hangs on #3.",
-      "It hangs on #7.",
-      "Its author withdrew it, so it no longer counts.",
-      "It stands, since nothing attacks it.",
-    ]
-    expect tab.texts(css(".point .badge.label")).map(title => Text(title[..1])).join("")
-      == "DSDUDSSUUWS"
-    expect tab.texts(css("#point-0 .attackers .is-standing b")) == ["#1", "#10"]
-    expect tab.texts(css("#point-0 .attackers b")) == ["#1", "#2", "#3", "#10"]
-    expect tab.texts(css("#point-7 .targets b")) == ["#3", "#8"]
-
-    tab.click("Defeated 2")
-    expect tab.texts(css(".point > header b")) == ["#2", "#4"]
-    tab.type("Search", "contract")
-    expect tab.texts(css(".point > header b")) == ["#4"]
-    tab.type("Search", "weather")
-    expect tab.is_visible("No point matches that.")
-  })
-}
 
 test "the diagram has a card for each point, and an arrow for each attack" {
   play(() => {
@@ -112,15 +51,12 @@ test "an arrow is drawn from the attacker's card, with its head on the target's"
   })
 }
 
-test "a card or a link selects its point, and a number that isn't there selects the proposal" {
+test "an arrow to a withdrawn point isn't drawn as one that counts" {
   play(() => {
-    it = cold_store()
-    tab = it.ann.open_tab("/debates/{it.id}?point=99")
-    expect tab.texts(css(".point > header b")) == ["The proposal"]
-    tab.click("#4, defeated: The new contract adds $400k a year")
-    expect tab.is_visible("That lifts cover to 1.4x.") and tab.address().ends_with("?point=4")
-    tab.click(css(".attackers a"))
-    expect tab.texts(css(".node[aria-pressed=true] b")) == ["#6"]
+    it = tangle()
+    tab = it.bo.open_tab("/debates/{it.id}")
+    expect tab.count(css(".arrow.is-standing[aria-label='#9 attacks #8']")) == 1
+    expect tab.count(css(".arrow.is-withdrawn[aria-label='#9 attacks #10']")) == 1
   })
 }
 

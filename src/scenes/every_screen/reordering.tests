@@ -1,13 +1,13 @@
 // Nobody's words reorder the text around them.
 import test_tabs { BrowserTab, css }
 import server/scenarios
-import ../../share/proposal { Line, Proposal }
-import ../chair
-import ../helpers/committee { Committee, accept, contest, post }
-import ../helpers/samples { one_objection }
-import ../main { play }
-import ../people { id_of }
-import ../points
+import ../../../share/proposal { Line, Proposal }
+import ../../chair
+import ../../helpers/committee { Committee, accept, contest, post }
+import ../../helpers/samples { one_objection }
+import ../../main { play }
+import ../../people { id_of }
+import ../../points
 
 with scenarios, test_tabs
 

@@ -2,14 +2,14 @@
 import calls { Edit }
 import test_tabs { css }
 import server/scenarios
-import ../../share/point { Wording }
-import ../../share/proposal { Line, Proposal }
-import ../account { signed_in }
-import ../chair
-import ../helpers/committee { contest, march, open_debate, post }
-import ../main { play }
-import ../people { invited }
-import ../points
+import ../../../share/point { Wording }
+import ../../../share/proposal { Line, Proposal }
+import ../../account { signed_in }
+import ../../chair
+import ../../helpers/committee { contest, march, open_debate, post }
+import ../../main { play }
+import ../../people { invited }
+import ../../points
 
 with scenarios, test_tabs
 

@@ -1,13 +1,13 @@
 // What someone has written in a dialog is never lost without a word.
 import test_tabs { BrowserTab, css, role }
 import server/scenarios { wait }
-import ../account { sign_in_by_form }
-import ../chair
-import ../helpers/committee { Committee, open_debate, post }
-import ../helpers/samples { one_objection }
-import ../main { play }
-import ../people { id_of, invited }
-import ../points
+import ../../account { sign_in_by_form }
+import ../../chair
+import ../../helpers/committee { Committee, open_debate, post }
+import ../../helpers/samples { one_objection }
+import ../../main { play }
+import ../../people { id_of, invited }
+import ../../points
 
 with scenarios, test_tabs
 

@@ -1,11 +1,24 @@
-// Choosing a point brings its card into view. Tests that need a layout only run with --browser.
+// Choosing a point, which brings its card into view. Tests that need a layout only run with
+// --browser.
 import test_tabs { BrowserTab, css }
 import server/scenarios { wait }
 import ../helpers/committee { Committee, post }
-import ../helpers/samples { one_objection }
+import ../helpers/samples { cold_store, one_objection }
 import ../main { play }
 
 with scenarios, test_tabs
+
+test "a card or a link selects its point, and a number that isn't there selects the proposal" {
+  play(() => {
+    it = cold_store()
+    tab = it.ann.open_tab("/debates/{it.id}?point=99")
+    expect tab.texts(css(".point > header b")) == ["The proposal"]
+    tab.click("#4, defeated: The new contract adds $400k a year")
+    expect tab.is_visible("That lifts cover to 1.4x.") and tab.address().ends_with("?point=4")
+    tab.click(css(".attackers a"))
+    expect tab.texts(css(".node[aria-pressed=true] b")) == ["#6"]
+  })
+}
 
 // Ann has posted 25 objections, and Bo has posted #26 against #25.
 fn tall_debate() -> Committee {

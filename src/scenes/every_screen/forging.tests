@@ -1,11 +1,11 @@
 // Nothing that someone types can pass for someone else's point.
 import test_tabs { BrowserTab, css }
 import server/scenarios
-import ../../share/proposal { Line }
-import ../helpers/committee { Committee, post }
-import ../helpers/samples { one_objection }
-import ../helpers/screens { open_agenda, signatures }
-import ../main { play }
+import ../../../share/proposal { Line }
+import ../../helpers/committee { Committee, post }
+import ../../helpers/samples { one_objection }
+import ../../helpers/screens { open_agenda, signatures }
+import ../../main { play }
 
 with scenarios, test_tabs
 

@@ -1,16 +1,16 @@
 // A new line or name has no line break, and no NUL.
 import test_tabs { css }
 import server/scenarios { checkpoint, program_is_running, start }
-import ../../share/point { Wording }
-import ../../share/proposal { Line, Proposal }
-import ../account { UserName }
-import ../chair
-import ../debates
-import ../helpers/committee { contest, march, post, proposal_for }
-import ../helpers/samples { one_objection }
-import ../main { play }
-import ../people
-import ../points
+import ../../../share/point { Wording }
+import ../../../share/proposal { Line, Proposal }
+import ../../account { UserName }
+import ../../chair
+import ../../debates
+import ../../helpers/committee { contest, march, post, proposal_for }
+import ../../helpers/samples { one_objection }
+import ../../main { play }
+import ../../people
+import ../../points
 
 with scenarios, test_tabs
 
