@@ -201,11 +201,15 @@ test "a deputy can close a debate, and it's their name that goes on the record" 
   })
 }
 
-test "someone whose account is disabled isn't offered a seat" {
+test "someone whose account is disabled isn't offered a seat, though a call can give them one" {
   play(() => {
     (admin, _, (_, bo_id)) = (signed_in("admin"), invited("ann"), invited("bo"))
     admin.send(Server.people.set_disabled(bo_id, true))
     expect admin.send(Server.chair.roster()).others.map(other => copy other.name) == ["ann"]
+
+    id = open_debate(admin, [])
+    admin.send(Server.chair.seat(id, bo_id))
+    expect admin.send(Server.debates.get(id)).has_seat(bo_id)
   })
 }
 

@@ -23,12 +23,12 @@ pub fn proposal_for(title: Line) -> Proposal {
   }
 }
 
-pub fn open_debate(by: TestClient, seats: List<Text>, title: Line = "Cold store") -> Text {
-  by.send(Server.chair.open(proposal_for(title), march(10), seats))
+pub fn open_debate(by: TestClient, seats: List<Text>, title: Line = "Cold store", day: Int = 10) -> Text {
+  by.send(Server.chair.open(proposal_for(title), march(day), seats))
 }
 
-pub fn post(by: TestClient, debate_id: Str, headline: Line, targets: List<Int>) -> Int {
-  by.send(Server.points.post(debate_id, Wording { headline, detail: "" }, targets))
+pub fn post(by: TestClient, debate_id: Str, headline: Line, targets: List<Int>, detail: Prose = "") -> Int {
+  by.send(Server.points.post(debate_id, Wording { headline, detail }, targets))
 }
 
 pub fn accept(by: TestClient, debate_id: Str, number: Int, rebuttals: List<Int>) {

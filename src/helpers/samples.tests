@@ -1,6 +1,5 @@
 // Debates that are under way, for a test to start from.
 import server/scenarios { TestClient, wait }
-import ../../share/point { Wording }
 import ../../share/proposal { Line, Prose }
 import ../points
 import ./committee { Committee, accept, contest, post }
@@ -59,7 +58,7 @@ pub fn cold_store() -> Committee {
 
 fn say(by: TestClient, id: Str, targets: List<Int>, headline: Line, detail: Prose = "") {
   wait(10m)
-  _ = by.send(Server.points.post(id, Wording { headline, detail }, targets))
+  _ = post(by, id, headline, targets, detail: detail)
 }
 
 // A debate with two of everything, so that a screen can't pass by showing only the first, or by

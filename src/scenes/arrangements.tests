@@ -3,7 +3,8 @@ import test_tabs { BrowserTab, css }
 import server/scenarios { wait }
 import ../chair
 import ../helpers/committee { Committee, march }
-import ../helpers/samples { two_objections }
+import ../helpers/samples { one_objection, two_objections }
+import ../helpers/screens { open_agenda }
 import ../main { play }
 import ../people { id_of, invited }
 
@@ -130,5 +131,18 @@ test "the chair is stopped if a seat or the stand-in changes while they're choos
     wait(delay)
     tab.click("Save")
     expect it.pairs() == before and tab.has_text(css("[aria-label='Choose a stand-in']"), message)
+  })
+}
+
+test "someone who's disabled can still be named as a stand-in" {
+  play(() => {
+    it = one_objection()
+    it.chair.send(Server.people.set_disabled(id_of(it.chair, "Cy"), true))
+    tab = choosing_for_ann(it)
+    expect tab.texts(css("option"))
+      == ["Nobody", "Mei (mei@example.com)", "Bo (bo@example.com)", "Cy (can't sign in)"]
+    tab.type("Stand-in for Ann", id_of(it.chair, "Cy"))
+    tab.click("Save")
+    expect open_agenda(it).texts(css(".stand-ins li")) == ["Cy stands in for Ann"]
   })
 }

@@ -1,9 +1,9 @@
 // Closing a debate.
-import test_tabs { css }
+import test_tabs { BrowserTab, css }
 import server/scenarios { wait }
 import ../../share/proposal { Line }
 import ../helpers/committee { Committee, accept, contest, post }
-import ../helpers/samples { cold_store, two_objections }
+import ../helpers/samples { cold_store, one_objection, two_objections }
 import ../helpers/screens { open_agenda }
 import ../main { play }
 import ../points
@@ -196,5 +196,30 @@ test "in a real browser, a long history can be scrolled through to its first mov
     expect tab.texts(css("dialog li"))[0].contains("No, for time 1000")
     tab.press_in(css(".all-moves"), "end")
     expect test_tabs.becomes_true(15s, () => tab.screen().contains("Ann posted #1"))
+  })
+}
+
+fn agenda_with_unsent_remarks() -> BrowserTab {
+  tab = open_agenda(one_objection())
+  tab.click("Close debate")
+  tab.type("Closing remarks, if any", "Please bring the contract.")
+  tab.click("Keep it open")
+  tab
+}
+
+test "unsent closing remarks are quoted above the agenda" {
+  play(() => {
+    expect agenda_with_unsent_remarks().is_visible("Please bring the contract.")
+  })
+}
+
+test "unsent closing remarks aren't printed with the agenda" {
+  test_tabs.browser_only()
+  play(() => {
+    tab = agenda_with_unsent_remarks()
+    expect tab.screen().contains("Please bring the contract.")
+    tab.set_printing(true)
+    expect tab.is_visible("Cash flow is thin")
+    expect not tab.screen().contains("Please bring the contract.")
   })
 }

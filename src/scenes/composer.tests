@@ -2,8 +2,8 @@
 import test_tabs { css, role }
 import server/scenarios { wait }
 import ../helpers/committee { Committee, post }
-import ../helpers/samples { cold_store }
-import ../helpers/screens { preview }
+import ../helpers/samples { cold_store, one_objection }
+import ../helpers/screens { open_agenda, preview }
 import ../main { play }
 import ../points
 
@@ -91,5 +91,24 @@ test "a rebuttal quotes its target, and Escape asks before it discards what's be
     tab.click("Discard")
     tab.click("Rebut #6")
     expect tab.value("Your point, in one line") == ""
+  })
+}
+
+test "an objection that's taken off the proposal is posted as a point that attacks nothing" {
+  play(() => {
+    it = one_objection()
+    tab = it.bo.open_tab("/debates/{it.id}?tab=points")
+    tab.click("Raise an objection")
+    expect tab.texts(css("dialog h2")) == ["Object to the proposal"]
+    expect tab.is_visible("No other label would change.")
+    tab.press_in("What it attacks", "backspace")
+    expect tab.texts(css("dialog h2")) == ["Post a point"]
+
+    tab.type("Your point, in one line", "Ask for a guarantor")
+    tab.click("Post")
+    expect tab.texts(css("#point-2 h3")) == ["Ask for a guarantor"]
+    expect tab.texts(css("#point-2 .badge")) == ["Standing"]
+    expect tab.count(css("#point-2 h4, #point-2 .links")) == 0
+    expect open_agenda(it).is_visible("Agenda: 1 unresolved dispute")
   })
 }

@@ -2,9 +2,8 @@
 import test_tabs { css }
 import server/scenarios { wait }
 import ../account { signed_in }
-import ../chair
-import ../helpers/committee { accept, march, proposal_for }
-import ../helpers/samples { cold_store, two_objections }
+import ../helpers/committee { Committee, accept, open_debate }
+import ../helpers/samples { cold_store, one_objection, two_objections }
 import ../main { play }
 import ../people { invited }
 
@@ -13,8 +12,8 @@ with scenarios, test_tabs
 test "the list tells each reader what to defend, and what's unresolved" {
   play(() => {
     it = cold_store()
-    _ = it.chair.send(Server.chair.open(proposal_for("Later"), march(20), []))
-    _ = it.chair.send(Server.chair.open(proposal_for("Sooner"), march(5), []))
+    _ = open_debate(it.chair, [], title: "Later", day: 20)
+    _ = open_debate(it.chair, [], title: "Sooner", day: 5)
     (ann, chair) = (it.ann.open_tab("/"), it.chair.open_tab("/"))
     expect chair.texts(css(".open-debates h2")) == ["Sooner", "Cold store", "Later"]
     expect chair.texts(css(".meets .end")) == ["0 points", "9 points", "0 points"]
@@ -57,5 +56,23 @@ test "an empty list says what to expect" {
   play(() => {
     expect invited("ann").0.open_tab("/").has_text(css(".empty"), "when the chair gives you one")
     expect signed_in("admin").open_tab("/").has_text(css(".empty"), "Open one for each proposal")
+  })
+}
+
+test "closed debates go by their meeting day, latest first, and each leads to its agenda" {
+  play(() => {
+    it = one_objection()
+    ferry = open_debate(it.chair, [], title: "Ferry", day: 20)
+    bakery = open_debate(it.chair, [], title: "Bakery", day: 5)
+    for id in [ferry, copy it.id, bakery] { Committee { ..it, id }.close() }
+    tab = it.chair.open_tab("/")
+    expect tab.texts(css("tbody th, tbody td")) == [
+      "Ferry", "Harbor Foods", "Mar 20, 2027", "Standing", "0",
+      "Cold store", "Harbor Foods", "Mar 10, 2027", "Defeated", "1",
+      "Bakery", "Harbor Foods", "Mar 5, 2027", "Standing", "0",
+    ]
+
+    tab.click("Cold store")
+    expect tab.texts(css("h1")) == ["Cold store"] and tab.is_visible("Agenda: 1 unresolved dispute")
   })
 }

@@ -3,7 +3,9 @@ import test_tabs { BrowserTab, css }
 import server/scenarios { TestClient, kill, start, wait }
 import ../chair
 import ../helpers/committee { Committee, accept, contest, post }
-import ../helpers/samples { accept_one_and_contest_two, cold_store, tangle, two_objections }
+import ../helpers/samples {
+  accept_one_and_contest_two, cold_store, one_objection, tangle, two_objections,
+}
 import ../main { play }
 import ../people { id_of }
 import ../points
@@ -87,6 +89,25 @@ test "a settled or contested objection is shown apart, with what it fell to, unt
     expect to_answer(tab) == ["Your #1"] and list.is_visible("Defend 1 of your points")
     expect tab.texts(css("[role=tab] .badge.danger")) == ["1"]
     expect tab.texts(css(".yours-replied header b")) == ["Your #2"]
+  })
+}
+
+test "once the debate is closed, what was left unanswered is still shown, with no buttons" {
+  play(() => {
+    it = one_objection()
+    _ = post(it.bo, it.id, "The contract is signed", [1], detail: "I rang the customer.")
+    tab = it.ann.open_tab("/debates/{it.id}?tab=yours")
+    expect tab.texts(css(".reading h2")) == ["What you still need to answer"]
+    expect blockers(tab, 1, "Fell to") == ["#2"]
+    expect tab.texts(css(".blockers .prose")) == ["I rang the customer."]
+
+    it.close()
+    wait(15s)
+    expect tab.texts(css(".reading h2")) == ["Left unanswered"]
+    expect tab.texts(css("#setback-1 .reply-state")) == ["No reply"]
+    expect blockers(tab, 1, "Fell to") == ["#2"]
+    expect tab.texts(css(".blockers .prose")) == ["I rang the customer."]
+    expect tab.count(css(".reading button")) == 0
   })
 }
 
