@@ -5,6 +5,7 @@ import server/scenarios { TestClient, anonymous, checkpoint, program_is_running,
 import ../account { mailed_code, signed_in }
 import ../debates
 import ../helpers/committee { accept, open_debate, post }
+import ../helpers/samples { two_objections }
 import ../helpers/screens { items, settled, signatures }
 import ../main { play }
 import ../people { id_of }
@@ -115,5 +116,28 @@ test "a server whose saved debates break the record's rules refuses to start, an
       expect not program_is_running() and since.exit_codes().last() == 1
       expect since.was_logged("breaks the record's rules: a point or a move is missing")
     }
+  })
+}
+
+// What an earlier version's page kept in the browser, a draft to a line. One is found by its
+// Autosave's name, its form's key and its fields' names, so changing those would strand it.
+const unsent_words: Str = embed "unsent_words.jsonl"
+
+test "words that an earlier version's page left unsent are back in their fields" {
+  play(() => {
+    it = two_objections()
+    (line, button, field, words) = each<(Int, Str, Str, Str)>(
+      (0, "Rebut #3", "Your point, in one line", "It isn't signed"),
+      (0, "Rebut #3", "Reasons and evidence", "I rang the customer."),
+      (1, "Contest the rebuttals of #1", "Your reason, in one line", "No way"),
+      (2, "Close debate", "Closing remarks, if any", "Please bring it."),
+    )
+    writer = if button == "Close debate" { it.chair } else { it.ann }
+    tab = writer.open_tab("/debates/{it.id}?tab=points")
+    draft = unsent_words.lines()[line].replace("DEBATE", it.id)
+    tab.store(:unsent, "stet-draft/{draft.split('"').list()[3]}", draft)
+    tab.reload()
+    tab.click(button)
+    expect tab.value(field) == words
   })
 }
