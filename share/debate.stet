@@ -7,7 +7,7 @@ import ./history { Move }
 import ./person { Person }
 import ./point { proposal_number }
 import ./proposal { Proposal, Prose }
-import ./replies { ReplyState }
+import ./replies
 import ./setbacks
 
 pub data Closing { by: Person, at: Moment, remarks: Prose }
@@ -31,6 +31,14 @@ pub data Debate {
   may_chair: Bool,
 }
 
+// How a defeated objection is shown. `title` is for a badge, and `phrase` for a sentence.
+pub table ShownState | title: Str         | phrase: Str {
+  settled            | "Settled"          | "settled"
+  contested          | "Contested"        | "contested"
+  awaiting           | "Awaiting a reply" | "awaiting a reply"
+  no_reply           | "No reply"         | "with no reply"
+}
+
 pub fn Debate.agenda(self) -> Agenda { Agenda(@argument, @has_right_of_reply) }
 
 pub fn Debate.stand_in_for(self, user_id: Str) -> Person? {
@@ -48,9 +56,26 @@ pub fn Debate.setback_count(self) -> Int {
   setbacks.count_of(@argument, @reader_id) + cover.count_for(@argument, @covered())
 }
 
+// How to show an objection that's neither settled nor contested. A closed debate awaits nothing.
+pub fn Debate.state_without_reply(self) -> ShownState {
+  if @closing is none { :awaiting } else { :no_reply }
+}
+
 // How to show a defeated objection. It's none for any other point.
-pub fn Debate.reply_state(self, number: Int) -> ReplyState? {
-  if @has_right_of_reply { replies.state_of(@argument, number) } else { none }
+pub fn Debate.reply_state(self, number: Int) -> ShownState? {
+  state = try @reply_state_at(@argument, number)
+  if state is :awaiting { @state_without_reply() } else { state }
+}
+
+// The same, as it was shown when a move had just left the argument as `then`. Every move was made
+// while the debate was open, so a later closing makes no difference.
+pub fn Debate.reply_state_at(self, then: Argument, number: Int) -> ShownState? {
+  if not @has_right_of_reply { return none }
+  match try replies.state_of(then, number) {
+    :settled => :settled
+    :contested => :contested
+    :awaiting => :awaiting
+  }
 }
 
 // The chair who opened a debate is named on its proposal, but that isn't a point of theirs.

@@ -25,7 +25,7 @@ textarea { min-height: 6rem }
 .reply-state { color: var(--foreground); background: var(--card); border: 1px solid var(--muted-foreground) }
 .reply-state.is-settled { color: var(--muted-foreground); background: var(--muted); border-color: var(--border) }
 .reply-state.is-contested { color: var(--primary-foreground); background: var(--primary); border-color: var(--primary) }
-.reply-state.is-awaiting { border-style: dashed }
+.reply-state:is(.is-awaiting, .is-no_reply) { border-style: dashed }
 .mark { display: inline-flex; flex: none; color: var(--tone) }
 
 /* The list of debates */

@@ -23,11 +23,22 @@ pub fn proposal_for(title: Line) -> Proposal {
   }
 }
 
-pub fn open_debate(by: TestClient, seats: List<Text>, title: Line = "Cold store", day: Int = 10) -> Text {
+pub fn open_debate(
+  by: TestClient,
+  seats: List<Text>,
+  title: Line = "Cold store",
+  day: Int = 10,
+) -> Text {
   by.send(Server.chair.open(proposal_for(title), march(day), seats))
 }
 
-pub fn post(by: TestClient, debate_id: Str, headline: Line, targets: List<Int>, detail: Prose = "") -> Int {
+pub fn post(
+  by: TestClient,
+  debate_id: Str,
+  headline: Line,
+  targets: List<Int>,
+  detail: Prose = "",
+) -> Int {
   by.send(Server.points.post(debate_id, Wording { headline, detail }, targets))
 }
 

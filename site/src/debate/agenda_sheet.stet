@@ -1,8 +1,8 @@
 // The agenda for the meeting, made to be read aloud or printed.
 import icons { Icon }
 import ../../../share/agenda { Deadlock }
-import ../../../share/debate { Debate }
-import ../../../share/replies { ReplyState }
+import ../../../share/debate { Debate, ShownState }
+import ../../../share/replies
 import ../../../share/setbacks
 import ../../../share/typed { isolated }
 import ./parts { PointLink, PointLinks, PointWords, ReplyNote, in_words, names_of }
@@ -37,7 +37,7 @@ pub view AgendaSheet(debate: Debate) {
         <Unsettled debate={debate} number={number} state={:contested}/>
       }
       for number in @agenda.awaiting key number {
-        <Unsettled debate={debate} number={number} state={:awaiting}/>
+        <Unsettled debate={debate} number={number} state={debate.state_without_reply()}/>
       }
     </ol>
     if not @agenda.settled.is_empty() {
@@ -93,19 +93,13 @@ view Objection(debate: Debate, number: Int) {
 }
 
 // A defeated objection whose author hasn't accepted that.
-view Unsettled(debate: Debate, number: Int, state: ReplyState) {
+view Unsettled(debate: Debate, number: Int, state: ShownState) {
   live point = debate.argument.points[number]
 
   <li class="card point is-defeated">
     <header>
       <b>
-        if state is :contested {
-          "Contested objection"
-        } else if debate.closing is none {
-          "Objection awaiting a reply"
-        } else {
-          "Objection with no reply"
-        }
+        if state is :contested { "Contested objection" } else { "Objection {state.phrase}" }
       </b>
       <span class="muted">"#{number}, {@point.author.shown_name()}"</span>
     </header>

@@ -2,21 +2,16 @@
 import icons { Icon }
 import extra/zoomable { Zoomable }
 import ../../../share/argument { Argument, Status }
+import ../../../share/debate { ShownState }
 import ../../../share/point { name_of, proposal_number }
-import ../../../share/replies
 import ./drawing { Arrow, Spot, card_height, card_width }
-import ./parts { ReplyBadge, StatusIcon, reply_title, title_of }
+import ./parts { ReplyBadge, StatusIcon, title_of }
 
 // The picture is scaled to its frame, so a small argument is padded to keep its cards their size.
 const least_width = 780
 
-pub view Diagram(
-  argument: Argument,
-  has_right_of_reply: Bool,
-  selected: Int,
-  on.select: Int,
-  is_closed: Bool = false,
-) {
+// `reply_states` has an entry for every point, under its number.
+pub view Diagram(argument: Argument, reply_states: [ShownState?], selected: Int, on.select: Int) {
   var narrowed_to: Int? = none
 
   // A replay may have gone back to before that point was posted.
@@ -60,8 +55,7 @@ pub view Diagram(
             argument={argument}
             number={number}
             corner={@picture.cards[place]}
-            reply_state={if has_right_of_reply { replies.state_of(argument, number) } else { none }}
-            is_closed={is_closed}
+            reply_state={reply_states[number]}
             is_selected={number == selected}
             on.select={on.select(number)}
           />
@@ -97,14 +91,13 @@ view Card(
   argument: Argument,
   number: Int,
   corner: Spot,
-  reply_state: replies.ReplyState?,
-  is_closed: Bool,
+  reply_state: ShownState?,
   is_selected: Bool,
   on.select,
 ) {
   live point = argument.points[number]
   live status = argument.statuses[number]
-  live state_in_words = reply_state.map(it => ", {reply_title(it, is_closed: is_closed)}") else ""
+  live state_in_words = reply_state.map(it => ", {it.title}") else ""
 
   <foreignObject x={corner.x} y={corner.y} width={card_width} height={card_height}>
     <button
@@ -121,7 +114,7 @@ view Card(
         if number != proposal_number { <span>{@point.author.shown_name()}</span> }
       </span>
       <span class="headline">{@point.shown_headline()}</span>
-      if reply_state is some(state) { <ReplyBadge state={state} is_closed={is_closed}/> }
+      if reply_state is some(state) { <ReplyBadge state={state}/> }
     </button>
   </foreignObject>
 }

@@ -2,10 +2,9 @@
 import icons { Icon }
 import text_search
 import ../../../share/argument { Status }
-import ../../../share/debate { Debate }
+import ../../../share/debate { Debate, ShownState }
 import ../../../share/history { Move }
 import ../../../share/point { Point, name_of, proposal_number }
-import ../../../share/replies { ReplyState }
 import ../../../share/typed { isolated }
 
 // Each status has its own shape, so that nothing depends on telling colors apart.
@@ -22,20 +21,12 @@ pub view StatusBadge(status: Status) {
   <span class="badge label is-{status.name}"><StatusIcon status={status}/>{status.title}</span>
 }
 
-// Nothing is awaited once a debate is closed.
-pub table reply_title(state: ReplyState, is_closed: Bool = false) -> Str {
-  :settled   | _     => "Settled"
-  :contested | _     => "Contested"
-  :awaiting  | false => "Awaiting a reply"
-  :awaiting  | true  => "No reply"
-}
-
-pub view ReplyBadge(state: ReplyState, is_closed: Bool = false) {
-  <span class="badge reply-state is-{state.name}">{reply_title(state, is_closed: is_closed)}</span>
+pub view ReplyBadge(state: ShownState) {
+  <span class="badge reply-state is-{state.name}">{state.title}</span>
 }
 
 // What the author of a defeated objection has said, if anything.
-pub view ReplyNote(point: Point, state: ReplyState) {
+pub view ReplyNote(point: Point, state: ShownState) {
   match point.reply {
     some(:contested(reason)) => <p class="reply">
       "{point.author.shown_name()} contests this: “{isolated(reason)}”"

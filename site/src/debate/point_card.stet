@@ -18,9 +18,7 @@ pub view PointCard(debate: Debate, number: Int) {
         "{@point.author.shown_name()}, "<RelativeTime at={@point.posted_at} is_past={true}/>
       </span>
       <StatusBadge status={@status}/>
-      if @reply_state is some(state) {
-        <ReplyBadge state={state} is_closed={debate.closing is not none}/>
-      }
+      if @reply_state is some(state) { <ReplyBadge state={state}/> }
     </header>
     <h3 id="headline-{number}">{@point.shown_headline()}</h3>
     if not @point.wording.detail.is_blank() { <p class="prose">{@point.wording.detail}</p> }

@@ -4,9 +4,8 @@ import locale
 import ../../../share/debate { Debate }
 import ../../../share/history
 import ../../../share/point { proposal_number }
-import ../../../share/replies
 import ./diagram { Diagram }
-import ./parts { StatusIcon, describe, reply_title, title_of }
+import ./parts { StatusIcon, describe, title_of }
 
 pub view Replay(debate: Debate) {
   // This is none while the reader is following the latest move.
@@ -14,6 +13,7 @@ pub view Replay(debate: Debate) {
   live total = debate.moves.size
   live played = @paused_at else @total
   live argument = history.replay(debate.argument.points, debate.moves[..@played])
+  live reply_states = @argument.points.map(point => debate.reply_state_at(@argument, point.number))
 
   fn go_to(count: Int) {
     @paused_at = if count < @total { max(count, 0) } else { none }
@@ -58,7 +58,7 @@ pub view Replay(debate: Debate) {
       <div class="explorer">
         <Diagram
           argument={@argument}
-          has_right_of_reply={debate.has_right_of_reply}
+          reply_states={@reply_states}
           selected={if @played == 0 { proposal_number } else { debate.moves[@played - 1].number }}
           on.select={go_to_posting_of(value)}
         />
@@ -104,10 +104,10 @@ view Outcome(debate: Debate, count: Int) {
           "{title_of(effect.number)} is now {effect.status.name}"
         </li>
       }
-      for number in 1..@before.points.size if debate.has_right_of_reply {
-        if replies.state_of(@after, number) is some(state)
-            and replies.state_of(@before, number) != state {
-          <li>"#{number} is now {reply_title(state).lower_ascii()}"</li>
+      for number in 1..@before.points.size {
+        if debate.reply_state_at(@after, number) is some(state)
+            and debate.reply_state_at(@before, number) != state {
+          <li>"#{number} is now {state.phrase}"</li>
         }
       }
       if @effects.is_empty() { <li class="muted">"No other label changed"</li> }

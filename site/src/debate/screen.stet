@@ -107,6 +107,7 @@ data Place { number: Int, top: Int }
 // The diagram, with the selected point beside it, or in a narrow window below it.
 view Explorer(debate: Debate, selected: Int, on.select: Int) {
   live number = if 0 <= selected < debate.argument.points.size { selected } else { proposal_number }
+  live reply_states = debate.argument.points.map(point => debate.reply_state(point.number))
   var place: Place? = none
 
   fn choose(chosen: Int) {
@@ -123,8 +124,7 @@ view Explorer(debate: Debate, selected: Int, on.select: Int) {
   <div class="explorer">
     <Diagram
       argument={debate.argument}
-      has_right_of_reply={debate.has_right_of_reply}
-      is_closed={debate.closing is not none}
+      reply_states={@reply_states}
       selected={@number}
       on.select={choose(value)}
     />
@@ -167,11 +167,7 @@ view Verdict(debate: Debate, agenda: Agenda) {
     <div role="status">
       <h2>{@tally.headline()}</h2>
       <p>{outlook(@tally.proposal, is_closed: debate.closing is not none)}</p>
-      if debate.has_right_of_reply and @tally.defeated > 0 {
-        <div class="reply-counts">
-          {reply_counts(agenda, is_closed: debate.closing is not none)}
-        </div>
-      }
+      <ReplyCounts debate={debate} agenda={agenda}/>
     </div>
     <figure>
       <figcaption>"All points, not just objections"</figcaption>
@@ -187,10 +183,15 @@ view Verdict(debate: Debate, agenda: Agenda) {
   </div>
 }
 
-fn reply_counts(agenda: Agenda, is_closed: Bool = false) -> Text {
-  contested = agenda.contested.size.with_noun("objection", "objections")
-  unanswered: Str = if is_closed { "with no reply" } else { "awaiting a reply" }
-  "{contested} contested, and {agenda.awaiting.size} {unanswered}."
+view ReplyCounts(debate: Debate, agenda: Agenda) {
+  live objections = debate.argument.attackers[proposal_number]
+  live contested = agenda.contested.size.with_noun("objection", "objections")
+
+  if @objections.any(number => debate.reply_state(number) is not none) {
+    <div class="reply-counts">
+      "{@contested} contested, and {agenda.awaiting.size} {debate.state_without_reply().phrase}."
+    </div>
+  }
 }
 
 table outlook(proposal: Status, is_closed: Bool = false) -> Str {

@@ -86,9 +86,7 @@ view SetbackCard(debate: Debate, setback: Setback) {
         if @is_mine { "Your #{@number}" } else { "{@point.author.shown_name()}'s #{@number}" }
       </b>
       <StatusBadge status={@status}/>
-      if @reply_state is some(state) {
-        <ReplyBadge state={state} is_closed={debate.closing is not none}/>
-      }
+      if @reply_state is some(state) { <ReplyBadge state={state}/> }
     </header>
     <h3>{@point.shown_headline()}</h3>
     <Blockers debate={debate} title="Fell to" numbers={setback.fell_to}/>
