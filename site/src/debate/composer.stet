@@ -10,21 +10,20 @@ import ../../../share/history
 import ../../../share/point { Point, Wording, proposal_number }
 import ../../../src/points
 import ../layout { Field }
+import ./dialog_slot { DialogSlot }
 import ./parts { matches, names_of, title_of }
 import ./preview { Preview }
 
-// Buttons all over a debate's screen open the one dialog.
-data Opening { debate_id: Text, targets: List<Int> }
+// Its subject is what the new point starts out attacking.
+var writing = DialogSlot<List<Int>>()
 
-var opening: Opening? = none
-
-pub fn start(debate_id: Str, take targets: List<Int>) { @opening = Opening { debate_id, targets } }
+pub fn start(debate: Debate, take targets: List<Int>) { @writing.open(debate, targets) }
 
 // This stays open if the debate closes meanwhile, so that the writer is told, and keeps their
 // words.
 pub view Composer(debate: Debate) {
-  if @opening is some(opening) and opening.debate_id == debate.id {
-    <PointDialog debate={debate} first_targets={opening.targets} on.close={@opening = none}/>
+  if @writing.subject_in(debate) is some(targets) {
+    <PointDialog debate={debate} first_targets={targets} on.close={@writing.close()}/>
   }
 }
 

@@ -45,7 +45,7 @@ pub view PointActions(debate: Debate, number: Int) {
 }
 
 pub view RebutButton(debate: Debate, number: Int) {
-  <button class="small" on.click={composer.start(debate.id, [number])}>
+  <button class="small" on.click={composer.start(debate, [number])}>
     <Icon name={icons.reply}/>
     if number == proposal_number { "Object" } else { "Rebut #{number}" }
   </button>

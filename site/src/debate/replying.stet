@@ -12,21 +12,21 @@ import ../../../share/replies
 import ../../../src/debates
 import ../../../src/points
 import ../layout { Field }
+import ./dialog_slot { DialogSlot }
 import ./parts { PointLinks, PointWords }
 
 // What an author is asked to confirm. It doesn't follow other people's moves, and only changes
 // along with a refusal that says so.
-data Accepting { debate_id: Text, objection: Point, rebuttals: List<Point> }
-data Contesting { debate_id: Text, number: Int }
+data Quoted { objection: Point, rebuttals: List<Point> }
 
-var accepting: Accepting? = none
-var contesting: Contesting? = none
+var accepting = DialogSlot<Quoted>()
+var contesting = DialogSlot<Int>()  // Its subject is the objection's number.
 
 fn ask_to_accept(debate: Debate, number: Int) {
   points = debate.argument.points
   rebuttals = replies.rebuttals_of(debate.argument, number).map(it => copy points[it])
   if rebuttals.is_empty() { return }  // It's no longer defeated, which confirming will say.
-  @accepting = Accepting { debate_id: debate.id, objection: points[number], rebuttals }
+  @accepting.open(debate, Quoted { objection: points[number], rebuttals })
 }
 
 pub view ReplyButtons(debate: Debate, number: Int) {
@@ -40,7 +40,7 @@ pub view ReplyButtons(debate: Debate, number: Int) {
   <button
     class="small"
     aria-label="Contest the rebuttals of #{number}"
-    on.click={@contesting = Contesting { debate_id: debate.id, number }}
+    on.click={@contesting.open(debate, number)}
   >
     <Icon name={icons.flag}/>"Contest"
   </button>
@@ -49,27 +49,28 @@ pub view ReplyButtons(debate: Debate, number: Int) {
 // The screen draws these, and not the objection's card, which someone else's move could take away
 // along with what's been quoted or typed.
 pub view ReplyDialogs(debate: Debate) {
-  if @accepting is some(accepting) and accepting.debate_id == debate.id {
+  if @accepting.subject_in(debate) is some(asked) {
     <AcceptForm
-      asked={accepting}
-      on.changed={ask_to_accept(value, accepting.objection.number)}
-      on.close={@accepting = none}
+      debate_id={debate.id}
+      asked={asked}
+      on.changed={ask_to_accept(value, asked.objection.number)}
+      on.close={@accepting.close()}
     />
   }
-  if @contesting is some(contesting) and contesting.debate_id == debate.id {
-    <ContestForm debate={debate} number={contesting.number} on.close={@contesting = none}/>
+  if @contesting.subject_in(debate) is some(number) {
+    <ContestForm debate={debate} number={number} on.close={@contesting.close()}/>
   }
 }
 
-view AcceptForm(asked: Accepting, on.changed: Debate, on.close) {
+view AcceptForm(debate_id: Text, asked: Quoted, on.changed: Debate, on.close) {
   live number = asked.objection.number
 
   fn accept() {
     // allow(unchecked-edit): No refresh changes `asked`, so this is what the author has read.
     seen = Seen.of(asked.rebuttals.map(point => point.number))
-    await Server.points.accept(asked.debate_id, @number, seen) catch error {
+    await Server.points.accept(debate_id, @number, seen) catch error {
       // The screen may not have heard of the change yet.
-      if error.code == "changed_elsewhere" { on.changed(await Server.debates.get(asked.debate_id)) }
+      if error.code == "changed_elsewhere" { on.changed(await Server.debates.get(debate_id)) }
       fail error
     }
 

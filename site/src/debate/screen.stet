@@ -63,7 +63,7 @@ view DebateScreen(
       <div class="row">
         <ChairTools debate={@debate} on.closed={@tab = :agenda}/>
         if @debate.may_post {
-          <button class="primary" on.click={composer.start(id, [proposal_number])}>
+          <button class="primary" on.click={composer.start(@debate, [proposal_number])}>
             <Icon name={icons.plus}/>"Raise an objection"
           </button>
         }
