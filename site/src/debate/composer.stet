@@ -1,4 +1,5 @@
 // The dialog in which someone writes a point, and chooses what it attacks.
+import browser
 import drafts
 import editing { Draft }
 import form_state
@@ -47,7 +48,8 @@ view PointDialog(debate: Debate, first_targets: List<Int>, on.close) {
   fn escape() {
     if not form_state.is_dirty("new-point") { return on.close() }
     if await dialog.confirm("Discard this point?", accept: "Discard", decline: "Keep writing") {
-      Window.click_match("#cancel-point", 0)  // Only the form's own handlers can reset it.
+      await document.element("form#new-point").reset()
+      await on.close()
     }
   }
 
@@ -93,7 +95,6 @@ view PointDialog(debate: Debate, first_targets: List<Int>, on.close) {
         <small class="muted">"You can withdraw a point later, but not reword it."</small>
         <button
           type="button"
-          id="cancel-point"
           on.click={
             form.reset()
             on.close()
