@@ -5,7 +5,8 @@ import ../../../share/debate { Debate, ShownState }
 import ../../../share/replies
 import ../../../share/setbacks
 import ../../../share/typed { isolated }
-import ./parts { PointLink, PointLinks, PointWords, ReplyNote, in_words, names_of }
+import ./parts { Paragraph, PointLink, PointLinks, PointWords, ReplyNote }
+import ./phrases { in_words, names_of }
 
 pub view AgendaSheet(debate: Debate) {
   live agenda = debate.agenda()
@@ -29,7 +30,9 @@ pub view AgendaSheet(debate: Debate) {
       <p class="empty">"No objection is standing, and no point is undecided."</p>
     }
     <ol class="agenda">
-      for number in @agenda.objections key number { <Objection debate={debate} number={number}/> }
+      for number in @agenda.objections key number {
+        <StillStanding debate={debate} number={number}/>
+      }
       for deadlock in @agenda.deadlocks key deadlock.circle[0] {
         <DeadlockItem debate={debate} deadlock={deadlock}/>
       }
@@ -65,17 +68,25 @@ pub view AgendaSheet(debate: Debate) {
   </div>
 }
 
-view Objection(debate: Debate, number: Int) {
+// The frame of an objection that's a dispute. `children` say how the argument has left it.
+view ObjectionItem(debate: Debate, number: Int, heading: Str, children: view()) {
   live point = debate.argument.points[number]
-  live rebuttals = debate.argument.attackers[number]
 
-  <li class="card point is-standing">
+  <li class="card point is-{debate.argument.statuses[number].name}">
     <header>
-      <b>"Standing objection"</b>
+      <b>{heading}</b>
       <span class="muted">"#{number}, {@point.author.shown_name()}"</span>
     </header>
     <h3>{@point.shown_headline()}</h3>
-    if not @point.wording.detail.is_blank() { <p class="prose">{@point.wording.detail}</p> }
+    <Paragraph text={@point.wording.detail}/>
+    children()
+  </li>
+}
+
+view StillStanding(debate: Debate, number: Int) {
+  live rebuttals = debate.argument.attackers[number]
+
+  <ObjectionItem debate={debate} number={number} heading="Standing objection">
     if @rebuttals.is_empty() {
       <p class="reason">"Nobody has answered it."</p>
     } else {
@@ -89,25 +100,21 @@ view Objection(debate: Debate, number: Int) {
         }
       </ul>
     }
-  </li>
+  </ObjectionItem>
 }
 
 // A defeated objection whose author hasn't accepted that.
 view Unsettled(debate: Debate, number: Int, state: ShownState) {
-  live point = debate.argument.points[number]
+  live heading: Text = if state is :contested {
+    "Contested objection"
+  } else {
+    "Objection {state.phrase}"
+  }
 
-  <li class="card point is-defeated">
-    <header>
-      <b>
-        if state is :contested { "Contested objection" } else { "Objection {state.phrase}" }
-      </b>
-      <span class="muted">"#{number}, {@point.author.shown_name()}"</span>
-    </header>
-    <h3>{@point.shown_headline()}</h3>
-    if not @point.wording.detail.is_blank() { <p class="prose">{@point.wording.detail}</p> }
+  <ObjectionItem debate={debate} number={number} heading={@heading}>
     <Downfall debate={debate} number={number}/>
-    <ReplyNote point={@point} state={state}/>
-  </li>
+    <ReplyNote point={debate.argument.points[number]} state={state}/>
+  </ObjectionItem>
 }
 
 // The largest agenda has 40,000 of these items. So they aren't links, and a long list of them is

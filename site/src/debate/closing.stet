@@ -7,7 +7,7 @@ import ../../../share/debate { Debate }
 import ../../../share/proposal { Prose }
 import ../../../share/tally { Tally }
 import ../../../src/chair
-import ./parts { describe, in_words }
+import ./phrases { describe, in_words }
 
 // The decision is on the debate as this dialog shows it. If a move arrives while it's open, the
 // first press is stopped.

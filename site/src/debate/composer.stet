@@ -3,7 +3,7 @@ import browser
 import drafts
 import editing { Draft }
 import form_state
-import widgets/combobox { Option }
+import widgets/combobox
 import widgets/dialog
 import widgets/toasts
 import ../../../share/debate { Debate }
@@ -12,8 +12,10 @@ import ../../../share/point { Point, Wording, proposal_number }
 import ../../../src/points
 import ../layout { Field }
 import ./dialog_slot { DialogSlot }
-import ./parts { matches, names_of, title_of }
+import ./parts { Paragraph }
+import ./phrases { names_of }
 import ./preview { Preview }
+import ./search { option_for, target_options }
 
 // Its subject is what the new point starts out attacking.
 var writing = DialogSlot<List<Int>>()
@@ -112,23 +114,11 @@ view PointDialog(debate: Debate, first_targets: List<Int>, on.close) {
 view Quote(point: Point) {
   <blockquote class="quote">
     <b>{point.shown_headline()}</b>
-    if not point.wording.detail.is_blank() { <p class="prose">{point.wording.detail}</p> }
+    <Paragraph text={point.wording.detail}/>
   </blockquote>
 }
 
 fn heading(targets: [Int]) -> Text {
   [target] = targets else return "Post a point"
   if target == proposal_number { "Object to the proposal" } else { "Rebut #{target}" }
-}
-
-// The points that can be attacked and match what's been typed.
-pub fn target_options(debate: Debate, search: Str) -> List<Option> {
-  debate.argument.points
-    .filter(point => not point.is_withdrawn and matches(point, search))
-    .map(point => option_for(debate, point.number))
-}
-
-fn option_for(debate: Debate, number: Int) -> Option {
-  headline = debate.argument.points[number].shown_headline()
-  Option { value: "{number}", label: "{title_of(number)}: {headline}" }
 }

@@ -5,7 +5,8 @@ import ../../../share/argument { Argument, Status }
 import ../../../share/debate { ShownState }
 import ../../../share/point { name_of, proposal_number }
 import ./drawing { Arrow, Spot, card_height, card_width }
-import ./parts { ReplyBadge, StatusIcon, title_of }
+import ./parts { ReplyBadge, StatusIcon }
+import ./phrases { title_of }
 
 // The picture is scaled to its frame, so a small argument is padded to keep its cards their size.
 const least_width = 780
@@ -87,6 +88,8 @@ view AttackArrow(argument: Argument, arrow: Arrow, selected: Int) {
   </g>
 }
 
+pub fn node_id(number: Int) -> HtmlName { "node-{number}" }
+
 view Card(
   argument: Argument,
   number: Int,
@@ -101,7 +104,7 @@ view Card(
 
   <foreignObject x={corner.x} y={corner.y} width={card_width} height={card_height}>
     <button
-      id="node-{number}"
+      id={node_id(number)}
       class="plain node is-{@status.name}"
       aria-label="{title_of(number)}, {@status.name}{@state_in_words}: {@point.shown_headline()}"
       aria-pressed={is_selected}

@@ -1,11 +1,10 @@
-// Small pieces that show a point or its status, the same way on every screen.
+// Small views that show a point or its status, the same way on every screen.
 import icons { Icon }
-import text_search
 import ../../../share/argument { Status }
 import ../../../share/debate { Debate, ShownState }
-import ../../../share/history { Move }
-import ../../../share/point { Point, name_of, proposal_number }
+import ../../../share/point { Point, proposal_number }
 import ../../../share/typed { isolated }
+import ./phrases { names_of, title_of }
 
 // Each status has its own shape, so that nothing depends on telling colors apart.
 pub view StatusIcon(status: Status) {
@@ -23,6 +22,18 @@ pub view StatusBadge(status: Status) {
 
 pub view ReplyBadge(state: ShownState) {
   <span class="badge reply-state is-{state.name}">{state.title}</span>
+}
+
+// A card's badges, which give its point's label, and for a defeated objection how it's been left.
+pub view Badges(debate: Debate, number: Int) {
+  <StatusBadge status={debate.argument.statuses[number]}/>
+  if debate.reply_state(number) is some(state) { <ReplyBadge state={state}/> }
+}
+
+// Longer text that someone has typed, if there is any. In a paragraph of its own, it can't reorder
+// anyone else's.
+pub view Paragraph(text: Str) {
+  if not text.is_blank() { <p class="prose">{text}</p> }
 }
 
 // What the author of a defeated objection has said, if anything.
@@ -66,39 +77,4 @@ pub view PointLinks(debate: Debate, numbers: [Int], ...ul) {
   <ul class="links" ...>
     for number in numbers key number { <li><PointLink debate={debate} number={number}/></li> }
   </ul>
-}
-
-// What to call a point at the start of a line.
-pub fn title_of(number: Int) -> Text {
-  if number == proposal_number { "The proposal" } else { name_of(number) }
-}
-
-// Gives a list such as "#2, #5 and #9".
-pub fn names_of(numbers: [Int]) -> Text { in_words(numbers.map(name_of)) }
-
-pub fn in_words(names: [Text]) -> Text {
-  if names.size < 2 { return names.join("") }
-  "{names[..names.size - 1].join(", ")} and {names[names.size - 1]}"
-}
-
-// A move in a few words.
-pub fn describe(debate: Debate, move: Move) -> Text {
-  (author, point) = (debate.argument.points[move.number].author.shown_name(), name_of(move.number))
-  match move.action {
-    :posted(targets) if targets.is_empty() => "{author} posted {point}"
-    :posted(targets) => "{author} posted {point} against {names_of(targets)}"
-    :attacked(target) => "{author} turned {point} on {name_of(target)}"
-    :dropped(target) => "{author} stopped {point} attacking {name_of(target)}"
-    :withdrew => "{author} withdrew {point}"
-    :replied(:accepted(rebuttals)) => "{author} accepted {names_of(rebuttals)} against {point}"
-    :replied(:contested(reason)) =>
-      "{author} contested the rebuttals of {point} (“{isolated(reason)}”)"
-  }
-}
-
-// Whether a search finds this point.
-pub fn matches(point: Point, search: Str) -> Bool {
-  text =
-    "{title_of(point.number)} {point.author.name} {point.wording.headline} {point.wording.detail}"
-  text_search.contains(text, search.trim())
 }

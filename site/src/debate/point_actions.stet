@@ -10,6 +10,7 @@ import ../../../src/points
 import ./composer
 import ./preview { Preview }
 import ./replying { ReplyButtons }
+import ./search { target_options }
 
 type Question = which_target | whether_to_withdraw
 
@@ -66,7 +67,7 @@ view AttackDialog(debate: Debate, number: Int, on.close) {
   var search = ""
   var target: Int? = none
   live point = debate.argument.points[number]
-  live options = composer.target_options(debate, @search).filter(option => {
+  live options = target_options(debate, @search).filter(option => {
     option.value.to_int() is some(other) and other != number and not @point.targets.has(other)
   })
 

@@ -2,14 +2,14 @@
 import widgets/relative_time { RelativeTime }
 import ../../../share/argument { Argument }
 import ../../../share/debate { Debate }
-import ./parts { PointLink, PointLinks, ReplyBadge, ReplyNote, StatusBadge, names_of, title_of }
+import ./parts { Badges, Paragraph, PointLink, PointLinks, ReplyNote }
+import ./phrases { names_of, title_of }
 import ./point_actions { DropAttackButton, PointActions }
 
 pub view PointCard(debate: Debate, number: Int) {
   live point = debate.argument.points[number]
   live status = debate.argument.statuses[number]
   live attackers = debate.argument.attackers[number]
-  live reply_state = debate.reply_state(number)
 
   <article class="card point is-{@status.name}" id="point-{number}" aria-label={title_of(number)}>
     <header>
@@ -17,13 +17,12 @@ pub view PointCard(debate: Debate, number: Int) {
       <span class="muted">
         "{@point.author.shown_name()}, "<RelativeTime at={@point.posted_at} is_past={true}/>
       </span>
-      <StatusBadge status={@status}/>
-      if @reply_state is some(state) { <ReplyBadge state={state}/> }
+      <Badges debate={debate} number={number}/>
     </header>
-    <h3 id="headline-{number}">{@point.shown_headline()}</h3>
-    if not @point.wording.detail.is_blank() { <p class="prose">{@point.wording.detail}</p> }
+    <h3 id={headline_id(number)}>{@point.shown_headline()}</h3>
+    <Paragraph text={@point.wording.detail}/>
     <p class="reason">{reason_for(debate.argument, number)}</p>
-    if @reply_state is some(state) { <ReplyNote point={@point} state={state}/> }
+    if debate.reply_state(number) is some(state) { <ReplyNote point={@point} state={state}/> }
     if not @point.targets.is_empty() {
       <h4>
         if @point.is_withdrawn { "Used to attack" } else { "Attacks" }
@@ -46,6 +45,8 @@ pub view PointCard(debate: Debate, number: Int) {
     <PointActions debate={debate} number={number}/>
   </article>
 }
+
+pub fn headline_id(number: Int) -> HtmlName { "headline-{number}" }
 
 fn reason_for(argument: Argument, number: Int) -> Text {
   match argument.statuses[number] {

@@ -1,8 +1,8 @@
 // Every point in the order that it arrived, for reading the debate through.
 import ../../../share/argument { Status }
 import ../../../share/debate { Debate }
-import ./parts { matches }
 import ./point_card { PointCard }
+import ./search { matches }
 
 pub view PointList(debate: Debate) {
   var only: Status? = none

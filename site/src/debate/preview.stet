@@ -1,7 +1,8 @@
 // What a move would do to the labels, worked out by the same code that the server uses.
 import ../../../share/debate { Debate }
 import ../../../share/history { Effect }
-import ./parts { StatusIcon, title_of }
+import ./parts { StatusIcon }
+import ./phrases { title_of }
 
 pub view Preview(debate: Debate, effects: [Effect]) {
   <div class="preview" role="status">

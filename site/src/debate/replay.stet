@@ -5,7 +5,8 @@ import ../../../share/debate { Debate }
 import ../../../share/history
 import ../../../share/point { proposal_number }
 import ./diagram { Diagram }
-import ./parts { StatusIcon, describe, title_of }
+import ./parts { StatusIcon }
+import ./phrases { describe, title_of }
 
 pub view Replay(debate: Debate) {
   // This is none while the reader is following the latest move.

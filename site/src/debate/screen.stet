@@ -1,26 +1,22 @@
 // One debate. Everything on it is drawn from a single query, so its parts always agree.
-import browser
 import icons { Icon }
 import locale
 import router
 import widgets/tabs
-import ../../../share/agenda { Agenda }
-import ../../../share/argument { Status }
 import ../../../share/debate { Debate }
 import ../../../share/point { proposal_number }
-import ../../../share/tally { Tally }
 import ../../../share/typed { isolated }
 import ../../../src/debates
 import ../layout { Shell }
 import ./agenda_sheet { AgendaSheet }
 import ./chair_tools { ChairTools }
 import ./composer
-import ./diagram { Diagram }
-import ./parts { StatusIcon }
-import ./point_card { PointCard }
+import ./explorer { Explorer, show_card }
+import ./parts { Paragraph }
 import ./point_list { PointList }
 import ./replay { Replay }
 import ./replying { ReplyDialogs }
+import ./verdict { Verdict }
 import ./your_points { YourPoints }
 
 table Tab | title: Str {
@@ -101,47 +97,6 @@ view DebateScreen(
   </main>
 }
 
-// How far the page had been scrolled when a point was chosen in the diagram.
-data Place { number: Int, top: Int }
-
-// The diagram, with the selected point beside it, or in a narrow window below it.
-view Explorer(debate: Debate, selected: Int, on.select: Int) {
-  live number = if 0 <= selected < debate.argument.points.size { selected } else { proposal_number }
-  live reply_states = debate.argument.points.map(point => debate.reply_state(point.number))
-  var place: Place? = none
-
-  fn choose(chosen: Int) {
-    @place = Place { number: chosen, top: window.scroll_y.to_int_clamped(0, Int.max_value()) }
-    on.select(chosen)
-    show_card(chosen)
-  }
-
-  fn go_back() {
-    Window.scroll("html", 0, if @place is some(it) and it.number == @number { it.top } else { 0 })
-    Window.focus("node-{@number}")  // This scrolls further if it has to.
-  }
-
-  <div class="explorer">
-    <Diagram
-      argument={debate.argument}
-      reply_states={@reply_states}
-      selected={@number}
-      on.select={choose(value)}
-    />
-    <button id="way-back" class="ghost small" on.click={go_back()}>
-      <Icon name={icons.arrow_up}/>"Back to the diagram"
-    </button>
-    <PointCard key={@number} debate={debate} number={@number}/>
-  </div>
-}
-
-// The way back is hidden while the card is beside the diagram, and then only the last line acts.
-fn show_card(number: Int) {
-  Window.scroll_to("way-back")
-  Window.focus("way-back")
-  Window.scroll_into_view("headline-{number}")
-}
-
 // Says why the reader can't post, if they can't.
 view Notice(debate: Debate) {
   if debate.closing is some(closing) {
@@ -149,7 +104,7 @@ view Notice(debate: Debate) {
       <Icon name={icons.lock}/>
       <div>
         <b>"{closing.by.shown_name()} closed this debate on {locale.date_time(closing.at)}."</b>
-        if not closing.remarks.is_blank() { <p class="prose">{closing.remarks}</p> }
+        <Paragraph text={closing.remarks}/>
       </div>
     </div>
   } else if not debate.may_post {
@@ -157,48 +112,4 @@ view Notice(debate: Debate) {
       <Icon name={icons.eye}/>"You have no seat in this debate, so you can't post in it."
     </p>
   }
-}
-
-view Verdict(debate: Debate, agenda: Agenda) {
-  live tally = Tally(debate.argument)
-
-  <div class="verdict is-{@tally.proposal.name}">
-    <span class="mark"><StatusIcon status={@tally.proposal}/></span>
-    <div role="status">
-      <h2>{@tally.headline()}</h2>
-      <p>{outlook(@tally.proposal, is_closed: debate.closing is not none)}</p>
-      <ReplyCounts debate={debate} agenda={agenda}/>
-    </div>
-    <figure>
-      <figcaption>"All points, not just objections"</figcaption>
-      <dl>
-        for status in [Status.standing, Status.undecided, Status.defeated] key status {
-          <div class="is-{status.name}">
-            <dt>{status.title}</dt>
-            <dd>"{debate.argument.all_that_are(status).size}"</dd>
-          </div>
-        }
-      </dl>
-    </figure>
-  </div>
-}
-
-view ReplyCounts(debate: Debate, agenda: Agenda) {
-  live objections = debate.argument.attackers[proposal_number]
-  live contested = agenda.contested.size.with_noun("objection", "objections")
-
-  if @objections.any(number => debate.reply_state(number) is not none) {
-    <div class="reply-counts">
-      "{@contested} contested, and {agenda.awaiting.size} {debate.state_without_reply().phrase}."
-    </div>
-  }
-}
-
-table outlook(proposal: Status, is_closed: Bool = false) -> Str {
-  :standing | false => "As things are, the proposal stands."
-  :defeated | false => "As things are, the proposal is defeated."
-  _         | false => "As things are, the proposal is undecided."
-  :standing | true  => "The proposal goes to the meeting standing."
-  :defeated | true  => "The proposal goes to the meeting defeated."
-  _         | true  => "The proposal goes to the meeting undecided."
 }

@@ -3,7 +3,7 @@
 import ../../../share/debate { Debate }
 import ../../../share/person { Person }
 import ../../../share/setbacks { Setback }
-import ./parts { PointLink, PointLinks, ReplyBadge, ReplyNote, StatusBadge }
+import ./parts { Badges, Paragraph, PointLink, PointLinks, ReplyNote }
 import ./point_actions { PointActions, RebutButton }
 
 pub view YourPoints(debate: Debate) {
@@ -78,21 +78,19 @@ view SetbackCard(debate: Debate, setback: Setback) {
   live point = debate.argument.points[@number]
   live is_mine = debate.is_mine(@number)
   live status = debate.argument.statuses[@number]
-  live reply_state = debate.reply_state(@number)
 
   <article class="card point is-{@status.name}" id="setback-{@number}">
     <header>
       <b>
         if @is_mine { "Your #{@number}" } else { "{@point.author.shown_name()}'s #{@number}" }
       </b>
-      <StatusBadge status={@status}/>
-      if @reply_state is some(state) { <ReplyBadge state={state}/> }
+      <Badges debate={debate} number={@number}/>
     </header>
     <h3>{@point.shown_headline()}</h3>
     <Blockers debate={debate} title="Fell to" numbers={setback.fell_to}/>
     <Blockers debate={debate} title="Hangs on" numbers={setback.hangs_on}/>
     <Blockers debate={debate} title="Rebutting that would revive" numbers={setback.would_return}/>
-    if @reply_state is some(state) {
+    if debate.reply_state(@number) is some(state) {
       <ReplyNote point={@point} state={state}/>
     }
     if @is_mine { <PointActions debate={debate} number={@number}/> }
@@ -104,11 +102,10 @@ view Blockers(debate: Debate, title: Str, numbers: [Int]) {
     <h4>{title}</h4>
     <ul class="links blockers" aria-label={title}>
       for number in numbers key number {
-        detail = debate.argument.points[number].wording.detail
         <li>
           <PointLink debate={debate} number={number}/>
           if debate.may_post { <RebutButton debate={debate} number={number}/> }
-          if not detail.is_blank() { <p class="prose">{detail}</p> }
+          <Paragraph text={debate.argument.points[number].wording.detail}/>
         </li>
       }
     </ul>
