@@ -76,7 +76,7 @@ main.debate { max-width: 90rem; gap: 1.25rem }
 .point > header .badge.label { margin-inline-start: auto }
 .point h3 { font: 600 1.25rem/1.25 var(--font-heading); overflow-wrap: anywhere }
 .point.is-withdrawn h3 { text-decoration: line-through; color: var(--muted-foreground) }
-.point h4, .preview h4 { margin: .25rem 0 0; font: 600 .75rem var(--font-sans); letter-spacing: .04em; text-transform: uppercase; color: var(--muted-foreground) }
+.point h4, .inset h4 { margin: .25rem 0 0; font: 600 .75rem var(--font-sans); letter-spacing: .04em; text-transform: uppercase; color: var(--muted-foreground) }
 .reason { font-size: .875rem; font-weight: 500; color: var(--tone) }
 .reply { font-size: .9375rem; font-weight: 500; overflow-wrap: anywhere }
 /* A reason or a headline that runs on is indented, so that it can't pass for the start of a move. */
@@ -193,13 +193,14 @@ footer > small { flex: 1 1 12rem; align-self: center }
 .quote { max-height: 9rem; margin: 0; padding-inline-start: .875rem; border-inline-start: 3px solid var(--border); overflow-y: auto }
 .quote p { margin: .25rem 0 0 }
 .field { display: grid; gap: .375rem }
-.preview { display: grid; gap: .375rem; padding: .5rem .875rem .75rem; border-radius: var(--radius); background: var(--muted) }
+/* A shaded box in a dialog, for what its decision rests on. */
+.inset { display: grid; gap: .375rem; padding: .5rem .875rem .75rem; border-radius: var(--radius); background: var(--muted) }
 .wide-dialog .alert { margin-block: 0 }
 .all-moves { display: block; max-height: 11rem; overflow-y: auto }
 .all-moves ul { margin: .375rem 0 0; padding: 0; list-style: none }
 .all-moves li { margin: 0; padding-block: .125rem; border-top: 1px solid var(--border) }
 .preview p { margin: 0 }
-.preview li > span:not(.words) { flex: none; font-weight: 500 }
+.preview li > span { flex: none; font-weight: 500 }
 .preview li > small { overflow: hidden; white-space: nowrap; text-overflow: ellipsis; color: var(--muted-foreground) }
 
 @media (max-width: 30rem) {

@@ -59,7 +59,7 @@ pub view CloseDialog(debate: Debate, moves_on_arrival: Int, on.close, on.closed)
 // loaded can't know which the chair has read, so they're all here.
 view AllMoves(debate: Debate, first_new: Int) {
   if not debate.moves.is_empty() {
-    <div class="preview all-moves" role="group" tabindex="0" aria-label="Moves">
+    <div class="inset all-moves" role="group" tabindex="0" aria-label="Moves">
       <h4>"{debate.moves.size.with_noun("move", "moves")}, newest first"</h4>
       <ul>
         if debate.moves.size <= most_drawn_at_once {

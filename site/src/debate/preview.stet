@@ -5,7 +5,7 @@ import ./parts { StatusIcon }
 import ./phrases { title_of }
 
 pub view Preview(debate: Debate, effects: [Effect]) {
-  <div class="preview" role="status">
+  <div class="inset preview" role="status">
     <h4>"What this would change"</h4>
     if effects.is_empty() { <p class="muted">"No other label would change."</p> }
     <ul class="links">

@@ -86,7 +86,7 @@ view AcceptForm(debate_id: Text, asked: Quoted, on.changed: Debate, on.close) {
     <form on.submit={await accept()}>
       // The focus starts here, so that a second Enter confirms nothing.
       <h2 tabindex="-1" autofocus>"Accept the rebuttals of #{@number}?"</h2>
-      <div class="preview">
+      <div class="inset">
         <h4>"Your objection"</h4>
         <PointWords point={asked.objection}/>
         <h4>"Fell to"</h4>
