@@ -224,4 +224,3 @@ footer > small { flex: 1 1 12rem; align-self: center }
 .sign-in-again[open] { display: grid; gap: 1rem }
 .sign-in-again > .row { order: -1 }
 .sign-in-again::backdrop { background: var(--background) }
-fieldset[name=code] { display: contents }

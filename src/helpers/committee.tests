@@ -23,6 +23,8 @@ pub fn proposal_for(title: Line) -> Proposal {
   }
 }
 
+// `Server.FILE.NAME(…)` makes the call that the page would. A client's `send` sends it and returns
+// the result, or fails as it would on the page. `post_call` returns the whole reply.
 pub fn open_debate(
   by: TestClient,
   seats: List<Text>,
