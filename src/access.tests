@@ -75,6 +75,9 @@ test "a member without a seat can't tell that a stand-in has been named" with sc
       outsiders: [outsider, anonymous()],
       () => it.chair.post_call(Server.chair.set_stand_in(it.id, ann_id, change)),
     )
+
+    // two_worlds can't make up this call's days by itself.
+    _ = outsider.post_call(Server.chair.move_meeting(it.id, Edit.of(march(10), march(11))))
   })
 }
 
