@@ -199,8 +199,8 @@ fn deadlocks_in(argument: Argument) -> List<Deadlock> {
   }
 
   attacks = graph.Graph.of(argument.points, (edges, point) => {
-    if is_open(argument, point.number) {
-      edges.add_all(point.targets.filter(target => is_open(argument, target)))
+    if is_deadlocked(argument, point.number) {
+      edges.add_all(point.targets.filter(target => is_deadlocked(argument, target)))
     }
   })
 
@@ -215,7 +215,7 @@ fn deadlocks_in(argument: Argument) -> List<Deadlock> {
         })
     }
 
-    if is_listed[number] or not is_open(argument, number) { continue }
+    if is_listed[number] or not is_deadlocked(argument, number) { continue }
     group = dispute_around(argument, number)
 
     // This point is in no earlier deadlock, so nor is any other of its group.
@@ -313,10 +313,12 @@ fn opponents_of(argument: Argument, number: Int) -> List<Int> {
     every other: Int { result.has(other) == clash(argument, number, other) }
   }
 
-  (argument.points[number].targets + argument.attackers[number]).filter(it => is_open(argument, it))
+  (argument.points[number].targets + argument.attackers[number]).filter(
+    it => is_deadlocked(argument, it)
+  )
 }
 
-fn is_open(argument: Argument, number: Int) -> Bool {
+fn is_deadlocked(argument: Argument, number: Int) -> Bool {
   number != proposal_number and argument.statuses[number] == :undecided
 }
 

@@ -2,7 +2,7 @@
 import time
 import ./agenda { Agenda }
 import ./argument { Argument }
-import ./cover
+import ./cover { StandIns }
 import ./history { Move }
 import ./person { Person }
 import ./point { proposal_number }
@@ -20,7 +20,7 @@ pub data Debate {
   proposal: Proposal,
   meeting: time.Date,
   seats: List<Person>,
-  stand_ins: Map<Text, Text>,  // Each stand-in's id, by that of the person covered.
+  stand_ins: StandIns,
   argument: Argument,
   moves: List<Move>,
   progress: Progress,

@@ -89,7 +89,7 @@ pub fn count_of(argument: Argument, author_id: Str) -> Int {
   }
 
   points_by(argument, author_id)
-    .filter(number => not has_reply(argument, number))
+    .filter(number => not is_settled_or_contested(argument, number))
     .count(number => argument.statuses[number] is :defeated | :undecided)
 }
 
@@ -112,7 +112,8 @@ pub fn setbacks_of(argument: Argument, author_id: Str) -> List<Setback> {
     }
   }
 
-  own = points_by(argument, author_id).filter(number => not has_reply(argument, number))
+  own = points_by(argument, author_id)
+    .filter(number => not is_settled_or_contested(argument, number))
   defeated = own.filter(number => argument.statuses[number] == :defeated)
   undecided = own.filter(number => argument.statuses[number] == :undecided)
   prove if argument.is_sound() { (defeated + undecided).all_distinct(it => it) }
@@ -135,12 +136,11 @@ pub fn replied_for(argument: Argument, author_id: Str) -> List<Setback> {
   }
 
   points_by(argument, author_id)
-    .filter(number => has_reply(argument, number))
+    .filter(number => is_settled_or_contested(argument, number))
     .map(number => setback_at(argument, number))
 }
 
-// Whether it has a reply that counts.
-fn has_reply(argument: Argument, number: Int) -> Bool {
+fn is_settled_or_contested(argument: Argument, number: Int) -> Bool {
   replies.state_of(argument, number) is some(:settled | :contested)
 }
 

@@ -2,7 +2,7 @@
 import calls { Edit, Seen }
 import time
 import unicode
-import server/backend { Staff, Tx, User }
+import server/backend { Staff, Tx }
 import server/private_rows { Private }
 import ../share/debate { Progress }
 import ../share/person { Person }
@@ -261,24 +261,4 @@ fn check_still_to_come(meeting: time.Date, now: Moment) {
 fn person(db: State, user_id: Str) -> Person {
   name = db.names.get(user_id) else fail calls.invalid("That person no longer has an account.")
   Person { id: user_id, name }
-}
-
-// Proves that a change of stand-in leaves every reader with the same labels and disputes, since an
-// agenda is worked out from just these two fields. Nothing calls this.
-pub fn standing_in_decides_nothing(
-  chair: Staff,
-  reader: User,
-  edit db: State,
-  id: Text,
-  user_id: Text,
-  stand_in: Edit<Text?>,
-) -> ProofOnly<Bool> {
-  claim if succeeds and validity.is_valid(old db) { result }
-
-  before = debates.get(reader, db, id)
-  _ = set_stand_in(chair, edit db, id, user_id, stand_in)
-  after = debates.get(reader, db, id)
-  proof_only(
-    after.argument == before.argument and after.has_right_of_reply == before.has_right_of_reply
-  )
 }

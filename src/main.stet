@@ -17,6 +17,7 @@ import ./inspection
 import ./people
 import ./privacy
 import ./routes
+import ./stand_in_proof
 import ./state { database }
 
 // Only someone whom `access.find` has let into a debate can read what's been written in it.

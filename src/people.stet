@@ -38,7 +38,8 @@ pub fn add_first_admin() {
   )
 }
 
-pub data Person {
+// As a chair is shown it under People.
+pub data Account {
   key id: Text,
   name: Text,
   email: Text,
@@ -48,8 +49,8 @@ pub data Person {
   may_change: Bool,
 }
 
-export query list(staff: Staff) -> List<Person> {
-  database.members().list().items.map(member => Person {
+export query list(staff: Staff) -> List<Account> {
+  database.members().list().items.map(member => Account {
     id: member.id,
     name: account.name_of(database.state(), member.id),
     email: member.name,

@@ -5,6 +5,7 @@ import server/members
 import server/private_rows { Private }
 import server/saved_state { Tx }
 import server/store
+import ../share/cover { StandIns }
 import ../share/history { Move }
 import ../share/person { Person }
 import ../share/point { Reply, Wording }
@@ -25,7 +26,7 @@ pub data SavedDebate {
   meeting: time.Date,
   seats: List<Person>,
   closing: SavedClosing? = none,
-  stand_ins: Map<Text, Text> = Map(),  // Each stand-in's id, by that of the person covered.
+  stand_ins: StandIns = Map(),
 }
 
 pub data SavedClosing {

@@ -2,7 +2,7 @@
 import avatar { Avatar }
 import ../../share/typed { isolated }
 import ../../src/account
-import ../../src/people { Person }
+import ../../src/people { Account }
 import ../../src/roles { Role }
 import ./layout { Field, Shell }
 
@@ -14,7 +14,7 @@ view PeopleScreen() at "/people" in Shell {
   <main class="flow narrow">
     <h1>"People"</h1>
     <ul class="list">
-      for person in @everyone { <PersonRow person={person} is_admin={@is_admin}/> }
+      for person in @everyone { <AccountRow person={person} is_admin={@is_admin}/> }
     </ul>
     <h2>"Invite someone"</h2>
     <form
@@ -42,7 +42,7 @@ view PeopleScreen() at "/people" in Shell {
   </main>
 }
 
-view PersonRow(person: Person, is_admin: Bool) {
+view AccountRow(person: Account, is_admin: Bool) {
   live email = isolated(person.email)
 
   <li tabindex="-1">
