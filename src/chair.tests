@@ -112,10 +112,11 @@ test "when a post races the closing, exactly one of them goes through" {
   play(() => {
     it = Committee()
     closing = Server.chair.close(Seen.of(it.debate().progress), "")
+    closer = each(0, 1)  // Either may be the first to start.
     simulate(only: [], () => {
       posting = Server.points.post(it.id, Wording { headline: "Wait", detail: "" }, [0])
       statuses = tasks.map_index(2, i => {
-        if i == 0 {
+        if i == closer {
           it.chair.post_call(closing).status()
         } else {
           it.ann.post_call(posting).status()
